@@ -1,0 +1,49 @@
+# Notes
+
+## Open questions
+The brief is silent on these. Each says what the app does today.
+
+- **When are two serial numbers comparable?** Factories began a new run of numbers for each model, so
+  engine 12000 of one model says nothing about engine 12000 of another. The experts keep a list of
+  *number series*, and a number only matches a range in its own series.
+- **Is the admin an expert?** No. The admin looks after accounts, and otherwise sees what a member
+  sees. Someone who does both jobs needs two accounts.
+- **May members read each other's questions?** No. Owners quote their numbers in them, and knowing
+  which answers fit a car would narrow its numbers down. The answers go in a library that every
+  member can read, which doesn't say who asked.
+- **How much of a number may other members see?** Its series and its thousands, as in `KE 12•••`, and
+  only if the owner lists the car.
+- **Who counts as a member?** Anyone who confirms an email address. To admit people by invitation
+  only, change share/joining.stet.
+
+## Rules that must always hold
+
+### Who may see and do what
+- A visitor who isn't signed in sees nothing of the club.
+- A member records their own cars, asks about them, and reads the library.
+- An expert is a member who can also see every car and question, answer questions, and look after
+  the library and the number series.
+- The admin is a member who can also invite people, disable them and make them experts.
+
+### Matching
+1. An answer is offered for a car, or sent to its owner, only if the number of the assembly that it
+   names is in its series and within its range. Both ends of a range count.
+2. An unknown number never matches, however wide the range. Nor does a number in an unknown series.
+3. Only the engine and the axle that are in the car now count. One that was taken out never matches.
+4. Experts are offered every current answer on the question's topic that fits the car, unless it has
+   been sent already. A withdrawn answer is never offered or sent.
+5. Every answer states an assembly, one of that assembly's series, and a range that doesn't end
+   before it starts.
+6. Two current answers on one topic are flagged whenever some number is in both ranges, until an
+   expert says that both are right. Changing either one raises the flag again.
+
+### Privacy
+7. Only a car's owner and the experts can see its full numbers, past or present.
+8. Only the asker and the experts can see a question, and what was said or sent in reply.
+
+### Changes
+9. Only its owner changes a car or its numbers, or asks about it.
+10. Only experts write, revise or withdraw answers, settle overlaps, or change the number series.
+11. Only the asker closes or reopens a question, or reports that an answer didn't fit.
+12. No answer is sent to a closed question.
+13. Nobody writes in someone else's name, and nothing that was said in a question is rewritten.
