@@ -1,0 +1,42 @@
+import test_tabs { css }
+import server/scenarios
+import ./account { joined }
+import ./main { play }
+import ./people { invited }
+
+test "an expert adds and renames a series, and a member can only read them"
+    with scenarios, test_tabs {
+  play(() => {
+    tab = invited("eve", :expert).0.open_tab("/")
+    for (assembly, name, prefix) in [("Axle", "Banjo", ""), ("Engine", "Kestral", "KE")] {
+      tab.click("Add a series")
+      tab.type("Assembly", assembly)
+      tab.type("Name", name)
+      tab.type("Prefix", prefix)
+      tab.click("Add")
+    }
+
+    tab.click("Rename Kestral engine")
+    tab.type("Name", "Kestrel")
+    tab.click("Save")
+
+    member = joined("ann").open_tab("/")
+    expect member.texts(css("tbody td")) == ["Kestrel", "Engine", "KE", "Banjo", "Axle", "None"]
+    expect not member.is_visible("Add a series")
+  })
+}
+
+test "an assembly can't have two series of one name, however it's typed" with scenarios {
+  play(() => {
+    eve = invited("eve", :expert).0
+    _ = eve.send(Server.series.add(:engine, Naming { name: "Kestrel", prefix: "KE" }))
+    again = Naming { name: " KESTREL ", prefix: "" }
+    expect eve.send(Server.series.add(:engine, again)) fails e and e.message.contains("already")
+    _ = eve.send(Server.series.add(:axle, again))
+
+    merlin = Naming { name: "Merlin", prefix: "" }
+    id = eve.send(Server.series.add(:engine, merlin))
+    expect eve.send(Server.series.rename(id, Edit.of(merlin, again))) fails e
+      and e.message.contains("already")
+  })
+}
