@@ -20,6 +20,7 @@
 .shell > header > nav { background: var(--racing-green) }
 .shell > header > nav > a, .shell > header button { color: var(--cream) }
 .shell > header > nav > a:is(:hover, [aria-current]), .shell > header button:hover { background: #ffffff22 }
+.shell > header > nav > a svg { color: var(--brass) }
 .shell > header :focus-visible { outline-color: var(--brass) }
 
 /* Text */
