@@ -27,6 +27,14 @@ pub fn Stamps.on(self, assembly: Assembly) -> Stamp {
   }
 }
 
+pub fn Stamps.set(edit self, assembly: Assembly, take stamp: Stamp) {
+  match assembly {
+    :chassis => @chassis = stamp
+    :engine => @engine = stamp
+    :axle => @axle = stamp
+  }
+}
+
 // Both ends count. With no `last`, it runs to the end of production.
 pub data Range { first: Number, last: Number? = none }
   where first <= (last else first), "The range can't end before it starts."

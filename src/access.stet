@@ -2,10 +2,45 @@
 // test the user themselves.
 import calls
 import server/backend { User }
-import ./roles
+import server/private_rows { Private }
+import ./roles { Role }
+import ./state { Car, State }
 
 pub fn is_expert(user: User) -> Bool { roles.is_expert(user.role) }
 
 pub fn experts_only(user: User) {
   if not is_expert(user) { fail calls.forbidden("Only the club's experts can do that.") }
+}
+
+// Looks inside a private row, which only its owner and the experts may do.
+pub fn open<T>(user: User, stored: Private<T>) -> read T? {
+  from stored
+
+  claim (result is not none) == (stored.owner == user.id or user.role == Role.expert.rank())
+
+  if stored.owner != user.id and not is_expert(user) { return none }
+  stored.read(private_rows.read_as(stored.owner))
+}
+
+// ## Cars
+
+pub data OpenCar { id: Text, owner_id: Text, car: Car }
+
+// Someone who may not see the car can't tell whether it exists.
+pub fn car(db: State, user: User, id: Str) -> OpenCar {
+  if db.cars.get(id) is some(stored) and open(user, stored) is some(found) {
+    return OpenCar { id, owner_id: stored.owner, car: found }
+  }
+
+  fail calls.not_found("That car isn't in your garage. It may have been removed.")
+}
+
+pub fn own_car(db: State, user: User, id: Str) -> Car {
+  found = car(db, user, id)
+  if found.owner_id != user.id { fail calls.forbidden("Only the car's owner can do that.") }
+  found.car
+}
+
+pub fn own_cars(db: State, user: User) -> List<OpenCar> {
+  db.cars.all_with_key(it => it.owner, user.id).keys().map(id => car(db, user, id))
 }

@@ -9,7 +9,7 @@ pub State is saved_state.Stored {
 
   fn rules(before: State, after: State, edit tx: Tx) {
     // A new table won't compile until it's listed here, as a reminder to give it rules.
-    State { names, series } = after
+    State { names, series, cars } = after
     is_expert = roles.is_expert(tx.role)
 
     only_own_name = names.all_changes(before.names, (user_id, _, _) => user_id == tx.user_id)
@@ -29,6 +29,13 @@ pub State is saved_state.Stored {
       series_last(before, after),
     )
     proved require kept_series_last
+
+    kept_own_cars = tx.keeps_rule(
+      "only its owner adds, changes or removes a car",
+      cars.all_old_rows(before.cars, car => car.owner == tx.user_id)
+        and cars.all_new_values(before.cars, car => car.owner, owner => owner == tx.user_id),
+    )
+    proved require kept_own_cars
   }
 }
 

@@ -1,10 +1,18 @@
 // These tests break each rule on purpose. The mutations never do, so nothing else would notice if a
 // rule were weakened or removed.
+import ../share/serials { Number, Stamp }
 
+// Ann has a car with engine KE 150.
 fn sample_state() -> State {
   var sample = State {}
   sample.series.insert("KE", Series { assembly: :engine, name: "Kestrel", prefix: "KE" })
+  sample.cars.insert("tourer", tourer("ann"))
   sample
+}
+
+fn tourer(owner_id: Str, engine_number: Number = 150) -> Private<Car> {
+  stamps = Stamps { engine: Stamp { series_id: "KE", number: engine_number } }
+  Private(owner_id, Car { description: Description { model: "Tourer" }, stamps })
 }
 
 // Eve is an expert, Max is the admin, and anyone else is a member.
@@ -40,4 +48,12 @@ test "a series is never removed, or moved to another assembly" {
   moved = Series { assembly: :axle, name: "Kestrel", prefix: "KE" }
   expect broken_by("eve", db => db.series.put("KE", moved)).contains("never removed")
   expect broken_by("eve", db => db.series.remove("KE")).contains("never removed")
+}
+
+test "only its owner adds, changes or removes a car" {
+  expect broken_by("ann", db => db.cars.put("tourer", tourer("ann", engine_number: 151))) == ""
+  other = each("bo", "eve", "max")
+  expect broken_by(other, db => db.cars.put("tourer", tourer(other))).contains("only its owner")
+  expect broken_by(other, db => db.cars.put("new", tourer("ann"))).contains("only its owner")
+  expect broken_by(other, db => db.cars.remove("tourer")).contains("only its owner")
 }

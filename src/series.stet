@@ -16,6 +16,10 @@ fn listed(id: Str, saved: Series) -> ListedSeries {
   ListedSeries { id, assembly: saved.assembly, name: saved.name, prefix: saved.prefix }
 }
 
+pub fn find(db: State, id: Str) -> ListedSeries {
+  listed(id, db.series.get(id) else panic("a series is never removed"))
+}
+
 export query list(_user: User, db: State) -> List<ListedSeries> {
   all = db.series.all().map(row => listed(row.key(), row.value()))
   all.sorted_by(series => (Int(series.assembly), unicode.lower(series.name)))

@@ -2,9 +2,10 @@
 part rules
 
 import server/members
+import server/private_rows { Private }
 import server/saved_state { Tx }
 import server/store
-import ../share/serials { Assembly }
+import ../share/serials { Assembly, Stamps }
 import ./roles { Role }
 
 // A form shows the message that follows each `where`.
@@ -21,14 +22,37 @@ pub type SeriesName = Text
 // One run of numbers that a factory stamped on one kind of assembly.
 pub data Series { assembly: Assembly, name: SeriesName, prefix: Prefix }
 
+// ## Cars
+
+pub type Model = Text
+  where not it.is_blank() and it.char_count() <= 80, "Enter the model, in up to 80 characters."
+
+pub type Year = Int where 1885 <= it <= 2100, "Enter a year with four digits, such as 1934."
+pub type Nickname = Text where it.char_count() <= 40, "Keep the name to 40 characters."
+
+pub data Description { model: Model, year: Year? = none, nickname: Nickname = "" }
+pub data Car { description: Description, stamps: Stamps }
+
+pub data CarIndexes { owner: store.Index<Text> }
+
+pub CarIndexes is store.Indexes<Text, Private<Car>> {
+  fn add_keys(edit self, _id: Text, car: Private<Car>) { @owner.add(car.owner) }
+}
+
 // ## The tables
 
+// A Private row belongs to a car's owner, and only access.stet can look inside one.
 pub type State {
   pub names: store.Table<Text, UserName> = store.Table(),  // by user id
   pub series: store.Table<Text, Series> = store.Table(),
+  pub cars: store.Table<Text, Private<Car>, store.InMemory, CarIndexes> = store.Table(),
 }
 
 pub State is store.Tables
+
+pub fn State.is_series_of(self, series_id: Str, assembly: Assembly) -> Bool {
+  @series.get(series_id)?.assembly == assembly
+}
 
 pub const database = saved_state.Database<State>.new()
 

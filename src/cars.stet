@@ -1,0 +1,91 @@
+// A member's cars, and the numbers that are stamped on them.
+import calls { Edit, Seen }
+import server/backend { Tx, User }
+import server/private_rows { Private }
+import ../share/serials { Assembly, Stamp, Stamps }
+import ./access { OpenCar }
+import ./account
+import ./series { ListedSeries }
+import ./state { Car, Description, State }
+
+// A stamp, with the series that it names.
+pub data Marking { key assembly: Assembly, stamp: Stamp, series: ListedSeries? }
+
+// A car with its full numbers, for its owner or an expert.
+pub data ShownCar {
+  key id: Text,
+  description: Description,
+  owner: Text,
+  is_mine: Bool,
+  markings: List<Marking>,
+}
+
+pub data NewCar { description: Description, stamps: Stamps = Stamps {} }
+
+pub fn marking(db: State, assembly: Assembly, stamp: Stamp) -> Marking {
+  Marking { assembly, stamp, series: stamp.series_id.map(id => series.find(db, id)) }
+}
+
+pub fn shown(db: State, user: User, found: OpenCar) -> ShownCar {
+  ShownCar {
+    id: found.id,
+    description: found.car.description,
+    owner: account.name_of(db, found.owner_id),
+    is_mine: found.owner_id == user.id,
+    markings: Assembly.all.map(assembly => marking(db, assembly, found.car.stamps.on(assembly))),
+  }
+}
+
+export query mine(user: User, db: State) -> List<ShownCar> {
+  access.own_cars(db, user).map(found => shown(db, user, found))
+}
+
+export query one(user: User, db: State, id: Text) -> ShownCar {
+  shown(db, user, access.car(db, user, id))
+}
+
+export mutation add(user: User, edit db: State, edit tx: Tx, car: NewCar) -> Text {
+  for assembly in Assembly.all { check_series(db, assembly, car.stamps.on(assembly)) }
+  id = tx.new_id()
+  db.cars.insert(id, Private(user.id, Car { description: car.description, stamps: car.stamps }))
+  id
+}
+
+export mutation describe(
+  user: User,
+  edit db: State,
+  id: Text,
+  change: Edit<Description>,
+) -> Description {
+  saved = access.own_car(db, user, id)
+  description = change.over(saved.description)
+  db.cars.put(id, Private(user.id, Car { ..saved, description }))
+  description
+}
+
+// For a number that was unknown or misread.
+export mutation correct(
+  user: User,
+  edit db: State,
+  id: Text,
+  assembly: Assembly,
+  change: Edit<Stamp>,
+) -> Stamp {
+  var car = access.own_car(db, user, id)
+  stamp = change.over(car.stamps.on(assembly))
+  check_series(db, assembly, stamp)
+  car.stamps.set(assembly, stamp)
+  db.cars.put(id, Private(user.id, car))
+  stamp
+}
+
+export mutation remove(user: User, edit db: State, id: Text, seen: Seen<Description>) {
+  seen.check_unchanged(access.own_car(db, user, id).description)
+  db.cars.remove(id)
+}
+
+pub fn check_series(db: State, assembly: Assembly, stamp: Stamp) {
+  if stamp.series_id is some(id) and not db.is_series_of(id, assembly) {
+    fail calls.invalid("Choose one of the {assembly.name} series from the list.")
+  }
+}

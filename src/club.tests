@@ -1,0 +1,45 @@
+// The small club that the scenes start from.
+import server/scenarios { TestClient }
+import ../share/serials { Assembly, Number, Stamp, Stamps }
+import ./account { joined }
+import ./cars { NewCar }
+import ./people { invited }
+import ./series { Naming }
+import ./state { Description, SeriesName }
+
+// The ids of the series, by their prefixes.
+pub data SeriesIds { kc: Text, ke: Text, me: Text, ba: Text }
+
+// Eve is an expert. Ann's tourer has chassis KC 4321 and engine KE 12345, and its axle is a BA
+// whose number is unknown.
+pub type Club { pub eve: TestClient, pub ann: TestClient, pub series: SeriesIds, pub tourer: Text }
+
+pub fn new_club() -> Club {
+  (eve, ann) = (invited("eve", :expert).0, joined("ann"))
+  ids = SeriesIds {
+    kc: add_series(eve, :chassis, "Kestrel", "KC"),
+    ke: add_series(eve, :engine, "Kestrel", "KE"),
+    me: add_series(eve, :engine, "Merlin", "ME"),
+    ba: add_series(eve, :axle, "Banjo", "BA"),
+  }
+
+  tourer = ann.send(Server.cars.add(new_tourer(ids, 12345)))
+  Club { eve, ann, series: ids, tourer }
+}
+
+fn add_series(expert: TestClient, assembly: Assembly, name: SeriesName, prefix: Str) -> Text {
+  expert.send(Server.series.add(assembly, Naming { name, prefix }))
+}
+
+pub fn new_tourer(ids: SeriesIds, engine_number: Number?) -> NewCar {
+  NewCar {
+    description: Description { model: "Kestrel Tourer", year: 1934 },
+    stamps: Stamps {
+      chassis: stamp(ids.kc, 4321),
+      engine: stamp(ids.ke, engine_number),
+      axle: stamp(ids.ba, none),
+    },
+  }
+}
+
+pub fn stamp(series_id: Str, number: Number?) -> Stamp { Stamp { series_id, number } }
