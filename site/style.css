@@ -27,7 +27,19 @@
 .eyebrow { font-size: .75rem; font-weight: 600; letter-spacing: .1em; text-transform: uppercase; color: var(--muted-foreground) }
 .serial { font-family: var(--font-stamped); font-size: .95em; white-space: nowrap }
 
+/* Layout */
+.beside { display: grid; grid-template-columns: minmax(0, 1fr) 22rem; gap: 2.5rem; align-items: start }
+.plates { display: grid; grid-template-columns: repeat(auto-fill, minmax(min(20rem, 100%), 1fr)); gap: 1.25rem }
+.plates > a { display: grid; border-radius: 10px; text-decoration: none }
+.plates > a:hover { filter: brightness(1.05) }
+
+@media (max-width: 56rem) {
+  .beside { grid-template-columns: minmax(0, 1fr); gap: 1.5rem }
+}
+
 /* Forms */
+.fields { display: grid; grid-template-columns: repeat(auto-fit, minmax(min(14rem, 100%), 1fr)); gap: 1rem }
+.long-form { max-width: 52rem }
 .short-form { max-width: 28rem }
 
 /* Signing in */

@@ -1,3 +1,4 @@
+import test_tabs { css }
 import server/scenarios { anonymous, kill, start }
 import ./account { joined, signed_in }
 import ./club { new_club, new_tourer, stamp }
@@ -59,5 +60,57 @@ test "a car is added once, even if it's sent again after a restart" with scenari
     start([])
     expect same_call.send(Server.cars.add(new_tourer(club.series, 7))) == id
     expect club.ann.send(Server.cars.mine()).map(car => car.id) == [copy club.tourer, id]
+  })
+}
+
+// ## Through the page
+
+test "a member adds a car, is told of a mistyped number, and fills in an unknown one later"
+    with scenarios, test_tabs {
+  play(() => {
+    _ = new_club()
+    tab = joined("bo").open_tab("/")
+    expect tab.has_text(css("main"), "Begin by adding your car.")
+    tab.click("Add a car")
+    tab.type("Make and model", "Kestrel Saloon")
+    tab.type("Year", "1936")
+    tab.type("Chassis series", "Kestrel (KC)")
+    tab.type("Chassis number", "5002")
+    tab.type("Engine series", "Merlin (ME)")
+    tab.type("Engine number", "-77")
+    tab.click("Add this car")
+    expect tab.is_visible("Enter just the digits, up to nine of them.")
+    tab.type("Engine number", "77")
+    tab.click("Add this car")
+    expect tab.texts(css(".plate dd")) == ["KC 5002", "ME 77", "Unknown"]
+
+    tab.click("Fill in the axle number")
+    tab.type("Axle series", "Banjo (BA)")
+    tab.type("Axle number", "900")
+    tab.click("Save")
+    tab.click("Garage")
+    expect tab.texts(css(".plate .maker")) == ["1936 Kestrel Saloon"]
+    expect tab.texts(css(".plate dd")) == ["KC 5002", "ME 77", "BA 900"]
+  })
+}
+
+test "an owner renames a car and removes it, and an expert has no such buttons"
+    with scenarios, test_tabs {
+  play(() => {
+    club = new_club()
+    expert = club.eve.open_tab("/cars/{club.tourer}")
+    expect expert.texts(css(".plate dd")) == ["KC 4321", "KE 12345", "Unknown"]
+    expect expert.count(css("main button")) == 0
+
+    tab = club.ann.open_tab("/cars/{club.tourer}")
+    tab.click("More for this car")
+    tab.click("Edit its details")
+    tab.type("What you call it", "Gertie")
+    tab.click("Save")
+    expect tab.is_visible("“Gertie”")
+    tab.click("More for this car")
+    tab.click("Remove this car")
+    tab.click("Remove")
+    expect tab.address() == "/" and tab.count(css(".plate")) == 0
   })
 }

@@ -7,7 +7,7 @@ import ./people { invited }
 test "an expert adds and renames a series, and a member can only read them"
     with scenarios, test_tabs {
   play(() => {
-    tab = invited("eve", :expert).0.open_tab("/")
+    tab = invited("eve", :expert).0.open_tab("/series")
     for (assembly, name, prefix) in [("Axle", "Banjo", ""), ("Engine", "Kestral", "KE")] {
       tab.click("Add a series")
       tab.type("Assembly", assembly)
@@ -20,7 +20,7 @@ test "an expert adds and renames a series, and a member can only read them"
     tab.type("Name", "Kestrel")
     tab.click("Save")
 
-    member = joined("ann").open_tab("/")
+    member = joined("ann").open_tab("/series")
     expect member.texts(css("tbody td")) == ["Kestrel", "Engine", "KE", "Banjo", "Axle", "None"]
     expect not member.is_visible("Add a series")
   })

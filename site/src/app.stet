@@ -3,6 +3,8 @@ import calls { CallError }
 import site
 import ./layout { Layout }
 import ./account_screen
+import ./car_screen
+import ./garage_screen
 import ./people_screen
 import ./reset_screens
 import ./series_screen

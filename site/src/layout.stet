@@ -32,9 +32,10 @@ pub view Shell(children: view()) in Layout {
     <header>
       <a class="brand" href="/"><Icon name={icons.car_front}/>"Right for Your Chassis Number"</a>
       <nav>
-        <NavLink href="/" section=""><Icon name={icons.hash}/>"Series"</NavLink>
+        <NavLink href="/" sections={["", "cars"]}><Icon name={icons.warehouse}/>"Garage"</NavLink>
+        <NavLink href="/series" sections={["series"]}><Icon name={icons.hash}/>"Series"</NavLink>
         if @me.role is :admin {
-          <NavLink href="/people" section="people"><Icon name={icons.users}/>"People"</NavLink>
+          <NavLink href="/people" sections={["people"]}><Icon name={icons.users}/>"People"</NavLink>
         }
       </nav>
       <div class="row">
@@ -48,9 +49,9 @@ pub view Shell(children: view()) in Layout {
   <toasts.ToastList/>
 }
 
-// `section` is the first part of the addresses under which this link is the current one.
-view NavLink(section: Str, children: view(), ...a) {
-  live is_current = (router.segments().first() else "") == section
+// The link is the current one at any address that begins with one of `sections`.
+view NavLink(sections: List<Text>, children: view(), ...a) {
+  live is_current = sections.has(router.segments().first() else "")
 
   <a aria-current={if @is_current { "page" }} ...>
     children()
@@ -67,4 +68,11 @@ pub view Field(label: Str, hint: Str = "", ...input) {
       if not hint.is_empty() { <small>{hint}</small> }
     </label>
   </div>
+}
+
+pub view DialogButtons(accept: Str, on.cancel) {
+  <footer>
+    <button type="button" on.click={on.cancel()}>"Cancel"</button>
+    <button class="primary">{accept}</button>
+  </footer>
 }

@@ -5,9 +5,9 @@ import widgets/dialog { Dialog }
 import ../../share/serials { Assembly }
 import ../../src/account
 import ../../src/series { ListedSeries, Naming }
-import ./layout { Field, Shell }
+import ./layout { DialogButtons, Field, Shell }
 
-view SeriesScreen() at "/" in Shell {
+view SeriesScreen() at "/series" in Shell {
   live all = await Server.series.list()
   live me = await Server.account.me()
   live columns = series_columns(@me.role is :expert)
@@ -95,10 +95,7 @@ view NewSeriesDialog(on.close) {
         </select>
       </label>
       <NamingFields naming={edit @draft}/>
-      <footer>
-        <button type="button" on.click={on.close()}>"Cancel"</button>
-        <button class="primary">"Add"</button>
-      </footer>
+      <DialogButtons accept="Add" on.cancel={on.close()}/>
     </form>
   </Dialog>
 }
@@ -117,10 +114,7 @@ view RenameDialog(series: ListedSeries, on.close) {
     >
       <h2>"Rename a series"</h2>
       <NamingFields naming={edit @draft}/>
-      <footer>
-        <button type="button" on.click={on.close()}>"Cancel"</button>
-        <button class="primary">"Save"</button>
-      </footer>
+      <DialogButtons accept="Save" on.cancel={on.close()}/>
     </form>
   </Dialog>
 }

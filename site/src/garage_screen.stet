@@ -1,0 +1,68 @@
+// The first screen, with a member's cars, and the form that adds one.
+import editing { Draft }
+import icons { Icon }
+import router
+import ../../src/cars { NewCar }
+import ../../src/series
+import ./car_fields { DescriptionFields, StampFields }
+import ./layout { Shell }
+import ./plate { Plate }
+import ./wording
+
+view Garage() at "/" in Shell {
+  live my_cars = await Server.cars.mine()
+
+  <title>"Your garage"</title>
+  <header>
+    <h1>"Your garage"</h1>
+    <a class="button" class.primary={@my_cars.is_empty()} href="/cars/new">"Add a car"</a>
+  </header>
+  if @my_cars.is_empty() {
+    <div class="empty">
+      <Icon name={icons.car_front}/>
+      <p>"Begin by adding your car. The experts go by its chassis, engine and axle numbers."</p>
+    </div>
+  }
+  <div class="plates">
+    for car in @my_cars {
+      <a href="/cars/{car.id}" aria-label={wording.car_title(car.description)}>
+        <Plate car={car}/>
+      </a>
+    }
+  </div>
+}
+
+view NewCarScreen() at "/cars/new" in Shell {
+  live all_series = await Server.series.list()
+  var draft = Draft<NewCar>.blank()
+
+  <title>"Add a car"</title>
+  <header>
+    <hgroup>
+      <h1>"Add a car"</h1>
+      <p>"Only you and the experts see the full numbers."</p>
+    </hgroup>
+  </header>
+  <form
+    class="card long-form"
+    edits={edit @draft}
+    key={1}
+    on.submit={
+      id = await Server.cars.add(form)
+      router.replace("/cars/{id}")
+    }
+  >
+    <DescriptionFields description={edit @draft.description}/>
+    <h2>"What's in the car today"</h2>
+    <p class="muted">
+      "Read each number off the part itself, since the maker's plate won't know of a later swap. If you aren't sure of one, leave it blank: a guess could bring you the wrong advice."
+    </p>
+    <StampFields assembly={:chassis} all_series={@all_series} stamp={edit @draft.stamps.chassis}/>
+    <StampFields assembly={:engine} all_series={@all_series} stamp={edit @draft.stamps.engine}/>
+    <StampFields assembly={:axle} all_series={@all_series} stamp={edit @draft.stamps.axle}/>
+    <footer>
+      <button type="button" on.click={router.push("/")}>"Cancel"</button>
+      <button class="primary">"Add this car"</button>
+    </footer>
+  </form>
+}
