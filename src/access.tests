@@ -1,9 +1,16 @@
+import calls { Edit, Seen }
+import time
 import server/access_test { Customer }
-import server/scenarios { anonymous }
+import server/scenarios { TestClient, anonymous }
 import server/two_worlds
 import ./account { joined, signed_in }
+import ./cars { NewCar }
+import ./club { stamp }
 import ./main { play }
 import ./people { invited }
+import ./series { Naming }
+import ./state { Description }
+import ./swaps { NewSwap }
 
 // This finds each export by itself, and fails if a member can see or change what's another's, or
 // use what's only for experts or admins. What's meant for every member is listed here.
@@ -13,6 +20,7 @@ test "each route keeps users apart" with scenarios {
     :shared("/_calls/account/join"),
     :shared("/_calls/reset/*"),
     :shared("/_calls/series/list"),
+    :shared_input("/_calls/*", "series_id"),
   ])
 }
 
@@ -41,6 +49,9 @@ fn set_up_users(name: Str) -> Customer {
   expect signed_out.post("/_calls/sign_out", "").status() == 204
   ((expert, _), (leaver, leaver_id)) =
     (invited("expert-{name}", :expert), invited("left-{name}", :expert))
+  series_id =
+    expert.send(Server.series.add(:engine, Naming { name: "Type {name.size}", prefix: "" }))
+  _ = record_a_car(user, name, series_id)
   Customer {
     people: [user],
     staff: [copy expert, copy admin],
@@ -48,4 +59,20 @@ fn set_up_users(name: Str) -> Customer {
     refused: [(signed_out, "/_calls/account/me"), (expert, for_admins), (copy admin, for_experts)],
     leavers: [(leaver, admin.new_call(Server.people.set_disabled(leaver_id, true)))],
   }
+}
+
+// Sends the calls that the test couldn't make up, and returns the car's id.
+fn record_a_car(owner: TestClient, name: Str, series_id: Str) -> Text {
+  var car = NewCar { description: Description { model: "Tourer of {name}", year: 1934 } }
+  car.stamps.engine = stamp(series_id, 100)
+  id = owner.send(Server.cars.add(car))
+  _ = owner.send(Server.cars.describe(id, Edit.of(car.description, car.description)))
+  _ = owner.send(
+    Server.cars.correct(id, :engine, Edit.of(car.stamps.engine, stamp(series_id, 101)))
+  )
+
+  swap = NewSwap { fitted: stamp(series_id, 102), date: time.Date.parse("2020-01-01") }
+  owner.send(Server.swaps.record(Seen.of(owner.send(Server.cars.one(id))), :engine, swap))
+  owner.send(Server.swaps.undo(Seen.of(owner.send(Server.cars.one(id))), :engine))
+  id
 }

@@ -1,5 +1,6 @@
 // A member's cars, and the numbers that are stamped on them.
 import calls { Edit, Seen }
+import time
 import server/backend { Tx, User }
 import server/private_rows { Private }
 import ../share/serials { Assembly, Stamp, Stamps }
@@ -11,6 +12,8 @@ import ./state { Car, Description, State }
 // A stamp, with the series that it names.
 pub data Marking { key assembly: Assembly, stamp: Stamp, series: ListedSeries? }
 
+pub data ShownSwap { removed: Marking, date: time.Date? }
+
 // A car with its full numbers, for its owner or an expert.
 pub data ShownCar {
   key id: Text,
@@ -18,6 +21,7 @@ pub data ShownCar {
   owner: Text,
   is_mine: Bool,
   markings: List<Marking>,
+  swaps: List<ShownSwap>,
 }
 
 pub data NewCar { description: Description, stamps: Stamps = Stamps {} }
@@ -33,7 +37,18 @@ pub fn shown(db: State, user: User, found: OpenCar) -> ShownCar {
     owner: account.name_of(db, found.owner_id),
     is_mine: found.owner_id == user.id,
     markings: Assembly.all.map(assembly => marking(db, assembly, found.car.stamps.on(assembly))),
+    swaps: found.car.swaps.map(swap => {
+      ShownSwap { removed: marking(db, swap.assembly, swap.removed), date: swap.date }
+    }),
   }
+}
+
+// The user's own car, provided that it's still as their screen showed it.
+pub fn as_seen(db: State, user: User, seen: Seen<ShownCar>) -> Car {
+  id = seen.value.id
+  car = access.own_car(db, user, id)
+  seen.check_unchanged(shown(db, user, OpenCar { id, owner_id: user.id, car }))
+  car
 }
 
 export query mine(user: User, db: State) -> List<ShownCar> {
@@ -79,9 +94,9 @@ export mutation correct(
   stamp
 }
 
-export mutation remove(user: User, edit db: State, id: Text, seen: Seen<Description>) {
-  seen.check_unchanged(access.own_car(db, user, id).description)
-  db.cars.remove(id)
+export mutation remove(user: User, edit db: State, seen: Seen<ShownCar>) {
+  _ = as_seen(db, user, seen)
+  db.cars.remove(seen.value.id)
 }
 
 pub fn check_series(db: State, assembly: Assembly, stamp: Stamp) {

@@ -31,8 +31,7 @@ test "an expert can see a member's car, but can't change or remove it" with scen
     expect club.eve.send(
       Server.cars.describe(club.tourer, Edit.of(description, description))
     ) fails e and e.kind is :forbidden
-    expect club.eve.send(Server.cars.remove(club.tourer, Seen.of(description))) fails e
-      and e.kind is :forbidden
+    expect club.eve.send(Server.cars.remove(club.seen_tourer())) fails e and e.kind is :forbidden
   })
 }
 

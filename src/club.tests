@@ -1,11 +1,13 @@
 // The small club that the scenes start from.
+import calls { Seen }
 import server/scenarios { TestClient }
 import ../share/serials { Assembly, Number, Stamp, Stamps }
 import ./account { joined }
-import ./cars { NewCar }
+import ./cars { NewCar, ShownCar }
 import ./people { invited }
 import ./series { Naming }
 import ./state { Description, SeriesName }
+import ./swaps { NewSwap }
 
 // The ids of the series, by their prefixes.
 pub data SeriesIds { kc: Text, ke: Text, me: Text, ba: Text }
@@ -43,3 +45,9 @@ pub fn new_tourer(ids: SeriesIds, engine_number: Number?) -> NewCar {
 }
 
 pub fn stamp(series_id: Str, number: Number?) -> Stamp { Stamp { series_id, number } }
+
+pub fn Club.seen_tourer(self) -> Seen<ShownCar> { Seen.of(@ann.send(Server.cars.one(@tourer))) }
+
+pub fn Club.swap_engine(self, fitted: Stamp) {
+  @ann.send(Server.swaps.record(@seen_tourer(), :engine, NewSwap { fitted }))
+}

@@ -1,11 +1,12 @@
 // What the server saves. rules.stet has the rules that every change to it has to follow.
 part rules
 
+import time
 import server/members
 import server/private_rows { Private }
 import server/saved_state { Tx }
 import server/store
-import ../share/serials { Assembly, Stamps }
+import ../share/serials { Assembly, Stamp, Stamps }
 import ./roles { Role }
 
 // A form shows the message that follows each `where`.
@@ -31,7 +32,10 @@ pub type Year = Int where 1885 <= it <= 2100, "Enter a year with four digits, su
 pub type Nickname = Text where it.char_count() <= 40, "Keep the name to 40 characters."
 
 pub data Description { model: Model, year: Year? = none, nickname: Nickname = "" }
-pub data Car { description: Description, stamps: Stamps }
+pub data Swap { assembly: Assembly, removed: Stamp, date: time.Date? }
+
+// `swaps` has the oldest first.
+pub data Car { description: Description, stamps: Stamps, swaps: List<Swap> = [] }
 
 pub data CarIndexes { owner: store.Index<Text> }
 

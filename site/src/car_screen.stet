@@ -4,9 +4,10 @@ import icons { Icon }
 import router
 import widgets/dialog
 import widgets/menus { Menu, MenuItem }
-import ../../src/cars { Marking, ShownCar }
-import ../../src/series { ListedSeries }
-import ./car_dialogs { CorrectionDialog, DescriptionDialog }
+import ../../src/cars { ShownCar }
+import ../../src/series
+import ./assembly_row { AssemblyRow }
+import ./car_dialogs { DescriptionDialog }
 import ./layout { Shell }
 import ./plate { Plate }
 import ./wording
@@ -40,7 +41,7 @@ view CarScreen(id: Text) at "/cars/{id}" in Shell {
 }
 
 view CarMenu(car: ShownCar) {
-  live decision = calls.deciding_on(car.description)
+  live decision = calls.deciding_on(car)
   var is_editing = false
 
   action remove() {
@@ -53,7 +54,7 @@ view CarMenu(car: ShownCar) {
       accept: "Remove",
       is_destructive: true,
     ) {
-      await Server.cars.remove(car.id, @decision.seen)
+      await Server.cars.remove(@decision.seen)
       router.replace("/")
     }
   }
@@ -66,37 +67,4 @@ view CarMenu(car: ShownCar) {
   if @is_editing {
     <DescriptionDialog car={car} on.close={@is_editing = false}/>
   }
-}
-
-view AssemblyRow(car: ShownCar, marking: Marking, all_series: List<ListedSeries>) {
-  live name = marking.assembly.name
-  var is_correcting = false
-
-  <li>
-    <div>
-      <strong>
-        "{marking.assembly.label} " <span class="serial">{wording.serial(marking)}</span>
-      </strong>
-      if not marking.stamp.note.is_blank() { <small>{marking.stamp.note}</small> }
-      if not marking.stamp.is_known() {
-        <small class="warning">
-          "No {@name} advice can match until its series and number are known."
-        </small>
-      }
-    </div>
-    if car.is_mine {
-      verb = if marking.stamp.is_known() { "Correct" } else { "Fill in" }
-      <button class="small" aria-label="{verb} the {@name} number" on.click={@is_correcting = true}>
-        {verb}
-      </button>
-    }
-    if @is_correcting {
-      <CorrectionDialog
-        car_id={car.id}
-        marking={marking}
-        all_series={all_series}
-        on.close={@is_correcting = false}
-      />
-    }
-  </li>
 }
