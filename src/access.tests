@@ -5,12 +5,13 @@ import server/scenarios { TestClient, anonymous }
 import server/two_worlds
 import ./account { joined, signed_in }
 import ./cars { NewCar }
-import ./club { stamp }
+import ./club { stamp, writing }
 import ./main { play }
 import ./people { invited }
 import ./series { Naming }
 import ./state { Description }
 import ./swaps { NewSwap }
+import ./answers
 
 // This finds each export by itself, and fails if a member can see or change what's another's, or
 // use what's only for experts or admins. What's meant for every member is listed here.
@@ -20,6 +21,7 @@ test "each route keeps users apart" with scenarios {
     :shared("/_calls/account/join"),
     :shared("/_calls/reset/*"),
     :shared("/_calls/series/list"),
+    :shared("/_calls/answers/one"),
     :shared_input("/_calls/*", "series_id"),
   ])
 }
@@ -40,7 +42,9 @@ test "only an admin can tell what a member's email address is" with scenarios {
 }
 
 const for_admins = "/_calls/people/*"
-const for_experts = "/_calls/series/add /_calls/series/rename"
+
+const for_experts =
+  "/_calls/series/* /_calls/answers/* except /_calls/series/list /_calls/answers/one"
 
 // This is called for each of two users, on one server. If the test can't make an export work, it
 // prints a line to add here.
@@ -52,6 +56,7 @@ fn set_up_users(name: Str) -> Customer {
   series_id =
     expert.send(Server.series.add(:engine, Naming { name: "Type {name.size}", prefix: "" }))
   _ = record_a_car(user, name, series_id)
+  _ = expert.send(Server.answers.write(writing("Plug gap", series_id, 1, 500)))
   Customer {
     people: [user],
     staff: [copy expert, copy admin],

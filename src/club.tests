@@ -1,8 +1,10 @@
 // The small club that the scenes start from.
-import calls { Seen }
+import calls { Edit, Seen }
 import server/scenarios { TestClient }
-import ../share/serials { Assembly, Number, Stamp, Stamps }
+import ../share/serials { Assembly, Number, Range, Stamp, Stamps }
+import ../share/topics { Topic }
 import ./account { joined }
+import ./answers { Version, Writing }
 import ./cars { NewCar, ShownCar }
 import ./people { invited }
 import ./series { Naming }
@@ -50,4 +52,40 @@ pub fn Club.seen_tourer(self) -> Seen<ShownCar> { Seen.of(@ann.send(Server.cars.
 
 pub fn Club.swap_engine(self, fitted: Stamp) {
   @ann.send(Server.swaps.record(@seen_tourer(), :engine, NewSwap { fitted }))
+}
+
+pub fn writing(
+  title: Str,
+  series_id: Str,
+  first: Number,
+  last: Number?,
+  topic: Topic = :ignition,
+) -> Writing {
+  Writing { topic, title, body: "All about {title}.", series_id, range: Range { first, last } }
+}
+
+// Has Eve add an answer to the library, and returns its id.
+pub fn Club.write(
+  self,
+  title: Str,
+  series_id: Str,
+  first: Number,
+  last: Number?,
+  topic: Topic = :ignition,
+) -> Text {
+  @eve.send(Server.answers.write(writing(title, series_id, first, last, topic: topic)))
+}
+
+pub fn Club.seen_answer(self, id: Str) -> Seen<Version> {
+  Seen.of(@eve.send(Server.answers.one(id)).version)
+}
+
+pub fn Club.revise_range(self, id: Str, first: Number, last: Number?) {
+  saved = @eve.send(Server.answers.one(id)).writing
+  revised = Writing { ..saved, range: Range { first, last } }
+  _ = @eve.send(Server.answers.revise(id, Edit.of(saved, revised)))
+}
+
+pub fn Club.withdraw(self, id: Str) {
+  @eve.send(Server.answers.set_withdrawn(@seen_answer(id), true))
 }

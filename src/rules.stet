@@ -9,7 +9,7 @@ pub State is saved_state.Stored {
 
   fn rules(before: State, after: State, edit tx: Tx) {
     // A new table won't compile until it's listed here, as a reminder to give it rules.
-    State { names, series, cars } = after
+    State { names, series, cars, answers } = after
     is_expert = roles.is_expert(tx.role)
 
     only_own_name = names.all_changes(before.names, (user_id, _, _) => user_id == tx.user_id)
@@ -36,6 +36,24 @@ pub State is saved_state.Stored {
         and cars.all_new_values(before.cars, car => car.owner, owner => owner == tx.user_id),
     )
     proved require kept_own_cars
+
+    kept_answers_by_experts = tx.keeps_rule(
+      "only an expert changes an answer, and none is deleted",
+      answers.all_changes(before.answers, (_, _, now) => is_expert and now is not none),
+    )
+    proved require kept_answers_by_experts
+
+    kept_answers_signed = tx.keeps_rule(
+      "an answer is signed by whoever wrote it, and by whoever revised it",
+      answers_are_signed(before, after, tx.user_id),
+    )
+    proved require kept_answers_signed
+
+    kept_scopes = tx.keeps_rule(
+      "an answer names a series of its own assembly",
+      scopes_are_listed(before, after),
+    )
+    proved require kept_scopes
   }
 }
 
@@ -44,4 +62,21 @@ fn series_last(before: State, after: State) -> Bool {
   after.series.all_changes(before.series, (_, was, now) => {
     was is none or was?.assembly == now?.assembly
   })
+}
+
+fn answers_are_signed(before: State, after: State, user_id: Str) -> Bool {
+  after.answers.all_changes(before.answers, (_, was, now) => {
+    answer = now else return true
+    earlier = was else return answer.written.by == user_id
+    is_revised = answer.revised?.by == user_id and answer.revision > earlier.revision
+    answer.written == earlier.written and (answer.advice == earlier.advice or is_revised)
+  })
+}
+
+fn scopes_are_listed(before: State, after: State) -> Bool {
+  after.answers.all_new_values(
+    before.answers,
+    answer => answer.advice.scope,
+    scope => after.is_series_of(scope.series_id, scope.assembly),
+  )
 }

@@ -1,13 +1,29 @@
 // These tests break each rule on purpose. The mutations never do, so nothing else would notice if a
 // rule were weakened or removed.
-import ../share/serials { Number, Stamp }
+import ../share/serials { Number, Range, Stamp }
 
-// Ann has a car with engine KE 150.
+// Ann has a car with engine KE 150, and Eve has written an answer for KE 100 to 200.
 fn sample_state() -> State {
   var sample = State {}
   sample.series.insert("KE", Series { assembly: :engine, name: "Kestrel", prefix: "KE" })
   sample.cars.insert("tourer", tourer("ann"))
+  sample.answers.insert("gap", answer_by("eve"))
   sample
+}
+
+fn signed_by(user_id: Str) -> Signed { Signed { by: user_id, at: Moment.epoch() } }
+
+fn answer_by(user_id: Str) -> Answer {
+  scope = Scope { assembly: :engine, series_id: "KE", range: Range { first: 100, last: 200 } }
+  advice = Advice { topic: :ignition, title: "Plug gap", body: "18 thou.", scope }
+  Answer { advice, written: signed_by(user_id) }
+}
+
+// Returns the rule that Eve would break by saving her answer under `id`, with this edit.
+fn broken_by_answer(id: Str, make_edit: fn(edit Answer)) -> Text {
+  var answer = answer_by("eve")
+  make_edit(edit answer)
+  broken_by("eve", db => db.answers.put(id, answer))
 }
 
 fn tourer(owner_id: Str, engine_number: Number = 150) -> Private<Car> {
@@ -56,4 +72,21 @@ test "only its owner adds, changes or removes a car" {
   expect broken_by(other, db => db.cars.put("tourer", tourer(other))).contains("only its owner")
   expect broken_by(other, db => db.cars.put("new", tourer("ann"))).contains("only its owner")
   expect broken_by(other, db => db.cars.remove("tourer")).contains("only its owner")
+}
+
+test "only an expert changes an answer, and none is deleted" {
+  expect broken_by("eve", db => db.answers.put("new", answer_by("eve"))) == ""
+  other = each("ann", "max")
+  expect broken_by(other, db => db.answers.put("new", answer_by(other))).contains("only an expert")
+  expect broken_by("eve", db => db.answers.remove("gap")).contains("none is deleted")
+}
+
+test "an answer is signed by whoever wrote it, and by whoever revised it" {
+  expect broken_by_answer(each("gap", "new"), it => it.written.by = "fay").contains("is signed")
+  expect broken_by_answer("gap", it => it.advice.body = "25 thou.").contains("is signed")
+}
+
+test "an answer names a series of its own assembly" {
+  expect broken_by_answer("new", it => it.advice.scope.assembly = :axle).contains("own assembly")
+  expect broken_by_answer("new", it => it.advice.scope.series_id = "ME").contains("own assembly")
 }

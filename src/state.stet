@@ -6,12 +6,19 @@ import server/members
 import server/private_rows { Private }
 import server/saved_state { Tx }
 import server/store
+import ../share/matching { Scope }
 import ../share/serials { Assembly, Stamp, Stamps }
+import ../share/topics { Topic }
 import ./roles { Role }
 
 // A form shows the message that follows each `where`.
 pub type UserName = Text
   where not it.is_blank() and it.char_count() <= 100, "Enter a name of up to 100 characters."
+
+// Who did something, and when.
+pub data Signed { by: Text, at: Moment }
+
+pub fn signed(tx: Tx) -> Signed { Signed { by: tx.user_id, at: tx.now } }
 
 // ## Number series
 
@@ -43,6 +50,26 @@ pub CarIndexes is store.Indexes<Text, Private<Car>> {
   fn add_keys(edit self, _id: Text, car: Private<Car>) { @owner.add(car.owner) }
 }
 
+// ## Answers
+
+pub type Title = Text
+  where not it.is_blank() and it.char_count() <= 120, "Enter a summary of up to 120 characters."
+
+pub type Body = Text
+  where not it.is_blank() and it.char_count() <= 6_000,
+    "Enter some text, of up to 6,000 characters."
+
+pub data Advice { topic: Topic, title: Title, body: Body, scope: Scope }
+
+// `revision` goes up with each change to the advice.
+pub data Answer {
+  advice: Advice,
+  written: Signed,
+  revised: Signed? = none,
+  revision: Int = 1,
+  is_withdrawn: Bool = false,
+}
+
 // ## The tables
 
 // A Private row belongs to a car's owner, and only access.stet can look inside one.
@@ -50,6 +77,7 @@ pub type State {
   pub names: store.Table<Text, UserName> = store.Table(),  // by user id
   pub series: store.Table<Text, Series> = store.Table(),
   pub cars: store.Table<Text, Private<Car>, store.InMemory, CarIndexes> = store.Table(),
+  pub answers: store.Table<Text, Answer> = store.Table(),
 }
 
 pub State is store.Tables

@@ -1,0 +1,110 @@
+// The experts' answers. Each says which numbers it holds for, and nothing about who asked.
+import calls { Edit, Seen }
+import server/backend { Tx, User }
+import ../share/matching { Scope }
+import ../share/serials { Range }
+import ../share/topics { Topic }
+import ./access
+import ./account
+import ./series { ListedSeries }
+import ./state { Advice, Answer, Body, State, Title }
+
+// What an expert fills in. The series says which assembly it's for.
+pub data Writing { topic: Topic, title: Title, body: Body, series_id: Text, range: Range }
+
+// An answer as someone saw it when they decided to act on it.
+pub data Version { id: Text, revision: Int, is_withdrawn: Bool }
+
+pub data Signature { name: Text, at: Moment }
+
+pub data ShownAnswer {
+  key id: Text,
+  version: Version,
+  writing: Writing,
+  series: ListedSeries,
+  written: Signature,
+  revised: Signature?,
+}
+
+pub fn version(id: Str, answer: Answer) -> Version {
+  Version { id, revision: answer.revision, is_withdrawn: answer.is_withdrawn }
+}
+
+fn writing_of(advice: Advice) -> Writing {
+  Advice { topic, title, body, scope } = advice
+  Writing { topic, title, body, series_id: scope.series_id, range: scope.range }
+}
+
+pub fn signature(db: State, signed: state.Signed) -> Signature {
+  Signature { name: account.name_of(db, signed.by), at: signed.at }
+}
+
+pub fn shown(db: State, id: Str, answer: Answer) -> ShownAnswer {
+  ShownAnswer {
+    id,
+    version: version(id, answer),
+    writing: writing_of(answer.advice),
+    series: series.find(db, answer.advice.scope.series_id),
+    written: signature(db, answer.written),
+    revised: answer.revised.map(signed => signature(db, signed)),
+  }
+}
+
+// Every member may read every answer.
+pub fn find(db: State, id: Str) -> Answer {
+  db.answers.get(id) else fail calls.not_found("There's no such answer in the library.")
+}
+
+// The saved answer, provided that it's still as the screen showed it.
+pub fn as_seen(db: State, seen: Seen<Version>) -> Answer {
+  answer = find(db, seen.value.id)
+  seen.check_unchanged(version(seen.value.id, answer))
+  answer
+}
+
+fn advice_from(db: State, writing: Writing) -> Advice {
+  Writing { topic, title, body, series_id, range } = writing
+  assembly = db.series.get(series_id)?.assembly else fail calls.invalid(
+    "Choose the assembly and series that this holds for.",
+    field: "series_id",
+  )
+
+  Advice { topic, title, body, scope: Scope { assembly, series_id, range } }
+}
+
+export query one(_user: User, db: State, id: Text) -> ShownAnswer { shown(db, id, find(db, id)) }
+
+export mutation write(user: User, edit db: State, edit tx: Tx, writing: Writing) -> Text {
+  access.experts_only(user)
+  id = tx.new_id()
+  db.answers.insert(id, Answer { advice: advice_from(db, writing), written: state.signed(tx) })
+  id
+}
+
+// Any expert may revise any answer, since the library outlasts its volunteers.
+export mutation revise(
+  user: User,
+  edit db: State,
+  edit tx: Tx,
+  id: Text,
+  change: Edit<Writing>,
+) -> Writing {
+  access.experts_only(user)
+  saved = find(db, id)
+  writing = change.over(writing_of(saved.advice))
+  advice = advice_from(db, writing)
+
+  // Members are told of each revision, so saving the form as it was mustn't make one.
+  if advice != saved.advice {
+    revision = saved.revision + 1
+    db.answers.put(id, Answer { ..saved, advice, revision, revised: state.signed(tx) })
+  }
+
+  writing
+}
+
+// An answer is never deleted, since the members who were sent it need to hear that it was wrong.
+export mutation set_withdrawn(user: User, edit db: State, seen: Seen<Version>, is_withdrawn: Bool) {
+  access.experts_only(user)
+  db.answers.put(seen.value.id, Answer { ..as_seen(db, seen), is_withdrawn })
+}
