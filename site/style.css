@@ -26,6 +26,12 @@
 /* Text */
 .eyebrow { font-size: .75rem; font-weight: 600; letter-spacing: .1em; text-transform: uppercase; color: var(--muted-foreground) }
 .serial { font-family: var(--font-stamped); font-size: .95em; white-space: nowrap }
+.prose { white-space: pre-wrap; overflow-wrap: anywhere; line-height: 1.6 }
+h1, h2, h3 { overflow-wrap: anywhere }
+
+/* Answers */
+.answer { border-inline-start: 4px solid var(--primary) }
+.holds-for .serial { padding: .1em .45em; border-radius: 3px; background: light-dark(#f1e4b8, #453a17) }
 
 /* Layout */
 .beside { display: grid; grid-template-columns: minmax(0, 1fr) 22rem; gap: 2.5rem; align-items: start }

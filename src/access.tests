@@ -22,6 +22,7 @@ test "each route keeps users apart" with scenarios {
     :shared("/_calls/reset/*"),
     :shared("/_calls/series/list"),
     :shared("/_calls/answers/one"),
+    :shared("/_calls/library/*"),
     :shared_input("/_calls/*", "series_id"),
   ])
 }

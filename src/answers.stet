@@ -74,6 +74,12 @@ fn advice_from(db: State, writing: Writing) -> Advice {
 
 export query one(_user: User, db: State, id: Text) -> ShownAnswer { shown(db, id, find(db, id)) }
 
+// A form for an answer asks for this, so that anyone else is refused before they've typed it.
+export query series_to_write_for(user: User, db: State) -> List<ListedSeries> {
+  access.experts_only(user)
+  series.list(user, db)
+}
+
 export mutation write(user: User, edit db: State, edit tx: Tx, writing: Writing) -> Text {
   access.experts_only(user)
   id = tx.new_id()

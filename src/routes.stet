@@ -5,6 +5,7 @@ import ./account
 import ./account_mail
 import ./answers
 import ./cars
+import ./library
 import ./people
 import ./reset
 import ./series
@@ -23,6 +24,7 @@ pub fn add(edit router: backend.Router) {
   account.add_routes(edit router)
   answers.add_routes(edit router)
   cars.add_routes(edit router)
+  library.add_routes(edit router)
   people.add_routes(edit router)
   reset.add_routes(edit router)
   series.add_routes(edit router)

@@ -3,11 +3,14 @@ import calls { CallError }
 import site
 import ./layout { Layout }
 import ./account_screen
+import ./answer_screen
 import ./car_screen
 import ./garage_screen
+import ./library_screen
 import ./people_screen
 import ./reset_screens
 import ./series_screen
+import ./writing_screens
 import ./welcome { Welcome }
 
 const config = site.Config {}

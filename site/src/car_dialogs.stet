@@ -7,7 +7,7 @@ import ../../src/cars { Marking, ShownCar }
 import ../../src/series { ListedSeries }
 import ../../src/swaps { NewSwap }
 import ./car_fields { DescriptionFields, StampFields }
-import ./layout { DialogButtons, Field }
+import ./layout { FormButtons, Field }
 
 pub view DescriptionDialog(car: ShownCar, on.close) {
   var draft = Draft.of(car.description)
@@ -23,7 +23,7 @@ pub view DescriptionDialog(car: ShownCar, on.close) {
     >
       <h2>"The car's details"</h2>
       <DescriptionFields description={edit @draft}/>
-      <DialogButtons accept="Save" on.cancel={on.close()}/>
+      <FormButtons accept="Save" on.cancel={on.close()}/>
     </form>
   </Dialog>
 }
@@ -52,7 +52,7 @@ pub view CorrectionDialog(
         </p>
       }
       <StampFields assembly={marking.assembly} all_series={all_series} stamp={edit @draft}/>
-      <DialogButtons accept="Save" on.cancel={on.close()}/>
+      <FormButtons accept="Save" on.cancel={on.close()}/>
     </form>
   </Dialog>
 }
@@ -80,7 +80,7 @@ pub view SwapDialog(
       </p>
       <StampFields assembly={assembly} all_series={all_series} stamp={edit @draft.fitted}/>
       <Field label="Date of the swap" hint="If you know it." type="date" value={edit @draft.date}/>
-      <DialogButtons accept="Record the swap" on.cancel={on.close()}/>
+      <FormButtons accept="Record the swap" on.cancel={on.close()}/>
     </form>
   </Dialog>
 }

@@ -5,7 +5,7 @@ import router
 import ../../src/cars { NewCar }
 import ../../src/series
 import ./car_fields { DescriptionFields, StampFields }
-import ./layout { Shell }
+import ./layout { FormButtons, Shell }
 import ./plate { Plate }
 import ./wording
 
@@ -60,9 +60,6 @@ view NewCarScreen() at "/cars/new" in Shell {
     <StampFields assembly={:chassis} all_series={@all_series} stamp={edit @draft.stamps.chassis}/>
     <StampFields assembly={:engine} all_series={@all_series} stamp={edit @draft.stamps.engine}/>
     <StampFields assembly={:axle} all_series={@all_series} stamp={edit @draft.stamps.axle}/>
-    <footer>
-      <button type="button" on.click={router.push("/")}>"Cancel"</button>
-      <button class="primary">"Add this car"</button>
-    </footer>
+    <FormButtons accept="Add this car" on.cancel={router.push("/")}/>
   </form>
 }

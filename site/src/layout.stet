@@ -33,7 +33,9 @@ pub view Shell(children: view()) in Layout {
       <a class="brand" href="/"><Icon name={icons.car_front}/>"Right for Your Chassis Number"</a>
       <nav>
         <NavLink href="/" sections={["", "cars"]}><Icon name={icons.warehouse}/>"Garage"</NavLink>
-        <NavLink href="/series" sections={["series"]}><Icon name={icons.hash}/>"Series"</NavLink>
+        <NavLink href="/answers" sections={["answers", "series"]}>
+          <Icon name={icons.book_open}/>"Library"
+        </NavLink>
         if @me.role is :admin {
           <NavLink href="/people" sections={["people"]}><Icon name={icons.users}/>"People"</NavLink>
         }
@@ -70,7 +72,7 @@ pub view Field(label: Str, hint: Str = "", ...input) {
   </div>
 }
 
-pub view DialogButtons(accept: Str, on.cancel) {
+pub view FormButtons(accept: Str, on.cancel) {
   <footer>
     <button type="button" on.click={on.cancel()}>"Cancel"</button>
     <button class="primary">{accept}</button>

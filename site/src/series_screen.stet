@@ -5,7 +5,7 @@ import widgets/dialog { Dialog }
 import ../../share/serials { Assembly }
 import ../../src/account
 import ../../src/series { ListedSeries, Naming }
-import ./layout { DialogButtons, Field, Shell }
+import ./layout { FormButtons, Field, Shell }
 
 view SeriesScreen() at "/series" in Shell {
   live all = await Server.series.list()
@@ -95,7 +95,7 @@ view NewSeriesDialog(on.close) {
         </select>
       </label>
       <NamingFields naming={edit @draft}/>
-      <DialogButtons accept="Add" on.cancel={on.close()}/>
+      <FormButtons accept="Add" on.cancel={on.close()}/>
     </form>
   </Dialog>
 }
@@ -114,7 +114,7 @@ view RenameDialog(series: ListedSeries, on.close) {
     >
       <h2>"Rename a series"</h2>
       <NamingFields naming={edit @draft}/>
-      <DialogButtons accept="Save" on.cancel={on.close()}/>
+      <FormButtons accept="Save" on.cancel={on.close()}/>
     </form>
   </Dialog>
 }

@@ -1,4 +1,7 @@
-// How cars and their numbers are written on the page.
+// How cars, numbers and topics are written on the page.
+import extra/data_table { FilterOption }
+import ../../share/serials { Range }
+import ../../share/topics { Topic }
 import ../../src/cars { Marking }
 import ../../src/series { ListedSeries }
 import ../../src/state { Description }
@@ -22,4 +25,21 @@ pub fn serial(marking: Marking) -> Text {
 // As in "Kestrel (KE)".
 pub fn series_title(series: ListedSeries) -> Text {
   if series.prefix.is_blank() { series.name } else { "{series.name} ({series.prefix})" }
+}
+
+// As in "Kestrel engine (KE)".
+pub fn series_in_full(series: ListedSeries) -> Text {
+  name: Text = "{series.name} {series.assembly.name}"
+  if series.prefix.is_blank() { name } else { "{name} ({series.prefix})" }
+}
+
+// As in "KE 100–250".
+pub fn range(series: ListedSeries, numbers: Range) -> Text {
+  first = with_prefix(series, "{numbers.first}")
+  last = numbers.last else return "{first} onward"
+  if last == numbers.first { "{first} only" } else { "{first}–{last}" }
+}
+
+pub fn topic_options() -> List<FilterOption> {
+  Topic.all.map(topic => FilterOption { value: topic.name, label: topic.label })
 }

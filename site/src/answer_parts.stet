@@ -1,0 +1,22 @@
+// The pieces from which an answer is drawn, wherever it's shown.
+import locale
+import ../../share/serials { Range }
+import ../../src/answers { ShownAnswer }
+import ../../src/series { ListedSeries }
+import ./wording
+
+pub view HoldsFor(series: ListedSeries, range: Range) {
+  <span class="holds-for">
+    "{series.name} {series.assembly.name} "
+    <span class="serial">{wording.range(series, range)}</span>
+  </span>
+}
+
+pub view Byline(answer: ShownAnswer) {
+  <small class="muted byline">
+    "By {answer.written.name}, {locale.moment_date(answer.written.at)}."
+    if answer.revised is some(revised) {
+      " Revised by {revised.name}, {locale.moment_date(revised.at)}."
+    }
+  </small>
+}

@@ -1,0 +1,87 @@
+// The library of answers. The search, the filters and the page are kept in the address.
+import locale
+import extra/data_table { FilterOption, Query }
+import ../../src/account
+import ../../src/library { LibraryRow }
+import ../../src/series
+import ./answer_parts { HoldsFor }
+import ./layout { Shell }
+import ./wording
+
+view LibraryScreen(
+  edit search: Text = "",
+  edit filter: Text = "",
+  edit sort: Text = "",
+  edit page: Int = 1,
+  edit page_size: Int = 25,
+) at "/answers" in Shell {
+  live me = await Server.account.me()
+  live all_series = await Server.series.list()
+  live found = await Server.library.search(Query {
+    search: @search,
+    filter: @filter,
+    sort: @sort,
+    page: @page,
+    page_size: @page_size,
+  })
+
+  live query = Query {
+    search: @search,
+    filter: @filter,
+    sort: @sort,
+    page: @page,
+    page_size: @page_size,
+  }
+
+  live series_options =
+    @all_series.map(it => FilterOption { value: it.id, label: wording.series_in_full(it) })
+  live columns = [
+    data_table.column("title", "Answer", cell_class: "wrap"),
+    data_table.column("topic", "Topic", options: wording.topic_options()),
+    data_table.column("holds_for", "Holds for", options: @series_options),
+    data_table.column("updated", "Updated"),
+  ]
+
+  live table = data_table.table(
+    @found.rows,
+    row => row.id,
+    @columns,
+    @query,
+    default_sort: "topic",
+    server_total: @found.total,
+    is_loading: @found.query != @query,
+    on.query: (@search, @filter, @sort, @page, @page_size) = value.parts(),
+  )
+
+  <title>"Library"</title>
+  <header>
+    <hgroup>
+      <h1>"Library"</h1>
+      <p>
+        "Everything that the experts have written. Each answer holds only for its own range of numbers."
+      </p>
+    </hgroup>
+    <a class="button" href="/series">"Number series"</a>
+    if @me.role is :expert {
+      <a class="button primary" href="/answers/new">"Write an answer"</a>
+    }
+  </header>
+  <data_table.DataTable
+    table={@table}
+    label="Answers"
+    empty="No answers have been written yet."
+    cell={LibraryCell}
+  />
+}
+
+view LibraryCell(row: LibraryRow, field: Text) {
+  match field {
+    "title" => {
+      <a class="row-link" href="/answers/{row.id}">{row.title}</a>
+      if row.is_withdrawn { " " <span class="badge danger">"Withdrawn"</span> }
+    }
+    "topic" => "{row.topic.label}"
+    "holds_for" => <HoldsFor series={row.series} range={row.range}/>
+    else => "{locale.moment_date(row.updated)}"
+  }
+}

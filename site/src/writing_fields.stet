@@ -1,0 +1,71 @@
+// The fields of an answer, for a new one or a revision.
+import editing { Draft }
+import ../../share/serials { Assembly }
+import ../../share/topics { Topic }
+import ../../src/answers { Writing }
+import ../../src/series { ListedSeries }
+import ./layout { Field }
+import ./wording
+
+pub view TopicField(edit topic: Draft<Topic>) {
+  <div>
+    <label>
+      "Topic"
+      <select value={edit @topic} required>
+        <option value="">"Choose a topic"</option>
+        for choice in Topic.all key choice { <option value={choice}>{choice.label}</option> }
+      </select>
+    </label>
+  </div>
+}
+
+pub view AdviceFields(edit writing: Draft<Writing>) {
+  <Field
+    label="Summary"
+    placeholder="Points gap for the early distributor"
+    value={edit @writing.title}
+    required
+  />
+  <div>
+    <label>
+      "Advice"
+      <textarea aria-label="Advice" rows="7" value={edit @writing.body} required></textarea>
+      <small>
+        "Every member can read this, so leave out anyone's name and their car's numbers."
+      </small>
+    </label>
+  </div>
+}
+
+pub view ScopeFields(all_series: List<ListedSeries>, edit writing: Draft<Writing>) {
+  <h2>"Which cars does it hold for?"</h2>
+  if all_series.is_empty() {
+    <p class="alert warning">
+      <span>"There are no number series yet. " <a href="/series">"Add one first."</a></span>
+    </p>
+  }
+  <div class="fields">
+    <div>
+      <label>
+        "Assembly and series"
+        <select value={edit @writing.series_id} required>
+          <option value="">"Choose one"</option>
+          for assembly in Assembly.all key assembly {
+            <optgroup label={assembly.label}>
+              for series in all_series if series.assembly == assembly {
+                <option value={series.id}>{wording.series_in_full(series)}</option>
+              }
+            </optgroup>
+          }
+        </select>
+      </label>
+    </div>
+    <Field label="First number" inputmode="numeric" value={edit @writing.range.first} required/>
+    <Field
+      label="Last number"
+      inputmode="numeric"
+      placeholder="Blank if it never changed"
+      value={edit @writing.range.last}
+    />
+  </div>
+}

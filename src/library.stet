@@ -1,0 +1,78 @@
+// The library of answers, for any member to search.
+import fields
+import text_search
+import unicode
+import extra/data_table { Query, ServerPage }
+import server/backend { User }
+import ../share/serials { Range }
+import ../share/topics { Topic }
+import ./access
+import ./series { ListedSeries }
+import ./state { Answer, State }
+
+pub data LibraryRow {
+  id: Text,
+  title: Text,
+  topic: Topic,
+  series: ListedSeries,
+  range: Range,
+  updated: Moment,
+  is_withdrawn: Bool,
+}
+
+pub LibraryRow is fields.Fields
+
+// Only experts see withdrawn answers here, since they can put one back.
+export query search(user: User, db: State, query: Query) -> ServerPage<LibraryRow> {
+  (words, topics, series_ids) =
+    (query.search_words(), query.filter_values("topic"), query.filter_values("holds_for"))
+
+  var rows = List<LibraryRow>()
+  for row in db.answers.all() {
+    answer = row.value()
+    advice = answer.advice
+    if answer.is_withdrawn and not access.is_expert(user) { continue }
+    if not allows(topics, advice.topic.name) or not allows(series_ids, advice.scope.series_id) {
+      continue
+    }
+
+    if has_words("{advice.title} {advice.body}", words) {
+      rows.push(library_row(db, row.key(), answer))
+    }
+  }
+
+  sort(edit rows, query.order("topic"))
+  query.page_of(rows)
+}
+
+// A filter with nothing ticked lets everything through.
+fn allows(ticked: [Text], value: Str) -> Bool { ticked.is_empty() or ticked.any(it => it == value) }
+
+fn has_words(text: Str, words: [Text]) -> Bool {
+  words.all(word => text_search.contains(text, word))
+}
+
+fn library_row(db: State, id: Str, answer: Answer) -> LibraryRow {
+  LibraryRow {
+    id,
+    title: answer.advice.title,
+    topic: answer.advice.topic,
+    series: series.find(db, answer.advice.scope.series_id),
+    range: answer.advice.scope.range,
+    updated: answer.revised?.at else answer.written.at,
+    is_withdrawn: answer.is_withdrawn,
+  }
+}
+
+// Sorts are stable, so ties stay in the order of their ranges.
+fn sort(edit rows: List<LibraryRow>, order: data_table.Sort) {
+  rows.sort_by(row => (Int(row.series.assembly), row.series.name[..], row.range.first))
+  match order.field {
+    "title" => rows.sort_by(row => unicode.lower(row.title))
+    "updated" => rows.sort_by(row => row.updated)
+    "holds_for" => {}
+    else => rows.sort_by(row => row.topic.label)
+  }
+
+  if order.is_descending { rows.reverse() }
+}

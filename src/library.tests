@@ -1,0 +1,68 @@
+import test_tabs { css }
+import server/scenarios
+import ./club { new_club }
+import ./main { play }
+
+test "an expert writes an answer, is told of a backward range, and revises it"
+    with scenarios, test_tabs {
+  play(() => {
+    tab = new_club().eve.open_tab("/answers")
+    expect tab.is_visible("No answers have been written yet.")
+    tab.click("Write an answer")
+    tab.type("Topic", "Brakes")
+    tab.type("Summary", "Rod brakes")
+    tab.type("Advice", "Slacken the rods first.")
+    tab.type("Assembly and series", "Kestrel chassis (KC)")
+    tab.type("First number", "4000")
+    tab.type("Last number", "3999")
+    tab.click("Add to the library")
+    expect tab.has_text(css("form"), "The range can't end before it starts.")
+    tab.type("Last number", "")
+    tab.click("Add to the library")
+    expect tab.texts(css("article .holds-for")) == ["Kestrel chassis KC 4000 onward"]
+
+    tab.click("Revise")
+    tab.type("Last number", "4999")
+    tab.click("Save")
+    expect tab.texts(css("article .holds-for")) == ["Kestrel chassis KC 4000–4999"]
+    expect tab.texts(css(".byline")) == ["By eve, Mar 1, 2027. Revised by eve, Mar 1, 2027."]
+  })
+}
+
+test "the library is in order of topic and range, and can be searched and filtered"
+    with scenarios, test_tabs {
+  play(() => {
+    club = new_club()
+    _ = club.write("Late coil", club.series.ke, 9000, none)
+    _ = club.write("Early magneto", club.series.ke, 1, 8999)
+    _ = club.write("Rod brakes", club.series.kc, 1, none, topic: :brakes)
+    tab = club.ann.open_tab("/answers")
+    expect tab.texts(css("tbody a")) == ["Rod brakes", "Early magneto", "Late coil"]
+    expect not tab.is_visible("Write an answer")
+
+    tab.visit("/answers?search=about+COIL")
+    expect tab.texts(css("tbody a")) == ["Late coil"]
+    tab.visit("/answers?filter=topic:ignition&sort=-title")
+    expect tab.texts(css("tbody a")) == ["Late coil", "Early magneto"]
+    tab.visit("/answers?filter=holds_for:{club.series.kc}")
+    expect tab.texts(css("tbody a")) == ["Rod brakes"]
+    tab.visit("/answers/new")
+    expect tab.is_visible("Only the club's experts can do that.")
+  })
+}
+
+test "a withdrawn answer leaves the members' library until it's put back"
+    with scenarios, test_tabs {
+  play(() => {
+    club = new_club()
+    id = club.write("Late coil", club.series.ke, 9000, none)
+    expert = club.eve.open_tab("/answers/{id}")
+    expert.click("Withdraw")
+    expert.click("Withdraw it")
+    expect club.ann.send(Server.library.search(Query {})).total == 0
+    expect club.eve.send(Server.library.search(Query {})).total == 1
+    expect club.ann.open_tab("/answers/{id}").has_text(css(".alert"), "Don't follow it.")
+    expert.click("Put it back")
+    expect club.ann.send(Server.library.search(Query {})).total == 1
+  })
+}
