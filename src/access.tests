@@ -7,11 +7,12 @@ import ./account { joined, signed_in }
 import ./cars { NewCar }
 import ./club { stamp, writing }
 import ./main { play }
+import ./overlaps { Pair }
 import ./people { invited }
 import ./series { Naming }
 import ./state { Description }
 import ./swaps { NewSwap }
-import ./answers
+import ./answers { Version }
 
 // This finds each export by itself, and fails if a member can see or change what's another's, or
 // use what's only for experts or admins. What's meant for every member is listed here.
@@ -23,6 +24,7 @@ test "each route keeps users apart" with scenarios {
     :shared("/_calls/series/list"),
     :shared("/_calls/answers/one"),
     :shared("/_calls/library/*"),
+    :shared("/_calls/overlaps/of_answer"),
     :shared_input("/_calls/*", "series_id"),
   ])
 }
@@ -44,8 +46,10 @@ test "only an admin can tell what a member's email address is" with scenarios {
 
 const for_admins = "/_calls/people/*"
 
-const for_experts =
-  "/_calls/series/* /_calls/answers/* except /_calls/series/list /_calls/answers/one"
+const for_experts = """
+  /_calls/series/* /_calls/answers/* /_calls/overlaps/*
+  except /_calls/series/list /_calls/answers/one /_calls/overlaps/of_answer
+  """
 
 // This is called for each of two users, on one server. If the test can't make an export work, it
 // prints a line to add here.
@@ -57,7 +61,7 @@ fn set_up_users(name: Str) -> Customer {
   series_id =
     expert.send(Server.series.add(:engine, Naming { name: "Type {name.size}", prefix: "" }))
   _ = record_a_car(user, name, series_id)
-  _ = expert.send(Server.answers.write(writing("Plug gap", series_id, 1, 500)))
+  _ = write_two_answers(expert, series_id)
   Customer {
     people: [user],
     staff: [copy expert, copy admin],
@@ -81,4 +85,15 @@ fn record_a_car(owner: TestClient, name: Str, series_id: Str) -> Text {
   owner.send(Server.swaps.record(Seen.of(owner.send(Server.cars.one(id))), :engine, swap))
   owner.send(Server.swaps.undo(Seen.of(owner.send(Server.cars.one(id))), :engine))
   id
+}
+
+fn write_two_answers(expert: TestClient, series_id: Str) -> Pair {
+  pair = Pair { one: write(expert, "Plugs", series_id), other: write(expert, "Points", series_id) }
+  expert.send(Server.overlaps.settle(Seen.of(pair)))
+  pair
+}
+
+fn write(expert: TestClient, title: Str, series_id: Str) -> Version {
+  id = expert.send(Server.answers.write(writing(title, series_id, 1, 500)))
+  expert.send(Server.answers.one(id)).version
 }

@@ -26,8 +26,11 @@ pub data ShownAnswer {
   revised: Signature?,
 }
 
-pub fn version(id: Str, answer: Answer) -> Version {
-  Version { id, revision: answer.revision, is_withdrawn: answer.is_withdrawn }
+// A saved answer and its id.
+pub data Filed { id: Text, answer: Answer }
+
+pub fn Filed.version(self) -> Version {
+  Version { id: @id, revision: @answer.revision, is_withdrawn: @answer.is_withdrawn }
 }
 
 fn writing_of(advice: Advice) -> Writing {
@@ -39,10 +42,11 @@ pub fn signature(db: State, signed: state.Signed) -> Signature {
   Signature { name: account.name_of(db, signed.by), at: signed.at }
 }
 
-pub fn shown(db: State, id: Str, answer: Answer) -> ShownAnswer {
+pub fn shown(db: State, filed: Filed) -> ShownAnswer {
+  answer = filed.answer
   ShownAnswer {
-    id,
-    version: version(id, answer),
+    id: filed.id,
+    version: filed.version(),
     writing: writing_of(answer.advice),
     series: series.find(db, answer.advice.scope.series_id),
     written: signature(db, answer.written),
@@ -51,15 +55,27 @@ pub fn shown(db: State, id: Str, answer: Answer) -> ShownAnswer {
 }
 
 // Every member may read every answer.
-pub fn find(db: State, id: Str) -> Answer {
-  db.answers.get(id) else fail calls.not_found("There's no such answer in the library.")
+pub fn find(db: State, id: Str) -> Filed {
+  answer = db.answers.get(id) else fail calls.not_found("There's no such answer in the library.")
+  Filed { id, answer }
+}
+
+// The current answers for one topic and series, oldest first.
+pub fn on_shelf(db: State, topic: Topic, series_id: Str) -> List<Filed> {
+  shelf = db.answers.all_with_key(it => it.shelf, (topic.name, series_id))
+  shelf.map(row => Filed { id: row.key(), answer: row.value() })
+}
+
+pub fn shelves(db: State) -> List<List<Filed>> {
+  series_ids = db.series.all().keys()
+  Topic.all.flat_map(topic => series_ids.map(series_id => on_shelf(db, topic, series_id)))
 }
 
 // The saved answer, provided that it's still as the screen showed it.
-pub fn as_seen(db: State, seen: Seen<Version>) -> Answer {
-  answer = find(db, seen.value.id)
-  seen.check_unchanged(version(seen.value.id, answer))
-  answer
+pub fn as_seen(db: State, seen: Seen<Version>) -> Filed {
+  filed = find(db, seen.value.id)
+  seen.check_unchanged(filed.version())
+  filed
 }
 
 fn advice_from(db: State, writing: Writing) -> Advice {
@@ -72,7 +88,7 @@ fn advice_from(db: State, writing: Writing) -> Advice {
   Advice { topic, title, body, scope: Scope { assembly, series_id, range } }
 }
 
-export query one(_user: User, db: State, id: Text) -> ShownAnswer { shown(db, id, find(db, id)) }
+export query one(_user: User, db: State, id: Text) -> ShownAnswer { shown(db, find(db, id)) }
 
 // A form for an answer asks for this, so that anyone else is refused before they've typed it.
 export query series_to_write_for(user: User, db: State) -> List<ListedSeries> {
@@ -96,7 +112,7 @@ export mutation revise(
   change: Edit<Writing>,
 ) -> Writing {
   access.experts_only(user)
-  saved = find(db, id)
+  saved = find(db, id).answer
   writing = change.over(writing_of(saved.advice))
   advice = advice_from(db, writing)
 
@@ -112,5 +128,5 @@ export mutation revise(
 // An answer is never deleted, since the members who were sent it need to hear that it was wrong.
 export mutation set_withdrawn(user: User, edit db: State, seen: Seen<Version>, is_withdrawn: Bool) {
   access.experts_only(user)
-  db.answers.put(seen.value.id, Answer { ..as_seen(db, seen), is_withdrawn })
+  db.answers.put(seen.value.id, Answer { ..as_seen(db, seen).answer, is_withdrawn })
 }

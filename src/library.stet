@@ -7,6 +7,8 @@ import server/backend { User }
 import ../share/serials { Range }
 import ../share/topics { Topic }
 import ./access
+import ./answers
+import ./overlaps
 import ./series { ListedSeries }
 import ./state { Answer, State }
 
@@ -18,6 +20,7 @@ pub data LibraryRow {
   range: Range,
   updated: Moment,
   is_withdrawn: Bool,
+  is_flagged: Bool = false,
 }
 
 pub LibraryRow is fields.Fields
@@ -42,7 +45,12 @@ export query search(user: User, db: State, query: Query) -> ServerPage<LibraryRo
   }
 
   sort(edit rows, query.order("topic"))
-  query.page_of(rows)
+  var page = query.page_of(rows)
+  for edit row in page.rows {
+    row.is_flagged = overlaps.has_flag(db, answers.find(db, row.id))
+  }
+
+  page
 }
 
 // A filter with nothing ticked lets everything through.

@@ -6,6 +6,7 @@ import ./account_mail
 import ./answers
 import ./cars
 import ./library
+import ./overlaps
 import ./people
 import ./reset
 import ./series
@@ -25,6 +26,7 @@ pub fn add(edit router: backend.Router) {
   answers.add_routes(edit router)
   cars.add_routes(edit router)
   library.add_routes(edit router)
+  overlaps.add_routes(edit router)
   people.add_routes(edit router)
   reset.add_routes(edit router)
   series.add_routes(edit router)

@@ -9,7 +9,7 @@ pub State is saved_state.Stored {
 
   fn rules(before: State, after: State, edit tx: Tx) {
     // A new table won't compile until it's listed here, as a reminder to give it rules.
-    State { names, series, cars, answers } = after
+    State { names, series, cars, answers, agreements } = after
     is_expert = roles.is_expert(tx.role)
 
     only_own_name = names.all_changes(before.names, (user_id, _, _) => user_id == tx.user_id)
@@ -54,6 +54,15 @@ pub State is saved_state.Stored {
       scopes_are_listed(before, after),
     )
     proved require kept_scopes
+
+    kept_agreements = tx.keeps_rule(
+      "only an expert settles an overlap, in their own name",
+      agreements.all_changes(
+        before.agreements,
+        (_, _, now) => is_expert and now?.signed.by == tx.user_id,
+      ),
+    )
+    proved require kept_agreements
   }
 }
 

@@ -90,3 +90,11 @@ test "an answer names a series of its own assembly" {
   expect broken_by_answer("new", it => it.advice.scope.assembly = :axle).contains("own assembly")
   expect broken_by_answer("new", it => it.advice.scope.series_id = "ME").contains("own assembly")
 }
+
+test "only an expert settles an overlap, in their own name" {
+  for (user_id, signer) in [("eve", "eve"), ("ann", "ann"), ("eve", "fay")] {
+    agreement = Agreement { revisions: (1, 1), signed: signed_by(signer) }
+    broken = broken_by(user_id, db => db.agreements.put(("gap", "new"), agreement))
+    expect broken.contains("settles an overlap") == (signer != "eve")
+  }
+}

@@ -70,6 +70,19 @@ pub data Answer {
   is_withdrawn: Bool = false,
 }
 
+// Only current answers are indexed. A shelf has those for one topic and series.
+pub data AnswerIndexes { shelf: store.Index<(Text, Text)> }
+
+pub AnswerIndexes is store.Indexes<Text, Answer> {
+  fn add_keys(edit self, _id: Text, answer: Answer) {
+    if answer.is_withdrawn { return }
+    @shelf.add((answer.advice.topic.name, answer.advice.scope.series_id))
+  }
+}
+
+// An expert's word that two overlapping answers were both right, at these revisions.
+pub data Agreement { revisions: (Int, Int), signed: Signed }
+
 // ## The tables
 
 // A Private row belongs to a car's owner, and only access.stet can look inside one.
@@ -77,7 +90,8 @@ pub type State {
   pub names: store.Table<Text, UserName> = store.Table(),  // by user id
   pub series: store.Table<Text, Series> = store.Table(),
   pub cars: store.Table<Text, Private<Car>, store.InMemory, CarIndexes> = store.Table(),
-  pub answers: store.Table<Text, Answer> = store.Table(),
+  pub answers: store.Table<Text, Answer, store.InMemory, AnswerIndexes> = store.Table(),
+  pub agreements: store.Table<(Text, Text), Agreement> = store.Table(),  // by the answers' ids
 }
 
 pub State is store.Tables

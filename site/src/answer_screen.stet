@@ -3,12 +3,15 @@ import calls
 import widgets/dialog
 import ../../src/account
 import ../../src/answers { Version }
+import ../../src/overlaps { Overlap }
 import ./answer_parts { Byline, HoldsFor }
 import ./layout { Shell }
+import ./wording
 
 view AnswerScreen(id: Text) at "/answers/{id}" in Shell {
   live me = await Server.account.me()
   live answer = await Server.answers.one(id)
+  live overlapping = await Server.overlaps.of_answer(id)
   live writing = @answer.writing
 
   <title>{@writing.title}</title>
@@ -31,7 +34,29 @@ view AnswerScreen(id: Text) at "/answers/{id}" in Shell {
       <p class="prose">{@writing.body}</p>
       <Byline answer={@answer}/>
     </article>
+    <aside class="stack">
+      if not @overlapping.is_empty() {
+        <h2>"Overlapping answers"</h2>
+        <ul class="list overlaps">
+          for overlap in @overlapping key overlap.other.id { <OverlapRow overlap={overlap}/> }
+        </ul>
+      }
+    </aside>
   </div>
+}
+
+view OverlapRow(overlap: Overlap) {
+  <li>
+    <div>
+      <a href="/answers/{overlap.other.id}">{overlap.other.writing.title}</a>
+      " also holds for {wording.range(overlap.other.series, overlap.shared)}. "
+      if overlap.settled is some(settled) {
+        <small class="success">"{settled.name} says that both are right."</small>
+      } else {
+        <small class="warning">"No expert has compared them yet."</small>
+      }
+    </div>
+  </li>
 }
 
 view WithdrawButton(version: Version) {

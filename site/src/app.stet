@@ -9,6 +9,7 @@ import ./garage_screen
 import ./library_screen
 import ./people_screen
 import ./reset_screens
+import ./review_screen
 import ./series_screen
 import ./writing_screens
 import ./welcome { Welcome }

@@ -36,6 +36,9 @@ pub view Shell(children: view()) in Layout {
         <NavLink href="/answers" sections={["answers", "series"]}>
           <Icon name={icons.book_open}/>"Library"
         </NavLink>
+        if @me.role is :expert {
+          <NavLink href="/review" sections={["review"]}><Icon name={icons.flag}/>"Review"</NavLink>
+        }
         if @me.role is :admin {
           <NavLink href="/people" sections={["people"]}><Icon name={icons.users}/>"People"</NavLink>
         }

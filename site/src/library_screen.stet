@@ -78,6 +78,7 @@ view LibraryCell(row: LibraryRow, field: Text) {
   match field {
     "title" => {
       <a class="row-link" href="/answers/{row.id}">{row.title}</a>
+      if row.is_flagged { " " <span class="badge warning">"Overlaps"</span> }
       if row.is_withdrawn { " " <span class="badge danger">"Withdrawn"</span> }
     }
     "topic" => "{row.topic.label}"

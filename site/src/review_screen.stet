@@ -1,0 +1,67 @@
+// What needs an expert's second look.
+import calls
+import ../../src/answers { ShownAnswer }
+import ../../src/overlaps { Overlap, Pair }
+import ./answer_parts { Byline, HoldsFor }
+import ./layout { Shell }
+import ./wording
+
+view ReviewScreen() at "/review" in Shell {
+  live flagged = await Server.overlaps.flagged()
+
+  <title>"Review"</title>
+  <h1>"Review"</h1>
+  <section class="stack">
+    <h2>"Overlapping answers ({@flagged.count})"</h2>
+    if @flagged.count == 0 {
+      <p class="empty">"No overlaps are waiting to be settled."</p>
+    }
+    for overlap in @flagged.first key (overlap.one.id, overlap.other.id) {
+      <OverlapCard overlap={overlap}/>
+    }
+    if @flagged.count > @flagged.first.size {
+      <p class="muted">"The rest will be listed as you settle these."</p>
+    }
+  </section>
+}
+
+view OverlapCard(overlap: Overlap) {
+  live decision = calls.deciding_on(Pair { one: overlap.one.version, other: overlap.other.version })
+
+  <article class="card stack overlap">
+    <div class="row">
+      <h3>
+        "{overlap.one.writing.topic.label}: both hold for {wording.range(overlap.one.series, overlap.shared)}"
+      </h3>
+      <button
+        class="end"
+        aria-label="{overlap.one.writing.title} and {overlap.other.writing.title} are both right"
+        on.click={await Server.overlaps.settle(@decision.seen)}
+      >
+        "Both are right"
+      </button>
+    </div>
+    <div class="columns">
+      <OverlapSide answer={overlap.one}/>
+      <OverlapSide answer={overlap.other}/>
+    </div>
+  </article>
+}
+
+view OverlapSide(answer: ShownAnswer) {
+  <div class="stack side">
+    <a href="/answers/{answer.id}"><strong>{answer.writing.title}</strong></a>
+    <HoldsFor series={answer.series} range={answer.writing.range}/>
+    <p class="prose">{answer.writing.body}</p>
+    <div class="row">
+      <Byline answer={answer}/>
+      <a
+        class="button small end"
+        href="/answers/{answer.id}/revise"
+        aria-label="Revise {answer.writing.title}"
+      >
+        "Revise"
+      </a>
+    </div>
+  </div>
+}
