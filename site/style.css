@@ -35,6 +35,8 @@ h1, h2, h3 { overflow-wrap: anywhere }
 
 /* Layout */
 .beside { display: grid; grid-template-columns: minmax(0, 1fr) 22rem; gap: 2.5rem; align-items: start }
+.roomy { --gap: 1.75rem }
+.roomy > * { --gap: .75rem }
 .plates { display: grid; grid-template-columns: repeat(auto-fill, minmax(min(20rem, 100%), 1fr)); gap: 1.25rem }
 .plates > a { display: grid; border-radius: 10px; text-decoration: none }
 .plates > a:hover { filter: brightness(1.05) }

@@ -53,6 +53,15 @@ export query search(user: User, db: State, query: Query) -> ServerPage<LibraryRo
   page
 }
 
+// Just enough of an answer to draw its range.
+pub data Spine { key id: Text, title: Text, range: Range }
+
+export query shelf(_user: User, db: State, topic: Topic, series_id: Text) -> List<Spine> {
+  answers.on_shelf(db, topic, series_id).map(filed => {
+    Spine { id: filed.id, title: filed.answer.advice.title, range: filed.answer.advice.scope.range }
+  })
+}
+
 // A filter with nothing ticked lets everything through.
 fn allows(ticked: [Text], value: Str) -> Bool { ticked.is_empty() or ticked.any(it => it == value) }
 

@@ -74,3 +74,26 @@ test "every flagged pair is counted, though only the first are sent" with scenar
     expect found.count == 21 and found.first.size == 20
   })
 }
+
+test "the chart and the warning follow the range that an expert is typing"
+    with scenarios, test_tabs {
+  play(() => {
+    club = new_club()
+    _ = club.write("Late", club.series.ke, 9000, none)
+    early = club.write("Early", club.series.ke, 1, 4999)
+    _ = club.write("Other topic", club.series.ke, 1, none, topic: :fuel)
+    tab = club.eve.open_tab("/answers/{early}/revise")
+    expect tab.texts(css(".heading")) == ["1 to 4999", "5000 to 8999", "9000 onward"]
+    expect tab.count(css(".crowded")) == 0 and tab.count(css(".alert")) == 0
+
+    tab.type("Last number", "9100")
+    expect tab.texts(css(".heading")) == ["1 to 8999", "9000 to 9100", "9101 onward"]
+    expect tab.texts(css(".heading.crowded")) == ["9000 to 9100"]
+    expect tab.texts(css(".bar .name")) == ["This answer (KE 1–9100)", "Late (KE 9000 onward)"]
+    for (bar, covered) in [(".own", [1, 1, 0]), (":not(.own)", [0, 1, 1])] {
+      expect [2, 3, 4].map(n => tab.count(css(".bar{bar} .covered:nth-child({n})"))) == covered
+    }
+
+    expect tab.has_text(css(".alert"), "This overlaps “Late”.")
+  })
+}

@@ -6,6 +6,7 @@ import ../../src/answers { Version }
 import ../../src/overlaps { Overlap }
 import ./answer_parts { Byline, HoldsFor }
 import ./layout { Shell }
+import ./range_chart { RangeChart }
 import ./wording
 
 view AnswerScreen(id: Text) at "/answers/{id}" in Shell {
@@ -29,11 +30,16 @@ view AnswerScreen(id: Text) at "/answers/{id}" in Shell {
     <p class="alert danger">"The experts have withdrawn this answer. Don't follow it."</p>
   }
   <div class="beside">
-    <article class="card stack answer">
-      <HoldsFor series={@answer.series} range={@writing.range}/>
-      <p class="prose">{@writing.body}</p>
-      <Byline answer={@answer}/>
-    </article>
+    <div class="stack roomy">
+      <article class="card stack answer">
+        <HoldsFor series={@answer.series} range={@writing.range}/>
+        <p class="prose">{@writing.body}</p>
+        <Byline answer={@answer}/>
+      </article>
+      if not @answer.version.is_withdrawn {
+        <RangeChart id={id} topic={@writing.topic} series={@answer.series} range={@writing.range}/>
+      }
+    </div>
     <aside class="stack">
       if not @overlapping.is_empty() {
         <h2>"Overlapping answers"</h2>

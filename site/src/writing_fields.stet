@@ -5,6 +5,7 @@ import ../../share/topics { Topic }
 import ../../src/answers { Writing }
 import ../../src/series { ListedSeries }
 import ./layout { Field }
+import ./range_chart { OverlapWarning, RangeChart }
 import ./wording
 
 pub view TopicField(edit topic: Draft<Topic>) {
@@ -37,7 +38,10 @@ pub view AdviceFields(edit writing: Draft<Writing>) {
   </div>
 }
 
-pub view ScopeFields(all_series: List<ListedSeries>, edit writing: Draft<Writing>) {
+// `id` is the answer's, if it has been saved before.
+pub view ScopeFields(id: Text = "", all_series: List<ListedSeries>, edit writing: Draft<Writing>) {
+  live chosen = all_series.first_where(series => series.id == @writing.series_id.text())
+
   <h2>"Which cars does it hold for?"</h2>
   if all_series.is_empty() {
     <p class="alert warning">
@@ -68,4 +72,9 @@ pub view ScopeFields(all_series: List<ListedSeries>, edit writing: Draft<Writing
       value={edit @writing.range.last}
     />
   </div>
+  if (@writing.topic.value(), @chosen, @writing.range.value())
+      is (some(topic), some(series), some(range)) {
+    <OverlapWarning id={id} topic={topic} series={series} range={range}/>
+    <RangeChart id={id} topic={topic} series={series} range={range}/>
+  }
 }

@@ -54,7 +54,7 @@ view RevisionScreen(id: Text) at "/answers/{id}/revise" in Shell {
   >
     <TopicField topic={edit @draft.topic}/>
     <AdviceFields writing={edit @draft}/>
-    <ScopeFields all_series={@all_series} writing={edit @draft}/>
+    <ScopeFields id={id} all_series={@all_series} writing={edit @draft}/>
     <FormButtons accept="Save" on.cancel={router.push("/answers/{id}")}/>
   </form>
 }
