@@ -4,7 +4,7 @@ import calls
 import server/backend { User }
 import server/private_rows { Private }
 import ./roles { Role }
-import ./state { Car, State }
+import ./state { Car, Post, Question, State }
 
 pub fn is_expert(user: User) -> Bool { roles.is_expert(user.role) }
 
@@ -43,4 +43,35 @@ pub fn own_car(db: State, user: User, id: Str) -> Car {
 
 pub fn own_cars(db: State, user: User) -> List<OpenCar> {
   db.cars.all_with_key(it => it.owner, user.id).keys().map(id => car(db, user, id))
+}
+
+// ## Questions
+
+pub data OpenQuestion { id: Text, asker_id: Text, question: Question }
+
+pub fn question(db: State, user: User, id: Str) -> OpenQuestion {
+  if db.questions.get(id) is some(stored) and open(user, stored) is some(found) {
+    return OpenQuestion { id, asker_id: stored.owner, question: found }
+  }
+
+  fail calls.not_found("That question can't be found. Its car may have been removed.")
+}
+
+pub fn own_question(db: State, user: User, id: Str) -> OpenQuestion {
+  found = question(db, user, id)
+  if found.asker_id != user.id {
+    fail calls.forbidden("Only the member who asked can do that.")
+  }
+
+  found
+}
+
+pub fn own_questions(db: State, user: User) -> List<OpenQuestion> {
+  db.questions.all_with_key(it => it.asker, user.id).keys().map(id => question(db, user, id))
+}
+
+// A question's posts with their ids, oldest first.
+pub fn posts(db: State, user: User, question_id: Str) -> List<(Text, Post)> {
+  stored = db.posts.all().under(question_id).to_list()
+  stored.filter_map(((key, post)) => open(user, post).map(found => (copy key.1, copy found)))
 }

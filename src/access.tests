@@ -9,10 +9,12 @@ import ./club { stamp, writing }
 import ./main { play }
 import ./overlaps { Pair }
 import ./people { invited }
+import ./questions { NewQuestion, Progress }
 import ./series { Naming }
 import ./state { Description }
 import ./swaps { NewSwap }
 import ./answers { Version }
+import ./threads
 
 // This finds each export by itself, and fails if a member can see or change what's another's, or
 // use what's only for experts or admins. What's meant for every member is listed here.
@@ -60,8 +62,9 @@ fn set_up_users(name: Str) -> Customer {
     (invited("expert-{name}", :expert), invited("left-{name}", :expert))
   series_id =
     expert.send(Server.series.add(:engine, Naming { name: "Type {name.size}", prefix: "" }))
-  _ = record_a_car(user, name, series_id)
+  car_id = record_a_car(user, name, series_id)
   _ = write_two_answers(expert, series_id)
+  _ = ask_and_reopen(user, name, car_id)
   Customer {
     people: [user],
     staff: [copy expert, copy admin],
@@ -96,4 +99,16 @@ fn write_two_answers(expert: TestClient, series_id: Str) -> Pair {
 fn write(expert: TestClient, title: Str, series_id: Str) -> Version {
   id = expert.send(Server.answers.write(writing(title, series_id, 1, 500)))
   expert.send(Server.answers.one(id)).version
+}
+
+fn ask_and_reopen(owner: TestClient, name: Str, car_id: Str) -> Text {
+  asked = NewQuestion { car_id, topic: :ignition, title: "Help {name}", details: "Yours, {name}" }
+  id = owner.send(Server.questions.ask(asked))
+  owner.send(Server.questions.close(seen_question(owner, id)))
+  owner.send(Server.questions.reopen(seen_question(owner, id)))
+  id
+}
+
+fn seen_question(owner: TestClient, id: Str) -> Seen<Progress> {
+  Seen.of(owner.send(Server.threads.one(id)).progress)
 }

@@ -6,6 +6,7 @@ import server/private_rows { Private }
 import ../share/serials { Assembly, Stamp, Stamps }
 import ./access { OpenCar }
 import ./account
+import ./questions
 import ./series { ListedSeries }
 import ./state { Car, Description, State }
 
@@ -96,6 +97,7 @@ export mutation correct(
 
 export mutation remove(user: User, edit db: State, seen: Seen<ShownCar>) {
   _ = as_seen(db, user, seen)
+  questions.remove_all_about(edit db, user, seen.value.id)
   db.cars.remove(seen.value.id)
 }
 

@@ -7,9 +7,11 @@ import ./account { joined }
 import ./answers { Version, Writing }
 import ./cars { NewCar, ShownCar }
 import ./people { invited }
+import ./questions { NewQuestion, Progress }
 import ./series { Naming }
-import ./state { Description, SeriesName }
+import ./state { Description, SeriesName, Status }
 import ./swaps { NewSwap }
+import ./threads
 
 // The ids of the series, by their prefixes.
 pub data SeriesIds { kc: Text, ke: Text, me: Text, ba: Text }
@@ -89,3 +91,16 @@ pub fn Club.revise_range(self, id: Str, first: Number, last: Number?) {
 pub fn Club.withdraw(self, id: Str) {
   @eve.send(Server.answers.set_withdrawn(@seen_answer(id), true))
 }
+
+// Has Ann ask about her tourer, and returns the question's id.
+pub fn Club.ask(self, title: Str, topic: Topic = :ignition) -> Text {
+  @ann.send(Server.questions.ask(NewQuestion { car_id: @tourer, topic, title, details: "Why?" }))
+}
+
+pub fn Club.status_of(self, id: Str) -> Status { @ann.send(Server.threads.one(id)).summary.status }
+
+pub fn Club.seen_question(self, id: Str) -> Seen<Progress> {
+  Seen.of(@ann.send(Server.threads.one(id)).progress)
+}
+
+pub fn Club.close(self, id: Str) { @ann.send(Server.questions.close(@seen_question(id))) }

@@ -8,10 +8,12 @@ import ./cars
 import ./library
 import ./overlaps
 import ./people
+import ./questions
 import ./reset
 import ./series
 import ./state { database }
 import ./swaps
+import ./threads
 
 // To keep one user from filling the server, add `calls_per_tenant` (`stet doc OVERLOAD`).
 pub fn config() -> http.Config {
@@ -28,9 +30,11 @@ pub fn add(edit router: backend.Router) {
   library.add_routes(edit router)
   overlaps.add_routes(edit router)
   people.add_routes(edit router)
+  questions.add_routes(edit router)
   reset.add_routes(edit router)
   series.add_routes(edit router)
   swaps.add_routes(edit router)
+  threads.add_routes(edit router)
   backend.add_sign_out(edit router, database)
   router.background(() => account_mail.send_codes(database))
   router.background(() => account_mail.send_links(database))

@@ -9,7 +9,7 @@ pub State is saved_state.Stored {
 
   fn rules(before: State, after: State, edit tx: Tx) {
     // A new table won't compile until it's listed here, as a reminder to give it rules.
-    State { names, series, cars, answers, agreements } = after
+    State { names, series, cars, answers, agreements, questions: _, posts: _ } = after
     is_expert = roles.is_expert(tx.role)
 
     only_own_name = names.all_changes(before.names, (user_id, _, _) => user_id == tx.user_id)
@@ -63,7 +63,26 @@ pub State is saved_state.Stored {
       ),
     )
     proved require kept_agreements
+
+    kept_askers = tx.keeps_rule(
+      "only a car's owner asks about it, and only they close, reopen or remove the question",
+      questions_are_their_askers(before, after, tx.user_id, is_expert),
+    )
+    proved require kept_askers
+
+    kept_posts = tx.keeps_rule(
+      "only the asker and the experts post, in their own names, and no post is rewritten",
+      posts_are_honest(before, after, tx.user_id, is_expert),
+    )
+    proved require kept_posts
   }
+}
+
+// The rules have to look inside every row. This isn't `pub`, so no query can.
+fn contents<T>(stored: Private<T>) -> read T {
+  from stored
+
+  stored.read(private_rows.read_as(stored.owner)) else panic("it's read as its own owner")
 }
 
 // Cars and answers refer to a series, and rely on its assembly.
@@ -88,4 +107,31 @@ fn scopes_are_listed(before: State, after: State) -> Bool {
     answer => answer.advice.scope,
     scope => after.is_series_of(scope.series_id, scope.assembly),
   )
+}
+
+fn questions_are_their_askers(before: State, after: State, user_id: Str, is_expert: Bool) -> Bool {
+  after.questions.all_changes(before.questions, (_, was, now) => {
+    stored = now else return was?.owner == user_id
+    question = contents(stored)
+    is_asker = stored.owner == user_id
+    stored_earlier = was else return is_asker and after.cars.get(question.car_id)?.owner == user_id
+    earlier = contents(stored_earlier)
+    stays_open = earlier.status is not :closed and question.status is not :closed
+    stored.owner == stored_earlier.owner
+      and (question.car_id, question.title, question.details)
+        == (earlier.car_id, earlier.title, earlier.details)
+      and (is_asker or (is_expert and stays_open))
+  })
+}
+
+// A post belongs to the question's asker, whoever wrote it, and only goes when its question does.
+fn posts_are_honest(before: State, after: State, user_id: Str, is_expert: Bool) -> Bool {
+  after.posts.all_changes(before.posts, (key, was, now) => {
+    asker_id = after.questions.get(key.0)?.owner
+    post = now else return asker_id is none
+    was is none
+      and asker_id == post.owner
+      and contents(post).signed.by == user_id
+      and (post.owner == user_id or is_expert)
+  })
 }

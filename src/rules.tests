@@ -2,13 +2,37 @@
 // rule were weakened or removed.
 import ../share/serials { Number, Range, Stamp }
 
-// Ann has a car with engine KE 150, and Eve has written an answer for KE 100 to 200.
+// Ann has a car with engine KE 150, and has asked about it and added a message. Eve has written
+// an answer for KE 100 to 200.
 fn sample_state() -> State {
   var sample = State {}
   sample.series.insert("KE", Series { assembly: :engine, name: "Kestrel", prefix: "KE" })
   sample.cars.insert("tourer", tourer("ann"))
   sample.answers.insert("gap", answer_by("eve"))
+  sample.questions.insert("misfire", question_by("ann"))
+  sample.posts.insert(("misfire", "1"), post_by("ann", :message("Only when hot.")))
   sample
+}
+
+fn question_by(
+  asker_id: Str,
+  status: Status = :waiting,
+  title: Title = "Misfire",
+) -> Private<Question> {
+  at = Moment.epoch()
+  Private(asker_id, Question {
+    car_id: "tourer",
+    topic: :ignition,
+    title,
+    details: "Why?",
+    asked_at: at,
+    status,
+    since: at,
+  })
+}
+
+fn post_by(user_id: Str, event: Event) -> Private<Post> {
+  Private("ann", Post { signed: signed_by(user_id), event })
 }
 
 fn signed_by(user_id: Str) -> Signed { Signed { by: user_id, at: Moment.epoch() } }
@@ -97,4 +121,38 @@ test "only an expert settles an overlap, in their own name" {
     broken = broken_by(user_id, db => db.agreements.put(("gap", "new"), agreement))
     expect broken.contains("settles an overlap") == (signer != "eve")
   }
+}
+
+// Returns the rule that `user_id` would break by saving this question.
+fn broken_by_question(user_id: Str, id: Str, question: Private<Question>) -> Text {
+  broken_by(user_id, db => db.questions.put(id, question))
+}
+
+test "only a car's owner asks about it" {
+  expect broken_by_question("ann", "new", question_by("ann")) == ""
+  other = each("bo", "eve")
+  expect broken_by_question(other, "new", question_by(each("ann", other))).contains("asks about it")
+}
+
+test "only its asker closes or removes a question, and nobody rewrites it" {
+  expect broken_by_question("ann", "misfire", question_by("ann", :closed)) == ""
+  expect broken_by_question("eve", "misfire", question_by("ann", :replied)) == ""
+  expect broken_by_question("eve", "misfire", question_by("ann", :closed)).contains("only they")
+  expect broken_by_question("max", "misfire", question_by("ann", :replied)).contains("only they")
+  expect broken_by_question("eve", "misfire", question_by("eve")).contains("only they")
+  expect broken_by_question("ann", "misfire", question_by("ann", title: "Leak")) != ""
+  expect broken_by("eve", db => db.questions.remove("misfire")).contains("only they")
+}
+
+fn broken_by_post(user_id: Str, id: Str, post: Private<Post>) -> Text {
+  broken_by(user_id, db => db.posts.put(("misfire", id), post))
+}
+
+test "only the asker and the experts post, in their own names, and no post is rewritten" {
+  (insider, outsider, hello) = (each("ann", "eve"), each("bo", "max"), Event.message("Hello"))
+  expect broken_by_post(insider, "2", post_by(insider, hello)) == ""
+  expect broken_by_post(outsider, "2", post_by(outsider, hello)).contains("own names")
+  expect broken_by_post(insider, "2", post_by("fay", hello)).contains("own names")
+  expect broken_by_post(insider, "1", post_by(insider, hello)).contains("rewritten")
+  expect broken_by(insider, db => db.posts.remove(("misfire", "1"))).contains("rewritten")
 }

@@ -83,6 +83,36 @@ pub AnswerIndexes is store.Indexes<Text, Answer> {
 // An expert's word that two overlapping answers were both right, at these revisions.
 pub data Agreement { revisions: (Int, Int), signed: Signed }
 
+// ## Questions
+
+// A question is `waiting` for an expert, or has been `replied` to and is with its asker.
+pub type Status = waiting | replied | closed
+
+// `since` is when it got its status.
+pub data Question {
+  car_id: Text,
+  topic: Topic,
+  title: Title,
+  details: Body,
+  asked_at: Moment,
+  status: Status = :waiting,
+  since: Moment,
+}
+
+pub data QuestionIndexes { asker: store.Index<Text>, car: store.Index<Text> }
+
+pub QuestionIndexes is store.Indexes<Text, Private<Question>> {
+  fn add_keys(edit self, _id: Text, question: Private<Question>) {
+    @asker.add(question.owner)
+    @car.add(question.read_for_index(@car).car_id)
+  }
+}
+
+pub type Event = message(Body) | closed | reopened
+
+// One thing that happened to a question after it was asked.
+pub data Post { signed: Signed, event: Event }
+
 // ## The tables
 
 // A Private row belongs to a car's owner, and only access.stet can look inside one.
@@ -92,6 +122,9 @@ pub type State {
   pub cars: store.Table<Text, Private<Car>, store.InMemory, CarIndexes> = store.Table(),
   pub answers: store.Table<Text, Answer, store.InMemory, AnswerIndexes> = store.Table(),
   pub agreements: store.Table<(Text, Text), Agreement> = store.Table(),  // by the answers' ids
+  pub questions: store.Table<Text, Private<Question>, store.InMemory, QuestionIndexes> =
+    store.Table(),
+  pub posts: store.Table<(Text, Text), Private<Post>> = store.Table(),  // by question and id
 }
 
 pub State is store.Tables

@@ -1,0 +1,93 @@
+// Asking a question, talking it over, and closing it.
+import calls { Seen }
+import server/backend { Tx, User }
+import server/private_rows { Private }
+import ../share/topics { Topic }
+import ./access { OpenQuestion }
+import ./state { Body, Event, Post, Question, State, Status, Title }
+
+pub data NewQuestion { car_id: Text, topic: Topic, title: Title, details: Body }
+
+// A question as someone saw it when they decided to act on it.
+pub data Progress { id: Text, post_count: Int }
+
+export mutation ask(user: User, edit db: State, edit tx: Tx, asked: NewQuestion) -> Text {
+  NewQuestion { car_id, topic, title, details } = asked
+  _ = access.own_car(db, user, car_id)
+  id = tx.new_id()
+  question = Question { car_id, topic, title, details, asked_at: tx.now, since: tx.now }
+  db.questions.insert(id, Private(user.id, question))
+  id
+}
+
+// A message passes the question to the other side.
+export mutation say(user: User, edit db: State, edit tx: Tx, id: Text, text: Body) {
+  found = access.question(db, user, id)
+  check_open(found)
+  status: Status = if found.asker_id == user.id { :waiting } else { :replied }
+  record(edit db, edit tx, found, :message(text), status)
+}
+
+// The asker mustn't close a question over a reply that they haven't seen.
+export mutation close(user: User, edit db: State, edit tx: Tx, seen: Seen<Progress>) {
+  found = as_seen(db, user, seen)
+  check_open(found)
+  record(edit db, edit tx, found, :closed, :closed)
+}
+
+export mutation reopen(user: User, edit db: State, edit tx: Tx, seen: Seen<Progress>) {
+  found = as_seen(db, user, seen)
+  if found.question.status is not :closed { fail calls.invalid("This question is already open.") }
+  record(edit db, edit tx, found, :reopened, :waiting)
+}
+
+pub fn progress(db: State, id: Str) -> Progress {
+  Progress { id, post_count: db.posts.count_under(id) }
+}
+
+// The user's own question, provided that nothing has happened to it since their screen showed it.
+pub fn as_seen(db: State, user: User, seen: Seen<Progress>) -> OpenQuestion {
+  found = access.own_question(db, user, seen.value.id)
+  seen.check_unchanged(progress(db, found.id))
+  found
+}
+
+pub fn check_open(found: OpenQuestion) {
+  if found.question.status is :closed {
+    fail calls.invalid("This question has been closed. Only the member who asked can reopen it.")
+  }
+}
+
+// Adds to a question's thread, and saves the question with its new status.
+pub fn record(edit db: State, edit tx: Tx, found: OpenQuestion, event: Event, status: Status) {
+  post = Post { signed: state.signed(tx), event }
+  db.posts.insert((found.id, tx.new_id()), Private(found.asker_id, post))
+
+  // A member who adds a detail keeps their place in the queue.
+  since = if status == found.question.status { found.question.since } else { tx.now }
+  db.questions.put(found.id, Private(found.asker_id, Question { ..found.question, status, since }))
+}
+
+// For a car that's being removed.
+pub fn remove_all_about(edit db: State, user: User, car_id: Str) {
+  for id in db.questions.all_with_key(it => it.car, car_id).keys() {
+    invariant only_lost_questions_of(user.id, old db, db)
+
+    _ = access.own_question(db, user, id)
+    db.questions.remove(id)
+    _ = db.posts.remove_range(:under(id))
+  }
+}
+
+// Nothing has changed, except that some of one member's questions have gone, along with their
+// posts.
+spec fn only_lost_questions_of(asker_id: Str, before: State, after: State) -> Bool {
+  every id: Text {
+    after.questions.row(id) == before.questions.row(id)
+      or (after.questions.row(id) is none and before.questions.row(id)?.owner == asker_id)
+  }
+    and every key: (Text, Text) {
+      after.posts.row(key) == before.posts.row(key)
+        or (after.posts.row(key) is none and after.questions.row(key.0) is none)
+    }
+}
