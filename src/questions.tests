@@ -1,6 +1,7 @@
-import server/scenarios
+import test_tabs { css }
+import server/scenarios { becomes_true, wait }
 import ./account { joined, signed_in }
-import ./club { new_club }
+import ./club { new_club, new_tourer }
 import ./main { play }
 import ./threads
 import ./cars
@@ -71,5 +72,71 @@ test "removing a car removes the questions about it" with scenarios {
     expect club.ann.send(Server.threads.mine()).is_empty()
     expect club.eve.send(Server.questions.say(id, "Well?")) fails e
       and e.message.contains("may have been removed")
+  })
+}
+
+// ## Through the page
+
+test "a member asks about their second car, hears back, and closes the question"
+    with scenarios, test_tabs {
+  play(() => {
+    club = new_club()
+    second = club.ann.send(Server.cars.add(new_tourer(club.series, 777)))
+    tab = club.ann.open_tab("/cars/{second}")
+    tab.click("Ask about this car")
+    tab.type("Topic", "Cooling")
+    tab.type("Your question", "Why does it boil?")
+    tab.type("Details", "Only on hills.")
+    tab.click("Ask")
+    expect tab.texts(css(".plate dd"))[1] == "KE 777" and tab.is_visible("Waiting for an expert")
+
+    expert = club.eve.open_tab(tab.address())
+    expect not expert.is_visible("Close the question")
+    expert.type("Message to ann", "Is the fan belt tight?")
+    expert.click("Send message")
+    expect becomes_true(15s, () => tab.is_visible("An expert has replied"))
+    tab.type("Message to the experts", "It wasn't!")
+    tab.click("Send message")
+    tab.click("Close the question")
+    expect tab.texts(css(".deed"))
+      == ["ann asked", "eve replied", "ann added", "ann closed the question"]
+    expect tab.texts(css(".timeline .prose"))
+      == ["Only on hills.", "Is the fan belt tight?", "It wasn't!"]
+    expect not tab.is_visible("Send message") and tab.is_visible("Reopen")
+  })
+}
+
+test "a member's questions are listed with replies first and closed ones last"
+    with scenarios, test_tabs {
+  play(() => {
+    club = new_club()
+    ids = ["Answered", "Older", "Newer", "Done"].map(title => club.ask(title))
+    club.eve.send(Server.questions.say(ids[0], "Try the coil."))
+    wait(1m)
+    _ = club.ask("Newest")
+    club.close(ids[3])
+    expect club.ann.open_tab("/").texts(css(".questions a"))
+      == ["Answered", "Newest", "Newer", "Older", "Done"]
+  })
+}
+
+test "a question is asked once, whatever the network does" with scenarios, test_tabs {
+  play(() => {
+    club = new_club()
+    tab = club.ann.open_tab("/questions/new")
+    tab.type("Topic", "Brakes")
+    tab.type("Your question", "Why do they squeal?")
+    tab.type("Details", "In the wet.")
+    tab.set_network(each(:lost_request(1), :lost_reply(1), :repeat(5s)))
+    tab.click("Ask")
+    wait(45s)
+    expect club.ann.send(Server.threads.mine()).size == 1 and tab.is_visible("ann asked")
+  })
+}
+
+test "someone with no car is asked to add one first" with scenarios, test_tabs {
+  play(() => {
+    tab = joined("bo").open_tab("/questions/new")
+    expect tab.is_visible("Add a car") and tab.count(css("main form")) == 0
   })
 }

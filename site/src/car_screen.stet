@@ -28,7 +28,10 @@ view CarScreen(id: Text) at "/cars/{id}" in Shell {
         }
       </p>
     </hgroup>
-    if @car.is_mine { <CarMenu car={@car}/> }
+    if @car.is_mine {
+      <a class="button primary" href="/questions/new?car={id}">"Ask about this car"</a>
+      <CarMenu car={@car}/>
+    }
   </header>
   <div class="beside">
     <ul class="list assemblies">

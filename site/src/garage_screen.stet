@@ -1,21 +1,27 @@
-// The first screen, with a member's cars, and the form that adds one.
+// The first screen, with a member's cars and questions, and the form that adds a car.
 import editing { Draft }
 import icons { Icon }
 import router
 import ../../src/cars { NewCar }
 import ../../src/series
+import ../../src/threads
 import ./car_fields { DescriptionFields, StampFields }
 import ./layout { FormButtons, Shell }
 import ./plate { Plate }
+import ./question_list { QuestionList }
 import ./wording
 
 view Garage() at "/" in Shell {
   live my_cars = await Server.cars.mine()
+  live my_questions = await Server.threads.mine()
 
   <title>"Your garage"</title>
   <header>
     <h1>"Your garage"</h1>
     <a class="button" class.primary={@my_cars.is_empty()} href="/cars/new">"Add a car"</a>
+    if not @my_cars.is_empty() {
+      <a class="button primary" href="/questions/new">"Ask a question"</a>
+    }
   </header>
   if @my_cars.is_empty() {
     <div class="empty">
@@ -30,6 +36,13 @@ view Garage() at "/" in Shell {
       </a>
     }
   </div>
+  if not @my_cars.is_empty() {
+    <section>
+      <h2>"Your questions"</h2>
+      if @my_questions.is_empty() { <p class="empty">"You haven't asked anything yet."</p> }
+      <QuestionList questions={@my_questions}/>
+    </section>
+  }
 }
 
 view NewCarScreen() at "/cars/new" in Shell {

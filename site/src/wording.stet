@@ -11,6 +11,11 @@ pub fn car_title(description: Description) -> Text {
   if description.year is some(year) { "{year} {description.model}" } else { description.model }
 }
 
+pub fn car_with_nickname(description: Description) -> Text {
+  title = car_title(description)
+  if description.nickname.is_blank() { title } else { "{title} “{description.nickname}”" }
+}
+
 pub fn with_prefix(series: ListedSeries?, digits: Str) -> Text {
   prefix = series?.prefix else ""
   if prefix.is_blank() { digits } else { "{prefix} {digits}" }

@@ -1,0 +1,40 @@
+// All that has been said and done about a question, oldest first.
+import avatar { Avatar }
+import widgets/relative_time { RelativeTime }
+import ../../src/answers { Signature }
+import ../../src/threads { Entry, Thread }
+
+pub view Timeline(thread: Thread) {
+  <ol class="timeline">
+    <Post signed={Signature { name: thread.summary.asker, at: thread.asked_at }} verb="asked">
+      <p class="prose">{thread.details}</p>
+    </Post>
+    for entry in thread.entries { <EntryRow entry={entry}/> }
+  </ol>
+}
+
+view EntryRow(entry: Entry) {
+  match entry.content {
+    :message(text) => <Post
+      signed={entry.signed}
+      verb={if entry.is_askers { "added" } else { "replied" }}
+    >
+      <p class="prose">{text}</p>
+    </Post>
+    :closed => <Post signed={entry.signed} verb="closed the question"/>
+    :reopened => <Post signed={entry.signed} verb="reopened the question"/>
+  }
+}
+
+view Post(signed: Signature, verb: Str, children: view()) {
+  <li>
+    <Avatar name={signed.name}/>
+    <div class="stack">
+      <p class="who">
+        <span class="deed"><strong>{signed.name}</strong> " {verb}"</span>
+        <RelativeTime class="muted" at={signed.at} is_past={true}/>
+      </p>
+      children()
+    </div>
+  </li>
+}
