@@ -6,6 +6,15 @@ pub data Scope { assembly: Assembly, series_id: Text, range: Range }
 
 pub type Fit = fits | unknown | other_series | out_of_range
 
+pub fn Fit.reason(self, assembly: Assembly) -> Text {
+  match self {
+    :fits => "The {assembly.name} number is in its range."
+    :unknown => "The {assembly.name}'s series or number is unknown."
+    :other_series => "The {assembly.name} is from another series."
+    :out_of_range => "The {assembly.name} number is outside its range."
+  }
+}
+
 pub fn fit(scope: Scope, stamps: Stamps) -> Fit {
   // This spells the rule out without the helpers below, so that a slip in one of them is noticed.
   spec relevant = match scope.assembly {

@@ -31,6 +31,9 @@ h1, h2, h3 { overflow-wrap: anywhere }
 
 /* Answers */
 .answer { border-inline-start: 4px solid var(--primary) }
+.answer.stale { border-inline-start-color: var(--destructive) }
+.answer h3 a { color: inherit; text-decoration: none }
+.answer h3 a:hover { text-decoration: underline }
 .holds-for .serial { padding: .1em .45em; border-radius: 3px; background: light-dark(#f1e4b8, #453a17) }
 
 /* Layout */

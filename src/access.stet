@@ -66,6 +66,16 @@ pub fn own_question(db: State, user: User, id: Str) -> OpenQuestion {
   found
 }
 
+pub fn question_to_answer(db: State, user: User, id: Str) -> OpenQuestion {
+  experts_only(user)
+  found = question(db, user, id)
+  if found.asker_id == user.id {
+    fail calls.forbidden("Another expert has to answer your own question.")
+  }
+
+  found
+}
+
 pub fn own_questions(db: State, user: User) -> List<OpenQuestion> {
   db.questions.all_with_key(it => it.asker, user.id).keys().map(id => question(db, user, id))
 }

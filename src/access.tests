@@ -15,6 +15,7 @@ import ./state { Description }
 import ./swaps { NewSwap }
 import ./answers { Version }
 import ./threads
+import ./offers
 
 // This finds each export by itself, and fails if a member can see or change what's another's, or
 // use what's only for experts or admins. What's meant for every member is listed here.
@@ -49,7 +50,7 @@ test "only an admin can tell what a member's email address is" with scenarios {
 const for_admins = "/_calls/people/*"
 
 const for_experts = """
-  /_calls/series/* /_calls/answers/* /_calls/overlaps/*
+  /_calls/series/* /_calls/answers/* /_calls/overlaps/* /_calls/offers/*
   except /_calls/series/list /_calls/answers/one /_calls/overlaps/of_answer
   """
 
@@ -63,8 +64,10 @@ fn set_up_users(name: Str) -> Customer {
   series_id =
     expert.send(Server.series.add(:engine, Naming { name: "Type {name.size}", prefix: "" }))
   car_id = record_a_car(user, name, series_id)
-  _ = write_two_answers(expert, series_id)
-  _ = ask_and_reopen(user, name, car_id)
+  pair = write_two_answers(expert, series_id)
+  question_id = ask_and_reopen(user, name, car_id)
+  expert.send(Server.offers.send(question_id, Seen.of(pair.one)))
+  expert.send(Server.offers.write_and_send(question_id, writing("Coil", series_id, 1, 500)))
   Customer {
     people: [user],
     staff: [copy expert, copy admin],

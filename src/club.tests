@@ -12,6 +12,7 @@ import ./series { Naming }
 import ./state { Description, SeriesName, Status }
 import ./swaps { NewSwap }
 import ./threads
+import ./offers
 
 // The ids of the series, by their prefixes.
 pub data SeriesIds { kc: Text, ke: Text, me: Text, ba: Text }
@@ -104,3 +105,8 @@ pub fn Club.seen_question(self, id: Str) -> Seen<Progress> {
 }
 
 pub fn Club.close(self, id: Str) { @ann.send(Server.questions.close(@seen_question(id))) }
+
+// Has Eve send an answer from the library.
+pub fn Club.send(self, question_id: Str, answer_id: Str) {
+  @eve.send(Server.offers.send(question_id, @seen_answer(answer_id)))
+}

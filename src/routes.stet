@@ -6,6 +6,7 @@ import ./account_mail
 import ./answers
 import ./cars
 import ./library
+import ./offers
 import ./overlaps
 import ./people
 import ./questions
@@ -28,6 +29,7 @@ pub fn add(edit router: backend.Router) {
   answers.add_routes(edit router)
   cars.add_routes(edit router)
   library.add_routes(edit router)
+  offers.add_routes(edit router)
   overlaps.add_routes(edit router)
   people.add_routes(edit router)
   questions.add_routes(edit router)

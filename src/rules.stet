@@ -75,6 +75,12 @@ pub State is saved_state.Stored {
       posts_are_honest(before, after, tx.user_id, is_expert),
     )
     proved require kept_posts
+
+    kept_fit = tx.keeps_rule(
+      "only an expert sends an answer, and only a current one that fits an open question's car",
+      sent_answers_fit(before, after, is_expert),
+    )
+    proved require kept_fit
   }
 }
 
@@ -133,5 +139,19 @@ fn posts_are_honest(before: State, after: State, user_id: Str, is_expert: Bool) 
       and asker_id == post.owner
       and contents(post).signed.by == user_id
       and (post.owner == user_id or is_expert)
+  })
+}
+
+fn sent_answers_fit(before: State, after: State, is_expert: Bool) -> Bool {
+  after.posts.all_changes(before.posts, (key, _, now) => {
+    post = now else return true
+    :answer(sent) = contents(post).event else return true
+    question = before.questions.get(key.0) else return false
+    car = after.cars.get(contents(question).car_id) else return false
+    answer = after.answers.get(sent.answer_id) else return false
+    is_expert
+      and contents(question).status is not :closed
+      and not answer.is_withdrawn
+      and matching.fits(answer.advice.scope, contents(car).stamps)
   })
 }

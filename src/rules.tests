@@ -50,7 +50,7 @@ fn broken_by_answer(id: Str, make_edit: fn(edit Answer)) -> Text {
   broken_by("eve", db => db.answers.put(id, answer))
 }
 
-fn tourer(owner_id: Str, engine_number: Number = 150) -> Private<Car> {
+fn tourer(owner_id: Str, engine_number: Number? = 150) -> Private<Car> {
   stamps = Stamps { engine: Stamp { series_id: "KE", number: engine_number } }
   Private(owner_id, Car { description: Description { model: "Tourer" }, stamps })
 }
@@ -64,7 +64,10 @@ table role_of(user_id: Str) -> Role {
 
 // Returns the rule that `user_id` would break by making this edit, or "" if there's none.
 fn broken_by(user_id: Str, make_edit: fn(edit State)) -> Text {
-  before = sample_state()
+  broken_from(sample_state(), user_id, make_edit)
+}
+
+fn broken_from(before: State, user_id: Str, make_edit: fn(edit State)) -> Text {
   var after = copy before
   var tx = saved_state.fake_tx(user_id, Moment.epoch(), role_of(user_id).rank())
   make_edit(edit after)
@@ -155,4 +158,24 @@ test "only the asker and the experts post, in their own names, and no post is re
   expect broken_by_post(insider, "2", post_by("fay", hello)).contains("own names")
   expect broken_by_post(insider, "1", post_by(insider, hello)).contains("rewritten")
   expect broken_by(insider, db => db.posts.remove(("misfire", "1"))).contains("rewritten")
+}
+
+// Returns the rule that `user_id` would break by sending Eve's answer, once this edit has been
+// made.
+fn broken_by_sending(user_id: Str, prepare: fn(edit State)) -> Text {
+  var before = sample_state()
+  prepare(edit before)
+  post = post_by(user_id, :answer(Sent { answer_id: "gap", revision: 1 }))
+  broken_from(before, user_id, db => db.posts.put(("misfire", "2"), post))
+}
+
+test "only an expert sends an answer, and only a current one that fits an open question's car" {
+  expect broken_by_sending("eve", _ => {}) == ""
+  expect broken_by_sending("ann", _ => {}).contains("sends an answer")
+  wrong_car = tourer("ann", engine_number: each(none, 99, 201))
+  expect broken_by_sending("eve", db => db.cars.put("tourer", wrong_car)).contains("fits")
+  withdrawn = Answer { ..answer_by("eve"), is_withdrawn: true }
+  expect broken_by_sending("eve", db => db.answers.put("gap", withdrawn)).contains("current")
+  closed = question_by("ann", :closed)
+  expect broken_by_sending("eve", db => db.questions.put("misfire", closed)).contains("open")
 }

@@ -71,11 +71,12 @@ pub data Answer {
 }
 
 // Only current answers are indexed. A shelf has those for one topic and series.
-pub data AnswerIndexes { shelf: store.Index<(Text, Text)> }
+pub data AnswerIndexes { topic: store.Index<Text>, shelf: store.Index<(Text, Text)> }
 
 pub AnswerIndexes is store.Indexes<Text, Answer> {
   fn add_keys(edit self, _id: Text, answer: Answer) {
     if answer.is_withdrawn { return }
+    @topic.add(answer.advice.topic.name)
     @shelf.add((answer.advice.topic.name, answer.advice.scope.series_id))
   }
 }
@@ -108,7 +109,10 @@ pub QuestionIndexes is store.Indexes<Text, Private<Question>> {
   }
 }
 
-pub type Event = message(Body) | closed | reopened
+// An answer that was sent, and its revision at the time.
+pub data Sent { answer_id: Text, revision: Int }
+
+pub type Event = message(Body) | answer(Sent) | closed | reopened
 
 // One thing that happened to a question after it was asked.
 pub data Post { signed: Signed, event: Event }

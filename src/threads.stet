@@ -1,13 +1,15 @@
 // What the asker and the experts read of a question.
 import fields
 import server/backend { User }
+import ../share/matching { Fit }
+import ../share/serials { Stamps }
 import ../share/topics { Topic }
 import ./access { OpenQuestion }
 import ./account
-import ./answers { Signature }
+import ./answers { ShownAnswer, Signature }
 import ./cars { ShownCar }
 import ./questions { Progress }
-import ./state { Description, Event, State, Status }
+import ./state { Description, Event, Sent, State, Status }
 
 // A question in a list. `since` is when it got its status.
 pub data Summary {
@@ -23,7 +25,10 @@ pub data Summary {
 
 pub Summary is fields.Fields
 
-pub type Content = message(Text) | closed | reopened
+// An answer as it is today, and whether it fits the car as that is today.
+pub data SentAnswer { answer: ShownAnswer, fit: Fit, is_revised: Bool }
+
+pub type Content = message(Text) | answer(SentAnswer) | closed | reopened
 pub data Entry { key id: Text, signed: Signature, is_askers: Bool, content: Content }
 
 pub data Thread {
@@ -67,16 +72,26 @@ export query one(user: User, db: State, id: Text) -> Thread {
       id: post_id,
       signed: answers.signature(db, post.signed),
       is_askers: post.signed.by == found.asker_id,
-      content: content(post.event),
+      content: content(db, post.event, car.car.stamps),
     }),
     progress: questions.progress(db, id),
   }
 }
 
-fn content(event: Event) -> Content {
+fn content(db: State, event: Event, stamps: Stamps) -> Content {
   match event {
     :message(text) => :message(text)
+    :answer(sent) => :answer(sent_answer(db, sent, stamps))
     :closed => :closed
     :reopened => :reopened
+  }
+}
+
+fn sent_answer(db: State, sent: Sent, stamps: Stamps) -> SentAnswer {
+  filed = answers.find(db, sent.answer_id)
+  SentAnswer {
+    answer: answers.shown(db, filed),
+    fit: matching.fit(filed.answer.advice.scope, stamps),
+    is_revised: filed.answer.revision != sent.revision,
   }
 }

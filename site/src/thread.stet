@@ -3,6 +3,7 @@ import avatar { Avatar }
 import widgets/relative_time { RelativeTime }
 import ../../src/answers { Signature }
 import ../../src/threads { Entry, Thread }
+import ./sent_card { SentCard }
 
 pub view Timeline(thread: Thread) {
   <ol class="timeline">
@@ -20,6 +21,9 @@ view EntryRow(entry: Entry) {
       verb={if entry.is_askers { "added" } else { "replied" }}
     >
       <p class="prose">{text}</p>
+    </Post>
+    :answer(sent) => <Post signed={entry.signed} verb="sent an answer">
+      <SentCard sent={sent}/>
     </Post>
     :closed => <Post signed={entry.signed} verb="closed the question"/>
     :reopened => <Post signed={entry.signed} verb="reopened the question"/>
