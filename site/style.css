@@ -21,6 +21,7 @@
 .shell > header > nav > a, .shell > header button { color: var(--cream) }
 .shell > header > nav > a:is(:hover, [aria-current]), .shell > header button:hover { background: #ffffff22 }
 .shell > header > nav > a svg { color: var(--brass) }
+.shell > header .badge { background: var(--brass); color: var(--racing-green); font-weight: 700 }
 .shell > header :focus-visible { outline-color: var(--brass) }
 
 /* Text */
@@ -46,6 +47,7 @@ h1, h2, h3 { overflow-wrap: anywhere }
 
 @media (max-width: 56rem) {
   .beside { grid-template-columns: minmax(0, 1fr); gap: 1.5rem }
+  .aside-first > aside { order: -1 }
 }
 
 /* Forms */

@@ -4,7 +4,7 @@ import calls
 import server/backend { User }
 import server/private_rows { Private }
 import ./roles { Role }
-import ./state { Car, Post, Question, State }
+import ./state { Car, Post, Question, State, Status }
 
 pub fn is_expert(user: User) -> Bool { roles.is_expert(user.role) }
 
@@ -78,6 +78,11 @@ pub fn question_to_answer(db: State, user: User, id: Str) -> OpenQuestion {
 
 pub fn own_questions(db: State, user: User) -> List<OpenQuestion> {
   db.questions.all_with_key(it => it.asker, user.id).keys().map(id => question(db, user, id))
+}
+
+pub fn questions_with(db: State, user: User, status: Status) -> List<OpenQuestion> {
+  experts_only(user)
+  db.questions.all_with_key(it => it.status, status.name).keys().map(id => question(db, user, id))
 }
 
 // A question's posts with their ids, oldest first.

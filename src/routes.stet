@@ -5,6 +5,7 @@ import ./account
 import ./account_mail
 import ./answers
 import ./cars
+import ./desk
 import ./library
 import ./offers
 import ./overlaps
@@ -28,6 +29,7 @@ pub fn add(edit router: backend.Router) {
   account.add_routes(edit router)
   answers.add_routes(edit router)
   cars.add_routes(edit router)
+  desk.add_routes(edit router)
   library.add_routes(edit router)
   offers.add_routes(edit router)
   overlaps.add_routes(edit router)

@@ -100,12 +100,17 @@ pub data Question {
   since: Moment,
 }
 
-pub data QuestionIndexes { asker: store.Index<Text>, car: store.Index<Text> }
+pub data QuestionIndexes {
+  asker: store.Index<Text>,
+  car: store.Index<Text>,
+  status: store.Index<Text>,
+}
 
 pub QuestionIndexes is store.Indexes<Text, Private<Question>> {
   fn add_keys(edit self, _id: Text, question: Private<Question>) {
     @asker.add(question.owner)
     @car.add(question.read_for_index(@car).car_id)
+    @status.add(question.read_for_index(@status).status.name)
   }
 }
 

@@ -6,10 +6,12 @@ import ./account_screen
 import ./answer_screen
 import ./ask_screen
 import ./car_screen
+import ./desk_screen
 import ./garage_screen
 import ./library_screen
 import ./people_screen
 import ./question_screen
+import ./reply_screen
 import ./reset_screens
 import ./review_screen
 import ./series_screen

@@ -2,10 +2,10 @@
 import avatar { Avatar }
 import drafts
 import icons { Icon }
-import router
 import widgets/dialog
 import widgets/toasts
 import ../../src/account
+import ./navigation { Navigation }
 import ./sign_in { SignInAgain }
 
 // Goes around every screen.
@@ -32,18 +32,7 @@ pub view Shell(children: view()) in Layout {
   <div class="shell">
     <header>
       <a class="brand" href="/"><Icon name={icons.car_front}/>"Right for Your Chassis Number"</a>
-      <nav>
-        <NavLink href="/" sections={["", "cars"]}><Icon name={icons.warehouse}/>"Garage"</NavLink>
-        <NavLink href="/answers" sections={["answers", "series"]}>
-          <Icon name={icons.book_open}/>"Library"
-        </NavLink>
-        if @me.role is :expert {
-          <NavLink href="/review" sections={["review"]}><Icon name={icons.flag}/>"Review"</NavLink>
-        }
-        if @me.role is :admin {
-          <NavLink href="/people" sections={["people"]}><Icon name={icons.users}/>"People"</NavLink>
-        }
-      </nav>
+      <Navigation role={@me.role}/>
       <div class="row">
         <a href="/account" aria-label="Your account"><Avatar name={@me.name}/></a>
         <button class="ghost small" on.click={Server.sign_out("/")}>"Sign out"</button>
@@ -56,15 +45,6 @@ pub view Shell(children: view()) in Layout {
   </div>
   <dialog.ConfirmDialog/>
   <toasts.ToastList/>
-}
-
-// The link is the current one at any address that begins with one of `sections`.
-view NavLink(sections: List<Text>, children: view(), ...a) {
-  live is_current = sections.has(router.segments().first() else "")
-
-  <a aria-current={if @is_current { "page" }} ...>
-    children()
-  </a>
 }
 
 // An input and its label. If what's typed is refused, Stet puts the reason after the label, inside

@@ -8,6 +8,7 @@ import ../../src/threads { Thread }
 import ./layout { Shell }
 import ./plate { Plate }
 import ./question_list { StatusBadge }
+import ./suggestions { Suggestions }
 import ./thread { Timeline }
 
 view QuestionScreen(id: Text) at "/questions/{id}" in Shell {
@@ -23,10 +24,13 @@ view QuestionScreen(id: Text) at "/questions/{id}" in Shell {
     <StatusBadge status={@summary.status}/>
     if @thread.car.is_mine { <CloseButton thread={@thread}/> }
   </header>
-  <div class="beside">
+  <div class="beside aside-first">
     <div class="stack roomy">
       <Timeline thread={@thread}/>
-      if @summary.status is not :closed { <MessageForm thread={@thread}/> }
+      if @summary.status is not :closed {
+        if not @thread.car.is_mine { <Suggestions question={@summary}/> }
+        <MessageForm thread={@thread}/>
+      }
     </div>
     <aside class="stack">
       <Plate car={@thread.car}/>
@@ -37,13 +41,14 @@ view QuestionScreen(id: Text) at "/questions/{id}" in Shell {
   </div>
 }
 
-// A thread is meant to grow as its asker watches, so only a reply that isn't on the screen yet
-// stops them from closing it.
 view CloseButton(thread: Thread) {
+  // allow(unchecked-edit): A thread is meant to grow as its asker watches.
+  live seen = Seen.of(thread.progress)
+
   if thread.summary.status is :closed {
-    <button on.click={await Server.questions.reopen(Seen.of(thread.progress))}>"Reopen"</button>
+    <button on.click={await Server.questions.reopen(@seen)}>"Reopen"</button>
   } else {
-    <button on.click={await Server.questions.close(Seen.of(thread.progress))}>
+    <button on.click={await Server.questions.close(@seen)}>
       "Close the question"
     </button>
   }

@@ -1,0 +1,77 @@
+// Where an expert writes a new answer to a question, with the car's numbers in view.
+import drafts
+import editing { Draft }
+import router
+import widgets/toasts
+import ../../share/matching { Scope }
+import ../../share/serials { Stamps }
+import ../../src/answers { Writing }
+import ../../src/cars { ShownCar }
+import ../../src/offers
+import ../../src/threads
+import ./layout { FormButtons, Shell }
+import ./plate { Plate }
+import ./writing_fields { AdviceFields, ScopeFields, TopicField }
+
+view ReplyScreen(id: Text) at "/questions/{id}/answer" in Shell {
+  live all_series = await Server.answers.series_to_write_for()
+  live thread = await Server.threads.one(id)
+  var draft = Draft<Writing>.blank().preset((edit new) => new.topic.set(@thread.summary.topic))
+
+  live chosen = @all_series.first_where(series => series.id == @draft.series_id.text())
+  live misfit = match (@chosen, @draft.range.value()) {
+    (some(series), some(range)) =>
+      misfit_reason(Scope { assembly: series.assembly, series_id: series.id, range }, @thread.car)
+    else => none
+  }
+
+  <title>"Answer {@thread.summary.asker}"</title>
+  <header>
+    <hgroup>
+      <h1>"Answer {@thread.summary.asker}"</h1>
+      <p>"It also goes in the library, to be offered for every car in its range."</p>
+    </hgroup>
+  </header>
+  <div class="beside aside-first">
+    <form
+      class="card"
+      edits={edit @draft}
+      key={id}
+      on.submit={
+        if @misfit is none {
+          await Server.offers.write_and_send(id, form)
+        } else {
+          _ = await Server.answers.write(form)
+          toasts.show("Added to the library, but not sent.")
+        }
+        router.replace("/questions/{id}")
+      }
+    >
+      <TopicField topic={edit @draft.topic}/>
+      <AdviceFields writing={edit @draft}/>
+      <ScopeFields all_series={@all_series} writing={edit @draft}/>
+      if @misfit is some(reason) {
+        <p class="alert danger misfit" role="status">
+          "This doesn't fit {@thread.summary.asker}'s car, so it can't be sent. {reason}"
+        </p>
+      }
+      <drafts.Autosave name="answer"/>
+      <FormButtons
+        accept={if @misfit is none { "Send the answer" } else { "Only add it to the library" }}
+        on.cancel={router.push("/questions/{id}")}
+      />
+    </form>
+    <aside class="stack">
+      <Plate car={@thread.car}/>
+      <h2>{@thread.summary.title}</h2>
+      <p class="prose">{@thread.details}</p>
+    </aside>
+  </div>
+}
+
+fn misfit_reason(scope: Scope, car: ShownCar) -> Text? {
+  var stamps = Stamps {}
+  for marking in car.markings { stamps.set(marking.assembly, marking.stamp) }
+  fit = matching.fit(scope, stamps)
+  if fit is :fits { none } else { fit.reason(scope.assembly) }
+}

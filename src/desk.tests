@@ -1,0 +1,107 @@
+import test_tabs { BrowserTab, css }
+import server/scenarios { becomes_true, wait }
+import ./club { new_club, stamp }
+import ./main { play }
+import ./questions
+
+test "the desk lists the longest wait first, with how many answers fit" with scenarios, test_tabs {
+  play(() => {
+    club = new_club()
+    coil = club.write("Coil", club.series.ke, 0, none)
+    _ = club.write("Plugs", club.series.kc, 0, none)
+    _ = club.write("Too early", club.series.ke, 0, 100)
+    (misfire, leak) = (club.ask("Misfire"), club.ask("Leak", topic: :fuel))
+    club.send(club.ask("No spark"), coil)
+    club.close(club.ask("Never mind"))
+    wait(1m)
+    club.ann.send(Server.questions.say(misfire, "It's worse when hot."))
+
+    tab = club.eve.open_tab("/desk")
+    expect tab.texts(css("tbody a")) == ["Misfire", "Leak"]
+    expect tab.texts(css("tbody .badge")) == ["2", "0"]
+    expect tab.texts(css(".shell > header nav a")) == ["Garage", "Desk 2", "Review 1", "Library"]
+    tab.click("With the member")
+    expect tab.texts(css("tbody a")) == ["No spark"] and tab.texts(css("tbody .badge")) == ["1"]
+    tab.click("Closed")
+    expect tab.texts(css("tbody a")) == ["Never mind"]
+
+    member = club.ann.open_tab("/questions/{leak}")
+    expect member.texts(css(".shell > header nav a")) == ["Garage 1", "Library"]
+    expect member.count(css(".suggestions")) == 0
+    member.visit("/desk")
+    expect member.is_visible("Only the club's experts can do that.")
+  })
+}
+
+test "an expert sends an earlier answer, and the asker is warned when it stops fitting"
+    with scenarios, test_tabs {
+  play(() => {
+    club = new_club()
+    coil = club.write("Coil", club.series.ke, 12000, 13000)
+    _ = club.write("Magneto", club.series.ke, 1, 12000)
+    for title in ["Early axle", "Late axle"] { _ = club.write(title, club.series.ba, 1, none) }
+    address = "/questions/{club.ask("Misfire")}"
+    (expert, member) = (club.eve.open_tab(address), club.ann.open_tab(address))
+    expect expert.texts(css(".suggestions h3")) == ["Coil"]
+    expect expert.is_visible("Overlaps another answer")
+    expect expert.has_text(
+      css(".suggestions .alert"),
+      "2 more answers can't be offered while the axle",
+    )
+    expert.click("Send Coil")
+    expect expert.count(css(".suggestions h3")) == 0
+    expect becomes_true(15s, () => member.is_visible("All about Coil."))
+    expect member.texts(css(".answer .badge")) == ["Fits this car"]
+
+    club.revise_range(coil, 12001, 13000)
+    expect becomes_true(15s, () => member.is_visible("Revised since it was sent"))
+    club.swap_engine(stamp(club.series.ke, 13001))
+    warning = "This no longer matches the car. The engine number is outside its range."
+    expect becomes_true(15s, () => member.is_visible(warning))
+    expect not member.is_visible("All about Coil.") and not member.is_visible("Fits this car")
+    club.withdraw(coil)
+    expect becomes_true(15s, () => member.has_text(css(".answer"), "have withdrawn this answer"))
+  })
+}
+
+test "an answer isn't sent if the engine is swapped while the expert's click is on its way"
+    with scenarios, test_tabs {
+  play(() => {
+    club = new_club()
+    _ = club.write("Coil", club.series.ke, 0, none)
+    id = club.ask("Misfire")
+    expert = club.eve.open_tab("/questions/{id}")
+    expert.set_network(:late_request(2s))
+    expert.click("Send Coil")
+    club.swap_engine(stamp(club.series.me, 500))
+    refusal = "That answer can't be sent. The engine is from another series."
+    expect becomes_true(10s, () => expert.is_visible(refusal))
+    expect club.status_of(id) is :waiting
+  })
+}
+
+fn begin_an_answer(tab: BrowserTab, series: Str, first: Str) {
+  tab.click("Write a new answer")
+  tab.type("Summary", "Float level")
+  tab.type("Advice", "Bend the fork.")
+  tab.type("Assembly and series", series)
+  tab.type("First number", first)
+}
+
+test "a new answer is sent if it fits, and otherwise only goes in the library"
+    with scenarios, test_tabs {
+  play(() => {
+    club = new_club()
+    tab = club.eve.open_tab("/questions/{club.ask("Leak", topic: :fuel)}")
+    begin_an_answer(tab, "Kestrel engine (KE)", "12346")
+    expect tab.has_text(css(".misfit"), "The engine number is outside its range.")
+    tab.click("Only add it to the library")
+    expect tab.texts(css(".deed")) == ["ann asked"]
+
+    begin_an_answer(tab, "Kestrel chassis (KC)", "4000")
+    tab.click("Send the answer")
+    expect tab.texts(css(".timeline .holds-for")) == ["Kestrel chassis KC 4000 onward"]
+    tab.visit("/answers?filter=topic:fuel")
+    expect tab.count(css("tbody a")) == 2
+  })
+}
