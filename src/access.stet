@@ -4,7 +4,7 @@ import calls
 import server/backend { User }
 import server/private_rows { Private }
 import ./roles { Role }
-import ./state { Car, Post, Question, State, Status }
+import ./state { Car, Post, Question, Report, State, Status }
 
 pub fn is_expert(user: User) -> Bool { roles.is_expert(user.role) }
 
@@ -89,4 +89,9 @@ pub fn questions_with(db: State, user: User, status: Status) -> List<OpenQuestio
 pub fn posts(db: State, user: User, question_id: Str) -> List<(Text, Post)> {
   stored = db.posts.all().under(question_id).to_list()
   stored.filter_map(((key, post)) => open(user, post).map(found => (copy key.1, copy found)))
+}
+
+pub fn report(db: State, user: User, question_id: Str, answer_id: Str) -> Report? {
+  stored = try db.reports.get((question_id, answer_id))
+  copy try open(user, stored)
 }

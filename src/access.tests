@@ -16,6 +16,7 @@ import ./swaps { NewSwap }
 import ./answers { Version }
 import ./threads
 import ./offers
+import ./feedback
 
 // This finds each export by itself, and fails if a member can see or change what's another's, or
 // use what's only for experts or admins. What's meant for every member is listed here.
@@ -68,6 +69,8 @@ fn set_up_users(name: Str) -> Customer {
   question_id = ask_and_reopen(user, name, car_id)
   expert.send(Server.offers.send(question_id, Seen.of(pair.one)))
   expert.send(Server.offers.write_and_send(question_id, writing("Coil", series_id, 1, 500)))
+  user.send(Server.feedback.solved(seen_question(user, question_id), Seen.of(pair.one)))
+  user.send(Server.feedback.report(question_id, Seen.of(pair.one), "Too long for {name}"))
   Customer {
     people: [user],
     staff: [copy expert, copy admin],

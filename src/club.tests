@@ -13,6 +13,7 @@ import ./state { Description, SeriesName, Status }
 import ./swaps { NewSwap }
 import ./threads
 import ./offers
+import ./feedback
 
 // The ids of the series, by their prefixes.
 pub data SeriesIds { kc: Text, ke: Text, me: Text, ba: Text }
@@ -109,4 +110,12 @@ pub fn Club.close(self, id: Str) { @ann.send(Server.questions.close(@seen_questi
 // Has Eve send an answer from the library.
 pub fn Club.send(self, question_id: Str, answer_id: Str) {
   @eve.send(Server.offers.send(question_id, @seen_answer(answer_id)))
+}
+
+pub fn Club.report(self, question_id: Str, answer_id: Str) {
+  @ann.send(Server.feedback.report(question_id, @seen_answer(answer_id), "It's too long."))
+}
+
+pub fn Club.solved(self, question_id: Str, answer_id: Str) {
+  @ann.send(Server.feedback.solved(@seen_question(question_id), @seen_answer(answer_id)))
 }

@@ -65,7 +65,9 @@ pub fn record(edit db: State, edit tx: Tx, found: OpenQuestion, event: Event, st
 
   // A member who adds a detail keeps their place in the queue.
   since = if status == found.question.status { found.question.since } else { tx.now }
-  db.questions.put(found.id, Private(found.asker_id, Question { ..found.question, status, since }))
+  solved_by = if status is :closed { found.question.solved_by } else { none }
+  question = Question { ..found.question, status, since, solved_by }
+  db.questions.put(found.id, Private(found.asker_id, question))
 }
 
 // For a car that's being removed.
@@ -76,18 +78,24 @@ pub fn remove_all_about(edit db: State, user: User, car_id: Str) {
     _ = access.own_question(db, user, id)
     db.questions.remove(id)
     _ = db.posts.remove_range(:under(id))
+    _ = db.reports.remove_range(:under(id))
   }
 }
 
-// Nothing has changed, except that some of one member's questions have gone, along with their
-// posts.
+// Nothing has changed, except that some of one member's questions have gone, with what was under
+// them.
 spec fn only_lost_questions_of(asker_id: Str, before: State, after: State) -> Bool {
-  every id: Text {
+  questions_kept = every id: Text {
     after.questions.row(id) == before.questions.row(id)
       or (after.questions.row(id) is none and before.questions.row(id)?.owner == asker_id)
   }
-    and every key: (Text, Text) {
-      after.posts.row(key) == before.posts.row(key)
-        or (after.posts.row(key) is none and after.questions.row(key.0) is none)
-    }
+
+  threads_kept = every key: (Text, Text) {
+    is_gone = after.questions.row(key.0) is none
+    (after.posts.row(key) == before.posts.row(key) or (is_gone and after.posts.row(key) is none))
+      and (after.reports.row(key) == before.reports.row(key)
+        or (is_gone and after.reports.row(key) is none))
+  }
+
+  questions_kept and threads_kept
 }

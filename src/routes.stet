@@ -6,6 +6,7 @@ import ./account_mail
 import ./answers
 import ./cars
 import ./desk
+import ./feedback
 import ./library
 import ./offers
 import ./overlaps
@@ -30,6 +31,7 @@ pub fn add(edit router: backend.Router) {
   answers.add_routes(edit router)
   cars.add_routes(edit router)
   desk.add_routes(edit router)
+  feedback.add_routes(edit router)
   library.add_routes(edit router)
   offers.add_routes(edit router)
   overlaps.add_routes(edit router)

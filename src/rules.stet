@@ -9,7 +9,7 @@ pub State is saved_state.Stored {
 
   fn rules(before: State, after: State, edit tx: Tx) {
     // A new table won't compile until it's listed here, as a reminder to give it rules.
-    State { names, series, cars, answers, agreements, questions: _, posts: _ } = after
+    State { names, series, cars, answers, agreements, questions: _, posts: _, reports: _ } = after
     is_expert = roles.is_expert(tx.role)
 
     only_own_name = names.all_changes(before.names, (user_id, _, _) => user_id == tx.user_id)
@@ -81,6 +81,12 @@ pub State is saved_state.Stored {
       sent_answers_fit(before, after, is_expert),
     )
     proved require kept_fit
+
+    kept_reports = tx.keeps_rule(
+      "only the asker reports that an answer didn't fit",
+      reports_are_their_askers(before, after, tx.user_id),
+    )
+    proved require kept_reports
   }
 }
 
@@ -153,5 +159,13 @@ fn sent_answers_fit(before: State, after: State, is_expert: Bool) -> Bool {
       and contents(question).status is not :closed
       and not answer.is_withdrawn
       and matching.fits(answer.advice.scope, contents(car).stamps)
+  })
+}
+
+fn reports_are_their_askers(before: State, after: State, user_id: Str) -> Bool {
+  after.reports.all_changes(before.reports, (key, _, now) => {
+    asker_id = after.questions.get(key.0)?.owner
+    report = now else return asker_id is none
+    report.owner == user_id and asker_id == user_id
   })
 }

@@ -179,3 +179,27 @@ test "only an expert sends an answer, and only a current one that fits an open q
   closed = question_by("ann", :closed)
   expect broken_by_sending("eve", db => db.questions.put("misfire", closed)).contains("open")
 }
+
+fn report_by(user_id: Str) -> Private<Report> {
+  stamp = Stamp { series_id: "KE", number: 150 }
+  Private(user_id, Report {
+    reason: "Too long.",
+    assembly: :engine,
+    stamp,
+    revision: 1,
+    at: Moment.epoch(),
+  })
+}
+
+test "only the asker reports that an answer didn't fit" {
+  key = ("misfire", "gap")
+  expect broken_by("ann", db => db.reports.put(key, report_by("ann"))) == ""
+  other = each("bo", "eve")
+  report = report_by(each("ann", other))
+  expect broken_by(other, db => db.reports.put(key, report)).contains("only the asker reports")
+
+  var reported = sample_state()
+  reported.reports.insert(key, report_by("ann"))
+  expect broken_from(reported, other, db => db.reports.remove(key))
+    .contains("only the asker reports")
+}

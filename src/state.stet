@@ -98,6 +98,7 @@ pub data Question {
   asked_at: Moment,
   status: Status = :waiting,
   since: Moment,
+  solved_by: Text? = none,  // an answer's id, if the asker named one when they closed it
 }
 
 pub data QuestionIndexes {
@@ -117,10 +118,15 @@ pub QuestionIndexes is store.Indexes<Text, Private<Question>> {
 // An answer that was sent, and its revision at the time.
 pub data Sent { answer_id: Text, revision: Int }
 
-pub type Event = message(Body) | answer(Sent) | closed | reopened
+pub data Misfit { answer_id: Text, reason: Body }
+
+pub type Event = message(Body) | answer(Sent) | misfit(Misfit) | closed | reopened
 
 // One thing that happened to a question after it was asked.
 pub data Post { signed: Signed, event: Event }
+
+// An asker's word that an answer didn't fit, with their number and its revision at the time.
+pub data Report { reason: Body, assembly: Assembly, stamp: Stamp, revision: Int, at: Moment }
 
 // ## The tables
 
@@ -134,6 +140,8 @@ pub type State {
   pub questions: store.Table<Text, Private<Question>, store.InMemory, QuestionIndexes> =
     store.Table(),
   pub posts: store.Table<(Text, Text), Private<Post>> = store.Table(),  // by question and id
+  // by question and answer
+  pub reports: store.Table<(Text, Text), Private<Report>> = store.Table(),
 }
 
 pub State is store.Tables

@@ -2,12 +2,13 @@
 import fields
 import server/backend { User }
 import ../share/matching { Fit }
-import ../share/serials { Stamps }
 import ../share/topics { Topic }
 import ./access { OpenQuestion }
 import ./account
-import ./answers { ShownAnswer, Signature }
+import ./answers { Filed, ShownAnswer, Signature }
 import ./cars { ShownCar }
+import ./feedback
+import ./offers
 import ./questions { Progress }
 import ./state { Description, Event, Sent, State, Status }
 
@@ -26,9 +27,24 @@ pub data Summary {
 pub Summary is fields.Fields
 
 // An answer as it is today, and whether it fits the car as that is today.
-pub data SentAnswer { answer: ShownAnswer, fit: Fit, is_revised: Bool }
+pub data SentAnswer {
+  answer: ShownAnswer,
+  fit: Fit,
+  is_revised: Bool,
+  outcome: Outcome,
+  may_judge: Bool,
+}
 
-pub type Content = message(Text) | answer(SentAnswer) | closed | reopened
+// What the asker has said of an answer. A report stops counting here once the answer is revised.
+pub type Outcome = undecided | solved | misfit
+
+pub type Content =
+  | message(Text)
+  | answer(SentAnswer)
+  | misfit(title: Text, reason: Text)
+  | closed
+  | reopened
+
 pub data Entry { key id: Text, signed: Signature, is_askers: Bool, content: Content }
 
 pub data Thread {
@@ -72,26 +88,36 @@ export query one(user: User, db: State, id: Text) -> Thread {
       id: post_id,
       signed: answers.signature(db, post.signed),
       is_askers: post.signed.by == found.asker_id,
-      content: content(db, post.event, car.car.stamps),
+      content: content(db, user, found, post.event),
     }),
     progress: questions.progress(db, id),
   }
 }
 
-fn content(db: State, event: Event, stamps: Stamps) -> Content {
+fn content(db: State, user: User, found: OpenQuestion, event: Event) -> Content {
   match event {
     :message(text) => :message(text)
-    :answer(sent) => :answer(sent_answer(db, sent, stamps))
+    :answer(sent) => :answer(sent_answer(db, user, found, sent))
+    :misfit(misfit) =>
+      :misfit(answers.find(db, misfit.answer_id).answer.advice.title, misfit.reason)
     :closed => :closed
     :reopened => :reopened
   }
 }
 
-fn sent_answer(db: State, sent: Sent, stamps: Stamps) -> SentAnswer {
-  filed = answers.find(db, sent.answer_id)
+fn sent_answer(db: State, user: User, found: OpenQuestion, sent: Sent) -> SentAnswer {
+  (filed, stamps) = (answers.find(db, sent.answer_id), offers.stamps_for(db, user, found))
   SentAnswer {
     answer: answers.shown(db, filed),
     fit: matching.fit(filed.answer.advice.scope, stamps),
     is_revised: filed.answer.revision != sent.revision,
+    outcome: outcome(db, user, found, filed),
+    may_judge: found.asker_id == user.id
+      and feedback.refusal(db, user, found.id, filed, stamps) is none,
   }
+}
+
+fn outcome(db: State, user: User, found: OpenQuestion, filed: Filed) -> Outcome {
+  if found.question.solved_by == filed.id { return :solved }
+  if feedback.is_reported(db, user, found.id, filed) { :misfit } else { :undecided }
 }

@@ -48,9 +48,7 @@ view CloseButton(thread: Thread) {
   if thread.summary.status is :closed {
     <button on.click={await Server.questions.reopen(@seen)}>"Reopen"</button>
   } else {
-    <button on.click={await Server.questions.close(@seen)}>
-      "Close the question"
-    </button>
+    <button on.click={await Server.questions.close(@seen)}>"Close the question"</button>
   }
 }
 

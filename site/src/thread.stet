@@ -10,11 +10,11 @@ pub view Timeline(thread: Thread) {
     <Post signed={Signature { name: thread.summary.asker, at: thread.asked_at }} verb="asked">
       <p class="prose">{thread.details}</p>
     </Post>
-    for entry in thread.entries { <EntryRow entry={entry}/> }
+    for entry in thread.entries { <EntryRow thread={thread} entry={entry}/> }
   </ol>
 }
 
-view EntryRow(entry: Entry) {
+view EntryRow(thread: Thread, entry: Entry) {
   match entry.content {
     :message(text) => <Post
       signed={entry.signed}
@@ -23,7 +23,10 @@ view EntryRow(entry: Entry) {
       <p class="prose">{text}</p>
     </Post>
     :answer(sent) => <Post signed={entry.signed} verb="sent an answer">
-      <SentCard sent={sent}/>
+      <SentCard thread={thread} sent={sent}/>
+    </Post>
+    :misfit(title, reason) => <Post signed={entry.signed} verb="reported that “{title}” didn't fit">
+      <p class="prose">{reason}</p>
     </Post>
     :closed => <Post signed={entry.signed} verb="closed the question"/>
     :reopened => <Post signed={entry.signed} verb="reopened the question"/>

@@ -1,0 +1,81 @@
+// What an asker says of an answer: that it solved their problem, or that it didn't fit.
+import calls { Seen }
+import server/backend { Tx, User }
+import server/private_rows { Private }
+import ../share/matching
+import ../share/serials { Stamps }
+import ./access { OpenQuestion }
+import ./answers { Filed, Version }
+import ./offers
+import ./questions { Progress }
+import ./state { Body, Misfit, Report, State }
+
+// Returns why the asker can't judge an answer that they were sent, or none if they can. The thread
+// asks this too, so the page offers only what the server would allow.
+pub fn refusal(db: State, user: User, question_id: Str, filed: Filed, stamps: Stamps) -> Str? {
+  if filed.answer.is_withdrawn { return "The experts have withdrawn that answer." }
+  if not matching.fits(filed.answer.advice.scope, stamps) {
+    return "That answer no longer matches your car's numbers."
+  }
+
+  if is_reported(db, user, question_id, filed) {
+    return "You've already reported that this answer didn't fit."
+  }
+
+  none
+}
+
+pub fn is_reported(db: State, user: User, question_id: Str, filed: Filed) -> Bool {
+  access.report(db, user, question_id, filed.id)?.revision == filed.answer.revision
+}
+
+fn answer_to_judge(db: State, user: User, found: OpenQuestion, seen: Seen<Version>) -> Filed {
+  if not offers.sent_ids(db, user, found.id).has(seen.value.id) {
+    fail calls.invalid("That answer wasn't sent in reply to this question.")
+  }
+
+  filed = answers.as_seen(db, seen)
+  if refusal(db, user, found.id, filed, offers.stamps_for(db, user, found)) is some(reason) {
+    fail calls.invalid(reason)
+  }
+
+  filed
+}
+
+// Closes the question, and credits the answer.
+export mutation solved(
+  user: User,
+  edit db: State,
+  edit tx: Tx,
+  progress: Seen<Progress>,
+  answer: Seen<Version>,
+) {
+  var found = questions.as_seen(db, user, progress)
+  questions.check_open(found)
+  found.question.solved_by = answer_to_judge(db, user, found, answer).id
+  questions.record(edit db, edit tx, found, :closed, :closed)
+}
+
+// Sends the question back to the desk, even if it was closed, since a part may be tried much later.
+export mutation report(
+  user: User,
+  edit db: State,
+  edit tx: Tx,
+  id: Text,
+  answer: Seen<Version>,
+  reason: Body,
+) {
+  found = access.own_question(db, user, id)
+  filed = answer_to_judge(db, user, found, answer)
+  assembly = filed.answer.advice.scope.assembly
+  stamp = offers.stamps_for(db, user, found).on(assembly)
+  saved = Report { reason, assembly, stamp, revision: filed.answer.revision, at: tx.now }
+  db.reports.put((id, filed.id), Private(user.id, saved))
+  questions.record(
+    edit db,
+    edit tx,
+    found,
+    :misfit(Misfit { answer_id: filed.id, reason }),
+    :waiting,
+  )
+}

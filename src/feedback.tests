@@ -1,0 +1,66 @@
+import test_tabs { css }
+import server/scenarios { becomes_true }
+import ./club { new_club, stamp }
+import ./main { play }
+
+test "a member closes a question as solved, and later reports that the part didn't fit"
+    with scenarios, test_tabs {
+  play(() => {
+    club = new_club()
+    (id, coil) = (club.ask("Misfire"), club.write("Coil", club.series.ke, 0, none))
+    club.send(id, coil)
+    expect club.eve.open_tab("/questions/{id}").count(css(".timeline button")) == 0
+
+    tab = club.ann.open_tab("/questions/{id}")
+    tab.click("Coil solved it")
+    expect tab.is_visible("Closed") and tab.is_visible("Solved the problem")
+    expect tab.texts(css(".timeline button")) == ["It didn't fit"]
+
+    tab.click("Coil didn't fit")
+    tab.type("What did you find?", "The bracket has three holes.")
+    tab.click("Send the report")
+    expect tab.is_visible("Waiting for an expert") and not tab.is_visible("Solved the problem")
+    expect tab.texts(css(".deed")).last() == "ann reported that “Coil” didn't fit"
+    expect tab.is_visible("The bracket has three holes.")
+      and tab.is_visible("Reported as not fitting")
+    expect tab.count(css(".timeline button")) == 0 and not tab.is_visible("Fits this car")
+
+    club.revise_range(coil, 1, none)
+    expect becomes_true(15s, () => tab.count(css(".timeline button")) == 2)
+  })
+}
+
+test "only the asker judges an answer, and only one that they were sent" with scenarios {
+  play(() => {
+    club = new_club()
+    (id, coil) = (club.ask("Misfire"), club.write("Coil", club.series.ke, 0, none))
+    expect club.report(id, coil) fails e and e.message.contains("wasn't sent")
+    expect club.solved(id, coil) fails e and e.message.contains("wasn't sent")
+
+    club.send(id, coil)
+    seen = club.seen_answer(coil)
+    expect club.eve.send(Server.feedback.report(id, seen, "No")) fails e and e.kind is :forbidden
+    expect club.eve.send(Server.feedback.solved(club.seen_question(id), seen)) fails e
+      and e.kind is :forbidden
+    club.solved(id, coil)
+    expect club.solved(id, coil) fails e and e.message.contains("has been closed")
+    club.report(id, coil)
+    expect club.report(id, coil) fails e and e.message.contains("already reported")
+    expect club.solved(id, coil) fails e and e.message.contains("already reported")
+  })
+}
+
+test "an answer isn't blamed or credited once it's withdrawn, or the engine has gone"
+    with scenarios {
+  play(() => {
+    club = new_club()
+    id = club.ask("Misfire")
+    (coil, lamp) =
+      (club.write("Coil", club.series.ke, 0, none), club.write("Lamp", club.series.kc, 0, none))
+    for answer in [copy coil, copy lamp] { club.send(id, answer) }
+    club.swap_engine(stamp(club.series.me, 500))
+    club.withdraw(lamp)
+    expect club.report(id, coil) fails e and e.message.contains("no longer matches")
+    expect club.solved(id, lamp) fails e and e.message.contains("withdrawn")
+  })
+}
