@@ -91,7 +91,16 @@ pub fn posts(db: State, user: User, question_id: Str) -> List<(Text, Post)> {
   stored.filter_map(((key, post)) => open(user, post).map(found => (copy key.1, copy found)))
 }
 
-pub fn report(db: State, user: User, question_id: Str, answer_id: Str) -> Report? {
+// ## Reports
+
+pub data OpenReport { question_id: Text, answer_id: Text, asker_id: Text, report: Report }
+
+pub fn report(db: State, user: User, question_id: Str, answer_id: Str) -> OpenReport? {
   stored = try db.reports.get((question_id, answer_id))
-  copy try open(user, stored)
+  OpenReport { question_id, answer_id, asker_id: stored.owner, report: try open(user, stored) }
+}
+
+pub fn unreviewed_reports(db: State, user: User) -> List<OpenReport> {
+  experts_only(user)
+  db.reports.all_by(it => it.unreviewed).keys().filter_map(key => report(db, user, key.0, key.1))
 }

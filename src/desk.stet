@@ -39,6 +39,6 @@ export query to_do(user: User, db: State) -> ToDo {
   ToDo {
     replies,
     questions: access.questions_with(db, user, :waiting).size,
-    reviews: overlaps.flagged(user, db).count,
+    reviews: overlaps.flagged(user, db).count + access.unreviewed_reports(db, user).size,
   }
 }

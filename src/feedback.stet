@@ -26,7 +26,7 @@ pub fn refusal(db: State, user: User, question_id: Str, filed: Filed, stamps: St
 }
 
 pub fn is_reported(db: State, user: User, question_id: Str, filed: Filed) -> Bool {
-  access.report(db, user, question_id, filed.id)?.revision == filed.answer.revision
+  access.report(db, user, question_id, filed.id)?.report.revision == filed.answer.revision
 }
 
 fn answer_to_judge(db: State, user: User, found: OpenQuestion, seen: Seen<Version>) -> Filed {

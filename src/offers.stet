@@ -8,9 +8,10 @@ import ./access { OpenQuestion }
 import ./answers { Filed, ShownAnswer, Version, Writing }
 import ./overlaps
 import ./questions
+import ./reviews { TrackRecord }
 import ./state { Answer, Sent, State }
 
-pub data Offer { answer: ShownAnswer, is_flagged: Bool }
+pub data Offer { answer: ShownAnswer, is_flagged: Bool, record: TrackRecord? }
 
 // How many answers can't be offered until this assembly's number is known.
 pub data HeldBack { key assembly: Assembly, count: Int }
@@ -32,19 +33,29 @@ pub fn fitting(db: State, topic: Topic, stamps: Stamps) -> Map<Text, Answer> {
   found
 }
 
-pub fn offers(db: State, topics: [Topic], stamps: Stamps, already_sent: [Text]) -> Offers {
+pub fn offers(
+  db: State,
+  user: User,
+  topics: [Topic],
+  stamps: Stamps,
+  already_sent: [Text],
+) -> Offers {
   var found = List<Offer>()
   for topic in topics {
     for id, answer in fitting(db, topic, stamps) {
-      if not already_sent.has(id) { found.push(offer(db, Filed { id, answer })) }
+      if not already_sent.has(id) { found.push(offer(db, user, Filed { id, answer })) }
     }
   }
 
   Offers { fitting: found, held_back: held_back(db, topics, stamps) }
 }
 
-fn offer(db: State, filed: Filed) -> Offer {
-  Offer { answer: answers.shown(db, filed), is_flagged: overlaps.has_flag(db, filed) }
+fn offer(db: State, user: User, filed: Filed) -> Offer {
+  Offer {
+    answer: answers.shown(db, filed),
+    is_flagged: overlaps.has_flag(db, filed),
+    record: reviews.track_record(db, user, filed.id),
+  }
 }
 
 fn held_back(db: State, topics: [Topic], stamps: Stamps) -> List<HeldBack> {
@@ -64,7 +75,7 @@ fn held_back(db: State, topics: [Topic], stamps: Stamps) -> List<HeldBack> {
 export query for_question(user: User, db: State, id: Text) -> Offers {
   access.experts_only(user)
   found = access.question(db, user, id)
-  offers(db, [found.question.topic], stamps_for(db, user, found), sent_ids(db, user, id))
+  offers(db, user, [found.question.topic], stamps_for(db, user, found), sent_ids(db, user, id))
 }
 
 export mutation send(user: User, edit db: State, edit tx: Tx, id: Text, seen: Seen<Version>) {

@@ -13,6 +13,7 @@ import ./overlaps
 import ./people
 import ./questions
 import ./reset
+import ./reviews
 import ./series
 import ./state { database }
 import ./swaps
@@ -38,6 +39,7 @@ pub fn add(edit router: backend.Router) {
   people.add_routes(edit router)
   questions.add_routes(edit router)
   reset.add_routes(edit router)
+  reviews.add_routes(edit router)
   series.add_routes(edit router)
   swaps.add_routes(edit router)
   threads.add_routes(edit router)

@@ -83,8 +83,8 @@ pub State is saved_state.Stored {
     proved require kept_fit
 
     kept_reports = tx.keeps_rule(
-      "only the asker reports that an answer didn't fit",
-      reports_are_their_askers(before, after, tx.user_id),
+      "only the asker reports that an answer didn't fit, and only an expert reviews that",
+      reports_are_their_askers(before, after, tx.user_id, is_expert),
     )
     proved require kept_reports
   }
@@ -162,10 +162,16 @@ fn sent_answers_fit(before: State, after: State, is_expert: Bool) -> Bool {
   })
 }
 
-fn reports_are_their_askers(before: State, after: State, user_id: Str) -> Bool {
-  after.reports.all_changes(before.reports, (key, _, now) => {
+fn reports_are_their_askers(before: State, after: State, user_id: Str, is_expert: Bool) -> Bool {
+  after.reports.all_changes(before.reports, (key, was, now) => {
     asker_id = after.questions.get(key.0)?.owner
-    report = now else return asker_id is none
-    report.owner == user_id and asker_id == user_id
+    stored = now else return asker_id is none
+    report = contents(stored)
+    reviewed = report.reviewed else return stored.owner == user_id and asker_id == user_id
+    earlier = was else return false
+    is_expert
+      and reviewed.by == user_id
+      and stored.owner == earlier.owner
+      and report == Report { ..contents(earlier), reviewed }
   })
 }

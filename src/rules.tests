@@ -180,10 +180,15 @@ test "only an expert sends an answer, and only a current one that fits an open q
   expect broken_by_sending("eve", db => db.questions.put("misfire", closed)).contains("open")
 }
 
-fn report_by(user_id: Str) -> Private<Report> {
+fn report_by(
+  user_id: Str,
+  reviewed: Signed? = none,
+  reason: Body = "Too long.",
+) -> Private<Report> {
   stamp = Stamp { series_id: "KE", number: 150 }
   Private(user_id, Report {
-    reason: "Too long.",
+    reason,
+    reviewed,
     assembly: :engine,
     stamp,
     revision: 1,
@@ -202,4 +207,18 @@ test "only the asker reports that an answer didn't fit" {
   reported.reports.insert(key, report_by("ann"))
   expect broken_from(reported, other, db => db.reports.remove(key))
     .contains("only the asker reports")
+}
+
+test "only an expert reviews a report, in their own name, and without rewriting it" {
+  var reported = sample_state()
+  key = ("misfire", "gap")
+  reported.reports.insert(key, report_by("ann"))
+  for (user_id, report, is_allowed) in [
+    ("eve", report_by("ann", signed_by("eve")), true),
+    ("ann", report_by("ann", signed_by("ann")), false),
+    ("eve", report_by("ann", signed_by("fay")), false),
+    ("eve", report_by("ann", signed_by("eve"), reason: "It fits."), false),
+  ] {
+    expect (broken_from(reported, user_id, db => db.reports.put(key, report)) == "") == is_allowed
+  }
 }

@@ -105,6 +105,7 @@ pub data QuestionIndexes {
   asker: store.Index<Text>,
   car: store.Index<Text>,
   status: store.Index<Text>,
+  solved_by: store.Index<Text>,
 }
 
 pub QuestionIndexes is store.Indexes<Text, Private<Question>> {
@@ -112,6 +113,9 @@ pub QuestionIndexes is store.Indexes<Text, Private<Question>> {
     @asker.add(question.owner)
     @car.add(question.read_for_index(@car).car_id)
     @status.add(question.read_for_index(@status).status.name)
+    if question.read_for_index(@solved_by).solved_by is some(answer_id) {
+      @solved_by.add(answer_id)
+    }
   }
 }
 
@@ -126,7 +130,22 @@ pub type Event = message(Body) | answer(Sent) | misfit(Misfit) | closed | reopen
 pub data Post { signed: Signed, event: Event }
 
 // An asker's word that an answer didn't fit, with their number and its revision at the time.
-pub data Report { reason: Body, assembly: Assembly, stamp: Stamp, revision: Int, at: Moment }
+pub data Report {
+  reason: Body,
+  assembly: Assembly,
+  stamp: Stamp,
+  revision: Int,
+  at: Moment,
+  reviewed: Signed? = none,
+}
+
+pub data ReportIndexes { unreviewed: store.Index<Text> }  // by answer
+
+pub ReportIndexes is store.Indexes<(Text, Text), Private<Report>> {
+  fn add_keys(edit self, key: (Text, Text), report: Private<Report>) {
+    if report.read_for_index(@unreviewed).reviewed is none { @unreviewed.add(key.1) }
+  }
+}
 
 // ## The tables
 
@@ -141,7 +160,10 @@ pub type State {
     store.Table(),
   pub posts: store.Table<(Text, Text), Private<Post>> = store.Table(),  // by question and id
   // by question and answer
-  pub reports: store.Table<(Text, Text), Private<Report>> = store.Table(),
+
+  // By question and answer.
+  pub reports: store.Table<(Text, Text), Private<Report>, store.InMemory, ReportIndexes> =
+    store.Table(),
 }
 
 pub State is store.Tables

@@ -2,6 +2,7 @@
 import locale
 import ../../share/serials { Range }
 import ../../src/answers { ShownAnswer }
+import ../../src/reviews { TrackRecord }
 import ../../src/series { ListedSeries }
 import ./wording
 
@@ -19,4 +20,17 @@ pub view Byline(answer: ShownAnswer) {
       " Revised by {revised.name}, {locale.moment_date(revised.at)}."
     }
   </small>
+}
+
+pub view RecordBadges(record: TrackRecord) {
+  if record.solved > 0 {
+    <span class="badge success track-record">
+      "Solved {record.solved.with_noun("question", "questions")}"
+    </span>
+  }
+  if record.unreviewed > 0 {
+    <a class="badge danger track-record" href="/review">
+      "{record.unreviewed.with_noun("report", "reports")} of not fitting"
+    </a>
+  }
 }

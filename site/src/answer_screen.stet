@@ -4,7 +4,8 @@ import widgets/dialog
 import ../../src/account
 import ../../src/answers { Version }
 import ../../src/overlaps { Overlap }
-import ./answer_parts { Byline, HoldsFor }
+import ../../src/reviews
+import ./answer_parts { Byline, HoldsFor, RecordBadges }
 import ./layout { Shell }
 import ./range_chart { RangeChart }
 import ./wording
@@ -13,6 +14,7 @@ view AnswerScreen(id: Text) at "/answers/{id}" in Shell {
   live me = await Server.account.me()
   live answer = await Server.answers.one(id)
   live overlapping = await Server.overlaps.of_answer(id)
+  live record = await Server.reviews.record_of(id)
   live writing = @answer.writing
 
   <title>{@writing.title}</title>
@@ -32,7 +34,10 @@ view AnswerScreen(id: Text) at "/answers/{id}" in Shell {
   <div class="beside">
     <div class="stack roomy">
       <article class="card stack answer">
-        <HoldsFor series={@answer.series} range={@writing.range}/>
+        <div class="row">
+          <HoldsFor series={@answer.series} range={@writing.range}/>
+          if @record is some(record) { <RecordBadges record={record}/> }
+        </div>
         <p class="prose">{@writing.body}</p>
         <Byline answer={@answer}/>
       </article>

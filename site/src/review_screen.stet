@@ -2,15 +2,25 @@
 import calls
 import ../../src/answers { ShownAnswer }
 import ../../src/overlaps { Overlap, Pair }
+import ../../src/reviews
 import ./answer_parts { Byline, HoldsFor }
 import ./layout { Shell }
+import ./report_card { ReportCard }
 import ./wording
 
 view ReviewScreen() at "/review" in Shell {
+  live reports = await Server.reviews.unreviewed()
   live flagged = await Server.overlaps.flagged()
 
   <title>"Review"</title>
   <h1>"Review"</h1>
+  <section class="stack">
+    <h2>"Answers that didn't fit ({@reports.size})"</h2>
+    if @reports.is_empty() { <p class="empty">"No reports are waiting."</p> }
+    for report in @reports key (report.id.question_id, report.id.answer_id) {
+      <ReportCard report={report}/>
+    }
+  </section>
   <section class="stack">
     <h2>"Overlapping answers ({@flagged.count})"</h2>
     if @flagged.count == 0 {

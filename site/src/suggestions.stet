@@ -2,7 +2,7 @@
 import calls
 import ../../src/offers { Offer }
 import ../../src/threads { Summary }
-import ./answer_parts { Byline, HoldsFor }
+import ./answer_parts { Byline, HoldsFor, RecordBadges }
 
 pub view Suggestions(question: Summary) {
   live found = Server.offers.for_question(question.id)
@@ -36,6 +36,7 @@ view Suggestion(question_id: Text, offer: Offer) {
     <h3><a href="/answers/{@answer.id}">{@answer.writing.title}</a></h3>
     <div class="row">
       <HoldsFor series={@answer.series} range={@answer.writing.range}/>
+      if offer.record is some(record) { <RecordBadges record={record}/> }
       if offer.is_flagged { <span class="badge warning">"Overlaps another answer"</span> }
     </div>
     <p class="prose">{@answer.writing.body}</p>

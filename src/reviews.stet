@@ -1,0 +1,66 @@
+// The experts' side of the members' feedback. None of it is shown to other members, since even a
+// count could tell them which car a narrow range was sent to.
+import calls { Seen }
+import server/backend { Tx, User }
+import server/private_rows { Private }
+import ./access { OpenReport }
+import ./account
+import ./answers { ShownAnswer }
+import ./cars { Marking }
+import ./state { Report, State }
+
+// A report as an expert saw it. A member can report an answer again once it's been revised.
+pub data ReportId { question_id: Text, answer_id: Text, revision: Int }
+
+pub data ShownReport {
+  id: ReportId,
+  answer: ShownAnswer,
+  reporter: Text,
+  marking: Marking,
+  reason: Text,
+  at: Moment,
+}
+
+// `unreviewed` counts the reports that no expert has dealt with yet.
+pub data TrackRecord { solved: Int, unreviewed: Int }
+
+pub fn track_record(db: State, user: User, answer_id: Str) -> TrackRecord? {
+  if not access.is_expert(user) { return none }
+  TrackRecord {
+    solved: db.questions.count_by(it => it.solved_by, answer_id),
+    unreviewed: db.reports.count_by(it => it.unreviewed, answer_id),
+  }
+}
+
+export query record_of(user: User, db: State, answer_id: Text) -> TrackRecord? {
+  track_record(db, user, answer_id)
+}
+
+// The oldest comes first.
+export query unreviewed(user: User, db: State) -> List<ShownReport> {
+  access.unreviewed_reports(db, user).map(found => shown(db, found)).sorted_by(report => report.at)
+}
+
+fn shown(db: State, found: OpenReport) -> ShownReport {
+  OpenReport { question_id, answer_id, asker_id, report } = found
+  ShownReport {
+    id: ReportId { question_id, answer_id, revision: report.revision },
+    answer: answers.shown(db, answers.find(db, answer_id)),
+    reporter: account.name_of(db, asker_id),
+    marking: cars.marking(db, report.assembly, report.stamp),
+    reason: report.reason,
+    at: report.at,
+  }
+}
+
+export mutation mark_reviewed(user: User, edit db: State, edit tx: Tx, seen: Seen<ReportId>) {
+  access.experts_only(user)
+  ReportId { question_id, answer_id, .. } = seen.value
+  found = access.report(db, user, question_id, answer_id)
+    else fail calls.not_found("That report has gone. Its car may have been removed.")
+
+  seen.check_unchanged(ReportId { ..seen.value, revision: found.report.revision })
+  if found.report.reviewed is not none { return }
+  reviewed = Report { ..found.report, reviewed: state.signed(tx) }
+  db.reports.put((question_id, answer_id), Private(found.asker_id, reviewed))
+}

@@ -1,0 +1,64 @@
+import test_tabs { css }
+import server/scenarios { becomes_true }
+import ./club { new_club, stamp }
+import ./main { play }
+import ./questions
+
+test "a report keeps the number that it was about, until an expert has dealt with it"
+    with scenarios, test_tabs {
+  play(() => {
+    club = new_club()
+    (id, coil) = (club.ask("Misfire"), club.write("Coil", club.series.ke, 0, none))
+    club.send(id, coil)
+    club.report(id, coil)
+    club.swap_engine(stamp(club.series.me, 500))
+
+    tab = club.eve.open_tab("/review")
+    expect tab.texts(css(".finding")) == ["It didn't fit ann's engine, KE 12345"]
+    expect tab.is_visible("It's too long.") and tab.is_visible("Review 1")
+    club.revise_range(coil, 0, 12000)
+    expect becomes_true(15s, () => tab.is_visible("Revised since"))
+    tab.click("ann's report on Coil is dealt with")
+    expect tab.is_visible("Answers that didn't fit (0)")
+  })
+}
+
+test "experts see how an answer has fared, and members don't" with scenarios, test_tabs {
+  play(() => {
+    club = new_club()
+    coil = club.write("Coil", club.series.ke, 0, none)
+    ids = ["First", "Second", "Reopened", "Reported"].map(title => club.ask(title))
+    for id in ids {
+      club.send(id, coil)
+      club.solved(id, coil)
+    }
+
+    club.ann.send(Server.questions.reopen(club.seen_question(ids[2])))
+    club.report(ids[3], coil)
+    tab = club.eve.open_tab("/questions/{club.ask("Another")}")
+    record: List<Text> = ["Solved 2 questions", "1 report of not fitting"]
+    expect tab.texts(css(".track-record")) == record
+    tab.click("Coil")
+    expect tab.texts(css(".track-record")) == record
+    expect club.ann.send(Server.reviews.record_of(coil)) is none
+  })
+}
+
+test "only an expert deals with a report, and not with a newer one than they read" with scenarios {
+  play(() => {
+    club = new_club()
+    (id, coil) = (club.ask("Misfire"), club.write("Coil", club.series.ke, 0, none))
+    club.send(id, coil)
+    club.report(id, coil)
+    marking =
+      Server.reviews.mark_reviewed(Seen.of(club.eve.send(Server.reviews.unreviewed())[0].id))
+    expect club.ann.send(marking) fails e and e.kind is :forbidden
+    club.revise_range(coil, 1, none)
+    club.report(id, coil)
+    expect club.eve.send(marking) fails e and e.code == "changed_elsewhere"
+
+    club.ann.send(Server.cars.remove(club.seen_tourer()))
+    expect club.eve.send(Server.reviews.unreviewed()).is_empty()
+    expect club.eve.send(marking) fails e and e.message.contains("That report has gone.")
+  })
+}
