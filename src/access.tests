@@ -29,6 +29,7 @@ test "each route keeps users apart" with scenarios {
     :shared("/_calls/answers/one"),
     :shared("/_calls/library/*"),
     :shared("/_calls/overlaps/of_answer"),
+    :shared_input("/_calls/*", "answer_id"),
     :shared_input("/_calls/*", "series_id"),
   ])
 }

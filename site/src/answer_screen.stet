@@ -2,9 +2,11 @@
 import calls
 import widgets/dialog
 import ../../src/account
+import ../../src/advice
 import ../../src/answers { Version }
 import ../../src/overlaps { Overlap }
 import ../../src/reviews
+import ./advice_list { Verdicts }
 import ./answer_parts { Byline, HoldsFor, RecordBadges }
 import ./layout { Shell }
 import ./range_chart { RangeChart }
@@ -15,6 +17,7 @@ view AnswerScreen(id: Text) at "/answers/{id}" in Shell {
   live answer = await Server.answers.one(id)
   live overlapping = await Server.overlaps.of_answer(id)
   live record = await Server.reviews.record_of(id)
+  live verdicts = await Server.advice.verdicts(id)
   live writing = @answer.writing
 
   <title>{@writing.title}</title>
@@ -46,6 +49,9 @@ view AnswerScreen(id: Text) at "/answers/{id}" in Shell {
       }
     </div>
     <aside class="stack">
+      if not @verdicts.is_empty() {
+        <Verdicts verdicts={@verdicts} assembly={@answer.series.assembly}/>
+      }
       if not @overlapping.is_empty() {
         <h2>"Overlapping answers"</h2>
         <ul class="list overlaps">

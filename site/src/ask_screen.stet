@@ -2,8 +2,11 @@
 import drafts
 import editing { Draft }
 import router
+import ../../share/topics { Topic }
+import ../../src/advice
 import ../../src/cars { ShownCar }
 import ../../src/questions { NewQuestion }
+import ./advice_list { AdviceList }
 import ./layout { Field, FormButtons, Shell }
 import ./plate { Plate }
 import ./wording
@@ -81,7 +84,17 @@ view AskForm(my_cars: List<ShownCar>, suggested_id: Text) {
           "The answer will go by these numbers. "
           <a href="/cars/{car.id}">"Update them"</a> " if anything has been swapped."
         </p>
+        if @draft.topic.value() is some(topic) { <AlreadyAnswered car_id={car.id} topic={topic}/> }
       </aside>
     }
   </div>
+}
+
+view AlreadyAnswered(car_id: Text, topic: Topic) {
+  live found = Server.advice.for_car(car_id, topic)
+
+  if @found is some(found) {
+    if not found.fitting.is_empty() { <h2>"These already fit your car"</h2> }
+    <AdviceList found={found}/>
+  }
 }

@@ -4,8 +4,10 @@ import icons { Icon }
 import router
 import widgets/dialog
 import widgets/menus { Menu, MenuItem }
+import ../../src/advice
 import ../../src/cars { ShownCar }
 import ../../src/series
+import ./advice_list { AdviceList }
 import ./assembly_row { AssemblyRow }
 import ./car_dialogs { DescriptionDialog }
 import ./layout { Shell }
@@ -15,6 +17,7 @@ import ./wording
 view CarScreen(id: Text) at "/cars/{id}" in Shell {
   live car = await Server.cars.one(id)
   live all_series = await Server.series.list()
+  live found = await Server.advice.for_car(id, none)
 
   <title>{wording.car_title(@car.description)}</title>
   <header>
@@ -33,12 +36,21 @@ view CarScreen(id: Text) at "/cars/{id}" in Shell {
       <CarMenu car={@car}/>
     }
   </header>
-  <div class="beside">
-    <ul class="list assemblies">
-      for marking in @car.markings {
-        <AssemblyRow car={@car} marking={marking} all_series={@all_series}/>
-      }
-    </ul>
+  <div class="beside aside-first">
+    <div class="stack roomy">
+      <ul class="list assemblies">
+        for marking in @car.markings {
+          <AssemblyRow car={@car} marking={marking} all_series={@all_series}/>
+        }
+      </ul>
+      <section class="stack">
+        <h2>"Answers that fit this car"</h2>
+        if @found.fitting.is_empty() {
+          <p class="empty">"The library has none for these numbers yet."</p>
+        }
+        <AdviceList found={@found}/>
+      </section>
+    </div>
     <aside><Plate car={@car}/></aside>
   </div>
 }

@@ -1,0 +1,2 @@
+.advice:empty { display: none }
+summary .eyebrow { display: block }
