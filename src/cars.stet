@@ -7,6 +7,7 @@ import ../share/serials { Assembly, Stamp, Stamps }
 import ./access { OpenCar }
 import ./account
 import ./questions
+import ./renumbering
 import ./series { ListedSeries }
 import ./state { Car, Description, State }
 
@@ -83,6 +84,7 @@ export mutation describe(
 export mutation correct(
   user: User,
   edit db: State,
+  edit tx: Tx,
   id: Text,
   assembly: Assembly,
   change: Edit<Stamp>,
@@ -91,7 +93,7 @@ export mutation correct(
   stamp = change.over(car.stamps.on(assembly))
   check_series(db, assembly, stamp)
   car.stamps.set(assembly, stamp)
-  db.cars.put(id, Private(user.id, car))
+  renumbering.save(edit db, edit tx, user, id, car, assembly)
   stamp
 }
 

@@ -73,29 +73,11 @@ pub fn record(edit db: State, edit tx: Tx, found: OpenQuestion, event: Event, st
 // For a car that's being removed.
 pub fn remove_all_about(edit db: State, user: User, car_id: Str) {
   for id in db.questions.all_with_key(it => it.car, car_id).keys() {
-    invariant only_lost_questions_of(user.id, old db, db)
+    invariant state.only_lost_questions_of(user.id, old db, db)
 
     _ = access.own_question(db, user, id)
     db.questions.remove(id)
     _ = db.posts.remove_range(:under(id))
     _ = db.reports.remove_range(:under(id))
   }
-}
-
-// Nothing has changed, except that some of one member's questions have gone, with what was under
-// them.
-spec fn only_lost_questions_of(asker_id: Str, before: State, after: State) -> Bool {
-  questions_kept = every id: Text {
-    after.questions.row(id) == before.questions.row(id)
-      or (after.questions.row(id) is none and before.questions.row(id)?.owner == asker_id)
-  }
-
-  threads_kept = every key: (Text, Text) {
-    is_gone = after.questions.row(key.0) is none
-    (after.posts.row(key) == before.posts.row(key) or (is_gone and after.posts.row(key) is none))
-      and (after.reports.row(key) == before.reports.row(key)
-        or (is_gone and after.reports.row(key) is none))
-  }
-
-  questions_kept and threads_kept
 }

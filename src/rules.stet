@@ -130,10 +130,13 @@ fn questions_are_their_askers(before: State, after: State, user_id: Str, is_expe
     earlier = contents(stored_earlier)
     stays_open = earlier.status is not :closed and question.status is not :closed
     stored.owner == stored_earlier.owner
-      and (question.car_id, question.title, question.details)
-        == (earlier.car_id, earlier.title, earlier.details)
+      and has_same_wording(earlier, question)
       and (is_asker or (is_expert and stays_open))
   })
+}
+
+fn has_same_wording(one: Question, other: Question) -> Bool {
+  one.car_id == other.car_id and one.title == other.title and one.details == other.details
 }
 
 // A post belongs to the question's asker, whoever wrote it, and only goes when its question does.

@@ -1,5 +1,5 @@
 // What the server saves. rules.stet has the rules that every change to it has to follow.
-part rules
+part loop_facts, rules
 
 import time
 import server/members
@@ -124,7 +124,13 @@ pub data Sent { answer_id: Text, revision: Int }
 
 pub data Misfit { answer_id: Text, reason: Body }
 
-pub type Event = message(Body) | answer(Sent) | misfit(Misfit) | closed | reopened
+pub type Event =
+  | message(Body)
+  | answer(Sent)
+  | misfit(Misfit)
+  | renumbered(Assembly)
+  | closed
+  | reopened
 
 // One thing that happened to a question after it was asked.
 pub data Post { signed: Signed, event: Event }

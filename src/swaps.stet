@@ -2,18 +2,18 @@
 // stamps that answers are matched against.
 import calls { Seen }
 import time
-import server/backend { Now, User }
-import server/private_rows { Private }
+import server/backend { Tx, User }
 import ../share/serials { Assembly, Stamp }
 import ./cars { ShownCar }
+import ./renumbering
 import ./state { Car, State, Swap }
 
 pub data NewSwap { fitted: Stamp = Stamp {}, date: time.Date? = none }
 
 export mutation record(
   user: User,
-  now: Now,
   edit db: State,
+  edit tx: Tx,
   seen: Seen<ShownCar>,
   assembly: Assembly,
   swap: NewSwap,
@@ -24,20 +24,26 @@ export mutation record(
   }
 
   cars.check_series(db, assembly, swap.fitted)
-  if swap.date is some(date) { check_date(car, assembly, date, now) }
+  if swap.date is some(date) { check_date(car, assembly, date, tx.now) }
   fit(edit car, assembly, swap)
-  db.cars.put(seen.value.id, Private(user.id, car))
+  renumbering.save(edit db, edit tx, user, seen.value.id, car, assembly)
 }
 
 // For a swap that was recorded by mistake. It puts back the assembly that last came out.
-export mutation undo(user: User, edit db: State, seen: Seen<ShownCar>, assembly: Assembly) {
+export mutation undo(
+  user: User,
+  edit db: State,
+  edit tx: Tx,
+  seen: Seen<ShownCar>,
+  assembly: Assembly,
+) {
   var car = cars.as_seen(db, user, seen)
   latest = car.swaps.find_last_where(swap => swap.assembly == assembly)
     else fail calls.invalid("No {assembly.name} swap has been recorded.")
 
   undone = car.swaps.remove(latest)
   car.stamps.set(assembly, undone.removed)
-  db.cars.put(seen.value.id, Private(user.id, car))
+  renumbering.save(edit db, edit tx, user, seen.value.id, car, assembly)
 }
 
 fn fit(edit car: Car, assembly: Assembly, swap: NewSwap) {

@@ -2,6 +2,7 @@
 import fields
 import server/backend { User }
 import ../share/matching { Fit }
+import ../share/serials { Assembly }
 import ../share/topics { Topic }
 import ./access { OpenQuestion }
 import ./account
@@ -42,6 +43,7 @@ pub type Content =
   | message(Text)
   | answer(SentAnswer)
   | misfit(title: Text, reason: Text)
+  | renumbered(Assembly)
   | closed
   | reopened
 
@@ -100,6 +102,7 @@ fn content(db: State, user: User, found: OpenQuestion, event: Event) -> Content 
     :answer(sent) => :answer(sent_answer(db, user, found, sent))
     :misfit(misfit) =>
       :misfit(answers.find(db, misfit.answer_id).answer.advice.title, misfit.reason)
+    :renumbered(assembly) => :renumbered(assembly)
     :closed => :closed
     :reopened => :reopened
   }

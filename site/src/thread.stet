@@ -28,6 +28,10 @@ view EntryRow(thread: Thread, entry: Entry) {
     :misfit(title, reason) => <Post signed={entry.signed} verb="reported that “{title}” didn't fit">
       <p class="prose">{reason}</p>
     </Post>
+    :renumbered(assembly) => <Post
+      signed={entry.signed}
+      verb="changed the {assembly.name}'s number"
+    />
     :closed => <Post signed={entry.signed} verb="closed the question"/>
     :reopened => <Post signed={entry.signed} verb="reopened the question"/>
   }

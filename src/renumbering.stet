@@ -1,0 +1,51 @@
+// What happens to a car's open questions when one of its numbers changes.
+import server/backend { Tx, User }
+import server/private_rows { Private }
+import ../share/serials { Assembly, Stamps }
+import ./access
+import ./answers
+import ./feedback
+import ./offers
+import ./questions
+import ./state { Car, State }
+
+// Saves the user's own car, one of whose assemblies may have a new number.
+pub fn save(edit db: State, edit tx: Tx, user: User, car_id: Str, car: Car, assembly: Assembly) {
+  (was, now) = (access.own_car(db, user, car_id).stamps.on(assembly), car.stamps.on(assembly))
+  db.cars.put(car_id, Private(user.id, car))
+  if (was.series_id, was.number) == (now.series_id, now.number) { return }
+
+  for id in db.questions.all_with_key(it => it.car, car_id).keys() {
+    invariant tx.user_id == (old tx).user_id
+    invariant state.only_noted_by(user.id, tx.user_id, old db, db)
+
+    spec so_far = db
+    note_change(edit db, edit tx, user, id, assembly, has_usable_answer(db, user, id, car.stamps))
+    proof state.notes_add_up(user.id, tx.user_id, old db, so_far, db)
+  }
+}
+
+fn note_change(
+  edit db: State,
+  edit tx: Tx,
+  user: User,
+  id: Str,
+  assembly: Assembly,
+  is_answered: Bool,
+) {
+  claim tx.user_id == (old tx).user_id
+  claim if succeeds { state.only_noted_by(user.id, tx.user_id, old db, db) }
+
+  found = access.own_question(db, user, id)
+  if found.question.status is :closed { return }
+
+  // A member who is left with nothing to try needs an expert again.
+  status = if is_answered { found.question.status } else { :waiting }
+  questions.record(edit db, edit tx, found, :renumbered(assembly), status)
+}
+
+fn has_usable_answer(db: State, user: User, question_id: Str, stamps: Stamps) -> Bool {
+  offers.sent_ids(db, user, question_id).any(id => {
+    feedback.refusal(db, user, question_id, answers.find(db, id), stamps) is none
+  })
+}
