@@ -16,6 +16,10 @@ pub data Stamp { series_id: Text? = none, number: Number? = none, note: StampNot
 
 pub fn Stamp.is_known(self) -> Bool { @series_id is not none and @number is not none }
 
+pub fn with_prefix(prefix: Str, digits: Str) -> Text {
+  if prefix.is_blank() { digits } else { "{prefix} {digits}" }
+}
+
 // What's stamped on the assemblies that are in a car now.
 pub data Stamps { chassis: Stamp = Stamp {}, engine: Stamp = Stamp {}, axle: Stamp = Stamp {} }
 

@@ -3,8 +3,10 @@
 import calls
 import server/backend { User }
 import server/private_rows { Private }
+import ../share/masking { Masked, mask }
+import ../share/serials { Stamp, Stamps }
 import ./roles { Role }
-import ./state { Car, Post, Question, Report, State, Status }
+import ./state { Car, Description, Post, Question, Report, State, Status }
 
 pub fn is_expert(user: User) -> Bool { roles.is_expert(user.role) }
 
@@ -43,6 +45,42 @@ pub fn own_car(db: State, user: User, id: Str) -> Car {
 
 pub fn own_cars(db: State, user: User) -> List<OpenCar> {
   db.cars.all_with_key(it => it.owner, user.id).keys().map(id => car(db, user, id))
+}
+
+// What any member may see of a car that its owner has listed.
+pub data Glimpse { description: Description, chassis: Masked, engine: Masked, axle: Masked }
+
+pub fn glimpse(stored: Private<Car>) -> Glimpse? {
+  found = try stored.read(private_rows.read_as(stored.owner))
+  if not found.description.is_listed { return none }
+  Stamps { chassis, engine, axle } = found.stamps
+  Glimpse {
+    description: found.description,
+    chassis: mask(chassis),
+    engine: mask(engine),
+    axle: mask(axle),
+  }
+}
+
+// Two cars look the same to the club, whatever their last three digits, notes and swaps are.
+pub proof fn a_glimpse_keeps_the_secret(owner_id: Str, one: Car, other: Car) {
+  spec looks_alike = one.description == other.description
+    and in_same_thousand(one.stamps.chassis, other.stamps.chassis)
+    and in_same_thousand(one.stamps.engine, other.stamps.engine)
+    and in_same_thousand(one.stamps.axle, other.stamps.axle)
+
+  claim if looks_alike {
+    glimpse(Private(owner_id, one)) == glimpse(Private(owner_id, other))
+  }
+
+  claim (glimpse(Private(owner_id, one)) is not none) == one.description.is_listed
+}
+
+spec fn in_same_thousand(one: Stamp, other: Stamp) -> Bool {
+  one.series_id == other.series_id and match (one.number, other.number) {
+    (some(a), some(b)) => a - a % 1000 == b - b % 1000
+    (a, b) => a is none and b is none
+  }
 }
 
 // ## Questions

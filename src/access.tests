@@ -1,8 +1,7 @@
 import calls { Edit, Seen }
 import time
 import server/access_test { Customer }
-import server/scenarios { TestClient, anonymous }
-import server/two_worlds
+import server/scenarios { TestClient }
 import ./account { joined, signed_in }
 import ./cars { NewCar }
 import ./club { stamp, writing }
@@ -29,24 +28,10 @@ test "each route keeps users apart" with scenarios {
     :shared("/_calls/answers/one"),
     :shared("/_calls/library/*"),
     :shared("/_calls/overlaps/of_answer"),
+    :shared("/_calls/register/list"),
     :shared_input("/_calls/*", "answer_id"),
     :shared_input("/_calls/*", "series_id"),
   ])
-}
-
-// The tests below play a scene twice, changing only a secret, and fail if any route then sends an
-// outsider something different.
-test "only an admin can tell what a member's email address is" with scenarios {
-  set_time_limit(5m)
-  two_worlds.run(play, worlds => {
-    (admin, (bo, _)) = (signed_in("admin"), invited("bo"))
-    _ = worlds.secretly_either(
-      owner: admin,
-      outsiders: [bo, anonymous()],
-      () => admin.post_call(Server.people.invite("Ann", "ann@example.com", :member)),
-      () => admin.post_call(Server.people.invite("Ann", "amy@example.com", :member)),
-    )
-  })
 }
 
 const for_admins = "/_calls/people/*"

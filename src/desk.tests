@@ -19,14 +19,15 @@ test "the desk lists the longest wait first, with how many answers fit" with sce
     tab = club.eve.open_tab("/desk")
     expect tab.texts(css("tbody a")) == ["Misfire", "Leak"]
     expect tab.texts(css("tbody .badge")) == ["2", "0"]
-    expect tab.texts(css(".shell > header nav a")) == ["Garage", "Desk 2", "Review 1", "Library"]
+    expect tab.texts(css(".shell > header nav a"))
+      == ["Garage", "Desk 2", "Review 1", "Library", "Club cars"]
     tab.click("With the member")
     expect tab.texts(css("tbody a")) == ["No spark"] and tab.texts(css("tbody .badge")) == ["1"]
     tab.click("Closed")
     expect tab.texts(css("tbody a")) == ["Never mind"]
 
     member = club.ann.open_tab("/questions/{leak}")
-    expect member.texts(css(".shell > header nav a")) == ["Garage 1", "Library"]
+    expect member.texts(css(".shell > header nav a")) == ["Garage 1", "Library", "Club cars"]
     expect member.count(css(".suggestions")) == 0
     member.visit("/desk")
     expect member.is_visible("Only the club's experts can do that.")

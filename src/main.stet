@@ -18,7 +18,7 @@ import ./routes
 import ./state { database }
 
 // Only these can look inside a private row. This doesn't cover a copy of what's in one.
-claim never uses private_rows.read_as except [access.open, state.contents]
+claim never uses private_rows.read_as except [access.open, access.glimpse, state.contents]
 
 fn main() {
   system.private_file_modes()  // so that this machine's other users can't read what it saves

@@ -13,6 +13,7 @@ import ./offers
 import ./overlaps
 import ./people
 import ./questions
+import ./register
 import ./reset
 import ./reviews
 import ./series
@@ -40,6 +41,7 @@ pub fn add(edit router: backend.Router) {
   overlaps.add_routes(edit router)
   people.add_routes(edit router)
   questions.add_routes(edit router)
+  register.add_routes(edit router)
   reset.add_routes(edit router)
   reviews.add_routes(edit router)
   series.add_routes(edit router)

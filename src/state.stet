@@ -38,7 +38,14 @@ pub type Model = Text
 pub type Year = Int where 1885 <= it <= 2100, "Enter a year with four digits, such as 1934."
 pub type Nickname = Text where it.char_count() <= 40, "Keep the name to 40 characters."
 
-pub data Description { model: Model, year: Year? = none, nickname: Nickname = "" }
+// If a car `is_listed`, the whole club can see this, and its numbers in part.
+pub data Description {
+  model: Model,
+  year: Year? = none,
+  nickname: Nickname = "",
+  is_listed: Bool = false,
+}
+
 pub data Swap { assembly: Assembly, removed: Stamp, date: time.Date? }
 
 // `swaps` has the oldest first.

@@ -11,6 +11,7 @@ import ./garage_screen
 import ./library_screen
 import ./people_screen
 import ./question_screen
+import ./register_screen
 import ./reply_screen
 import ./reset_screens
 import ./review_screen

@@ -12,6 +12,12 @@ pub view DescriptionFields(edit description: Draft<Description>) {
     <Field label="Year" inputmode="numeric" value={edit @description.year}/>
     <Field label="What you call it" value={edit @description.nickname}/>
   </div>
+  <label>
+    <input type="checkbox" checked={edit @description.is_listed}/>
+    <span>
+      "List it among the club's cars, with my name and without the last three digits of each number"
+    </span>
+  </label>
 }
 
 pub view StampFields(assembly: Assembly, all_series: List<ListedSeries>, edit stamp: Draft<Stamp>) {

@@ -21,6 +21,7 @@ pub view Navigation(role: Role) {
       </NavLink>
     }
     <NavLink href="/answers" section="answers"><Icon name={icons.book_open}/>"Library"</NavLink>
+    <NavLink href="/club" section="club"><Icon name={icons.car_front}/>"Club cars"</NavLink>
     if role is :admin {
       <NavLink href="/people" section="people"><Icon name={icons.users}/>"People"</NavLink>
     }

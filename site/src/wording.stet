@@ -1,6 +1,6 @@
 // How cars, numbers and topics are written on the page.
 import extra/data_table { FilterOption }
-import ../../share/serials { Range }
+import ../../share/serials { Range, with_prefix }
 import ../../share/topics { Topic }
 import ../../src/cars { Marking }
 import ../../src/series { ListedSeries }
@@ -16,15 +16,10 @@ pub fn car_with_nickname(description: Description) -> Text {
   if description.nickname.is_blank() { title } else { "{title} “{description.nickname}”" }
 }
 
-pub fn with_prefix(series: ListedSeries?, digits: Str) -> Text {
-  prefix = series?.prefix else ""
-  if prefix.is_blank() { digits } else { "{prefix} {digits}" }
-}
-
 // As in "KE 12345".
 pub fn serial(marking: Marking) -> Text {
   number = marking.stamp.number else return "Unknown"
-  with_prefix(marking.series, "{number}")
+  with_prefix(marking.series?.prefix else "", "{number}")
 }
 
 // As in "Kestrel (KE)".
@@ -40,7 +35,7 @@ pub fn series_in_full(series: ListedSeries) -> Text {
 
 // As in "KE 100–250".
 pub fn range(series: ListedSeries, numbers: Range) -> Text {
-  first = with_prefix(series, "{numbers.first}")
+  first = with_prefix(series.prefix, "{numbers.first}")
   last = numbers.last else return "{first} onward"
   if last == numbers.first { "{first} only" } else { "{first}–{last}" }
 }

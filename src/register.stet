@@ -1,0 +1,67 @@
+// The club's cars. A member sees those that their owners have listed, with the numbers masked.
+import fields
+import server/backend { User }
+import ../share/masking { Masked }
+import ../share/serials { Stamp }
+import ./access
+import ./account
+import ./series
+import ./state { Car, Description, State }
+
+// `is_open` says that the numbers are in full, and that the user may open the car's page.
+pub data RegisterRow {
+  id: Text,
+  car: Description,
+  owner: Text,
+  chassis: Text,
+  engine: Text,
+  axle: Text,
+  is_open: Bool,
+}
+
+pub RegisterRow is fields.Fields
+
+export query list(user: User, db: State) -> List<RegisterRow> {
+  db.cars.all().to_list().filter_map(((id, stored)) => {
+    owner = account.name_of(db, stored.owner)
+    if access.open(user, stored) is some(car) { return some(open_row(db, id, owner, car)) }
+    access.glimpse(stored).map(glimpse => masked_row(db, id, owner, glimpse))
+  })
+}
+
+fn open_row(db: State, id: Str, owner: Str, car: Car) -> RegisterRow {
+  RegisterRow {
+    id,
+    car: car.description,
+    owner,
+    chassis: in_full(db, car.stamps.chassis),
+    engine: in_full(db, car.stamps.engine),
+    axle: in_full(db, car.stamps.axle),
+    is_open: true,
+  }
+}
+
+fn masked_row(db: State, id: Str, owner: Str, glimpse: access.Glimpse) -> RegisterRow {
+  RegisterRow {
+    id,
+    car: glimpse.description,
+    owner,
+    chassis: masked(db, glimpse.chassis),
+    engine: masked(db, glimpse.engine),
+    axle: masked(db, glimpse.axle),
+    is_open: false,
+  }
+}
+
+fn in_full(db: State, stamp: Stamp) -> Text {
+  serial(db, stamp.series_id, stamp.number.map(number => "{number}"))
+}
+
+fn masked(db: State, stamp: Masked) -> Text { serial(db, stamp.series_id, stamp.digits()) }
+
+// An unknown number is blank, so that a table sorts it last.
+fn serial(db: State, series_id: Text?, digits: Text?) -> Text {
+  known = digits else return ""
+  prefix = series_id.map(id => series.find(db, id).prefix) else ""
+  serials.with_prefix(prefix, known)
+}
