@@ -56,6 +56,7 @@ fn set_up_users(name: Str) -> Customer {
   question_id = ask_and_reopen(user, name, car_id)
   expert.send(Server.offers.send(question_id, Seen.of(pair.one)))
   expert.send(Server.offers.write_and_send(question_id, writing("Coil", series_id, 1, 500)))
+  expert.send(Server.offers.write_unsent(question_id, writing("Magneto", series_id, 1, 50)))
   user.send(Server.feedback.solved(seen_question(user, question_id), Seen.of(pair.one)))
   user.send(Server.feedback.report(question_id, Seen.of(pair.one), "Too long for {name}"))
   Customer {

@@ -6,6 +6,7 @@ import ../share/serials { Assembly, Stamps }
 import ../share/topics { Topic }
 import ./access { OpenQuestion }
 import ./answers { Filed, ShownAnswer, Version, Writing }
+import ./discretion
 import ./overlaps
 import ./questions
 import ./reviews { TrackRecord }
@@ -92,8 +93,15 @@ export mutation write_and_send(
   writing: Writing,
 ) {
   found = access.question_to_answer(db, user, id)
+  discretion.check_keeps_secret(writing, stamps_for(db, user, found))
   answer_id = answers.write(user, edit db, edit tx, writing)
   deliver(edit db, edit tx, user, found, answers.find(db, answer_id))
+}
+
+// For an answer that was written for a question, but turned out not to fit its car.
+export mutation write_unsent(user: User, edit db: State, edit tx: Tx, id: Text, writing: Writing) {
+  discretion.check_keeps_secret(writing, stamps_for(db, user, access.question_to_answer(db, user, id)))
+  _ = answers.write(user, edit db, edit tx, writing)
 }
 
 // The car may have had a swap since the expert's screen was drawn, so the fit is tested again here.

@@ -41,7 +41,7 @@ view ReplyScreen(id: Text) at "/questions/{id}/answer" in Shell {
         if @misfit is none {
           await Server.offers.write_and_send(id, form)
         } else {
-          _ = await Server.answers.write(form)
+          await Server.offers.write_unsent(id, form)
           toasts.show("Added to the library, but not sent.")
         }
         router.replace("/questions/{id}")
