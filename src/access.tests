@@ -38,8 +38,8 @@ const for_admins = "/_calls/people/*"
 
 const for_experts = """
   /_calls/series/* /_calls/answers/* /_calls/overlaps/* /_calls/offers/* /_calls/reviews/*
-  /_calls/desk/queue except /_calls/series/list /_calls/answers/one /_calls/overlaps/of_answer
-  /_calls/reviews/record_of
+  /_calls/desk/queue /_calls/questions/refile
+  except /_calls/series/list /_calls/answers/one /_calls/overlaps/of_answer /_calls/reviews/record_of
   """
 
 // This is called for each of two users, on one server. If the test can't make an export work, it

@@ -1,3 +1,4 @@
+import calls { Edit }
 import test_tabs { BrowserTab, css }
 import server/scenarios { becomes_true, wait }
 import ./club { new_club, stamp }
@@ -104,5 +105,25 @@ test "a new answer is sent if it fits, and otherwise only goes in the library"
     expect tab.texts(css(".timeline .holds-for")) == ["Kestrel chassis KC 4000 onward"]
     tab.visit("/answers?filter=topic:fuel")
     expect tab.count(css("tbody a")) == 2
+  })
+}
+
+test "an expert moves a question to another topic, and is offered that topic's answers"
+    with scenarios, test_tabs {
+  play(() => {
+    club = new_club()
+    _ = club.write("Coil", club.series.ke, 0, none)
+    _ = club.write("Jets", club.series.ke, 0, none, topic: :fuel)
+    id = club.ask("Misfire")
+    tab = club.eve.open_tab("/questions/{id}")
+    tab.type("Topic", "Fuel system")
+    tab.click("Move it to this topic")
+    expect tab.texts(css(".suggestions h3")) == ["Jets"] and club.status_of(id) is :waiting
+    expect tab.texts(css(".deed")) == ["ann asked", "eve moved the question to Fuel system"]
+
+    moving = Server.questions.refile(id, Edit.of(:fuel, :brakes))
+    expect club.ann.send(moving) fails e and e.kind is :forbidden
+    club.close(id)
+    expect club.eve.send(moving) fails e and e.message.contains("has been closed")
   })
 }

@@ -1,5 +1,5 @@
 // Asking a question, talking it over, and closing it.
-import calls { Seen }
+import calls { Edit, Seen }
 import server/backend { Tx, User }
 import server/private_rows { Private }
 import ../share/topics { Topic }
@@ -26,6 +26,17 @@ export mutation say(user: User, edit db: State, edit tx: Tx, id: Text, text: Bod
   check_open(found)
   status: Status = if found.asker_id == user.id { :waiting } else { :replied }
   record(edit db, edit tx, found, :message(text), status)
+}
+
+// A misfire may turn out to be about fuel, and the topic decides which answers are offered.
+export mutation refile(user: User, edit db: State, edit tx: Tx, id: Text, change: Edit<Topic>) -> Topic {
+  var found = access.question_to_answer(db, user, id)
+  check_open(found)
+  topic = change.over(found.question.topic)
+  if topic == found.question.topic { return topic }
+  found.question.topic = topic
+  record(edit db, edit tx, found, :refiled(topic), found.question.status)
+  topic
 }
 
 // The asker mustn't close a question over a reply that they haven't seen.

@@ -136,6 +136,7 @@ pub type Event =
   | answer(Sent)
   | misfit(Misfit)
   | renumbered(Assembly)
+  | refiled(Topic)
   | closed
   | reopened
 

@@ -44,6 +44,7 @@ pub type Content =
   | answer(SentAnswer)
   | misfit(title: Text, reason: Text)
   | renumbered(Assembly)
+  | refiled(Topic)
   | closed
   | reopened
 
@@ -103,6 +104,7 @@ fn content(db: State, user: User, found: OpenQuestion, event: Event) -> Content 
     :misfit(misfit) =>
       :misfit(answers.find(db, misfit.answer_id).answer.advice.title, misfit.reason)
     :renumbered(assembly) => :renumbered(assembly)
+    :refiled(topic) => :refiled(topic)
     :closed => :closed
     :reopened => :reopened
   }

@@ -4,12 +4,13 @@ import drafts
 import editing { Draft }
 import ../../src/questions
 import ../../src/state { Body }
-import ../../src/threads { Thread }
+import ../../src/threads { Summary, Thread }
 import ./layout { Shell }
 import ./plate { Plate }
 import ./question_list { StatusBadge }
 import ./suggestions { Suggestions }
 import ./thread { Timeline }
+import ./writing_fields { TopicField }
 
 view QuestionScreen(id: Text) at "/questions/{id}" in Shell {
   live thread = await Server.threads.one(id)
@@ -37,6 +38,7 @@ view QuestionScreen(id: Text) at "/questions/{id}" in Shell {
       <a href="/cars/{@thread.car.id}">
         if @thread.car.is_mine { "Update these numbers" } else { "See this car's notes and swaps" }
       </a>
+      if not @thread.car.is_mine and @summary.status is not :closed { <RefileForm question={@summary}/> }
     </aside>
   </div>
 }
@@ -50,6 +52,15 @@ view CloseButton(thread: Thread) {
   } else {
     <button on.click={await Server.questions.close(@seen)}>"Close the question"</button>
   }
+}
+
+view RefileForm(question: Summary) {
+  var draft = Draft.of(question.topic)
+
+  <form class="card" edits={edit @draft} key={question.id} on.submit={await Server.questions.refile(question.id, form)}>
+    <TopicField topic={edit @draft}/>
+    <button disabled={@draft.value() == question.topic}>"Move it to this topic"</button>
+  </form>
 }
 
 view MessageForm(thread: Thread) {
