@@ -100,7 +100,10 @@ export mutation write_and_send(
 
 // For an answer that was written for a question, but turned out not to fit its car.
 export mutation write_unsent(user: User, edit db: State, edit tx: Tx, id: Text, writing: Writing) {
-  discretion.check_keeps_secret(writing, stamps_for(db, user, access.question_to_answer(db, user, id)))
+  discretion.check_keeps_secret(
+    writing,
+    stamps_for(db, user, access.question_to_answer(db, user, id)),
+  )
   _ = answers.write(user, edit db, edit tx, writing)
 }
 

@@ -29,7 +29,13 @@ export mutation say(user: User, edit db: State, edit tx: Tx, id: Text, text: Bod
 }
 
 // A misfire may turn out to be about fuel, and the topic decides which answers are offered.
-export mutation refile(user: User, edit db: State, edit tx: Tx, id: Text, change: Edit<Topic>) -> Topic {
+export mutation refile(
+  user: User,
+  edit db: State,
+  edit tx: Tx,
+  id: Text,
+  change: Edit<Topic>,
+) -> Topic {
   var found = access.question_to_answer(db, user, id)
   check_open(found)
   topic = change.over(found.question.topic)

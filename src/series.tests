@@ -1,13 +1,15 @@
 import test_tabs { css }
 import server/scenarios
-import ./account { joined }
+import ./account { joined, signed_in }
 import ./main { play }
 import ./people { invited }
 
 test "an expert adds and renames a series, and a member can only read them"
     with scenarios, test_tabs {
   play(() => {
-    tab = invited("eve", :expert).0.open_tab("/series")
+    expect signed_in("admin").open_tab("/").is_visible("invite an expert")
+    tab = invited("eve", :expert).0.open_tab("/")
+    tab.click("list the number series")
     for (assembly, name, prefix) in [("Axle", "Banjo", ""), ("Engine", "Kestral", "KE")] {
       tab.click("Add a series")
       tab.type("Assembly", assembly)

@@ -26,6 +26,7 @@ test "swaps are listed newest first, and undoing one puts the right engine back"
     tab.click("Undo it")
     expect tab.texts(css(".plate dd")) == ["KC 4321", "ME 500", "Unknown"]
     expect tab.count(css(".earlier")) == 2
+    expect tab.texts(css(".plate dt:has(em) small")) == ["Merlin", "Series unknown"]
   })
 }
 

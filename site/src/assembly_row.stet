@@ -13,9 +13,8 @@ pub view AssemblyRow(car: ShownCar, marking: Marking, all_series: List<ListedSer
 
   <li>
     <div>
-      <strong>
-        "{marking.assembly.label} " <span class="serial">{wording.serial(marking)}</span>
-      </strong>
+      <strong>"{marking.assembly.label}: "</strong>
+      <span class="serial">{wording.serial(marking)}</span>
       if not marking.stamp.note.is_blank() { <small>{marking.stamp.note}</small> }
       if not marking.stamp.is_known() {
         <small class="warning">

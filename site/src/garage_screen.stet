@@ -2,7 +2,9 @@
 import editing { Draft }
 import icons { Icon }
 import router
+import ../../src/account
 import ../../src/cars { NewCar }
+import ../../src/roles { Role }
 import ../../src/series
 import ../../src/threads
 import ./car_fields { DescriptionFields, StampFields }
@@ -12,6 +14,8 @@ import ./question_list { QuestionList }
 import ./wording
 
 view Garage() at "/" in Shell {
+  live me = await Server.account.me()
+  live all_series = await Server.series.list()
   live my_cars = await Server.cars.mine()
   live my_questions = await Server.threads.mine()
 
@@ -23,6 +27,7 @@ view Garage() at "/" in Shell {
       <a class="button primary" href="/questions/new">"Ask a question"</a>
     }
   </header>
+  if @all_series.is_empty() { <FirstSteps role={@me.role}/> }
   if @my_cars.is_empty() {
     <div class="empty">
       <Icon name={icons.car_front}/>
@@ -43,6 +48,25 @@ view Garage() at "/" in Shell {
       <QuestionList questions={@my_questions}/>
     </section>
   }
+}
+
+// A new club has no number series, and nothing can match until it does.
+view FirstSteps(role: Role) {
+  <p class="alert">
+    <span>
+      match role {
+        :admin => {
+          "To open the desk, " <a href="/people">"invite an expert"</a>
+          ", who will list the number series of the club's cars."
+        }
+        :expert => {
+          "To open the desk, " <a href="/series">"list the number series"</a>
+          " that were stamped on the club's cars, engines and axles."
+        }
+        :member => "The experts haven't listed the number series yet. You can record your numbers now, and choose their series later."
+      }
+    </span>
+  </p>
 }
 
 view NewCarScreen() at "/cars/new" in Shell {

@@ -39,7 +39,7 @@ view LibraryScreen(
     data_table.column("title", "Answer", cell_class: "wrap"),
     data_table.column("topic", "Topic", options: wording.topic_options()),
     data_table.column("holds_for", "Holds for", options: @series_options),
-    data_table.column("updated", "Updated"),
+    data_table.column("updated", "Updated", cell_class: "wide-only"),
   ]
 
   live table = data_table.table(

@@ -1,6 +1,8 @@
 /* Brass looks the same by day and by night, so these colors ignore dark mode. */
 .plate {
   --rivet: radial-gradient(circle, #fff3c9 0 1px, #8a6d2a 2px 4px, transparent 5px);
+  display: grid;
+  align-content: space-between;
   padding: 1.1rem 1.6rem 1.5rem;
   border-radius: 10px;
   color: #2c230c;
@@ -18,6 +20,7 @@ p { margin: 0; text-align: center; font-family: var(--font-heading); overflow-wr
 .nickname { font-style: italic }
 dl { display: grid; grid-template-columns: 2fr 3fr; gap: .45rem .75rem; align-items: center; margin: .8rem 0 0 }
 dt { color: inherit; font-size: .75rem; font-weight: 700; letter-spacing: .1em; line-height: 1.25; text-transform: uppercase }
+em { font-family: var(--font-heading); font-size: .85rem; font-weight: 400; letter-spacing: 0; text-transform: none }
 small { display: block; color: #54441a; font-size: .8rem; font-weight: 400; letter-spacing: 0; text-transform: none; overflow-wrap: anywhere }
 
 dd {

@@ -12,6 +12,9 @@ pub view Plate(car: ShownCar) {
       for marking in car.markings {
         <dt>
           {marking.assembly.label}
+          if car.swaps.any(swap => swap.removed.assembly == marking.assembly) {
+            <em>" swapped"</em>
+          }
           <small>{marking.series?.name else "Series unknown"}</small>
         </dt>
         <dd class.unknown={not marking.stamp.is_known()}>{wording.serial(marking)}</dd>

@@ -38,7 +38,9 @@ view QuestionScreen(id: Text) at "/questions/{id}" in Shell {
       <a href="/cars/{@thread.car.id}">
         if @thread.car.is_mine { "Update these numbers" } else { "See this car's notes and swaps" }
       </a>
-      if not @thread.car.is_mine and @summary.status is not :closed { <RefileForm question={@summary}/> }
+      if not @thread.car.is_mine and @summary.status is not :closed {
+        <RefileForm question={@summary}/>
+      }
     </aside>
   </div>
 }
@@ -57,7 +59,12 @@ view CloseButton(thread: Thread) {
 view RefileForm(question: Summary) {
   var draft = Draft.of(question.topic)
 
-  <form class="card" edits={edit @draft} key={question.id} on.submit={await Server.questions.refile(question.id, form)}>
+  <form
+    class="card"
+    edits={edit @draft}
+    key={question.id}
+    on.submit={await Server.questions.refile(question.id, form)}
+  >
     <TopicField topic={edit @draft}/>
     <button disabled={@draft.value() == question.topic}>"Move it to this topic"</button>
   </form>

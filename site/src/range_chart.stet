@@ -27,7 +27,10 @@ pub view RangeChart(id: Text, topic: Topic, series: ListedSeries, range: Range) 
           <Bar spine={spine} series={series} columns={@columns} is_own={spine.id == id}/>
         }
       </div>
-      <small class="muted">"Not to scale. Shaded columns have more than one answer."</small>
+      <small class="muted">
+        "Not to scale. Shaded columns have more than one answer."
+        <span class="narrow-only">" Swipe sideways for later numbers."</span>
+      </small>
     </figure>
   }
 }

@@ -21,7 +21,7 @@ pub view Suggestions(question: Summary) {
       }
       for held in found.held_back {
         <p class="alert warning">
-          "{held.count.with_noun("more answer", "more answers")} can't be offered while the {held.assembly.name} number is unknown. You could ask {question.asker} for it."
+          "{held.count.with_noun("more answer", "more answers")} can't be offered while the {held.assembly.name}'s series or number is unknown. You could ask {question.asker} for it."
         </p>
       }
     }
