@@ -6,6 +6,7 @@ import ../share/serials { Range }
 import ../share/topics { Topic }
 import ./access
 import ./account
+import ./notices
 import ./series { ListedSeries }
 import ./state { Advice, Answer, Body, State, Title }
 
@@ -120,13 +121,24 @@ export mutation revise(
   if advice != saved.advice {
     revision = saved.revision + 1
     db.answers.put(id, Answer { ..saved, advice, revision, revised: state.signed(tx) })
+    if not saved.is_withdrawn { notices.tell_of_change(db, edit tx, id, :revised) }
   }
 
   writing
 }
 
 // An answer is never deleted, since the members who were sent it need to hear that it was wrong.
-export mutation set_withdrawn(user: User, edit db: State, seen: Seen<Version>, is_withdrawn: Bool) {
+export mutation set_withdrawn(
+  user: User,
+  edit db: State,
+  edit tx: Tx,
+  seen: Seen<Version>,
+  is_withdrawn: Bool,
+) {
   access.experts_only(user)
-  db.answers.put(seen.value.id, Answer { ..as_seen(db, seen).answer, is_withdrawn })
+  Filed { id, answer } = as_seen(db, seen)
+  db.answers.put(id, Answer { ..answer, is_withdrawn })
+  if is_withdrawn and not answer.is_withdrawn {
+    notices.tell_of_change(db, edit tx, id, :withdrawn)
+  }
 }

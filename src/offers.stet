@@ -7,6 +7,7 @@ import ../share/topics { Topic }
 import ./access { OpenQuestion }
 import ./answers { Filed, ShownAnswer, Version, Writing }
 import ./discretion
+import ./notices
 import ./overlaps
 import ./questions
 import ./reviews { TrackRecord }
@@ -117,6 +118,7 @@ fn deliver(edit db: State, edit tx: Tx, user: User, found: OpenQuestion, filed: 
 
   sent = Sent { answer_id: filed.id, revision: filed.answer.revision }
   questions.record(edit db, edit tx, found, :answer(sent), :replied)
+  notices.tell_of_reply(edit tx, found.id)
 }
 
 fn check_fit(answer: Answer, stamps: Stamps) {

@@ -4,6 +4,7 @@ import server/backend { Tx, User }
 import server/private_rows { Private }
 import ../share/topics { Topic }
 import ./access { OpenQuestion }
+import ./notices
 import ./state { Body, Event, Post, Question, State, Status, Title }
 
 pub data NewQuestion { car_id: Text, topic: Topic, title: Title, details: Body }
@@ -26,6 +27,7 @@ export mutation say(user: User, edit db: State, edit tx: Tx, id: Text, text: Bod
   check_open(found)
   status: Status = if found.asker_id == user.id { :waiting } else { :replied }
   record(edit db, edit tx, found, :message(text), status)
+  if status is :replied { notices.tell_of_reply(edit tx, id) }
 }
 
 // A misfire may turn out to be about fuel, and the topic decides which answers are offered.

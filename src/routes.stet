@@ -9,6 +9,7 @@ import ./cars
 import ./desk
 import ./feedback
 import ./library
+import ./notices
 import ./offers
 import ./overlaps
 import ./people
@@ -21,7 +22,6 @@ import ./state { database }
 import ./swaps
 import ./threads
 
-// To keep one user from filling the server, add `calls_per_tenant` (`stet doc OVERLOAD`).
 pub fn config() -> http.Config {
   http.Config {
     logged_params: ["id"],  // The log shows each mutation's id, so it mustn't be a secret.
@@ -50,6 +50,7 @@ pub fn add(edit router: backend.Router) {
   backend.add_sign_out(edit router, database)
   router.background(() => account_mail.send_codes(database))
   router.background(() => account_mail.send_links(database))
+  router.background(() => notices.send_all())
 }
 
 // Says who sent each request.

@@ -143,6 +143,14 @@ pub type Event =
 // One thing that happened to a question after it was asked.
 pub data Post { signed: Signed, event: Event }
 
+pub data PostIndexes { answer: store.Index<Text> }  // by the answer that was sent
+
+pub PostIndexes is store.Indexes<(Text, Text), Private<Post>> {
+  fn add_keys(edit self, _key: (Text, Text), post: Private<Post>) {
+    if post.read_for_index(@answer).event is :answer(sent) { @answer.add(sent.answer_id) }
+  }
+}
+
 // An asker's word that an answer didn't fit, with their number and its revision at the time.
 pub data Report {
   reason: Body,
@@ -172,7 +180,9 @@ pub type State {
   pub agreements: store.Table<(Text, Text), Agreement> = store.Table(),  // by the answers' ids
   pub questions: store.Table<Text, Private<Question>, store.InMemory, QuestionIndexes> =
     store.Table(),
-  pub posts: store.Table<(Text, Text), Private<Post>> = store.Table(),  // by question and id
+
+  // By question and id.
+  pub posts: store.Table<(Text, Text), Private<Post>, store.InMemory, PostIndexes> = store.Table(),
   // by question and answer
 
   // By question and answer.

@@ -82,7 +82,7 @@ view WithdrawButton(version: Version) {
   action withdraw() {
     skip if running
 
-    detail = "It won't be offered again, and members who were sent it will see a warning."
+    detail = "It won't be offered again, and members who were sent it will be told."
     if await dialog.confirm(
       "Withdraw this answer?",
       detail: detail,

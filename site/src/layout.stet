@@ -31,7 +31,9 @@ pub view Shell(children: view()) in Layout {
 
   <div class="shell">
     <header>
-      <a class="brand" href="/" aria-label="Right for Your Chassis Number"><Icon name={icons.car_front}/><span>"Right for Your Chassis Number"</span></a>
+      <a class="brand" href="/" aria-label="Right for Your Chassis Number">
+        <Icon name={icons.car_front}/><span>"Right for Your Chassis Number"</span>
+      </a>
       <Navigation role={@me.role}/>
       <div class="row">
         <a href="/account" aria-label="Your account"><Avatar name={@me.name}/></a>
