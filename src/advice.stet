@@ -13,7 +13,7 @@ pub data Verdict { key car_id: Text, car: Description, fit: Fit }
 // With no topic, it covers them all.
 export query for_car(user: User, db: State, id: Text, topic: Topic?) -> Offers {
   topics = Topic.all.filter(it => topic is none or topic == it)
-  offers.offers(db, user, topics, access.car(db, user, id).car.stamps, [])
+  offers.offers(db, user, topics, access.car(db, user, id), [])
 }
 
 // Whether an answer is right for each of the user's own cars. A withdrawn one is right for none.

@@ -1,7 +1,9 @@
 import test_tabs { css }
 import server/scenarios { becomes_true }
-import ./club { new_club, stamp }
+import ./club { new_club, new_tourer, stamp }
 import ./main { play }
+import ./cars
+import ./advice
 
 test "a member closes a question as solved, and later reports that the part didn't fit"
     with scenarios, test_tabs {
@@ -62,5 +64,23 @@ test "an answer isn't blamed or credited once it's withdrawn, or the engine has 
     club.withdraw(lamp)
     expect club.report(id, coil) fails e and e.message.contains("no longer matches")
     expect club.solved(id, lamp) fails e and e.message.contains("withdrawn")
+  })
+}
+
+test "an answer that didn't fit a car is marked whenever it's offered for that car, until it's revised"
+    with scenarios, test_tabs {
+  play(() => {
+    club = new_club()
+    (id, coil) = (club.ask("Misfire"), club.write("Coil", club.series.ke, 0, none))
+    club.send(id, coil)
+    club.report(id, coil)
+    expect club.eve.open_tab("/questions/{club.ask("Again")}")
+      .is_visible("Didn't fit this car before")
+    expect club.ann.open_tab("/cars/{club.tourer}").is_visible("Reported as not fitting")
+
+    twin = club.ann.send(Server.cars.add(new_tourer(club.series, 12345)))
+    expect not club.ann.send(Server.advice.for_car(twin, none)).fitting[0].was_reported
+    club.revise_range(coil, 1, none)
+    expect not club.ann.send(Server.advice.for_car(club.tourer, none)).fitting[0].was_reported
   })
 }

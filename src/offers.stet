@@ -4,16 +4,18 @@ import server/backend { Tx, User }
 import ../share/matching
 import ../share/serials { Assembly, Stamps }
 import ../share/topics { Topic }
-import ./access { OpenQuestion }
+import ./access { OpenCar, OpenQuestion }
 import ./answers { Filed, ShownAnswer, Version, Writing }
 import ./discretion
+import ./feedback
 import ./notices
 import ./overlaps
 import ./questions
 import ./reviews { TrackRecord }
 import ./state { Answer, Sent, State }
 
-pub data Offer { answer: ShownAnswer, is_flagged: Bool, record: TrackRecord? }
+// `was_reported` says that the owner has already found that it didn't fit this very car.
+pub data Offer { answer: ShownAnswer, is_flagged: Bool, was_reported: Bool, record: TrackRecord? }
 
 // How many answers can't be offered until this assembly's number is known.
 pub data HeldBack { key assembly: Assembly, count: Int }
@@ -39,23 +41,26 @@ pub fn offers(
   db: State,
   user: User,
   topics: [Topic],
-  stamps: Stamps,
+  car: OpenCar,
   already_sent: [Text],
 ) -> Offers {
+  stamps = car.car.stamps
   var found = List<Offer>()
   for topic in topics {
     for id, answer in fitting(db, topic, stamps) {
-      if not already_sent.has(id) { found.push(offer(db, user, Filed { id, answer })) }
+      if not already_sent.has(id) { found.push(offer(db, user, car.id, Filed { id, answer })) }
     }
   }
 
   Offers { fitting: found, held_back: held_back(db, topics, stamps) }
 }
 
-fn offer(db: State, user: User, filed: Filed) -> Offer {
+fn offer(db: State, user: User, car_id: Str, filed: Filed) -> Offer {
+  question_ids = db.questions.all_with_key(it => it.car, car_id).keys()
   Offer {
     answer: answers.shown(db, filed),
     is_flagged: overlaps.has_flag(db, filed),
+    was_reported: question_ids.any(id => feedback.is_reported(db, user, id, filed)),
     record: reviews.track_record(db, user, filed.id),
   }
 }
@@ -77,7 +82,8 @@ fn held_back(db: State, topics: [Topic], stamps: Stamps) -> List<HeldBack> {
 export query for_question(user: User, db: State, id: Text) -> Offers {
   access.experts_only(user)
   found = access.question(db, user, id)
-  offers(db, user, [found.question.topic], stamps_for(db, user, found), sent_ids(db, user, id))
+  car = access.car(db, user, found.question.car_id)
+  offers(db, user, [found.question.topic], car, sent_ids(db, user, id))
 }
 
 export mutation send(user: User, edit db: State, edit tx: Tx, id: Text, seen: Seen<Version>) {

@@ -24,6 +24,7 @@ view FoldedAnswer(offer: Offer) {
       <span>
         <span class="eyebrow">{@writing.topic.label}</span>
         <strong>{@writing.title}</strong>
+        if offer.was_reported { " " <span class="badge danger">"Reported as not fitting"</span> }
       </span>
     </summary>
     <div class="stack">

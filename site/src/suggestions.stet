@@ -37,6 +37,7 @@ view Suggestion(question_id: Text, offer: Offer) {
     <div class="row">
       <HoldsFor series={@answer.series} range={@answer.writing.range}/>
       if offer.record is some(record) { <RecordBadges record={record}/> }
+      if offer.was_reported { <span class="badge danger">"Didn't fit this car before"</span> }
       if offer.is_flagged { <span class="badge warning">"Overlaps another answer"</span> }
     </div>
     <p class="prose">{@answer.writing.body}</p>
