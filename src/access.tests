@@ -14,8 +14,8 @@ import ./state { Description }
 import ./swaps { NewSwap }
 import ./answers { Version }
 import ./threads
-import ./offers
 import ./feedback
+import ./replies
 
 // This finds each export by itself, and fails if a member can see or change what's another's, or
 // use what's only for experts or admins. What's meant for every member is listed here.
@@ -38,7 +38,7 @@ const for_admins = "/_calls/people/*"
 
 const for_experts = """
   /_calls/series/* /_calls/answers/* /_calls/overlaps/* /_calls/offers/* /_calls/reviews/*
-  /_calls/desk/queue /_calls/questions/refile
+  /_calls/replies/* /_calls/desk/queue /_calls/questions/refile
   except /_calls/series/list /_calls/answers/one /_calls/overlaps/of_answer /_calls/reviews/record_of
   """
 
@@ -54,9 +54,9 @@ fn set_up_users(name: Str) -> Customer {
   car_id = record_a_car(user, name, series_id)
   pair = write_two_answers(expert, series_id)
   question_id = ask_and_reopen(user, name, car_id)
-  expert.send(Server.offers.send(question_id, Seen.of(pair.one)))
-  expert.send(Server.offers.write_and_send(question_id, writing("Coil", series_id, 1, 500)))
-  expert.send(Server.offers.write_unsent(question_id, writing("Magneto", series_id, 1, 50)))
+  expert.send(Server.replies.send(question_id, Seen.of(pair.one)))
+  expert.send(Server.replies.write_and_send(question_id, writing("Coil", series_id, 1, 500)))
+  expert.send(Server.replies.write_unsent(question_id, writing("Magneto", series_id, 1, 50)))
   user.send(Server.feedback.solved(seen_question(user, question_id), Seen.of(pair.one)))
   user.send(Server.feedback.report(question_id, Seen.of(pair.one), "Too long for {name}"))
   Customer {

@@ -12,8 +12,8 @@ import ./series { Naming }
 import ./state { Description, SeriesName, Status }
 import ./swaps { NewSwap }
 import ./threads
-import ./offers
 import ./feedback
+import ./replies
 
 // The ids of the series, by their prefixes.
 pub data SeriesIds { kc: Text, ke: Text, me: Text, ba: Text }
@@ -109,7 +109,7 @@ pub fn Club.close(self, id: Str) { @ann.send(Server.questions.close(@seen_questi
 
 // Has Eve send an answer from the library.
 pub fn Club.send(self, question_id: Str, answer_id: Str) {
-  @eve.send(Server.offers.send(question_id, @seen_answer(answer_id)))
+  @eve.send(Server.replies.send(question_id, @seen_answer(answer_id)))
 }
 
 pub fn Club.report(self, question_id: Str, answer_id: Str) {

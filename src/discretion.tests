@@ -1,7 +1,7 @@
 import server/scenarios
 import ./club { new_club, writing }
 import ./main { play }
-import ./offers
+import ./replies
 
 test "an answer to a question can't give the asker's number away" with scenarios {
   play(() => {
@@ -15,11 +15,12 @@ test "an answer to a question can't give the asker's number away" with scenarios
       ),
       (writing("Coil", club.series.ke, 12345, 12345), "just this car's number"),
     ] {
-      expect club.eve.send(Server.offers.write_and_send(id, text)) fails e
+      expect club.eve.send(Server.replies.write_and_send(id, text)) fails e
         and e.message.contains(why)
-      expect club.eve.send(Server.offers.write_unsent(id, text)) fails e and e.message.contains(why)
+      expect club.eve.send(Server.replies.write_unsent(id, text)) fails e
+        and e.message.contains(why)
     }
 
-    club.eve.send(Server.offers.write_and_send(id, writing("Coil", club.series.ke, 12345, 12400)))
+    club.eve.send(Server.replies.write_and_send(id, writing("Coil", club.series.ke, 12345, 12400)))
   })
 }

@@ -1,18 +1,14 @@
-// The earlier answers that an expert is offered for a question, and sending one to the asker.
-import calls { Seen }
-import server/backend { Tx, User }
+// The earlier answers that an expert is offered for a question.
+import server/backend { User }
 import ../share/matching
 import ../share/serials { Assembly, Stamps }
 import ../share/topics { Topic }
 import ./access { OpenCar, OpenQuestion }
-import ./answers { Filed, ShownAnswer, Version, Writing }
-import ./discretion
+import ./answers { Filed, ShownAnswer }
 import ./feedback
-import ./notices
 import ./overlaps
-import ./questions
 import ./reviews { TrackRecord }
-import ./state { Answer, Sent, State }
+import ./state { Answer, State }
 
 // `was_reported` says that the owner has already found that it didn't fit this very car.
 pub data Offer { answer: ShownAnswer, is_flagged: Bool, was_reported: Bool, record: TrackRecord? }
@@ -84,58 +80,6 @@ export query for_question(user: User, db: State, id: Text) -> Offers {
   found = access.question(db, user, id)
   car = access.car(db, user, found.question.car_id)
   offers(db, user, [found.question.topic], car, sent_ids(db, user, id))
-}
-
-export mutation send(user: User, edit db: State, edit tx: Tx, id: Text, seen: Seen<Version>) {
-  found = access.question_to_answer(db, user, id)
-  deliver(edit db, edit tx, user, found, answers.as_seen(db, seen))
-}
-
-// If the new answer can't be sent, it isn't added to the library either.
-export mutation write_and_send(
-  user: User,
-  edit db: State,
-  edit tx: Tx,
-  id: Text,
-  writing: Writing,
-) {
-  found = access.question_to_answer(db, user, id)
-  discretion.check_keeps_secret(writing, stamps_for(db, user, found))
-  answer_id = answers.write(user, edit db, edit tx, writing)
-  deliver(edit db, edit tx, user, found, answers.find(db, answer_id))
-}
-
-// For an answer that was written for a question, but turned out not to fit its car.
-export mutation write_unsent(user: User, edit db: State, edit tx: Tx, id: Text, writing: Writing) {
-  discretion.check_keeps_secret(
-    writing,
-    stamps_for(db, user, access.question_to_answer(db, user, id)),
-  )
-  _ = answers.write(user, edit db, edit tx, writing)
-}
-
-// The car may have had a swap since the expert's screen was drawn, so the fit is tested again here.
-fn deliver(edit db: State, edit tx: Tx, user: User, found: OpenQuestion, filed: Filed) {
-  questions.check_open(found)
-  check_fit(filed.answer, stamps_for(db, user, found))
-  if sent_ids(db, user, found.id).has(filed.id) {
-    fail calls.invalid("That answer has already been sent.")
-  }
-
-  sent = Sent { answer_id: filed.id, revision: filed.answer.revision }
-  questions.record(edit db, edit tx, found, :answer(sent), :replied)
-  notices.tell_of_reply(edit tx, found.id)
-}
-
-fn check_fit(answer: Answer, stamps: Stamps) {
-  claim succeeds == (not answer.is_withdrawn and matching.fits(answer.advice.scope, stamps))
-
-  if answer.is_withdrawn { fail calls.invalid("That answer has been withdrawn.") }
-  scope = answer.advice.scope
-  fit = matching.fit(scope, stamps)
-  if fit is not :fits {
-    fail calls.invalid("That answer can't be sent. {fit.reason(scope.assembly)}")
-  }
 }
 
 pub fn stamps_for(db: State, user: User, found: OpenQuestion) -> Stamps {

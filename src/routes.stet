@@ -15,6 +15,7 @@ import ./overlaps
 import ./people
 import ./questions
 import ./register
+import ./replies
 import ./reset
 import ./reviews
 import ./series
@@ -42,6 +43,7 @@ pub fn add(edit router: backend.Router) {
   people.add_routes(edit router)
   questions.add_routes(edit router)
   register.add_routes(edit router)
+  replies.add_routes(edit router)
   reset.add_routes(edit router)
   reviews.add_routes(edit router)
   series.add_routes(edit router)

@@ -9,10 +9,10 @@ import ./cars
 import ./club { Club, new_club, new_tourer, stamp }
 import ./feedback
 import ./main { play }
-import ./offers
 import ./people { invited }
 import ./questions
 import ./state { Description }
+import ./replies
 
 test "only its owner and the experts can tell the last digits of a listed car's number"
     with scenarios {
@@ -32,7 +32,7 @@ test "only its owner and the experts can tell the last digits of a listed car's 
     // Whether it fits is a clue too, so they try to have the answer sent, and to report it.
     seen = club.seen_answer(coil)
     for outsider in outsiders {
-      _ = outsider.post_call(Server.offers.send(id, seen))
+      _ = outsider.post_call(Server.replies.send(id, seen))
       _ = outsider.post_call(Server.feedback.report(id, seen, "No"))
     }
   })

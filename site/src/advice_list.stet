@@ -24,7 +24,9 @@ view FoldedAnswer(offer: Offer) {
       <span>
         <span class="eyebrow">{@writing.topic.label}</span>
         <strong>{@writing.title}</strong>
-        if offer.was_reported { " " <span class="badge danger">"Reported as not fitting"</span> }
+        if offer.was_reported {
+          " " <span class="badge danger">"Reported as not fitting"</span>
+        }
       </span>
     </summary>
     <div class="stack">

@@ -7,7 +7,7 @@ import ../../share/matching { Scope }
 import ../../share/serials { Stamps }
 import ../../src/answers { Writing }
 import ../../src/cars { ShownCar }
-import ../../src/offers
+import ../../src/replies
 import ../../src/threads
 import ./layout { FormButtons, Shell }
 import ./plate { Plate }
@@ -39,9 +39,9 @@ view ReplyScreen(id: Text) at "/questions/{id}/answer" in Shell {
       key={id}
       on.submit={
         if @misfit is none {
-          await Server.offers.write_and_send(id, form)
+          await Server.replies.write_and_send(id, form)
         } else {
-          await Server.offers.write_unsent(id, form)
+          await Server.replies.write_unsent(id, form)
           toasts.show("Added to the library, but not sent.")
         }
         router.replace("/questions/{id}")

@@ -1,6 +1,7 @@
 // The earlier answers that an expert is offered for a question.
 import calls
 import ../../src/offers { Offer }
+import ../../src/replies
 import ../../src/threads { Summary }
 import ./answer_parts { Byline, HoldsFor, RecordBadges }
 
@@ -37,7 +38,9 @@ view Suggestion(question_id: Text, offer: Offer) {
     <div class="row">
       <HoldsFor series={@answer.series} range={@answer.writing.range}/>
       if offer.record is some(record) { <RecordBadges record={record}/> }
-      if offer.was_reported { <span class="badge danger">"Didn't fit this car before"</span> }
+      if offer.was_reported {
+        <span class="badge danger">"Didn't fit this car before"</span>
+      }
       if offer.is_flagged { <span class="badge warning">"Overlaps another answer"</span> }
     </div>
     <p class="prose">{@answer.writing.body}</p>
@@ -46,7 +49,7 @@ view Suggestion(question_id: Text, offer: Offer) {
       <button
         class="primary end"
         aria-label="Send {@answer.writing.title}"
-        on.click={await Server.offers.send(question_id, @decision.seen)}
+        on.click={await Server.replies.send(question_id, @decision.seen)}
       >
         "Send this answer"
       </button>

@@ -1,0 +1,62 @@
+// An expert's reply to a question, with an earlier answer or a new one.
+import calls { Seen }
+import server/backend { Tx, User }
+import ../share/matching
+import ../share/serials { Stamps }
+import ./access { OpenQuestion }
+import ./answers { Filed, Version, Writing }
+import ./discretion
+import ./notices
+import ./offers { sent_ids, stamps_for }
+import ./questions
+import ./state { Answer, Sent, State }
+
+export mutation send(user: User, edit db: State, edit tx: Tx, id: Text, seen: Seen<Version>) {
+  found = access.question_to_answer(db, user, id)
+  deliver(edit db, edit tx, user, found, answers.as_seen(db, seen))
+}
+
+// If the new answer can't be sent, it isn't added to the library either.
+export mutation write_and_send(
+  user: User,
+  edit db: State,
+  edit tx: Tx,
+  id: Text,
+  writing: Writing,
+) {
+  found = access.question_to_answer(db, user, id)
+  discretion.check_keeps_secret(writing, stamps_for(db, user, found))
+  answer_id = answers.write(user, edit db, edit tx, writing)
+  deliver(edit db, edit tx, user, found, answers.find(db, answer_id))
+}
+
+// For an answer that was written for a question, but turned out not to fit its car.
+export mutation write_unsent(user: User, edit db: State, edit tx: Tx, id: Text, writing: Writing) {
+  found = access.question_to_answer(db, user, id)
+  discretion.check_keeps_secret(writing, stamps_for(db, user, found))
+  _ = answers.write(user, edit db, edit tx, writing)
+}
+
+// The car may have had a swap since the expert's screen was drawn, so the fit is tested again here.
+fn deliver(edit db: State, edit tx: Tx, user: User, found: OpenQuestion, filed: Filed) {
+  questions.check_open(found)
+  check_fit(filed.answer, stamps_for(db, user, found))
+  if sent_ids(db, user, found.id).has(filed.id) {
+    fail calls.invalid("That answer has already been sent.")
+  }
+
+  sent = Sent { answer_id: filed.id, revision: filed.answer.revision }
+  questions.record(edit db, edit tx, found, :answer(sent), :replied)
+  notices.tell_of_reply(edit tx, found.id)
+}
+
+fn check_fit(answer: Answer, stamps: Stamps) {
+  claim succeeds == (not answer.is_withdrawn and matching.fits(answer.advice.scope, stamps))
+
+  if answer.is_withdrawn { fail calls.invalid("That answer has been withdrawn.") }
+  scope = answer.advice.scope
+  fit = matching.fit(scope, stamps)
+  if fit is not :fits {
+    fail calls.invalid("That answer can't be sent. {fit.reason(scope.assembly)}")
+  }
+}
