@@ -28,6 +28,18 @@ test "an expert adds and renames a series, and a member can only read them"
   })
 }
 
+test "a series isn't added until its assembly is chosen, since that can't be changed"
+    with scenarios, test_tabs {
+  play(() => {
+    eve = invited("eve", :expert).0
+    tab = eve.open_tab("/series")
+    tab.click("Add a series")
+    tab.type("Name", "Kestrel")
+    tab.click("Add")
+    expect tab.count(css(".field-error")) == 1 and eve.send(Server.series.list()).is_empty()
+  })
+}
+
 test "an assembly can't have two series of one name, however it's typed" with scenarios {
   play(() => {
     eve = invited("eve", :expert).0

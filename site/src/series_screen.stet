@@ -86,14 +86,17 @@ view NewSeriesDialog(on.close) {
       }
     >
       <h2>"Add a series"</h2>
-      <label>
-        "Assembly"
-        <select name="assembly">
-          for assembly in Assembly.all key assembly {
-            <option value={assembly}>{assembly.label}</option>
-          }
-        </select>
-      </label>
+      <div>
+        <label>
+          "Assembly"
+          <select name="assembly" required>
+            <option value="">"Choose one"</option>
+            for assembly in Assembly.all key assembly {
+              <option value={assembly}>{assembly.label}</option>
+            }
+          </select>
+        </label>
+      </div>
       <NamingFields naming={edit @draft}/>
       <FormButtons accept="Add" on.cancel={on.close()}/>
     </form>
