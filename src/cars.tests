@@ -1,8 +1,9 @@
 import test_tabs { css }
-import server/scenarios { anonymous, kill, start }
+import server/scenarios { anonymous, becomes_true, kill, start }
 import ./account { joined, signed_in }
 import ./club { new_club, new_tourer, stamp }
 import ./main { play }
+import ./people { id_of }
 
 test "a car's numbers are shown to its owner and the experts, and not even to the admin"
     with scenarios {
@@ -111,5 +112,17 @@ test "an owner renames a car and removes it, and an expert has no such buttons"
     tab.click("Remove this car")
     tab.click("Remove")
     expect tab.address() == "/" and tab.count(css(".plate")) == 0
+  })
+}
+
+test "an expert who steps down loses sight of the numbers, even on a page that's open"
+    with scenarios, test_tabs {
+  play(() => {
+    (club, admin) = (new_club(), signed_in("admin"))
+    tab = club.eve.open_tab("/cars/{club.tourer}")
+    expect tab.has_text(css("body"), "12345")
+    admin.send(Server.people.set_role(id_of(admin, "eve"), :member))
+    expect club.eve.send(Server.cars.one(club.tourer)) fails e and e.kind is :not_found
+    expect becomes_true(1m, () => not tab.has_text(css("body"), "12345"))
   })
 }

@@ -1,12 +1,13 @@
 import tasks
 import extra/data_table
-import server/scenarios
+import server/scenarios { kill, start }
 import ./account { signed_in }
 import ./club { new_club, writing }
 import ./main { play }
 import ./offers
 import ./people { id_of, invited }
 import ./library
+import ./swaps { NewSwap }
 import ./threads
 
 test "the server refuses to send an answer that it wouldn't offer, and says why" with scenarios {
@@ -88,5 +89,42 @@ test "a new answer is saved and sent once, even if the server crashes or its dis
     same_call.send(sending)
     expect club.ann.send(Server.threads.one(id)).entries.size == 1
     expect club.ann.send(Server.library.search(data_table.Query {})).total == 1
+  })
+}
+
+test "if a swap, a close and an answer race, nothing is sent after either of the others"
+    with scenarios {
+  play(() => {
+    simulate(only: [], () => {
+      club = new_club()
+      (id, answer) = (club.ask("Misfire"), club.write("Coil", club.series.ke, 0, none))
+      sending = Server.replies.send(id, club.seen_answer(answer))
+      closing = Server.questions.close(club.seen_question(id))
+      swapping = Server.swaps.record(club.seen_tourer(), :engine, NewSwap {})
+      replies = tasks.map_index(3, i => match i {
+        0 => club.eve.post_call(sending)
+        1 => club.ann.post_call(closing)
+        else => club.ann.post_call(swapping)
+      })
+
+      position =
+        club.ann.send(Server.threads.one(id)).entries.find_where(it => it.content is :answer(_))
+      expect position == if replies[0].status() == 200 { some(0) } else { none }
+      expect replies.all(reply => reply.status() < 500) and replies[2].status() == 200
+    })
+  })
+}
+
+test "the library and a question's thread are still there after a restart" with scenarios {
+  play(() => {
+    club = new_club()
+    (id, answer) = (club.ask("Misfire"), club.write("Coil", club.series.ke, 0, none))
+    club.send(id, answer)
+    club.report(id, answer)
+    thread = club.ann.send(Server.threads.one(id))
+    kill()
+    start([])
+    expect club.ann.send(Server.threads.one(id)) == thread and thread.entries.size == 2
+    expect club.eve.send(Server.offers.for_question(club.ask("Again"))).fitting[0].was_reported
   })
 }
