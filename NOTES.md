@@ -7,12 +7,16 @@ The brief is silent on these. Each says what the app does today.
   engine 12000 of one model says nothing about engine 12000 of another. The experts keep a list of
   *number series*, and a number only matches a range in its own series.
 - **Is the admin an expert?** No. The admin looks after accounts, and otherwise sees what a member
-  sees. Someone who does both jobs needs two accounts.
+  sees. Someone who does both jobs needs two accounts. The admin chooses the experts, so the club
+  still has to trust them.
 - **May members read each other's questions?** No. Owners quote their numbers in them, and knowing
   which answers fit a car would narrow its numbers down. The answers go in a library that every
   member can read, which doesn't say who asked.
 - **How much of a number may other members see?** Its series and its thousands, as in `KE 12•••`, and
   only if the owner lists the car.
+- **Do answers about different assemblies overlap?** No. One that goes by the chassis and one that goes
+  by the engine have no numbers in common, so they aren't flagged. If both fit a car, its expert is
+  offered both together.
 - **Who counts as a member?** Anyone who confirms an email address. To admit people by invitation
   only, change share/joining.stet.
 
@@ -47,3 +51,27 @@ The brief is silent on these. Each says what the app does today.
 11. Only the asker closes or reopens a question, or reports that an answer didn't fit.
 12. No answer is sent to a closed question.
 13. Nobody writes in someone else's name, and nothing that was said in a question is rewritten.
+
+## Other rules
+- A number is up to nine digits, and leading zeros don't count. Letters before it belong to its series,
+  and any other marks go in its note, which is never matched.
+- A chassis can be corrected, but not swapped. A swap's date is optional, and can't be in the future or
+  before an earlier swap of that assembly. Undoing a swap forgets the one that was put in.
+- Removing a car deletes its questions and reports for good. The answers stay in the library.
+- A series can be renamed, but not removed or moved. An assembly can't have two of one name.
+- Any expert can revise, withdraw or put back any answer. None is ever deleted.
+- An expert can't answer their own question, and can move anyone else's open one to another topic.
+- An answer that's written for a question is refused if it quotes one of the car's numbers of four
+  digits or more, or if its range is just that car's number.
+- A thread shows each answer as it's worded today. If it has been withdrawn or no longer fits the car,
+  a warning takes the place of its text, and the asker can't credit it or report it.
+- A question goes back to the desk when its asker writes, reopens it or reports a misfit, or changes a
+  number and has no sent answer left to try. The longest wait comes first.
+- Reporting a misfit reopens a closed question. A report stays under Review until an expert marks it as
+  dealt with. The answer is still offered meanwhile, with a mark, and can be reported again once it's
+  been revised.
+- Only experts see how many questions an answer has solved, or how often it's been reported.
+- Members are also shown the answers that fit their own cars, by the same rule as the experts.
+- An asker is mailed a link when an expert replies, or when an answer that they were sent is revised or
+  withdrawn. The mail has nothing of the question in it.
+- A disabled member's cars and questions stay as they were.
