@@ -15,6 +15,7 @@ test "the desk lists the longest wait first, with how many answers fit" with sce
     club.send(club.ask("No spark"), coil)
     club.close(club.ask("Never mind"))
     wait(1m)
+    club.close(club.ask("Fixed it"))
     club.ann.send(Server.questions.say(misfire, "It's worse when hot."))
 
     tab = club.eve.open_tab("/desk")
@@ -25,7 +26,7 @@ test "the desk lists the longest wait first, with how many answers fit" with sce
     tab.click("With the member")
     expect tab.texts(css("tbody a")) == ["No spark"] and tab.texts(css("tbody .badge")) == ["1"]
     tab.click("Closed")
-    expect tab.texts(css("tbody a")) == ["Never mind"]
+    expect tab.texts(css("tbody a")) == ["Fixed it", "Never mind"]
 
     member = club.ann.open_tab("/questions/{leak}")
     expect member.texts(css(".shell > header nav a")) == ["Garage 1", "Library", "Club cars"]

@@ -1,5 +1,5 @@
 import test_tabs { css }
-import server/scenarios
+import server/scenarios { wait }
 import ./club { new_club }
 import ./main { play }
 
@@ -64,5 +64,18 @@ test "a withdrawn answer leaves the members' library until it's put back"
     expect club.ann.open_tab("/answers/{id}").has_text(css(".alert"), "Don't follow it.")
     expert.click("Put it back")
     expect club.ann.send(Server.library.search(Query {})).total == 1
+  })
+}
+
+test "an answer is dated by its last revision" with scenarios, test_tabs {
+  play(() => {
+    club = new_club()
+    early = club.write("Early", club.series.ke, 1, 9)
+    _ = club.write("Late", club.series.ke, 20, none)
+    wait(24h)
+    club.revise_range(early, 1, 19)
+    tab = club.ann.open_tab("/answers?sort=updated")
+    expect tab.texts(css("tbody a")) == ["Late", "Early"]
+    expect tab.texts(css("tbody td:last-child")) == ["Mar 1, 2027", "Mar 2, 2027"]
   })
 }

@@ -37,6 +37,7 @@ test "a flag goes when both are said to be right, and returns when either is rev
     for id in ids {
       tab.click("Plugs and Points are both right")
       expect tab.is_visible("Overlapping answers (0)")
+      expect club.ann.open_tab("/answers/{id}").is_visible("eve says that both are right.")
       club.revise_range(id, 1, 901)
       expect becomes_true(15s, () => tab.is_visible("Overlapping answers (1)"))
     }

@@ -140,3 +140,15 @@ test "someone with no car is asked to add one first" with scenarios, test_tabs {
     expect tab.is_visible("Add a car") and tab.count(css("main form")) == 0
   })
 }
+
+test "each part of a thread says when it happened" with scenarios, test_tabs {
+  play(() => {
+    club = new_club()
+    id = club.ask("Misfire")
+    wait(3h)
+    club.eve.send(Server.questions.say(id, "Hot or cold?"))
+    wait(2h)
+    tab = club.ann.open_tab("/questions/{id}")
+    expect tab.texts(css(".timeline time")) == ["5 hours ago", "2 hours ago"]
+  })
+}

@@ -33,6 +33,8 @@ test "others see a car only once it's listed, and then without its last digits"
     for insider in [copy club.ann, copy club.eve] {
       tab = insider.open_tab("/club")
       expect tab.texts(css("tbody td:nth-child(5)")) == ["KE 12345", "KE 999", "KE 999"]
+      expect tab.texts(css("tbody td:nth-child(4)")) == ["KC 4321", "KC 4321", "KC 4321"]
+      expect tab.texts(css("tbody td:nth-child(6)")) == ["Unknown", "Unknown", "Unknown"]
       expect tab.texts(css("tbody .badge")) == ["Not listed"]
     }
   })
