@@ -10,7 +10,7 @@ view AccountScreen() at "/account" in Shell {
   <header>
     <hgroup>
       <h1>"Your account"</h1>
-      <p>"{@me.name}, {@me.role.name}"</p>
+      <p>"You're signed in as {@me.name}, with the role of {@me.role.name}."</p>
     </hgroup>
   </header>
   <form
