@@ -26,7 +26,7 @@ The proofs assume that Stet's store and sign-in work as documented. Nothing abou
 | No mutation sends an answer unless an expert does so, the answer is current, it fits the car as that is then, and the question is open. | That a fitting answer can be sent, and the warning when one stops fitting. |
 | Fitting an engine or an axle replaces that number, and leaves the other two alone. | Saving the swap, its date, its history, and undoing it. |
 | Two current answers on one topic and assembly that fit the same car count as flagged, unless they were settled at their present revisions. Any change to the advice raises its revision. | Finding and listing those pairs, and that other pairs aren't flagged. |
-| A car, a question, its thread or a report opens only for its owner or an expert. The one other way to read a car gives nothing unless it's listed, and then nothing of its last three digits, notes or swaps. | That nothing leaks by a count, an index or a refusal. Scenes are played twice with different secrets, and outsiders' replies are compared. |
+| A car, a question, its thread or a report opens only for its owner or an expert. Apart from the rules, which show nothing, the one other way to read a car gives nothing unless it's listed, and then nothing of its last three digits, notes or swaps. | That nothing leaks by a count, an index or a refusal. Scenes are played twice with different secrets, and outsiders' replies are compared. |
 | Only its owner changes a car or asks about it. Only the asker closes or reopens a question, or reports a misfit. Only experts change answers and series, settle overlaps and review reports. Nobody writes in another's name, or rewrites a thread. | That each of them can do these things, and is told why when they can't. |
 
 Mail, accounts and roles, the chart, and what happens with stale screens, races, lost replies and

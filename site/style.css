@@ -68,7 +68,7 @@ td > a.row-link, td > span > a.row-link { color: var(--primary-text); font-weigh
 
 @media (max-width: 56rem) {
   .beside { grid-template-columns: minmax(0, 1fr); gap: 1.5rem }
-  .aside-first > aside { order: -1 }
+  .aside-first > aside { order: -1; max-width: 26rem }
 }
 
 /* A car's numbers stay in view while an expert writes. */

@@ -3,19 +3,19 @@ import time
 import server/access_test { Customer }
 import server/scenarios { TestClient }
 import ./account { joined, signed_in }
+import ./answers { Version }
 import ./cars { NewCar }
 import ./club { stamp, writing }
+import ./feedback
 import ./main { play }
 import ./overlaps { Pair }
 import ./people { invited }
 import ./questions { NewQuestion, Progress }
+import ./replies
 import ./series { Naming }
 import ./state { Description }
 import ./swaps { NewSwap }
-import ./answers { Version }
 import ./threads
-import ./feedback
-import ./replies
 
 // This finds each export by itself, and fails if a member can see or change what's another's, or
 // use what's only for experts or admins. What's meant for every member is listed here.
@@ -49,6 +49,8 @@ fn set_up_users(name: Str) -> Customer {
   expect signed_out.post("/_calls/sign_out", "").status() == 204
   ((expert, _), (leaver, leaver_id)) =
     (invited("expert-{name}", :expert), invited("left-{name}", :expert))
+
+  // A series is shared, so its name mustn't have the user's in it, which would count as a leak.
   series_id =
     expert.send(Server.series.add(:engine, Naming { name: "Type {name.size}", prefix: "" }))
   car_id = record_a_car(user, name, series_id)

@@ -1,8 +1,8 @@
 import test_tabs { css }
 import server/scenarios
+import ./cars
 import ./club { new_club, new_tourer, stamp }
 import ./main { play }
-import ./cars
 
 test "a car's page has the answers that fit it, and follows a swap" with scenarios, test_tabs {
   play(() => {

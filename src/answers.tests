@@ -30,10 +30,10 @@ test "neither a member nor the admin can write, revise or withdraw an answer" wi
 
 test "of two experts who revise an answer at once, one is refused" with scenarios {
   play(() => {
+    club = new_club()
+    experts = [copy club.eve, invited("fay", :expert).0]
+    (id, text) = (club.write("Gap", club.series.ke, 1, 9), writing("Gap", club.series.ke, 1, 9))
     simulate(only: [], () => {
-      club = new_club()
-      experts = [copy club.eve, invited("fay", :expert).0]
-      (id, text) = (club.write("Gap", club.series.ke, 1, 9), writing("Gap", club.series.ke, 1, 9))
       replies = tasks.map_index(2, i => {
         change = Edit.of(text, writing("Gap {i}", club.series.ke, 1, 9))
         experts[i].post_call(Server.answers.revise(id, change))

@@ -6,14 +6,14 @@ import ../share/topics { Topic }
 import ./account { joined }
 import ./answers { Version, Writing }
 import ./cars { NewCar, ShownCar }
+import ./feedback
 import ./people { invited }
 import ./questions { NewQuestion, Progress }
+import ./replies
 import ./series { Naming }
 import ./state { Description, SeriesName, Status }
 import ./swaps { NewSwap }
 import ./threads
-import ./feedback
-import ./replies
 
 // The ids of the series, by their prefixes.
 pub data SeriesIds { kc: Text, ke: Text, me: Text, ba: Text }

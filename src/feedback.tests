@@ -1,9 +1,9 @@
 import test_tabs { css }
 import server/scenarios { becomes_true }
+import ./advice
+import ./cars
 import ./club { new_club, new_tourer, stamp }
 import ./main { play }
-import ./cars
-import ./advice
 
 test "a member closes a question as solved, and later reports that the part didn't fit"
     with scenarios, test_tabs {

@@ -1,10 +1,10 @@
 import test_tabs { css }
 import server/scenarios { becomes_true, wait }
 import ./account { joined, signed_in }
+import ./cars
 import ./club { new_club, new_tourer }
 import ./main { play }
 import ./threads
-import ./cars
 
 test "a message passes a question back and forth, until its asker closes it" with scenarios {
   play(() => {

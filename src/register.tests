@@ -1,10 +1,10 @@
 import test_tabs { css }
 import server/scenarios
 import ./account { joined, signed_in }
+import ./cars
 import ./club { new_club, new_tourer }
 import ./main { play }
 import ./state { Description }
-import ./cars
 
 test "others see a car only once it's listed, and then without its last digits"
     with scenarios, test_tabs {

@@ -2,9 +2,9 @@ import calls { Edit }
 import test_tabs { css }
 import server/scenarios
 import ../share/serials { Stamp }
+import ./cars
 import ./club { new_club, stamp }
 import ./main { play }
-import ./cars
 
 test "filling in the number that an expert asked for sends the question back to the desk"
     with scenarios, test_tabs {

@@ -3,10 +3,10 @@ import extra/data_table
 import server/scenarios { kill, start }
 import ./account { signed_in }
 import ./club { new_club, writing }
+import ./library
 import ./main { play }
 import ./offers
 import ./people { id_of, invited }
-import ./library
 import ./swaps { NewSwap }
 import ./threads
 
@@ -64,11 +64,11 @@ test "only an expert sends an answer, and not to their own question" with scenar
 test "of two experts who send the same answer at once, one is told that it's been sent"
     with scenarios {
   play(() => {
+    club = new_club()
+    experts = [copy club.eve, invited("fay", :expert).0]
+    (id, answer) = (club.ask("Misfire"), club.write("Coil", club.series.ke, 0, none))
+    sending = Server.replies.send(id, club.seen_answer(answer))
     simulate(only: [], () => {
-      club = new_club()
-      experts = [copy club.eve, invited("fay", :expert).0]
-      (id, answer) = (club.ask("Misfire"), club.write("Coil", club.series.ke, 0, none))
-      sending = Server.replies.send(id, club.seen_answer(answer))
       replies = tasks.map_index(2, i => experts[i].post_call(sending))
       expect replies.count(reply => reply.contains("already been sent")) == 1
       expect club.ann.send(Server.threads.one(id)).entries.size == 1
@@ -95,12 +95,12 @@ test "a new answer is saved and sent once, even if the server crashes or its dis
 test "if a swap, a close and an answer race, nothing is sent after either of the others"
     with scenarios {
   play(() => {
+    club = new_club()
+    (id, answer) = (club.ask("Misfire"), club.write("Coil", club.series.ke, 0, none))
+    sending = Server.replies.send(id, club.seen_answer(answer))
+    closing = Server.questions.close(club.seen_question(id))
+    swapping = Server.swaps.record(club.seen_tourer(), :engine, NewSwap {})
     simulate(only: [], () => {
-      club = new_club()
-      (id, answer) = (club.ask("Misfire"), club.write("Coil", club.series.ke, 0, none))
-      sending = Server.replies.send(id, club.seen_answer(answer))
-      closing = Server.questions.close(club.seen_question(id))
-      swapping = Server.swaps.record(club.seen_tourer(), :engine, NewSwap {})
       replies = tasks.map_index(3, i => match i {
         0 => club.eve.post_call(sending)
         1 => club.ann.post_call(closing)

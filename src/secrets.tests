@@ -11,8 +11,8 @@ import ./feedback
 import ./main { play }
 import ./people { invited }
 import ./questions
-import ./state { Description }
 import ./replies
+import ./state { Description }
 
 test "only its owner and the experts can tell the last digits of a listed car's number"
     with scenarios {
