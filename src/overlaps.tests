@@ -1,7 +1,10 @@
+import calls { Edit }
 import test_tabs { css }
 import server/scenarios { becomes_true }
+import ./answers { Writing }
 import ./club { Club, new_club }
 import ./main { play }
+import ./people { invited }
 
 test "only answers that share a topic, a series and a number are flagged"
     with scenarios, test_tabs {
@@ -64,6 +67,24 @@ test "only an expert settles an overlap, and only as it is now" with scenarios {
 
     club.eve.send(Server.overlaps.settle(seen_pair(club, other, one)))
     expect club.eve.send(Server.overlaps.flagged()).count == 0
+  })
+}
+
+test "putting an answer back doesn't revive an agreement about its old wording" with scenarios {
+  play(() => {
+    club = new_club()
+    (one, other) = (club.write("A", club.series.ke, 1, 9), club.write("B", club.series.ke, 1, 9))
+    club.eve.send(Server.overlaps.settle(seen_pair(club, one, other)))
+    saved = club.eve.send(Server.answers.one(one)).writing
+    reworded = Edit.of(saved, Writing { ..saved, body: "Not B." })
+    _ = invited("fay", :expert).0.send(Server.answers.revise(one, reworded))
+    revised = club.eve.send(Server.answers.one(one))
+
+    club.withdraw(one)
+    expect club.eve.send(Server.overlaps.flagged()).count == 0
+    club.eve.send(Server.answers.set_withdrawn(club.seen_answer(one), false))
+    expect club.eve.send(Server.overlaps.flagged()).count == 1
+    expect club.eve.send(Server.answers.one(one)) == revised and revised.revised?.name == "fay"
   })
 }
 

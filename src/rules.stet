@@ -45,9 +45,15 @@ pub State is saved_state.Stored {
 
     kept_answers_signed = tx.keeps_rule(
       "an answer is signed by whoever wrote it, and by whoever revised it",
-      answers_are_signed(before, after, tx.user_id),
+      answers_are_signed(before, after, signed(tx)),
     )
     proved require kept_answers_signed
+
+    kept_revisions = tx.keeps_rule(
+      "an answer's revision goes up when its advice changes, and otherwise stays",
+      revisions_follow_advice(before, after),
+    )
+    proved require kept_revisions
 
     kept_scopes = tx.keeps_rule(
       "an answer names a series of its own assembly",
@@ -59,10 +65,16 @@ pub State is saved_state.Stored {
       "only an expert settles an overlap, in their own name",
       agreements.all_changes(
         before.agreements,
-        (_, _, now) => is_expert and now?.signed.by == tx.user_id,
+        (_, _, now) => is_expert and now?.signed == signed(tx),
       ),
     )
     proved require kept_agreements
+
+    kept_agreed_revisions = tx.keeps_rule(
+      "an overlap is only settled for both answers as they stand",
+      agreements_are_current(before, after),
+    )
+    proved require kept_agreed_revisions
 
     kept_askers = tx.keeps_rule(
       "only a car's owner asks about it, and only they close, reopen or remove the question",
@@ -104,12 +116,34 @@ fn series_last(before: State, after: State) -> Bool {
   })
 }
 
-fn answers_are_signed(before: State, after: State, user_id: Str) -> Bool {
+// Withdrawing an answer, or putting it back, leaves both of its signatures alone.
+fn answers_are_signed(before: State, after: State, signature: Signed) -> Bool {
   after.answers.all_changes(before.answers, (_, was, now) => {
     answer = now else return true
-    earlier = was else return answer.written.by == user_id
-    is_revised = answer.revised?.by == user_id and answer.revision > earlier.revision
-    answer.written == earlier.written and (answer.advice == earlier.advice or is_revised)
+    earlier = was else return answer.written == signature and answer.revised is none
+    revised = if answer.advice == earlier.advice { earlier.revised } else { some(signature) }
+    answer.written == earlier.written and answer.revised == revised
+  })
+}
+
+// Agreements, reports and threads name a revision, so each has to stand for one wording for good.
+fn revisions_follow_advice(before: State, after: State) -> Bool {
+  after.answers.all_changes(before.answers, (_, was, now) => {
+    (some(earlier), some(answer)) = (was, now) else return true
+    if answer.advice == earlier.advice {
+      answer.revision == earlier.revision
+    } else {
+      answer.revision > earlier.revision
+    }
+  })
+}
+
+// One for a revision that's still to come would hide an overlap that nobody has read.
+fn agreements_are_current(before: State, after: State) -> Bool {
+  after.agreements.all_changes(before.agreements, (ids, _, now) => {
+    agreement = now else return true
+    after.answers.get(ids.0)?.revision == agreement.revisions.0
+      and after.answers.get(ids.1)?.revision == agreement.revisions.1
   })
 }
 

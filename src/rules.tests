@@ -111,6 +111,39 @@ test "only an expert changes an answer, and none is deleted" {
 test "an answer is signed by whoever wrote it, and by whoever revised it" {
   expect broken_by_answer(each("gap", "new"), it => it.written.by = "fay").contains("is signed")
   expect broken_by_answer("gap", it => it.advice.body = "25 thou.").contains("is signed")
+  expect broken_by_answer("new", it => it.written.at += 1h).contains("is signed")
+  reviser = signed_by(each("eve", "fay"))
+  expect broken_by_answer(each("gap", "new"), it => it.revised = reviser).contains("is signed")
+}
+
+// Fay has revised Eve's answer twice, and withdrawn it. Returns the rule that Eve would break by
+// putting it back with this edit.
+fn broken_by_putting_back(make_edit: fn(edit Answer)) -> Text {
+  var before = sample_state()
+  var answer = Answer { ..answer_by("eve"), revised: signed_by("fay"), revision: 3 }
+  before.answers.put("gap", Answer { ..answer, is_withdrawn: true })
+  make_edit(edit answer)
+  broken_from(before, "eve", db => db.answers.put("gap", answer))
+}
+
+fn reword(edit answer: Answer, reviser_id: Str, revision: Int) {
+  answer.advice.body = "25 thou."
+  answer.revised = signed_by(reviser_id)
+  answer.revision = revision
+}
+
+test "a revision stays in the name of the expert who made it" {
+  expect broken_by_putting_back(_ => {}) == ""
+  other = each(none, some(signed_by("eve")))
+  expect broken_by_putting_back(it => it.revised = other).contains("is signed")
+  expect broken_by_putting_back(it => reword(edit it, "fay", 4)).contains("is signed")
+}
+
+test "an answer's revision goes up when its advice changes, and otherwise stays" {
+  expect broken_by_putting_back(it => reword(edit it, "eve", 4)) == ""
+  (not_higher, not_the_same) = (each(1, 3), each(1, 4))
+  expect broken_by_putting_back(it => reword(edit it, "eve", not_higher)).contains("goes up")
+  expect broken_by_putting_back(it => it.revision = not_the_same).contains("otherwise stays")
 }
 
 test "an answer names a series of its own assembly" {
@@ -118,12 +151,25 @@ test "an answer names a series of its own assembly" {
   expect broken_by_answer("new", it => it.advice.scope.series_id = "ME").contains("own assembly")
 }
 
+// Returns the rule that `user_id` would break by settling Eve's answer against a second one, which
+// is at revision 2.
+fn broken_by_settling(user_id: Str, signer_id: Str, revisions: (Int, Int)) -> Text {
+  var before = sample_state()
+  before.answers.insert("new", Answer { ..answer_by("fay"), revision: 2 })
+  agreement = Agreement { revisions, signed: signed_by(signer_id) }
+  broken_from(before, user_id, db => db.agreements.put(("gap", "new"), agreement))
+}
+
 test "only an expert settles an overlap, in their own name" {
-  for (user_id, signer) in [("eve", "eve"), ("ann", "ann"), ("eve", "fay")] {
-    agreement = Agreement { revisions: (1, 1), signed: signed_by(signer) }
-    broken = broken_by(user_id, db => db.agreements.put(("gap", "new"), agreement))
-    expect broken.contains("settles an overlap") == (signer != "eve")
-  }
+  expect broken_by_settling("eve", "eve", (1, 2)) == ""
+  other = each("ann", "max")
+  expect broken_by_settling(other, other, (1, 2)).contains("settles an overlap")
+  expect broken_by_settling("eve", "fay", (1, 2)).contains("settles an overlap")
+}
+
+test "an overlap is only settled for both answers as they stand" {
+  revisions = each((2, 2), (1, 3), (1, 1), (2, 1))
+  expect broken_by_settling("eve", "eve", revisions).contains("as they stand")
 }
 
 // Returns the rule that `user_id` would break by saving this question.
