@@ -22,13 +22,14 @@ pub spec fn only_lost_questions_of(asker_id: Str, before: State, after: State) -
 
 // Some of one member's questions may have a new status, and new posts which say that a number has
 // changed. The other questions and posts are as they were.
-pub spec fn only_noted_by(asker_id: Str, signer_id: Str, before: State, after: State) -> Bool {
+pub spec fn only_noted_by(asker_id: Str, signature: Signed, before: State, after: State) -> Bool {
   questions_kept = every id: Text {
     match (before.questions.row(id), after.questions.row(id)) {
       (some(was), some(now)) => was == now
         or (was.owner == asker_id
           and now.owner == asker_id
-          and has_same_wording(contents(was), contents(now)))
+          and has_same_wording(contents(was), contents(now))
+          and contents(now).solved_by is none)
       (was, now) => was is none and now is none
     }
   }
@@ -39,7 +40,7 @@ pub spec fn only_noted_by(asker_id: Str, signer_id: Str, before: State, after: S
         and after.posts.row(key) is some(post)
         and post.owner == asker_id
         and before.questions.row(key.0)?.owner == asker_id
-        and contents(post).signed.by == signer_id
+        and contents(post).signed == signature
         and contents(post).event is :renumbered(_))
   }
 
@@ -48,13 +49,13 @@ pub spec fn only_noted_by(asker_id: Str, signer_id: Str, before: State, after: S
 
 pub proof fn notes_add_up(
   asker_id: Str,
-  signer_id: Str,
+  signature: Signed,
   first: State,
   second: State,
   third: State,
 ) {
-  claim if only_noted_by(asker_id, signer_id, first, second)
-      and only_noted_by(asker_id, signer_id, second, third) {
-    only_noted_by(asker_id, signer_id, first, third)
+  claim if only_noted_by(asker_id, signature, first, second)
+      and only_noted_by(asker_id, signature, second, third) {
+    only_noted_by(asker_id, signature, first, third)
   }
 }

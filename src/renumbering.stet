@@ -16,12 +16,12 @@ pub fn save(edit db: State, edit tx: Tx, user: User, car_id: Str, car: Car, asse
   if (was.series_id, was.number) == (now.series_id, now.number) { return }
 
   for id in db.questions.all_with_key(it => it.car, car_id).keys() {
-    invariant tx.user_id == (old tx).user_id
-    invariant state.only_noted_by(user.id, tx.user_id, old db, db)
+    invariant state.signed(tx) == state.signed(old tx)
+    invariant state.only_noted_by(user.id, state.signed(tx), old db, db)
 
     spec so_far = db
     note_change(edit db, edit tx, user, id, assembly, has_usable_answer(db, user, id, car.stamps))
-    proof state.notes_add_up(user.id, tx.user_id, old db, so_far, db)
+    proof state.notes_add_up(user.id, state.signed(tx), old db, so_far, db)
   }
 }
 
@@ -33,8 +33,8 @@ fn note_change(
   assembly: Assembly,
   is_answered: Bool,
 ) {
-  claim tx.user_id == (old tx).user_id
-  claim if succeeds { state.only_noted_by(user.id, tx.user_id, old db, db) }
+  claim state.signed(tx) == state.signed(old tx)
+  claim if succeeds { state.only_noted_by(user.id, state.signed(tx), old db, db) }
 
   found = access.own_question(db, user, id)
   if found.question.status is :closed { return }

@@ -82,9 +82,15 @@ pub State is saved_state.Stored {
     )
     proved require kept_askers
 
+    kept_credits = tx.keeps_rule(
+      "an answer is only credited by closing the question",
+      only_closed_questions_credit(before, after),
+    )
+    proved require kept_credits
+
     kept_posts = tx.keeps_rule(
       "only the asker and the experts post, in their own names, and no post is rewritten",
-      posts_are_honest(before, after, tx.user_id, is_expert),
+      posts_are_honest(before, after, signed(tx), is_expert),
     )
     proved require kept_posts
 
@@ -94,9 +100,15 @@ pub State is saved_state.Stored {
     )
     proved require kept_fit
 
+    kept_sides = tx.keeps_rule(
+      "the asker and the experts each post only what's theirs to say",
+      posts_come_from_their_side(before, after, tx.user_id),
+    )
+    proved require kept_sides
+
     kept_reports = tx.keeps_rule(
       "only the asker reports that an answer didn't fit, and only an expert reviews that",
-      reports_are_their_askers(before, after, tx.user_id, is_expert),
+      reports_are_their_askers(before, after, signed(tx), is_expert),
     )
     proved require kept_reports
   }
@@ -170,18 +182,40 @@ fn questions_are_their_askers(before: State, after: State, user_id: Str, is_expe
 }
 
 fn has_same_wording(one: Question, other: Question) -> Bool {
-  one.car_id == other.car_id and one.title == other.title and one.details == other.details
+  (one.car_id, one.asked_at) == (other.car_id, other.asked_at)
+    and one.title == other.title
+    and one.details == other.details
+}
+
+// An expert can't close a question, or change a closed one, so only its asker credits an answer.
+fn only_closed_questions_credit(before: State, after: State) -> Bool {
+  after.questions.all_changes(before.questions, (_, _, now) => {
+    stored = now else return true
+    contents(stored).solved_by is none or contents(stored).status is :closed
+  })
 }
 
 // A post belongs to the question's asker, whoever wrote it, and only goes when its question does.
-fn posts_are_honest(before: State, after: State, user_id: Str, is_expert: Bool) -> Bool {
+fn posts_are_honest(before: State, after: State, signature: Signed, is_expert: Bool) -> Bool {
   after.posts.all_changes(before.posts, (key, was, now) => {
     asker_id = after.questions.get(key.0)?.owner
     post = now else return asker_id is none
     was is none
       and asker_id == post.owner
-      and contents(post).signed.by == user_id
-      and (post.owner == user_id or is_expert)
+      and contents(post).signed == signature
+      and (post.owner == signature.by or is_expert)
+  })
+}
+
+// An expert who asks about their own car is just its asker.
+fn posts_come_from_their_side(before: State, after: State, user_id: Str) -> Bool {
+  after.posts.all_changes(before.posts, (_, _, now) => {
+    post = now else return true
+    match contents(post).event {
+      :message(_) => true
+      :answer(_) | :refiled(_) => post.owner != user_id
+      :misfit(_) | :renumbered(_) | :closed | :reopened => post.owner == user_id
+    }
   })
 }
 
@@ -195,19 +229,25 @@ fn sent_answers_fit(before: State, after: State, is_expert: Bool) -> Bool {
     is_expert
       and contents(question).status is not :closed
       and not answer.is_withdrawn
+      and sent.revision == answer.revision
       and matching.fits(answer.advice.scope, contents(car).stamps)
   })
 }
 
-fn reports_are_their_askers(before: State, after: State, user_id: Str, is_expert: Bool) -> Bool {
+fn reports_are_their_askers(
+  before: State,
+  after: State,
+  signature: Signed,
+  is_expert: Bool,
+) -> Bool {
   after.reports.all_changes(before.reports, (key, was, now) => {
     asker_id = after.questions.get(key.0)?.owner
     stored = now else return asker_id is none
     report = contents(stored)
-    reviewed = report.reviewed else return stored.owner == user_id and asker_id == user_id
+    reviewed = report.reviewed else return stored.owner == signature.by and asker_id == stored.owner
     earlier = was else return false
     is_expert
-      and reviewed.by == user_id
+      and reviewed == signature
       and stored.owner == earlier.owner
       and report == Report { ..contents(earlier), reviewed }
   })

@@ -18,8 +18,9 @@ fn question_by(
   asker_id: Str,
   status: Status = :waiting,
   title: Title = "Misfire",
+  solved_by: Text? = none,
+  at: Moment = Moment.epoch(),
 ) -> Private<Question> {
-  at = Moment.epoch()
   Private(asker_id, Question {
     car_id: "tourer",
     topic: :ignition,
@@ -28,6 +29,7 @@ fn question_by(
     asked_at: at,
     status,
     since: at,
+    solved_by,
   })
 }
 
@@ -190,7 +192,25 @@ test "only its asker closes or removes a question, and nobody rewrites it" {
   expect broken_by_question("max", "misfire", question_by("ann", :replied)).contains("only they")
   expect broken_by_question("eve", "misfire", question_by("eve")).contains("only they")
   expect broken_by_question("ann", "misfire", question_by("ann", title: "Leak")) != ""
+  expect broken_by_question("ann", "misfire", question_by("ann", at: Moment.epoch() + 1h)) != ""
   expect broken_by("eve", db => db.questions.remove("misfire")).contains("only they")
+}
+
+test "only its asker reopens a question, or changes which answer solved it" {
+  var before = sample_state()
+  before.questions.put("misfire", question_by("ann", :closed, solved_by: "gap"))
+  changed = each(question_by("ann"), question_by("ann", :closed, solved_by: each(none, "new")))
+  expect broken_from(before, "ann", db => db.questions.put("misfire", changed)) == ""
+  expect broken_from(before, "eve", db => db.questions.put("misfire", changed))
+    .contains("only they")
+}
+
+test "an answer is only credited by closing the question" {
+  closed = question_by("ann", :closed, solved_by: "gap")
+  expect broken_by_question("ann", "misfire", closed) == ""
+  expect broken_by_question("eve", "misfire", closed).contains("only they close")
+  open = question_by("ann", each(:waiting, :replied), solved_by: "gap")
+  expect broken_by_question(each("ann", "eve"), "misfire", open).contains("only credited")
 }
 
 fn broken_by_post(user_id: Str, id: Str, post: Private<Post>) -> Text {
@@ -206,6 +226,33 @@ test "only the asker and the experts post, in their own names, and no post is re
   expect broken_by(insider, db => db.posts.remove(("misfire", "1"))).contains("rewritten")
 }
 
+test "a post can't be backdated, or given to someone other than the asker" {
+  post = Post { signed: signed_by("eve"), event: :message("Hello") }
+  early = Post { ..post, signed: Signed { by: "eve", at: Moment.epoch() - 1h } }
+  expect broken_by_post("eve", "2", Private("ann", early)).contains("own names")
+  expect broken_by_post("eve", "2", Private(each("bo", "eve"), post)).contains("own names")
+}
+
+test "only the asker posts that a question was closed or reopened, or about a misfit or a number" {
+  misfit = Event.misfit(Misfit { answer_id: "gap", reason: "Too long." })
+  event = each(Event.closed, :reopened, misfit, :renumbered(:axle))
+  expect broken_by_post("ann", "2", post_by("ann", event)) == ""
+  expect broken_by_post("eve", "2", post_by("eve", event)).contains("theirs to say")
+}
+
+test "only another expert answers or refiles a question, even if its asker is an expert" {
+  event = each(Event.answer(Sent { answer_id: "gap", revision: 1 }), :refiled(:fuel))
+  expect broken_by_post("eve", "2", post_by("eve", event)) == ""
+  refiling = post_by("ann", :refiled(:fuel))
+  expect broken_by_post("ann", "2", refiling).contains("theirs to say")
+
+  var eves = sample_state()
+  eves.questions.put("misfire", question_by("eve"))
+  own = Private("eve", Post { signed: signed_by("eve"), event })
+  expect broken_from(eves, "eve", db => db.posts.put(("misfire", "2"), own))
+    .contains("theirs to say")
+}
+
 // Returns the rule that `user_id` would break by sending Eve's answer, once this edit has been
 // made.
 fn broken_by_sending(user_id: Str, prepare: fn(edit State)) -> Text {
@@ -218,6 +265,8 @@ fn broken_by_sending(user_id: Str, prepare: fn(edit State)) -> Text {
 test "only an expert sends an answer, and only a current one that fits an open question's car" {
   expect broken_by_sending("eve", _ => {}) == ""
   expect broken_by_sending("ann", _ => {}).contains("sends an answer")
+  revised = Answer { ..answer_by("eve"), revision: 2 }
+  expect broken_by_sending("eve", db => db.answers.put("gap", revised)).contains("current")
   wrong_car = tourer("ann", engine_number: each(none, 99, 201))
   expect broken_by_sending("eve", db => db.cars.put("tourer", wrong_car)).contains("fits")
   withdrawn = Answer { ..answer_by("eve"), is_withdrawn: true }
