@@ -125,6 +125,13 @@ pub fn questions_with(db: State, user: User, status: Status) -> List<OpenQuestio
 
 // A question's posts with their ids, oldest first.
 pub fn posts(db: State, user: User, question_id: Str) -> List<(Text, Post)> {
+  claim every found in result { db.saved_post(question_id, found.0) == found.1 }
+  claim if is_expert(user) {
+    every id: Text {
+      if db.saved_post(question_id, id) is some(post) { result.has((id, post)) }
+    }
+  }
+
   stored = db.posts.all().under(question_id).to_list()
   stored.filter_map(((key, post)) => open(user, post).map(found => (copy key.1, copy found)))
 }

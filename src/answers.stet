@@ -55,6 +55,18 @@ pub fn shown(db: State, filed: Filed) -> ShownAnswer {
   }
 }
 
+// What's shown under an answer's id is that answer's own advice, with its own series and range.
+pub spec fn is_as_saved(db: State, answer: ShownAnswer) -> Bool {
+  db.answers.row(answer.id) is some(saved)
+    and answer.version
+      == Version { id: answer.id, revision: saved.revision, is_withdrawn: saved.is_withdrawn }
+    and answer.writing.topic == saved.advice.topic
+    and answer.writing.title == saved.advice.title
+    and answer.writing.body == saved.advice.body
+    and answer.writing.range == saved.advice.scope.range
+    and answer.series.id == saved.advice.scope.series_id
+}
+
 // Every member may read every answer.
 pub fn find(db: State, id: Str) -> Filed {
   answer = db.answers.get(id) else fail calls.not_found("There's no such answer in the library.")

@@ -54,9 +54,11 @@ pub fn stamp(series_id: Str, number: Number?) -> Stamp { Stamp { series_id, numb
 
 pub fn Club.seen_tourer(self) -> Seen<ShownCar> { Seen.of(@ann.send(Server.cars.one(@tourer))) }
 
-pub fn Club.swap_engine(self, fitted: Stamp) {
-  @ann.send(Server.swaps.record(@seen_tourer(), :engine, NewSwap { fitted }))
+pub fn Club.swap(self, assembly: Assembly, fitted: Stamp) {
+  @ann.send(Server.swaps.record(@seen_tourer(), assembly, NewSwap { fitted }))
 }
+
+pub fn Club.swap_engine(self, fitted: Stamp) { @swap(:engine, fitted) }
 
 pub fn writing(
   title: Str,

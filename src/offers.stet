@@ -8,6 +8,7 @@ import ./answers { Filed, ShownAnswer }
 import ./feedback
 import ./overlaps
 import ./reviews { TrackRecord }
+import ./roles { Role }
 import ./state { Answer, State }
 
 // `was_reported` says that the owner has already found that it didn't fit this very car.
@@ -18,6 +19,10 @@ pub data HeldBack { key assembly: Assembly, count: Int }
 
 pub data Offers { fitting: List<Offer>, held_back: List<HeldBack> }
 
+pub spec fn Offers.lists(self, answer_id: Str) -> Bool {
+  any offer in @fitting { offer.answer.id == answer_id }
+}
+
 // The current answers on a topic that fit a car with these stamps, by id.
 pub fn fitting(db: State, topic: Topic, stamps: Stamps) -> Map<Text, Answer> {
   claim every id: Text {
@@ -27,6 +32,8 @@ pub fn fitting(db: State, topic: Topic, stamps: Stamps) -> Map<Text, Answer> {
         and answer.advice.topic.name == topic.name
         and matching.fits(answer.advice.scope, stamps))
   }
+
+  claim every id, answer in result { db.answers.row(id) == answer }
 
   var found = db.answers.all_with_key(it => it.topic, topic.name).to_map()
   found.retain((_, answer) => matching.fits(answer.advice.scope, stamps))
@@ -40,10 +47,23 @@ pub fn offers(
   car: OpenCar,
   already_sent: [Text],
 ) -> Offers {
+  proved require db.saved_car(car.id) == car.car
+
+  claim every id: Text {
+    result.lists(id)
+      == (not already_sent.has(id) and any topic in topics { db.has_advice(id, topic, car.id) })
+  }
+
+  claim every offer in result.fitting { answers.is_as_saved(db, offer.answer) }
+
   stamps = car.car.stamps
   var found = List<Offer>()
   for topic in topics {
+    invariant every offer in found { answers.is_as_saved(db, offer.answer) }
+
     for id, answer in fitting(db, topic, stamps) {
+      invariant every offer in found { answers.is_as_saved(db, offer.answer) }
+
       if not already_sent.has(id) { found.push(offer(db, user, car.id, Filed { id, answer })) }
     }
   }
@@ -52,6 +72,9 @@ pub fn offers(
 }
 
 fn offer(db: State, user: User, car_id: Str, filed: Filed) -> Offer {
+  claim result.answer.id == filed.id
+  claim if db.answers.row(filed.id) == filed.answer { answers.is_as_saved(db, result.answer) }
+
   question_ids = db.questions.all_with_key(it => it.car, car_id).keys()
   Offer {
     answer: answers.shown(db, filed),
@@ -76,6 +99,25 @@ fn held_back(db: State, topics: [Topic], stamps: Stamps) -> List<HeldBack> {
 }
 
 export query for_question(user: User, db: State, id: Text) -> Offers {
+  spec asked = db.saved_question(id)
+  claim succeeds
+    == (user.role == Role.expert.rank()
+      and asked is some(question)
+      and db.saved_car(question.car_id) is not none)
+
+  claim if succeeds {
+    every offer in result.fitting { answers.is_as_saved(db, offer.answer) }
+  }
+
+  // An expert is offered all that fits the asker's car today and hasn't been sent, and no more.
+  claim if succeeds and asked is some(question) {
+    every answer_id: Text {
+      result.lists(answer_id)
+        == (db.has_advice(answer_id, question.topic, question.car_id)
+          and not db.was_sent(id, answer_id))
+    }
+  }
+
   access.experts_only(user)
   found = access.question(db, user, id)
   car = access.car(db, user, found.question.car_id)
@@ -87,6 +129,10 @@ pub fn stamps_for(db: State, user: User, found: OpenQuestion) -> Stamps {
 }
 
 pub fn sent_ids(db: State, user: User, question_id: Str) -> List<Text> {
+  claim if access.is_expert(user) {
+    every id: Text { result.has(id) == db.was_sent(question_id, id) }
+  }
+
   access.posts(db, user, question_id).filter_map(((_, post)) => {
     if post.event is :answer(sent) { some(copy sent.answer_id) } else { none }
   })

@@ -1,5 +1,8 @@
 import server/scenarios
+import ../share/serials { Stamp }
+import ./advice
 import ./club { Club, new_club, stamp }
+import ./desk
 import ./main { play }
 
 fn offered(club: Club, question_id: Str) -> List<Text> {
@@ -24,6 +27,25 @@ test "an expert is offered just the current answers on the topic that fit" with 
     expect offered(club, id) == ["Ends at it", "Starts at it", "By chassis"]
     expect club.eve.send(Server.offers.for_question(id)).held_back
       == [HeldBack { assembly: :axle, count: 1 }]
+  })
+}
+
+test "an axle that was taken out never matches, even if the new one's number is unknown"
+    with scenarios {
+  play(() => {
+    club = new_club()
+    (shims, id) = (club.write("Shims", club.series.ba, 1, 900), club.ask("Whine"))
+    club.swap(:axle, stamp(club.series.ba, 77))
+    expect offered(club, id) == ["Shims"]
+
+    for fitted in [Stamp {}, stamp(club.series.ba, none), stamp(club.series.ba, 901)] {
+      club.swap(:axle, fitted)
+      expect offered(club, id).is_empty()
+      expect club.ann.send(Server.advice.for_car(club.tourer, none)).fitting.is_empty()
+      expect club.ann.send(Server.advice.verdicts(shims))[0].fit is not :fits
+      expect club.eve.send(Server.desk.queue(:waiting))[0].offer_count == 0
+      expect club.send(id, shims) fails e and e.message.contains("can't be sent")
+    }
   })
 }
 

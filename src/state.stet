@@ -1,5 +1,5 @@
 // What the server saves. rules.stet has the rules that every change to it has to follow.
-part loop_facts, rules
+part loop_facts, rules, saved_facts
 
 import time
 import server/members

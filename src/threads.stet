@@ -80,6 +80,17 @@ export query mine(user: User, db: State) -> List<Summary> {
 }
 
 export query one(user: User, db: State, id: Text) -> Thread {
+  // The page leaves out the text of an answer that has been withdrawn, or no longer fits.
+  claim if succeeds and db.saved_question(id) is some(question) {
+    every entry in result.entries {
+      if entry.content is :answer(sent) {
+        answers.is_as_saved(db, sent.answer)
+          and (sent.fit is :fits and not sent.answer.version.is_withdrawn)
+            == db.has_advice(sent.answer.id, sent.answer.writing.topic, question.car_id)
+      }
+    }
+  }
+
   found = access.question(db, user, id)
   car = access.car(db, user, found.question.car_id)
   Thread {

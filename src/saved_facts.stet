@@ -1,0 +1,36 @@
+// What claims read of the private rows. These go straight to the tables, and not through
+// access.stet, so that a slip there is noticed. None of it runs.
+part of state
+
+pub spec fn State.saved_car(self, id: Str) -> Car? {
+  stored = try @cars.row(id)
+  contents(stored)
+}
+
+pub spec fn State.saved_question(self, id: Str) -> Question? {
+  stored = try @questions.row(id)
+  contents(stored)
+}
+
+pub spec fn State.saved_post(self, question_id: Str, id: Str) -> Post? {
+  stored = try @posts.row((question_id, id))
+  contents(stored)
+}
+
+pub spec fn State.was_sent(self, question_id: Str, answer_id: Str) -> Bool {
+  any post_id: Text {
+    @saved_post(question_id, post_id) is some(post)
+      and post.event is :answer(sent)
+      and sent.answer_id == answer_id
+  }
+}
+
+// Whether a current answer on this topic fits the assemblies that are in the car now. Those that
+// were taken out are in `swaps`, which this doesn't read.
+pub spec fn State.has_advice(self, answer_id: Str, topic: Topic, car_id: Str) -> Bool {
+  @answers.row(answer_id) is some(answer)
+    and not answer.is_withdrawn
+    and answer.advice.topic == topic
+    and @saved_car(car_id) is some(car)
+    and matching.fits(answer.advice.scope, car.stamps)
+}
