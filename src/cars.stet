@@ -62,6 +62,14 @@ export query one(user: User, db: State, id: Text) -> ShownCar {
 }
 
 export mutation add(user: User, edit db: State, edit tx: Tx, car: NewCar) -> Text {
+  // Other cars have no say in this, or a refusal could give their numbers away.
+  claim succeeds
+    == every assembly: Assembly { has_own_series(old db, assembly, car.stamps.on(assembly)) }
+  claim if succeeds {
+    db.saved_car(result) == Car { description: car.description, stamps: car.stamps }
+      and db.cars.differs_only_at(old db.cars, result)
+  }
+
   for assembly in Assembly.all { check_series(db, assembly, car.stamps.on(assembly)) }
   id = tx.new_id()
   db.cars.insert(id, Private(user.id, Car { description: car.description, stamps: car.stamps }))
@@ -74,6 +82,11 @@ export mutation describe(
   id: Text,
   change: Edit<Description>,
 ) -> Description {
+  claim if succeeds and (old db).saved_car(id) is some(was) {
+    db.saved_car(id) == Car { ..was, description: result }
+      and db.cars.differs_only_at(old db.cars, id)
+  }
+
   saved = access.own_car(db, user, id)
   description = change.over(saved.description)
   db.cars.put(id, Private(user.id, Car { ..saved, description }))
@@ -89,6 +102,9 @@ export mutation correct(
   assembly: Assembly,
   change: Edit<Stamp>,
 ) -> Stamp {
+  claim if succeeds { state.is_restamped(old db, db, id, assembly, result) }
+  claim if succeeds { db.saved_car(id)?.swaps == (old db).saved_car(id)?.swaps }
+
   var car = access.own_car(db, user, id)
   stamp = change.over(car.stamps.on(assembly))
   check_series(db, assembly, stamp)
@@ -101,6 +117,10 @@ export mutation remove(user: User, edit db: State, seen: Seen<ShownCar>) {
   _ = as_seen(db, user, seen)
   questions.remove_all_about(edit db, user, seen.value.id)
   db.cars.remove(seen.value.id)
+}
+
+spec fn has_own_series(db: State, assembly: Assembly, stamp: Stamp) -> Bool {
+  if stamp.series_id is some(id) { db.series.row(id)?.assembly == assembly } else { true }
 }
 
 pub fn check_series(db: State, assembly: Assembly, stamp: Stamp) {

@@ -11,6 +11,10 @@ import ./state { Car, State }
 
 // Saves the user's own car, one of whose assemblies may have a new number.
 pub fn save(edit db: State, edit tx: Tx, user: User, car_id: Str, car: Car, assembly: Assembly) {
+  claim if succeeds {
+    db.saved_car(car_id) == car and db.cars.differs_only_at(old db.cars, car_id)
+  }
+
   (was, now) = (access.own_car(db, user, car_id).stamps.on(assembly), car.stamps.on(assembly))
   db.cars.put(car_id, Private(user.id, car))
   if (was.series_id, was.number) == (now.series_id, now.number) { return }
@@ -33,7 +37,7 @@ fn note_change(
   assembly: Assembly,
   is_answered: Bool,
 ) {
-  claim state.signed(tx) == state.signed(old tx)
+  claim state.signed(tx) == state.signed(old tx) and identical(db.cars, old db.cars)
   claim if succeeds { state.only_noted_by(user.id, state.signed(tx), old db, db) }
 
   found = access.own_question(db, user, id)

@@ -9,9 +9,23 @@ import ./discretion
 import ./notices
 import ./offers { sent_ids, stamps_for }
 import ./questions
+import ./roles { Role }
 import ./state { Answer, Sent, State }
 
 export mutation send(user: User, edit db: State, edit tx: Tx, id: Text, seen: Seen<Version>) {
+  // The rules say what's never sent. This also says that nothing else is refused.
+  spec before = old db
+  spec version = seen.value
+  claim succeeds
+    == (user.role == Role.expert.rank()
+      and before.questions.row(id)?.owner != user.id
+      and before.saved_question(id) is some(question)
+      and question.status is not :closed
+      and before.answers.row(version.id) is some(answer)
+      and version == Filed { id: version.id, answer }.version()
+      and before.has_advice(version.id, answer.advice.topic, question.car_id)
+      and not before.was_sent(id, version.id))
+
   found = access.question_to_answer(db, user, id)
   deliver(edit db, edit tx, user, found, answers.as_seen(db, seen))
 }

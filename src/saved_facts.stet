@@ -7,6 +7,24 @@ pub spec fn State.saved_car(self, id: Str) -> Car? {
   contents(stored)
 }
 
+// The car now has this stamp on one assembly, and its other two are as they were. So is every other
+// car.
+pub spec fn is_restamped(
+  before: State,
+  after: State,
+  id: Str,
+  assembly: Assembly,
+  stamp: Stamp,
+) -> Bool {
+  after.cars.differs_only_at(before.cars, id)
+    and before.saved_car(id) is some(was)
+    and after.saved_car(id)?.stamps == match assembly {
+      :chassis => Stamps { ..was.stamps, chassis: stamp }
+      :engine => Stamps { ..was.stamps, engine: stamp }
+      :axle => Stamps { ..was.stamps, axle: stamp }
+    }
+}
+
 pub spec fn State.saved_question(self, id: Str) -> Question? {
   stored = try @questions.row(id)
   contents(stored)

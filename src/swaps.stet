@@ -18,6 +18,14 @@ export mutation record(
   assembly: Assembly,
   swap: NewSwap,
 ) {
+  spec id = seen.value.id
+  claim if succeeds { state.is_restamped(old db, db, id, assembly, swap.fitted) }
+  claim if succeeds and (old db).saved_car(id) is some(was) {
+    db.saved_car(id) is some(now)
+      and now.swaps
+        == was.swaps + [Swap { assembly, removed: was.stamps.on(assembly), date: swap.date }]
+  }
+
   var car = cars.as_seen(db, user, seen)
   if assembly is :chassis {
     fail calls.invalid("The chassis is the car. For another chassis, add another car.")
@@ -37,6 +45,12 @@ export mutation undo(
   seen: Seen<ShownCar>,
   assembly: Assembly,
 ) {
+  spec id = seen.value.id
+  claim if succeeds and (old db).saved_car(id) is some(was) {
+    was.swaps.last_where(swap => swap.assembly == assembly) is some(last)
+      and state.is_restamped(old db, db, id, assembly, last.removed)
+  }
+
   var car = cars.as_seen(db, user, seen)
   latest = car.swaps.find_last_where(swap => swap.assembly == assembly)
     else fail calls.invalid("No {assembly.name} swap has been recorded.")
