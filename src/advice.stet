@@ -25,7 +25,7 @@ export query for_car(user: User, db: State, id: Text, topic: Topic?) -> Offers {
   }
 
   claim if succeeds {
-    every offer in result.fitting { answers.is_as_saved(db, offer.answer) }
+    every offer in result.fitting { offer.is_true_to(db) }
   }
 
   topics = Topic.all.filter(it => topic is none or topic == it)

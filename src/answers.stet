@@ -30,6 +30,8 @@ pub data ShownAnswer {
 // A saved answer and its id.
 pub data Filed { id: Text, answer: Answer }
 
+pub spec fn Filed.is_in(self, db: State) -> Bool { db.answers.row(@id) == @answer }
+
 pub fn Filed.version(self) -> Version {
   Version { id: @id, revision: @answer.revision, is_withdrawn: @answer.is_withdrawn }
 }
@@ -75,11 +77,29 @@ pub fn find(db: State, id: Str) -> Filed {
 
 // The current answers for one topic and series, oldest first.
 pub fn on_shelf(db: State, topic: Topic, series_id: Str) -> List<Filed> {
+  claim every filed in result { filed.is_in(db) }
+  claim every id: Text {
+    if db.answers.row(id) is some(answer)
+        and not answer.is_withdrawn
+        and answer.advice.topic == topic
+        and answer.advice.scope.series_id == series_id {
+      result.has(Filed { id, answer })
+    }
+  }
+
   shelf = db.answers.all_with_key(it => it.shelf, (topic.name, series_id))
   shelf.map(row => Filed { id: row.key(), answer: row.value() })
 }
 
 pub fn shelves(db: State) -> List<List<Filed>> {
+  claim every shelf in result {
+    every filed in shelf { filed.is_in(db) }
+  }
+
+  claim every topic: Topic, series_id: Text {
+    if db.series.row(series_id) is not none { result.has(on_shelf(db, topic, series_id)) }
+  }
+
   series_ids = db.series.all().keys()
   Topic.all.flat_map(topic => series_ids.map(series_id => on_shelf(db, topic, series_id)))
 }

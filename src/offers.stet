@@ -19,6 +19,12 @@ pub data HeldBack { key assembly: Assembly, count: Int }
 
 pub data Offers { fitting: List<Offer>, held_back: List<HeldBack> }
 
+// It shows the saved advice, and is marked if any other answer clashes with it.
+pub spec fn Offer.is_true_to(self, db: State) -> Bool {
+  answers.is_as_saved(db, @answer)
+    and @is_flagged == any other_id: Text { overlaps.needs_flag(db, @answer.id, other_id) }
+}
+
 pub spec fn Offers.lists(self, answer_id: Str) -> Bool {
   any offer in @fitting { offer.answer.id == answer_id }
 }
@@ -54,15 +60,15 @@ pub fn offers(
       == (not already_sent.has(id) and any topic in topics { db.has_advice(id, topic, car.id) })
   }
 
-  claim every offer in result.fitting { answers.is_as_saved(db, offer.answer) }
+  claim every offer in result.fitting { offer.is_true_to(db) }
 
   stamps = car.car.stamps
   var found = List<Offer>()
   for topic in topics {
-    invariant every offer in found { answers.is_as_saved(db, offer.answer) }
+    invariant every offer in found { offer.is_true_to(db) }
 
     for id, answer in fitting(db, topic, stamps) {
-      invariant every offer in found { answers.is_as_saved(db, offer.answer) }
+      invariant every offer in found { offer.is_true_to(db) }
 
       if not already_sent.has(id) { found.push(offer(db, user, car.id, Filed { id, answer })) }
     }
@@ -73,7 +79,7 @@ pub fn offers(
 
 fn offer(db: State, user: User, car_id: Str, filed: Filed) -> Offer {
   claim result.answer.id == filed.id
-  claim if db.answers.row(filed.id) == filed.answer { answers.is_as_saved(db, result.answer) }
+  claim if filed.is_in(db) { result.is_true_to(db) }
 
   question_ids = db.questions.all_with_key(it => it.car, car_id).keys()
   Offer {
@@ -106,7 +112,7 @@ export query for_question(user: User, db: State, id: Text) -> Offers {
       and db.saved_car(question.car_id) is not none)
 
   claim if succeeds {
-    every offer in result.fitting { answers.is_as_saved(db, offer.answer) }
+    every offer in result.fitting { offer.is_true_to(db) }
   }
 
   // An expert is offered all that fits the asker's car today and hasn't been sent, and no more.

@@ -6,6 +6,7 @@ import ../share/matching
 import ../share/serials { Range, Stamps }
 import ./access
 import ./answers { Filed, ShownAnswer, Signature, Version }
+import ./roles { Role }
 import ./state { Agreement, Signed, State }
 
 pub data Overlap { one: ShownAnswer, other: ShownAnswer, shared: Range, settled: Signature? }
@@ -15,6 +16,28 @@ pub data Pair { one: Version, other: Version }
 pub data Flagged { first: List<Overlap>, count: Int }
 
 const most_shown = 20
+
+// When two saved answers have to be flagged. This spells the rule out without the helpers below, so
+// that a slip in one of them is noticed.
+pub spec fn needs_flag(db: State, one_id: Str, other_id: Str) -> Bool {
+  one = db.answers.row(one_id) else return false
+  other = db.answers.row(other_id) else return false
+  (a, b) = (one.advice.scope, other.advice.scope)
+  is_agreed = if one_id < other_id {
+    db.agreements.row((one_id, other_id))?.revisions == some((one.revision, other.revision))
+  } else {
+    db.agreements.row((other_id, one_id))?.revisions == some((other.revision, one.revision))
+  }
+
+  one_id != other_id
+    and not one.is_withdrawn
+    and not other.is_withdrawn
+    and one.advice.topic == other.advice.topic
+    and (a.assembly, a.series_id) == (b.assembly, b.series_id)
+    and a.range.first <= (b.range.last else a.range.first)
+    and b.range.first <= (a.range.last else b.range.first)
+    and not is_agreed
+}
 
 // The numbers for which both answers would be offered, on the same topic.
 fn shared_range(one: Filed, other: Filed) -> Range? {
@@ -39,6 +62,8 @@ fn settled_by(db: State, one: Filed, other: Filed) -> Signed? {
 }
 
 fn is_flagged(db: State, one: Filed, other: Filed) -> Bool {
+  claim if one.is_in(db) and other.is_in(db) { result == needs_flag(db, one.id, other.id) }
+
   shared_range(one, other) is not none and settled_by(db, one, other) is none
 }
 
@@ -61,6 +86,10 @@ fn neighbors(db: State, filed: Filed) -> List<Filed> {
 }
 
 pub fn has_flag(db: State, filed: Filed) -> Bool {
+  claim if filed.is_in(db) {
+    result == any other_id: Text { needs_flag(db, filed.id, other_id) }
+  }
+
   neighbors(db, filed).any(other => is_flagged(db, filed, other))
 }
 
@@ -75,26 +104,102 @@ fn shown(db: State, one: Filed, other: Filed) -> Overlap? {
 }
 
 export query of_answer(_user: User, db: State, id: Text) -> List<Overlap> {
+  claim if succeeds {
+    every other_id: Text {
+      needs_flag(db, id, other_id)
+        == any overlap in result { overlap.other.id == other_id and overlap.settled is none }
+    }
+  }
+
   filed = answers.find(db, id)
   neighbors(db, filed).filter_map(other => shown(db, filed, other))
 }
 
 export query flagged(user: User, db: State) -> Flagged {
-  access.experts_only(user)
-  var found = Flagged { first: [], count: 0 }
-  for shelf in answers.shelves(db) {
-    for i, one in shelf {
-      for other in shelf[i + 1..] {
-        if not is_flagged(db, one, other) { continue }
-        found.count += 1
-        if found.count <= most_shown and shown(db, one, other) is some(pair) {
-          found.first.push(pair)
-        }
+  claim succeeds == (user.role == Role.expert.rank())
+  claim if succeeds { result.is_sound(db) }
+
+  // The rules keep every answer's series in the list.
+  claim if succeeds {
+    every one_id: Text, other_id: Text {
+      if needs_flag(db, one_id, other_id)
+          and db.answers.row(one_id) is some(one)
+          and db.series.row(one.advice.scope.series_id) is not none {
+        result.covers(one_id, other_id)
       }
     }
   }
 
+  access.experts_only(user)
+  var found = Flagged { first: [], count: 0 }
+  shelves = answers.shelves(db)
+  for done, shelf in shelves {
+    invariant found.is_sound(db)
+    invariant every i in 0..done { found.covers_all(db, shelves[i]) }
+
+    found.add_shelf(db, shelf)
+  }
+
   found
+}
+
+fn Flagged.add_shelf(edit self, db: State, shelf: [Filed]) {
+  proved require @is_sound(db) and every filed in shelf { filed.is_in(db) }
+  claim @is_sound(db) and @keeps(old self) and @covers_all(db, shelf)
+
+  for i, one in shelf {
+    invariant @is_sound(db) and @keeps(old self)
+    invariant every a in 0..i {
+      every b in a + 1..shelf.size { @covers_pair(db, shelf[a], shelf[b]) }
+    }
+
+    spec so_far = self
+    for j in i + 1..shelf.size {
+      invariant @is_sound(db) and @keeps(so_far)
+      invariant every b in i + 1..j { @covers_pair(db, one, shelf[b]) }
+
+      @add_pair(db, one, shelf[j])
+    }
+  }
+}
+
+fn Flagged.add_pair(edit self, db: State, one: Filed, other: Filed) {
+  proved require @is_sound(db) and one.is_in(db) and other.is_in(db)
+  claim @is_sound(db) and @keeps(old self) and @covers_pair(db, one, other)
+
+  if not is_flagged(db, one, other) { return }
+  @count += 1
+  if @count <= most_shown and shown(db, one, other) is some(pair) { @first.push(pair) }
+}
+
+// Only pairs that need a flag are listed, and the list is only cut short once it's full.
+spec fn Flagged.is_sound(self, db: State) -> Bool {
+  @first.size == min(@count, most_shown)
+    and every pair in @first { needs_flag(db, pair.one.id, pair.other.id) }
+}
+
+// The pair is listed, either way round, unless there are too many to list.
+spec fn Flagged.covers(self, one_id: Str, other_id: Str) -> Bool {
+  @count > most_shown or any pair in @first {
+    (pair.one.id == one_id and pair.other.id == other_id)
+      or (pair.one.id == other_id and pair.other.id == one_id)
+  }
+}
+
+spec fn Flagged.covers_pair(self, db: State, one: Filed, other: Filed) -> Bool {
+  not needs_flag(db, one.id, other.id) or @covers(one.id, other.id)
+}
+
+spec fn Flagged.covers_all(self, db: State, shelf: [Filed]) -> Bool {
+  every one in shelf {
+    every other in shelf { @covers_pair(db, one, other) }
+  }
+}
+
+spec fn Flagged.keeps(self, earlier: Flagged) -> Bool {
+  every one_id: Text, other_id: Text {
+    if earlier.covers(one_id, other_id) { @covers(one_id, other_id) }
+  }
 }
 
 // Says that both answers are right, as when they're about different parts.
