@@ -1,6 +1,7 @@
 // The club's cars. A member sees those that their owners have listed, with the numbers masked.
 import fields
 import server/backend { User }
+import server/private_rows { Private }
 import ../share/masking { Masked }
 import ../share/serials { Stamp }
 import ./access
@@ -22,11 +23,13 @@ pub data RegisterRow {
 pub RegisterRow is fields.Fields
 
 export query list(user: User, db: State) -> List<RegisterRow> {
-  db.cars.all().to_list().filter_map(((id, stored)) => {
-    owner = account.name_of(db, stored.owner)
-    if access.open(user, stored) is some(car) { return some(open_row(db, id, owner, car)) }
-    access.glimpse(stored).map(glimpse => masked_row(db, id, owner, glimpse))
-  })
+  db.cars.all().to_list().filter_map(((id, stored)) => row(db, user, id, stored))
+}
+
+pub fn row(db: State, user: User, id: Str, stored: Private<Car>) -> RegisterRow? {
+  owner = account.name_of(db, stored.owner)
+  if access.open(user, stored) is some(car) { return open_row(db, id, owner, car) }
+  access.glimpse(stored).map(glimpse => masked_row(db, id, owner, glimpse))
 }
 
 fn open_row(db: State, id: Str, owner: Str, car: Car) -> RegisterRow {

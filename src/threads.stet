@@ -2,14 +2,13 @@
 import fields
 import server/backend { User }
 import ../share/matching { Fit }
-import ../share/serials { Assembly }
+import ../share/serials { Assembly, Stamps }
 import ../share/topics { Topic }
 import ./access { OpenQuestion }
 import ./account
 import ./answers { Filed, ShownAnswer, Signature }
 import ./cars { ShownCar }
 import ./feedback
-import ./offers
 import ./questions { Progress }
 import ./state { Description, Event, Sent, State, Status }
 
@@ -102,16 +101,16 @@ export query one(user: User, db: State, id: Text) -> Thread {
       id: post_id,
       signed: answers.signature(db, post.signed),
       is_askers: post.signed.by == found.asker_id,
-      content: content(db, user, found, post.event),
+      content: content(db, user, found, car.car.stamps, post.event),
     }),
     progress: questions.progress(db, id),
   }
 }
 
-fn content(db: State, user: User, found: OpenQuestion, event: Event) -> Content {
+fn content(db: State, user: User, found: OpenQuestion, stamps: Stamps, event: Event) -> Content {
   match event {
     :message(text) => :message(text)
-    :answer(sent) => :answer(sent_answer(db, user, found, sent))
+    :answer(sent) => :answer(sent_answer(db, user, found, stamps, sent))
     :misfit(misfit) =>
       :misfit(answers.find(db, misfit.answer_id).answer.advice.title, misfit.reason)
     :renumbered(assembly) => :renumbered(assembly)
@@ -121,8 +120,14 @@ fn content(db: State, user: User, found: OpenQuestion, event: Event) -> Content 
   }
 }
 
-fn sent_answer(db: State, user: User, found: OpenQuestion, sent: Sent) -> SentAnswer {
-  (filed, stamps) = (answers.find(db, sent.answer_id), offers.stamps_for(db, user, found))
+fn sent_answer(
+  db: State,
+  user: User,
+  found: OpenQuestion,
+  stamps: Stamps,
+  sent: Sent,
+) -> SentAnswer {
+  filed = answers.find(db, sent.answer_id)
   SentAnswer {
     answer: answers.shown(db, filed),
     fit: matching.fit(filed.answer.advice.scope, stamps),

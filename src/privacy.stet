@@ -1,0 +1,193 @@
+// Proofs that a car's numbers stay with its owner and the experts. Nothing calls this code. Each
+// `pub` function does something twice, with a secret changed in between, and is proved to find no
+// difference. Add each new query that takes the State.
+import extra/data_table
+import server/backend { User }
+import server/private_rows { Private }
+import ../share/topics { Topic }
+import ./access
+import ./account
+import ./advice
+import ./answers
+import ./cars
+import ./desk
+import ./library
+import ./offers
+import ./overlaps
+import ./register
+import ./reviews
+import ./roles { Role }
+import ./series
+import ./state { Car, State, Status }
+import ./threads
+
+// Someone who is asking, and what else one car might have been.
+pub data Guess { car_id: Text, car: Car }
+
+// The State as it would be if the guess were right. Returns none if the user may tell the two
+// apart: they own the car, they're an expert, or the list of the club's cars gives a different
+// glimpse.
+fn if_right(db: State, user: User, guess: Guess) -> State? {
+  stored = try db.cars.get(guess.car_id)
+
+  // This doesn't ask `access.open`, or a slip there would change the rule along with the code.
+  if user.id == stored.owner or user.role == Role.expert.rank() { return none }
+  guessed = Private(stored.owner, guess.car)
+  if access.glimpse(guessed) != access.glimpse(stored) { return none }
+  var other = copy db
+  other.cars.put(guess.car_id, guessed)
+  other
+}
+
+type Outcome<T, E> = replied(T) | refused(E)
+
+fn outcome<T, E>(db: State, ask: fn(State) -> T fails E) -> Outcome<T, E> {
+  :replied(ask(db) catch refusal { return :refused(refusal) })
+}
+
+// A refusal can give a secret away too, so those are compared as well.
+fn agree<T, E>(one: State, other: State, ask: fn(State) -> T fails E) -> ProofOnly<Bool> {
+  (first, second) = (outcome(one, ask), outcome(other, ask))
+  proof_only(identical(first, second))
+}
+
+// ## Queries that read cars
+
+pub fn a_cars_page_tells_nothing(db: State, user: User, guess: Guess, id: Text) -> ProofOnly<Bool>
+    fails nothing {
+  claim result
+
+  other = if_right(db, user, guess) else return proof_only(true)
+  agree(db, other, it => cars.one(user, it, id))
+}
+
+pub fn advice_tells_nothing(
+  db: State,
+  user: User,
+  guess: Guess,
+  id: Text,
+  topic: Topic?,
+) -> ProofOnly<Bool> fails nothing {
+  claim result
+
+  other = if_right(db, user, guess) else return proof_only(true)
+  agree(db, other, it => advice.for_car(user, it, id, topic))
+}
+
+pub fn a_thread_tells_nothing(db: State, user: User, guess: Guess, id: Text) -> ProofOnly<Bool>
+    fails nothing {
+  claim result
+
+  other = if_right(db, user, guess) else return proof_only(true)
+  agree(db, other, it => threads.one(user, it, id))
+}
+
+pub fn own_questions_tell_nothing(db: State, user: User, guess: Guess) -> ProofOnly<Bool>
+    fails nothing {
+  claim result
+
+  other = if_right(db, user, guess) else return proof_only(true)
+  agree(db, other, it => threads.mine(user, it))
+}
+
+pub fn own_cars_tell_nothing(
+  db: State,
+  user: User,
+  guess: Guess,
+  answer_id: Text?,
+) -> ProofOnly<Bool> fails nothing {
+  claim result
+
+  other = if_right(db, user, guess) else return proof_only(true)
+  ids = db.cars.all_with_key(it => it.owner, user.id).keys()
+  other_ids = other.cars.all_with_key(it => it.owner, user.id).keys()
+  proof same_members_sorted(ids, other_ids, (a, b) => a < b)
+  prove identical(access.own_cars(db, user), access.own_cars(other, user))
+  if answer_id is some(id) { return agree(db, other, it => advice.verdicts(user, it, id)) }
+  agree(db, other, it => cars.mine(user, it))
+}
+
+pub fn the_register_tells_nothing(db: State, user: User, guess: Guess) -> ProofOnly<Bool>
+    fails nothing {
+  claim result
+
+  other = if_right(db, user, guess) else return proof_only(true)
+  (rows, other_rows) = (db.cars.all().to_list(), other.cars.all().to_list())
+  proof same_members_sorted(rows.map(it => it.0), other_rows.map(it => it.0), (a, b) => a < b)
+  prove every i in 0..rows.size { rows[i].0 == other_rows[i].0 }
+  proof same_results(rows, other_rows, ((id, stored)) => register.row(db, user, id, stored))
+  agree(db, other, it => register.list(user, it))
+}
+
+proof fn same_results<T: Exact, U: Exact>(one: [T], other: [T], f: fn(T) -> U?) {
+  require one.size == other.size
+  require every i in 0..one.size { identical(f(one[i]), f(other[i])) }
+  claim identical(one.filter_map(f), other.filter_map(f))
+
+  if one.size > 0 { same_results(one[..one.size - 1], other[..one.size - 1], f) }
+}
+
+// ## The other queries
+
+pub type LibraryQuery =
+  | me
+  | series
+  | answer(id: Text)
+  | overlaps_of(answer_id: Text)
+  | search(data_table.Query)
+  | shelf(topic: Topic, series_id: Text)
+
+pub fn the_library_tells_nothing(
+  db: State,
+  user: User,
+  guess: Guess,
+  query: LibraryQuery,
+) -> ProofOnly<Bool> fails nothing {
+  claim result
+
+  other = if_right(db, user, guess) else return proof_only(true)
+  match query {
+    :me => agree(db, other, it => account.me(user, it))
+    :series => agree(db, other, it => series.list(user, it))
+    :answer(id) => agree(db, other, it => answers.one(user, it, id))
+    :overlaps_of(id) => agree(db, other, it => overlaps.of_answer(user, it, id))
+    :search(wanted) => agree(db, other, it => library.search(user, it, wanted))
+    :shelf(topic, id) => agree(db, other, it => library.shelf(user, it, topic, id))
+  }
+}
+
+pub fn the_badges_tell_nothing(db: State, user: User, guess: Guess) -> ProofOnly<Bool>
+    fails nothing {
+  claim result
+
+  other = if_right(db, user, guess) else return proof_only(true)
+  agree(db, other, it => desk.to_do(user, it))
+}
+
+pub type ExpertsQuery =
+  | queue(Status)
+  | offers(question_id: Text)
+  | series_to_write_for
+  | flagged
+  | record_of(answer_id: Text)
+  | unreviewed
+
+// Whatever is saved, anyone else gets the same reply to these.
+pub fn the_desk_tells_nothing(
+  db: State,
+  other: State,
+  user: User,
+  query: ExpertsQuery,
+) -> ProofOnly<Bool> fails nothing {
+  claim result
+
+  if user.role == Role.expert.rank() { return proof_only(true) }
+  match query {
+    :queue(status) => agree(db, other, it => desk.queue(user, it, status))
+    :offers(id) => agree(db, other, it => offers.for_question(user, it, id))
+    :series_to_write_for => agree(db, other, it => answers.series_to_write_for(user, it))
+    :flagged => agree(db, other, it => overlaps.flagged(user, it))
+    :record_of(id) => agree(db, other, it => reviews.record_of(user, it, id))
+    :unreviewed => agree(db, other, it => reviews.unreviewed(user, it))
+  }
+}
