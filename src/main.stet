@@ -19,7 +19,14 @@ import ./routes
 import ./state { database }
 
 // Only these can look inside a private row. This doesn't cover a copy of what's in one.
-claim never uses private_rows.read_as except [access.open, access.glimpse, state.contents]
+claim never uses private_rows.read_as except [access.open, access.glimpse, state.State.rules]
+
+// These can too, and privacy.stet proves how little they put in an index.
+claim never uses private_rows.Private.read_for_index except [
+  state.QuestionIndexes.add_keys,
+  state.PostIndexes.add_keys,
+  state.ReportIndexes.add_keys,
+]
 
 fn main() {
   system.private_file_modes()  // so that this machine's other users can't read what it saves

@@ -4,6 +4,7 @@
 import extra/data_table
 import server/backend { User }
 import server/private_rows { Private }
+import server/store
 import ../share/topics { Topic }
 import ./access
 import ./account
@@ -18,7 +19,10 @@ import ./register
 import ./reviews
 import ./roles { Role }
 import ./series
-import ./state { Car, State, Status }
+import ./state {
+  Car, CarIndexes, Post, PostIndexes, Question, QuestionIndexes, Report, ReportIndexes, State,
+  Status,
+}
 import ./threads
 
 // Someone who is asking, and what else one car might have been.
@@ -190,4 +194,76 @@ pub fn the_desk_tells_nothing(
     :record_of(id) => agree(db, other, it => reviews.record_of(user, it, id))
     :unreviewed => agree(db, other, it => reviews.unreviewed(user, it))
   }
+}
+
+// ## Indexes
+
+// Any query or mutation can search an index without opening a row, so a number that got into one
+// could be found by trying. These say all that a private row's index keys may depend on.
+
+pub fn a_car_is_indexed_by_its_owner_alone(
+  keys: CarIndexes,
+  id: Text,
+  owner_id: Str,
+  one: Car,
+  other: Car,
+) -> ProofOnly<Bool> {
+  claim result
+
+  keys_agree(keys, id, Private(owner_id, one), Private(owner_id, other))
+}
+
+pub fn a_question_isnt_indexed_by_its_words(
+  keys: QuestionIndexes,
+  id: Text,
+  owner_id: Str,
+  one: Question,
+  other: Question,
+) -> ProofOnly<Bool> {
+  claim result
+
+  alike = Question { ..other, car_id: one.car_id, status: one.status, solved_by: one.solved_by }
+  keys_agree(keys, id, Private(owner_id, one), Private(owner_id, alike))
+}
+
+pub fn a_post_is_only_indexed_by_the_answer_it_sends(
+  keys: PostIndexes,
+  key: (Text, Text),
+  owner_id: Str,
+  one: Post,
+  other: Post,
+) -> ProofOnly<Bool> {
+  claim result
+
+  if answer_sent_by(one) != answer_sent_by(other) { return proof_only(true) }
+  keys_agree(keys, key, Private(owner_id, one), Private(owner_id, other))
+}
+
+pub fn a_report_is_only_indexed_by_its_review(
+  keys: ReportIndexes,
+  key: (Text, Text),
+  owner_id: Str,
+  one: Report,
+  other: Report,
+) -> ProofOnly<Bool> {
+  claim result
+
+  alike = Report { ..other, reviewed: one.reviewed }
+  keys_agree(keys, key, Private(owner_id, one), Private(owner_id, alike))
+}
+
+fn answer_sent_by(post: Post) -> Text? {
+  if post.event is :answer(sent) { sent.answer_id } else { none }
+}
+
+fn keys_agree<K: store.SavedKey, V: Copy + Owned, I: store.Indexes<K, V> + Copy>(
+  keys: I,
+  key: K,
+  one: V,
+  other: V,
+) -> ProofOnly<Bool> {
+  var for_one = copy keys, for_other = copy keys
+  for_one.add_keys(key, one)
+  for_other.add_keys(key, other)
+  proof_only(identical(for_one, for_other))
 }

@@ -10,6 +10,7 @@ import ./answers { Filed, ShownAnswer, Signature }
 import ./cars { ShownCar }
 import ./feedback
 import ./questions { Progress }
+import ./roles { Role }
 import ./state { Description, Event, Sent, State, Status }
 
 // A question in a list. `since` is when it got its status.
@@ -74,11 +75,19 @@ pub fn summary(db: State, user: User, found: OpenQuestion) -> Summary {
 
 // Those with a reply to read come first and the closed ones last, each with the latest on top.
 export query mine(user: User, db: State) -> List<Summary> {
+  claim if succeeds {
+    every it in result { db.questions.row(it.id)?.owner == user.id }
+  }
+
   all = access.own_questions(db, user).map(found => summary(db, user, found))
   all.sorted_by(it => (it.status is not :replied, it.status is :closed, -it.since.ms()))
 }
 
 export query one(user: User, db: State, id: Text) -> Thread {
+  claim if succeeds {
+    db.questions.row(id)?.owner == user.id or user.role == Role.expert.rank()
+  }
+
   // The page leaves out the text of an answer that has been withdrawn, or no longer fits.
   claim if succeeds and db.saved_question(id) is some(question) {
     every entry in result.entries {
