@@ -1,7 +1,8 @@
 import calls { Edit, Seen }
 import time
 import server/access_test { Customer }
-import server/scenarios { TestClient }
+import server/scenarios { TestClient, anonymous }
+import ../share/serials { Assembly, Stamp, Stamps }
 import ./account { joined, signed_in }
 import ./answers { Version }
 import ./cars { NewCar }
@@ -19,6 +20,10 @@ import ./threads
 
 // This finds each export by itself, and fails if a member can see or change what's another's, or
 // use what's only for experts or admins. What's meant for every member is listed here.
+//
+// It notes that desk/to_do and reviews/record_of show nothing with a name in it, since they only
+// send counts. privacy.stet proves both. Listing them as `:untested` would quiet the notes, but
+// would also stop this test from noticing a count that includes someone else's rows.
 test "each route keeps users apart" with scenarios {
   set_time_limit(5m)
   access_test.run(play, set_up_users, [
@@ -33,6 +38,11 @@ test "each route keeps users apart" with scenarios {
     :shared_input("/_calls/*", "series_id"),
   ])
 }
+
+const for_members = """
+  /_calls/*
+  except /_calls/account/join /_calls/account/sign_in /_calls/reset/* /_calls/session /_calls/sign_out
+  """
 
 const for_admins = "/_calls/people/*"
 
@@ -50,10 +60,14 @@ fn set_up_users(name: Str) -> Customer {
   ((expert, _), (leaver, leaver_id)) =
     (invited("expert-{name}", :expert), invited("left-{name}", :expert))
 
-  // A series is shared, so its name mustn't have the user's in it, which would count as a leak.
-  series_id =
-    expert.send(Server.series.add(:engine, Naming { name: "Type {name.size}", prefix: "" }))
-  car_id = record_a_car(user, name, series_id)
+  stamps = Stamps {
+    chassis: stamp(add_series(expert, name, :chassis), 100),
+    engine: stamp(add_series(expert, name, :engine), 100),
+    axle: stamp(add_series(expert, name, :axle), 100),
+  }
+
+  series_id = stamps.engine.series_id else panic("it was just given one")
+  car_id = record_a_car(user, name, stamps)
   pair = write_two_answers(expert, series_id)
   question_id = ask_and_reopen(user, name, car_id)
   expert.send(Server.replies.send(question_id, Seen.of(pair.one)))
@@ -61,28 +75,48 @@ fn set_up_users(name: Str) -> Customer {
   expert.send(Server.replies.write_unsent(question_id, writing("Magneto", series_id, 1, 50)))
   user.send(Server.feedback.solved(seen_question(user, question_id), Seen.of(pair.one)))
   user.send(Server.feedback.report(question_id, Seen.of(pair.one), "Too long for {name}"))
+
+  // so that they have a reply to read
+  expert.send(Server.questions.say(question_id, "Sorry, {name}"))
   Customer {
     people: [user],
     staff: [copy expert, copy admin],
     staff_only: [for_admins, for_experts],
-    refused: [(signed_out, "/_calls/account/me"), (expert, for_admins), (copy admin, for_experts)],
+    refused: [
+      (signed_out, for_members),
+      (anonymous(), for_members),
+      (expert, for_admins),
+      (copy admin, for_experts),
+    ],
     leavers: [(leaver, admin.new_call(Server.people.set_disabled(leaver_id, true)))],
   }
 }
 
-// Sends the calls that the test couldn't make up, and returns the car's id.
-fn record_a_car(owner: TestClient, name: Str, series_id: Str) -> Text {
-  var car = NewCar { description: Description { model: "Tourer of {name}", year: 1934 } }
-  car.stamps.engine = stamp(series_id, 100)
-  id = owner.send(Server.cars.add(car))
-  _ = owner.send(Server.cars.describe(id, Edit.of(car.description, car.description)))
-  _ = owner.send(
-    Server.cars.correct(id, :engine, Edit.of(car.stamps.engine, stamp(series_id, 101)))
-  )
+// A series is shared, so its name mustn't have the user's in it, which would count as a leak.
+fn add_series(expert: TestClient, name: Str, assembly: Assembly) -> Text {
+  naming = Naming { name: "Type {name.size}", prefix: "" }
+  id = expert.send(Server.series.add(assembly, naming))
+  _ = expert.send(Server.series.rename(id, Edit.of(naming, Naming { ..naming, prefix: "T" })))
+  id
+}
 
-  swap = NewSwap { fitted: stamp(series_id, 102), date: time.Date.parse("2020-01-01") }
-  owner.send(Server.swaps.record(Seen.of(owner.send(Server.cars.one(id))), :engine, swap))
-  owner.send(Server.swaps.undo(Seen.of(owner.send(Server.cars.one(id))), :engine))
+// Sends the calls that the test couldn't make up, and returns the car's id.
+fn record_a_car(owner: TestClient, name: Str, stamps: Stamps) -> Text {
+  description = Description { model: "Tourer of {name}", year: 1934 }
+  id = owner.send(Server.cars.add(NewCar { description, stamps }))
+  _ = owner.send(Server.cars.describe(id, Edit.of(description, description)))
+  for assembly in Assembly.all {
+    corrected = Stamp { ..stamps.on(assembly), number: 101, note: "Read by {name}" }
+    _ = owner.send(Server.cars.correct(id, assembly, Edit.of(stamps.on(assembly), corrected)))
+  }
+
+  for assembly in [Assembly.engine, :axle] {
+    fitted = Stamp { ..stamps.on(assembly), number: 102 }
+    swap = NewSwap { fitted, date: time.Date.parse("2020-01-01") }
+    owner.send(Server.swaps.record(Seen.of(owner.send(Server.cars.one(id))), assembly, swap))
+    owner.send(Server.swaps.undo(Seen.of(owner.send(Server.cars.one(id))), assembly))
+  }
+
   id
 }
 

@@ -168,6 +168,26 @@ pub fn the_badges_tell_nothing(db: State, user: User, guess: Guess) -> ProofOnly
   agree(db, other, it => desk.to_do(user, it))
 }
 
+// The access test can't judge a reply that's only counts, so this covers other people's questions
+// and reports too.
+pub fn the_badges_only_count_ones_own(db: State, other: State, user: User) -> ProofOnly<Bool>
+    fails nothing {
+  proved require every id: Text {
+    if db.questions.row(id)?.owner == user.id or other.questions.row(id)?.owner == user.id {
+      identical(db.questions.row(id), other.questions.row(id))
+    }
+  }
+
+  claim result
+
+  if user.role == Role.expert.rank() { return proof_only(true) }
+  ids = db.questions.all_with_key(it => it.asker, user.id).keys()
+  other_ids = other.questions.all_with_key(it => it.asker, user.id).keys()
+  proof same_members_sorted(ids, other_ids, (a, b) => a < b)
+  prove identical(access.own_questions(db, user), access.own_questions(other, user))
+  agree(db, other, it => desk.to_do(user, it))
+}
+
 pub type ExpertsQuery =
   | queue(Status)
   | offers(question_id: Text)
