@@ -62,7 +62,7 @@ The brief is silent on these. Each says what the app does today.
 - Any expert can revise, withdraw or put back any answer. None is ever deleted.
 - An expert can't answer their own question, and can move anyone else's open one to another topic.
 - An answer that's written for a question is refused if it quotes one of the car's numbers of four
-  digits or more, or if its range is just that car's number.
+  digits or more, or if its range is just one of that car's numbers. Those that were swapped out count.
 - A thread shows each answer as it's worded today. If it has been withdrawn or no longer fits the car,
   a warning takes the place of its text, and the asker can't credit it or report it.
 - A question goes back to the desk when its asker writes, reopens it or reports a misfit, or changes a

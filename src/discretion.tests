@@ -1,5 +1,5 @@
 import server/scenarios
-import ./club { new_club, writing }
+import ./club { new_club, stamp, writing }
 import ./main { play }
 import ./replies
 
@@ -22,5 +22,25 @@ test "an answer to a question can't give the asker's number away" with scenarios
     }
 
     club.eve.send(Server.replies.write_and_send(id, writing("Coil", club.series.ke, 12345, 12400)))
+  })
+}
+
+test "nor can it give away the number of an engine or an axle that was taken out" with scenarios {
+  play(() => {
+    club = new_club()
+    id = club.ask("Misfire")
+    club.swap_engine(stamp(club.series.me, 500))
+    club.swap(:axle, stamp(club.series.ba, 7788))
+    club.swap(:axle, stamp(club.series.ba, none))
+    for (text, why) in [
+      (writing("Unlike KE 12345", club.series.me, 1, none), "quotes this car's engine number"),
+      (writing("Unlike BA 7788", club.series.me, 1, none), "quotes this car's axle number"),
+      (writing("Shims", club.series.ba, 7788, 7788), "just this car's number"),
+    ] {
+      expect club.eve.send(Server.replies.write_and_send(id, text)) fails e
+        and e.message.contains(why)
+      expect club.eve.send(Server.replies.write_unsent(id, text)) fails e
+        and e.message.contains(why)
+    }
   })
 }
