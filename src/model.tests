@@ -1,0 +1,299 @@
+// Plays generated steps on the real server and on a plain model, which is written from NOTES.md and
+// calls none of the app's code. There are so few topics, series and numbers that steps often meet.
+import calls { Edit, Seen }
+import tasks
+import extra/data_table
+import server/scenarios { Call, TestClient, kill, start }
+import ../share/serials { Assembly, Range, Stamp }
+import ../share/topics { Topic }
+import ./advice
+import ./answers { Writing }
+import ./cars
+import ./club { Club, new_club, writing }
+import ./desk
+import ./feedback
+import ./library
+import ./main { play }
+import ./offers
+import ./overlaps { Pair }
+import ./questions
+import ./replies
+import ./swaps { NewSwap }
+import ./threads
+
+table Series | assembly: Assembly {
+  kc         | :chassis
+  ke         | :engine
+  me         | :engine
+  ba         | :axle
+}
+
+type Digit = Int where 1 <= it <= 3
+type Slot = Int where 0 <= it <= 2  // which of the library's three answers
+
+data Plate { series: Series, is_series_known: Bool, number: Digit? }
+
+data Tip { is_about_fuel: Bool, series: Series, first: Digit, last: Digit? }
+  where first <= (last else first)
+
+type Step =
+  | correct(Plate)
+  | swap(Plate)
+  | undo(Assembly)
+  | revise(Slot, Tip)
+  | set_withdrawn(Slot, Bool)
+  | settle(Slot, Slot)
+  | send(Slot)
+  | report(Slot)
+  | solved(Slot)
+  | close
+  | reopen
+
+// What Ann and Eve are shown. The lists of Bools have one for each answer.
+data Shown {
+  offered: List<Bool>,
+  offer_count: Int,
+  advised: List<Bool>,
+  marked: List<Bool>,
+  flag_count: Int,
+  sent: List<Slot>,
+  still_holds: List<Bool>,
+  is_closed: Bool,
+}
+
+// ## The model
+
+data Entry { tip: Tip, is_withdrawn: Bool = false, is_reported: Bool = false }
+
+// Ann has one car, and has asked one question about its ignition. The last plate of each assembly
+// is the one in the car.
+data Model {
+  plates: List<List<Plate>>,
+  library: List<Entry>,
+  settled: List<(Slot, Slot)> = [],
+  sent: List<Slot> = [],
+  is_closed: Bool = false,
+}
+
+const slots: List<Slot> = [0, 1, 2]
+
+fn covers(tip: Tip, number: Int) -> Bool { tip.first <= number <= (tip.last else 3) }
+
+fn Model.holds(self, slot: Slot) -> Bool {
+  Entry { tip, is_withdrawn, .. } = @library[slot]
+  plate = @plates[Int(tip.series.assembly)].last() else panic("an assembly is never missing")
+  number = plate.number else return false
+  not is_withdrawn and plate.is_series_known and plate.series == tip.series and covers(tip, number)
+}
+
+fn Model.overlap(self, one: Slot, other: Slot) -> Bool {
+  (a, b) = (@library[one], @library[other])
+  one != other
+    and not (a.is_withdrawn or b.is_withdrawn)
+    and (a.tip.is_about_fuel, a.tip.series) == (b.tip.is_about_fuel, b.tip.series)
+    and [1, 2, 3].any(number => covers(a.tip, number) and covers(b.tip, number))
+}
+
+fn Model.may_judge(self, slot: Slot) -> Bool {
+  @sent.has(slot) and @holds(slot) and not @library[slot].is_reported
+}
+
+fn Model.allows(self, step: Step) -> Bool {
+  match step {
+    :correct(_) | :revise(_, _) | :set_withdrawn(_, _) => true
+    :swap(plate) => plate.series.assembly is not :chassis
+    :undo(assembly) => @plates[Int(assembly)].size > 1
+    :settle(one, other) => @overlap(one, other)
+    :send(slot) => not @is_closed and @holds(slot) and not @sent.has(slot)
+    :report(slot) => @may_judge(slot)
+    :solved(slot) => not @is_closed and @may_judge(slot)
+    :close => not @is_closed
+    :reopen => @is_closed
+  }
+}
+
+// Returns false, and changes nothing, if the step has to be refused.
+fn Model.apply(edit self, step: Step) -> Bool {
+  if not @allows(step) { return false }
+  match step {
+    :correct(plate) => {
+      _ = @plates[Int(plate.series.assembly)].pop()
+      @plates[Int(plate.series.assembly)].push(plate)
+    }
+    :swap(plate) => @plates[Int(plate.series.assembly)].push(plate)
+    :undo(assembly) => _ = @plates[Int(assembly)].pop()
+    :revise(slot, tip) => if tip != @library[slot].tip {
+      @library[slot] = Entry { ..@library[slot], tip, is_reported: false }
+      @settled.retain(pair => pair.0 != slot and pair.1 != slot)
+    }
+    :set_withdrawn(slot, is_withdrawn) => @library[slot].is_withdrawn = is_withdrawn
+    :settle(one, other) => @settled.extend([(one, other), (other, one)])
+    :send(slot) => @sent.push(slot)
+    :report(slot) => {
+      @library[slot].is_reported = true
+      @is_closed = false
+    }
+    :solved(_) | :close => @is_closed = true
+    :reopen => @is_closed = false
+  }
+
+  true
+}
+
+fn Model.shown(self) -> Shown {
+  offered =
+    slots.map(slot => @holds(slot) and not @library[slot].tip.is_about_fuel and not @sent.has(slot))
+  flags =
+    slots.map(one => slots.count(other => @overlap(one, other) and not @settled.has((one, other))))
+  Shown {
+    offered,
+    offer_count: if @is_closed { 0 } else { offered.count(it => it) },
+    advised: slots.map(slot => @holds(slot)),
+    marked: flags.map(count => count > 0),
+    flag_count: flags.sum() / 2,
+    sent: @sent,
+    still_holds: @sent.map(slot => @holds(slot)),
+    is_closed: @is_closed,
+  }
+}
+
+// ## The server
+
+type Desk { club: Club, question_id: Text, answer_ids: List<Text> }
+
+// Every number is known, and the first answer has been sent. The first two overlap.
+fn open_desk() -> (Desk, Model) {
+  club = new_club()
+  tips = [(Series.ke, 2), (Series.ke, 3), (Series.ba, 3)].map(((series, last)) => Tip {
+    is_about_fuel: false,
+    series,
+    first: 1,
+    last,
+  })
+
+  answer_ids = tips.map(tip => club.eve.send(Server.answers.write(writing_of(club, tip))))
+  question_id = club.ask("Misfire")
+  server = Desk { club, question_id, answer_ids }
+
+  plates = [Series.kc, :ke, :ba].map(series => Plate { series, is_series_known: true, number: 2 })
+  for plate in plates { expect server.post(:correct(plate)) }
+  expect server.post(:send(0))
+  (
+    server,
+    Model {
+      plates: plates.map(plate => [plate]),
+      library: tips.map(tip => Entry { tip }),
+      sent: [0],
+    },
+  )
+}
+
+fn series_id(club: Club, series: Series) -> Text {
+  match series {
+    :kc => club.series.kc
+    :ke => club.series.ke
+    :me => club.series.me
+    :ba => club.series.ba
+  }
+}
+
+fn stamp_of(club: Club, plate: Plate) -> Stamp {
+  Stamp {
+    series_id: if plate.is_series_known { series_id(club, plate.series) } else { none },
+    number: plate.number,
+  }
+}
+
+fn writing_of(club: Club, tip: Tip) -> Writing {
+  topic: Topic = if tip.is_about_fuel { :fuel } else { :ignition }
+  writing("Tip", series_id(club, tip.series), tip.first, tip.last, topic: topic)
+}
+
+// The request that a screen which is drawn now would send.
+fn Desk.request(self, step: Step) -> Call {
+  (club, id, ids) = (@club, @question_id, @answer_ids)
+  (ann, eve) = (club.ann, club.eve)
+  match step {
+    :correct(plate) => {
+      assembly = plate.series.assembly
+      was = club.seen_tourer().value.markings[Int(assembly)].stamp
+      ann.new_call(Server.cars.correct(club.tourer, assembly, Edit.of(was, stamp_of(club, plate))))
+    }
+    :swap(plate) => {
+      swap = NewSwap { fitted: stamp_of(club, plate) }
+      ann.new_call(Server.swaps.record(club.seen_tourer(), plate.series.assembly, swap))
+    }
+    :undo(assembly) => ann.new_call(Server.swaps.undo(club.seen_tourer(), assembly))
+    :revise(slot, tip) => {
+      was = eve.send(Server.answers.one(ids[slot])).writing
+      eve.new_call(Server.answers.revise(ids[slot], Edit.of(was, writing_of(club, tip))))
+    }
+    :set_withdrawn(slot, is_withdrawn) =>
+      eve.new_call(Server.answers.set_withdrawn(club.seen_answer(ids[slot]), is_withdrawn))
+    :settle(one, other) => {
+      pair = Pair {
+        one: club.seen_answer(ids[one]).value,
+        other: club.seen_answer(ids[other]).value,
+      }
+
+      eve.new_call(Server.overlaps.settle(Seen.of(pair)))
+    }
+    :send(slot) => eve.new_call(Server.replies.send(id, club.seen_answer(ids[slot])))
+    :report(slot) => ann.new_call(Server.feedback.report(id, club.seen_answer(ids[slot]), "No."))
+    :solved(slot) =>
+      ann.new_call(Server.feedback.solved(club.seen_question(id), club.seen_answer(ids[slot])))
+    :close => ann.new_call(Server.questions.close(club.seen_question(id)))
+    :reopen => ann.new_call(Server.questions.reopen(club.seen_question(id)))
+  }
+}
+
+// Returns whether the step was accepted.
+fn Desk.post(self, step: Step) -> Bool {
+  status = @request(step).send().status()
+  expect status == 200 or status == 400
+  status == 200
+}
+
+fn Desk.shown(self) -> Shown {
+  (ann, eve, ids) = (@club.ann, @club.eve, @answer_ids)
+  thread = ann.send(Server.threads.one(@question_id))
+  sent = thread.entries.filter_map(it => if it.content is :answer(found) {
+    some(copy found)
+  } else {
+    none
+  })
+
+  offered = eve.send(Server.offers.for_question(@question_id)).fitting
+  advised = ann.send(Server.advice.for_car(@club.tourer, none)).fitting
+  rows = ann.send(Server.library.search(data_table.Query {})).rows
+  Shown {
+    offered: ids.map(id => offered.any(it => it.answer.id == id)),
+    offer_count: eve.send(Server.desk.queue(thread.summary.status))[0].offer_count,
+    advised: ids.map(id => advised.any(it => it.answer.id == id)),
+    marked: ids.map(id => rows.any(it => it.id == id and it.is_flagged)),
+    flag_count: eve.send(Server.overlaps.flagged()).count,
+    sent: sent.flat_map(it => slots.filter(slot => ids[slot] == it.answer.id)),
+    still_holds: sent.map(it => it.fit is :fits and not it.answer.version.is_withdrawn),
+    is_closed: thread.summary.status is :closed,
+  }
+}
+
+// ## The tests
+
+type Steps = List<Step> where it.size <= 16
+
+test "the desk agrees with a plain model, also after a restart" (steps: Steps) with scenarios {
+  set_time_limit(5m)
+  play(() => {
+    (server, first) = open_desk()
+    var model = copy first
+    for step in steps {
+      expect server.post(step) == model.apply(step)
+      expect server.shown() == model.shown()
+    }
+
+    kill()
+    start([])
+    expect server.shown() == model.shown()
+  })
+}
