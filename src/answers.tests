@@ -1,3 +1,4 @@
+import sim
 import tasks
 import server/scenarios
 import ./account { signed_in }
@@ -28,7 +29,9 @@ test "neither a member nor the admin can write, revise or withdraw an answer" wi
   })
 }
 
-test "of two experts who revise an answer at once, one is refused" with scenarios {
+// Each seed runs the tasks in other orders. Without one, a scene only gets about ten.
+test "of two experts who revise an answer at once, one is refused" (_order: sim.Seed)
+    with scenarios {
   play(() => {
     club = new_club()
     experts = [copy club.eve, invited("fay", :expert).0]

@@ -3,7 +3,7 @@
 import calls { Edit, Seen }
 import tasks
 import extra/data_table
-import server/scenarios { Call, TestClient, kill, start }
+import server/scenarios { Call, TestClient, kill, start, wait }
 import ../share/serials { Assembly, Range, Stamp }
 import ../share/topics { Topic }
 import ./advice
@@ -296,4 +296,64 @@ test "the desk agrees with a plain model, also after a restart" (steps: Steps) w
     start([])
     expect server.shown() == model.shown()
   })
+}
+
+// Each of these changes what another may do.
+const rivals: List<Step> = [
+  :send(1),
+  :swap(Plate { series: :ke, is_series_known: true, number: none }),
+  :correct(Plate { series: :ke, is_series_known: true, number: 3 }),
+  :revise(1, Tip { is_about_fuel: false, series: :ke, first: 1, last: 1 }),
+  :set_withdrawn(1, true),
+  :settle(0, 1),
+  :report(0),
+  :solved(0),
+  :close,
+]
+
+test "any two steps that race end as if they'd been taken in turn" with scenarios {
+  set_time_limit(5m)
+  (one, other) = (each(0..rivals.size), each(0..rivals.size))
+
+  // The second is a little behind, so every pair is tried both ways round.
+  play(() => race([rivals[one], rivals[other]], lag: 1ms))
+}
+
+type Rival = Int where 0 <= it < rivals.size
+
+// Each input has its tasks run in another order.
+test "so do any three, in whichever order they run" (a: Rival, b: Rival, c: Rival) with scenarios {
+  set_time_limit(5m)
+  play(() => race([rivals[a], rivals[b], rivals[c]]))
+}
+
+// All the requests come from screens that were drawn before any of them was sent.
+fn race(steps: [Step], lag: Duration = 0s) {
+  (server, model) = open_desk()
+  requests = steps.map(step => server.request(step))
+  statuses = tasks.map_index(steps.size, i => {
+    wait(lag * i)
+    requests[i].send().status()
+  })
+
+  // A step may be refused because of one that came first, but one of them has to come first.
+  expect statuses.has(200) and statuses.all(status => status is 200 | 400 | 409)
+  var accepted = List<Step>()
+  for i, step in steps {
+    if statuses[i] == 200 { accepted.push(step) }
+  }
+
+  expect model.can_reach(server.shown(), accepted)
+}
+
+// Whether the model allows all of these steps in some order, and then shows this.
+fn Model.can_reach(self, shown: Shown, steps: List<Step>) -> Bool {
+  if steps.is_empty() { return @shown() == shown }
+  for i, step in steps {
+    var next = copy self, rest = copy steps
+    _ = rest.remove(i)
+    if next.apply(step) and next.can_reach(shown, rest) { return true }
+  }
+
+  false
 }

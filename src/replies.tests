@@ -1,3 +1,4 @@
+import sim
 import tasks
 import extra/data_table
 import server/scenarios { kill, start }
@@ -61,8 +62,10 @@ test "only an expert sends an answer, and not to their own question" with scenar
   })
 }
 
-test "of two experts who send the same answer at once, one is told that it's been sent"
-    with scenarios {
+// Each seed runs the tasks in other orders. Without one, a scene only gets about ten.
+test "of two experts who send the same answer at once, one is told that it's been sent" (
+  _order: sim.Seed,
+) with scenarios {
   play(() => {
     club = new_club()
     experts = [copy club.eve, invited("fay", :expert).0]
@@ -92,8 +95,9 @@ test "a new answer is saved and sent once, even if the server crashes or its dis
   })
 }
 
-test "if a swap, a close and an answer race, nothing is sent after either of the others"
-    with scenarios {
+test "if a swap, a close and an answer race, nothing is sent after either of the others" (
+  _order: sim.Seed,
+) with scenarios {
   play(() => {
     club = new_club()
     (id, answer) = (club.ask("Misfire"), club.write("Coil", club.series.ke, 0, none))
