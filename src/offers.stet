@@ -65,8 +65,6 @@ pub fn offers(
   stamps = car.car.stamps
   var found = List<Offer>()
   for topic in topics {
-    invariant every offer in found { offer.is_true_to(db) }
-
     for id, answer in fitting(db, topic, stamps) {
       invariant every offer in found { offer.is_true_to(db) }
 

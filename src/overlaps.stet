@@ -134,7 +134,6 @@ export query flagged(user: User, db: State) -> Flagged {
   var found = Flagged { first: [], count: 0 }
   shelves = answers.shelves(db)
   for done, shelf in shelves {
-    invariant found.is_sound(db)
     invariant every i in 0..done { found.covers_all(db, shelves[i]) }
 
     found.add_shelf(db, shelf)
@@ -148,7 +147,6 @@ fn Flagged.add_shelf(edit self, db: State, shelf: [Filed]) {
   claim @is_sound(db) and @keeps(old self) and @covers_all(db, shelf)
 
   for i, one in shelf {
-    invariant @is_sound(db) and @keeps(old self)
     invariant every a in 0..i {
       every b in a + 1..shelf.size { @covers_pair(db, shelf[a], shelf[b]) }
     }
