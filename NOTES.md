@@ -17,6 +17,10 @@ The brief is silent on these. Each says what the app does today.
 - **Do answers about different assemblies overlap?** No. One that goes by the chassis and one that goes
   by the engine have no numbers in common, so they aren't flagged. If both fit a car, its expert is
   offered both together.
+- **Does withdrawing an answer and putting it back count as changing it?** No. Its advice is the same,
+  so an expert's word that it and another are both right still stands.
+- **May two people have the same name?** Yes. Members choose their own, and what's written is signed by
+  an account. Only an expert's account can send an answer or write in someone else's question.
 - **Who counts as a member?** Anyone who confirms an email address. To admit people by invitation
   only, change share/joining.stet.
 
@@ -48,7 +52,7 @@ The brief is silent on these. Each says what the app does today.
 ### Changes
 9. Only its owner changes a car or its numbers, or asks about it.
 10. Only experts write, revise or withdraw answers, settle overlaps, or change the number series.
-11. Only the asker closes or reopens a question, or reports that an answer didn't fit.
+11. Only the asker closes or reopens a question, or says that an answer solved it or didn't fit.
 12. No answer is sent to a closed question.
 13. Nobody writes in someone else's name, and nothing that was said in a question is rewritten.
 

@@ -17,26 +17,44 @@ invite an expert under People. The expert then lists the club's number series, a
     stet accept               # records the saved types, after they change
 
 ## What's proved
-The proofs assume that Stet's store and sign-in work as documented. Nothing about the page is proved.
+The proofs assume that Stet's store and sign-in work as documented, and say nothing of a call that
+panics. They end at what the server saves or replies, so nothing about the page is proved. The numbers
+are those of the rules in NOTES.md.
 
-| Proved | Only tested |
-|-|-|
-| An answer fits a car exactly when the assembly that it names has a known number, in its series and within its range. | That what's typed is what's saved. |
-| The search for offers finds every current answer on a topic that fits a car's numbers, and no other. | That it's given the asker's car, and that its results are shown, less those already sent. |
-| No mutation sends an answer unless an expert does so, the answer is current, it fits the car as that is then, and the question is open. | That a fitting answer can be sent, and the warning when one stops fitting. |
-| Fitting an engine or an axle replaces that number, and leaves the other two alone. | Saving the swap, its date, its history, and undoing it. |
-| Two current answers on one topic and assembly that fit the same car count as flagged, unless they were settled at their present revisions. Any change to the advice raises its revision. | Finding and listing those pairs, and that other pairs aren't flagged. |
-| A car, a question, its thread or a report opens only for its owner or an expert. Apart from the rules, which show nothing, the one other way to read a car gives nothing unless it's listed, and then nothing of its last three digits, notes or swaps. | That nothing leaks by a count, an index or a refusal. Scenes are played twice with different secrets, and outsiders' replies are compared. |
-| Only its owner changes a car or asks about it. Only the asker closes or reopens a question, or reports a misfit. Only experts change answers and series, settle overlaps and review reports. Nobody writes in another's name, or rewrites a thread. | That each of them can do these things, and is told why when they can't. |
+| Rules | Proved | Only tested |
+|-|-|-|
+| 1, 2 | An answer fits a car exactly when the assembly that it names has a known number, in its series and within its range. | |
+| 3 | Adding a car saves the numbers that were given. Correcting or swapping one replaces it, even with an unknown one, and leaves the other two and every other car alone. A swap adds the old one to the history, and undoing puts the latest back. | That a correction is the one that was typed, the limits on a swap's date, that undoing shortens the history, and that an owner's correction or swap is accepted. |
+| 1–4 | An expert is offered exactly the current answers on the question's topic that fit the asker's car as it's saved now, less those already sent. A car's page gets exactly the current answers that fit it. Each comes with its own saved text and range. A thread or an answer's page only says that an answer holds for a car if it does. | Their order, the queue's count of offers, the count of those held back, and that an answer's page lists all of the reader's cars. |
+| 1, 4, 12 | No mutation sends an answer unless an expert other than the asker does so, the answer is current, it fits the car as that is then, and the question is open. One from the library that meets all that is accepted, unless it's been sent already or has changed since the expert saw it. | That an accepted answer appears in the thread, and that a newly written one is accepted. |
+| 5 | No mutation gives an answer a series of another assembly, or one that isn't listed, and none removes a series. | That the text and range that are typed are the ones saved. |
+| 6 | An offer and an answer's page flag exactly the current answers on one topic whose ranges share a number, unless the pair was settled at its present revisions. The review screen lists only such pairs, and all of them unless its list of 20 is full. A revision goes up whenever the advice changes, and otherwise stays. A pair can only be settled at the revisions that it has. | The number of flagged pairs, that none is listed twice, and the marks in the library's table. |
+| 7 | No query's reply or refusal to anyone but the owner and the experts depends on a car's numbers, notes or swaps, beyond the series and thousands of a listed car's present numbers. No index of the private rows holds a number. Adding a car refuses nothing but a wrong series. | That the other mutations, and a refusal by a rule, give nothing away. That no reply depends on the number that a report keeps. |
+| 7, 8 | A car, a question, a post or a report opens only for its owner or an expert. The only other ways to read one are a listed car's masked glimpse, the indexes and the rules. A member's list of questions and their badges have only their own, and the experts' queries tell nobody else anything. | That nothing else gives away that a question was asked, or how it went. Scenes are played twice with different secrets, and outsiders' replies are compared. |
+| 9–11 | Only its owner changes a car or asks about it. Only experts change answers and series, settle overlaps and review reports. Only the asker closes or reopens a question, credits an answer or reports a misfit, and only they can add a post that says so. | That each of them can do these things, and is told why when they can't. |
+| 13 | An answer, a revision, a post, an agreement and a review each carry the account and the time of the change that made them. Withdrawing an answer or putting it back leaves its signatures alone. A question's words and its posts are never rewritten. | That the right name is shown for each account. |
 
-Mail, accounts and roles, the chart, and what happens with stale screens, races, lost replies and
-restarts are only tested. Nothing stops an owner or an expert from typing a number where others can
-read it, beyond one check on an answer that's written for a question.
+The proofs of rule 7 cover the queries that src/privacy.stet lists, which today is every one that takes
+the State. They don't hide that a car exists, or how long a reply takes. The rules about changes are
+proved for this build's mutations, and not for rows that an earlier build saved. The review screen's
+proof relies on each answer's series being listed, as rule 5 keeps it.
+
+Three things are checked at run time: a range doesn't end before it starts, a number has up to nine
+digits, and only an admin sets someone else's name.
+
+That visitors see nothing, mail, accounts and roles, the chart, and what happens with stale screens,
+races, lost replies and restarts are only tested. src/model.tests compares the server with a plain model,
+both step by step and in races. Nothing stops an owner or an expert from typing a number where others
+can read it, beyond one tested check on an answer that's written for a question.
+
+The access test prints two "Not tested" notes, since the header's badges and an answer's track record are
+only counts, with no name in them for it to follow. What they tell a member is proved instead.
 
 ## Reading the code
 Start with share/matching.stet, which decides what fits. src/state.stet has the saved data,
-src/rules.stet the rules for changing it, and src/access.stet who may see what. The rest of src/ is one
-file for each feature, with its tests beside it, and site/src/ has the screens.
+src/rules.stet the rules for changing it, and src/access.stet who may see what. src/privacy.stet and the two
+files of facts are only for proofs. The rest of src/ is one file for each feature, with its tests beside
+it, and site/src/ has the screens.
 
 The page uses Stet's data table, dialogs, menus, tabs, toasts and icons. It leaves out the combobox,
 since a club's series and topics fit in a plain select, the range slider, since a range has to be exact,

@@ -1,6 +1,7 @@
 // Proofs that a car's numbers stay with its owner and the experts. Nothing calls this code. Each
 // `pub` function does something twice, with a secret changed in between, and is proved to find no
-// difference. Add each new query that takes the State.
+// difference. Add each new query that takes the State. One function for them all is too slow to
+// prove.
 import extra/data_table
 import server/backend { User }
 import server/private_rows { Private }
@@ -169,7 +170,7 @@ pub fn the_badges_tell_nothing(db: State, user: User, guess: Guess) -> ProofOnly
 }
 
 // The access test can't judge a reply that's only counts, so this covers other people's questions
-// and reports too.
+// and reports too. The two States may differ in anything but the user's own questions.
 pub fn the_badges_only_count_ones_own(db: State, other: State, user: User) -> ProofOnly<Bool>
     fails nothing {
   proved require every id: Text {

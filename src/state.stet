@@ -183,7 +183,6 @@ pub type State {
 
   // By question and id.
   pub posts: store.Table<(Text, Text), Private<Post>, store.InMemory, PostIndexes> = store.Table(),
-  // by question and answer
 
   // By question and answer.
   pub reports: store.Table<(Text, Text), Private<Report>, store.InMemory, ReportIndexes> =
