@@ -79,3 +79,13 @@ test "an answer is dated by its last revision" with scenarios, test_tabs {
     expect tab.texts(css("tbody td:last-child")) == ["Mar 1, 2027", "Mar 2, 2027"]
   })
 }
+
+test "a search that's longer than anyone would type is refused" with scenarios {
+  play(() => {
+    ann = new_club().ann
+    long = List.filled_by(4_000, i => "topic:{i}").join(",")
+    for query in [Query { search: long }, Query { filter: long }, Query { sort: long }] {
+      expect ann.send(Server.library.search(query)) fails e and e.message.contains("too long")
+    }
+  })
+}
