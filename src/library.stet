@@ -1,4 +1,5 @@
 // The library of answers, for any member to search.
+import calls
 import fields
 import text_search
 import unicode
@@ -27,6 +28,7 @@ pub LibraryRow is fields.Fields
 
 // Only experts see withdrawn answers here, since they can put one back.
 export query search(user: User, db: State, query: Query) -> ServerPage<LibraryRow> {
+  check_length(query)
   (words, topics, series_ids) =
     (query.search_words(), query.filter_values("topic"), query.filter_values("holds_for"))
 
@@ -51,6 +53,14 @@ export query search(user: User, db: State, query: Query) -> ServerPage<LibraryRo
   }
 
   page
+}
+
+// The time to read a Query grows with the square of its length. The filter has room for every topic
+// and 400 series.
+fn check_length(query: Query) {
+  if query.search.char_count() > 300 or query.filter.size > 20_000 or query.sort.size > 100 {
+    fail calls.invalid("That search is too long.")
+  }
 }
 
 // Just enough of an answer to draw its range.

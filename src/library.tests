@@ -89,3 +89,17 @@ test "a search that's longer than anyone would type is refused" with scenarios {
     }
   })
 }
+
+test "the longest summary can be searched for, with every topic and 400 series ticked"
+    with scenarios {
+  play(() => {
+    club = new_club()
+    title = "Zündung ".repeat(15)
+    _ = club.write(title, club.series.ke, 1, none)
+    topics = Topic.all.map(topic => "topic:{topic.name}")
+    others = List.filled_by(399, i => "holds_for:{i.zero_pad(club.series.ke.size)}")
+    filter = (topics + others + ["holds_for:{club.series.ke}"]).join(",")
+    query = Query { search: title, filter, sort: "-holds_for" }
+    expect club.ann.send(Server.library.search(query)).total == 1
+  })
+}
