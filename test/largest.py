@@ -5,6 +5,7 @@ import http.client, json, os, re, subprocess, time, uuid
 
 PASSWORD = "a-password"
 SECONDS_FOR_A_REPLY = 10  # The slowest takes well under one.
+MOST_TRIES = 12_000  # This many of the longest questions don't fit in a request's memory.
 
 
 class Client:
@@ -85,6 +86,79 @@ def send_the_longest_texts(member):
             assert status in (200, 400, 404), (export, status, result)
 
 
+def longest(characters):
+    return "\N{AUTOMOBILE}" * characters
+
+
+def stamp(number):
+    return {"series_id": None, "number": number, "note": longest(300)}
+
+
+def new_car(member):
+    description = {"model": longest(80), "nickname": longest(40), "is_listed": True}
+    stamps = {assembly: stamp(0) for assembly in ["chassis", "engine", "axle"]}
+    return member.post("cars/add", car={"description": description, "stamps": stamps})
+
+
+def new_question(member, car_id):
+    asked = {"car_id": car_id, "topic": "fuel", "title": longest(120), "details": longest(6000)}
+    return member.post("questions/ask", asked=asked)
+
+
+# Each way in which a member can add to what's saved. It's given their car, twenty questions about
+# it and how many times it has been used, and returns the reply.
+
+
+def ask(member, car_id, _question_ids, _i):
+    return new_question(member, car_id)
+
+
+def add_a_car(member, _car_id, _question_ids, _i):
+    return new_car(member)
+
+
+def swap(member, car_id, _question_ids, i):
+    seen = member.send("cars/one", id=car_id)
+    return member.post("swaps/record", seen=seen, assembly="engine", swap={"fitted": stamp(i)})
+
+
+def write_in_one(member, _car_id, question_ids, _i):
+    return member.post("questions/say", id=question_ids[0], text=longest(6000))
+
+
+def write_in_all(member, _car_id, question_ids, i):
+    return member.post("questions/say", id=question_ids[i % len(question_ids)], text=longest(6000))
+
+
+def close_and_reopen(member, _car_id, question_ids, i):
+    member.send("questions/close", seen={"id": question_ids[0], "post_count": 2 * i})
+    return member.post("questions/reopen", seen={"id": question_ids[0], "post_count": 2 * i + 1})
+
+
+def renumber(member, car_id, _question_ids, i):
+    change = {"was": stamp(i), "now": stamp(i + 1)}
+    return member.post("cars/correct", id=car_id, assembly="engine", change=change)
+
+
+# A new member does one thing until they're stopped. The experts' screens then have to open.
+def flood(expert, add):
+    member = invited(add.__name__, "member")
+    car_id = new_car(member)[1]
+    question_ids = [new_question(member, car_id)[1] for _ in range(20)]
+    for i in range(MOST_TRIES):
+        status, result = add(member, car_id, question_ids, i)
+        if status != 200:
+            break
+
+    expert.send("desk/to_do")
+    for tab in ["waiting", "replied", "closed"]:
+        expert.send("desk/queue", status=tab)
+    expert.send("threads/one", id=question_ids[0])
+    expert.send("register/list")
+    assert status == 409, (add.__name__, status, result)
+    member.send("cars/remove", seen=member.send("cars/one", id=car_id))
+
+
 settings = {"ADMIN_EMAIL": "admin@example.com", "ADMIN_PASSWORD": PASSWORD, "SMTP": "log"}
 server = subprocess.Popen(
     [os.environ["PROGRAM"]],
@@ -95,6 +169,9 @@ server = subprocess.Popen(
 try:
     wait_for_log("listening on")
     send_the_longest_texts(invited("mal", "member"))
+    eve = invited("eve", "expert")
+    for way in [ask, add_a_car, swap, write_in_one, write_in_all, close_and_reopen, renumber]:
+        flood(eve, way)
 finally:
     server.kill()
     server.wait()
