@@ -118,9 +118,10 @@ pub fn own_questions(db: State, user: User) -> List<OpenQuestion> {
   db.questions.all_with_key(it => it.asker, user.id).keys().map(id => question(db, user, id))
 }
 
-pub fn questions_with(db: State, user: User, status: Status) -> List<OpenQuestion> {
+// The whole club's questions may not fit in one request's memory, so open them one at a time.
+pub fn question_ids_with(db: State, user: User, status: Status) -> List<Text> {
   experts_only(user)
-  db.questions.all_with_key(it => it.status, status.name).keys().map(id => question(db, user, id))
+  db.questions.all_with_key(it => it.status, status.name).keys()
 }
 
 // A question's posts with their ids, oldest first.

@@ -1,3 +1,4 @@
+import tasks
 import test_tabs
 import server/scenarios
 import ./cars
@@ -56,5 +57,30 @@ test "an asker can't add to a question that has 200 posts, but can get a reply a
     club.eve.send(Server.questions.say(id, "Try the coil."))
     club.close(id)
     club.swap_engine(stamp(club.series.me, 1))
+  })
+}
+
+test "a member's questions can have 3,000 posts in all" with scenarios {
+  set_time_limit(2m)
+  play(() => {
+    club = new_club()
+    ids = List.filled_by(100, _ => club.ask("Misfire"))
+    for i in 0..30 { club.swap_engine(stamp(club.series.ke, i)) }
+    expect club.ann.send(Server.questions.say(ids[0], "Well?")) fails e
+      and e.message.contains("hold as much")
+    club.eve.send(Server.questions.say(ids[0], "Try the coil."))
+    for id in ids { club.close(id) }
+    club.swap_engine(stamp(club.series.me, 1))
+  })
+}
+
+test "of the calls that race for a member's last place, one gets it" with scenarios {
+  set_time_limit(2m)
+  play(() => {
+    club = new_club()
+    adding = Server.cars.add(new_tourer(club.series, none))
+    for _ in 1..199 { _ = club.ann.send(adding) }
+    statuses = tasks.map_index(3, _ => club.ann.post_call(adding).status())
+    expect statuses.sorted() == [200, 409, 409]
   })
 }

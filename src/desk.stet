@@ -17,12 +17,15 @@ pub data ToDo { replies: Int, questions: Int = 0, reviews: Int = 0 }
 
 // Whoever has waited longest comes first. Of the others, it's the latest.
 export query queue(user: User, db: State, status: Status) -> List<QueueRow> {
-  found = access.questions_with(db, user, status).sorted_by(it => it.question.since)
-  rows = found.map(it => QueueRow {
-    question: threads.summary(db, user, it),
-    offer_count: offer_count(db, user, it),
+  var rows = access.question_ids_with(db, user, status).map(id => {
+    found = access.question(db, user, id)
+    QueueRow {
+      question: threads.summary(db, user, found),
+      offer_count: offer_count(db, user, found),
+    }
   })
 
+  rows.sort_by(row => row.question.since)
   if status is :waiting { rows } else { rows.reversed() }
 }
 
@@ -38,7 +41,7 @@ export query to_do(user: User, db: State) -> ToDo {
   if not access.is_expert(user) { return ToDo { replies } }
   ToDo {
     replies,
-    questions: access.questions_with(db, user, :waiting).size,
+    questions: access.question_ids_with(db, user, :waiting).size,
     reviews: overlaps.flagged(user, db).count + access.unreviewed_reports(db, user).size,
   }
 }

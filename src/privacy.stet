@@ -247,7 +247,7 @@ pub fn a_question_isnt_indexed_by_its_words(
   keys_agree(keys, id, Private(owner_id, one), Private(owner_id, alike))
 }
 
-pub fn a_post_is_only_indexed_by_the_answer_it_sends(
+pub fn a_post_is_only_indexed_by_its_asker_and_the_answer_it_sends(
   keys: PostIndexes,
   key: (Text, Text),
   owner_id: Str,

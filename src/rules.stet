@@ -111,6 +111,37 @@ pub State is saved_state.Stored {
       reports_are_their_askers(before, after, signed(tx), is_expert),
     )
     proved require kept_reports
+
+    // An honest call can reach a limit in allowances.stet, so these tell the member what to do.
+    tx.guard_rule(
+      "a member's cars are limited",
+      has_room_for_cars(before, after),
+      message: "You have as many cars as one member can. Remove one to make room.",
+    )
+
+    tx.guard_rule(
+      "a car's swaps are limited",
+      has_room_for_swaps(before, after),
+      message: "This car has as many swaps as its history can hold. Correct the number instead.",
+    )
+
+    tx.guard_rule(
+      "a member's questions are limited",
+      has_room_for_questions(before, after),
+      message: "You've asked as many questions as one member can. Removing a car deletes those about it.",
+    )
+
+    tx.guard_rule(
+      "a question's posts are limited",
+      has_room_in_question(before, after),
+      message: "One of your questions is full. Close it, and ask a new one if you need to.",
+    )
+
+    tx.guard_rule(
+      "a member's posts are limited",
+      has_room_for_posts(before, after),
+      message: "Your questions hold as much as one member's can. Close them to change a car's numbers, or remove a car to make room.",
+    )
   }
 }
 

@@ -1,5 +1,5 @@
 // What the server saves. rules.stet has the rules that every change to it has to follow.
-part loop_facts, rules, saved_facts
+part allowances, loop_facts, rules, saved_facts
 
 import time
 import server/members
@@ -143,10 +143,14 @@ pub type Event =
 // One thing that happened to a question after it was asked.
 pub data Post { signed: Signed, event: Event }
 
-pub data PostIndexes { answer: store.Index<Text> }  // by the answer that was sent
+pub data PostIndexes {
+  asker: store.Index<Text>,
+  answer: store.Index<Text>,  // by the answer that was sent
+}
 
 pub PostIndexes is store.Indexes<(Text, Text), Private<Post>> {
   fn add_keys(edit self, _key: (Text, Text), post: Private<Post>) {
+    @asker.add(post.owner)
     if post.read_for_index(@answer).event is :answer(sent) { @answer.add(sent.answer_id) }
   }
 }
