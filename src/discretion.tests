@@ -1,3 +1,4 @@
+import calls { Edit }
 import server/scenarios
 import ./club { new_club, stamp, writing }
 import ./main { play }
@@ -42,5 +43,30 @@ test "nor can it give away the number of an engine or an axle that was taken out
       expect club.eve.send(Server.replies.write_unsent(id, text)) fails e
         and e.message.contains(why)
     }
+  })
+}
+
+test "nor can a revision, after the member has reported that it didn't fit" with scenarios {
+  play(() => {
+    club = new_club()
+    (id, coil) = (club.ask("Misfire"), club.write("Coil", club.series.ke, 12000, 13000))
+    club.send(id, coil)
+    club.report(id, coil)
+    saved = club.eve.send(Server.answers.one(coil)).writing
+    revised = Writing { ..saved, body: "It didn't suit KE 12345." }
+    expect club.eve.send(Server.answers.revise(coil, Edit.of(saved, revised))) fails e
+      and e.message.contains("engine number")
+    expect club.revise_range(coil, 12345, 12345) fails e and e.message.contains("A range of just")
+  })
+}
+
+test "nor can it have the number with a comma, or a short one after its prefix" with scenarios {
+  play(() => {
+    club = new_club()
+    id = club.ask("Misfire")
+    club.swap(:axle, stamp(club.series.ba, 77))
+    text = writing(each("On KE 12,345", "With axle BA 77"), club.series.ke, 1, none)
+    expect club.eve.send(Server.replies.write_and_send(id, text)) fails e
+      and e.message.contains("number, and every member can read")
   })
 }
