@@ -1,6 +1,7 @@
 import calls { Edit }
 import server/scenarios
-import ./club { new_club, stamp, writing }
+import ./cars
+import ./club { Club, new_club, stamp, writing }
 import ./main { play }
 import ./replies
 
@@ -69,4 +70,94 @@ test "nor can it have the number with a comma, or a short one after its prefix" 
     expect club.eve.send(Server.replies.write_and_send(id, text)) fails e
       and e.message.contains("number, and every member can read")
   })
+}
+
+// ## Every way at once
+
+type Route = write_and_send | write_unsent | revise | revise_while_withdrawn
+type Place = in_the_car | swapped_out | only_in_a_report
+type Secret = Int where 1 <= it <= 999_999_997
+
+type Form = text(lead: Lead, grouping: Grouping, is_in_title: Bool) | range
+
+table Lead | text: Str {
+  bare     | "no. "
+  spaced   | "KE "
+  joined   | "KE"
+  hyphen   | "KE-"
+  padded   | "KE 00"
+}
+
+table Grouping | mark: Str {
+  plain        | ""
+  commas       | ","
+  dots         | "."
+  spaces       | " "
+}
+
+test "whichever way an expert saves an answer for a car, it's refused just if it has the car's number" (
+  route: Route,
+  place: Place,
+  number: Secret,
+  form: Form,
+) with scenarios {
+  set_time_limit(2m)
+  play(() => {
+    club = new_club()
+    renumber(club, :chassis, Stamp {})
+    renumber(club, :engine, stamp(club.series.ke, number))
+    (id, coil) = (club.ask("Misfire"), club.write("Coil", club.series.ke, 0, none))
+    club.send(id, coil)
+    match place {
+      :in_the_car => {}
+      :swapped_out => club.swap_engine(stamp(club.series.ke, number + 2))
+      :only_in_a_report => {
+        club.report(id, coil)
+        renumber(club, :engine, stamp(club.series.ke, number + 2))
+      }
+    }
+
+    if route is :revise_while_withdrawn { club.withdraw(coil) }
+    (telling, harmless) = match form {
+      :text(lead, grouping, is_in_title) => (
+        quoting(club, number, lead, grouping, is_in_title),
+        quoting(club, number + 1, lead, grouping, is_in_title),
+      )
+      :range => (
+        writing("Shims", club.series.ke, number, number),
+        writing("Shims", club.series.ke, number, number + 2),
+      )
+    }
+
+    // A short number with no prefix is ordinary advice, as in "12 volts".
+    if number < 1000 and form is :text(:bare, _, _) {
+      save(club, route, id, coil, telling)
+    } else {
+      expect save(club, route, id, coil, telling) fails e and e.message.contains("every member")
+    }
+
+    save(club, route, id, coil, harmless)
+  })
+}
+
+fn renumber(club: Club, assembly: Assembly, corrected: Stamp) {
+  was = club.seen_tourer().value.markings[Int(assembly)].stamp
+  _ = club.ann.send(Server.cars.correct(club.tourer, assembly, Edit.of(was, corrected)))
+}
+
+fn quoting(club: Club, number: Int, lead: Lead, grouping: Grouping, is_in_title: Bool) -> Writing {
+  text: Text = "Not on {lead.text}{number.with_commas().replace(",", grouping.mark)}, though."
+  plain = writing("Shims", club.series.ke, 0, none)
+  if is_in_title { Writing { ..plain, title: text } } else { Writing { ..plain, body: text } }
+}
+
+fn save(club: Club, route: Route, question_id: Str, answer_id: Str, text: Writing) {
+  match route {
+    :write_and_send => club.eve.send(Server.replies.write_and_send(question_id, text))
+    :write_unsent => club.eve.send(Server.replies.write_unsent(question_id, text))
+    :revise | :revise_while_withdrawn => {
+      saved = club.eve.send(Server.answers.one(answer_id)).writing
+      _ = club.eve.send(Server.answers.revise(answer_id, Edit.of(saved, text)))
+    }
+  }
 }
