@@ -146,6 +146,12 @@ pub fn report(db: State, user: User, question_id: Str, answer_id: Str) -> OpenRe
   OpenReport { question_id, answer_id, asker_id: stored.owner, report: try open(user, stored) }
 }
 
+pub fn reports_about(db: State, user: User, car_id: Str) -> List<Report> {
+  question_ids = db.questions.all_with_key(it => it.car, car_id).keys()
+  keys = question_ids.flat_map(id => db.reports.all().under(id).keys())
+  keys.filter_map(key => report(db, user, key.0, key.1)?.report)
+}
+
 pub fn unreviewed_reports(db: State, user: User) -> List<OpenReport> {
   experts_only(user)
   db.reports.all_by(it => it.unreviewed).keys().filter_map(key => report(db, user, key.0, key.1))

@@ -6,6 +6,7 @@ import ../share/serials { Range }
 import ../share/topics { Topic }
 import ./access
 import ./account
+import ./discretion
 import ./notices
 import ./series { ListedSeries }
 import ./state { Advice, Answer, Body, State, Title }
@@ -148,6 +149,7 @@ export mutation revise(
   saved = find(db, id).answer
   writing = change.over(writing_of(saved.advice))
   advice = advice_from(db, writing)
+  discretion.check_revision(db, user, id, writing_of(saved.advice), writing)
 
   // Members are told of each revision, so saving the form as it was mustn't make one.
   if advice != saved.advice {

@@ -1,41 +1,89 @@
 // An answer goes in the library, where every member can read it. This catches an expert who is
-// about to copy the asker's number into one. It can't catch a number that's written some other way.
+// about to copy an asker's number into one. It can't catch a number that's written some other way.
 import calls
-import ../share/serials { Assembly, Stamp }
+import server/backend { User }
+import ../share/serials { Assembly, Range }
+import ./access
 import ./answers { Writing }
-import ./state { Car }
+import ./cars { Marking }
+import ./state { State }
 
-// Shorter numbers turn up in ordinary advice, as in "12 volts" or "every 500 miles".
+// Shorter numbers turn up in ordinary advice, as in "12 volts", so they only count after a prefix.
 const least_telling_number = 1000
 
-// The numbers that were swapped out are as private as the present ones.
-pub fn check_keeps_secret(writing: Writing, car: Car) {
-  for assembly in Assembly.all { check_stamp(writing, assembly, car.stamps.on(assembly)) }
-  for swap in car.swaps { check_stamp(writing, swap.assembly, swap.removed) }
+const zeros = ascii_set("0")
+const after_a_prefix = ascii_set(" -/.")
+
+pub fn check_new_answer(db: State, user: User, car_id: Str, writing: Writing) {
+  for marking in markings_of(db, user, car_id) { check(marking, "this car's", none, writing) }
 }
 
-fn check_stamp(writing: Writing, assembly: Assembly, stamp: Stamp) {
-  number = stamp.number else return
-  if number >= least_telling_number and quotes("{writing.title} {writing.body}", number) {
-    fail calls.invalid(
-      "That quotes this car's {assembly.name} number, and every member can read the library. Please leave it out."
-    )
-  }
-
-  if stamp.series_id == writing.series_id
-      and writing.range.first == number
-      and writing.range.last == number {
-    fail calls.invalid(
-      "A range of just this car's number would show it to every member. If the advice is only for this car, send a message instead."
-    )
+// A revision is checked against every car that the answer has been sent to.
+pub fn check_revision(db: State, user: User, answer_id: Str, was: Writing, now: Writing) {
+  posts = db.posts.all_with_key(it => it.answer, answer_id).keys()
+  for car_id in Set.of(posts.map(key => access.question(db, user, key.0).question.car_id)) {
+    for marking in markings_of(db, user, car_id) { check(marking, "an asker's", was, now) }
   }
 }
 
-// Whether the number is in the text by itself, and not as part of a longer one.
-fn quotes(text: Str, number: Int) -> Bool {
-  only_digits = text.bytes.map(byte => if byte.is_digit() { byte } else { ' ' })
-  only_digits.words().list().any(run => run.utf8()?.to_int() == number)
+// All that an expert can see of a car's numbers. A report keeps one even after it's been corrected.
+fn markings_of(db: State, user: User, car_id: Str) -> List<Marking> {
+  car = access.car(db, user, car_id).car
+  Assembly.all.map(assembly => cars.marking(db, assembly, car.stamps.on(assembly)))
+    + car.swaps.map(swap => cars.marking(db, swap.assembly, swap.removed))
+    + access.reports_about(db, user, car_id).map(it => cars.marking(db, it.assembly, it.stamp))
 }
 
-expect quotes("On KE12345, use a shim.", 12345) and quotes("No. 012345", 12345)
-expect not quotes("Part 123456 or 1234", 12345)
+// What the answer already said is let through, or "3000 rpm" would keep it from being revised once
+// it had been sent to chassis 3000.
+fn check(marking: Marking, whose: Str, was: Writing?, now: Writing) {
+  if quotes(now, marking) and not (was is some(earlier) and quotes(earlier, marking)) {
+    fail calls.invalid(
+      "That quotes {whose} {marking.assembly.name} number, and every member can read the library. Please leave it out."
+    )
+  }
+
+  if singles_out(now, marking) and not (was is some(earlier) and singles_out(earlier, marking)) {
+    fail calls.invalid(
+      "A range of just {whose} number would show it to every member. If the advice is only for that car, send a message instead."
+    )
+  }
+}
+
+fn singles_out(writing: Writing, marking: Marking) -> Bool {
+  number = marking.stamp.number else return false
+  marking.stamp.series_id == writing.series_id
+    and writing.range == Range { first: number, last: number }
+}
+
+fn quotes(writing: Writing, marking: Marking) -> Bool {
+  number = marking.stamp.number else return false
+  has_number("{writing.title}\n{writing.body}", marking.series?.prefix.trim() else "", number)
+}
+
+// Whether the number is in the text, and not as part of a longer one.
+fn has_number(text: Str, prefix: Str, number: Int) -> Bool {
+  for mark in ["", ",", ".", " "] {
+    parts = text.split_text(number.with_commas().replace(",", mark))
+    for i in 1..parts.size {
+      if is_digit(parts[i].bytes.first()) { continue }
+      before = parts[i - 1].trim_end_chars(zeros)
+      if ends_with_prefix(parts[i - 1], prefix) or ends_with_prefix(before, prefix) { return true }
+      if number >= least_telling_number and not is_digit(before.bytes.last()) { return true }
+    }
+  }
+
+  false
+}
+
+fn ends_with_prefix(text: Str, prefix: Str) -> Bool {
+  letters = prefix.trim_end_chars(after_a_prefix)
+  not letters.is_empty() and text.trim_end_chars(after_a_prefix).ends_with(letters)
+}
+
+fn is_digit(byte: u8?) -> Bool { byte is some(found) and found.is_digit() }
+
+expect has_number("On KE12345, use a shim.", "", 12345) and has_number("No. 012345", "", 12345)
+expect not has_number("Part 123456, 912345 or 1234", "KE", 12345)
+expect has_number("Stamped B212345", "B2", 12345) and has_number("On A/77", "A/", 77)
+expect not has_number("Fit a 12 volt coil", "A", 12)

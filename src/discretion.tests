@@ -1,6 +1,6 @@
 import calls { Edit }
 import server/scenarios
-import ./cars
+import ../share/serials { Stamp }
 import ./club { Club, new_club, stamp, writing }
 import ./main { play }
 import ./replies
@@ -69,6 +69,17 @@ test "nor can it have the number with a comma, or a short one after its prefix" 
     text = writing(each("On KE 12,345", "With axle BA 77"), club.series.ke, 1, none)
     expect club.eve.send(Server.replies.write_and_send(id, text)) fails e
       and e.message.contains("number, and every member can read")
+  })
+}
+
+test "an answer that happens to have an asker's number in it can still be revised" with scenarios {
+  play(() => {
+    club = new_club()
+    rpm = club.write("Timing at 4321 rpm", club.series.ke, 12345, 12345)
+    club.send(club.ask("Misfire"), rpm)
+    saved = club.eve.send(Server.answers.one(rpm)).writing
+    revised = Writing { ..saved, body: "Retard it." }
+    expect club.eve.send(Server.answers.revise(rpm, Edit.of(saved, revised))) == revised
   })
 }
 

@@ -63,7 +63,12 @@ data Shown {
 
 // ## The model
 
-data Entry { tip: Tip, is_withdrawn: Bool = false, is_reported: Bool = false }
+data Entry {
+  tip: Tip,
+  is_withdrawn: Bool = false,
+  is_reported: Bool = false,
+  blamed: Plate? = none,
+}
 
 // Ann has one car, and has asked one question about its ignition. The last plate of each assembly
 // is the one in the car.
@@ -98,9 +103,24 @@ fn Model.may_judge(self, slot: Slot) -> Bool {
   @sent.has(slot) and @holds(slot) and not @library[slot].is_reported
 }
 
+// Whether a revision would narrow an answer that Ann was sent to one of her numbers.
+fn Model.gives_away(self, slot: Slot, tip: Tip) -> Bool {
+  plates = @plates.flat_map(history => copy history) + @library.filter_map(entry => entry.blamed)
+  @sent.has(slot)
+    and plates.any(plate => is_just(tip, plate) and not is_just(@library[slot].tip, plate))
+}
+
+fn is_just(tip: Tip, plate: Plate) -> Bool {
+  plate.is_series_known
+    and plate.series == tip.series
+    and plate.number == tip.first
+    and tip.last == tip.first
+}
+
 fn Model.allows(self, step: Step) -> Bool {
   match step {
-    :correct(_) | :revise(_, _) | :set_withdrawn(_, _) => true
+    :correct(_) | :set_withdrawn(_, _) => true
+    :revise(slot, tip) => not @gives_away(slot, tip)
     :swap(plate) => plate.series.assembly is not :chassis
     :undo(assembly) => @plates[Int(assembly)].size > 1
     :settle(one, other) => @overlap(one, other)
@@ -131,6 +151,7 @@ fn Model.apply(edit self, step: Step) -> Bool {
     :send(slot) => @sent.push(slot)
     :report(slot) => {
       @library[slot].is_reported = true
+      @library[slot].blamed = @plates[Int(@library[slot].tip.series.assembly)].last()
       @is_closed = false
     }
     :solved(_) | :close => @is_closed = true

@@ -39,7 +39,7 @@ export mutation write_and_send(
   writing: Writing,
 ) {
   found = access.question_to_answer(db, user, id)
-  discretion.check_keeps_secret(writing, access.car(db, user, found.question.car_id).car)
+  discretion.check_new_answer(db, user, found.question.car_id, writing)
   answer_id = answers.write(user, edit db, edit tx, writing)
   deliver(edit db, edit tx, user, found, answers.find(db, answer_id))
 }
@@ -47,7 +47,7 @@ export mutation write_and_send(
 // For an answer that was written for a question, but turned out not to fit its car.
 export mutation write_unsent(user: User, edit db: State, edit tx: Tx, id: Text, writing: Writing) {
   found = access.question_to_answer(db, user, id)
-  discretion.check_keeps_secret(writing, access.car(db, user, found.question.car_id).car)
+  discretion.check_new_answer(db, user, found.question.car_id, writing)
   _ = answers.write(user, edit db, edit tx, writing)
 }
 
