@@ -3,6 +3,7 @@ import server/scenarios { becomes_true }
 import ./club { new_club, stamp }
 import ./main { play }
 import ./questions
+import ./feedback
 
 test "a report keeps the number that it was about, until an expert has dealt with it"
     with scenarios, test_tabs {
@@ -60,5 +61,28 @@ test "only an expert deals with a report, and not with a newer one than they rea
     club.ann.send(Server.cars.remove(club.seen_tourer()))
     expect club.eve.send(Server.reviews.unreviewed()).is_empty()
     expect club.eve.send(marking) fails e and e.message.contains("That report has gone.")
+  })
+}
+
+test "a second report doesn't take the first one out of Review" with scenarios, test_tabs {
+  play(() => {
+    club = new_club()
+    (id, coil) = (club.ask("Misfire"), club.write("Coil", club.series.ke, 0, none))
+    club.send(id, coil)
+    club.report(id, coil)
+    club.swap_engine(stamp(club.series.ke, 20000))
+    club.revise_range(coil, 1, none)
+    club.ann.send(Server.feedback.report(id, club.seen_answer(coil), "It's too wide."))
+
+    tab = club.eve.open_tab("/review")
+    expect tab.texts(css(".finding"))
+      == ["It didn't fit ann's engine, KE 12345", "It didn't fit ann's engine, KE 20000"]
+    expect tab.texts(css("blockquote")) == ["It's too long.", "It's too wide."]
+
+    // Those that have been dealt with don't come back with the next.
+    tab.click("ann's report on Coil is dealt with")
+    club.revise_range(coil, 2, none)
+    club.report(id, coil)
+    expect club.eve.open_tab("/review").texts(css("blockquote")) == ["It's too long."]
   })
 }
