@@ -112,6 +112,12 @@ pub State is saved_state.Stored {
     )
     proved require kept_reports
 
+    kept_findings = tx.keeps_rule(
+      "nothing that an asker reported is lost before an expert has dealt with it",
+      findings_wait_for_review(before, after),
+    )
+    proved require kept_findings
+
     // An honest call can reach a limit in allowances.stet, so these tell the member what to do.
     tx.guard_rule(
       "a member's cars are limited",
@@ -281,5 +287,16 @@ fn reports_are_their_askers(
       and reviewed == signature
       and stored.owner == earlier.owner
       and report == Report { ..contents(earlier), reviewed }
+  })
+}
+
+// The rule above only lets a report be removed along with its question.
+fn findings_wait_for_review(before: State, after: State) -> Bool {
+  after.reports.all_changes(before.reports, (_, was, now) => {
+    (some(stored_earlier), some(stored)) = (was, now) else return true
+    (earlier, report) = (contents(stored_earlier), contents(stored))
+    earlier.reviewed is not none
+      or report.findings() == earlier.findings()
+      or report.earlier == earlier.findings()
   })
 }

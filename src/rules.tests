@@ -317,3 +317,16 @@ test "only an expert reviews a report, in their own name, and without rewriting 
     expect (broken_from(reported, user_id, db => db.reports.put(key, report)) == "") == is_allowed
   }
 }
+
+test "a report isn't replaced before an expert has dealt with it" {
+  var reported = sample_state()
+  key = ("misfire", "gap")
+  (first, second) = (report_by("ann"), report_by("ann", reason: "Too wide."))
+  reported.reports.insert(key, first)
+  expect broken_from(reported, "ann", db => db.reports.put(key, second)).contains("is lost")
+  both = Private("ann", Report { ..contents(second), earlier: contents(first).findings() })
+  expect broken_from(reported, "ann", db => db.reports.put(key, both)) == ""
+
+  reported.reports.put(key, report_by("ann", signed_by("eve")))
+  expect broken_from(reported, "ann", db => db.reports.put(key, second)) == ""
+}

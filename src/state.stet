@@ -155,7 +155,11 @@ pub PostIndexes is store.Indexes<(Text, Text), Private<Post>> {
   }
 }
 
-// An asker's word that an answer didn't fit, with their number and its revision at the time.
+// What an asker found when they tried an answer, and their number at the time.
+pub data Finding { reason: Body, assembly: Assembly, stamp: Stamp, at: Moment }
+
+// An asker's latest word that an answer didn't fit, at this revision. `earlier` has what they found
+// with other revisions, if no expert had dealt with that yet.
 pub data Report {
   reason: Body,
   assembly: Assembly,
@@ -163,6 +167,12 @@ pub data Report {
   revision: Int,
   at: Moment,
   reviewed: Signed? = none,
+  earlier: List<Finding> = [],
+}
+
+// The oldest comes first.
+pub fn Report.findings(self) -> List<Finding> {
+  @earlier + [Finding { reason: @reason, assembly: @assembly, stamp: @stamp, at: @at }]
 }
 
 pub data ReportIndexes { unreviewed: store.Index<Text> }  // by answer
