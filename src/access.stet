@@ -6,7 +6,7 @@ import server/private_rows { Private }
 import ../share/masking { Masked, mask }
 import ../share/serials { Stamp, Stamps }
 import ./roles { Role }
-import ./state { Car, Description, Post, Question, Report, State, Status }
+import ./state { Car, Description, Finding, Post, Question, Report, State, Status }
 
 pub fn is_expert(user: User) -> Bool { roles.is_expert(user.role) }
 
@@ -146,10 +146,10 @@ pub fn report(db: State, user: User, question_id: Str, answer_id: Str) -> OpenRe
   OpenReport { question_id, answer_id, asker_id: stored.owner, report: try open(user, stored) }
 }
 
-pub fn reports_about(db: State, user: User, car_id: Str) -> List<Report> {
+pub fn findings_about(db: State, user: User, car_id: Str) -> List<Finding> {
   question_ids = db.questions.all_with_key(it => it.car, car_id).keys()
   keys = question_ids.flat_map(id => db.reports.all().under(id).keys())
-  keys.filter_map(key => report(db, user, key.0, key.1)?.report)
+  keys.filter_map(key => report(db, user, key.0, key.1)).flat_map(found => found.report.findings())
 }
 
 pub fn unreviewed_reports(db: State, user: User) -> List<OpenReport> {

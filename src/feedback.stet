@@ -8,7 +8,7 @@ import ./access { OpenQuestion }
 import ./answers { Filed, Version }
 import ./offers
 import ./questions { Progress }
-import ./state { Body, Misfit, Report, State }
+import ./state { Body, Finding, Misfit, Report, State }
 
 // Returns why the asker can't judge an answer that they were sent, or none if they can. The thread
 // asks this too, so the page offers only what the server would allow.
@@ -69,7 +69,8 @@ export mutation report(
   filed = answer_to_judge(db, user, found, answer)
   assembly = filed.answer.advice.scope.assembly
   stamp = offers.stamps_for(db, user, found).on(assembly)
-  saved = Report { reason, assembly, stamp, revision: filed.answer.revision, at: tx.now }
+  earlier = unreviewed_findings(db, user, id, filed.id)
+  saved = Report { reason, assembly, stamp, revision: filed.answer.revision, at: tx.now, earlier }
   db.reports.put((id, filed.id), Private(user.id, saved))
   questions.record(
     edit db,
@@ -78,4 +79,12 @@ export mutation report(
     :misfit(Misfit { answer_id: filed.id, reason }),
     :waiting,
   )
+}
+
+fn unreviewed_findings(db: State, asker: User, question_id: Str, answer_id: Str) -> List<Finding> {
+  if not db.reports.has((question_id, answer_id)) { return [] }
+  last = access.report(db, asker, question_id, answer_id)?.report
+    else panic("a report belongs to its question's asker")
+
+  if last.reviewed is none { last.findings() } else { [] }
 }

@@ -67,7 +67,7 @@ data Entry {
   tip: Tip,
   is_withdrawn: Bool = false,
   is_reported: Bool = false,
-  blamed: Plate? = none,
+  blamed: List<Plate> = [],
 }
 
 // Ann has one car, and has asked one question about its ignition. The last plate of each assembly
@@ -84,9 +84,13 @@ const slots: List<Slot> = [0, 1, 2]
 
 fn covers(tip: Tip, number: Int) -> Bool { tip.first <= number <= (tip.last else 3) }
 
+fn Model.plate_on(self, assembly: Assembly) -> Plate {
+  @plates[Int(assembly)].last() else panic("an assembly is never missing")
+}
+
 fn Model.holds(self, slot: Slot) -> Bool {
   Entry { tip, is_withdrawn, .. } = @library[slot]
-  plate = @plates[Int(tip.series.assembly)].last() else panic("an assembly is never missing")
+  plate = @plate_on(tip.series.assembly)
   number = plate.number else return false
   not is_withdrawn and plate.is_series_known and plate.series == tip.series and covers(tip, number)
 }
@@ -105,7 +109,7 @@ fn Model.may_judge(self, slot: Slot) -> Bool {
 
 // Whether a revision would narrow an answer that Ann was sent to one of her numbers.
 fn Model.gives_away(self, slot: Slot, tip: Tip) -> Bool {
-  plates = @plates.flat_map(history => copy history) + @library.filter_map(entry => entry.blamed)
+  plates = @plates.flat_map(history => copy history) + @library.flat_map(entry => copy entry.blamed)
   @sent.has(slot)
     and plates.any(plate => is_just(tip, plate) and not is_just(@library[slot].tip, plate))
 }
@@ -151,7 +155,8 @@ fn Model.apply(edit self, step: Step) -> Bool {
     :send(slot) => @sent.push(slot)
     :report(slot) => {
       @library[slot].is_reported = true
-      @library[slot].blamed = @plates[Int(@library[slot].tip.series.assembly)].last()
+      plate = @plate_on(@library[slot].tip.series.assembly)
+      @library[slot].blamed.push(plate)
       @is_closed = false
     }
     :solved(_) | :close => @is_closed = true

@@ -12,13 +12,14 @@ import ./state { Report, State }
 // A report as an expert saw it. A member can report an answer again once it's been revised.
 pub data ReportId { question_id: Text, answer_id: Text, revision: Int }
 
+pub data ShownFinding { marking: Marking, reason: Text, at: Moment }
+
+// `findings` has the oldest first.
 pub data ShownReport {
   id: ReportId,
   answer: ShownAnswer,
   reporter: Text,
-  marking: Marking,
-  reason: Text,
-  at: Moment,
+  findings: List<ShownFinding>,
 }
 
 // `unreviewed` counts the reports that no expert has dealt with yet.
@@ -38,7 +39,8 @@ export query record_of(user: User, db: State, answer_id: Text) -> TrackRecord? {
 
 // The oldest comes first.
 export query unreviewed(user: User, db: State) -> List<ShownReport> {
-  access.unreviewed_reports(db, user).map(found => shown(db, found)).sorted_by(report => report.at)
+  reports = access.unreviewed_reports(db, user).map(found => shown(db, found))
+  reports.sorted_by(report => report.findings[0].at)
 }
 
 fn shown(db: State, found: OpenReport) -> ShownReport {
@@ -47,9 +49,11 @@ fn shown(db: State, found: OpenReport) -> ShownReport {
     id: ReportId { question_id, answer_id, revision: report.revision },
     answer: answers.shown(db, answers.find(db, answer_id)),
     reporter: account.name_of(db, asker_id),
-    marking: cars.marking(db, report.assembly, report.stamp),
-    reason: report.reason,
-    at: report.at,
+    findings: report.findings().map(it => ShownFinding {
+      marking: cars.marking(db, it.assembly, it.stamp),
+      reason: it.reason,
+      at: it.at,
+    }),
   }
 }
 

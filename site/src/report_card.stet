@@ -19,13 +19,17 @@ pub view ReportCard(report: ShownReport) {
       }
       <span class="end"><HoldsFor series={@answer.series} range={@answer.writing.range}/></span>
     </div>
-    <p class="finding">
-      "It didn't fit {report.reporter}'s {report.marking.assembly.name}, "
-      <strong class="serial">{wording.serial(report.marking)}</strong>
-    </p>
-    <blockquote class="prose">{report.reason}</blockquote>
+    for i, finding in report.findings key i {
+      <div class="row">
+        <p class="finding">
+          "It didn't fit {report.reporter}'s {finding.marking.assembly.name}, "
+          <strong class="serial">{wording.serial(finding.marking)}</strong>
+        </p>
+        <small class="muted end"><RelativeTime at={finding.at} is_past={true}/></small>
+      </div>
+      <blockquote class="prose">{finding.reason}</blockquote>
+    }
     <div class="row">
-      <small class="muted"><RelativeTime at={report.at} is_past={true}/></small>
       <a class="button ghost end" href="/questions/{report.id.question_id}">"Open the question"</a>
       <a class="button" href="/answers/{@answer.id}/revise">"Revise the answer"</a>
       <button
