@@ -2,6 +2,7 @@ import server/scenarios { checkpoint, last_as_reply, wait }
 import ./club { new_club }
 import ./main { play }
 import ./questions
+import ./answers
 
 // Returns the text of the one mail that Ann gets after `act`, or "" if she gets none.
 fn mail_after(act: fn()) -> Text {
@@ -43,5 +44,20 @@ test "a member hears if an answer that they were sent changes, even after they'v
     expect mail_after(() => club.revise_range(coil, 1, none)).contains("has been revised")
     expect mail_after(() => club.withdraw(coil)).contains("has been withdrawn")
     expect mail_after(() => club.withdraw(coil)) == ""
+  })
+}
+
+test "a member hears of an answer that was withdrawn, mended and put back" with scenarios {
+  play(() => {
+    club = new_club()
+    (id, coil) = (club.ask("Misfire"), club.write("Coil", club.series.ke, 0, none))
+    _ = mail_after(() => club.send(id, coil))
+    _ = mail_after(() => club.withdraw(coil))
+    text = mail_after(() => {
+      club.revise_range(coil, 1, none)
+      club.eve.send(Server.answers.set_withdrawn(club.seen_answer(coil), false))
+    })
+
+    expect text.contains("has been put back")
   })
 }
