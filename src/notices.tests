@@ -1,7 +1,9 @@
 import server/scenarios { checkpoint, last_as_reply, wait }
-import ./club { new_club }
+import ./answers { Writing }
+import ./club { Club, new_club }
 import ./main { play }
 import ./questions
+import ./threads
 import ./answers
 
 // Returns the text of the one mail that Ann gets after `act`, or "" if she gets none.
@@ -60,4 +62,34 @@ test "a member hears of an answer that was withdrawn, mended and put back" with 
 
     expect text.contains("has been put back")
   })
+}
+
+type Change = revise(is_mended: Bool) | set_withdrawn(Bool)
+type Changes = List<Change> where it.size <= 8
+
+test "a member is mailed just when the advice in their thread changes" (changes: Changes)
+    with scenarios {
+  set_time_limit(2m)
+  play(() => {
+    club = new_club()
+    (id, coil) = (club.ask("Misfire"), club.write("Coil", club.series.ke, 0, none))
+    _ = mail_after(() => club.send(id, coil))
+    for change in changes {
+      was = advice_in(club, id)
+      text = mail_after(() => match change {
+        :revise(is_mended) => club.revise_range(coil, if is_mended { 1 } else { 0 }, none)
+        :set_withdrawn(is_withdrawn) =>
+          club.eve.send(Server.answers.set_withdrawn(club.seen_answer(coil), is_withdrawn))
+      })
+
+      expect text.is_empty() == (advice_in(club, id) == was)
+    }
+  })
+}
+
+// A thread leaves out the advice of an answer that's withdrawn.
+fn advice_in(club: Club, question_id: Str) -> Writing? {
+  thread = club.ann.send(Server.threads.one(question_id))
+  :answer(sent) = thread.entries[0].content else panic("an answer was sent first")
+  if sent.answer.version.is_withdrawn { none } else { sent.answer.writing }
 }
