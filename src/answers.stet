@@ -172,7 +172,7 @@ export mutation set_withdrawn(
   access.experts_only(user)
   Filed { id, answer } = as_seen(db, seen)
   db.answers.put(id, Answer { ..answer, is_withdrawn })
-  if is_withdrawn and not answer.is_withdrawn {
-    notices.tell_of_change(db, edit tx, id, :withdrawn)
+  if is_withdrawn != answer.is_withdrawn {
+    notices.tell_of_change(db, edit tx, id, if is_withdrawn { :withdrawn } else { :put_back })
   }
 }

@@ -12,6 +12,7 @@ pub table News | subject: Str {
   replied      | "An expert has replied to your question"
   revised      | "An answer that you were sent has been revised"
   withdrawn    | "An answer that you were sent has been withdrawn"
+  put_back     | "An answer that you were sent has been put back, and may have changed"
 }
 
 pub News is Json { is_saved = true }
