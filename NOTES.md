@@ -1,8 +1,26 @@
 # Notes
 
 ## Open questions
-The brief is silent on these. Each says what the app does today.
+The brief is silent on these. Each says what the app does today. The first five can let a number out,
+or keep a member from the right advice, so the owner should settle them before a release.
 
+- **Who counts as a member?** Anyone who confirms an email address. So a stranger can read the list of
+  cars with their owners' names, and can fill the desk with questions up to each account's limit. Nobody
+  else can remove those, even once the account is disabled. To admit people by invitation only, change
+  share/joining.stet.
+- **How far should the library be checked for members' numbers?** Only against the car that an answer is
+  written for, and on a revision, the cars that it was sent to. One that's written from the Library
+  isn't checked, and a range may begin or end at an asker's number, since production may have changed
+  there. With a listed car's thousands, that can give its number away. Checking against every car would
+  refuse honest answers that happen to have someone's number in them.
+- **Do answers about different assemblies overlap?** No. One that goes by the chassis and one that goes
+  by the engine have no numbers in common, so they aren't flagged, even if they contradict each other.
+  If both fit a car, its expert is offered both together, and its owner is shown both with no warning.
+- **Does a report still count once the engine or axle has been swapped?** Yes. If the new one is in the
+  range too, the answer stays marked as not fitting that car, and can't be credited or reported again in
+  that question until it's revised. The alternative is for a swap to clear the mark.
+- **Does a question go back to the desk when its only answer is withdrawn, or revised so that it doesn't
+  fit?** No. The asker is mailed and warned, and has to write if they still need help.
 - **When are two serial numbers comparable?** Factories began a new run of numbers for each model, so
   engine 12000 of one model says nothing about engine 12000 of another. The experts keep a list of
   *number series*, and a number only matches a range in its own series.
@@ -14,15 +32,14 @@ The brief is silent on these. Each says what the app does today.
   member can read, which doesn't say who asked.
 - **How much of a number may other members see?** Its series and its thousands, as in `KE 12•••`, and
   only if the owner lists the car.
-- **Do answers about different assemblies overlap?** No. One that goes by the chassis and one that goes
-  by the engine have no numbers in common, so they aren't flagged. If both fit a car, its expert is
-  offered both together.
 - **Does withdrawing an answer and putting it back count as changing it?** No. Its advice is the same,
   so an expert's word that it and another are both right still stands.
 - **May two people have the same name?** Yes. Members choose their own, and what's written is signed by
   an account. Only an expert's account can send an answer or write in someone else's question.
-- **Who counts as a member?** Anyone who confirms an email address. To admit people by invitation
-  only, change share/joining.stet.
+- **How much may one member store?** 200 cars with 50 swaps each, and 500 questions with 200 posts each
+  and 3,000 in all. A post is anything in a thread, including a note that a number has changed.
+- **Is the app used on shared computers?** It assumes not. An unsent question, message or answer stays in
+  the browser after a sign-out, for that account's next visit, and may have a number in it.
 
 ## Rules that must always hold
 
@@ -65,17 +82,23 @@ The brief is silent on these. Each says what the app does today.
 - A series can be renamed, but not removed or moved. An assembly can't have two of one name.
 - Any expert can revise, withdraw or put back any answer. None is ever deleted.
 - An expert can't answer their own question, and can move anyone else's open one to another topic.
-- An answer that's written for a question is refused if it quotes one of the car's numbers of four
-  digits or more, or if its range is just one of that car's numbers. Those that were swapped out count.
+- An answer that's written for a question is refused if it quotes one of the car's numbers, or if its
+  range is just one of them. So is a revision that adds either, for any car that was sent the answer.
+  Numbers that were swapped out count, and so do those in reports. One below 1,000 only counts as quoted
+  after its series' prefix.
 - A thread shows each answer as it's worded today. If it has been withdrawn or no longer fits the car,
   a warning takes the place of its text, and the asker can't credit it or report it.
 - A question goes back to the desk when its asker writes, reopens it or reports a misfit, or changes a
   number and has no sent answer left to try. The longest wait comes first.
 - Reporting a misfit reopens a closed question. A report stays under Review until an expert marks it as
   dealt with. The answer is still offered meanwhile, with a mark, and can be reported again once it's
-  been revised.
+  been revised. If the first report is still waiting, the two are listed and counted as one.
 - Only experts see how many questions an answer has solved, or how often it's been reported.
 - Members are also shown the answers that fit their own cars, by the same rule as the experts.
-- An asker is mailed a link when an expert replies, or when an answer that they were sent is revised or
-  withdrawn. The mail has nothing of the question in it.
+- An asker is mailed a link when an expert replies, or when an answer that they were sent is revised,
+  withdrawn or put back. A revision sends none while the answer is withdrawn. The mail has nothing of the
+  question in it.
+- At a limit on posts, an expert can still reply and the asker can still close the question. They have
+  to close it before they can change that car's numbers.
+- A search of the library can have up to 300 characters.
 - A disabled member's cars and questions stay as they were.

@@ -29,23 +29,26 @@ are those of the rules in NOTES.md.
 | 1, 4, 12 | No mutation sends an answer unless an expert other than the asker does so, the answer is current, it fits the car as that is then, and the question is open. One from the library that meets all that is accepted, unless it's been sent already or has changed since the expert saw it. | That an accepted answer appears in the thread, and that a newly written one is accepted. |
 | 5 | No mutation gives an answer a series of another assembly, or one that isn't listed, and none removes a series. | That the text and range that are typed are the ones saved. |
 | 6 | An offer and an answer's page flag exactly the current answers on one topic whose ranges share a number, unless the pair was settled at its present revisions. The review screen lists only such pairs, and all of them unless its list of 20 is full. A revision goes up whenever the advice changes, and otherwise stays. A pair can only be settled at the revisions that it has. | The number of flagged pairs, that none is listed twice, and the marks in the library's table. |
-| 7 | No query's reply or refusal to anyone but the owner and the experts depends on a car's numbers, notes or swaps, beyond the series and thousands of a listed car's present numbers. No index of the private rows holds a number. Adding a car refuses nothing but a wrong series. | That the other mutations, and a refusal by a rule, give nothing away. That no reply depends on the number that a report keeps. |
+| 7 | No query's reply or refusal to anyone but the owner and the experts depends on a car's numbers, notes or swaps, beyond the series and thousands of a listed car's present numbers. No index of the private rows holds a number. Adding a car refuses nothing but a wrong series, before the limits on what a member stores are checked. | That the other mutations, and a refusal by a rule, give nothing away. That no reply depends on the number that a report keeps. |
 | 7, 8 | A car, a question, a post or a report opens only for its owner or an expert. The only other ways to read one are a listed car's masked glimpse, the indexes and the rules. A member's list of questions and their badges have only their own, and the experts' queries tell nobody else anything. | That nothing else gives away that a question was asked, or how it went. Scenes are played twice with different secrets, and outsiders' replies are compared. |
-| 9–11 | Only its owner changes a car or asks about it. Only experts change answers and series, settle overlaps and review reports. Only the asker closes or reopens a question, credits an answer or reports a misfit, and only they can add a post that says so. | That each of them can do these things, and is told why when they can't. |
+| 9–11 | Only its owner changes a car or asks about it. Only experts change answers and series, settle overlaps and review reports. Only the asker closes or reopens a question, credits an answer or reports a misfit, and only they can add a post that says so. What they reported stays saved until an expert has dealt with it, or they remove the question. | That each of them can do these things, and is told why when they can't. That Review lists each waiting report, and that only an answer which was sent can be credited or reported. |
 | 13 | An answer, a revision, a post, an agreement and a review each carry the account and the time of the change that made them. Withdrawing an answer or putting it back leaves its signatures alone. A question's words and its posts are never rewritten. | That the right name is shown for each account. |
 
-The proofs of rule 7 cover the queries that src/privacy.stet lists, which today is every one that takes
-the State. They don't hide that a car exists, or how long a reply takes. The rules about changes are
+The proofs of rule 7 cover the queries that src/privacy.stet lists, which today is all but the admin's
+list of people. They don't hide that a car exists, or how long a reply takes. The rules about changes are
 proved for this build's mutations, and not for rows that an earlier build saved. The review screen's
 proof relies on each answer's series being listed, as rule 5 keeps it.
 
-Three things are checked at run time: a range doesn't end before it starts, a number has up to nine
-digits, and only an admin sets someone else's name.
+Four things are checked at run time: a range doesn't end before it starts, a number has up to nine
+digits, only an admin sets someone else's name, and a member stores no more than src/allowances.stet
+allows. test/largest.py, which needs Python 3.10, sends the built server the most that one member can.
+Nothing limits what many accounts can store together.
 
 That visitors see nothing, mail, accounts and roles, the chart, and what happens with stale screens,
 races, lost replies and restarts are only tested. src/model.tests compares the server with a plain model,
 both step by step and in races. Nothing stops an owner or an expert from typing a number where others
-can read it, beyond one tested check on an answer that's written for a question.
+can read it, beyond one tested check on an answer that's written for a question or revised after it was
+sent.
 
 The access test prints two "Not tested" notes, since the header's badges and an answer's track record are
 only counts, with no name in them for it to follow. What they tell a member is proved instead.
