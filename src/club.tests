@@ -6,6 +6,7 @@ import ../share/topics { Topic }
 import ./account { joined }
 import ./answers { Version, Writing }
 import ./cars { NewCar, ShownCar }
+import ./desk
 import ./feedback
 import ./people { invited }
 import ./questions { NewQuestion, Progress }
@@ -13,7 +14,7 @@ import ./replies
 import ./series { Naming }
 import ./state { Description, SeriesName, Status }
 import ./swaps { NewSwap }
-import ./threads
+import ./threads { Summary }
 
 // The ids of the series, by their prefixes.
 pub data SeriesIds { kc: Text, ke: Text, me: Text, ba: Text }
@@ -96,9 +97,30 @@ pub fn Club.withdraw(self, id: Str) {
   @eve.send(Server.answers.set_withdrawn(@seen_answer(id), true))
 }
 
+pub fn Club.put_back(self, id: Str) {
+  @eve.send(Server.answers.set_withdrawn(@seen_answer(id), false))
+}
+
 // Has Ann ask about her tourer, and returns the question's id.
 pub fn Club.ask(self, title: Str, topic: Topic = :ignition) -> Text {
   @ann.send(Server.questions.ask(NewQuestion { car_id: @tourer, topic, title, details: "Why?" }))
+}
+
+// Has someone else add a car with engine KE 12600 and ask about it, and returns the question's id.
+pub fn Club.ask_as(self, member: TestClient, title: Str) -> Text {
+  car_id = member.send(Server.cars.add(new_tourer(@series, 12600)))
+  member.send(Server.questions.ask(NewQuestion { car_id, topic: :ignition, title, details: "Why?" }))
+}
+
+// Has Ann ask "Misfire", and Eve send her "Coil", for KE 12000–13000. Returns their ids.
+pub fn Club.ask_and_answer(self) -> (Text, Text) {
+  (question_id, answer_id) = (@ask("Misfire"), @write("Coil", @series.ke, 12000, 13000))
+  @send(question_id, answer_id)
+  (question_id, answer_id)
+}
+
+pub fn Club.waiting(self) -> List<Summary> {
+  @eve.send(Server.desk.queue(:waiting)).map(row => row.question)
 }
 
 pub fn Club.status_of(self, id: Str) -> Status { @ann.send(Server.threads.one(id)).summary.status }
