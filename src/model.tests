@@ -18,8 +18,9 @@ import ./offers
 import ./overlaps { Pair }
 import ./questions
 import ./replies
+import ./state { Status }
 import ./swaps { NewSwap }
-import ./threads
+import ./threads { Summary }
 
 table Series | assembly: Assembly {
   kc         | :chassis
@@ -46,6 +47,7 @@ type Step =
   | send(Slot)
   | report(Slot)
   | solved(Slot)
+  | say(is_expert: Bool)
   | close
   | reopen
 
@@ -58,7 +60,7 @@ data Shown {
   flag_count: Int,
   sent: List<Slot>,
   still_holds: List<Bool>,
-  is_closed: Bool,
+  status: Status,
 }
 
 // ## The model
@@ -77,7 +79,7 @@ data Model {
   library: List<Entry>,
   settled: List<(Slot, Slot)> = [],
   sent: List<Slot> = [],
-  is_closed: Bool = false,
+  status: Status = :replied,
 }
 
 const slots: List<Slot> = [0, 1, 2]
@@ -86,6 +88,13 @@ fn covers(tip: Tip, number: Int) -> Bool { tip.first <= number <= (tip.last else
 
 fn Model.plate_on(self, assembly: Assembly) -> Plate {
   @plates[Int(assembly)].last() else panic("an assembly is never missing")
+}
+
+fn Model.numbers(self) -> List<(Series?, Digit?)> {
+  Assembly.all.map(assembly => {
+    plate = @plate_on(assembly)
+    (if plate.is_series_known { some(plate.series) } else { none }, plate.number)
+  })
 }
 
 fn Model.holds(self, slot: Slot) -> Bool {
@@ -103,9 +112,11 @@ fn Model.overlap(self, one: Slot, other: Slot) -> Bool {
     and [1, 2, 3].any(number => covers(a.tip, number) and covers(b.tip, number))
 }
 
-fn Model.may_judge(self, slot: Slot) -> Bool {
+fn Model.is_left_to_try(self, slot: Slot) -> Bool {
   @sent.has(slot) and @holds(slot) and not @library[slot].is_reported
 }
+
+fn Model.has_advice(self) -> Bool { slots.any(slot => @is_left_to_try(slot)) }
 
 // Whether a revision would narrow an answer that Ann was sent to one of her numbers.
 fn Model.gives_away(self, slot: Slot, tip: Tip) -> Bool {
@@ -128,17 +139,29 @@ fn Model.allows(self, step: Step) -> Bool {
     :swap(plate) => plate.series.assembly is not :chassis
     :undo(assembly) => @plates[Int(assembly)].size > 1
     :settle(one, other) => @overlap(one, other)
-    :send(slot) => not @is_closed and @holds(slot) and not @sent.has(slot)
-    :report(slot) => @may_judge(slot)
-    :solved(slot) => not @is_closed and @may_judge(slot)
-    :close => not @is_closed
-    :reopen => @is_closed
+    :send(slot) => @status is not :closed and @holds(slot) and not @sent.has(slot)
+    :report(slot) => @is_left_to_try(slot)
+    :solved(slot) => @status is not :closed and @is_left_to_try(slot)
+    :say(_) | :close => @status is not :closed
+    :reopen => @status is :closed
   }
 }
 
 // Returns false, and changes nothing, if the step has to be refused.
 fn Model.apply(edit self, step: Step) -> Bool {
   if not @allows(step) { return false }
+  (had_advice, numbers) = (@has_advice(), @numbers())
+  @carry_out(step)
+
+  // This doesn't ask which step it was, so it covers every way of losing an answer.
+  if @status is :replied and not @has_advice() and (had_advice or @numbers() != numbers) {
+    @status = :waiting
+  }
+
+  true
+}
+
+fn Model.carry_out(edit self, step: Step) {
   match step {
     :correct(plate) => {
       _ = @plates[Int(plate.series.assembly)].pop()
@@ -152,18 +175,20 @@ fn Model.apply(edit self, step: Step) -> Bool {
     }
     :set_withdrawn(slot, is_withdrawn) => @library[slot].is_withdrawn = is_withdrawn
     :settle(one, other) => @settled.extend([(one, other), (other, one)])
-    :send(slot) => @sent.push(slot)
+    :send(slot) => {
+      @sent.push(slot)
+      @status = :replied
+    }
     :report(slot) => {
       @library[slot].is_reported = true
       plate = @plate_on(@library[slot].tip.series.assembly)
       @library[slot].blamed.push(plate)
-      @is_closed = false
+      @status = :waiting
     }
-    :solved(_) | :close => @is_closed = true
-    :reopen => @is_closed = false
+    :say(is_expert) => @status = if is_expert { :replied } else { :waiting }
+    :solved(_) | :close => @status = :closed
+    :reopen => @status = :waiting
   }
-
-  true
 }
 
 fn Model.shown(self) -> Shown {
@@ -173,13 +198,13 @@ fn Model.shown(self) -> Shown {
     slots.map(one => slots.count(other => @overlap(one, other) and not @settled.has((one, other))))
   Shown {
     offered,
-    offer_count: if @is_closed { 0 } else { offered.count(it => it) },
+    offer_count: if @status is :closed { 0 } else { offered.count(it => it) },
     advised: slots.map(slot => @holds(slot)),
     marked: flags.map(count => count > 0),
     flag_count: flags.sum() / 2,
     sent: @sent,
     still_holds: @sent.map(slot => @holds(slot)),
-    is_closed: @is_closed,
+    status: @status,
   }
 }
 
@@ -268,6 +293,8 @@ fn Desk.request(self, step: Step) -> Call {
     :report(slot) => ann.new_call(Server.feedback.report(id, club.seen_answer(ids[slot]), "No."))
     :solved(slot) =>
       ann.new_call(Server.feedback.solved(club.seen_question(id), club.seen_answer(ids[slot])))
+    :say(is_expert) =>
+      (if is_expert { eve } else { ann }).new_call(Server.questions.say(id, "Well?"))
     :close => ann.new_call(Server.questions.close(club.seen_question(id)))
     :reopen => ann.new_call(Server.questions.reopen(club.seen_question(id)))
   }
@@ -279,6 +306,8 @@ fn Desk.post(self, step: Step) -> Bool {
   expect status == 200 or status == 400
   status == 200
 }
+
+fn Desk.summary(self) -> Summary { @club.ann.send(Server.threads.one(@question_id)).summary }
 
 fn Desk.shown(self) -> Shown {
   (ann, eve, ids) = (@club.ann, @club.eve, @answer_ids)
@@ -300,7 +329,7 @@ fn Desk.shown(self) -> Shown {
     flag_count: eve.send(Server.overlaps.flagged()).count,
     sent: sent.flat_map(it => slots.filter(slot => ids[slot] == it.answer.id)),
     still_holds: sent.map(it => it.fit is :fits and not it.answer.version.is_withdrawn),
-    is_closed: thread.summary.status is :closed,
+    status: thread.summary.status,
   }
 }
 
@@ -314,8 +343,15 @@ test "the desk agrees with a plain model, also after a restart" (steps: Steps) w
     (server, first) = open_desk()
     var model = copy first
     for step in steps {
+      was = server.summary()
+      wait(1s)
+      began = Clock.now()
       expect server.post(step) == model.apply(step)
       expect server.shown() == model.shown()
+
+      // A wait starts when the question changes hands, and at no other time.
+      since = server.summary().since
+      expect if model.status == was.status { since == was.since } else { since.ms() >= began.ms() }
     }
 
     kill()
@@ -330,6 +366,7 @@ const rivals: List<Step> = [
   :swap(Plate { series: :ke, is_series_known: true, number: none }),
   :correct(Plate { series: :ke, is_series_known: true, number: 3 }),
   :revise(1, Tip { is_about_fuel: false, series: :ke, first: 1, last: 1 }),
+  :set_withdrawn(0, true),
   :set_withdrawn(1, true),
   :settle(0, 1),
   :report(0),
