@@ -1,7 +1,7 @@
 # Notes
 
 ## Open questions
-The brief is silent on these. Each says what the app does today. The first five can let a number out,
+The brief is silent on these. Each says what the app does today. The first four can let a number out,
 or keep a member from the right advice, so the owner should settle them before a release.
 
 - **Who counts as a member?** Anyone who confirms an email address. So a stranger can read the list of
@@ -19,8 +19,6 @@ or keep a member from the right advice, so the owner should settle them before a
 - **Does a report still count once the engine or axle has been swapped?** Yes. If the new one is in the
   range too, the answer stays marked as not fitting that car, and can't be credited or reported again in
   that question until it's revised. The alternative is for a swap to clear the mark.
-- **Does a question go back to the desk when its only answer is withdrawn, or revised so that it doesn't
-  fit?** No. The asker is mailed and warned, and has to write if they still need help.
 - **When are two serial numbers comparable?** Factories began a new run of numbers for each model, so
   engine 12000 of one model says nothing about engine 12000 of another. The experts keep a list of
   *number series*, and a number only matches a range in its own series.
@@ -73,6 +71,12 @@ or keep a member from the right advice, so the owner should settle them before a
 12. No answer is sent to a closed question.
 13. Nobody writes in someone else's name, and nothing that was said in a question is rewritten.
 
+### Questions and reports
+An answer is *left to try* in a question if it was sent there, is current, fits the car, and has no
+report there that still counts.
+
+14. An open question that loses its last answer left to try goes back to the experts, however it lost it.
+
 ## Other rules
 - A number is up to nine digits, and leading zeros don't count. Letters before it belong to its series,
   and any other marks go in its note, which is never matched.
@@ -89,7 +93,10 @@ or keep a member from the right advice, so the owner should settle them before a
 - A thread shows each answer as it's worded today. If it has been withdrawn or no longer fits the car,
   a warning takes the place of its text, and the asker can't credit it or report it.
 - A question goes back to the desk when its asker writes, reopens it or reports a misfit, or changes a
-  number and has no sent answer left to try. The longest wait comes first.
+  number and has no answer left to try. The longest wait comes first.
+- When a withdrawal or revision sends a question back, its wait starts then. One that's already waiting
+  keeps its place. Nothing is posted in it, so no limit on storage can get in the way. Changing an answer
+  that wasn't left to try moves nothing, and nor does putting one back or making it fit again.
 - Reporting a misfit reopens a closed question. A report stays under Review until an expert marks it as
   dealt with. The answer is still offered meanwhile, with a mark, and can be reported again once it's
   been revised. If the first report is still waiting, the two are listed and counted as one.

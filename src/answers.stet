@@ -10,6 +10,7 @@ import ./discretion
 import ./notices
 import ./series { ListedSeries }
 import ./state { Advice, Answer, Body, State, Title }
+import ./stranding
 
 // What an expert fills in. The series says which assembly it's for.
 pub data Writing { topic: Topic, title: Title, body: Body, series_id: Text, range: Range }
@@ -154,7 +155,13 @@ export mutation revise(
   // Members are told of each revision, so saving the form as it was mustn't make one.
   if advice != saved.advice {
     revision = saved.revision + 1
-    db.answers.put(id, Answer { ..saved, advice, revision, revised: state.signed(tx) })
+    save_change(edit db, user, tx.now, id, Answer {
+      ..saved,
+      advice,
+      revision,
+      revised: state.signed(tx),
+    })
+
     if not saved.is_withdrawn { notices.tell_of_change(db, edit tx, id, :revised) }
   }
 
@@ -171,8 +178,14 @@ export mutation set_withdrawn(
 ) {
   access.experts_only(user)
   Filed { id, answer } = as_seen(db, seen)
-  db.answers.put(id, Answer { ..answer, is_withdrawn })
+  save_change(edit db, user, tx.now, id, Answer { ..answer, is_withdrawn })
   if is_withdrawn != answer.is_withdrawn {
     notices.tell_of_change(db, edit tx, id, if is_withdrawn { :withdrawn } else { :put_back })
   }
+}
+
+fn save_change(edit db: State, user: User, now: Moment, id: Str, answer: Answer) {
+  was = find(db, id)
+  db.answers.put(id, answer)
+  stranding.send_back(edit db, user, now, was)
 }

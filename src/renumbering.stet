@@ -1,13 +1,11 @@
 // What happens to a car's open questions when one of its numbers changes.
 import server/backend { Tx, User }
 import server/private_rows { Private }
-import ../share/serials { Assembly, Stamps }
+import ../share/serials { Assembly }
 import ./access
-import ./answers
-import ./feedback
-import ./offers
 import ./questions
 import ./state { Car, State }
+import ./stranding
 
 // Saves the user's own car, one of whose assemblies may have a new number.
 pub fn save(edit db: State, edit tx: Tx, user: User, car_id: Str, car: Car, assembly: Assembly) {
@@ -24,7 +22,8 @@ pub fn save(edit db: State, edit tx: Tx, user: User, car_id: Str, car: Car, asse
     invariant state.only_noted_by(user.id, state.signed(tx), old db, db)
 
     spec so_far = db
-    note_change(edit db, edit tx, user, id, assembly, has_usable_answer(db, user, id, car.stamps))
+    is_answered = stranding.has_answer_to_try(db, user, id, car.stamps)
+    note_change(edit db, edit tx, user, id, assembly, is_answered)
     proof state.notes_add_up(user.id, state.signed(tx), old db, so_far, db)
   }
 }
@@ -46,10 +45,4 @@ fn note_change(
   // A member who is left with nothing to try needs an expert again.
   status = if is_answered { found.question.status } else { :waiting }
   questions.record(edit db, edit tx, found, :renumbered(assembly), status)
-}
-
-fn has_usable_answer(db: State, user: User, question_id: Str, stamps: Stamps) -> Bool {
-  offers.sent_ids(db, user, question_id).any(id => {
-    feedback.refusal(db, user, question_id, answers.find(db, id), stamps) is none
-  })
 }
