@@ -84,3 +84,24 @@ test "an answer that didn't fit a car is marked whenever it's offered for that c
     expect not club.ann.send(Server.advice.for_car(club.tourer, none)).fitting[0].was_reported
   })
 }
+
+test "a report doesn't count against the engine that's swapped in" with scenarios, test_tabs {
+  play(() => {
+    club = new_club()
+    (id, coil) = club.ask_and_answer()
+    club.report(id, coil)
+    club.swap_engine(stamp(club.series.ke, 12900))
+    expect club.status_of(id) is :waiting
+
+    tab = club.ann.open_tab("/cars/{club.tourer}")
+    expect tab.texts(css(".advice strong")) == ["Coil"] and tab.count(css(".advice .badge")) == 0
+    expert = club.eve.open_tab("/questions/{club.ask("Again")}")
+    expect expert.is_visible("Send Coil") and not expert.is_visible("Didn't fit this car before")
+    tab.visit("/questions/{id}")
+    expect tab.texts(css(".answer .badge")) == ["Fits this car"]
+    tab.click("Coil solved it")
+    expect club.status_of(id) is :closed
+    expert.visit("/review")
+    expect expert.texts(css(".finding")) == ["It didn't fit ann's engine, KE 12345"]
+  })
+}
