@@ -32,7 +32,7 @@ table Series | assembly: Assembly {
 type Digit = Int where 1 <= it <= 3
 type Slot = Int where 0 <= it <= 2  // which of the library's three answers
 
-data Plate { series: Series, is_series_known: Bool, number: Digit? }
+data Plate { series: Series, is_series_known: Bool, number: Digit?, has_note: Bool = false }
 
 data Tip { is_about_fuel: Bool, series: Series, first: Digit, last: Digit? }
   where first <= (last else first)
@@ -56,19 +56,22 @@ data Shown {
   offered: List<Bool>,
   offer_count: Int,
   advised: List<Bool>,
+  marked_as_misfit: List<Bool>,
   marked: List<Bool>,
   flag_count: Int,
   sent: List<Slot>,
   still_holds: List<Bool>,
+  is_misfit: List<Bool>,
   status: Status,
 }
 
 // ## The model
 
+// `reported` is the plate in the latest report since the last revision.
 data Entry {
   tip: Tip,
   is_withdrawn: Bool = false,
-  is_reported: Bool = false,
+  reported: Plate? = none,
   blamed: List<Plate> = [],
 }
 
@@ -91,10 +94,15 @@ fn Model.plate_on(self, assembly: Assembly) -> Plate {
 }
 
 fn Model.numbers(self) -> List<(Series?, Digit?)> {
-  Assembly.all.map(assembly => {
-    plate = @plate_on(assembly)
-    (if plate.is_series_known { some(plate.series) } else { none }, plate.number)
-  })
+  Assembly.all.map(assembly => number_of(@plate_on(assembly)))
+}
+
+fn number_of(plate: Plate) -> (Series?, Digit?) {
+  (if plate.is_series_known { some(plate.series) } else { none }, plate.number)
+}
+
+fn Model.is_reported(self, slot: Slot) -> Bool {
+  @library[slot].reported is some(plate) and @numbers().has(number_of(plate))
 }
 
 fn Model.holds(self, slot: Slot) -> Bool {
@@ -113,7 +121,7 @@ fn Model.overlap(self, one: Slot, other: Slot) -> Bool {
 }
 
 fn Model.is_left_to_try(self, slot: Slot) -> Bool {
-  @sent.has(slot) and @holds(slot) and not @library[slot].is_reported
+  @sent.has(slot) and @holds(slot) and not @is_reported(slot)
 }
 
 fn Model.has_advice(self) -> Bool { slots.any(slot => @is_left_to_try(slot)) }
@@ -170,7 +178,7 @@ fn Model.carry_out(edit self, step: Step) {
     :swap(plate) => @plates[Int(plate.series.assembly)].push(plate)
     :undo(assembly) => _ = @plates[Int(assembly)].pop()
     :revise(slot, tip) => if tip != @library[slot].tip {
-      @library[slot] = Entry { ..@library[slot], tip, is_reported: false }
+      @library[slot] = Entry { ..@library[slot], tip, reported: none }
       @settled.retain(pair => pair.0 != slot and pair.1 != slot)
     }
     :set_withdrawn(slot, is_withdrawn) => @library[slot].is_withdrawn = is_withdrawn
@@ -180,8 +188,8 @@ fn Model.carry_out(edit self, step: Step) {
       @status = :replied
     }
     :report(slot) => {
-      @library[slot].is_reported = true
       plate = @plate_on(@library[slot].tip.series.assembly)
+      @library[slot].reported = plate
       @library[slot].blamed.push(plate)
       @status = :waiting
     }
@@ -200,10 +208,12 @@ fn Model.shown(self) -> Shown {
     offered,
     offer_count: if @status is :closed { 0 } else { offered.count(it => it) },
     advised: slots.map(slot => @holds(slot)),
+    marked_as_misfit: slots.map(slot => @holds(slot) and @is_reported(slot)),
     marked: flags.map(count => count > 0),
     flag_count: flags.sum() / 2,
     sent: @sent,
     still_holds: @sent.map(slot => @holds(slot)),
+    is_misfit: @sent.map(slot => @is_reported(slot)),
     status: @status,
   }
 }
@@ -252,6 +262,7 @@ fn stamp_of(club: Club, plate: Plate) -> Stamp {
   Stamp {
     series_id: if plate.is_series_known { series_id(club, plate.series) } else { none },
     number: plate.number,
+    note: if plate.has_note { "Faint" } else { "" },
   }
 }
 
@@ -325,10 +336,12 @@ fn Desk.shown(self) -> Shown {
     offered: ids.map(id => offered.any(it => it.answer.id == id)),
     offer_count: eve.send(Server.desk.queue(thread.summary.status))[0].offer_count,
     advised: ids.map(id => advised.any(it => it.answer.id == id)),
+    marked_as_misfit: ids.map(id => advised.any(it => it.answer.id == id and it.was_reported)),
     marked: ids.map(id => rows.any(it => it.id == id and it.is_flagged)),
     flag_count: eve.send(Server.overlaps.flagged()).count,
     sent: sent.flat_map(it => slots.filter(slot => ids[slot] == it.answer.id)),
     still_holds: sent.map(it => it.fit is :fits and not it.answer.version.is_withdrawn),
+    is_misfit: sent.map(it => it.outcome is :misfit),
     status: thread.summary.status,
   }
 }
@@ -339,6 +352,16 @@ type Steps = List<Step> where it.size <= 16
 
 test "the desk agrees with a plain model, also after a restart" (steps: Steps) with scenarios {
   set_time_limit(5m)
+  compare(steps)
+}
+
+// Few of the steps above would report an answer while it still fits.
+test "it does so after a report too" (steps: Steps) with scenarios {
+  set_time_limit(5m)
+  compare([Step.report(0)] + steps)
+}
+
+fn compare(steps: [Step]) {
   play(() => {
     (server, first) = open_desk()
     var model = copy first

@@ -1,6 +1,6 @@
 import test_tabs { css }
 import server/scenarios { becomes_true }
-import ./club { new_club, stamp }
+import ./club { Club, new_club, stamp }
 import ./main { play }
 import ./questions
 import ./feedback
@@ -86,3 +86,57 @@ test "a second report doesn't take the first one out of Review" with scenarios, 
     expect club.eve.open_tab("/review").texts(css("blockquote")) == ["It's too long."]
   })
 }
+
+// Ann's engine goes back and forth between two numbers, so two reports can be just alike.
+type Step = swap_and_report | revise_and_report | open_review | deal_from_there | deal_afresh
+type Steps = List<Step> where it.size <= 12
+
+test "a report stays in Review, with its number, until it's dealt with from a screen that showed it" (
+  steps: Steps,
+) with scenarios {
+  set_time_limit(2m)
+  play(() => {
+    club = new_club()
+    (id, coil) = club.ask_and_answer()
+    club.report(id, coil)
+    var engine = 12345, screen = card_id(club), is_behind = false
+    var waiting: List<Int> = [engine]
+    for i, step in steps {
+      match step {
+        :swap_and_report | :revise_and_report => {
+          if step is :swap_and_report {
+            engine = if engine == 12345 { 12900 } else { 12345 }
+            club.swap_engine(stamp(club.series.ke, engine))
+          } else {
+            club.revise_range(coil, i, 13000)
+          }
+
+          club.report(id, coil)
+          waiting.push(engine)
+          is_behind = true
+        }
+        :open_review => if not waiting.is_empty() {
+          screen = card_id(club)
+          is_behind = false
+        }
+        :deal_from_there => if is_behind {
+          expect deal_with(club, screen) fails e and e.code == "changed_elsewhere"
+        } else {
+          deal_with(club, screen)
+          waiting.clear()
+        }
+        :deal_afresh => if not waiting.is_empty() {
+          deal_with(club, card_id(club))
+          waiting.clear()
+        }
+      }
+
+      findings = club.eve.send(Server.reviews.unreviewed()).flat_map(card => copy card.findings)
+      expect findings.map(it => Int(it.marking.stamp.number else 0)) == waiting
+    }
+  })
+}
+
+fn card_id(club: Club) -> ReportId { club.eve.send(Server.reviews.unreviewed())[0].id }
+
+fn deal_with(club: Club, id: ReportId) { club.eve.send(Server.reviews.mark_reviewed(Seen.of(id))) }
