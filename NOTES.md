@@ -1,7 +1,7 @@
 # Notes
 
 ## Open questions
-The brief is silent on these. Each says what the app does today. The first four can let a number out,
+The brief is silent on these. Each says what the app does today. The first three can let a number out,
 or keep a member from the right advice, so the owner should settle them before a release.
 
 - **Who counts as a member?** Anyone who confirms an email address. So a stranger can read the list of
@@ -16,9 +16,6 @@ or keep a member from the right advice, so the owner should settle them before a
 - **Do answers about different assemblies overlap?** No. One that goes by the chassis and one that goes
   by the engine have no numbers in common, so they aren't flagged, even if they contradict each other.
   If both fit a car, its expert is offered both together, and its owner is shown both with no warning.
-- **Does a report still count once the engine or axle has been swapped?** Yes. If the new one is in the
-  range too, the answer stays marked as not fitting that car, and can't be credited or reported again in
-  that question until it's revised. The alternative is for a swap to clear the mark.
 - **When are two serial numbers comparable?** Factories began a new run of numbers for each model, so
   engine 12000 of one model says nothing about engine 12000 of another. The experts keep a list of
   *number series*, and a number only matches a range in its own series.
@@ -76,6 +73,7 @@ An answer is *left to try* in a question if it was sent there, is current, fits 
 report there that still counts.
 
 14. An open question that loses its last answer left to try goes back to the experts, however it lost it.
+15. A report never counts against a number other than the one reported, and is never dealt with unseen.
 
 ## Other rules
 - A number is up to nine digits, and leading zeros don't count. Letters before it belong to its series,
@@ -98,8 +96,11 @@ report there that still counts.
   keeps its place. Nothing is posted in it, so no limit on storage can get in the way. Changing an answer
   that wasn't left to try moves nothing, and nor does putting one back or making it fit again.
 - Reporting a misfit reopens a closed question. A report stays under Review until an expert marks it as
-  dealt with. The answer is still offered meanwhile, with a mark, and can be reported again once it's
-  been revised. If the first report is still waiting, the two are listed and counted as one.
+  dealt with. Waiting reports of one answer in one question share a card, which counts as one, and each
+  shows the number that it was made with. "Dealt with" is refused if another has come since it was drawn.
+- README.md says when a report counts. While it does, the answer is still offered for that car, with a
+  mark, and can't be credited or reported again in that question. A credit that was given while it didn't
+  count stands. Changing a number never takes a question off the waiting list, or a report out of Review.
 - Only experts see how many questions an answer has solved, or how often it's been reported.
 - Members are also shown the answers that fit their own cars, by the same rule as the experts.
 - An asker is mailed a link when an expert replies, or when an answer that they were sent is revised,

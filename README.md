@@ -5,6 +5,10 @@ cars, including later swaps, and ask questions. Experts answer, and say which as
 numbers the advice holds for. The desk offers them the earlier answers that fit the asker's car, flags
 answers that overlap, and collects members' reports of advice that didn't fit. NOTES.md has the rules.
 
+In each question, the latest report of an answer counts just while the answer is unrevised since then,
+and the car's assembly has the series and number that were reported. It makes no difference whether a
+swap, an undo or a correction changed the number, and its note plays no part.
+
 ## Starting it
 
     ADMIN_EMAIL=you@example.com ADMIN_PASSWORD=… stet run --watch    # http://127.0.0.1:8081

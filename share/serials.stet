@@ -16,6 +16,11 @@ pub data Stamp { series_id: Text? = none, number: Number? = none, note: StampNot
 
 pub fn Stamp.is_known(self) -> Bool { @series_id is not none and @number is not none }
 
+// The note plays no part.
+pub fn Stamp.has_same_number(self, other: Stamp) -> Bool {
+  @series_id == other.series_id and @number == other.number
+}
+
 pub fn with_prefix(prefix: Str, digits: Str) -> Text {
   if prefix.is_blank() { digits } else { "{prefix} {digits}" }
 }

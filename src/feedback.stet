@@ -8,7 +8,7 @@ import ./access { OpenQuestion }
 import ./answers { Filed, Version }
 import ./offers
 import ./questions { Progress }
-import ./state { Body, Finding, Misfit, Report, State }
+import ./state { Body, Misfit, Report, State }
 
 // Returns why the asker can't judge an answer that they were sent, or none if they can. The thread
 // asks this too, so the page offers only what the server would allow.
@@ -18,15 +18,19 @@ pub fn refusal(db: State, user: User, question_id: Str, filed: Filed, stamps: St
     return "That answer no longer matches your car's numbers."
   }
 
-  if is_reported(db, user, question_id, filed) {
+  if is_reported(db, user, question_id, filed, stamps) {
     return "You've already reported that this answer didn't fit."
   }
 
   none
 }
 
-pub fn is_reported(db: State, user: User, question_id: Str, filed: Filed) -> Bool {
-  access.report(db, user, question_id, filed.id)?.report.revision == filed.answer.revision
+// Whether the latest report of the answer in this question still counts, for a car with these
+// stamps.
+pub fn is_reported(db: State, user: User, question_id: Str, filed: Filed, stamps: Stamps) -> Bool {
+  latest = access.report(db, user, question_id, filed.id)?.report else return false
+  latest.revision == filed.answer.revision
+    and latest.stamp.has_same_number(stamps.on(latest.assembly))
 }
 
 fn answer_to_judge(db: State, user: User, found: OpenQuestion, seen: Seen<Version>) -> Filed {
@@ -69,8 +73,12 @@ export mutation report(
   filed = answer_to_judge(db, user, found, answer)
   assembly = filed.answer.advice.scope.assembly
   stamp = offers.stamps_for(db, user, found).on(assembly)
-  earlier = unreviewed_findings(db, user, id, filed.id)
-  saved = Report { reason, assembly, stamp, revision: filed.answer.revision, at: tx.now, earlier }
+  var saved = Report { reason, assembly, stamp, revision: filed.answer.revision, at: tx.now }
+  if last_report(db, user, id, filed.id) is some(last) {
+    saved.sequence = last.sequence + 1
+    if last.reviewed is none { saved.earlier = last.findings() }
+  }
+
   db.reports.put((id, filed.id), Private(user.id, saved))
   questions.record(
     edit db,
@@ -81,10 +89,8 @@ export mutation report(
   )
 }
 
-fn unreviewed_findings(db: State, asker: User, question_id: Str, answer_id: Str) -> List<Finding> {
-  if not db.reports.has((question_id, answer_id)) { return [] }
-  last = access.report(db, asker, question_id, answer_id)?.report
+fn last_report(db: State, asker: User, question_id: Str, answer_id: Str) -> Report? {
+  if not db.reports.has((question_id, answer_id)) { return none }
+  access.report(db, asker, question_id, answer_id)?.report
     else panic("a report belongs to its question's asker")
-
-  if last.reviewed is none { last.findings() } else { [] }
 }

@@ -1,9 +1,13 @@
+import calls { Edit }
 import test_tabs { css }
 import server/scenarios { becomes_true }
+import ../share/serials { Stamp }
 import ./advice
 import ./cars
-import ./club { new_club, new_tourer, stamp }
+import ./club { Club, new_club, new_tourer, stamp }
 import ./main { play }
+import ./swaps
+import ./threads
 
 test "a member closes a question as solved, and later reports that the part didn't fit"
     with scenarios, test_tabs {
@@ -103,5 +107,49 @@ test "a report doesn't count against the engine that's swapped in" with scenario
     expect club.status_of(id) is :closed
     expert.visit("/review")
     expect expert.texts(css(".finding")) == ["It didn't fit ann's engine, KE 12345"]
+  })
+}
+
+// The thread and the car's page have to agree.
+fn is_marked(club: Club, question_id: Str) -> Bool {
+  thread = club.ann.send(Server.threads.one(question_id))
+  is_misfit = thread.entries[0].content is :answer(sent) and sent.outcome is :misfit
+  expect club.ann.send(Server.advice.for_car(club.tourer, none)).fitting[0].was_reported
+    == is_misfit
+  is_misfit
+}
+
+test "a report goes by the number, however that was changed, and not by its note" with scenarios {
+  play(() => {
+    club = new_club()
+    (id, coil) = club.ask_and_answer()
+    club.report(id, coil)
+    plain = stamp(club.series.ke, 12345)
+    noted = Stamp { ..plain, note: "Faint" }
+    _ = club.ann.send(Server.cars.correct(club.tourer, :engine, Edit.of(plain, noted)))
+    expect is_marked(club, id)
+    club.swap_engine(stamp(club.series.ke, 12900))
+    expect not is_marked(club, id)
+    club.ann.send(Server.swaps.undo(club.seen_tourer(), :engine))
+    expect is_marked(club, id)
+    expect club.solved(id, coil) fails e and e.message.contains("already reported")
+    correction = Edit.of(noted, stamp(club.series.ke, 12346))
+    _ = club.ann.send(Server.cars.correct(club.tourer, :engine, correction))
+    expect not is_marked(club, id) and club.status_of(id) is :waiting
+  })
+}
+
+test "an undo that makes the latest report count again sends the question back" with scenarios {
+  is_reported_again = each(false, true)
+  play(() => {
+    club = new_club()
+    (id, coil) = club.ask_and_answer()
+    club.report(id, coil)
+    club.swap_engine(stamp(club.series.ke, 12900))
+    if is_reported_again { club.report(id, coil) }
+    club.eve.send(Server.questions.say(id, "Try it once more."))
+    club.ann.send(Server.swaps.undo(club.seen_tourer(), :engine))
+    expect is_marked(club, id) == not is_reported_again
+    expect club.status_of(id) == if is_reported_again { :replied } else { :waiting }
   })
 }

@@ -11,7 +11,8 @@ import ./reviews { TrackRecord }
 import ./roles { Role }
 import ./state { Answer, State }
 
-// `was_reported` says that the owner has already found that it didn't fit this very car.
+// `was_reported` says that the owner has already found that it didn't fit this very car, with the
+// number that it has now.
 pub data Offer { answer: ShownAnswer, is_flagged: Bool, was_reported: Bool, record: TrackRecord? }
 
 // How many answers can't be offered until this assembly's number is known.
@@ -68,22 +69,22 @@ pub fn offers(
     for id, answer in fitting(db, topic, stamps) {
       invariant every offer in found { offer.is_true_to(db) }
 
-      if not already_sent.has(id) { found.push(offer(db, user, car.id, Filed { id, answer })) }
+      if not already_sent.has(id) { found.push(offer(db, user, car, Filed { id, answer })) }
     }
   }
 
   Offers { fitting: found, held_back: held_back(db, topics, stamps) }
 }
 
-fn offer(db: State, user: User, car_id: Str, filed: Filed) -> Offer {
+fn offer(db: State, user: User, car: OpenCar, filed: Filed) -> Offer {
   claim result.answer.id == filed.id
   claim if filed.is_in(db) { result.is_true_to(db) }
 
-  question_ids = db.questions.all_with_key(it => it.car, car_id).keys()
+  question_ids = db.questions.all_with_key(it => it.car, car.id).keys()
   Offer {
     answer: answers.shown(db, filed),
     is_flagged: overlaps.has_flag(db, filed),
-    was_reported: question_ids.any(id => feedback.is_reported(db, user, id, filed)),
+    was_reported: question_ids.any(id => feedback.is_reported(db, user, id, filed, car.car.stamps)),
     record: reviews.track_record(db, user, filed.id),
   }
 }

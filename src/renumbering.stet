@@ -15,7 +15,7 @@ pub fn save(edit db: State, edit tx: Tx, user: User, car_id: Str, car: Car, asse
 
   (was, now) = (access.own_car(db, user, car_id).stamps.on(assembly), car.stamps.on(assembly))
   db.cars.put(car_id, Private(user.id, car))
-  if (was.series_id, was.number) == (now.series_id, now.number) { return }
+  if was.has_same_number(now) { return }
 
   for id in db.questions.all_with_key(it => it.car, car_id).keys() {
     invariant state.signed(tx) == state.signed(old tx)

@@ -9,8 +9,9 @@ import ./answers { ShownAnswer }
 import ./cars { Marking }
 import ./state { Report, State }
 
-// A report as an expert saw it. A member can report an answer again once it's been revised.
-pub data ReportId { question_id: Text, answer_id: Text, revision: Int }
+// A report as an expert saw it. A member can report an answer again once their last report has
+// stopped counting.
+pub data ReportId { question_id: Text, answer_id: Text, revision: Int, sequence: Int }
 
 pub data ShownFinding { marking: Marking, reason: Text, at: Moment }
 
@@ -43,10 +44,15 @@ export query unreviewed(user: User, db: State) -> List<ShownReport> {
   reports.sorted_by(report => report.findings[0].at)
 }
 
+fn id_of(found: OpenReport) -> ReportId {
+  OpenReport { question_id, answer_id, report, .. } = found
+  ReportId { question_id, answer_id, revision: report.revision, sequence: report.sequence }
+}
+
 fn shown(db: State, found: OpenReport) -> ShownReport {
-  OpenReport { question_id, answer_id, asker_id, report } = found
+  OpenReport { answer_id, asker_id, report, .. } = found
   ShownReport {
-    id: ReportId { question_id, answer_id, revision: report.revision },
+    id: id_of(found),
     answer: answers.shown(db, answers.find(db, answer_id)),
     reporter: account.name_of(db, asker_id),
     findings: report.findings().map(it => ShownFinding {
@@ -63,7 +69,7 @@ export mutation mark_reviewed(user: User, edit db: State, edit tx: Tx, seen: See
   found = access.report(db, user, question_id, answer_id)
     else fail calls.not_found("That report has gone. Its car may have been removed.")
 
-  seen.check_unchanged(ReportId { ..seen.value, revision: found.report.revision })
+  seen.check_unchanged(id_of(found))
   if found.report.reviewed is not none { return }
   reviewed = Report { ..found.report, reviewed: state.signed(tx) }
   db.reports.put((question_id, answer_id), Private(found.asker_id, reviewed))

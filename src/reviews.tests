@@ -87,6 +87,29 @@ test "a second report doesn't take the first one out of Review" with scenarios, 
   })
 }
 
+test "a click on Dealt with doesn't cover a report that's made while it's on its way"
+    with scenarios, test_tabs {
+  play(() => {
+    club = new_club()
+    (id, coil) = club.ask_and_answer()
+    club.report(id, coil)
+    tab = club.eve.open_tab("/review")
+    tab.set_network(:late_request(2s))
+    tab.click("ann's report on Coil is dealt with")
+    club.swap_engine(stamp(club.series.ke, 12900))
+    club.report(id, coil)
+    expect becomes_true(10s, () => tab.screen().contains("changed"))
+
+    tab.set_network(:ok)
+    tab.reload()
+    expect tab.count(css(".report")) == 1
+      and tab.texts(css(".finding"))
+        == ["It didn't fit ann's engine, KE 12345", "It didn't fit ann's engine, KE 12900"]
+    tab.click("ann's report on Coil is dealt with")
+    expect tab.is_visible("Answers that didn't fit (0)")
+  })
+}
+
 // Ann's engine goes back and forth between two numbers, so two reports can be just alike.
 type Step = swap_and_report | revise_and_report | open_review | deal_from_there | deal_afresh
 type Steps = List<Step> where it.size <= 12

@@ -159,7 +159,8 @@ pub PostIndexes is store.Indexes<(Text, Text), Private<Post>> {
 pub data Finding { reason: Body, assembly: Assembly, stamp: Stamp, at: Moment }
 
 // An asker's latest word that an answer didn't fit, at this revision. `earlier` has what they found
-// with other revisions, if no expert had dealt with that yet.
+// before, if no expert had dealt with that yet. `sequence` goes up with each report, since two may
+// be alike in all else.
 pub data Report {
   reason: Body,
   assembly: Assembly,
@@ -168,6 +169,7 @@ pub data Report {
   at: Moment,
   reviewed: Signed? = none,
   earlier: List<Finding> = [],
+  sequence: Int = 1,
 }
 
 // The oldest comes first.

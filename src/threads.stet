@@ -36,7 +36,7 @@ pub data SentAnswer {
   may_judge: Bool,
 }
 
-// What the asker has said of an answer. A report stops counting here once the answer is revised.
+// What the asker has said of an answer. It's only a `misfit` while their report still counts.
 pub type Outcome = undecided | solved | misfit
 
 pub type Content =
@@ -141,13 +141,13 @@ fn sent_answer(
     answer: answers.shown(db, filed),
     fit: matching.fit(filed.answer.advice.scope, stamps),
     is_revised: filed.answer.revision != sent.revision,
-    outcome: outcome(db, user, found, filed),
+    outcome: outcome(db, user, found, filed, stamps),
     may_judge: found.asker_id == user.id
       and feedback.refusal(db, user, found.id, filed, stamps) is none,
   }
 }
 
-fn outcome(db: State, user: User, found: OpenQuestion, filed: Filed) -> Outcome {
+fn outcome(db: State, user: User, found: OpenQuestion, filed: Filed, stamps: Stamps) -> Outcome {
   if found.question.solved_by == filed.id { return :solved }
-  if feedback.is_reported(db, user, found.id, filed) { :misfit } else { :undecided }
+  if feedback.is_reported(db, user, found.id, filed, stamps) { :misfit } else { :undecided }
 }
