@@ -10,6 +10,7 @@ import server/compression
 import server/config
 import server/earlier_pages
 import server/http
+import server/members
 import server/private_rows
 import server/saved_state
 import ./access
@@ -27,6 +28,15 @@ claim never uses private_rows.Private.read_for_index except [
   state.PostIndexes.add_keys,
   state.ReportIndexes.add_keys,
 ]
+
+// Nobody signs themselves up, so an account only comes from an invitation or the admin's settings.
+claim never uses members.sign_up
+claim never uses members.sign_up_and_log_in
+claim never uses members.sign_up_as_guest
+claim never uses members.sign_up_with_identity
+claim never uses backend.sign_up
+claim never uses backend.sign_up_with_code
+claim never uses members.add_account except [people.Invitation.save, people.add_first_admin]
 
 fn main() {
   system.private_file_modes()  // so that this machine's other users can't read what it saves
