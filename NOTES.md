@@ -1,13 +1,9 @@
 # Notes
 
 ## Open questions
-The brief is silent on these. Each says what the app does today. The first three can let a number out,
+The brief is silent on these. Each says what the app does today. The first two can let a number out,
 or keep a member from the right advice, so the owner should settle them before a release.
 
-- **Who counts as a member?** Anyone who confirms an email address. So a stranger can read the list of
-  cars with their owners' names, and can fill the desk with questions up to each account's limit. Nobody
-  else can remove those, even once the account is disabled. To admit people by invitation only, change
-  share/joining.stet.
 - **How far should the library be checked for members' numbers?** Only against the car that an answer is
   written for, and on a revision, the cars that it was sent to. One that's written from the Library
   isn't checked, and a range may begin or end at an asker's number, since production may have changed
@@ -75,6 +71,9 @@ report there that still counts.
 14. An open question that loses its last answer left to try goes back to the experts, however it lost it.
 15. A report never counts against a number other than the one reported, and is never dealt with unseen.
 
+### Accounts
+16. Apart from setting up an admin, nobody gets an account without an invitation.
+
 ## Other rules
 - A number is up to nine digits, and leading zeros don't count. Letters before it belong to its series,
   and any other marks go in its note, which is never matched.
@@ -109,4 +108,6 @@ report there that still counts.
 - At a limit on posts, an expert can still reply and the asker can still close the question. They have
   to close it before they can change that car's numbers.
 - A search of the library can have up to 300 characters.
+- The sign-in screen says that joining is by invitation. A request to join is refused, and mails nothing.
+  Those who joined by themselves under an earlier release keep their accounts.
 - A disabled member's cars and questions stay as they were.

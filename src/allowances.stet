@@ -1,6 +1,5 @@
-// How much one member may store. Anyone may join, and nobody else can remove what they add. Each
-// limit is only tested when something is added, so a member who is over it can still edit and
-// remove.
+// How much one member may store. Nobody else can remove what they add. Each limit is only tested
+// when something is added, so a member who is over it can still edit and remove.
 part of state
 
 const most_cars = 200

@@ -109,7 +109,12 @@ pub fn Club.ask(self, title: Str, topic: Topic = :ignition) -> Text {
 // Has someone else add a car with engine KE 12600 and ask about it, and returns the question's id.
 pub fn Club.ask_as(self, member: TestClient, title: Str) -> Text {
   car_id = member.send(Server.cars.add(new_tourer(@series, 12600)))
-  member.send(Server.questions.ask(NewQuestion { car_id, topic: :ignition, title, details: "Why?" }))
+  member.send(Server.questions.ask(NewQuestion {
+    car_id,
+    topic: :ignition,
+    title,
+    details: "Why?",
+  }))
 }
 
 // Has Ann ask "Misfire", and Eve send her "Coil", for KE 12000–13000. Returns their ids.

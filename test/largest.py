@@ -1,6 +1,6 @@
 #!/usr/bin/env python3
-# Anyone may join, so this has one member send the built server the most that it will take, and
-# checks that the rest of the club is still served.
+# This has one member send the built server the most that it will take, and checks that the rest of
+# the club is still served.
 import http.client, json, os, re, subprocess, time, uuid
 
 PASSWORD = "a-password"
