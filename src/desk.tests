@@ -1,8 +1,10 @@
 import calls { Edit }
 import test_tabs { BrowserTab, css }
 import server/scenarios { becomes_true, wait }
+import ./account { joined, signed_in }
 import ./club { new_club, stamp }
 import ./main { play }
+import ./people { id_of }
 import ./questions
 
 test "the desk lists the longest wait first, with how many answers fit" with scenarios, test_tabs {
@@ -126,5 +128,28 @@ test "an expert moves a question to another topic, and is offered that topic's a
     expect club.ann.send(moving) fails e and e.kind is :forbidden
     club.close(id)
     expect club.eve.send(moving) fails e and e.message.contains("has been closed")
+  })
+}
+
+test "a disabled member's question leaves the waiting list, and gets its place back when they're enabled"
+    with scenarios, test_tabs {
+  play(() => {
+    (club, admin) = (new_club(), signed_in("admin"))
+    (id, coil) = club.ask_and_answer()
+    club.report(id, coil)
+    _ = club.ask_as(joined("bo"), "No spark")
+    admin.send(Server.people.set_disabled(id_of(admin, "ann"), true))
+
+    tab = club.eve.open_tab("/desk")
+    expect tab.texts(css("tbody a")) == ["No spark"] and tab.is_visible("Desk 1")
+    tab.visit("/review")
+    expect tab.texts(css(".finding")) == ["It didn't fit ann's engine, KE 12345"]
+    tab.click("Open the question")
+    expect tab.texts(css("h1")) == ["Misfire"]
+
+    tab.visit("/desk")
+    admin.send(Server.people.set_disabled(id_of(admin, "ann"), false))
+    expect becomes_true(1s, () => tab.is_visible("Desk 2"))
+    expect tab.texts(css("tbody a")) == ["Misfire", "No spark"]
   })
 }
