@@ -1,11 +1,12 @@
 import calls { Edit }
 import test_tabs { BrowserTab, css }
-import server/scenarios { becomes_true, wait }
+import server/scenarios { becomes_true, kill, start, wait }
 import ./account { joined, signed_in }
 import ./club { new_club, stamp }
 import ./main { play }
-import ./people { id_of }
+import ./people { id_of, invited }
 import ./questions
+import ./threads
 
 test "the desk lists the longest wait first, with how many answers fit" with scenarios, test_tabs {
   play(() => {
@@ -151,5 +152,46 @@ test "a disabled member's question leaves the waiting list, and gets its place b
     admin.send(Server.people.set_disabled(id_of(admin, "ann"), false))
     expect becomes_true(1s, () => tab.is_visible("Desk 2"))
     expect tab.texts(css("tbody a")) == ["Misfire", "No spark"]
+  })
+}
+
+type Asker = Int where 0 <= it <= 2
+type Step = set_disabled(Asker, Bool) | reply(Asker) | withdraw | restart
+type Steps = List<Step> where it.size <= 8
+
+// Three members have each asked a question, and the first has been sent an answer.
+test "the desk leaves out just the waiting questions of those who are disabled" (steps: Steps)
+    with scenarios {
+  set_time_limit(3m)
+  play(() => {
+    (club, admin) = (new_club(), signed_in("admin"))
+    askers = ["bo", "cy", "di"].map(name => invited(name))
+    ids = askers.map(asker => club.ask_as(asker.0, "Misfire"))
+    coil = club.write("Coil", club.series.ke, 0, none)
+    club.send(ids[0], coil)
+    var disabled = Set<Text>()  // by their question's id
+    for step in steps {
+      match step {
+        :set_disabled(asker, is_disabled) => {
+          thread = club.eve.send(Server.threads.one(ids[asker]))
+          admin.send(Server.people.set_disabled(askers[asker].1, is_disabled))
+          expect club.eve.send(Server.threads.one(ids[asker])) == thread
+          if is_disabled { disabled.add(ids[asker]) } else { _ = disabled.swap_remove(ids[asker]) }
+        }
+        :reply(asker) => club.eve.send(Server.questions.say(ids[asker], "Hot or cold?"))
+        :withdraw => club.withdraw(coil)
+        :restart => {
+          kill()
+          start([])
+        }
+      }
+
+      all = ids.map(id => club.eve.send(Server.threads.one(id)).summary)
+      waiting = all.filter(it => it.status is :waiting and not disabled.has(it.id))
+      expect club.waiting() == waiting.sorted_by(it => it.since)
+      expect club.eve.send(Server.desk.to_do()).questions == waiting.size
+      expect club.eve.send(Server.desk.queue(:replied)).size
+        == all.count(it => it.status is :replied)
+    }
   })
 }
