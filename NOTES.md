@@ -110,4 +110,6 @@ report there that still counts.
 - A search of the library can have up to 300 characters.
 - The sign-in screen says that joining is by invitation. A request to join is refused, and mails nothing.
   Those who joined by themselves under an earlier release keep their accounts.
-- A disabled member's cars and questions stay as they were.
+- While a member is disabled, their questions are left out of the waiting list and its counts, whenever
+  they were disabled. Enabling them brings each one back with its wait unchanged. Nothing is deleted:
+  experts can still open those questions, and the desk's other tabs and Review still have them.

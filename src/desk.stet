@@ -17,7 +17,7 @@ pub data ToDo { replies: Int, questions: Int = 0, reviews: Int = 0 }
 
 // Whoever has waited longest comes first. Of the others, it's the latest.
 export query queue(user: User, db: State, status: Status) -> List<QueueRow> {
-  var rows = access.question_ids_with(db, user, status).map(id => {
+  var rows = listed_ids(db, user, status).map(id => {
     found = access.question(db, user, id)
     QueueRow {
       question: threads.summary(db, user, found),
@@ -27,6 +27,17 @@ export query queue(user: User, db: State, status: Status) -> List<QueueRow> {
 
   rows.sort_by(row => row.question.since)
   if status is :waiting { rows } else { rows.reversed() }
+}
+
+// A disabled member couldn't read a reply, so their questions aren't listed as waiting for one.
+fn listed_ids(db: State, user: User, status: Status) -> List<Text> {
+  ids = access.question_ids_with(db, user, status)
+  if status is not :waiting { return ids }
+  left_out = Set.of(db.disabled.all()
+    .keys()
+    .flat_map(asker_id => { db.questions.all_with_key(it => it.asker, asker_id).keys() }))
+
+  ids.filter(id => not left_out.has(id))
 }
 
 fn offer_count(db: State, user: User, found: OpenQuestion) -> Int {
@@ -41,7 +52,7 @@ export query to_do(user: User, db: State) -> ToDo {
   if not access.is_expert(user) { return ToDo { replies } }
   ToDo {
     replies,
-    questions: access.question_ids_with(db, user, :waiting).size,
+    questions: listed_ids(db, user, :waiting).size,
     reviews: overlaps.flagged(user, db).count + access.unreviewed_reports(db, user).size,
   }
 }

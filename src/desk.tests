@@ -1,11 +1,15 @@
 import calls { Edit }
 import test_tabs { BrowserTab, css }
-import server/scenarios { becomes_true, kill, start, wait }
+import server/members
+import server/rules
+import server/saved_state
+import server/scenarios { becomes_true, kill, run_command, start, wait }
 import ./account { joined, signed_in }
 import ./club { new_club, stamp }
-import ./main { play }
+import ./main { play, play_beside }
 import ./people { id_of, invited }
 import ./questions
+import ./state { database }
 import ./threads
 
 test "the desk lists the longest wait first, with how many answers fit" with scenarios, test_tabs {
@@ -153,6 +157,39 @@ test "a disabled member's question leaves the waiting list, and gets its place b
     expect becomes_true(1s, () => tab.is_visible("Desk 2"))
     expect tab.texts(css("tbody a")) == ["Misfire", "No spark"]
   })
+}
+
+// Disables Ann as an earlier release did, in the accounts alone.
+fn disable_ann() -> u8 {
+  with saved_state.Store = database.open(state.store_options) {
+    database.change(rules.no_caller(), (_, tx) => {
+      ann = tx.members.by_name("ann@example.com") else panic("she has joined")
+      members.disable(edit tx, ann.id, members.allowed_by_app(), database)
+    })
+
+    database.close()
+  }
+
+  0
+}
+
+test "so does the question of a member whom an earlier release disabled" with scenarios {
+  play_beside(
+    _ => disable_ann() catch _ { 1 },
+    () => {
+      club = new_club()
+      _ = club.ask("Misfire")
+      waiting = club.waiting()
+      kill()
+      expect run_command("", program: "earlier").exit_code == 0
+      start([])
+      expect club.waiting().is_empty() and club.eve.send(Server.desk.to_do()).questions == 0
+
+      admin = signed_in("admin")
+      admin.send(Server.people.set_disabled(id_of(admin, "ann"), false))
+      expect club.waiting() == waiting and waiting.size == 1
+    },
+  )
 }
 
 type Asker = Int where 0 <= it <= 2

@@ -38,6 +38,10 @@ claim never uses backend.sign_up
 claim never uses backend.sign_up_with_code
 claim never uses members.add_account except [people.Invitation.save, people.add_first_admin]
 
+// That mutation also keeps `State.disabled` up to date.
+claim never uses members.disable except [people.set_disabled]
+claim never uses members.enable except [people.set_disabled]
+
 fn main() {
   system.private_file_modes()  // so that this machine's other users can't read what it saves
   host = settings.host("HOST") else "127.0.0.1"
@@ -48,6 +52,7 @@ fn main() {
     // After a deploy, a returning visitor then downloads only what has changed in the scripts.
     earlier_pages.remember(edit page, database.upload_folder().path)
     people.add_first_admin()
+    people.list_disabled_at_start()
 
     // Up to four cores serve requests. They share what's provided above, and each has its own
     // copy of anything that's created inside this call (stet doc SERVICE.cores).

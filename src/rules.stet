@@ -9,13 +9,31 @@ pub State is saved_state.Stored {
 
   fn rules(before: State, after: State, edit tx: Tx) {
     // A new table won't compile until it's listed here, as a reminder to give it rules.
-    State { names, series, cars, answers, agreements, questions: _, posts: _, reports: _ } = after
+    State {
+      names,
+      series,
+      cars,
+      answers,
+      agreements,
+      disabled,
+      questions: _,
+      posts: _,
+      reports: _,
+    } = after
+
     is_expert = roles.is_expert(tx.role)
 
     only_own_name = names.all_changes(before.names, (user_id, _, _) => user_id == tx.user_id)
     tx.guard_rule(
       "only an admin sets someone else's name",
       only_own_name or tx.role >= Role.admin.rank(),
+    )
+
+    tx.guard_rule(
+      "someone is only listed as disabled, or unlisted, as their account says",
+      disabled.all_changes(before.disabled, (user_id, _, now) => {
+        (now is not none) == (tx.members.get(user_id)?.disabled == true)
+      }),
     )
 
     kept_series_by_experts = tx.keeps_rule(

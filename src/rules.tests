@@ -82,6 +82,10 @@ test "only an admin sets someone else's name" {
   expect broken_by(each("bo", "eve"), db => db.names.put("ann", "Ann")).contains("only an admin")
 }
 
+test "nobody is listed as disabled unless their account is" {
+  expect broken_by(each("eve", "max"), db => db.disabled.put("ann", ())).contains("as disabled")
+}
+
 test "only an expert changes the number series" {
   renamed = Series { assembly: :engine, name: "Merlin", prefix: "ME" }
   id = each("KE", "ME")

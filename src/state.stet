@@ -203,6 +203,10 @@ pub type State {
   // By question and answer.
   pub reports: store.Table<(Text, Text), Private<Report>, store.InMemory, ReportIndexes> =
     store.Table(),
+
+  // The ids of the disabled accounts. This is a copy, since a query that takes the State can't read
+  // the accounts.
+  pub disabled: store.Table<Text, ()> = store.Table(),
 }
 
 pub State is store.Tables
