@@ -159,6 +159,63 @@ def flood(expert, add):
     member.send("cars/remove", seen=member.send("cars/one", id=car_id))
 
 
+def answer_version(expert, answer_id):
+    return expert.send("answers/one", id=answer_id)["version"]
+
+
+# Each change of number lets a member report every answer again, until they're out of posts.
+def report_until_stopped(member, car_id, question_ids, versions, engine):
+    for i in range(MOST_TRIES):
+        for id in question_ids:
+            for version in versions:
+                status, _ = member.post("feedback/report", id=id, answer=version, reason=longest(6000))
+                if status != 200:
+                    return status
+        change = {"was": engine(i), "now": engine(i + 1)}
+        status, _ = member.post("cars/correct", id=car_id, assembly="engine", change=change)
+        if status != 200:
+            return status
+
+
+# Review then has to open, the answers can be taken away, and the member can be disabled.
+def flood_review(expert, question_count, answer_count):
+    name = f"reporter{question_count}x{answer_count}"
+    member = invited(name, "member")
+    series_id = expert.send("series/add", assembly="engine", naming={"name": name, "prefix": ""})
+    engine = lambda number: {**stamp(number), "series_id": series_id}
+    car = {"description": {"model": "Tourer"}, "stamps": {"engine": engine(0)}}
+    car_id = member.send("cars/add", car=car)
+    question_ids = [new_question(member, car_id)[1] for _ in range(question_count)]
+    writing = {"topic": "fuel", "title": "Jets", "body": longest(6000), "series_id": series_id}
+    writing["range"] = {"first": 0, "last": None}
+    answer_ids = [expert.send("answers/write", writing=writing) for _ in range(answer_count)]
+    versions = [answer_version(expert, id) for id in answer_ids]
+    for id in question_ids:
+        for version in versions:
+            expert.send("replies/send", id=id, seen=version)
+
+    assert report_until_stopped(member, car_id, question_ids, versions, engine) == 409
+    waiting = expert.send("desk/to_do")["questions"]
+    member.send("advice/for_car", id=car_id, topic=None)
+    member.send("threads/one", id=question_ids[0])
+    cards = expert.send("reviews/unreviewed")
+    assert len(cards) == question_count * answer_count
+
+    for id in question_ids:
+        expert.send("questions/say", id=id, text="Try it now.")
+    for id in answer_ids:
+        expert.send("answers/revise", id=id, change={"was": writing, "now": {**writing, "title": "Jet"}})
+        expert.send("answers/set_withdrawn", seen=answer_version(expert, id), is_withdrawn=True)
+    assert expert.send("desk/to_do")["questions"] == waiting
+
+    admin = signed_in("admin")
+    member_id = next(it["id"] for it in admin.send("people/list") if it["name"] == name)
+    admin.send("people/set_disabled", id=member_id, is_disabled=True)
+    assert expert.send("desk/to_do")["questions"] == waiting - question_count
+    for card in cards:
+        expert.send("reviews/mark_reviewed", seen=card["id"])
+
+
 settings = {"ADMIN_EMAIL": "admin@example.com", "ADMIN_PASSWORD": PASSWORD, "SMTP": "log"}
 server = subprocess.Popen(
     [os.environ["PROGRAM"]],
@@ -172,6 +229,8 @@ try:
     eve = invited("eve", "expert")
     for way in [ask, add_a_car, swap, write_in_one, write_in_all, close_and_reopen, renumber]:
         flood(eve, way)
+    for question_count, answer_count in [(1, 1), (16, 10), (500, 1)]:
+        flood_review(eve, question_count, answer_count)
 finally:
     server.kill()
     server.wait()
