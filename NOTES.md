@@ -1,9 +1,19 @@
 # Notes
 
 ## Open questions
-The brief is silent on these. Each says what the app does today. The first two can let a number out,
-or keep a member from the right advice, so the owner should settle them before a release.
+The brief and the owner are silent on these. Each says what the app does today.
 
+- **Is an answer's count of waiting reports a mark of a misfit?** No. Experts see "1 report of not
+  fitting" beside it for every car, for as long as that report is in Review, whether or not it still counts.
+- **Should questions that an earlier release stranded go back to the desk?** They stay "With the member",
+  since nothing records when an answer was withdrawn, or so whether an expert has written since. An expert
+  should look through that tab once.
+- **Which number is a report about, if its asker changes that in another tab while writing it?** The one
+  that the car has when the report arrives.
+
+The owner has settled the rest, as follows.
+
+- **May an expert send a fitting answer from another topic, or give advice in a plain message?** Yes.
 - **How far should the library be checked for members' numbers?** Only against the car that an answer is
   written for, and on a revision, the cars that it was sent to. One that's written from the Library
   isn't checked, and a range may begin or end at an asker's number, since production may have changed
