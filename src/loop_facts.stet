@@ -1,4 +1,4 @@
-// What's true partway through the two loops that edit rows. The proofs of the rules rest on these,
+// What's true partway through the loops that edit rows. The proofs of the rules rest on these,
 // and none of it runs.
 part of state
 
@@ -18,6 +18,21 @@ pub spec fn only_lost_questions_of(asker_id: Str, before: State, after: State) -
   }
 
   questions_kept and threads_kept
+}
+
+// Some questions that were with their askers may now be waiting. The others are as they were.
+pub spec fn only_sent_back(before: State, after: State) -> Bool {
+  every id: Text {
+    match (before.questions.row(id), after.questions.row(id)) {
+      (some(was), some(now)) => was == now
+        or (was.owner == now.owner
+          and has_same_wording(contents(was), contents(now))
+          and contents(was).status is :replied
+          and contents(now).status is :waiting
+          and contents(now).solved_by is none)
+      (was, now) => was is none and now is none
+    }
+  }
 }
 
 // Some of one member's questions may have a new status, and new posts which say that a number has
