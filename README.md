@@ -15,6 +15,7 @@ swap, an undo or a correction changed the number, and its note plays no part.
 
 This needs Node 22.15 or later, and prints any mail instead of sending it. Sign in as the admin, and
 invite an expert under People. The expert then lists the club's number series, and the desk is open.
+Members are invited in the same way, since nobody can join by themselves.
 
     stet prove                # proves the claims
     stet test --scripts       # runs the tests, and opens the built page in Chromium
@@ -37,19 +38,24 @@ are those of the rules in NOTES.md.
 | 7, 8 | A car, a question, a post or a report opens only for its owner or an expert. The only other ways to read one are a listed car's masked glimpse, the indexes and the rules. A member's list of questions and their badges have only their own, and the experts' queries tell nobody else anything. | That nothing else gives away that a question was asked, or how it went. Scenes are played twice with different secrets, and outsiders' replies are compared. |
 | 9–11 | Only its owner changes a car or asks about it. Only experts change answers and series, settle overlaps and review reports. Only the asker closes or reopens a question, credits an answer or reports a misfit, and only they can add a post that says so. What they reported stays saved until an expert has dealt with it, or they remove the question. | That each of them can do these things, and is told why when they can't. That Review lists each waiting report, and that only an answer which was sent can be credited or reported. |
 | 13 | An answer, a revision, a post, an agreement and a review each carry the account and the time of the change that made them. Withdrawing an answer or putting it back leaves its signatures alone. A question's words and its posts are never rewritten. | That the right name is shown for each account. |
+| 14 | | All of it: which questions go back to the desk, and when their wait starts. |
+| 15 | For the asker or an expert, the function that decides whether a report counts says so exactly when the latest one has the answer's revision, and the series and number that it's given for that assembly. "Dealt with" changes one card, and is refused if a report has been added to that since the version that it names. | That each mark and refusal asks that function about the car's present numbers, that a report is saved with the car's number, and that Review shows every report on a card. |
+| 16 | The compiler checks that no code calls Stet's functions for signing up, and that only inviting someone or setting up an admin calls the one that adds an account. | That only an admin can invite, that a request to join mails nothing, and that invitations and resets work. |
 
 The proofs of rule 7 cover the queries that src/privacy.stet lists, which today is all but the admin's
 list of people. They don't hide that a car exists, or how long a reply takes. The rules about changes are
 proved for this build's mutations, and not for rows that an earlier build saved. The review screen's
 proof relies on each answer's series being listed, as rule 5 keeps it.
 
-Four things are checked at run time: a range doesn't end before it starts, a number has up to nine
-digits, only an admin sets someone else's name, and a member stores no more than src/allowances.stet
-allows. test/largest.py, which needs Python 3.10, sends the built server the most that one member can.
+Five things are checked at run time: a range doesn't end before it starts, a number has up to nine
+digits, only an admin sets someone else's name, a change to the desk's list of who is disabled agrees with
+their account, and a member stores no more than src/allowances.stet allows.
+test/largest.py, which needs Python 3.10, sends the built server the most that one member can.
 Nothing limits what many accounts can store together.
 
-That visitors see nothing, mail, accounts and roles, the chart, and what happens with stale screens,
-races, lost replies and restarts are only tested. src/model.tests compares the server with a plain model,
+That visitors see nothing, mail, accounts and roles, leaving out a disabled member's questions, the chart,
+and what happens with stale screens, races, lost replies and restarts are only tested.
+src/model.tests compares the server with a plain model,
 both step by step and in races. Nothing stops an owner or an expert from typing a number where others
 can read it, beyond one tested check on an answer that's written for a question or revised after it was
 sent.
@@ -68,7 +74,8 @@ since a club's series and topics fit in a plain select, the range slider, since 
 and tooltips, since every hint is written out. The chart of ranges is a drawing, so it isn't a data table.
 
 ## Putting it online
-Stet's pages are experimental.
+Stet's pages are experimental. Take a backup before an upgrade, since an earlier release may refuse the
+data once this one has saved to it.
 
 For a hosting service, run `stet release --verify --target x86_64-linux-gnu` and then `stet deploy docker`, which adds a Dockerfile and out/backup. Ship everything in out/, and give it these settings. `stet doc DEPLOY BACKUPS` has the rest.
 - HOST=0.0.0.0 serves other machines, and PORT is 8080 by default. HOSTS lists the names that people call it by, separated by commas, such as notes.example.com or a router's nas.lan or nas.fritz.box. The server refuses any other, apart from an address or a local name such as localhost.

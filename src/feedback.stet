@@ -3,12 +3,12 @@ import calls { Seen }
 import server/backend { Tx, User }
 import server/private_rows { Private }
 import ../share/matching
-import ../share/serials { Stamps }
+import ../share/serials { Stamp, Stamps }
 import ./access { OpenQuestion }
 import ./answers { Filed, Version }
 import ./offers
 import ./questions { Progress }
-import ./state { Body, Misfit, Report, State }
+import ./state { Body, Finding, Misfit, Report, State }
 
 // Returns why the asker can't judge an answer that they were sent, or none if they can. The thread
 // asks this too, so the page offers only what the server would allow.
@@ -31,6 +31,20 @@ pub fn is_reported(db: State, user: User, question_id: Str, filed: Filed, stamps
   latest = access.report(db, user, question_id, filed.id)?.report else return false
   latest.revision == filed.answer.revision
     and latest.stamp.has_same_number(stamps.on(latest.assembly))
+}
+
+pub proof fn a_report_counts_just_for_its_own_number(
+  db: State,
+  user: User,
+  question_id: Str,
+  filed: Filed,
+  stamps: Stamps,
+) {
+  claim is_reported(db, user, question_id, filed, stamps)
+    == (db.saved_report(question_id, filed.id) is some(saved)
+      and (db.reports.row((question_id, filed.id))?.owner == user.id or access.is_expert(user))
+      and saved.revision == filed.answer.revision
+      and Stamp { ..saved.stamp, note: "" } == Stamp { ..stamps.on(saved.assembly), note: "" })
 }
 
 fn answer_to_judge(db: State, user: User, found: OpenQuestion, seen: Seen<Version>) -> Filed {
@@ -73,10 +87,15 @@ export mutation report(
   filed = answer_to_judge(db, user, found, answer)
   assembly = filed.answer.advice.scope.assembly
   stamp = offers.stamps_for(db, user, found).on(assembly)
-  var saved = Report { reason, assembly, stamp, revision: filed.answer.revision, at: tx.now }
-  if last_report(db, user, id, filed.id) is some(last) {
-    saved.sequence = last.sequence + 1
-    if last.reviewed is none { saved.earlier = last.findings() }
+  last = last_report(db, user, id, filed.id)
+  saved = Report {
+    reason,
+    assembly,
+    stamp,
+    revision: filed.answer.revision,
+    at: tx.now,
+    earlier: unreviewed_findings(last),
+    sequence: (last?.sequence else 0) + 1,
   }
 
   db.reports.put((id, filed.id), Private(user.id, saved))
@@ -93,4 +112,8 @@ fn last_report(db: State, asker: User, question_id: Str, answer_id: Str) -> Repo
   if not db.reports.has((question_id, answer_id)) { return none }
   access.report(db, asker, question_id, answer_id)?.report
     else panic("a report belongs to its question's asker")
+}
+
+fn unreviewed_findings(last: Report?) -> List<Finding> {
+  if last is some(found) and found.reviewed is none { found.findings() } else { [] }
 }

@@ -64,6 +64,13 @@ fn shown(db: State, found: OpenReport) -> ShownReport {
 }
 
 export mutation mark_reviewed(user: User, edit db: State, edit tx: Tx, seen: Seen<ReportId>) {
+  // The rules see to it that a report with the same `sequence` has the same findings.
+  spec id = seen.value
+  claim if succeeds {
+    (old db).saved_report(id.question_id, id.answer_id)?.sequence == id.sequence
+      and db.reports.differs_only_at(old db.reports, (id.question_id, id.answer_id))
+  }
+
   access.experts_only(user)
   ReportId { question_id, answer_id, .. } = seen.value
   found = access.report(db, user, question_id, answer_id)

@@ -136,6 +136,12 @@ pub State is saved_state.Stored {
     )
     proved require kept_findings
 
+    kept_sequences = tx.keeps_rule(
+      "a report's sequence goes up when its findings change, and never goes down",
+      sequences_follow_findings(before, after),
+    )
+    proved require kept_sequences
+
     // An honest call can reach a limit in allowances.stet, so these tell the member what to do.
     tx.guard_rule(
       "a member's cars are limited",
@@ -316,5 +322,16 @@ fn findings_wait_for_review(before: State, after: State) -> Bool {
     earlier.reviewed is not none
       or report.findings() == earlier.findings()
       or report.earlier == earlier.findings()
+  })
+}
+
+// "Dealt with" names a place in the sequence, so each has to stand for one list of findings for
+// good.
+fn sequences_follow_findings(before: State, after: State) -> Bool {
+  after.reports.all_changes(before.reports, (_, was, now) => {
+    (some(stored_earlier), some(stored)) = (was, now) else return true
+    (earlier, report) = (contents(stored_earlier), contents(stored))
+    report.sequence > earlier.sequence
+      or (report.sequence == earlier.sequence and report.findings() == earlier.findings())
   })
 }

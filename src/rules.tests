@@ -283,11 +283,13 @@ fn report_by(
   user_id: Str,
   reviewed: Signed? = none,
   reason: Body = "Too long.",
+  sequence: Int = 1,
 ) -> Private<Report> {
   stamp = Stamp { series_id: "KE", number: 150 }
   Private(user_id, Report {
     reason,
     reviewed,
+    sequence,
     assembly: :engine,
     stamp,
     revision: 1,
@@ -325,7 +327,7 @@ test "only an expert reviews a report, in their own name, and without rewriting 
 test "a report isn't replaced before an expert has dealt with it" {
   var reported = sample_state()
   key = ("misfire", "gap")
-  (first, second) = (report_by("ann"), report_by("ann", reason: "Too wide."))
+  (first, second) = (report_by("ann"), report_by("ann", reason: "Too wide.", sequence: 2))
   reported.reports.insert(key, first)
   expect broken_from(reported, "ann", db => db.reports.put(key, second)).contains("is lost")
   both = Private("ann", Report { ..contents(second), earlier: contents(first).findings() })
@@ -333,4 +335,12 @@ test "a report isn't replaced before an expert has dealt with it" {
 
   reported.reports.put(key, report_by("ann", signed_by("eve")))
   expect broken_from(reported, "ann", db => db.reports.put(key, second)) == ""
+}
+
+test "a new report can't pass for one that an expert has seen" {
+  var reported = sample_state()
+  key = ("misfire", "gap")
+  reported.reports.insert(key, report_by("ann", signed_by("eve"), sequence: 2))
+  next = report_by("ann", reason: "Too wide.", sequence: each(1, 2))
+  expect broken_from(reported, "ann", db => db.reports.put(key, next)).contains("sequence goes up")
 }

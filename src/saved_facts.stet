@@ -35,6 +35,11 @@ pub spec fn State.saved_post(self, question_id: Str, id: Str) -> Post? {
   contents(stored)
 }
 
+pub spec fn State.saved_report(self, question_id: Str, answer_id: Str) -> Report? {
+  stored = try @reports.row((question_id, answer_id))
+  contents(stored)
+}
+
 pub spec fn State.was_sent(self, question_id: Str, answer_id: Str) -> Bool {
   any post_id: Text {
     @saved_post(question_id, post_id) is some(post)
