@@ -3,6 +3,11 @@
 ## Open questions
 The brief and the owner are silent on these. Each says what the app does today.
 
+- **Is a tick out of date if its answer was filed elsewhere and then back again?** No, since the answer is
+  as the expert saw it. Nor is it if the answer was withdrawn or put back, or its part was renamed.
+
+The owner has settled the rest, as follows.
+
 - **Is an answer's count of waiting reports a mark of a misfit?** No. Experts see "1 report of not
   fitting" beside it for every car, for as long as that report is in Review, whether or not it still counts.
 - **Should questions that an earlier release stranded go back to the desk?** They stay "With the member",
@@ -10,18 +15,14 @@ The brief and the owner are silent on these. Each says what the app does today.
   should look through that tab once.
 - **Which number is a report about, if its asker changes that in another tab while writing it?** The one
   that the car has when the report arrives.
-
-The owner has settled the rest, as follows.
-
 - **May an expert send a fitting answer from another topic, or give advice in a plain message?** Yes.
 - **How far should the library be checked for members' numbers?** Only against the car that an answer is
   written for, and on a revision, the cars that it was sent to. One that's written from the Library
   isn't checked, and a range may begin or end at an asker's number, since production may have changed
   there. With a listed car's thousands, that can give its number away. Checking against every car would
   refuse honest answers that happen to have someone's number in them.
-- **Do answers about different assemblies overlap?** No. One that goes by the chassis and one that goes
-  by the engine have no numbers in common, so they aren't flagged, even if they contradict each other.
-  If both fit a car, its expert is offered both together, and its owner is shown both with no warning.
+- **Do answers about different assemblies overlap?** Only if they name the same part, and then always,
+  since a swap can put any engine or axle in any chassis. The club's actual cars make no difference.
 - **When are two serial numbers comparable?** Factories began a new run of numbers for each model, so
   engine 12000 of one model says nothing about engine 12000 of another. The experts keep a list of
   *number series*, and a number only matches a range in its own series.
@@ -46,9 +47,9 @@ The owner has settled the rest, as follows.
 
 ### Who may see and do what
 - A visitor who isn't signed in sees nothing of the club.
-- A member records their own cars, asks about them, and reads the library.
+- A member records their own cars, asks about them, and reads the library and the list of parts.
 - An expert is a member who can also see every car and question, answer questions, and look after
-  the library and the number series.
+  the library, the parts and the number series.
 - The admin is a member who can also invite people, disable them and make them experts.
 
 ### Matching
@@ -60,8 +61,12 @@ The owner has settled the rest, as follows.
    been sent already. A withdrawn answer is never offered or sent.
 5. Every answer states an assembly, one of that assembly's series, and a range that doesn't end
    before it starts.
-6. Two current answers on one topic are flagged whenever some number is in both ranges, until an
-   expert says that both are right. Changing either one raises the flag again.
+6. Two current answers on one topic that overlap are flagged, until an expert says that both are right.
+   That word stands through any filing, and ends when either answer is revised.
+   - If they name different parts, they never overlap.
+   - If they name the same part, they overlap whenever one car could fit both. That's when they share a
+     number in one series, or go by different assemblies.
+   - If either has no part, they overlap when they share a number in one series.
 
 ### Privacy
 7. Only a car's owner and the experts can see its full numbers, past or present.
@@ -69,7 +74,8 @@ The owner has settled the rest, as follows.
 
 ### Changes
 9. Only its owner changes a car or its numbers, or asks about it.
-10. Only experts write, revise or withdraw answers, settle overlaps, or change the number series.
+10. Only experts write, revise, file or withdraw answers, settle overlaps, or change the parts or the
+    number series.
 11. Only the asker closes or reopens a question, or says that an answer solved it or didn't fit.
 12. No answer is sent to a closed question.
 13. Nobody writes in someone else's name, and nothing that was said in a question is rewritten.
@@ -84,6 +90,12 @@ report there that still counts.
 ### Accounts
 16. Apart from setting up an admin, nobody gets an account without an invitation.
 
+### Parts
+An answer may name one part, or none. Giving it one, changing that or taking it away is *filing*.
+
+17. An answer's part always exists, and belongs to that answer's topic, even if the answer is withdrawn.
+18. Filing never changes which answers fit a car, or a question's status, wait, posts or reports.
+
 ## Other rules
 - A number is up to nine digits, and leading zeros don't count. Letters before it belong to its series,
   and any other marks go in its note, which is never matched.
@@ -91,7 +103,21 @@ report there that still counts.
   before an earlier swap of that assembly. Undoing a swap forgets the one that was put in.
 - Removing a car deletes its questions and reports for good. The answers stay in the library.
 - A series can be renamed, but not removed or moved. An assembly can't have two of one name.
-- Any expert can revise, withdraw or put back any answer. None is ever deleted.
+- A part can be renamed, but not moved, and can only be removed while no answer names it. Its name
+  follows the rules for a series' name, and a topic can't have two alike.
+- Any expert can revise, file, withdraw or put back any answer. None is ever deleted.
+- Filing alone isn't a revision, even from the revision form. It mails nobody and leaves bylines and dates
+  alone, and a member's open screen can still credit or report the answer.
+- Choosing another topic in an answer's form clears its part.
+- In the Library, an expert can file up to 100 ticked answers together, under one part or none. If any is
+  on another topic than that part, or has been revised or filed differently since it was ticked, nothing
+  is filed, and they're told why. A tick lasts through paging, searching and other experts' changes.
+- Every flag and count follows rule 6, as do an answer's list of overlaps and the form's warning. Where
+  the assemblies differ, both ranges are shown in place of the shared numbers. The chart of an answer with
+  a part leaves out those about other parts.
+- An answer's part is shown wherever its advice is. The answers that fit a car come under headings by
+  topic and then by part, with no empty ones. Parts are alphabetical, ignoring case, with "No part" last,
+  and each has its oldest answer first. On an owner's lists, a flag shows while the answer is folded.
 - An expert can't answer their own question, and can move anyone else's open one to another topic.
 - An answer that's written for a question is refused if it quotes one of the car's numbers, or if its
   range is just one of them. So is a revision that adds either, for any car that was sent the answer.
@@ -117,7 +143,8 @@ report there that still counts.
   question in it.
 - At a limit on posts, an expert can still reply and the asker can still close the question. They have
   to close it before they can change that car's numbers.
-- A search of the library can have up to 300 characters.
+- A search of the library can have up to 300 characters, and also looks in the name of each answer's
+  part. The library can be filtered by part, including "No part".
 - The sign-in screen says that joining is by invitation. A request to join is refused, and mails nothing.
   Those who joined by themselves under an earlier release keep their accounts.
 - While a member is disabled, their questions are left out of the waiting list and its counts, whenever
