@@ -10,6 +10,7 @@ import ./club { stamp, writing }
 import ./feedback
 import ./main { play }
 import ./overlaps { Pair }
+import ./parts { ListedPart, NewPart }
 import ./people { invited }
 import ./questions { NewQuestion, Progress }
 import ./replies
@@ -30,6 +31,7 @@ test "each route keeps users apart" with scenarios {
     :shared("/_calls/account/join"),
     :shared("/_calls/reset/*"),
     :shared("/_calls/series/list"),
+    :shared("/_calls/parts/list"),
     :shared("/_calls/answers/one"),
     :shared("/_calls/library/*"),
     :shared("/_calls/overlaps/of_answer"),
@@ -48,8 +50,9 @@ const for_admins = "/_calls/people/*"
 
 const for_experts = """
   /_calls/series/* /_calls/answers/* /_calls/overlaps/* /_calls/offers/* /_calls/reviews/*
-  /_calls/replies/* /_calls/desk/queue /_calls/questions/refile
+  /_calls/parts/* /_calls/replies/* /_calls/desk/queue /_calls/questions/refile
   except /_calls/series/list /_calls/answers/one /_calls/overlaps/of_answer /_calls/reviews/record_of
+  /_calls/parts/list
   """
 
 // This is called for each of two users, on one server. If the test can't make an export work, it
@@ -67,6 +70,7 @@ fn set_up_users(name: Str) -> Customer {
   }
 
   series_id = stamps.engine.series_id else panic("it was just given one")
+  _ = add_part(expert, name)
   car_id = record_a_car(user, name, stamps)
   pair = write_two_answers(expert, series_id)
   question_id = ask_and_reopen(user, name, car_id)
@@ -97,6 +101,21 @@ fn add_series(expert: TestClient, name: Str, assembly: Assembly) -> Text {
   naming = Naming { name: "Type {name.size}", prefix: "" }
   id = expert.send(Server.series.add(assembly, naming))
   _ = expert.send(Server.series.rename(id, Edit.of(naming, Naming { ..naming, prefix: "T" })))
+  id
+}
+
+// So is a part.
+fn add_part(expert: TestClient, name: Str) -> Text {
+  spare = NewPart { topic: :ignition, name: "Spare" }
+  spare_id = expert.send(Server.parts.add(spare))
+  expert.send(Server.parts.remove(Seen.of(ListedPart {
+    id: spare_id,
+    topic: :ignition,
+    name: "Spare",
+  })))
+
+  id = expert.send(Server.parts.add(spare))
+  _ = expert.send(Server.parts.rename(id, Edit.of(spare.name, "Part {name.size}")))
   id
 }
 

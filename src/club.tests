@@ -8,6 +8,7 @@ import ./answers { Version, Writing }
 import ./cars { NewCar, ShownCar }
 import ./desk
 import ./feedback
+import ./parts { NewPart }
 import ./people { invited }
 import ./questions { NewQuestion, Progress }
 import ./replies
@@ -38,6 +39,11 @@ pub fn new_club() -> Club {
 
 fn add_series(expert: TestClient, assembly: Assembly, name: SeriesName, prefix: Str) -> Text {
   expert.send(Server.series.add(assembly, Naming { name, prefix }))
+}
+
+// Has Eve add a part, and returns its id.
+pub fn Club.add_part(self, name: Str, topic: Topic = :ignition) -> Text {
+  @eve.send(Server.parts.add(NewPart { topic, name }))
 }
 
 pub fn new_tourer(ids: SeriesIds, engine_number: Number?) -> NewCar {

@@ -16,6 +16,7 @@ import ./desk
 import ./library
 import ./offers
 import ./overlaps
+import ./parts
 import ./register
 import ./reviews
 import ./roles { Role }
@@ -137,6 +138,7 @@ proof fn same_results<T: Exact, U: Exact>(one: [T], other: [T], f: fn(T) -> U?) 
 pub type LibraryQuery =
   | me
   | series
+  | parts
   | answer(id: Text)
   | overlaps_of(answer_id: Text)
   | search(data_table.Query)
@@ -154,6 +156,7 @@ pub fn the_library_tells_nothing(
   match query {
     :me => agree(db, other, it => account.me(user, it))
     :series => agree(db, other, it => series.list(user, it))
+    :parts => agree(db, other, it => parts.list(user, it))
     :answer(id) => agree(db, other, it => answers.one(user, it, id))
     :overlaps_of(id) => agree(db, other, it => overlaps.of_answer(user, it, id))
     :search(wanted) => agree(db, other, it => library.search(user, it, wanted))

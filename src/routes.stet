@@ -12,6 +12,7 @@ import ./library
 import ./notices
 import ./offers
 import ./overlaps
+import ./parts
 import ./people
 import ./questions
 import ./register
@@ -40,6 +41,7 @@ pub fn add(edit router: backend.Router) {
   library.add_routes(edit router)
   offers.add_routes(edit router)
   overlaps.add_routes(edit router)
+  parts.add_routes(edit router)
   people.add_routes(edit router)
   questions.add_routes(edit router)
   register.add_routes(edit router)

@@ -12,6 +12,7 @@ pub State is saved_state.Stored {
     State {
       names,
       series,
+      parts,
       cars,
       answers,
       agreements,
@@ -47,6 +48,16 @@ pub State is saved_state.Stored {
       series_last(before, after),
     )
     proved require kept_series_last
+
+    kept_parts_by_experts = tx.keeps_rule(
+      "only an expert changes the parts",
+      parts.all_changes(before.parts, (_, _, _) => is_expert),
+    )
+    proved require kept_parts_by_experts
+
+    kept_parts_in_place =
+      tx.keeps_rule("a part is never moved to another topic", parts_stay_in_place(before, after))
+    proved require kept_parts_in_place
 
     kept_own_cars = tx.keeps_rule(
       "only its owner adds, changes or removes a car",
@@ -186,6 +197,12 @@ fn contents<T>(stored: Private<T>) -> read T {
 fn series_last(before: State, after: State) -> Bool {
   after.series.all_changes(before.series, (_, was, now) => {
     was is none or was?.assembly == now?.assembly
+  })
+}
+
+fn parts_stay_in_place(before: State, after: State) -> Bool {
+  after.parts.all_changes(before.parts, (_, was, now) => {
+    was is none or now is none or was?.topic == now?.topic
   })
 }
 

@@ -7,6 +7,7 @@ import ../share/serials { Number, Range, Stamp }
 fn sample_state() -> State {
   var sample = State {}
   sample.series.insert("KE", Series { assembly: :engine, name: "Kestrel", prefix: "KE" })
+  sample.parts.insert("plugs", Part { topic: :ignition, name: "Plugs" })
   sample.cars.insert("tourer", tourer("ann"))
   sample.answers.insert("gap", answer_by("eve"))
   sample.questions.insert("misfire", question_by("ann"))
@@ -97,6 +98,20 @@ test "a series is never removed, or moved to another assembly" {
   moved = Series { assembly: :axle, name: "Kestrel", prefix: "KE" }
   expect broken_by("eve", db => db.series.put("KE", moved)).contains("never removed")
   expect broken_by("eve", db => db.series.remove("KE")).contains("never removed")
+}
+
+test "only an expert changes the parts" {
+  (id, coil) = (each("plugs", "new"), Part { topic: :ignition, name: "Coil" })
+  expect broken_by("eve", db => db.parts.put(id, coil)) == ""
+  expect broken_by("eve", db => db.parts.remove("plugs")) == ""
+  other = each("ann", "max")
+  expect broken_by(other, db => db.parts.put(id, coil)).contains("only an expert")
+  expect broken_by(other, db => db.parts.remove("plugs")).contains("only an expert")
+}
+
+test "a part is never moved to another topic" {
+  moved = Part { topic: :electrics, name: "Plugs" }
+  expect broken_by("eve", db => db.parts.put("plugs", moved)).contains("never moved")
 }
 
 test "only its owner adds, changes or removes a car" {

@@ -30,6 +30,13 @@ pub type SeriesName = Text
 // One run of numbers that a factory stamped on one kind of assembly.
 pub data Series { assembly: Assembly, name: SeriesName, prefix: Prefix }
 
+// ## Parts
+
+pub type PartName = SeriesName
+
+// What some of a topic's answers are about, such as the coil under Ignition.
+pub data Part { topic: Topic, name: PartName }
+
 // ## Cars
 
 pub type Model = Text
@@ -191,6 +198,7 @@ pub ReportIndexes is store.Indexes<(Text, Text), Private<Report>> {
 pub type State {
   pub names: store.Table<Text, UserName> = store.Table(),  // by user id
   pub series: store.Table<Text, Series> = store.Table(),
+  pub parts: store.Table<Text, Part> = store.Table(),
   pub cars: store.Table<Text, Private<Car>, store.InMemory, CarIndexes> = store.Table(),
   pub answers: store.Table<Text, Answer, store.InMemory, AnswerIndexes> = store.Table(),
   pub agreements: store.Table<(Text, Text), Agreement> = store.Table(),  // by the answers' ids

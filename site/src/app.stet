@@ -9,6 +9,7 @@ import ./car_screen
 import ./desk_screen
 import ./garage_screen
 import ./library_screen
+import ./parts_screen
 import ./people_screen
 import ./question_screen
 import ./register_screen

@@ -61,6 +61,7 @@ view LibraryScreen(
         "Everything that the experts have written. Each answer holds only for its own range of numbers."
       </p>
     </hgroup>
+    <a class="button" href="/parts">"Parts"</a>
     <a class="button" href="/series">"Number series"</a>
     if @me.role is :expert {
       <a class="button primary" href="/answers/new">"Write an answer"</a>

@@ -3,6 +3,7 @@ import extra/data_table { FilterOption }
 import ../../share/serials { Range, with_prefix }
 import ../../share/topics { Topic }
 import ../../src/cars { Marking }
+import ../../src/parts { ListedPart }
 import ../../src/series { ListedSeries }
 import ../../src/state { Description }
 
@@ -32,6 +33,9 @@ pub fn series_in_full(series: ListedSeries) -> Text {
   name: Text = "{series.name} {series.assembly.name}"
   if series.prefix.is_blank() { name } else { "{name} ({series.prefix})" }
 }
+
+// As in "Coil (Ignition)", since two topics may have parts of one name.
+pub fn part_in_full(listed: ListedPart) -> Text { "{listed.name} ({listed.topic.label})" }
 
 // As in "KE 100–250".
 pub fn range(series: ListedSeries, numbers: Range) -> Text {
