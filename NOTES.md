@@ -108,7 +108,8 @@ An answer may name one part, or none. Giving it one, changing that or taking it 
 - Any expert can revise, file, withdraw or put back any answer. None is ever deleted.
 - Filing alone isn't a revision, even from the revision form. It mails nobody and leaves bylines and dates
   alone, and a member's open screen can still credit or report the answer.
-- Choosing another topic in an answer's form clears its part.
+- Choosing another topic in an answer's form clears its part. An open revision form takes in another
+  expert's filing. If its writer had begun by then, their first Save stops to show them the new part.
 - In the Library, an expert can file up to 100 ticked answers together, under one part or none. If any is
   on another topic than that part, or has been revised or filed differently since it was ticked, nothing
   is filed, and they're told why. A tick lasts through paging, searching and other experts' changes.

@@ -53,6 +53,7 @@ td > a.row-link, td > span > a.row-link { color: var(--primary-text); font-weigh
 .answer.stale { border-inline-start-color: var(--destructive) }
 .answer h3 a { color: inherit; text-decoration: none }
 .answer h3 a:hover { text-decoration: underline }
+.badge.part { white-space: normal; overflow-wrap: anywhere }
 .holds-for .serial { padding: .1em .45em; border-radius: 3px; background: light-dark(#f1e4b8, #453a17) }
 
 /* Layout */

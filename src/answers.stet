@@ -8,12 +8,13 @@ import ./access
 import ./account
 import ./discretion
 import ./notices
+import ./parts { ListedPart }
 import ./series { ListedSeries }
 import ./state { Advice, Answer, Body, State, Title }
 import ./stranding
 
 // What an expert fills in. The series says which assembly it's for.
-pub data Writing { topic: Topic, title: Title, body: Body, series_id: Text, range: Range }
+pub data Writing { topic: Topic, title: Title, body: Body, series_id: Text, range: Range, part_id: Text? = none }
 
 // An answer as someone saw it when they decided to act on it.
 pub data Version { id: Text, revision: Int, is_withdrawn: Bool }
@@ -25,6 +26,7 @@ pub data ShownAnswer {
   version: Version,
   writing: Writing,
   series: ListedSeries,
+  part: ListedPart?,
   written: Signature,
   revised: Signature?,
 }
@@ -38,9 +40,9 @@ pub fn Filed.version(self) -> Version {
   Version { id: @id, revision: @answer.revision, is_withdrawn: @answer.is_withdrawn }
 }
 
-fn writing_of(advice: Advice) -> Writing {
-  Advice { topic, title, body, scope } = advice
-  Writing { topic, title, body, series_id: scope.series_id, range: scope.range }
+fn writing_of(answer: Answer) -> Writing {
+  Advice { topic, title, body, scope } = answer.advice
+  Writing { topic, title, body, series_id: scope.series_id, range: scope.range, part_id: answer.part_id }
 }
 
 pub fn signature(db: State, signed: state.Signed) -> Signature {
@@ -52,14 +54,15 @@ pub fn shown(db: State, filed: Filed) -> ShownAnswer {
   ShownAnswer {
     id: filed.id,
     version: filed.version(),
-    writing: writing_of(answer.advice),
+    writing: writing_of(answer),
     series: series.find(db, answer.advice.scope.series_id),
+    part: parts.named_by(db, answer),
     written: signature(db, answer.written),
     revised: answer.revised.map(signed => signature(db, signed)),
   }
 }
 
-// What's shown under an answer's id is that answer's own advice, with its own series and range.
+// What's shown under an answer's id is that answer's own advice, with its own series, range and part.
 pub spec fn is_as_saved(db: State, answer: ShownAnswer) -> Bool {
   db.answers.row(answer.id) is some(saved)
     and answer.version
@@ -69,6 +72,7 @@ pub spec fn is_as_saved(db: State, answer: ShownAnswer) -> Bool {
     and answer.writing.body == saved.advice.body
     and answer.writing.range == saved.advice.scope.range
     and answer.series.id == saved.advice.scope.series_id
+    and answer.part?.id == saved.part_id
 }
 
 // Every member may read every answer.
@@ -114,13 +118,15 @@ pub fn as_seen(db: State, seen: Seen<Version>) -> Filed {
 }
 
 fn advice_from(db: State, writing: Writing) -> Advice {
-  Writing { topic, title, body, series_id, range } = writing
+  Writing { topic, title, body, series_id, range, part_id } = writing
   assembly = db.series.get(series_id)?.assembly else fail calls.invalid(
     "Choose the assembly and series that this holds for.",
     field: "series_id",
   )
 
-  Advice { topic, title, body, scope: Scope { assembly, series_id, range } }
+  advice = Advice { topic, title, body, scope: Scope { assembly, series_id, range } }
+  parts.check_choice(db, part_id, advice)
+  advice
 }
 
 export query one(_user: User, db: State, id: Text) -> ShownAnswer { shown(db, find(db, id)) }
@@ -134,7 +140,8 @@ export query series_to_write_for(user: User, db: State) -> List<ListedSeries> {
 export mutation write(user: User, edit db: State, edit tx: Tx, writing: Writing) -> Text {
   access.experts_only(user)
   id = tx.new_id()
-  db.answers.insert(id, Answer { advice: advice_from(db, writing), written: state.signed(tx) })
+  advice = advice_from(db, writing)
+  db.answers.insert(id, Answer { advice, written: state.signed(tx), part_id: writing.part_id })
   id
 }
 
@@ -148,21 +155,25 @@ export mutation revise(
 ) -> Writing {
   access.experts_only(user)
   saved = find(db, id).answer
-  writing = change.over(writing_of(saved.advice))
+  writing = change.over(writing_of(saved))
   advice = advice_from(db, writing)
-  discretion.check_revision(db, user, id, writing_of(saved.advice), writing)
+  discretion.check_revision(db, user, id, writing_of(saved), writing)
 
-  // Members are told of each revision, so saving the form as it was mustn't make one.
+  // Members are told of each revision, so saving the form as it was mustn't make one. Nor must
+  // filing.
+  refiled = Answer { ..saved, part_id: writing.part_id }
   if advice != saved.advice {
     revision = saved.revision + 1
     save_change(edit db, user, tx.now, id, Answer {
-      ..saved,
+      ..refiled,
       advice,
       revision,
       revised: state.signed(tx),
     })
 
     if not saved.is_withdrawn { notices.tell_of_change(db, edit tx, id, :revised) }
+  } else if refiled != saved {
+    db.answers.put(id, refiled)
   }
 
   writing

@@ -94,10 +94,18 @@ pub fn Club.seen_answer(self, id: Str) -> Seen<Version> {
 }
 
 pub fn Club.revise_range(self, id: Str, first: Number, last: Number?) {
+  @revise(id, it => it.range = Range { first, last })
+}
+
+// Has Eve change an answer as the revision form would.
+pub fn Club.revise(self, id: Str, make_edit: fn(edit Writing)) {
   saved = @eve.send(Server.answers.one(id)).writing
-  revised = Writing { ..saved, range: Range { first, last } }
+  var revised = copy saved
+  make_edit(edit revised)
   _ = @eve.send(Server.answers.revise(id, Edit.of(saved, revised)))
 }
+
+pub fn Club.part_of(self, id: Str) -> Text? { @ann.send(Server.answers.one(id)).part?.name }
 
 pub fn Club.withdraw(self, id: Str) {
   @eve.send(Server.answers.set_withdrawn(@seen_answer(id), true))

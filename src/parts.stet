@@ -6,7 +6,7 @@ import extra/text_order
 import server/backend { Tx, User }
 import ../share/topics { Topic }
 import ./access
-import ./state { Part, PartName, State }
+import ./state { Advice, Answer, Part, PartName, State }
 
 pub data NewPart { topic: Topic, name: PartName }
 pub data ListedPart { key id: Text, topic: Topic, name: PartName }
@@ -19,6 +19,24 @@ fn listed(id: Str, saved: Part) -> ListedPart {
 
 fn find(db: State, id: Str) -> Part {
   db.parts.get(id) else fail calls.not_found("There's no such part. It may have been removed.")
+}
+
+pub fn named_by(db: State, answer: Answer) -> ListedPart? {
+  id = try answer.part_id
+  listed(id, db.parts.get(id) else panic("a part isn't removed while an answer names it"))
+}
+
+// The part may have been removed since a screen offered it. These refusals name no field, since the
+// page drops a select's message when its options change.
+pub fn check_choice(db: State, part_id: Text?, advice: Advice) {
+  id = part_id else return
+  chosen = db.parts.get(id) else fail calls.invalid("That part has been removed. Choose another.")
+
+  if chosen.topic != advice.topic {
+    fail calls.invalid(
+      "“{advice.title}” is on {advice.topic.label}, so it can't be filed under {chosen.name}, which is a part of {chosen.topic.label}."
+    )
+  }
 }
 
 // Topics keep their order, and the parts of each are alphabetical.
@@ -48,6 +66,12 @@ export mutation remove(user: User, edit db: State, seen: Seen<ListedPart>) {
   access.experts_only(user)
   id = seen.value.id
   seen.check_unchanged(listed(id, find(db, id)))
+  if db.answers.count_by(it => it.part, id) > 0 {
+    fail calls.invalid(
+      "That part can't be removed while any answer is filed under it, even a withdrawn one."
+    )
+  }
+
   db.parts.remove(id)
 }
 

@@ -90,6 +90,18 @@ pub State is saved_state.Stored {
     )
     proved require kept_scopes
 
+    kept_filings = tx.keeps_rule(
+      "an answer only names a part of its own topic",
+      filings_are_listed(before, after),
+    )
+    proved require kept_filings
+
+    kept_named_parts = tx.keeps_rule(
+      "a part isn't removed while an answer names it",
+      named_parts_last(before, after),
+    )
+    proved require kept_named_parts
+
     kept_agreements = tx.keeps_rule(
       "only an expert settles an overlap, in their own name",
       agreements.all_changes(
@@ -243,6 +255,20 @@ fn scopes_are_listed(before: State, after: State) -> Bool {
     answer => answer.advice.scope,
     scope => after.is_series_of(scope.series_id, scope.assembly),
   )
+}
+
+fn filings_are_listed(before: State, after: State) -> Bool {
+  after.answers.all_new_values(
+    before.answers,
+    answer => (answer.part_id, answer.advice.topic),
+    ((part_id, topic)) => after.may_file_under(part_id, topic),
+  )
+}
+
+fn named_parts_last(before: State, after: State) -> Bool {
+  after.parts.all_changes(before.parts, (id, _, now) => {
+    now is not none or after.answers.count_by(it => it.part, id) == 0
+  })
 }
 
 fn questions_are_their_askers(before: State, after: State, user_id: Str, is_expert: Bool) -> Bool {

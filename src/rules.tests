@@ -172,6 +172,26 @@ test "an answer names a series of its own assembly" {
   expect broken_by_answer("new", it => it.advice.scope.series_id = "ME").contains("own assembly")
 }
 
+test "an answer only names a part of its own topic" {
+  id = each("gap", "new")
+  expect broken_by_answer(id, it => it.part_id = "plugs") == ""
+  expect broken_by_answer(id, it => it.part_id = "coil").contains("its own topic")
+
+  var before = sample_state()
+  var answer = Answer { ..answer_by("eve"), part_id: "plugs" }
+  before.answers.put("gap", answer)
+  reword(edit answer, "eve", 2)
+  answer.advice.topic = :brakes
+  expect broken_from(before, "eve", db => db.answers.put("gap", answer)).contains("its own topic")
+}
+
+test "a part isn't removed while an answer names it" {
+  var before = sample_state()
+  is_withdrawn = each(false, true)
+  before.answers.put("gap", Answer { ..answer_by("eve"), part_id: "plugs", is_withdrawn })
+  expect broken_from(before, "eve", db => db.parts.remove("plugs")).contains("names it")
+}
+
 // Returns the rule that `user_id` would break by settling Eve's answer against a second one, which
 // is at revision 2.
 fn broken_by_settling(user_id: Str, signer_id: Str, revisions: (Int, Int)) -> Text {

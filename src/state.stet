@@ -75,20 +75,27 @@ pub type Body = Text
 
 pub data Advice { topic: Topic, title: Title, body: Body, scope: Scope }
 
-// `revision` goes up with each change to the advice.
+// `revision` goes up with each change to the advice. The part is kept apart from that, since filing
+// isn't a revision.
 pub data Answer {
   advice: Advice,
   written: Signed,
   revised: Signed? = none,
   revision: Int = 1,
   is_withdrawn: Bool = false,
+  part_id: Text? = none,
 }
 
-// Only current answers are indexed. A shelf has those for one topic and series.
-pub data AnswerIndexes { topic: store.Index<Text>, shelf: store.Index<(Text, Text)> }
+// Only `part` has the withdrawn answers too. A shelf has those for one topic and series.
+pub data AnswerIndexes {
+  part: store.Index<Text>,
+  topic: store.Index<Text>,
+  shelf: store.Index<(Text, Text)>,
+}
 
 pub AnswerIndexes is store.Indexes<Text, Answer> {
   fn add_keys(edit self, _id: Text, answer: Answer) {
+    if answer.part_id is some(part_id) { @part.add(part_id) }
     if answer.is_withdrawn { return }
     @topic.add(answer.advice.topic.name)
     @shelf.add((answer.advice.topic.name, answer.advice.scope.series_id))
@@ -221,6 +228,12 @@ pub State is store.Tables
 
 pub fn State.is_series_of(self, series_id: Str, assembly: Assembly) -> Bool {
   @series.get(series_id)?.assembly == assembly
+}
+
+// An answer may always have no part.
+pub fn State.may_file_under(self, part_id: Text?, topic: Topic) -> Bool {
+  id = part_id else return true
+  @parts.get(id)?.topic == topic
 }
 
 pub const database = saved_state.Database<State>.new()

@@ -13,6 +13,12 @@ pub view HoldsFor(series: ListedSeries, range: Range) {
   </span>
 }
 
+pub view PartBadge(answer: ShownAnswer) {
+  if answer.part is some(listed) {
+    <span class="badge part"><span class="sr-only">"Part: "</span>{listed.name}</span>
+  }
+}
+
 pub view Byline(answer: ShownAnswer) {
   <small class="muted byline">
     "By {answer.written.name}, {locale.moment_date(answer.written.at)}."

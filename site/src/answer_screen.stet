@@ -7,7 +7,7 @@ import ../../src/answers { Version }
 import ../../src/overlaps { Overlap }
 import ../../src/reviews
 import ./advice_list { Verdicts }
-import ./answer_parts { Byline, HoldsFor, RecordBadges }
+import ./answer_parts { Byline, HoldsFor, PartBadge, RecordBadges }
 import ./layout { Shell }
 import ./range_chart { RangeChart }
 import ./wording
@@ -38,6 +38,7 @@ view AnswerScreen(id: Text) at "/answers/{id}" in Shell {
     <div class="stack roomy">
       <article class="card stack answer">
         <div class="row">
+          <PartBadge answer={@answer}/>
           <HoldsFor series={@answer.series} range={@writing.range}/>
           if @record is some(record) { <RecordBadges record={record}/> }
         </div>

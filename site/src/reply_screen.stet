@@ -7,14 +7,16 @@ import ../../share/matching { Scope }
 import ../../share/serials { Stamps }
 import ../../src/answers { Writing }
 import ../../src/cars { ShownCar }
+import ../../src/parts
 import ../../src/replies
 import ../../src/threads
 import ./layout { FormButtons, Shell }
 import ./plate { Plate }
-import ./writing_fields { AdviceFields, ScopeFields, TopicField }
+import ./writing_fields { AdviceFields, ScopeFields, SubjectFields }
 
 view ReplyScreen(id: Text) at "/questions/{id}/answer" in Shell {
   live all_series = await Server.answers.series_to_write_for()
+  live all_parts = await Server.parts.list()
   live thread = await Server.threads.one(id)
   var draft = Draft<Writing>.blank().preset((edit new) => new.topic.set(@thread.summary.topic))
 
@@ -47,7 +49,7 @@ view ReplyScreen(id: Text) at "/questions/{id}/answer" in Shell {
         router.replace("/questions/{id}")
       }
     >
-      <TopicField topic={edit @draft.topic}/>
+      <SubjectFields all_parts={@all_parts} writing={edit @draft}/>
       <AdviceFields writing={edit @draft}/>
       <ScopeFields all_series={@all_series} writing={edit @draft}/>
       if @misfit is some(reason) {

@@ -2,7 +2,7 @@
 import calls
 import widgets/relative_time { RelativeTime }
 import ../../src/reviews { ShownReport }
-import ./answer_parts { HoldsFor }
+import ./answer_parts { HoldsFor, PartBadge }
 import ./wording
 
 pub view ReportCard(report: ShownReport) {
@@ -12,6 +12,7 @@ pub view ReportCard(report: ShownReport) {
   <article class="card stack report">
     <div class="row">
       <h3><a href="/answers/{@answer.id}">{@answer.writing.title}</a></h3>
+      <PartBadge answer={@answer}/>
       if @answer.version.is_withdrawn {
         <span class="badge">"Withdrawn since"</span>
       } else if @answer.version.revision != report.id.revision {

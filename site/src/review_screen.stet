@@ -3,7 +3,7 @@ import calls
 import ../../src/answers { ShownAnswer }
 import ../../src/overlaps { Overlap, Pair }
 import ../../src/reviews
-import ./answer_parts { Byline, HoldsFor }
+import ./answer_parts { Byline, HoldsFor, PartBadge }
 import ./layout { Shell }
 import ./report_card { ReportCard }
 import ./wording
@@ -61,7 +61,10 @@ view OverlapCard(overlap: Overlap) {
 view OverlapSide(answer: ShownAnswer) {
   <div class="stack side">
     <a href="/answers/{answer.id}"><strong>{answer.writing.title}</strong></a>
-    <HoldsFor series={answer.series} range={answer.writing.range}/>
+    <div class="row">
+      <PartBadge answer={answer}/>
+      <HoldsFor series={answer.series} range={answer.writing.range}/>
+    </div>
     <p class="prose">{answer.writing.body}</p>
     <div class="row">
       <Byline answer={answer}/>

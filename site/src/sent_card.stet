@@ -4,7 +4,7 @@ import widgets/dialog { Dialog }
 import ../../src/answers { Version }
 import ../../src/feedback
 import ../../src/threads { SentAnswer, Thread }
-import ./answer_parts { Byline, HoldsFor }
+import ./answer_parts { Byline, HoldsFor, PartBadge }
 import ./layout { FormButtons }
 
 pub view SentCard(thread: Thread, sent: SentAnswer) {
@@ -14,6 +14,7 @@ pub view SentCard(thread: Thread, sent: SentAnswer) {
   <article class="card stack answer" class.stale={@warning is not none or sent.outcome is :misfit}>
     <h3><a href="/answers/{@answer.id}">{@answer.writing.title}</a></h3>
     <div class="row">
+      <PartBadge answer={@answer}/>
       <HoldsFor series={@answer.series} range={@answer.writing.range}/>
       match sent.outcome {
         :solved => <span class="badge success">"Solved the problem"</span>

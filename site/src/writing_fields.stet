@@ -3,20 +3,46 @@ import editing { Draft }
 import ../../share/serials { Assembly }
 import ../../share/topics { Topic }
 import ../../src/answers { Writing }
+import ../../src/parts { ListedPart }
 import ../../src/series { ListedSeries }
 import ./layout { Field }
 import ./range_chart { OverlapWarning, RangeChart }
 import ./wording
 
-pub view TopicField(edit topic: Draft<Topic>) {
+pub view TopicField(edit topic: Draft<Topic>, ...select) {
   <div>
     <label>
       "Topic"
-      <select value={edit @topic} required>
+      <select value={edit @topic} required ...>
         <option value="">"Choose a topic"</option>
         for choice in Topic.all key choice { <option value={choice}>{choice.label}</option> }
       </select>
     </label>
+  </div>
+}
+
+pub view SubjectFields(all_parts: List<ListedPart>, edit writing: Draft<Writing>) {
+  live offered = all_parts.filter(it => it.topic == @writing.topic.value())
+  live chosen_id = @writing.part_id.text()
+
+  <div class="fields">
+    <TopicField topic={edit @writing.topic} on.change={@writing.part_id.set(none)}/>
+    <div>
+      <label>
+        "Part"
+        <select class="part-choice" value={edit @writing.part_id}>
+          <option value="">"No part"</option>
+          for choice in @offered { <option value={choice.id}>{choice.name}</option> }
+
+          // Another expert's change can leave the form with a part that the server will refuse.
+          if not @chosen_id.is_empty() and not @offered.any(it => it.id == @chosen_id) {
+            <option value={@chosen_id}>
+              {all_parts.first_where(it => it.id == @chosen_id).map(it => wording.part_in_full(it)) else "A part that has been removed"}
+            </option>
+          }
+        </select>
+      </label>
+    </div>
   </div>
 }
 

@@ -3,11 +3,13 @@ import drafts
 import editing { Draft }
 import router
 import ../../src/answers { Writing }
+import ../../src/parts
 import ./layout { FormButtons, Shell }
-import ./writing_fields { AdviceFields, ScopeFields, TopicField }
+import ./writing_fields { AdviceFields, ScopeFields, SubjectFields }
 
 view NewAnswerScreen() at "/answers/new" in Shell {
   live all_series = await Server.answers.series_to_write_for()
+  live all_parts = await Server.parts.list()
   var draft = Draft<Writing>.blank()
 
   <title>"Write an answer"</title>
@@ -21,7 +23,7 @@ view NewAnswerScreen() at "/answers/new" in Shell {
       router.replace("/answers/{id}")
     }
   >
-    <TopicField topic={edit @draft.topic}/>
+    <SubjectFields all_parts={@all_parts} writing={edit @draft}/>
     <AdviceFields writing={edit @draft}/>
     <ScopeFields all_series={@all_series} writing={edit @draft}/>
     <drafts.Autosave name="answer"/>
@@ -31,6 +33,7 @@ view NewAnswerScreen() at "/answers/new" in Shell {
 
 view RevisionScreen(id: Text) at "/answers/{id}/revise" in Shell {
   live all_series = await Server.answers.series_to_write_for()
+  live all_parts = await Server.parts.list()
   live answer = await Server.answers.one(id)
   var draft = Draft.of(@answer.writing)
 
@@ -39,7 +42,7 @@ view RevisionScreen(id: Text) at "/answers/{id}/revise" in Shell {
     <hgroup>
       <h1>"Revise an answer"</h1>
       <p>
-        "Members who were sent it will see the new wording, and whether it still fits their car."
+        "Members who were sent it will see the new wording, and whether it still fits their car. Changing only its part isn't a revision."
       </p>
     </hgroup>
   </header>
@@ -52,7 +55,7 @@ view RevisionScreen(id: Text) at "/answers/{id}/revise" in Shell {
       router.replace("/answers/{id}")
     }
   >
-    <TopicField topic={edit @draft.topic}/>
+    <SubjectFields all_parts={@all_parts} writing={edit @draft}/>
     <AdviceFields writing={edit @draft}/>
     <ScopeFields id={id} all_series={@all_series} writing={edit @draft}/>
     <FormButtons accept="Save" on.cancel={router.push("/answers/{id}")}/>
