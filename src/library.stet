@@ -5,11 +5,13 @@ import text_search
 import unicode
 import extra/data_table { Query, ServerPage }
 import server/backend { User }
+import ../share/filters
 import ../share/serials { Range }
 import ../share/topics { Topic }
 import ./access
 import ./answers
 import ./overlaps
+import ./parts { ListedPart }
 import ./series { ListedSeries }
 import ./state { Answer, State }
 
@@ -17,6 +19,7 @@ pub data LibraryRow {
   id: Text,
   title: Text,
   topic: Topic,
+  part: ListedPart?,
   series: ListedSeries,
   range: Range,
   updated: Moment,
@@ -31,6 +34,7 @@ export query search(user: User, db: State, query: Query) -> ServerPage<LibraryRo
   check_length(query)
   (words, topics, series_ids) =
     (query.search_words(), query.filter_values("topic"), query.filter_values("holds_for"))
+  part_ids = query.filter_values("part")
 
   var rows = List<LibraryRow>()
   for row in db.answers.all() {
@@ -41,8 +45,10 @@ export query search(user: User, db: State, query: Query) -> ServerPage<LibraryRo
       continue
     }
 
-    if has_words("{advice.title} {advice.body}", words) {
-      rows.push(library_row(db, row.key(), answer))
+    if not allows(part_ids, answer.part_id else filters.no_part) { continue }
+    listed = library_row(db, row.key(), answer)
+    if has_words("{advice.title} {listed.part?.name else ""} {advice.body}", words) {
+      rows.push(listed)
     }
   }
 
@@ -55,10 +61,10 @@ export query search(user: User, db: State, query: Query) -> ServerPage<LibraryRo
   page
 }
 
-// The time to read a Query grows with the square of its length. The filter has room for every topic
-// and 400 series.
+// The time to read a Query grows with the square of its length. The filter has room for every
+// topic, 400 series and 500 parts.
 fn check_length(query: Query) {
-  if query.search.char_count() > 300 or query.filter.size > 20_000 or query.sort.size > 100 {
+  if query.search.char_count() > 300 or query.filter.size > 40_000 or query.sort.size > 100 {
     fail calls.invalid("That search is too long.")
   }
 }
@@ -84,6 +90,7 @@ fn library_row(db: State, id: Str, answer: Answer) -> LibraryRow {
     id,
     title: answer.advice.title,
     topic: answer.advice.topic,
+    part: parts.named_by(db, answer),
     series: series.find(db, answer.advice.scope.series_id),
     range: answer.advice.scope.range,
     updated: answer.revised?.at else answer.written.at,
@@ -96,6 +103,7 @@ fn sort(edit rows: List<LibraryRow>, order: data_table.Sort) {
   rows.sort_by(row => (Int(row.series.assembly), row.series.name[..], row.range.first))
   match order.field {
     "title" => rows.sort_by(row => unicode.lower(row.title))
+    "part" => rows.sort_by(row => parts.sort_key(row.part))
     "updated" => rows.sort_by(row => row.updated)
     "holds_for" => {}
     else => rows.sort_by(row => row.topic.label)

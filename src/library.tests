@@ -51,6 +51,33 @@ test "the library is in order of topic and range, and can be searched and filter
   })
 }
 
+test "the library shows each answer's part, and can be filtered, searched and sorted by it"
+    with scenarios, test_tabs {
+  play(() => {
+    club = new_club()
+    (plugs, coil) = (club.add_part("Plugs"), club.add_part("coil"))
+    _ = club.write("A", club.series.ke, 12000, 13000)
+    club.revise(club.write("B", club.series.ke, 1, none), it => it.part_id = coil)
+    club.revise(club.write("C", club.series.ke, 13000, 15000), it => it.part_id = plugs)
+    tab = club.ann.open_tab("/answers")
+    expect tab.texts(css("tbody td:nth-child(3)")) == ["coil", "No part", "Plugs"]
+
+    for (option, title) in [("Plugs (Ignition)", "C"), ("No part", "A")] {
+      tab.visit("/answers")
+      tab.click(css("button:not(th button)", text: "Part"))
+      tab.click(css("label", text: option))
+      expect tab.texts(css("tbody a")) == [title]
+    }
+
+    tab.visit("/answers?search=plugs")
+    expect tab.texts(css("tbody a")) == ["C"]
+    tab.visit("/answers?search=part")
+    expect tab.count(css("tbody a")) == 0
+    tab.visit("/answers?sort=part")
+    expect tab.texts(css("tbody a")) == ["B", "C", "A"]
+  })
+}
+
 test "a withdrawn answer leaves the members' library until it's put back"
     with scenarios, test_tabs {
   play(() => {
@@ -90,7 +117,7 @@ test "a search that's longer than anyone would type is refused" with scenarios {
   })
 }
 
-test "the longest summary can be searched for, with every topic and 400 series ticked"
+test "the longest summary can be searched for, with every topic, 400 series and 500 parts ticked"
     with scenarios {
   play(() => {
     club = new_club()
@@ -98,7 +125,8 @@ test "the longest summary can be searched for, with every topic and 400 series t
     _ = club.write(title, club.series.ke, 1, none)
     topics = Topic.all.map(topic => "topic:{topic.name}")
     others = List.filled_by(399, i => "holds_for:{i.zero_pad(club.series.ke.size)}")
-    filter = (topics + others + ["holds_for:{club.series.ke}"]).join(",")
+    part_ids = List.filled_by(500, i => "part:{i.zero_pad(club.series.ke.size)}") + ["part:none"]
+    filter = (topics + others + part_ids + ["holds_for:{club.series.ke}"]).join(",")
     query = Query { search: title, filter, sort: "-holds_for" }
     expect club.ann.send(Server.library.search(query)).total == 1
   })

@@ -39,10 +39,16 @@ pub fn check_choice(db: State, part_id: Text?, advice: Advice) {
   }
 }
 
-// Topics keep their order, and the parts of each are alphabetical.
+// Parts are alphabetical, ignoring case, and "No part" is last. The id keeps two names apart if
+// they only differ in their accents.
+pub fn sort_key(choice: ListedPart?) -> (Bool, Text, Text) {
+  named = choice else return (true, "", "")
+  (false, text_order.sort_key(unicode.name_key(named.name)), named.id)
+}
+
 export query list(_user: User, db: State) -> List<ListedPart> {
   all = db.parts.all().map(row => listed(row.key(), row.value()))
-  all.sorted_by(it => (Int(it.topic), text_order.sort_key(unicode.name_key(it.name))))
+  all.sorted_by(it => (Int(it.topic), sort_key(it)))
 }
 
 export mutation add(user: User, edit db: State, edit tx: Tx, new: NewPart) -> Text {

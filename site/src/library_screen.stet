@@ -1,8 +1,10 @@
 // The library of answers. The search, the filters and the page are kept in the address.
 import locale
 import extra/data_table { FilterOption, Query }
+import ../../share/filters
 import ../../src/account
 import ../../src/library { LibraryRow }
+import ../../src/parts
 import ../../src/series
 import ./answer_parts { HoldsFor }
 import ./layout { Shell }
@@ -17,6 +19,7 @@ view LibraryScreen(
 ) at "/answers" in Shell {
   live me = await Server.account.me()
   live all_series = await Server.series.list()
+  live all_parts = await Server.parts.list()
   live found = await Server.library.search(Query {
     search: @search,
     filter: @filter,
@@ -35,9 +38,12 @@ view LibraryScreen(
 
   live series_options =
     @all_series.map(it => FilterOption { value: it.id, label: wording.series_in_full(it) })
+  live part_options = [FilterOption { value: filters.no_part, label: "No part" }]
+    + @all_parts.map(it => FilterOption { value: it.id, label: wording.part_in_full(it) })
   live columns = [
     data_table.column("title", "Answer", cell_class: "wrap"),
     data_table.column("topic", "Topic", options: wording.topic_options()),
+    data_table.column("part", "Part", options: @part_options, cell_class: "wrap"),
     data_table.column("holds_for", "Holds for", options: @series_options),
     data_table.column("updated", "Updated", cell_class: "wide-only"),
   ]
@@ -83,6 +89,7 @@ view LibraryCell(row: LibraryRow, field: Text) {
       if row.is_withdrawn { " " <span class="badge danger">"Withdrawn"</span> }
     }
     "topic" => "{row.topic.label}"
+    "part" => if row.part is some(listed) { "{listed.name}" } else { <span class="muted">"No part"</span> }
     "holds_for" => <HoldsFor series={row.series} range={row.range}/>
     else => "{locale.moment_date(row.updated)}"
   }
