@@ -1,2 +1,2 @@
-// What the library's filter by part has in place of an id, for "No part".
+// What a choice among the parts has in place of an id, for "No part".
 pub const no_part = "none"

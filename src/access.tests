@@ -8,6 +8,7 @@ import ./answers { Version }
 import ./cars { NewCar }
 import ./club { stamp, writing }
 import ./feedback
+import ./filing { Tick }
 import ./main { play }
 import ./overlaps { Pair }
 import ./parts { ListedPart, NewPart }
@@ -50,7 +51,7 @@ const for_admins = "/_calls/people/*"
 
 const for_experts = """
   /_calls/series/* /_calls/answers/* /_calls/overlaps/* /_calls/offers/* /_calls/reviews/*
-  /_calls/parts/* /_calls/replies/* /_calls/desk/queue /_calls/questions/refile
+  /_calls/parts/* /_calls/filing/* /_calls/replies/* /_calls/desk/queue /_calls/questions/refile
   except /_calls/series/list /_calls/answers/one /_calls/overlaps/of_answer /_calls/reviews/record_of
   /_calls/parts/list
   """
@@ -70,9 +71,10 @@ fn set_up_users(name: Str) -> Customer {
   }
 
   series_id = stamps.engine.series_id else panic("it was just given one")
-  _ = add_part(expert, name)
   car_id = record_a_car(user, name, stamps)
   pair = write_two_answers(expert, series_id)
+  ticks: List<Tick> = [Tick { id: pair.one.id, revision: 1, part_id: none }]
+  expert.send(Server.filing.file(Seen.of(ticks), add_part(expert, name)))
   question_id = ask_and_reopen(user, name, car_id)
   expert.send(Server.replies.send(question_id, Seen.of(pair.one)))
   expert.send(Server.replies.write_and_send(question_id, writing("Coil", series_id, 1, 500)))

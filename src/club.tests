@@ -8,6 +8,7 @@ import ./answers { Version, Writing }
 import ./cars { NewCar, ShownCar }
 import ./desk
 import ./feedback
+import ./filing { Tick }
 import ./parts { NewPart }
 import ./people { invited }
 import ./questions { NewQuestion, Progress }
@@ -89,6 +90,23 @@ pub fn Club.write(
   @eve.send(Server.answers.write(writing(title, series_id, first, last, topic: topic)))
 }
 
+// The ids of Ignition's Coil and Plugs, Brakes' Shoes, and three ignition answers with no part.
+pub data Shelf { coil: Text, plugs: Text, shoes: Text, a: Text, b: Text, c: Text }
+
+// Ann's axle becomes BA 700. A and B fit her engine, and each answer shares a number with both others.
+pub fn Club.stock_shelf(self) -> Shelf {
+  @swap(:axle, stamp(@series.ba, 700))
+  (plugs, coil) = (@add_part("Plugs"), @add_part("Coil"))
+  Shelf {
+    coil,
+    plugs,
+    shoes: @add_part("Shoes", topic: :brakes),
+    a: @write("A", @series.ke, 12000, 13000),
+    b: @write("B", @series.ke, 1, none),
+    c: @write("C", @series.ke, 13000, 15000),
+  }
+}
+
 pub fn Club.seen_answer(self, id: Str) -> Seen<Version> {
   Seen.of(@eve.send(Server.answers.one(id)).version)
 }
@@ -104,6 +122,15 @@ pub fn Club.revise(self, id: Str, make_edit: fn(edit Writing)) {
   make_edit(edit revised)
   _ = @eve.send(Server.answers.revise(id, Edit.of(saved, revised)))
 }
+
+// The answers as an expert would tick them now.
+pub fn Club.ticks(self, ids: [Str]) -> Seen<List<Tick>> {
+  shown = ids.map(id => @eve.send(Server.answers.one(id)))
+  Seen.of(shown.map(it => Tick { id: it.id, revision: it.version.revision, part_id: it.part?.id }))
+}
+
+// Has Eve file answers from the library.
+pub fn Club.file(self, ids: [Str], part_id: Text?) { @eve.send(Server.filing.file(@ticks(ids), part_id)) }
 
 pub fn Club.part_of(self, id: Str) -> Text? { @ann.send(Server.answers.one(id)).part?.name }
 

@@ -17,6 +17,7 @@ import ./state { Answer, State }
 
 pub data LibraryRow {
   id: Text,
+  revision: Int,
   title: Text,
   topic: Topic,
   part: ListedPart?,
@@ -88,6 +89,7 @@ fn has_words(text: Str, words: [Text]) -> Bool {
 fn library_row(db: State, id: Str, answer: Answer) -> LibraryRow {
   LibraryRow {
     id,
+    revision: answer.revision,
     title: answer.advice.title,
     topic: answer.advice.topic,
     part: parts.named_by(db, answer),

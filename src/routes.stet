@@ -8,6 +8,7 @@ import ./answers
 import ./cars
 import ./desk
 import ./feedback
+import ./filing
 import ./library
 import ./notices
 import ./offers
@@ -38,6 +39,7 @@ pub fn add(edit router: backend.Router) {
   cars.add_routes(edit router)
   desk.add_routes(edit router)
   feedback.add_routes(edit router)
+  filing.add_routes(edit router)
   library.add_routes(edit router)
   offers.add_routes(edit router)
   overlaps.add_routes(edit router)

@@ -1,12 +1,13 @@
 // The library of answers. The search, the filters and the page are kept in the address.
 import locale
 import extra/data_table { FilterOption, Query }
-import ../../share/filters
+import extra/data_table/selection
 import ../../src/account
 import ../../src/library { LibraryRow }
 import ../../src/parts
 import ../../src/series
 import ./answer_parts { HoldsFor }
+import ./filing_buttons { FilingButtons, TickBox }
 import ./layout { Shell }
 import ./wording
 
@@ -38,12 +39,10 @@ view LibraryScreen(
 
   live series_options =
     @all_series.map(it => FilterOption { value: it.id, label: wording.series_in_full(it) })
-  live part_options = [FilterOption { value: filters.no_part, label: "No part" }]
-    + @all_parts.map(it => FilterOption { value: it.id, label: wording.part_in_full(it) })
   live columns = [
     data_table.column("title", "Answer", cell_class: "wrap"),
     data_table.column("topic", "Topic", options: wording.topic_options()),
-    data_table.column("part", "Part", options: @part_options, cell_class: "wrap"),
+    data_table.column("part", "Part", options: wording.part_options(@all_parts), cell_class: "wrap"),
     data_table.column("holds_for", "Holds for", options: @series_options),
     data_table.column("updated", "Updated", cell_class: "wide-only"),
   ]
@@ -59,6 +58,8 @@ view LibraryScreen(
     on.query: (@search, @filter, @sort, @page, @page_size) = value.parts(),
   )
 
+  var ticks = selection.empty<LibraryRow>()
+
   <title>"Library"</title>
   <header>
     <hgroup>
@@ -73,12 +74,15 @@ view LibraryScreen(
       <a class="button primary" href="/answers/new">"Write an answer"</a>
     }
   </header>
-  <data_table.DataTable
-    table={@table}
-    label="Answers"
-    empty="No answers have been written yet."
-    cell={LibraryCell}
-  />
+  if @me.role is :expert {
+    <FilingButtons rows={@found.rows} all_parts={@all_parts} ticks={edit @ticks}/>
+  }
+  <data_table.DataTable table={@table} label="Answers" empty="No answers have been written yet.">
+    view cell(row, field) {
+      if field == "title" and @me.role is :expert { <TickBox row={row} ticks={edit @ticks}/> }
+      <LibraryCell row={row} field={field}/>
+    }
+  </data_table.DataTable>
 }
 
 view LibraryCell(row: LibraryRow, field: Text) {

@@ -1,5 +1,6 @@
 // How cars, numbers and topics are written on the page.
 import extra/data_table { FilterOption }
+import ../../share/filters
 import ../../share/serials { Range, with_prefix }
 import ../../share/topics { Topic }
 import ../../src/cars { Marking }
@@ -46,4 +47,9 @@ pub fn range(series: ListedSeries, numbers: Range) -> Text {
 
 pub fn topic_options() -> List<FilterOption> {
   Topic.all.map(topic => FilterOption { value: topic.name, label: topic.label })
+}
+
+pub fn part_options(all_parts: [ListedPart]) -> List<FilterOption> {
+  all_parts.map(it => FilterOption { value: it.id, label: part_in_full(it) })
+    + [FilterOption { value: filters.no_part, label: "No part" }]
 }

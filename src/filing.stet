@@ -1,0 +1,44 @@
+// Filing several answers at once, from the library. It isn't a revision, so nobody is told.
+import calls { Seen }
+import server/backend { User }
+import ./access
+import ./answers { Filed }
+import ./parts
+import ./state { Answer, State }
+
+// An answer as it was when an expert ticked it. Withdrawing it since then makes no difference.
+pub data Tick { id: Text, revision: Int, part_id: Text? }
+
+const most_at_once = 100
+
+export mutation file(user: User, edit db: State, seen: Seen<List<Tick>>, part_id: Text?) {
+  access.experts_only(user)
+  ticks = seen.value
+  if ticks.size > most_at_once {
+    fail calls.invalid("Up to {most_at_once} answers can be filed together. Untick the rest.")
+  }
+
+  ticked = ticks.map(tick => answers.find(db, tick.id))
+  seen.check_unchanged(ticked.map(tick_of), message: what_changed(ticks, ticked))
+  for filed in ticked { parts.check_choice(db, part_id, filed.answer.advice) }
+  for filed in ticked { db.answers.put(filed.id, Answer { ..filed.answer, part_id }) }
+}
+
+fn tick_of(filed: Filed) -> Tick {
+  Tick { id: filed.id, revision: filed.answer.revision, part_id: filed.answer.part_id }
+}
+
+fn what_changed(ticks: [Tick], ticked: [Filed]) -> Text? {
+  for i, filed in ticked {
+    if tick_of(filed) == ticks[i] { continue }
+    change = if filed.answer.revision == ticks[i].revision {
+      "filed differently"
+    } else {
+      "revised"
+    }
+
+    return "“{filed.answer.advice.title}” has been {change} since you ticked it, so nothing was filed. Untick it, and look at it again."
+  }
+
+  none
+}
