@@ -39,9 +39,23 @@ pub fn fit(scope: Scope, stamps: Stamps) -> Fit {
 pub fn fits(scope: Scope, stamps: Stamps) -> Bool { fit(scope, stamps) is :fits }
 
 // The numbers that both scopes hold for. Those of different series have none in common.
-pub fn overlap(one: Scope, other: Scope) -> Range? {
+pub fn shared_numbers(one: Scope, other: Scope) -> Range? {
   if one.assembly != other.assembly or one.series_id != other.series_id { return none }
   one.range.shared_with(other.range)
+}
+
+pub fn are_different_parts(one_id: Text?, other_id: Text?) -> Bool {
+  one_id is not none and other_id is not none and one_id != other_id
+}
+
+// Whether two answers on one topic overlap. A swap can put any engine or axle in any chassis, so
+// one car could fit two that go by different assemblies. That only counts if they name one part.
+pub fn overlap(one: Scope, one_part_id: Text?, other: Scope, other_part_id: Text?) -> Bool {
+  if one.assembly != other.assembly {
+    return one_part_id is not none and one_part_id == other_part_id
+  }
+
+  not are_different_parts(one_part_id, other_part_id) and shared_numbers(one, other) is not none
 }
 
 // ## What must never happen to an owner
@@ -63,6 +77,6 @@ pub proof fn an_engine_takes_its_advice_with_it(scope: Scope, engine: Stamp, a: 
 // No car can be given two answers about one assembly that aren't seen to overlap.
 pub proof fn answers_for_one_car_overlap(one: Scope, other: Scope, stamps: Stamps) {
   claim if one.assembly == other.assembly and fits(one, stamps) and fits(other, stamps) {
-    overlap(one, other) is not none
+    shared_numbers(one, other) is not none
   }
 }

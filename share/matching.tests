@@ -29,9 +29,21 @@ test "the same digits in another series don't match" {
 }
 
 test "ranges overlap if they share even one number, and not if they only touch" {
-  expect overlap(engines(1, 100), engines(100, 200)) == Range { first: 100, last: 100 }
-  expect overlap(engines(1, 100), engines(101, 200)) is none
-  expect overlap(engines(50, none), engines(1, 70)) == Range { first: 50, last: 70 }
-  expect overlap(engines(50, none), engines(80, none)) == Range { first: 80 }
-  expect overlap(engines(1, 100), engines(1, 100, series_id: "ME")) is none
+  expect shared_numbers(engines(1, 100), engines(100, 200)) == Range { first: 100, last: 100 }
+  expect shared_numbers(engines(1, 100), engines(101, 200)) is none
+  expect shared_numbers(engines(50, none), engines(1, 70)) == Range { first: 50, last: 70 }
+  expect shared_numbers(engines(50, none), engines(80, none)) == Range { first: 80 }
+  expect shared_numbers(engines(1, 100), engines(1, 100, series_id: "ME")) is none
+}
+
+test "answers overlap by their parts, and then by their numbers or assemblies" {
+  (early, late, merlin) = (engines(1, 100), engines(101, 200), engines(1, 100, series_id: "ME"))
+  axles = Scope { assembly: :axle, series_id: "BA", range: Range { first: 900 } }
+  expect not overlap(early, "coil", each(early, axles), "plugs")
+  expect overlap(early, "coil", each(early, axles), "coil")
+  expect not overlap(early, "coil", each(late, merlin), "coil")
+
+  (one, other) = each((none, none), (some("coil"), none), (none, some("coil")))
+  expect overlap(early, one, early, other)
+  expect [late, merlin, axles].all(scope => not overlap(early, one, scope, other))
 }

@@ -81,33 +81,23 @@ pub fn find(db: State, id: Str) -> Filed {
   Filed { id, answer }
 }
 
-// The current answers for one topic and series, oldest first.
-pub fn on_shelf(db: State, topic: Topic, series_id: Str) -> List<Filed> {
-  claim every filed in result { filed.is_in(db) }
-  claim every id: Text {
-    if db.answers.row(id) is some(answer)
-        and not answer.is_withdrawn
-        and answer.advice.topic == topic
-        and answer.advice.scope.series_id == series_id {
-      result.has(Filed { id, answer })
-    }
-  }
+// The current answers on one topic, by series and then oldest first.
+pub fn on_shelf(db: State, topic: Topic) -> List<Filed> {
+  claim is_shelf(db, topic, result)
 
-  shelf = db.answers.all_with_key(it => it.shelf, (topic.name, series_id))
-  shelf.map(row => Filed { id: row.key(), answer: row.value() })
+  rows = db.answers.all_with_key(it => it.topic, topic.name)
+  var shelf = rows.map(row => Filed { id: row.key(), answer: row.value() })
+  shelf.sort_by(filed => filed.answer.advice.scope.series_id[..])
+  shelf
 }
 
-pub fn shelves(db: State) -> List<List<Filed>> {
-  claim every shelf in result {
-    every filed in shelf { filed.is_in(db) }
+// It has only saved answers, and all the current ones on this topic.
+pub spec fn is_shelf(db: State, topic: Topic, shelf: [Filed]) -> Bool {
+  (every filed in shelf { filed.is_in(db) }) and every id: Text {
+    if db.answers.row(id) is some(answer) and not answer.is_withdrawn and answer.advice.topic == topic {
+      shelf.has(Filed { id, answer })
+    }
   }
-
-  claim every topic: Topic, series_id: Text {
-    if db.series.row(series_id) is not none { result.has(on_shelf(db, topic, series_id)) }
-  }
-
-  series_ids = db.series.all().keys()
-  Topic.all.flat_map(topic => series_ids.map(series_id => on_shelf(db, topic, series_id)))
 }
 
 // The saved answer, provided that it's still as the screen showed it.

@@ -6,6 +6,7 @@ import unicode
 import extra/data_table { Query, ServerPage }
 import server/backend { User }
 import ../share/filters
+import ../share/matching { Scope }
 import ../share/serials { Range }
 import ../share/topics { Topic }
 import ./access
@@ -55,11 +56,18 @@ export query search(user: User, db: State, query: Query) -> ServerPage<LibraryRo
 
   sort(edit rows, query.order("topic"))
   var page = query.page_of(rows)
-  for edit row in page.rows {
-    row.is_flagged = overlaps.has_flag(db, answers.find(db, row.id))
-  }
-
+  for topic in Topic.all { mark_flags(db, topic, edit page.rows) }
   page
+}
+
+fn mark_flags(db: State, topic: Topic, edit rows: List<LibraryRow>) {
+  if not rows.any(row => row.topic == topic) { return }
+  others = answers.on_shelf(db, topic)
+  for edit row in rows {
+    if row.topic == topic {
+      row.is_flagged = overlaps.has_flag(db, answers.find(db, row.id), others)
+    }
+  }
 }
 
 // The time to read a Query grows with the square of its length. The filter has room for every
@@ -70,12 +78,13 @@ fn check_length(query: Query) {
   }
 }
 
-// Just enough of an answer to draw its range.
-pub data Spine { key id: Text, title: Text, range: Range }
+// Just enough of an answer to draw its range, and to tell what it overlaps.
+pub data Spine { key id: Text, title: Text, scope: Scope, part_id: Text? }
 
-export query shelf(_user: User, db: State, topic: Topic, series_id: Text) -> List<Spine> {
-  answers.on_shelf(db, topic, series_id).map(filed => {
-    Spine { id: filed.id, title: filed.answer.advice.title, range: filed.answer.advice.scope.range }
+export query shelf(_user: User, db: State, topic: Topic) -> List<Spine> {
+  answers.on_shelf(db, topic).map(filed => {
+    Answer { advice, part_id, .. } = filed.answer
+    Spine { id: filed.id, title: advice.title, scope: advice.scope, part_id }
   })
 }
 

@@ -66,24 +66,25 @@ pub fn offers(
   stamps = car.car.stamps
   var found = List<Offer>()
   for topic in topics {
+    shelf = answers.on_shelf(db, topic)
     for id, answer in fitting(db, topic, stamps) {
       invariant every offer in found { offer.is_true_to(db) }
 
-      if not already_sent.has(id) { found.push(offer(db, user, car, Filed { id, answer })) }
+      if not already_sent.has(id) { found.push(offer(db, user, car, Filed { id, answer }, shelf)) }
     }
   }
 
   Offers { fitting: found, held_back: held_back(db, topics, stamps) }
 }
 
-fn offer(db: State, user: User, car: OpenCar, filed: Filed) -> Offer {
+fn offer(db: State, user: User, car: OpenCar, filed: Filed, shelf: [Filed]) -> Offer {
   claim result.answer.id == filed.id
-  claim if filed.is_in(db) { result.is_true_to(db) }
+  claim if filed.is_in(db) and answers.is_shelf(db, filed.answer.advice.topic, shelf) { result.is_true_to(db) }
 
   question_ids = db.questions.all_with_key(it => it.car, car.id).keys()
   Offer {
     answer: answers.shown(db, filed),
-    is_flagged: overlaps.has_flag(db, filed),
+    is_flagged: overlaps.has_flag(db, filed, shelf),
     was_reported: question_ids.any(id => feedback.is_reported(db, user, id, filed, car.car.stamps)),
     record: reviews.track_record(db, user, filed.id),
   }

@@ -1,15 +1,17 @@
-// Answers on one topic whose ranges overlap. They may contradict each other, so they're flagged
-// until an expert revises or withdraws one, or says that both are right.
+// Answers on one topic that overlap. They may contradict each other, so they're flagged until an
+// expert revises, files or withdraws one, or says that both are right.
 import calls { Seen }
 import server/backend { Tx, User }
 import ../share/matching
 import ../share/serials { Range, Stamps }
+import ../share/topics { Topic }
 import ./access
 import ./answers { Filed, ShownAnswer, Signature, Version }
 import ./roles { Role }
 import ./state { Agreement, Signed, State }
 
-pub data Overlap { one: ShownAnswer, other: ShownAnswer, shared: Range, settled: Signature? }
+// `shared` is none if they go by different assemblies.
+pub data Overlap { one: ShownAnswer, other: ShownAnswer, shared: Range?, settled: Signature? }
 pub data Pair { one: Version, other: Version }
 
 // The first few of the flagged pairs, and how many there are in all.
@@ -29,21 +31,29 @@ pub spec fn needs_flag(db: State, one_id: Str, other_id: Str) -> Bool {
     db.agreements.row((other_id, one_id))?.revisions == some((other.revision, one.revision))
   }
 
+  share_a_number = (a.assembly, a.series_id) == (b.assembly, b.series_id)
+    and a.range.first <= (b.range.last else a.range.first)
+    and b.range.first <= (a.range.last else b.range.first)
+
+  do_overlap = match (one.part_id, other.part_id) {
+    (some(x), some(y)) => x == y and (share_a_number or a.assembly != b.assembly)
+    else => share_a_number
+  }
+
   one_id != other_id
     and not one.is_withdrawn
     and not other.is_withdrawn
     and one.advice.topic == other.advice.topic
-    and (a.assembly, a.series_id) == (b.assembly, b.series_id)
-    and a.range.first <= (b.range.last else a.range.first)
-    and b.range.first <= (a.range.last else b.range.first)
+    and do_overlap
     and not is_agreed
 }
 
-// The numbers for which both answers would be offered, on the same topic.
-fn shared_range(one: Filed, other: Filed) -> Range? {
-  if one.id == other.id or one.answer.is_withdrawn or other.answer.is_withdrawn { return none }
-  if one.answer.advice.topic != other.answer.advice.topic { return none }
-  matching.overlap(one.answer.advice.scope, other.answer.advice.scope)
+fn overlap(one: Filed, other: Filed) -> Bool {
+  (a, b) = (one.answer, other.answer)
+  matching.overlap(a.advice.scope, a.part_id, b.advice.scope, b.part_id)
+    and a.advice.topic == b.advice.topic
+    and not (a.is_withdrawn or b.is_withdrawn)
+    and one.id != other.id
 }
 
 // An agreement is filed under the lower id first, and is about the revisions that were read.
@@ -64,11 +74,11 @@ fn settled_by(db: State, one: Filed, other: Filed) -> Signed? {
 fn is_flagged(db: State, one: Filed, other: Filed) -> Bool {
   claim if one.is_in(db) and other.is_in(db) { result == needs_flag(db, one.id, other.id) }
 
-  shared_range(one, other) is not none and settled_by(db, one, other) is none
+  overlap(one, other) and settled_by(db, one, other) is none
 }
 
-// If one car could be sent both answers about one assembly, they're flagged, unless an expert has
-// read them both as they are now.
+// If one car could be sent both answers about one part, they're flagged, unless an expert has read
+// them both as they are now. If either has no part, that goes for two about one assembly.
 pub proof fn no_contradiction_goes_unflagged(db: State, one: Filed, other: Filed, car: Stamps) {
   require one.id < other.id and not one.answer.is_withdrawn and not other.answer.is_withdrawn
 
@@ -76,29 +86,33 @@ pub proof fn no_contradiction_goes_unflagged(db: State, one: Filed, other: Filed
   spec is_agreed = db.agreements.row((one.id, other.id))?.revisions
     == some((one.answer.revision, other.answer.revision))
   spec both_fit = matching.fits(a.scope, car) and matching.fits(b.scope, car)
-  claim if a.topic == b.topic and a.scope.assembly == b.scope.assembly and both_fit {
+  spec (x, y) = (one.answer.part_id, other.answer.part_id)
+  spec may_contradict = if x is none or y is none {
+    a.scope.assembly == b.scope.assembly
+  } else {
+    x == y
+  }
+
+  claim if a.topic == b.topic and may_contradict and both_fit {
     is_flagged(db, one, other) == not is_agreed and is_flagged(db, other, one) == not is_agreed
   }
 }
 
-fn neighbors(db: State, filed: Filed) -> List<Filed> {
-  answers.on_shelf(db, filed.answer.advice.topic, filed.answer.advice.scope.series_id)
-}
-
-pub fn has_flag(db: State, filed: Filed) -> Bool {
-  claim if filed.is_in(db) {
+// `shelf` has the answer's topic. A list of answers reads that once, and not for each of them.
+pub fn has_flag(db: State, filed: Filed, shelf: [Filed]) -> Bool {
+  claim if filed.is_in(db) and answers.is_shelf(db, filed.answer.advice.topic, shelf) {
     result == any other_id: Text { needs_flag(db, filed.id, other_id) }
   }
 
-  neighbors(db, filed).any(other => is_flagged(db, filed, other))
+  shelf.any(other => is_flagged(db, filed, other))
 }
 
 fn shown(db: State, one: Filed, other: Filed) -> Overlap? {
-  shared = try shared_range(one, other)
+  if not overlap(one, other) { return none }
   Overlap {
     one: answers.shown(db, one),
     other: answers.shown(db, other),
-    shared,
+    shared: matching.shared_numbers(one.answer.advice.scope, other.answer.advice.scope),
     settled: settled_by(db, one, other).map(signed => answers.signature(db, signed)),
   }
 }
@@ -112,27 +126,21 @@ export query of_answer(_user: User, db: State, id: Text) -> List<Overlap> {
   }
 
   filed = answers.find(db, id)
-  neighbors(db, filed).filter_map(other => shown(db, filed, other))
+  answers.on_shelf(db, filed.answer.advice.topic).filter_map(other => shown(db, filed, other))
 }
 
 export query flagged(user: User, db: State) -> Flagged {
   claim succeeds == (user.role == Role.expert.rank())
   claim if succeeds { result.is_sound(db) }
-
-  // The rules keep every answer's series in the list.
   claim if succeeds {
     every one_id: Text, other_id: Text {
-      if needs_flag(db, one_id, other_id)
-          and db.answers.row(one_id) is some(one)
-          and db.series.row(one.advice.scope.series_id) is not none {
-        result.covers(one_id, other_id)
-      }
+      if needs_flag(db, one_id, other_id) { result.covers(one_id, other_id) }
     }
   }
 
   access.experts_only(user)
   var found = Flagged { first: [], count: 0 }
-  shelves = answers.shelves(db)
+  shelves = Topic.all.map(topic => answers.on_shelf(db, topic))
   for done, shelf in shelves {
     invariant every i in 0..done { found.covers_all(db, shelves[i]) }
 
@@ -200,12 +208,12 @@ spec fn Flagged.keeps(self, earlier: Flagged) -> Bool {
   }
 }
 
-// Says that both answers are right, as when they're about different parts.
+// Says that both answers are right. Filing leaves their revisions alone, so that word outlasts it.
 export mutation settle(user: User, edit db: State, edit tx: Tx, seen: Seen<Pair>) {
   access.experts_only(user)
   (one, other) = (answers.find(db, seen.value.one.id), answers.find(db, seen.value.other.id))
   seen.check_unchanged(Pair { one: one.version(), other: other.version() })
-  if shared_range(one, other) is none { fail calls.invalid("Those answers don't overlap.") }
+  if not overlap(one, other) { fail calls.invalid("Those answers don't overlap.") }
   (ids, revisions) = agreement_key(one, other)
   db.agreements.put(ids, Agreement { revisions, signed: state.signed(tx) })
 }

@@ -2,7 +2,9 @@ import calls { Edit }
 import test_tabs { css }
 import server/scenarios { becomes_true }
 import ./answers { Writing }
-import ./club { Club, new_club }
+import ./cars
+import ./desk
+import ./club { Club, Shelf, new_club }
 import ./main { play }
 import ./people { invited }
 
@@ -117,5 +119,126 @@ test "the chart and the warning follow the range that an expert is typing"
     }
 
     expect tab.has_text(css(".alert"), "This overlaps “Late”.")
+  })
+}
+
+// The flagged pairs by their titles, as in "A+B". Review's count and its badge have to agree.
+fn pairs(club: Club) -> List<Text> {
+  found = club.eve.send(Server.overlaps.flagged())
+  expect found.count == found.first.size
+    and club.eve.send(Server.desk.to_do()).reviews == found.count
+  found.first
+    .map(it => [copy it.one.writing.title, copy it.other.writing.title].sorted().join("+"))
+    .sorted()
+}
+
+test "answers about different parts aren't flagged or charted together" with scenarios, test_tabs {
+  play(() => {
+    club = new_club()
+    Shelf { coil, plugs, a, b, c, .. } = club.stock_shelf()
+    expect pairs(club) == ["A+B", "A+C", "B+C"]
+    club.file([a, c], coil)
+    expect pairs(club) == ["A+B", "A+C", "B+C"]
+    member = club.ann.open_tab("/answers/{a}")
+    expect member.texts(css(".bar a")) == ["B", "C"]
+
+    club.file([b], plugs)
+    expert = club.eve.open_tab("/review")
+    expect expert.texts(css(".overlap h3")) == ["Ignition: both hold for KE 13000 only"]
+    expect expert.texts(css(".overlap strong")) == ["A", "C"]
+    expect expert.texts(css(".overlap .part")) == ["Part: Coil", "Part: Coil"]
+    member.reload()
+    expect member.texts(css(".bar a")) == ["C"] and member.texts(css(".overlaps a")) == ["C"]
+    member.visit("/answers")
+    expect member.texts(css("tr:has(.badge.warning) a")) == ["A", "C"]
+    member.visit("/cars/{club.tourer}")
+    expect member.texts(css(".advice summary strong")) == ["A", "B"]
+    expect member.texts(css("summary:has(.badge.warning) strong")) == ["A"]
+
+    club.revise_range(c, 13001, 15000)
+    member.reload()
+    expect pairs(club).is_empty() and member.count(css(".advice .badge.warning")) == 0
+  })
+}
+
+test "answers about one part are flagged if they go by different assemblies"
+    with scenarios, test_tabs {
+  play(() => {
+    club = new_club()
+    Shelf { shoes, a, b, .. } = club.stock_shelf()
+    for id in [a, b] { club.withdraw(id) }
+    small = club.write("7 inch shoes", club.series.kc, 1, 5000, topic: :brakes)
+    large = club.write("9 inch shoes", club.series.ba, 1, none, topic: :brakes)
+    expect pairs(club).is_empty()
+    club.file([small], shoes)
+    expect pairs(club).is_empty()
+
+    club.file([large], shoes)
+    expert = club.eve.open_tab("/review")
+    expect expert.texts(css(".overlap h3"))
+      == ["Brakes: one car could have both chassis KC 1–5000 and axle BA 1 onward"]
+    member = club.ann.open_tab("/cars/{club.tourer}")
+    expect member.texts(css("summary:has(.badge.warning) strong"))
+      == ["7 inch shoes", "9 inch shoes"]
+    member.visit("/answers/{small}")
+    expect member.has_text(
+      css(".overlaps li"),
+      "holds for axle BA 1 onward, and this answer for chassis KC 1–5000.",
+    )
+
+    club.ann.send(Server.cars.remove(club.seen_tourer()))
+    expect pairs(club) == ["7 inch shoes+9 inch shoes"]
+    expert.click("7 inch shoes and 9 inch shoes are both right")
+    expect pairs(club).is_empty()
+    club.revise(large, it => it.body = "Nine inches.")
+    expect pairs(club) == ["7 inch shoes+9 inch shoes"]
+  })
+}
+
+test "the form warns of just the answers that its own would overlap" with scenarios, test_tabs {
+  play(() => {
+    club = new_club()
+    Shelf { coil, plugs, a, b, c, .. } = club.stock_shelf()
+    club.file([a], coil)
+    club.file([b, c], plugs)
+    club.file([club.write("D", club.series.me, 1, none)], coil)
+    expect pairs(club) == ["B+C"]
+
+    tab = club.eve.open_tab("/answers/new")
+    tab.type("Topic", "Ignition")
+    tab.type("Summary", "E")
+    tab.type("Advice", "Mount it low.")
+    tab.type("Assembly and series", "Kestrel chassis (KC)")
+    tab.type("First number", "1")
+    tab.type("Last number", "10")
+    expect tab.count(css(".alert")) == 0
+    tab.type("Part", "Coil")
+    expect tab.texts(css(".alert"))
+      == ["This overlaps “A” and “D”. You can still save it, and it will be flagged for review."]
+    tab.click("Add to the library")
+    expect pairs(club) == ["A+E", "B+C", "D+E"]
+    tab.click("Withdraw")
+    tab.click("Withdraw it")
+    expect pairs(club) == ["B+C"]
+  })
+}
+
+test "the word that both are right stands through any filing, and ends with a revision"
+    with scenarios {
+  play(() => {
+    club = new_club()
+    Shelf { coil, plugs, a, b, .. } = club.stock_shelf()
+    club.eve.send(Server.overlaps.settle(seen_pair(club, a, b)))
+    for (id, part_id) in [(a, coil), (b, plugs), (b, coil)] {
+      club.file([id], part_id)
+      expect not pairs(club).has("A+B")
+    }
+
+    club.revise(b, it => it.body = "Not A.")
+    expect pairs(club).has("A+B")
+    club.file([b], plugs)
+    expect not pairs(club).has("A+B")
+    club.file([b], none)
+    expect pairs(club).has("A+B")
   })
 }

@@ -142,7 +142,7 @@ pub type LibraryQuery =
   | answer(id: Text)
   | overlaps_of(answer_id: Text)
   | search(data_table.Query)
-  | shelf(topic: Topic, series_id: Text)
+  | shelf(Topic)
 
 pub fn the_library_tells_nothing(
   db: State,
@@ -160,7 +160,7 @@ pub fn the_library_tells_nothing(
     :answer(id) => agree(db, other, it => answers.one(user, it, id))
     :overlaps_of(id) => agree(db, other, it => overlaps.of_answer(user, it, id))
     :search(wanted) => agree(db, other, it => library.search(user, it, wanted))
-    :shelf(topic, id) => agree(db, other, it => library.shelf(user, it, topic, id))
+    :shelf(topic) => agree(db, other, it => library.shelf(user, it, topic))
   }
 }
 

@@ -86,19 +86,14 @@ pub data Answer {
   part_id: Text? = none,
 }
 
-// Only `part` has the withdrawn answers too. A shelf has those for one topic and series.
-pub data AnswerIndexes {
-  part: store.Index<Text>,
-  topic: store.Index<Text>,
-  shelf: store.Index<(Text, Text)>,
-}
+// Only `part` has the withdrawn answers too.
+pub data AnswerIndexes { part: store.Index<Text>, topic: store.Index<Text> }
 
 pub AnswerIndexes is store.Indexes<Text, Answer> {
   fn add_keys(edit self, _id: Text, answer: Answer) {
     if answer.part_id is some(part_id) { @part.add(part_id) }
     if answer.is_withdrawn { return }
     @topic.add(answer.advice.topic.name)
-    @shelf.add((answer.advice.topic.name, answer.advice.scope.series_id))
   }
 }
 

@@ -71,7 +71,6 @@ def send_the_longest_texts(member):
             ("library/search", {"query": {**query, "search": text}}),
             ("library/search", {"query": {**query, "filter": text}}),
             ("library/search", {"query": {**query, "sort": text}}),
-            ("library/shelf", {"topic": "fuel", "series_id": text}),
             ("advice/for_car", {"id": text, "topic": None}),
             ("advice/verdicts", {"answer_id": text}),
             ("answers/one", {"id": text}),

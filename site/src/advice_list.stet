@@ -24,6 +24,7 @@ view FoldedAnswer(offer: Offer) {
       <span>
         <span class="eyebrow">{@writing.topic.label}</span>
         <strong>{@writing.title}</strong>
+        if offer.is_flagged { " " <span class="badge warning">"Overlaps another answer"</span> }
         if offer.was_reported {
           " " <span class="badge danger">"Reported as not fitting"</span>
         }
@@ -34,7 +35,7 @@ view FoldedAnswer(offer: Offer) {
       <p class="prose">{@writing.body}</p>
       if offer.is_flagged {
         <p class="alert warning">
-          "Another answer covers some of the same numbers, and no expert has compared them yet."
+          "Another answer could fit the same car as this one, and no expert has compared them yet."
         </p>
       }
       <div class="row">

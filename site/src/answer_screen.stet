@@ -46,7 +46,7 @@ view AnswerScreen(id: Text) at "/answers/{id}" in Shell {
         <Byline answer={@answer}/>
       </article>
       if not @answer.version.is_withdrawn {
-        <RangeChart id={id} topic={@writing.topic} series={@answer.series} range={@writing.range}/>
+        <RangeChart id={id} topic={@writing.topic} part_id={@writing.part_id} series={@answer.series} range={@writing.range}/>
       }
     </div>
     <aside class="stack">
@@ -67,7 +67,11 @@ view OverlapRow(overlap: Overlap) {
   <li>
     <div>
       <a href="/answers/{overlap.other.id}">{overlap.other.writing.title}</a>
-      " also holds for {wording.range(overlap.other.series, overlap.shared)}. "
+      if overlap.shared is some(shared) {
+        " also holds for {wording.range(overlap.other.series, shared)}. "
+      } else {
+        " holds for {wording.scope(overlap.other)}, and this answer for {wording.scope(overlap.one)}. One car could have both. "
+      }
       if overlap.settled is some(settled) {
         <small class="success">"{settled.name} says that both are right."</small>
       } else {

@@ -41,7 +41,12 @@ view OverlapCard(overlap: Overlap) {
   <article class="card stack overlap">
     <div class="row">
       <h3>
-        "{overlap.one.writing.topic.label}: both hold for {wording.range(overlap.one.series, overlap.shared)}"
+        "{overlap.one.writing.topic.label}: "
+        if overlap.shared is some(shared) {
+          "both hold for {wording.range(overlap.one.series, shared)}"
+        } else {
+          "one car could have both {wording.scope(overlap.one)} and {wording.scope(overlap.other)}"
+        }
       </h3>
       <button
         class="end"

@@ -3,6 +3,7 @@ import extra/data_table { FilterOption }
 import ../../share/filters
 import ../../share/serials { Range, with_prefix }
 import ../../share/topics { Topic }
+import ../../src/answers { ShownAnswer }
 import ../../src/cars { Marking }
 import ../../src/parts { ListedPart }
 import ../../src/series { ListedSeries }
@@ -43,6 +44,11 @@ pub fn range(series: ListedSeries, numbers: Range) -> Text {
   first = with_prefix(series.prefix, "{numbers.first}")
   last = numbers.last else return "{first} onward"
   if last == numbers.first { "{first} only" } else { "{first}–{last}" }
+}
+
+// As in "engine KE 100–250".
+pub fn scope(answer: ShownAnswer) -> Text {
+  "{answer.series.assembly.name} {range(answer.series, answer.writing.range)}"
 }
 
 pub fn topic_options() -> List<FilterOption> {

@@ -100,7 +100,7 @@ pub view ScopeFields(id: Text = "", all_series: List<ListedSeries>, edit writing
   </div>
   if (@writing.topic.value(), @chosen, @writing.range.value())
       is (some(topic), some(series), some(range)) {
-    <OverlapWarning id={id} topic={topic} series={series} range={range}/>
-    <RangeChart id={id} topic={topic} series={series} range={range}/>
+    <OverlapWarning id={id} topic={topic} part_id={@writing.part_id.value()} series={series} range={range}/>
+    <RangeChart id={id} topic={topic} part_id={@writing.part_id.value()} series={series} range={range}/>
   }
 }
