@@ -38,9 +38,9 @@
 .eyebrow { font-size: .75rem; font-weight: 600; letter-spacing: .1em; text-transform: uppercase; color: var(--muted-foreground) }
 .serial { font-family: var(--font-stamped); font-size: .95em; white-space: nowrap }
 .prose { white-space: pre-wrap; overflow-wrap: anywhere; line-height: 1.6 }
-h1, h2, h3 { font-family: var(--font-heading); overflow-wrap: anywhere }
+h1, h2, h3, h5 { font-family: var(--font-heading); overflow-wrap: anywhere }
 h2 { font-size: 1.35rem }
-h3 { font-size: 1.2rem }
+h3, h5 { font-size: 1.2rem }
 .stack > p, .stack > blockquote { margin-block: 0 }
 blockquote { padding-inline-start: 1rem; border-inline-start: 3px solid var(--brass); color: inherit }
 .alert { max-width: none }
@@ -51,8 +51,8 @@ td > a.row-link, td > span > a.row-link { color: var(--primary-text); font-weigh
 /* Answers */
 .answer { border-inline-start: 4px solid var(--primary) }
 .answer.stale { border-inline-start-color: var(--destructive) }
-.answer h3 a { color: inherit; text-decoration: none }
-.answer h3 a:hover { text-decoration: underline }
+.answer :is(h3, h5) a { color: inherit; text-decoration: none }
+.answer :is(h3, h5) a:hover { text-decoration: underline }
 .badge.part { white-space: normal; overflow-wrap: anywhere }
 .holds-for .serial { padding: .1em .45em; border-radius: 3px; background: light-dark(#f1e4b8, #453a17) }
 

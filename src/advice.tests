@@ -1,7 +1,7 @@
 import test_tabs { css }
 import server/scenarios
 import ./cars
-import ./club { new_club, new_tourer, stamp }
+import ./club { Shelf, new_club, new_tourer, stamp }
 import ./main { play }
 
 test "a car's page has the answers that fit it, and follows a swap" with scenarios, test_tabs {
@@ -46,5 +46,50 @@ test "an answer's page says whether it fits each of the reader's own cars"
     expect club.eve.send(Server.advice.verdicts(coil)).is_empty()
     club.withdraw(coil)
     expect club.ann.send(Server.advice.verdicts(coil)).is_empty()
+  })
+}
+
+test "the answers that fit come under topics, and then under parts in alphabetical order"
+    with scenarios, test_tabs {
+  play(() => {
+    club = new_club()
+    Shelf { coil, plugs, shoes, b, c, .. } = club.stock_shelf()
+    club.file([b], plugs)
+    club.file([c], club.add_part("Doesn't fit"))
+    club.file([club.write("Linings", club.series.ba, 1, none, topic: :brakes)], shoes)
+    _ = club.write("Jets", club.series.ke, 1, none, topic: :fuel)
+    for (title, series_id, part_id) in [
+      ("Older", club.series.ba, coil),
+      ("Newer", club.series.kc, coil),
+      ("Rotor", club.series.ke, club.add_part("distributor")),
+    ] {
+      club.file([club.write(title, series_id, 1, none)], part_id)
+    }
+
+    lines = css(".advice h3, .advice h4, .advice strong")
+    ignition = "Ignition/Coil/Older/Newer/distributor/Rotor/Plugs/B/No part/A"
+    for reader in [copy club.ann, copy club.eve] {
+      expect reader.open_tab("/cars/{club.tourer}").texts(lines).join("/")
+        == "{ignition}/Fuel system/No part/Jets/Brakes/Shoes/Linings"
+    }
+
+    asking = club.ann.open_tab("/questions/new")
+    asking.type("Topic", "Ignition")
+    expect asking.texts(lines).join("/") == ignition
+    expect asking.count(css("summary .badge.warning")) == 5
+  })
+}
+
+test "an expert's offers come under the same headings" with scenarios, test_tabs {
+  play(() => {
+    club = new_club()
+    Shelf { coil, plugs, b, c, .. } = club.stock_shelf()
+    club.file([b], coil)
+    club.file([c], plugs)
+    tab = club.eve.open_tab("/questions/{club.ask("Misfire")}")
+    lines = css(".suggestions h3, .suggestions h4, .suggestions h5")
+    expect tab.texts(lines) == ["Ignition", "Coil", "B", "No part", "A"]
+    tab.click("Send B")
+    expect tab.texts(lines) == ["Ignition", "No part", "A"]
   })
 }

@@ -52,14 +52,14 @@ test "an expert sends an earlier answer, and the asker is warned when it stops f
     for title in ["Early axle", "Late axle"] { _ = club.write(title, club.series.ba, 1, none) }
     address = "/questions/{club.ask("Misfire")}"
     (expert, member) = (club.eve.open_tab(address), club.ann.open_tab(address))
-    expect expert.texts(css(".suggestions h3")) == ["Coil"]
+    expect expert.texts(css(".suggestions h5")) == ["Coil"]
     expect expert.is_visible("Overlaps another answer")
     expect expert.has_text(
       css(".suggestions .alert"),
       "2 more answers can't be offered while the axle",
     )
     expert.click("Send Coil")
-    expect expert.count(css(".suggestions h3")) == 0
+    expect expert.count(css(".suggestions h5")) == 0
     expect becomes_true(15s, () => member.is_visible("All about Coil."))
     expect member.texts(css(".answer .badge")) == ["Fits this car"]
 
@@ -126,7 +126,7 @@ test "an expert moves a question to another topic, and is offered that topic's a
     tab = club.eve.open_tab("/questions/{id}")
     tab.type("Topic", "Fuel system")
     tab.click("Move it to this topic")
-    expect tab.texts(css(".suggestions h3")) == ["Jets"] and club.status_of(id) is :waiting
+    expect tab.texts(css(".suggestions h5")) == ["Jets"] and club.status_of(id) is :waiting
     expect tab.texts(css(".deed")) == ["ann asked", "eve moved the question to Fuel system"]
 
     moving = Server.questions.refile(id, Edit.of(:fuel, :brakes))

@@ -7,6 +7,7 @@ import ./access { OpenCar, OpenQuestion }
 import ./answers { Filed, ShownAnswer }
 import ./feedback
 import ./overlaps
+import ./parts
 import ./reviews { TrackRecord }
 import ./roles { Role }
 import ./state { Answer, State }
@@ -18,6 +19,7 @@ pub data Offer { answer: ShownAnswer, is_flagged: Bool, was_reported: Bool, reco
 // How many answers can't be offered until this assembly's number is known.
 pub data HeldBack { key assembly: Assembly, count: Int }
 
+// `fitting` is in order of topic and then part, with the oldest of each part first.
 pub data Offers { fitting: List<Offer>, held_back: List<HeldBack> }
 
 // It shows the saved advice, and is marked if any other answer clashes with it.
@@ -70,16 +72,21 @@ pub fn offers(
     for id, answer in fitting(db, topic, stamps) {
       invariant every offer in found { offer.is_true_to(db) }
 
-      if not already_sent.has(id) { found.push(offer(db, user, car, Filed { id, answer }, shelf)) }
+      if not already_sent.has(id) {
+        found.push(offer(db, user, car, Filed { id, answer }, shelf))
+      }
     }
   }
 
+  found.sort_by(offer => (Int(offer.answer.writing.topic), parts.sort_key(offer.answer.part)))
   Offers { fitting: found, held_back: held_back(db, topics, stamps) }
 }
 
 fn offer(db: State, user: User, car: OpenCar, filed: Filed, shelf: [Filed]) -> Offer {
   claim result.answer.id == filed.id
-  claim if filed.is_in(db) and answers.is_shelf(db, filed.answer.advice.topic, shelf) { result.is_true_to(db) }
+  claim if filed.is_in(db) and answers.is_shelf(db, filed.answer.advice.topic, shelf) {
+    result.is_true_to(db)
+  }
 
   question_ids = db.questions.all_with_key(it => it.car, car.id).keys()
   Offer {

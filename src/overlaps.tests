@@ -152,7 +152,7 @@ test "answers about different parts aren't flagged or charted together" with sce
     member.visit("/answers")
     expect member.texts(css("tr:has(.badge.warning) a")) == ["A", "C"]
     member.visit("/cars/{club.tourer}")
-    expect member.texts(css(".advice summary strong")) == ["A", "B"]
+    expect member.texts(css(".advice h4, .advice strong")) == ["Coil", "A", "Plugs", "B"]
     expect member.texts(css("summary:has(.badge.warning) strong")) == ["A"]
 
     club.revise_range(c, 13001, 15000)

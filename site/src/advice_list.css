@@ -1,2 +1,1 @@
 .advice:empty { display: none }
-summary .eyebrow { display: block }

@@ -3,11 +3,12 @@ import ../../share/serials { Assembly }
 import ../../src/advice { Verdict }
 import ../../src/offers { Offer, Offers }
 import ./answer_parts { Byline, HoldsFor }
+import ./offer_headings { UnderHeadings }
 import ./wording
 
 pub view AdviceList(found: Offers) {
   <div class="advice">
-    for offer in found.fitting key offer.answer.id { <FoldedAnswer offer={offer}/> }
+    <UnderHeadings fitting={found.fitting} item={FoldedAnswer}/>
   </div>
   for held in found.held_back {
     <p class="alert warning">
@@ -22,7 +23,6 @@ view FoldedAnswer(offer: Offer) {
   <details>
     <summary>
       <span>
-        <span class="eyebrow">{@writing.topic.label}</span>
         <strong>{@writing.title}</strong>
         if offer.is_flagged { " " <span class="badge warning">"Overlaps another answer"</span> }
         if offer.was_reported {

@@ -4,6 +4,7 @@ import ../../src/offers { Offer }
 import ../../src/replies
 import ../../src/threads { Summary }
 import ./answer_parts { Byline, HoldsFor, RecordBadges }
+import ./offer_headings { UnderHeadings }
 
 pub view Suggestions(question: Summary) {
   live found = Server.offers.for_question(question.id)
@@ -17,9 +18,9 @@ pub view Suggestions(question: Summary) {
       if found.fitting.is_empty() {
         <p class="empty">"The library has nothing to send on this topic for these numbers."</p>
       }
-      for offer in found.fitting key offer.answer.id {
-        <Suggestion question_id={question.id} offer={offer}/>
-      }
+      <UnderHeadings fitting={found.fitting}>
+        view item(offer) { <Suggestion question_id={question.id} offer={offer}/> }
+      </UnderHeadings>
       for held in found.held_back {
         <p class="alert warning">
           "{held.count.with_noun("more answer", "more answers")} can't be offered while the {held.assembly.name}'s series or number is unknown. You could ask {question.asker} for it."
@@ -34,7 +35,7 @@ view Suggestion(question_id: Text, offer: Offer) {
   live decision = calls.deciding_on(offer.answer.version)
 
   <article class="card stack answer">
-    <h3><a href="/answers/{@answer.id}">{@answer.writing.title}</a></h3>
+    <h5><a href="/answers/{@answer.id}">{@answer.writing.title}</a></h5>
     <div class="row">
       <HoldsFor series={@answer.series} range={@answer.writing.range}/>
       if offer.record is some(record) { <RecordBadges record={record}/> }
