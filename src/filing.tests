@@ -1,9 +1,12 @@
 import calls { Edit }
+import sim
+import tasks
 import test_tabs { css }
 import server/scenarios { checkpoint, wait }
 import ./account { joined, signed_in }
 import ./club { Shelf, new_club }
 import ./main { play }
+import ./parts { ListedPart }
 import ./people { invited }
 import ./reviews
 import ./threads
@@ -161,5 +164,44 @@ test "filing and renaming leave the members alone, and a change of text and part
 
     expect anns_tab.texts(css(".answer .badge"))
       == ["Part: Coil", "Fits this car", "Revised since it was sent"]
+  })
+}
+
+test "of two experts who file one answer at once, one files nothing" (_order: sim.Seed)
+    with scenarios {
+  play(() => {
+    club = new_club()
+    Shelf { coil, plugs, a, b, c, .. } = club.stock_shelf()
+    requests = [
+      club.eve.new_call(Server.filing.file(club.ticks([a, b]), coil)),
+      invited("eli", :expert).0.new_call(Server.filing.file(club.ticks([c, b]), plugs)),
+    ]
+
+    statuses = tasks.map_index(2, i => requests[i].send().status())
+    expect statuses.sorted() == [200, 400]
+    expect [a, b, c].map(id => club.part_of(id) else "")
+      == if statuses[0] == 200 { ["Coil", "Coil", ""] } else { ["", "Plugs", "Plugs"] }
+  })
+}
+
+test "a part is either removed or filed under, if two experts try both at once" with scenarios {
+  play(() => {
+    club = new_club()
+    Shelf { coil, a, .. } = club.stock_shelf()
+    seen = Seen.of(ListedPart { id: coil, topic: :ignition, name: "Coil" })
+    requests = [
+      club.eve.new_call(Server.filing.file(club.ticks([a]), coil)),
+      invited("eli", :expert).0.new_call(Server.parts.remove(seen)),
+    ]
+
+    late = each(0, 1)
+    statuses = tasks.map_index(2, i => {
+      if i == late { wait(1ms) }
+      requests[i].send().status()
+    })
+
+    expect statuses.sorted() == [200, 400]
+    is_listed = club.ann.send(Server.parts.list()).any(it => it.id == coil)
+    expect is_listed == (statuses[0] == 200) and is_listed == (club.part_of(a) == "Coil")
   })
 }

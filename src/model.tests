@@ -12,6 +12,7 @@ import ./cars
 import ./club { Club, new_club, writing }
 import ./desk
 import ./feedback
+import ./filing
 import ./library
 import ./main { play }
 import ./offers
@@ -29,6 +30,12 @@ table Series | assembly: Assembly {
   ba         | :axle
 }
 
+table Part | is_about_fuel: Bool {
+  coil     | false
+  plugs    | false
+  jets     | true
+}
+
 type Digit = Int where 1 <= it <= 3
 type Slot = Int where 0 <= it <= 2  // which of the library's three answers
 
@@ -42,6 +49,8 @@ type Step =
   | swap(Plate)
   | undo(Assembly)
   | revise(Slot, Tip)
+  | revise_and_file(Slot, Tip, Part?)
+  | file(Slot, Slot, Part?)
   | set_withdrawn(Slot, Bool)
   | settle(Slot, Slot)
   | send(Slot)
@@ -58,6 +67,9 @@ data Shown {
   advised: List<Bool>,
   marked_as_misfit: List<Bool>,
   marked: List<Bool>,
+  marked_on_car: List<Bool>,
+  unsettled_overlaps: List<Int>,
+  parts: List<Text?>,
   flag_count: Int,
   sent: List<Slot>,
   still_holds: List<Bool>,
@@ -70,6 +82,7 @@ data Shown {
 // `reported` is the plate in the latest report since the last revision.
 data Entry {
   tip: Tip,
+  part: Part? = none,
   is_withdrawn: Bool = false,
   reported: Plate? = none,
   blamed: List<Plate> = [],
@@ -114,10 +127,38 @@ fn Model.holds(self, slot: Slot) -> Bool {
 
 fn Model.overlap(self, one: Slot, other: Slot) -> Bool {
   (a, b) = (@library[one], @library[other])
-  one != other
-    and not (a.is_withdrawn or b.is_withdrawn)
-    and (a.tip.is_about_fuel, a.tip.series) == (b.tip.is_about_fuel, b.tip.series)
-    and [1, 2, 3].any(number => covers(a.tip, number) and covers(b.tip, number))
+  if one == other or a.is_withdrawn or b.is_withdrawn { return false }
+  if a.tip.is_about_fuel != b.tip.is_about_fuel { return false }
+  if a.part is none or b.part is none {
+    return a.tip.series == b.tip.series
+      and [1, 2, 3].any(number => covers(a.tip, number) and covers(b.tip, number))
+  }
+
+  a.part == b.part and one_car_could_fit(a.tip, b.tip)
+}
+
+// This tries every car, whether or not the club has it.
+fn one_car_could_fit(a: Tip, b: Tip) -> Bool {
+  for engine_series in [Series.ke, :me] {
+    for digits in 0..27 {
+      car = [
+        (Series.kc, digits % 3 + 1),
+        (engine_series, digits / 3 % 3 + 1),
+        (Series.ba, digits / 9 + 1),
+      ]
+      if [a, b].all(
+        tip => car.any(((series, number)) => series == tip.series and covers(tip, number))
+      ) {
+        return true
+      }
+    }
+  }
+
+  false
+}
+
+fn suits(choice: Part?, tip: Tip) -> Bool {
+  choice is none or choice?.is_about_fuel == tip.is_about_fuel
 }
 
 fn Model.is_left_to_try(self, slot: Slot) -> Bool {
@@ -144,6 +185,9 @@ fn Model.allows(self, step: Step) -> Bool {
   match step {
     :correct(_) | :set_withdrawn(_, _) => true
     :revise(slot, tip) => not @gives_away(slot, tip)
+    :revise_and_file(slot, tip, choice) => not @gives_away(slot, tip) and suits(choice, tip)
+    :file(one, other, choice) =>
+      suits(choice, @library[one].tip) and suits(choice, @library[other].tip)
     :swap(plate) => plate.series.assembly is not :chassis
     :undo(assembly) => @plates[Int(assembly)].size > 1
     :settle(one, other) => @overlap(one, other)
@@ -180,7 +224,13 @@ fn Model.carry_out(edit self, step: Step) {
     :revise(slot, tip) => if tip != @library[slot].tip {
       @library[slot] = Entry { ..@library[slot], tip, reported: none }
       @settled.retain(pair => pair.0 != slot and pair.1 != slot)
+      if not suits(@library[slot].part, tip) { @library[slot].part = none }
     }
+    :revise_and_file(slot, tip, choice) => {
+      @carry_out(:revise(slot, tip))
+      @library[slot].part = choice
+    }
+    :file(one, other, choice) => for slot in [one, other] { @library[slot].part = choice }
     :set_withdrawn(slot, is_withdrawn) => @library[slot].is_withdrawn = is_withdrawn
     :settle(one, other) => @settled.extend([(one, other), (other, one)])
     :send(slot) => {
@@ -210,6 +260,9 @@ fn Model.shown(self) -> Shown {
     advised: slots.map(slot => @holds(slot)),
     marked_as_misfit: slots.map(slot => @holds(slot) and @is_reported(slot)),
     marked: flags.map(count => count > 0),
+    marked_on_car: slots.map(slot => @holds(slot) and flags[slot] > 0),
+    unsettled_overlaps: flags,
+    parts: @library.map(entry => entry.part.map(it => Text(it.name))),
     flag_count: flags.sum() / 2,
     sent: @sent,
     still_holds: @sent.map(slot => @holds(slot)),
@@ -220,7 +273,7 @@ fn Model.shown(self) -> Shown {
 
 // ## The server
 
-type Desk { club: Club, question_id: Text, answer_ids: List<Text> }
+type Desk { club: Club, question_id: Text, answer_ids: List<Text>, part_ids: List<Text> }
 
 // Every number is known, and the first answer has been sent. The first two overlap.
 fn open_desk() -> (Desk, Model) {
@@ -234,7 +287,10 @@ fn open_desk() -> (Desk, Model) {
 
   answer_ids = tips.map(tip => club.eve.send(Server.answers.write(writing_of(club, tip))))
   question_id = club.ask("Misfire")
-  server = Desk { club, question_id, answer_ids }
+  part_ids = Part.all.map(
+    it => club.add_part(it.name, topic: if it.is_about_fuel { :fuel } else { :ignition })
+  )
+  server = Desk { club, question_id, answer_ids, part_ids }
 
   plates = [Series.kc, :ke, :ba].map(series => Plate { series, is_series_known: true, number: 2 })
   for plate in plates { expect server.post(:correct(plate)) }
@@ -271,6 +327,8 @@ fn writing_of(club: Club, tip: Tip) -> Writing {
   writing("Tip", series_id(club, tip.series), tip.first, tip.last, topic: topic)
 }
 
+fn Desk.id_of(self, choice: Part?) -> Text? { @part_ids[Int(try choice)] }
+
 // The request that a screen which is drawn now would send.
 fn Desk.request(self, step: Step) -> Call {
   (club, id, ids) = (@club, @question_id, @answer_ids)
@@ -288,8 +346,17 @@ fn Desk.request(self, step: Step) -> Call {
     :undo(assembly) => ann.new_call(Server.swaps.undo(club.seen_tourer(), assembly))
     :revise(slot, tip) => {
       was = eve.send(Server.answers.one(ids[slot])).writing
-      eve.new_call(Server.answers.revise(ids[slot], Edit.of(was, writing_of(club, tip))))
+      var now = writing_of(club, tip)
+      if now.topic == was.topic { now.part_id = was.part_id }
+      eve.new_call(Server.answers.revise(ids[slot], Edit.of(was, now)))
     }
+    :revise_and_file(slot, tip, choice) => {
+      was = eve.send(Server.answers.one(ids[slot])).writing
+      now = Writing { ..writing_of(club, tip), part_id: @id_of(choice) }
+      eve.new_call(Server.answers.revise(ids[slot], Edit.of(was, now)))
+    }
+    :file(one, other, choice) =>
+      eve.new_call(Server.filing.file(club.ticks([ids[one], ids[other]]), @id_of(choice)))
     :set_withdrawn(slot, is_withdrawn) =>
       eve.new_call(Server.answers.set_withdrawn(club.seen_answer(ids[slot]), is_withdrawn))
     :settle(one, other) => {
@@ -338,6 +405,11 @@ fn Desk.shown(self) -> Shown {
     advised: ids.map(id => advised.any(it => it.answer.id == id)),
     marked_as_misfit: ids.map(id => advised.any(it => it.answer.id == id and it.was_reported)),
     marked: ids.map(id => rows.any(it => it.id == id and it.is_flagged)),
+    marked_on_car: ids.map(id => advised.any(it => it.answer.id == id and it.is_flagged)),
+    unsettled_overlaps: ids.map(
+      id => ann.send(Server.overlaps.of_answer(id)).count(it => it.settled is none)
+    ),
+    parts: ids.map(id => @club.part_of(id)),
     flag_count: eve.send(Server.overlaps.flagged()).count,
     sent: sent.flat_map(it => slots.filter(slot => ids[slot] == it.answer.id)),
     still_holds: sent.map(it => it.fit is :fits and not it.answer.version.is_withdrawn),
@@ -359,6 +431,12 @@ test "the desk agrees with a plain model, also after a restart" (steps: Steps) w
 test "it does so after a report too" (steps: Steps) with scenarios {
   set_time_limit(5m)
   compare([Step.report(0)] + steps)
+}
+
+// Nor would they often leave several answers under one part.
+test "and with every answer under one part" (steps: Steps) with scenarios {
+  set_time_limit(5m)
+  compare([Step.file(0, 1, :coil), :file(2, 2, :coil)] + steps)
 }
 
 fn compare(steps: [Step]) {
@@ -389,6 +467,7 @@ const rivals: List<Step> = [
   :swap(Plate { series: :ke, is_series_known: true, number: none }),
   :correct(Plate { series: :ke, is_series_known: true, number: 3 }),
   :revise(1, Tip { is_about_fuel: false, series: :ke, first: 1, last: 1 }),
+  :file(1, 2, :coil),
   :set_withdrawn(0, true),
   :set_withdrawn(1, true),
   :settle(0, 1),
