@@ -1,7 +1,7 @@
 #!/usr/bin/env python3
 # This has one member send the built server the most that it will take, and checks that the rest of
-# the club is still served.
-import http.client, json, os, re, subprocess, time, uuid
+# the club is still served. It then times the screens with a large library.
+import http.client, json, math, os, re, subprocess, time, uuid
 
 PASSWORD = "a-password"
 SECONDS_FOR_A_REPLY = 10  # The slowest takes well under one.
@@ -215,6 +215,68 @@ def flood_review(expert, question_count, answer_count):
         expert.send("reviews/mark_reviewed", seen=card["id"])
 
 
+TOPICS = "ignition fuel engine cooling gearbox final_drive brakes steering wheels electrics body".split()
+
+
+# The best of three counts, since the machine may be busy with something else.
+def within_a_second(name, call):
+    seconds = []
+    for _ in range(3):
+        began = time.monotonic()
+        result = call()
+        seconds.append(time.monotonic() - began)
+    assert min(seconds) < 1, (name, seconds)
+    return result
+
+
+# 3,000 answers are spread over six parts in each topic. They all fit one car, so each overlaps
+# every other one about its part.
+def time_a_large_library(expert):
+    owner = invited("owner", "member")
+    series_ids = {
+        assembly: expert.send("series/add", assembly=assembly, naming={"name": "Large", "prefix": ""})
+        for assembly in ["chassis", "engine", "axle"]
+    }
+    stamps = {assembly: {"series_id": id, "number": 5000} for assembly, id in series_ids.items()}
+    car_id = owner.send("cars/add", car={"description": {"model": "Tourer"}, "stamps": stamps})
+    parts = [
+        (topic, expert.send("parts/add", new={"topic": topic, "name": f"Part {i}"}))
+        for topic in TOPICS
+        for i in range(6)
+    ]
+    for i in range(3000):
+        topic, part_id = parts[i % len(parts)]
+        writing = {"topic": topic, "part_id": part_id, "title": f"Tip {i}", "body": "Check it. " * 100}
+        writing["series_id"] = list(series_ids.values())[i // len(parts) % 3]
+        expert.send("answers/write", writing={**writing, "range": {"first": i, "last": None}})
+
+    def search(**query):
+        usual = {"search": "", "filter": "", "sort": "", "page": 1, "page_size": 100}
+        return expert.send("library/search", query={**usual, **query})
+
+    # 30 of the 66 parts have 46 answers, and the rest have 45.
+    pairs = 30 * math.comb(46, 2) + 36 * math.comb(45, 2)
+    assert within_a_second("Review", lambda: expert.send("overlaps/flagged"))["count"] == pairs
+    assert within_a_second("its badge", lambda: expert.send("desk/to_do"))["reviews"] == pairs
+    found = within_a_second("the Library", lambda: search(search="part", sort="part", page_size=1000))
+    assert found["total"] == 3000 and all(row["is_flagged"] for row in found["rows"])
+    found = within_a_second("a car", lambda: owner.send("advice/for_car", id=car_id, topic=None))
+    assert len(found["fitting"]) == 3000
+
+    rows = search(filter="topic:ignition")["rows"]
+    ticks = [{"id": row["id"], "revision": 1, "part_id": row["part"]["id"]} for row in rows]
+    part_ids = iter(id for _, id in parts)
+
+    def file():
+        part_id = next(part_ids)
+        expert.send("filing/file", seen=ticks, part_id=part_id)
+        for tick in ticks:
+            tick["part_id"] = part_id
+
+    assert len(ticks) == 100
+    within_a_second("filing", file)
+
+
 settings = {"ADMIN_EMAIL": "admin@example.com", "ADMIN_PASSWORD": PASSWORD, "SMTP": "log"}
 server = subprocess.Popen(
     [os.environ["PROGRAM"]],
@@ -230,6 +292,7 @@ try:
         flood(eve, way)
     for question_count, answer_count in [(1, 1), (16, 10), (500, 1)]:
         flood_review(eve, question_count, answer_count)
+    time_a_large_library(eve)
 finally:
     server.kill()
     server.wait()
