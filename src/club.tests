@@ -93,7 +93,8 @@ pub fn Club.write(
 // The ids of Ignition's Coil and Plugs, Brakes' Shoes, and three ignition answers with no part.
 pub data Shelf { coil: Text, plugs: Text, shoes: Text, a: Text, b: Text, c: Text }
 
-// Ann's axle becomes BA 700. A and B fit her engine, and each answer shares a number with both others.
+// Ann's axle becomes BA 700. A and B fit her engine, and each answer shares a number with both
+// others.
 pub fn Club.stock_shelf(self) -> Shelf {
   @swap(:axle, stamp(@series.ba, 700))
   (plugs, coil) = (@add_part("Plugs"), @add_part("Coil"))
@@ -130,7 +131,9 @@ pub fn Club.ticks(self, ids: [Str]) -> Seen<List<Tick>> {
 }
 
 // Has Eve file answers from the library.
-pub fn Club.file(self, ids: [Str], part_id: Text?) { @eve.send(Server.filing.file(@ticks(ids), part_id)) }
+pub fn Club.file(self, ids: [Str], part_id: Text?) {
+  @eve.send(Server.filing.file(@ticks(ids), part_id))
+}
 
 pub fn Club.part_of(self, id: Str) -> Text? { @ann.send(Server.answers.one(id)).part?.name }
 

@@ -9,7 +9,6 @@ import ./main { play }
 import ./parts { ListedPart }
 import ./people { invited }
 import ./reviews
-import ./threads
 
 test "an expert ticks answers, even withdrawn ones or in separate searches, and files them together"
     with scenarios, test_tabs {

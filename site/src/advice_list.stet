@@ -24,7 +24,9 @@ view FoldedAnswer(offer: Offer) {
     <summary>
       <span>
         <strong>{@writing.title}</strong>
-        if offer.is_flagged { " " <span class="badge warning">"Overlaps another answer"</span> }
+        if offer.is_flagged {
+          " " <span class="badge warning">"Overlaps another answer"</span>
+        }
         if offer.was_reported {
           " " <span class="badge danger">"Reported as not fitting"</span>
         }

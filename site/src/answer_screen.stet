@@ -46,7 +46,13 @@ view AnswerScreen(id: Text) at "/answers/{id}" in Shell {
         <Byline answer={@answer}/>
       </article>
       if not @answer.version.is_withdrawn {
-        <RangeChart id={id} topic={@writing.topic} part_id={@writing.part_id} series={@answer.series} range={@writing.range}/>
+        <RangeChart
+          id={id}
+          topic={@writing.topic}
+          part_id={@writing.part_id}
+          series={@answer.series}
+          range={@writing.range}
+        />
       }
     </div>
     <aside class="stack">

@@ -12,7 +12,9 @@ import ../../src/parts { ListedPart }
 import ./layout { FormButtons }
 import ./wording
 
-fn with_ids(rows: [LibraryRow]) -> List<(Text, LibraryRow)> { rows.map(row => (copy row.id, copy row)) }
+fn with_ids(rows: [LibraryRow]) -> List<(Text, LibraryRow)> {
+  rows.map(row => (copy row.id, copy row))
+}
 
 pub view TickBox(row: LibraryRow, edit ticks: Selection<LibraryRow>) {
   <input
@@ -35,12 +37,27 @@ pub view FilingButtons(
   var is_filing = false
 
   <div class="row">
-    <button class="small" disabled={@unticked.is_empty()} on.click={@ticks.set(with_ids(@unticked), true)}>
+    <button
+      class="small"
+      disabled={@unticked.is_empty()}
+      on.click={@ticks.set(with_ids(@unticked), true)}
+    >
       "Tick this page"
     </button>
-    <button class="small" disabled={@count == 0} on.click={@ticks = selection.empty()}>"Untick all"</button>
-    <button class="small" class.primary={@count > 0} disabled={@count == 0} on.click={@is_filing = true}>
-      if @count == 0 { "File ticked answers" } else { "File {@count.with_noun("answer", "answers")}" }
+    <button class="small" disabled={@count == 0} on.click={@ticks = selection.empty()}>
+      "Untick all"
+    </button>
+    <button
+      class="small"
+      class.primary={@count > 0}
+      disabled={@count == 0}
+      on.click={@is_filing = true}
+    >
+      if @count == 0 {
+        "File ticked answers"
+      } else {
+        "File {@count.with_noun("answer", "answers")}"
+      }
     </button>
   </div>
   if @is_filing {
@@ -53,13 +70,17 @@ view FilingDialog(all_parts: List<ListedPart>, edit ticks: Selection<LibraryRow>
   live offered = all_parts.filter(it => @rows.any(row => row.topic == it.topic))
 
   // allow(unchecked-edit): Each row is as it was when it was ticked.
-  live seen = Seen.of(@rows.map(row => Tick { id: row.id, revision: row.revision, part_id: row.part?.id }))
+  live seen =
+    Seen.of(@rows.map(row => Tick { id: row.id, revision: row.revision, part_id: row.part?.id }))
   var choice = ""
 
   <Dialog aria-label="File answers" on.close={on.close()}>
     <form
       on.submit={
-        await Server.filing.file(@seen, if @choice == filters.no_part { none } else { some(@choice) })
+        await Server.filing.file(
+          @seen,
+          if @choice == filters.no_part { none } else { some(@choice) },
+        )
         toasts.show("Filed {@rows.size.with_noun("answer", "answers")}.")
         @ticks = selection.empty()
         await on.close()
@@ -69,7 +90,9 @@ view FilingDialog(all_parts: List<ListedPart>, edit ticks: Selection<LibraryRow>
       <ul class="list ticked">
         for row in @rows key row.id {
           <li>
-            <div>{row.title}<small>"{row.topic.label}: {row.part?.name else "No part"}"</small></div>
+            <div>
+              {row.title}<small>"{row.topic.label}: {row.part?.name else "No part"}"</small>
+            </div>
             <button
               type="button"
               class="ghost small"
@@ -89,7 +112,9 @@ view FilingDialog(all_parts: List<ListedPart>, edit ticks: Selection<LibraryRow>
           "File under"
           <select value={edit @choice} required>
             <option value="">"Choose one"</option>
-            for option in wording.part_options(@offered) key option.value { <option value={option.value}>{option.label}</option> }
+            for option in wording.part_options(@offered) key option.value {
+              <option value={option.value}>{option.label}</option>
+            }
           </select>
         </label>
       </div>

@@ -42,7 +42,12 @@ view LibraryScreen(
   live columns = [
     data_table.column("title", "Answer", cell_class: "wrap"),
     data_table.column("topic", "Topic", options: wording.topic_options()),
-    data_table.column("part", "Part", options: wording.part_options(@all_parts), cell_class: "wrap"),
+    data_table.column(
+      "part",
+      "Part",
+      options: wording.part_options(@all_parts),
+      cell_class: "wrap",
+    ),
     data_table.column("holds_for", "Holds for", options: @series_options),
     data_table.column("updated", "Updated", cell_class: "wide-only"),
   ]
@@ -93,7 +98,11 @@ view LibraryCell(row: LibraryRow, field: Text) {
       if row.is_withdrawn { " " <span class="badge danger">"Withdrawn"</span> }
     }
     "topic" => "{row.topic.label}"
-    "part" => if row.part is some(listed) { "{listed.name}" } else { <span class="muted">"No part"</span> }
+    "part" => if row.part is some(listed) {
+      "{listed.name}"
+    } else {
+      <span class="muted">"No part"</span>
+    }
     "holds_for" => <HoldsFor series={row.series} range={row.range}/>
     else => "{locale.moment_date(row.updated)}"
   }

@@ -49,7 +49,10 @@ fn part_columns(may_change: Bool) -> List<data_table.Column> {
     data_table.column("topic", "Topic", options: wording.topic_options()),
   ]
 
-  if may_change { columns.push(data_table.actions_column("Changes", width: 200)) }
+  if may_change {
+    columns.push(data_table.actions_column("Changes", width: 200))
+  }
+
   columns
 }
 

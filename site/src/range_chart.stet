@@ -72,17 +72,29 @@ view Bar(spine: Spine, series: ListedSeries, columns: List<Band>, is_own: Bool) 
 }
 
 // Tells an expert who is still typing a range which answers it would overlap.
-pub view OverlapWarning(id: Text, topic: Topic, part_id: Text?, series: ListedSeries, range: Range) {
+pub view OverlapWarning(
+  id: Text,
+  topic: Topic,
+  part_id: Text?,
+  series: ListedSeries,
+  range: Range,
+) {
   live shelf = Server.library.shelf(topic)
   live scope = scope_of(series, range)
   live titles = (@shelf else [])
-    .filter(spine => spine.id != id and matching.overlap(@scope, part_id, spine.scope, spine.part_id))
+    .filter(
+      spine => spine.id != id and matching.overlap(@scope, part_id, spine.scope, spine.part_id)
+    )
     .map(spine => "“{spine.title}”")
 
   if not @titles.is_empty() {
     <p class="alert warning" role="status">
       "This overlaps {locale.list(@titles)}. You can still save it, and it will be flagged for review"
-      if id.is_empty() { "." } else { ", unless an expert has said that both are right as they're worded." }
+      if id.is_empty() {
+        "."
+      } else {
+        ", unless an expert has said that both are right as they're worded."
+      }
     </p>
   }
 }

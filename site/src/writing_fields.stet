@@ -37,7 +37,10 @@ pub view SubjectFields(all_parts: List<ListedPart>, edit writing: Draft<Writing>
           // Another expert's change can leave the form with a part that the server will refuse.
           if not @chosen_id.is_empty() and not @offered.any(it => it.id == @chosen_id) {
             <option value={@chosen_id}>
-              {all_parts.first_where(it => it.id == @chosen_id).map(it => wording.part_in_full(it)) else "A part that has been removed"}
+              {
+                all_parts.first_where(it => it.id == @chosen_id).map(it => wording.part_in_full(it))
+                  else "A part that has been removed"
+              }
             </option>
           }
         </select>
@@ -100,7 +103,19 @@ pub view ScopeFields(id: Text = "", all_series: List<ListedSeries>, edit writing
   </div>
   if (@writing.topic.value(), @chosen, @writing.range.value())
       is (some(topic), some(series), some(range)) {
-    <OverlapWarning id={id} topic={topic} part_id={@writing.part_id.value()} series={series} range={range}/>
-    <RangeChart id={id} topic={topic} part_id={@writing.part_id.value()} series={series} range={range}/>
+    <OverlapWarning
+      id={id}
+      topic={topic}
+      part_id={@writing.part_id.value()}
+      series={series}
+      range={range}
+    />
+    <RangeChart
+      id={id}
+      topic={topic}
+      part_id={@writing.part_id.value()}
+      series={series}
+      range={range}
+    />
   }
 }
