@@ -80,3 +80,15 @@ pub proof fn answers_for_one_car_overlap(one: Scope, other: Scope, stamps: Stamp
     shared_numbers(one, other) is not none
   }
 }
+
+// Nor two about one part, whichever assemblies they go by. Advice on other parts isn't in their
+// way.
+pub proof fn answers_about_one_part_overlap(
+  one: Scope,
+  other: Scope,
+  stamps: Stamps,
+  a: Text,
+  b: Text,
+) {
+  claim if fits(one, stamps) and fits(other, stamps) { overlap(one, a, other, b) == (a == b) }
+}

@@ -14,7 +14,14 @@ import ./state { Advice, Answer, Body, State, Title }
 import ./stranding
 
 // What an expert fills in. The series says which assembly it's for.
-pub data Writing { topic: Topic, title: Title, body: Body, series_id: Text, range: Range, part_id: Text? = none }
+pub data Writing {
+  topic: Topic,
+  title: Title,
+  body: Body,
+  series_id: Text,
+  range: Range,
+  part_id: Text? = none,
+}
 
 // An answer as someone saw it when they decided to act on it.
 pub data Version { id: Text, revision: Int, is_withdrawn: Bool }
@@ -42,7 +49,14 @@ pub fn Filed.version(self) -> Version {
 
 fn writing_of(answer: Answer) -> Writing {
   Advice { topic, title, body, scope } = answer.advice
-  Writing { topic, title, body, series_id: scope.series_id, range: scope.range, part_id: answer.part_id }
+  Writing {
+    topic,
+    title,
+    body,
+    series_id: scope.series_id,
+    range: scope.range,
+    part_id: answer.part_id,
+  }
 }
 
 pub fn signature(db: State, signed: state.Signed) -> Signature {
@@ -62,7 +76,8 @@ pub fn shown(db: State, filed: Filed) -> ShownAnswer {
   }
 }
 
-// What's shown under an answer's id is that answer's own advice, with its own series, range and part.
+// What's shown under an answer's id is that answer's own advice, with its own series, range and
+// part.
 pub spec fn is_as_saved(db: State, answer: ShownAnswer) -> Bool {
   db.answers.row(answer.id) is some(saved)
     and answer.version
@@ -85,16 +100,25 @@ pub fn find(db: State, id: Str) -> Filed {
 pub fn on_shelf(db: State, topic: Topic) -> List<Filed> {
   claim is_shelf(db, topic, result)
 
-  rows = db.answers.all_with_key(it => it.topic, topic.name)
-  var shelf = rows.map(row => Filed { id: row.key(), answer: row.value() })
-  shelf.sort_by(filed => filed.answer.advice.scope.series_id[..])
-  shelf
+  rows = db.answers.all_with_key(it => it.topic, topic.name).to_list()
+  by_age = rows.map(((id, answer)) => Filed { id, answer })
+  prove every id: Text {
+    if db.answers.row(id) is some(answer)
+        and not answer.is_withdrawn
+        and answer.advice.topic == topic {
+      rows.has((id, answer)) and by_age.has(Filed { id, answer })
+    }
+  }
+
+  by_age.sorted_by(filed => filed.answer.advice.scope.series_id[..])
 }
 
 // It has only saved answers, and all the current ones on this topic.
 pub spec fn is_shelf(db: State, topic: Topic, shelf: [Filed]) -> Bool {
   (every filed in shelf { filed.is_in(db) }) and every id: Text {
-    if db.answers.row(id) is some(answer) and not answer.is_withdrawn and answer.advice.topic == topic {
+    if db.answers.row(id) is some(answer)
+        and not answer.is_withdrawn
+        and answer.advice.topic == topic {
       shelf.has(Filed { id, answer })
     }
   }
@@ -143,6 +167,11 @@ export mutation revise(
   id: Text,
   change: Edit<Writing>,
 ) -> Writing {
+  // A save that leaves the advice as it was can only file the answer, and mails nobody.
+  claim if succeeds and db.answers.row(id)?.advice == (old db).answers.row(id)?.advice {
+    state.is_only_filed(old db, db) and notices.tell_of_change never called
+  }
+
   access.experts_only(user)
   saved = find(db, id).answer
   writing = change.over(writing_of(saved))

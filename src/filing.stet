@@ -4,6 +4,7 @@ import server/backend { User }
 import ./access
 import ./answers { Filed }
 import ./parts
+import ./roles { Role }
 import ./state { Answer, State }
 
 // An answer as it was when an expert ticked it. Withdrawing it since then makes no difference.
@@ -12,6 +13,25 @@ pub data Tick { id: Text, revision: Int, part_id: Text? }
 const most_at_once = 100
 
 export mutation file(user: User, edit db: State, seen: Seen<List<Tick>>, part_id: Text?) {
+  spec before = old db
+  claim state.is_only_filed(before, db)
+  claim succeeds
+    == (user.role == Role.expert.rank() and seen.value.size <= 100 and every tick in seen.value {
+      before.answers.row(tick.id) is some(answer)
+        and answer.revision == tick.revision
+        and answer.part_id == tick.part_id
+        and (part_id is none
+          or (part_id is some(id) and before.parts.row(id)?.topic == answer.advice.topic))
+    })
+
+  claim every id: Text {
+    if succeeds and any tick in seen.value { tick.id == id } {
+      db.answers.row(id) is some(answer) and answer.part_id == part_id
+    } else {
+      db.answers.row(id) == before.answers.row(id)
+    }
+  }
+
   access.experts_only(user)
   ticks = seen.value
   if ticks.size > most_at_once {
@@ -20,7 +40,12 @@ export mutation file(user: User, edit db: State, seen: Seen<List<Tick>>, part_id
 
   ticked = ticks.map(tick => answers.find(db, tick.id))
   seen.check_unchanged(ticked.map(tick_of), message: what_changed(ticks, ticked))
-  for filed in ticked { parts.check_choice(db, part_id, filed.answer.advice) }
+  for done, filed in ticked {
+    invariant every i in 0..done { db.may_file_under(part_id, ticked[i].answer.advice.topic) }
+
+    parts.check_choice(db, part_id, filed.answer.advice)
+  }
+
   for filed in ticked { db.answers.put(filed.id, Answer { ..filed.answer, part_id }) }
 }
 

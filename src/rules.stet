@@ -102,6 +102,11 @@ pub State is saved_state.Stored {
     )
     proved require kept_named_parts
 
+    // Between them, the last two rules and the one against moving a part see to this.
+    if not tx.skips_proof {
+      proved require if before.is_filed_properly() { after.is_filed_properly() }
+    }
+
     kept_agreements = tx.keeps_rule(
       "only an expert settles an overlap, in their own name",
       agreements.all_changes(

@@ -57,3 +57,40 @@ pub spec fn State.has_advice(self, answer_id: Str, topic: Topic, car_id: Str) ->
     and @saved_car(car_id) is some(car)
     and matching.fits(answer.advice.scope, car.stamps)
 }
+
+// Only the parts that answers name have changed. Their advice, revisions and bylines are as they
+// were, and so is every other table.
+pub spec fn is_only_filed(before: State, after: State) -> Bool {
+  identical(after, State { ..before, answers: after.answers }) and every id: Text {
+    match (before.answers.row(id), after.answers.row(id)) {
+      (some(was), some(now)) => now == Answer { ..was, part_id: now.part_id }
+      (was, now) => was is none and now is none
+    }
+  }
+}
+
+// What filing must never do to a member.
+pub proof fn filing_leaves_members_alone(before: State, after: State) {
+  require is_only_filed(before, after)
+
+  claim every answer_id: Text, topic: Topic, car_id: Text {
+    after.has_advice(answer_id, topic, car_id) == before.has_advice(answer_id, topic, car_id)
+  }
+
+  claim every question_id: Text, id: Text {
+    after.saved_question(question_id) == before.saved_question(question_id)
+      and after.saved_post(question_id, id) == before.saved_post(question_id, id)
+      and after.saved_report(question_id, id) == before.saved_report(question_id, id)
+  }
+}
+
+// Every answer's part exists, and belongs to its topic.
+spec fn State.is_filed_properly(self) -> Bool {
+  every id: Text {
+    if @answers.row(id) is some(answer) and answer.part_id is some(part_id) {
+      @parts.row(part_id)?.topic == answer.advice.topic
+    }
+  }
+}
+
+pub proof fn a_new_library_is_filed_properly() { claim State {}.is_filed_properly() }
