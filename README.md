@@ -2,8 +2,9 @@
 
 A vintage car club's technical desk. Members record the chassis, engine and axle numbers of their
 cars, including later swaps, and ask questions. Experts answer, and say which assembly and range of
-numbers the advice holds for. The desk offers them the earlier answers that fit the asker's car, flags
-answers that overlap, and collects members' reports of advice that didn't fit. NOTES.md has the rules.
+numbers the advice holds for. They can file each answer under a part, such as the coil. The desk offers
+them the earlier answers that fit the asker's car, flags answers that overlap, and collects members'
+reports of advice that didn't fit. NOTES.md has the rules.
 
 In each question, the latest report of an answer counts just while the answer is unrevised since then,
 and the car's assembly has the series and number that were reported. It makes no difference whether a
@@ -15,7 +16,8 @@ swap, an undo or a correction changed the number, and its note plays no part.
 
 This needs Node 22.15 or later, and prints any mail instead of sending it. Sign in as the admin, and
 invite an expert under People. The expert then lists the club's number series, and the desk is open.
-Members are invited in the same way, since nobody can join by themselves.
+The list of parts starts empty, and is reached from the Library. Members are invited in the same way,
+since nobody can join by themselves.
 
     stet prove                # proves the claims
     stet test --scripts       # runs the tests, and opens the built page in Chromium
@@ -30,32 +32,34 @@ are those of the rules in NOTES.md.
 |-|-|-|
 | 1, 2 | An answer fits a car exactly when the assembly that it names has a known number, in its series and within its range. | |
 | 3 | Adding a car saves the numbers that were given. Correcting or swapping one replaces it, even with an unknown one, and leaves the other two and every other car alone. A swap adds the old one to the history, and undoing puts the latest back. | That a correction is the one that was typed, the limits on a swap's date, that undoing shortens the history, and that an owner's correction or swap is accepted. |
-| 1–4 | An expert is offered exactly the current answers on the question's topic that fit the asker's car as it's saved now, less those already sent. A car's page gets exactly the current answers that fit it. Each comes with its own saved text and range. A thread or an answer's page only says that an answer holds for a car if it does. | Their order, the queue's count of offers, the count of those held back, and that an answer's page lists all of the reader's cars. |
+| 1–4 | An expert is offered exactly the current answers on the question's topic that fit the asker's car as it's saved now, less those already sent. A car's page gets exactly the current answers that fit it. Each comes with its own saved text, range and part. A thread or an answer's page only says that an answer holds for a car if it does. | Their order and headings, the name that's shown for a part, the queue's count of offers, the count of those held back, and that an answer's page lists all of the reader's cars. |
 | 1, 4, 12 | No mutation sends an answer unless an expert other than the asker does so, the answer is current, it fits the car as that is then, and the question is open. One from the library that meets all that is accepted, unless it's been sent already or has changed since the expert saw it. | That an accepted answer appears in the thread, and that a newly written one is accepted. |
 | 5 | No mutation gives an answer a series of another assembly, or one that isn't listed, and none removes a series. | That the text and range that are typed are the ones saved. |
-| 6 | An offer and an answer's page flag exactly the current answers on one topic whose ranges share a number, unless the pair was settled at its present revisions. The review screen lists only such pairs, and all of them unless its list of 20 is full. A revision goes up whenever the advice changes, and otherwise stays. A pair can only be settled at the revisions that it has. | The number of flagged pairs, that none is listed twice, and the marks in the library's table. |
+| 6 | An offer, a car's page and an answer's page flag exactly the current answers on one topic that overlap as rule 6 says, unless the pair was settled at its present revisions. So two about one part that could both fit one car are flagged until then. The review screen lists only such pairs, and all of them unless its list of 20 is full. A revision goes up whenever the advice changes, and otherwise stays. A pair can only be settled at the revisions that it has. | The number of flagged pairs, that none is listed twice, the marks in the library's table, the numbers that are shown as shared, and the form's warning. |
 | 7 | No query's reply or refusal to anyone but the owner and the experts depends on a car's numbers, notes or swaps, beyond the series and thousands of a listed car's present numbers. No index of the private rows holds a number. Adding a car refuses nothing but a wrong series, before the limits on what a member stores are checked. | That the other mutations, and a refusal by a rule, give nothing away. That no reply depends on the number that a report keeps. |
 | 7, 8 | A car, a question, a post or a report opens only for its owner or an expert. The only other ways to read one are a listed car's masked glimpse, the indexes and the rules. A member's list of questions and their badges have only their own, and the experts' queries tell nobody else anything. | That nothing else gives away that a question was asked, or how it went. Scenes are played twice with different secrets, and outsiders' replies are compared. |
-| 9–11 | Only its owner changes a car or asks about it. Only experts change answers and series, settle overlaps and review reports. Only the asker closes or reopens a question, credits an answer or reports a misfit, and only they can add a post that says so. What they reported stays saved until an expert has dealt with it, or they remove the question. | That each of them can do these things, and is told why when they can't. That Review lists each waiting report, and that only an answer which was sent can be credited or reported. |
+| 9–11 | Only its owner changes a car or asks about it. Only experts change answers, parts and series, settle overlaps and review reports. Only the asker closes or reopens a question, credits an answer or reports a misfit, and only they can add a post that says so. What they reported stays saved until an expert has dealt with it, or they remove the question. | That each of them can do these things, and is told why when they can't. That Review lists each waiting report, and that only an answer which was sent can be credited or reported. |
 | 13 | An answer, a revision, a post, an agreement and a review each carry the account and the time of the change that made them. Withdrawing an answer or putting it back leaves its signatures alone. A question's words and its posts are never rewritten. | That the right name is shown for each account. |
 | 14 | | All of it: which questions go back to the desk, and when their wait starts. |
 | 15 | For the asker or an expert, the function that decides whether a report counts says so exactly when the latest one has the answer's revision, and the series and number that it's given for that assembly. "Dealt with" changes one card, and is refused if a report has been added to that since the version that it names. | That each mark and refusal asks that function about the car's present numbers, that a report is saved with the car's number, and that Review shows every report on a card. |
 | 16 | The compiler checks that no code calls Stet's functions for signing up, and that only inviting someone or setting up an admin calls the one that adds an account. | That only an admin can invite, that a request to join mails nothing, and that invitations and resets work. |
+| 17 | No mutation leaves an answer, even a withdrawn one, with a part that doesn't exist or is on another topic, and none moves a part. | The rules for a part's name, and that one which no answer names can be removed. |
+| 18 | Filing from the Library, or a save of the revision form that leaves the advice as it was, changes nothing in the club's tables but answers' parts, and mails nobody. So the same answers fit each car, and every question, post, report and settled pair is as it was. The Library's filing is accepted exactly when an expert sends up to 100 answers, each with the revision and part that were ticked, and all on the chosen part's topic if there is one. It then files those and no others, and otherwise none. | That the page sends each answer as it was ticked, that a form saves the part that was chosen, and the reasons that are given for a refusal. |
 
 The proofs of rule 7 cover the queries that src/privacy.stet lists, which today is all but the admin's
 list of people. They don't hide that a car exists, or how long a reply takes. The rules about changes are
-proved for this build's mutations, and not for rows that an earlier build saved. The review screen's
-proof relies on each answer's series being listed, as rule 5 keeps it.
+proved for this build's mutations, and not for rows that an earlier build saved.
 
 Five things are checked at run time: a range doesn't end before it starts, a number has up to nine
 digits, only an admin sets someone else's name, a change to the desk's list of who is disabled agrees with
 their account, and a member stores no more than src/allowances.stet allows.
 test/largest.py, which needs Python 3.10, sends the built server the most that one member can.
-Nothing limits what many accounts can store together.
+It also checks that Review, the Library, a car's page and filing 100 answers each reply within a second,
+with 3,000 answers. Nothing limits what many accounts can store together.
 
 That visitors see nothing, mail, accounts and roles, leaving out a disabled member's questions, the chart,
-and what happens with stale screens, races, lost replies and restarts are only tested.
-src/model.tests compares the server with a plain model,
+the Library's search and filters, and what happens with stale screens, races, lost replies and restarts
+are only tested. src/model.tests compares the server with a plain model,
 both step by step and in races. Nothing stops an owner or an expert from typing a number where others
 can read it, beyond one tested check on an answer that's written for a question or revised after it was
 sent.
@@ -64,14 +68,16 @@ The access test prints two "Not tested" notes, since the header's badges and an 
 only counts, with no name in them for it to follow. What they tell a member is proved instead.
 
 ## Reading the code
-Start with share/matching.stet, which decides what fits. src/state.stet has the saved data,
+Start with share/matching.stet, which decides what fits and what overlaps. src/state.stet has the saved data,
 src/rules.stet the rules for changing it, and src/access.stet who may see what. src/privacy.stet and the two
 files of facts are only for proofs. The rest of src/ is one file for each feature, with its tests beside
 it, and site/src/ has the screens.
 
 The page uses Stet's data table, dialogs, menus, tabs, toasts and icons. It leaves out the combobox,
-since a club's series and topics fit in a plain select, the range slider, since a range has to be exact,
+since a club's series, topics and parts fit in a plain select, the range slider, since a range has to be exact,
 and tooltips, since every hint is written out. The chart of ranges is a drawing, so it isn't a data table.
+The Library keeps its ticks in a data_table/selection of its own, since the table's `selectable` drops a
+row that leaves the page, as one does when another expert files it out of the filter.
 
 ## Putting it online
 Stet's pages are experimental. Take a backup before an upgrade, since an earlier release may refuse the
