@@ -25,7 +25,7 @@ test "filling in the number that an expert asked for sends the question back to 
 
     tab = club.eve.open_tab("/questions/{id}")
     expect tab.texts(css(".deed")) == ["ann asked", "eve replied", "ann changed the axle's number"]
-    expect tab.texts(css(".suggestions h3")) == ["Shims"]
+    expect tab.texts(css(".suggestions h5")) == ["Shims"]
   })
 }
 
