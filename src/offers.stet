@@ -65,21 +65,44 @@ pub fn offers(
 
   claim every offer in result.fitting { offer.is_true_to(db) }
 
-  stamps = car.car.stamps
-  var found = List<Offer>()
-  for topic in topics {
-    shelf = answers.on_shelf(db, topic)
-    for id, answer in fitting(db, topic, stamps) {
-      invariant every offer in found { offer.is_true_to(db) }
+  found = topics.flat_map(topic => by_part(on_topic(db, user, topic, car, already_sent)))
+  Offers { fitting: found, held_back: held_back(db, topics, car.car.stamps) }
+}
 
-      if not already_sent.has(id) {
-        found.push(offer(db, user, car, Filed { id, answer }, shelf))
-      }
+fn on_topic(
+  db: State,
+  user: User,
+  topic: Topic,
+  car: OpenCar,
+  already_sent: [Text],
+) -> List<Offer> {
+  proved require db.saved_car(car.id) == car.car
+
+  claim every id: Text {
+    (any offer in result { offer.answer.id == id })
+      == (not already_sent.has(id) and db.has_advice(id, topic, car.id))
+  }
+
+  claim every offer in result { offer.is_true_to(db) }
+
+  shelf = answers.on_shelf(db, topic)
+  var found = List<Offer>()
+  for id, answer in fitting(db, topic, car.car.stamps) {
+    invariant every offer in found { offer.is_true_to(db) }
+
+    if not already_sent.has(id) {
+      found.push(offer(db, user, car, Filed { id, answer }, shelf))
     }
   }
 
-  found.sort_by(offer => (Int(offer.answer.writing.topic), parts.sort_key(offer.answer.part)))
-  Offers { fitting: found, held_back: held_back(db, topics, stamps) }
+  found
+}
+
+fn by_part(found: List<Offer>) -> List<Offer> {
+  claim every offer in result { found.has(offer) }
+  claim every offer in found { result.has(offer) }
+
+  found.sorted_by(offer => parts.sort_key(offer.answer.part))
 }
 
 fn offer(db: State, user: User, car: OpenCar, filed: Filed, shelf: [Filed]) -> Offer {
