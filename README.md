@@ -16,8 +16,8 @@ swap, an undo or a correction changed the number, and its note plays no part.
 
 This needs Node 22.15 or later, and prints any mail instead of sending it. Sign in as the admin, and
 invite an expert under People. The expert then lists the club's number series, and the desk is open.
-The list of parts starts empty, and is reached from the Library. Members are invited in the same way,
-since nobody can join by themselves.
+Members are invited in the same way, since nobody can join by themselves. The list of parts starts
+empty, and is reached from the Library.
 
     stet prove                # proves the claims
     stet test --scripts       # runs the tests, and opens the built page in Chromium
@@ -59,10 +59,9 @@ with 3,000 answers. Nothing limits what many accounts can store together.
 
 That visitors see nothing, mail, accounts and roles, leaving out a disabled member's questions, the chart,
 the Library's search and filters, and what happens with stale screens, races, lost replies and restarts
-are only tested. src/model.tests compares the server with a plain model,
-both step by step and in races. Nothing stops an owner or an expert from typing a number where others
-can read it, beyond one tested check on an answer that's written for a question or revised after it was
-sent.
+are only tested. src/model.tests compares the server with a plain model, both step by step and in races.
+Nothing stops an owner or an expert from typing a number where others can read it, beyond one tested
+check on an answer that's written for a question or revised after it was sent.
 
 The access test prints two "Not tested" notes, since the header's badges and an answer's track record are
 only counts, with no name in them for it to follow. What they tell a member is proved instead.
