@@ -3,11 +3,18 @@
 ## Open questions
 The brief and the owner are silent on these. Each says what the app does today.
 
-- **Is a tick out of date if its answer was filed elsewhere and then back again?** No, since the answer is
-  as the expert saw it. Nor is it if the answer was withdrawn or put back, or its part was renamed.
+- **Should a member's "Club cars that this fits" have a car that fits only by its hidden digits?** No.
+  That would break rule 7: a car listed as `KE 12•••` under an answer for KE 12345–12346 has all but given
+  its number away, and each answer would narrow it further. So someone else's car is listed only if its
+  whole thousand is in the range, and is otherwise left out as one that can't be said to fit. A member's
+  count can therefore be lower than an expert's. `KE •••` may be number 0, so "KE 1 onward" leaves it out.
+- **Where does a masked number come in that list?** At the start of its thousand, since the true order
+  would give digits away too. Two cars at `KE 12•••` tie, and come before the reader's own KE 12345.
 
 The owner has settled the rest, as follows.
 
+- **Is a tick out of date if its answer was filed elsewhere and then back again?** No, since the answer is
+  as the expert saw it. Nor is it if the answer was withdrawn or put back, or its part was renamed.
 - **Is an answer's count of waiting reports a mark of a misfit?** No. Experts see "1 report of not
   fitting" beside it for every car, for as long as that report is in Review, whether or not it still counts.
 - **Should questions that an earlier release stranded go back to the desk?** They stay "With the member",
@@ -96,6 +103,10 @@ An answer may name one part, or none. Giving it one, changing that or taking it 
 17. An answer's part always exists, and belongs to that answer's topic, even if the answer is withdrawn.
 18. Filing never changes which answers fit a car, or a question's status, wait, posts or reports.
 
+### Club cars that an answer fits
+19. An answer's page never lists a car that the answer doesn't fit.
+20. Its count is the number of cars in the reader's whole list.
+
 ## Other rules
 - A number is up to nine digits, and leading zeros don't count. Letters before it belong to its series,
   and any other marks go in its note, which is never matched.
@@ -139,6 +150,9 @@ An answer may name one part, or none. Giving it one, changing that or taking it 
   count stands. Changing a number never takes a question off the waiting list, or a report out of Review.
 - Only experts see how many questions an answer has solved, or how often it's been reported.
 - Members are also shown the answers that fit their own cars, by the same rule as the experts.
+- A current answer's page lists the cars that it's known to fit, out of those that the reader has under
+  Club cars, and writes and links them as that does. The lowest number is first, then the owner's name,
+  ignoring case, and then the car that was added first. It shows 20 until the reader asks for the rest.
 - An asker is mailed a link when an expert replies, or when an answer that they were sent is revised,
   withdrawn or put back. A revision sends none while the answer is withdrawn. The mail has nothing of the
   question in it.
