@@ -13,3 +13,9 @@ pub fn Masked.digits(self) -> Text? {
   thousands = try @thousands
   if thousands == 0 { "•••" } else { "{thousands}•••" }
 }
+
+// The lowest and the highest number that it may stand for.
+pub fn Masked.bounds(self) -> (Int, Int)? {
+  lowest = (try @thousands) * 1000
+  (lowest, lowest + 999)
+}

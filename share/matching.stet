@@ -1,4 +1,5 @@
 // Whether an answer is right for a car. Everything that offers or sends an answer asks here.
+import ./masking { Masked }
 import ./serials { Assembly, Range, Stamp, Stamps }
 
 // What an answer holds for.
@@ -37,6 +38,12 @@ pub fn fit(scope: Scope, stamps: Stamps) -> Fit {
 }
 
 pub fn fits(scope: Scope, stamps: Stamps) -> Bool { fit(scope, stamps) is :fits }
+
+// Whether it fits whatever the hidden digits are. `masked` is from the assembly that it names.
+pub fn surely_fits(scope: Scope, masked: Masked) -> Bool {
+  (lowest, highest) = masked.bounds() else return false
+  masked.series_id == scope.series_id and scope.range.has(lowest) and scope.range.has(highest)
+}
 
 // The numbers that both scopes hold for. Those of different series have none in common.
 pub fn shared_numbers(one: Scope, other: Scope) -> Range? {

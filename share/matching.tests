@@ -28,6 +28,27 @@ test "the same digits in another series don't match" {
   expect fit(engines(100, 200), with_engine("ME", 150)) is :other_series
 }
 
+fn masked(series_id: Text?, number: Number?) -> Masked { masking.mask(Stamp { series_id, number }) }
+
+test "a masked number surely fits only if its whole thousand does" {
+  engine = masked("KE", each(12000, 12345, 12999))
+  expect surely_fits(engines(12000, 12999), engine) and surely_fits(engines(1, none), engine)
+  expect not surely_fits(engines(12001, none), engine)
+  expect not surely_fits(engines(0, 12998), engine)
+  expect not surely_fits(engines(12345, 12345), engine)
+}
+
+test "that goes for the first and the last thousand too" {
+  expect surely_fits(engines(0, 999), masked("KE", 500))
+  expect not surely_fits(engines(1, none), masked("KE", 500))
+  expect surely_fits(engines(999_999_000, 999_999_999), masked("KE", 999_999_999))
+}
+
+test "a masked number never fits if it's unknown, or from another series or an unknown one" {
+  stamp = each(masked("KE", none), masked("ME", 12345), masked(none, 12345))
+  expect not surely_fits(engines(0, none), stamp)
+}
+
 test "ranges overlap if they share even one number, and not if they only touch" {
   expect shared_numbers(engines(1, 100), engines(100, 200)) == Range { first: 100, last: 100 }
   expect shared_numbers(engines(1, 100), engines(101, 200)) is none
