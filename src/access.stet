@@ -4,7 +4,7 @@ import calls
 import server/backend { User }
 import server/private_rows { Private }
 import ../share/masking { Masked, mask }
-import ../share/serials { Stamp, Stamps }
+import ../share/serials { Assembly, Stamp, Stamps }
 import ./roles { Role }
 import ./state { Car, Description, Finding, Post, Question, Report, State, Status }
 
@@ -49,6 +49,14 @@ pub fn own_cars(db: State, user: User) -> List<OpenCar> {
 
 // What any member may see of a car that its owner has listed.
 pub data Glimpse { description: Description, chassis: Masked, engine: Masked, axle: Masked }
+
+pub fn Glimpse.on(self, assembly: Assembly) -> Masked {
+  match assembly {
+    :chassis => @chassis
+    :engine => @engine
+    :axle => @axle
+  }
+}
 
 pub fn glimpse(stored: Private<Car>) -> Glimpse? {
   found = try stored.read(private_rows.read_as(stored.owner))

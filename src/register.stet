@@ -3,7 +3,7 @@ import fields
 import server/backend { User }
 import server/private_rows { Private }
 import ../share/masking { Masked }
-import ../share/serials { Stamp }
+import ../share/serials { Assembly, Stamp }
 import ./access
 import ./account
 import ./series
@@ -21,6 +21,14 @@ pub data RegisterRow {
 }
 
 pub RegisterRow is fields.Fields
+
+pub fn RegisterRow.on(self, assembly: Assembly) -> Text {
+  match assembly {
+    :chassis => @chassis
+    :engine => @engine
+    :axle => @axle
+  }
+}
 
 export query list(user: User, db: State) -> List<RegisterRow> {
   db.cars.all().to_list().filter_map(((id, stored)) => row(db, user, id, stored))

@@ -9,6 +9,7 @@ import ./cars
 import ./desk
 import ./feedback
 import ./filing
+import ./fitting_cars
 import ./library
 import ./notices
 import ./offers
@@ -40,6 +41,7 @@ pub fn add(edit router: backend.Router) {
   desk.add_routes(edit router)
   feedback.add_routes(edit router)
   filing.add_routes(edit router)
+  fitting_cars.add_routes(edit router)
   library.add_routes(edit router)
   offers.add_routes(edit router)
   overlaps.add_routes(edit router)
