@@ -6,14 +6,16 @@ import extra/text_order
 import server/backend { User }
 import server/private_rows { Private }
 import ../share/matching { Scope }
-import ../share/serials { Assembly }
 import ./access
 import ./answers
-import ./register { RegisterRow }
-import ./state { Car, State }
+import ./register
+import ./state { Car, Description, State }
+
+// `serial` is that of the assembly that the answer names.
+pub data FittingCar { key id: Text, car: Description, owner: Text, serial: Text, is_open: Bool }
 
 // `count` includes the cars that `rows` has no room for.
-pub data FittingCars { assembly: Assembly, rows: List<RegisterRow>, count: Int }
+pub data FittingCars { rows: List<FittingCar>, count: Int }
 
 const first_shown = 20
 
@@ -27,17 +29,20 @@ export query of_answer(user: User, db: State, answer_id: Text, is_whole: Bool) -
   lines = db.cars.all().keys().filter_map(id => line(db, user, scope, id))
   var rows = lines.sorted_by(it => (it.number, owner_key(it.row.owner))).map(it => copy it.row)
   if not is_whole { rows.truncate(first_shown) }
-  FittingCars { assembly: scope.assembly, rows, count: lines.size }
+  FittingCars { rows, count: lines.size }
 }
 
-data Line { number: Int, row: RegisterRow }
+data Line { number: Int, row: FittingCar }
 
 // The whole club's cars may not fit in one request's memory, so this opens them one at a time.
 fn line(db: State, user: User, scope: Scope, id: Str) -> Line? {
   stored = try db.cars.get(id)
+  number = try fitting_number(user, scope, stored)
+  row = try register.row(db, user, id, stored)
+  serial = row.on(scope.assembly)
   Line {
-    number: try fitting_number(user, scope, stored),
-    row: try register.row(db, user, id, stored),
+    number,
+    row: FittingCar { id, car: row.car, owner: row.owner, serial, is_open: row.is_open },
   }
 }
 

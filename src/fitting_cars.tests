@@ -1,11 +1,13 @@
 import calls { Edit, Seen }
-import server/scenarios { TestClient }
+import test_tabs { BrowserTab, css }
+import server/scenarios { TestClient, checkpoint, wait }
 import ../share/serials { Number, Stamp }
 import ./account { joined, signed_in }
 import ./cars
 import ./club { Club, new_club, new_tourer, stamp }
 import ./main { play }
 import ./state { Description }
+import ./swaps { NewSwap }
 import ./people
 import ./reset
 
@@ -50,8 +52,7 @@ fn whole_list(reader: TestClient, answer_id: Str) -> FittingCars {
 
 // As in "cy KE 11•••, ann KE 12345".
 fn listed_for(reader: TestClient, answer_id: Str) -> Text {
-  found = whole_list(reader, answer_id)
-  found.rows.map(row => Text("{row.owner} {row.on(found.assembly)}")).join(", ")
+  whole_list(reader, answer_id).rows.map(row => Text("{row.owner} {row.serial}")).join(", ")
 }
 
 test "an expert's list goes by the full numbers, and both ends of the range count" with scenarios {
@@ -122,7 +123,7 @@ test "ties go by the owner's name, ignoring case, and then by the car that was a
 }
 
 fn named(name: Str, login: Str) -> TestClient {
-  since = scenarios.checkpoint()
+  since = checkpoint()
   signed_in("admin").send(Server.people.invite(name, "{login}@example.com", :member))
   code = account.mailed_code(login, since)
   scenarios.anonymous().send(Server.reset.set_password(code, "a-password"))
@@ -137,5 +138,122 @@ test "masked numbers in one thousand tie, so their order gives no digit away" wi
     expect listed_for(club.eve, a) == "cy KE 12001, ann KE 12345, bo KE 12999"
     expect listed_for(club.ann, a) == "bo KE 12•••, cy KE 12•••, ann KE 12345"
     expect listed_for(signed_in("admin"), a) == "ann KE 12•••, bo KE 12•••, cy KE 12•••"
+  })
+}
+
+// ## The page
+
+const heading = css(".fitting-cars h2")
+const links = css(".fitting-cars a")
+
+// As in "3: KE 11200, KE 12345, KE 14600", once the tab has heard of any change.
+fn section(tab: BrowserTab) -> Text {
+  wait(2s)
+  count = tab.texts(heading).join("").replace("Club cars that this fits (", "").replace(")", "")
+  "{count}: {tab.texts(css(".fitting-cars .serial")).join(", ")}"
+}
+
+test "an expert has each car's full number, and a link to its page" with scenarios, test_tabs {
+  play(() => {
+    Rally { club, cy, bos, cys, a, .. } = new_rally()
+    was = cy.send(Server.cars.one(cys)).description
+    bess = Description { model: "Special", nickname: "Bess" }
+    _ = cy.send(Server.cars.describe(cys, Edit.of(was, bess)))
+    tab = club.eve.open_tab("/answers/{a}")
+    expect tab.texts(heading) == ["Club cars that this fits (3)"]
+    expect tab.texts(css(".fitting-cars li")) == [
+      "Special “Bess” Not listed cy KE 11200",
+      "1934 Kestrel Tourer ann KE 12345",
+      "1934 Kestrel Tourer bo KE 14600",
+    ]
+    for i, id in [cys, copy club.tourer, bos] {
+      expect tab.attribute(css(".fitting-cars li:nth-child({i + 1}) a"), "href") == "/cars/{id}"
+    }
+  })
+}
+
+test "a member only has those for their own car, and the admin for none" with scenarios, test_tabs {
+  play(() => {
+    Rally { club, a, .. } = new_rally()
+    tab = club.ann.open_tab("/answers/{a}")
+    expect section(tab) == "3: KE 11•••, KE 12345, KE 14•••"
+    expect tab.texts(css(".fitting-cars small")) == ["cy", "ann", "bo"]
+    expect tab.attribute(links, "href") == "/cars/{club.tourer}"
+    expect tab.texts(css(".verdicts .badge")) == ["Fits"]
+
+    office = signed_in("admin").open_tab("/answers/{a}")
+    expect section(office) == "3: KE 11•••, KE 12•••, KE 14•••"
+    expect office.count(links) == 0
+  })
+}
+
+test "an open page follows a revision, and says when no car is left" with scenarios, test_tabs {
+  play(() => {
+    Rally { club, a, .. } = new_rally()
+    tab = club.eve.open_tab("/answers/{a}")
+    club.revise_range(a, 12345, 14600)
+    expect section(tab) == "2: KE 12345, KE 14600"
+    expect not tab.is_visible("None of the club's cars is known to fit.")
+    club.revise_range(a, 12346, 14599)
+    expect section(tab) == "0: " and tab.is_visible("None of the club's cars is known to fit.")
+    tab.visit("/answers/{club.write("Shims", club.series.ba, 1, none)}")
+    expect section(tab) == "0: " and tab.is_visible("None of the club's cars is known to fit.")
+  })
+}
+
+test "it follows a swap, an undo and a correction, and nobody is mailed" with scenarios, test_tabs {
+  play(() => {
+    Rally { club, bo, bos, a, .. } = new_rally()
+    (eve, ann) = (club.eve.open_tab("/answers/{a}"), club.ann.open_tab("/answers/{a}"))
+    (since, ke) = (checkpoint(), club.series.ke)
+    without_bo: List<Text> = ["2: KE 11200, KE 12345", "2: KE 11•••, KE 12345"]
+
+    bo.send(Server.swaps.record(seen_car(bo, bos), :engine, NewSwap { fitted: stamp(ke, 20500) }))
+    expect [section(eve), section(ann)] == without_bo
+    bo.send(Server.swaps.undo(seen_car(bo, bos), :engine))
+    expect section(eve) == "3: KE 11200, KE 12345, KE 14600"
+    expect section(ann) == "3: KE 11•••, KE 12345, KE 14•••"
+    bo.send(Server.swaps.record(seen_car(bo, bos), :engine, NewSwap { fitted: stamp(ke, none) }))
+    expect [section(eve), section(ann)] == without_bo
+    _ = bo.send(Server.cars.correct(bos, :engine, Edit.of(stamp(ke, none), stamp(ke, 10000))))
+    expect section(eve) == "3: KE 10000, KE 11200, KE 12345"
+    expect section(ann) == "3: KE 10•••, KE 11•••, KE 12345"
+    expect since.outgoing_calls("MAIL").is_empty()
+  })
+}
+
+test "filing leaves the section alone, and a withdrawn answer has none" with scenarios, test_tabs {
+  play(() => {
+    Rally { club, a, .. } = new_rally()
+    (eve, ann) = (club.eve.open_tab("/answers/{a}"), club.ann.open_tab("/answers/{a}"))
+    three: List<Text> = ["3: KE 11200, KE 12345, KE 14600", "3: KE 11•••, KE 12345, KE 14•••"]
+    club.file([a], club.add_part("Coil"))
+    expect [section(eve), section(ann)] == three
+    club.withdraw(a)
+    wait(2s)
+    expect eve.count(css(".fitting-cars")) == 0 and ann.count(css(".fitting-cars")) == 0
+    club.put_back(a)
+    expect [section(eve), section(ann)] == three
+  })
+}
+
+test "it shows the first 20 until the reader asks for the rest" with scenarios, test_tabs {
+  play(() => {
+    Rally { club, bo, a, .. } = new_rally()
+    for i in 0..17 { _ = add_car(club, bo, 15000 + i) }
+    tab = club.eve.open_tab("/answers/{a}")
+    expect tab.count(links) == 20 and tab.count(css(".fitting-cars button")) == 0
+
+    _ = (add_car(club, bo, 10001), add_car(club, bo, 10000))
+    first = section(tab)
+    expect first.starts_with("22: KE 10000, KE 10001, KE 11200") and first.ends_with("KE 15014")
+    expect tab.count(links) == 20
+    tab.click("Show the other 2")
+    expect section(tab) == "{first}, KE 15015, KE 15016"
+    expect tab.count(css(".fitting-cars button")) == 0
+
+    // A change doesn't fold it up again.
+    _ = add_car(club, bo, 15999)
+    expect section(tab).ends_with("KE 15016, KE 15999")
   })
 }

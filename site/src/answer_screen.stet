@@ -4,20 +4,23 @@ import widgets/dialog
 import ../../src/account
 import ../../src/advice
 import ../../src/answers { Version }
+import ../../src/fitting_cars
 import ../../src/overlaps { Overlap }
 import ../../src/reviews
 import ./advice_list { Verdicts }
 import ./answer_parts { Byline, HoldsFor, PartBadge, RecordBadges }
+import ./fitting_car_list { FittingCarList }
 import ./layout { Shell }
 import ./range_chart { RangeChart }
 import ./wording
 
-view AnswerScreen(id: Text) at "/answers/{id}" in Shell {
+view AnswerScreen(id: Text, edit all_cars: Bool = false) at "/answers/{id}" in Shell {
   live me = await Server.account.me()
   live answer = await Server.answers.one(id)
   live overlapping = await Server.overlaps.of_answer(id)
   live record = await Server.reviews.record_of(id)
   live verdicts = await Server.advice.verdicts(id)
+  live fitting = await Server.fitting_cars.of_answer(id, @all_cars)
   live writing = @answer.writing
 
   <title>{@writing.title}</title>
@@ -67,6 +70,9 @@ view AnswerScreen(id: Text) at "/answers/{id}" in Shell {
       }
     </aside>
   </div>
+  if @fitting is some(found) {
+    <FittingCarList found={found} is_expert={@me.role is :expert} on.ask_for_rest={@all_cars = true}/>
+  }
 }
 
 view OverlapRow(overlap: Overlap) {

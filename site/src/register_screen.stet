@@ -2,6 +2,7 @@
 import extra/data_table
 import ../../src/account
 import ../../src/register { RegisterRow }
+import ../../src/state { Description }
 import ./layout { Shell }
 
 view RegisterScreen() at "/club" in Shell {
@@ -41,7 +42,7 @@ view RegisterScreen() at "/club" in Shell {
 
 view RegisterCell(row: RegisterRow, field: Text) {
   match field {
-    "car.model" => <CarName row={row}/>
+    "car.model" => <CarName id={row.id} car={row.car} is_open={row.is_open}/>
     "car.year" => if row.car.year is some(year) { "{year}" }
     "owner" => "{row.owner}"
     "chassis" => <Serial text={row.chassis}/>
@@ -50,19 +51,19 @@ view RegisterCell(row: RegisterRow, field: Text) {
   }
 }
 
-view CarName(row: RegisterRow) {
+pub view CarName(id: Str, car: Description, is_open: Bool) {
   <span>
-    if row.is_open {
-      <a class="row-link" href="/cars/{row.id}">{row.car.model}</a>
+    if is_open {
+      <a class="row-link" href="/cars/{id}">{car.model}</a>
     } else {
-      "{row.car.model}"
+      "{car.model}"
     }
-    if not row.car.nickname.is_blank() { <span class="muted">" “{row.car.nickname}”"</span> }
-    if not row.car.is_listed { " " <span class="badge">"Not listed"</span> }
+    if not car.nickname.is_blank() { <span class="muted">" “{car.nickname}”"</span> }
+    if not car.is_listed { " " <span class="badge">"Not listed"</span> }
   </span>
 }
 
-view Serial(text: Str) {
+pub view Serial(text: Str) {
   if text.is_empty() {
     <span class="muted">"Unknown"</span>
   } else {
