@@ -13,6 +13,7 @@ import ./club { Club, new_club, writing }
 import ./desk
 import ./feedback
 import ./filing
+import ./fitting_cars
 import ./library
 import ./main { play }
 import ./offers
@@ -65,6 +66,7 @@ data Shown {
   offered: List<Bool>,
   offer_count: Int,
   advised: List<Bool>,
+  cars_fitted: List<Int?>,
   marked_as_misfit: List<Bool>,
   marked: List<Bool>,
   marked_on_car: List<Bool>,
@@ -123,6 +125,11 @@ fn Model.holds(self, slot: Slot) -> Bool {
   plate = @plate_on(tip.series.assembly)
   number = plate.number else return false
   not is_withdrawn and plate.is_series_known and plate.series == tip.series and covers(tip, number)
+}
+
+fn Model.cars_fitted(self, slot: Slot) -> Int? {
+  if @library[slot].is_withdrawn { return none }
+  if @holds(slot) { 1 } else { 0 }
 }
 
 fn Model.overlap(self, one: Slot, other: Slot) -> Bool {
@@ -258,6 +265,7 @@ fn Model.shown(self) -> Shown {
     offered,
     offer_count: if @status is :closed { 0 } else { offered.count(it => it) },
     advised: slots.map(slot => @holds(slot)),
+    cars_fitted: slots.map(slot => @cars_fitted(slot)),
     marked_as_misfit: slots.map(slot => @holds(slot) and @is_reported(slot)),
     marked: flags.map(count => count > 0),
     marked_on_car: slots.map(slot => @holds(slot) and flags[slot] > 0),
@@ -403,6 +411,7 @@ fn Desk.shown(self) -> Shown {
     offered: ids.map(id => offered.any(it => it.answer.id == id)),
     offer_count: eve.send(Server.desk.queue(thread.summary.status))[0].offer_count,
     advised: ids.map(id => advised.any(it => it.answer.id == id)),
+    cars_fitted: ids.map(id => eve.send(Server.fitting_cars.of_answer(id, false))?.count),
     marked_as_misfit: ids.map(id => advised.any(it => it.answer.id == id and it.was_reported)),
     marked: ids.map(id => rows.any(it => it.id == id and it.is_flagged)),
     marked_on_car: ids.map(id => advised.any(it => it.answer.id == id and it.is_flagged)),

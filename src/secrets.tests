@@ -10,6 +10,7 @@ import ./answers { Version }
 import ./cars { NewCar }
 import ./club { Club, new_club, new_tourer, stamp }
 import ./feedback
+import ./fitting_cars
 import ./main { play }
 import ./people { invited }
 import ./questions { NewQuestion, Progress }
@@ -38,6 +39,31 @@ test "only its owner and the experts can tell the last digits of a listed car's 
     for outsider in outsiders {
       _ = outsider.post_call(Server.replies.send(id, seen))
       _ = outsider.post_call(Server.feedback.report(id, seen, "No"))
+    }
+  })
+}
+
+// Ann's engine is on one side of a range's end and of Bo's engine, or else on the other.
+test "nor do the cars that an answer fits give them away, by their count or their order"
+    with scenarios {
+  set_time_limit(5m)
+  two_worlds.run(play, worlds => {
+    club = new_club()
+    list_the_tourer(club)
+    ke = club.series.ke
+    ids = [club.write("Early", ke, 0, 12500), club.write("Any", ke, 12000, 12999)]
+    outsiders = [member_with_a_car(club), signed_in("admin")]
+    _ = worlds.secretly_either(
+      owner: club.ann,
+      outsiders: outsiders,
+      () => club.ann.post_call(renumbering(club, 12000)),
+      () => club.ann.post_call(renumbering(club, 12999)),
+    )
+
+    for outsider in outsiders {
+      for id in ids {
+        _ = outsider.post_call(Server.fitting_cars.of_answer(id, true))
+      }
     }
   })
 }
