@@ -1,6 +1,6 @@
 #!/usr/bin/env python3
 # This has one member send the built server the most that it will take, and checks that the rest of
-# the club is still served. It then times the screens with a large library.
+# the club is still served. It then times the screens with a large library, and with many cars.
 import http.client, json, math, os, re, subprocess, time, uuid
 
 PASSWORD = "a-password"
@@ -76,6 +76,7 @@ def send_the_longest_texts(member):
             ("answers/one", {"id": text}),
             ("cars/add", {"car": car}),
             ("cars/one", {"id": text}),
+            ("fitting_cars/of_answer", {"answer_id": text, "is_whole": True}),
             ("overlaps/of_answer", {"id": text}),
             ("questions/say", {"id": text, "text": "Hello"}),
             ("reviews/record_of", {"answer_id": text}),
@@ -277,6 +278,31 @@ def time_a_large_library(expert):
     within_a_second("filing", file)
 
 
+# Five members each list the most cars that they may, with the longest texts, and one answer fits all.
+def time_a_thousand_cars(expert):
+    series_id = expert.send("series/add", assembly="engine", naming={"name": "Many", "prefix": "KE"})
+    owners = [invited(f"collector{i}", "member") for i in range(5)]
+    description = {"model": longest(80), "nickname": longest(40), "is_listed": True}
+    numbers = [10000 + i * 337 % 1000 * 6 for i in range(1000)]
+    for i, number in enumerate(numbers):
+        stamps = {"chassis": stamp(0), "engine": {**stamp(number), "series_id": series_id}, "axle": stamp(0)}
+        owners[i % 5].send("cars/add", car={"description": description, "stamps": stamps})
+    writing = {"topic": "ignition", "title": "A", "body": "Check it.", "series_id": series_id}
+    answer_id = expert.send("answers/write", writing={**writing, "range": {"first": 10000, "last": 15999}})
+
+    def serials(reader, is_whole):
+        ask = lambda: reader.send("fitting_cars/of_answer", answer_id=answer_id, is_whole=is_whole)
+        found = within_a_second("the cars that an answer fits", ask)
+        assert found["count"] == 1000
+        return [row["serial"] for row in found["rows"]]
+
+    in_full = [f"KE {number}" for number in sorted(numbers)]
+    masked = [f"{serial[:-3]}•••" for serial in in_full]
+    for reader, expected in [(expert, in_full), (signed_in("admin"), masked)]:
+        assert serials(reader, False) == expected[:20]
+        assert serials(reader, True) == expected
+
+
 settings = {"ADMIN_EMAIL": "admin@example.com", "ADMIN_PASSWORD": PASSWORD, "SMTP": "log"}
 server = subprocess.Popen(
     [os.environ["PROGRAM"]],
@@ -293,6 +319,7 @@ try:
     for question_count, answer_count in [(1, 1), (16, 10), (500, 1)]:
         flood_review(eve, question_count, answer_count)
     time_a_large_library(eve)
+    time_a_thousand_cars(eve)
 finally:
     server.kill()
     server.wait()
