@@ -13,6 +13,7 @@ import ./advice
 import ./answers
 import ./cars
 import ./desk
+import ./fitting_cars
 import ./library
 import ./offers
 import ./overlaps
@@ -125,12 +126,43 @@ pub fn the_register_tells_nothing(db: State, user: User, guess: Guess) -> ProofO
   agree(db, other, it => register.list(user, it))
 }
 
+pub fn the_cars_that_fit_tell_nothing(
+  db: State,
+  user: User,
+  guess: Guess,
+  answer_id: Text,
+  is_whole: Bool,
+) -> ProofOnly<Bool> fails nothing {
+  claim result
+
+  other = if_right(db, user, guess) else return proof_only(true)
+  (ids, other_ids) = (db.cars.all().keys(), other.cars.all().keys())
+  proof same_members_sorted(ids, other_ids, (a, b) => a < b)
+  if db.answers.get(answer_id) is some(answer) {
+    scope = answer.advice.scope
+    proof same_results_of_both(
+      ids,
+      id => fitting_cars.line(db, user, scope, id),
+      id => fitting_cars.line(other, user, scope, id),
+    )
+  }
+
+  agree(db, other, it => fitting_cars.of_answer(user, it, answer_id, is_whole))
+}
+
 proof fn same_results<T: Exact, U: Exact>(one: [T], other: [T], f: fn(T) -> U?) {
   require one.size == other.size
   require every i in 0..one.size { identical(f(one[i]), f(other[i])) }
   claim identical(one.filter_map(f), other.filter_map(f))
 
   if one.size > 0 { same_results(one[..one.size - 1], other[..one.size - 1], f) }
+}
+
+proof fn same_results_of_both<T: Exact, U: Exact>(items: [T], f: fn(T) -> U?, g: fn(T) -> U?) {
+  require every item in items { identical(f(item), g(item)) }
+  claim identical(items.filter_map(f), items.filter_map(g))
+
+  if items.size > 0 { same_results_of_both(items[..items.size - 1], f, g) }
 }
 
 // ## The other queries

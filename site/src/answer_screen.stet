@@ -71,7 +71,11 @@ view AnswerScreen(id: Text, edit all_cars: Bool = false) at "/answers/{id}" in S
     </aside>
   </div>
   if @fitting is some(found) {
-    <FittingCarList found={found} is_expert={@me.role is :expert} on.ask_for_rest={@all_cars = true}/>
+    <FittingCarList
+      found={found}
+      is_expert={@me.role is :expert}
+      on.ask_for_rest={@all_cars = true}
+    />
   }
 }
 
