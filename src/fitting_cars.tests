@@ -257,3 +257,17 @@ test "it shows the first 20 until the reader asks for the rest" with scenarios, 
     expect section(tab).ends_with("KE 15016, KE 15999")
   })
 }
+
+// test/largest.py times these replies.
+test "the count is of the whole list when 1,000 cars fit" with scenarios, test_tabs {
+  set_time_limit(5m)
+  play(() => {
+    Rally { club, a, .. } = new_rally()
+    owners = ["fay", "gus", "hal", "ida", "jo"].map(name => joined(name))
+    for i in 0..997 { _ = add_car(club, owners[i % 5], 12000 + i) }
+    tab = club.eve.open_tab("/answers/{a}")
+    expect tab.texts(heading) == ["Club cars that this fits (1,000)"] and tab.count(links) == 20
+    tab.click("Show the other 980")
+    expect tab.texts(heading) == ["Club cars that this fits (1,000)"] and tab.count(links) == 1000
+  })
+}
