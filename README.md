@@ -4,7 +4,8 @@ A vintage car club's technical desk. Members record the chassis, engine and axle
 cars, including later swaps, and ask questions. Experts answer, and say which assembly and range of
 numbers the advice holds for. They can file each answer under a part, such as the coil. The desk offers
 them the earlier answers that fit the asker's car, flags answers that overlap, and collects members'
-reports of advice that didn't fit. NOTES.md has the rules.
+reports of advice that didn't fit. An answer's page lists the club's cars that it's known to fit.
+NOTES.md has the rules.
 
 In each question, the latest report of an answer counts just while the answer is unrevised since then,
 and the car's assembly has the series and number that were reported. It makes no difference whether a
@@ -45,6 +46,7 @@ are those of the rules in NOTES.md.
 | 16 | The compiler checks that no code calls Stet's functions for signing up, and that only inviting someone or setting up an admin calls the one that adds an account. | That only an admin can invite, that a request to join mails nothing, and that invitations and resets work. |
 | 17 | No mutation leaves an answer, even a withdrawn one, with a part that doesn't exist or is on another topic, and none moves a part. | The rules for a part's name, and that one which no answer names can be removed. |
 | 18 | Filing from the Library, or a save of the revision form that leaves the advice as it was, changes nothing in the club's tables but answers' parts, and mails nobody. So the same answers fit each car, and every question, post, report and settled pair is as it was. The Library's filing is accepted exactly when an expert sends up to 100 answers, each with the revision and part that were ticked, and all on the chosen part's topic if there is one. It then files those and no others, and otherwise none. | That the page sends each answer as it was ticked, that a form saves the part that was chosen, and the reasons that are given for a refusal. |
+| 19, 20 | An answer's page never lists a car that the answer doesn't fit, and a withdrawn answer has no list. An expert's whole list has exactly the cars that fit. Anyone else's has exactly their own that fit, and the listed cars whose whole thousand does. The count is the number of those cars, and the reply has that many lines, or up to 20 unless all were asked for. | The order, that the 20 are the first of the whole list, each line's words, number and link, and that an open page follows changes. |
 
 The proofs of rule 7 cover the queries that src/privacy.stet lists, which today is all but the admin's
 list of people. They don't hide that a car exists, or how long a reply takes. The rules about changes are
@@ -55,7 +57,8 @@ digits, only an admin sets someone else's name, a change to the desk's list of w
 their account, and a member stores no more than src/allowances.stet allows.
 test/largest.py, which needs Python 3.10, sends the built server the most that one member can.
 It also checks that Review, the Library, a car's page and filing 100 answers each reply within a second,
-with 3,000 answers. Nothing limits what many accounts can store together.
+with 3,000 answers, and that an answer's list of cars does when 1,000 fit.
+Nothing limits what many accounts can store together.
 
 That visitors see nothing, mail, accounts and roles, leaving out a disabled member's questions, the chart,
 the Library's search and filters, and what happens with stale screens, races, lost replies and restarts
@@ -75,6 +78,8 @@ it, and site/src/ has the screens.
 The page uses Stet's data table, dialogs, menus, tabs, toasts and icons. It leaves out the combobox,
 since a club's series, topics and parts fit in a plain select, the range slider, since a range has to be exact,
 and tooltips, since every hint is written out. The chart of ranges is a drawing, so it isn't a data table.
+Nor are the cars that an answer fits, which have one order and grow from 20 to all, where the table has
+pages or a box that scrolls.
 The Library keeps its ticks in a data_table/selection of its own, since the table's `selectable` drops a
 row that leaves the page, as one does when another expert files it out of the filter.
 
