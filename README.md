@@ -25,46 +25,94 @@ empty, and is reached from the Library.
     stet accept               # records the saved types, after they change
 
 ## What's proved
-The proofs assume that Stet's store and sign-in work as documented, and say nothing of a call that
-panics. They end at what the server saves or replies, so nothing about the page is proved. The numbers
-are those of the rules in NOTES.md.
+The proofs are about what this build's server saves and replies. They say nothing of the page, of a call
+that panics or of rows that an earlier build saved, and they assume that Stet's store and sign-in work as
+documented. The numbers are those of the rules in NOTES.md.
 
-| Rules | Proved | Only tested |
-|-|-|-|
-| 1, 2 | An answer fits a car exactly when the assembly that it names has a known number, in its series and within its range. | |
-| 3 | Adding a car saves the numbers that were given. Correcting or swapping one replaces it, even with an unknown one, and leaves the other two and every other car alone. A swap adds the old one to the history, and undoing puts the latest back. | That a correction is the one that was typed, the limits on a swap's date, that undoing shortens the history, and that an owner's correction or swap is accepted. |
-| 1–4 | An expert is offered exactly the current answers on the question's topic that fit the asker's car as it's saved now, less those already sent. A car's page gets exactly the current answers that fit it. Each comes with its own saved text, range and part. A thread or an answer's page only says that an answer holds for a car if it does. | Their order and headings, the name that's shown for a part, the queue's count of offers, the count of those held back, and that an answer's page lists all of the reader's cars. |
-| 1, 4, 12 | No mutation sends an answer unless an expert other than the asker does so, the answer is current, it fits the car as that is then, and the question is open. One from the library that meets all that is accepted, unless it's been sent already or has changed since the expert saw it. | That an accepted answer appears in the thread, and that a newly written one is accepted. |
-| 5 | No mutation gives an answer a series of another assembly, or one that isn't listed, and none removes a series. | That the text and range that are typed are the ones saved. |
-| 6 | An offer, a car's page and an answer's page flag exactly the current answers on one topic that overlap as rule 6 says, unless the pair was settled at its present revisions. So two about one part that could both fit one car are flagged until then. The review screen lists only such pairs, and all of them unless its list of 20 is full. A revision goes up whenever the advice changes, and otherwise stays. A pair can only be settled at the revisions that it has. | The number of flagged pairs, that none is listed twice, the marks in the library's table, the numbers that are shown as shared, and the form's warning. |
-| 7 | No query's reply or refusal to anyone but the owner and the experts depends on a car's numbers, notes or swaps, beyond the series and thousands of a listed car's present numbers. No index of the private rows holds a number. Adding a car refuses nothing but a wrong series, before the limits on what a member stores are checked. | That the other mutations, and a refusal by a rule, give nothing away. That no reply depends on the number that a report keeps. |
-| 7, 8 | A car, a question, a post or a report opens only for its owner or an expert. The only other ways to read one are a listed car's masked glimpse, the indexes and the rules. A member's list of questions and their badges have only their own, and the experts' queries tell nobody else anything. | That nothing else gives away that a question was asked, or how it went. Scenes are played twice with different secrets, and outsiders' replies are compared. |
-| 9–11 | Only its owner changes a car or asks about it. Only experts change answers, parts and series, settle overlaps and review reports. Only the asker closes or reopens a question, credits an answer or reports a misfit, and only they can add a post that says so. What they reported stays saved until an expert has dealt with it, or they remove the question. | That each of them can do these things, and is told why when they can't. That Review lists each waiting report, and that only an answer which was sent can be credited or reported. |
-| 13 | An answer, a revision, a post, an agreement and a review each carry the account and the time of the change that made them. Withdrawing an answer or putting it back leaves its signatures alone. A question's words and its posts are never rewritten. | That the right name is shown for each account. |
-| 14 | | All of it: which questions go back to the desk, and when their wait starts. |
-| 15 | For the asker or an expert, the function that decides whether a report counts says so exactly when the latest one has the answer's revision, and the series and number that it's given for that assembly. "Dealt with" changes one card, and is refused if a report has been added to that since the version that it names. | That each mark and refusal asks that function about the car's present numbers, that a report is saved with the car's number, and that Review shows every report on a card. |
-| 16 | The compiler checks that no code calls Stet's functions for signing up, and that only inviting someone or setting up an admin calls the one that adds an account. | That only an admin can invite, that a request to join mails nothing, and that invitations and resets work. |
-| 17 | No mutation leaves an answer, even a withdrawn one, with a part that doesn't exist or is on another topic, and none moves a part. | The rules for a part's name, and that one which no answer names can be removed. |
-| 18 | Filing from the Library, or a save of the revision form that leaves the advice as it was, changes nothing in the club's tables but answers' parts, and mails nobody. So the same answers fit each car, and every question, post, report and settled pair is as it was. The Library's filing is accepted exactly when an expert sends up to 100 answers, each with the revision and part that were ticked, and all on the chosen part's topic if there is one. It then files those and no others, and otherwise none. | That the page sends each answer as it was ticked, that a form saves the part that was chosen, and the reasons that are given for a refusal. |
-| 19, 20 | An answer's page never lists a car that the answer doesn't fit, and a withdrawn answer has no list. An expert's whole list has exactly the cars that fit. Anyone else's has exactly their own that fit, and the listed cars whose whole thousand does. The count is the number of those cars, and the reply has that many lines, or up to 20 unless all were asked for. | The order, that the 20 are the first of the whole list, each line's words, number and link, and that an open page follows changes. |
+Three things are only tested throughout, unless a rule below says otherwise: that a change which is allowed
+is accepted and saved as it was typed, the reason that's given for a refusal, and the order, names, counts
+and marks in a list.
 
-The proofs of rule 7 cover the queries that src/privacy.stet lists, which today is all but the admin's
-list of people. They don't hide that a car exists, or how long a reply takes. The rules about changes are
-proved for this build's mutations, and not for rows that an earlier build saved.
+**Matching**
+- An answer fits a car exactly when the assembly that it names has a known number, in the answer's series
+  and range (1, 2).
+- A new car is saved with the numbers that were given. Correcting or swapping a number leaves the other two
+  and every other car alone. A swap saves the new number, even if it's unknown, and keeps the old one as
+  history. Undoing it puts the old one back (3). The limits on a swap's date, and that undoing shortens the
+  history, are only tested.
+- An expert is offered exactly the current answers on the question's topic that fit the car now and haven't
+  been sent. A car's page gets exactly the current answers that fit it. Each has its own text, range and
+  part. A thread or an answer's page only says that an answer holds for a car if it does (1–4).
+- An answer is only sent if it's current and fits the car, the question is open, and the sender is an
+  expert other than the asker. One from the library is then always accepted, unless it's been sent already
+  or has changed since the expert saw it (1, 4, 12).
+- An answer's series is always a listed one, of the answer's own assembly. No series is ever removed (5).
+- Offers, a car's page and an answer's page flag exactly the answers that overlap and haven't been settled.
+  Review lists only such pairs, and all of them if there are 20 or fewer. A pair is settled only for its
+  present advice, so revising either answer ends that (6). The Library's marks, the form's warning and
+  the numbers that are shown as shared are only tested.
 
+**Privacy**
+- What the server shows to anyone but a car's owner and the experts doesn't depend on its numbers, notes or
+  swaps, apart from the series and thousands of a listed car's present numbers (7). This covers every query
+  but the admin's list of people. It doesn't hide that a car exists, or how long a reply takes. That the
+  number kept in a report stays secret is only tested. So is that saving a change, or being refused,
+  gives no number away.
+- **That doesn't stop someone from typing a number where others can read it.** One tested check catches an
+  expert who puts an asker's number in an answer. It misses some, which REVIEWS.md lists.
+- Only the owner and the experts can open a car, a question, a post or a report. A member's list of
+  questions and their badges have only their own, and the experts' screens tell nobody else anything
+  (7, 8). That nothing else reveals that a question was asked, or how it went, is only tested.
+
+**Changes**
+- Only its owner changes a car or asks about it. Only experts change answers, parts and series, settle
+  overlaps and deal with reports. Only the asker closes or reopens a question, credits an answer or reports
+  that one didn't fit (9–11). That the answer has to be one that they were sent is only tested.
+- Answers, revisions, posts, settled overlaps and reviews each record who made them, and when. Withdrawing
+  an answer or putting it back doesn't change that. A question's words and posts are never rewritten (13).
+- Stet's functions for signing up are never called, and an account is only added by inviting someone or
+  setting up an admin (16). That only an admin can invite is only tested.
+
+**Questions and reports**
+- Which questions go back to the desk, and when their wait starts, is only tested (14).
+- A report stays saved until an expert has dealt with it, or its asker deletes the question, as they do by
+  removing the car. "Dealt with" changes one card, and is refused if a report has been added to that card
+  since the expert saw it (15). That Review shows every waiting report is only tested.
+- A report counts only at the answer's revision and the number that were reported (15). That's proved of
+  the function that decides it. That a report is saved with the car's number, and that each mark and
+  refusal gives that function the car's present numbers, is only tested.
+
+**Parts**
+- An answer's part always exists and belongs to its topic, even if the answer is withdrawn. No part is ever
+  moved (17). The rules for a part's name are only tested.
+- Filing changes nothing but answers' parts, so the same answers fit each car, and every question, post,
+  report and settled pair stays as it was (18). That it mails nobody is only tested, though the revision
+  form is proved to send no notice of a revision.
+- The Library files all the ticked answers or none. It files them exactly when an expert has ticked up to
+  100, each still has the revision and part that were ticked, and all are on the topic of the chosen part,
+  if there is one.
+
+**Club cars that an answer fits**
+- An answer's page never lists a car that the answer doesn't fit, and a withdrawn answer has no list (19).
+- An expert's whole list has exactly the cars that fit. Anyone else's has exactly their own that fit, and
+  the listed cars whose whole thousand fits. The count is the number of those cars (20). The reply has up
+  to 20 of them unless all were asked for. That they're the first 20, and each line's number and link, are
+  only tested.
+
+### What's checked or tested instead
 Five things are checked at run time: a range doesn't end before it starts, a number has up to nine
 digits, only an admin sets someone else's name, a change to the desk's list of who is disabled agrees with
-their account, and a member stores no more than src/allowances.stet allows.
-test/largest.py, which needs Python 3.10, sends the built server the most that one member can.
-It also checks that Review, the Library, a car's page and filing 100 answers each reply within a second,
-with 3,000 answers, and that an answer's list of cars does when 1,000 fit.
-Nothing limits what many accounts can store together.
+their account, and a member stores no more than src/allowances.stet allows. Nothing limits what many
+accounts can store together.
 
 That visitors see nothing, mail, accounts and roles, leaving out a disabled member's questions, the chart,
 the Library's search and filters, and what happens with stale screens, races, lost replies and restarts
 are only tested. src/model.tests compares the server with a plain model, both step by step and in races.
-Nothing stops an owner or an expert from typing a number where others can read it, beyond one tested
-check on an answer that's written for a question or revised after it was sent.
+src/secrets.tests plays scenes twice with different secrets, and compares the replies that outsiders get.
+
+test/largest.py, which needs Python 3.10, sends the built server the most that one member can.
+It also checks that Review, the Library, a car's page and filing 100 answers each reply within a second,
+with 3,000 answers, and that an answer's list of cars does when 1,000 fit. It doesn't time the drawing.
 
 The access test prints two "Not tested" notes, since the header's badges and an answer's track record are
 only counts, with no name in them for it to follow. What they tell a member is proved instead.
