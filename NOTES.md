@@ -1,7 +1,7 @@
 # Notes
 
 ## Open questions
-The brief and the owner are silent on these. Each says what the app does today.
+There are none. The owner has settled these, as follows.
 
 - **Should a member's "Club cars that this fits" have a car that fits only by its hidden digits?** No.
   That would break rule 7: a car listed as `KE 12•••` under an answer for KE 12345–12346 has all but given
@@ -10,9 +10,6 @@ The brief and the owner are silent on these. Each says what the app does today.
   count can therefore be lower than an expert's. `KE •••` may be number 0, so "KE 1 onward" leaves it out.
 - **Where does a masked number come in that list?** At the start of its thousand, since the true order
   would give digits away too. Two cars at `KE 12•••` tie, and come before the reader's own KE 12345.
-
-The owner has settled the rest, as follows.
-
 - **Is a tick out of date if its answer was filed elsewhere and then back again?** No, since the answer is
   as the expert saw it. Nor is it if the answer was withdrawn or put back, or its part was renamed.
 - **Is an answer's count of waiting reports a mark of a misfit?** No. Experts see "1 report of not
@@ -43,8 +40,8 @@ The owner has settled the rest, as follows.
   only if the owner lists the car.
 - **Does withdrawing an answer and putting it back count as changing it?** No. Its advice is the same,
   so an expert's word that it and another are both right still stands.
-- **May two people have the same name?** Yes. Members choose their own, and what's written is signed by
-  an account. Only an expert's account can send an answer or write in someone else's question.
+- **May two people have the same name?** Yes. The admin gives each member's name, and what's written is
+  signed by an account. Only an expert's account can send an answer or write in someone else's question.
 - **How much may one member store?** 200 cars with 50 swaps each, and 500 questions with 200 posts each
   and 3,000 in all. A post is anything in a thread, including a note that a number has changed.
 - **Is the app used on shared computers?** It assumes not. An unsent question, message or answer stays in
@@ -155,7 +152,7 @@ An answer may name one part, or none. Giving it one, changing that or taking it 
   ignoring case, and then the car that was added first. It shows 20 until the reader asks for the rest.
 - An asker is mailed a link when an expert replies, or when an answer that they were sent is revised,
   withdrawn or put back. A revision sends none while the answer is withdrawn. The mail has nothing of the
-  question in it.
+  question in it. A member is never mailed about what happened while they were disabled.
 - At a limit on posts, an expert can still reply and the asker can still close the question. They have
   to close it before they can change that car's numbers.
 - A search of the library can have up to 300 characters, and also looks in the name of each answer's
