@@ -1,5 +1,6 @@
 // The small club that the scenes start from.
 import calls { Edit, Seen }
+import extra/data_table
 import server/scenarios { TestClient }
 import ../share/serials { Assembly, Number, Range, Stamp, Stamps }
 import ../share/topics { Topic }
@@ -9,6 +10,7 @@ import ./cars { NewCar, ShownCar }
 import ./desk
 import ./feedback
 import ./filing { Tick }
+import ./library
 import ./parts { NewPart }
 import ./people { invited }
 import ./questions { NewQuestion, Progress }
@@ -106,6 +108,10 @@ pub fn Club.stock_shelf(self) -> Shelf {
     b: @write("B", @series.ke, 1, none),
     c: @write("C", @series.ke, 13000, 15000),
   }
+}
+
+pub fn Club.library_size(self) -> Int {
+  @eve.send(Server.library.search(data_table.Query {})).total
 }
 
 pub fn Club.seen_answer(self, id: Str) -> Seen<Version> {

@@ -1,6 +1,6 @@
 import calls { Edit }
 import server/scenarios
-import ../share/serials { Stamp }
+import ../share/serials { Number, Stamp }
 import ./club { Club, new_club, stamp, writing }
 import ./main { play }
 import ./replies
@@ -81,6 +81,43 @@ test "an answer that happens to have an asker's number in it can still be revise
     revised = Writing { ..saved, body: "Retard it." }
     expect club.eve.send(Server.answers.revise(rpm, Edit.of(saved, revised))) == revised
   })
+}
+
+test "a range of just the asker's number is refused even if their series is unknown"
+    with scenarios {
+  play(() => {
+    club = new_club()
+    renumber(club, :engine, Stamp { number: 23456 })
+    id = club.ask("Misfire")
+    expect add_unsent(club, id, club.series.ke, 23456, 23456) fails e
+      and e.message.contains("just this car's number")
+    expect club.library_size() == 0
+    add_unsent(club, id, club.series.ke, 23456, 23457)
+    add_unsent(club, id, club.series.ke, 23455, 23455)
+    expect club.library_size() == 2
+  })
+}
+
+test "so is one in another series or assembly, unless it's written from the Library"
+    with scenarios {
+  play(() => {
+    club = new_club()
+    (id, ke, me) = (club.ask("Misfire"), club.series.ke, club.series.me)
+    expect add_unsent(club, id, me, 12345, 12345) fails e and e.message.contains("A range of just")
+    expect add_unsent(club, id, ke, 4321, 4321) fails e and e.message.contains("A range of just")
+
+    a = club.write("A", ke, 10000, 15999)
+    club.send(id, a)
+    expect club.revise(a, it => it = writing("A", me, 12345, 12345)) fails e
+      and e.message.contains("A range of just")
+    club.revise_range(a, 12345, none)
+    _ = club.write("B", ke, 12345, 12345)
+    expect club.library_size() == 2
+  })
+}
+
+fn add_unsent(club: Club, question_id: Str, series_id: Str, first: Number, last: Number) {
+  club.eve.send(Server.replies.write_unsent(question_id, writing("Coil", series_id, first, last)))
 }
 
 // ## Every way at once
