@@ -172,6 +172,14 @@ export mutation revise(
     state.is_only_filed(old db, db) and notices.tell_of_change never called
   }
 
+  claim if succeeds {
+    every question_id: Text {
+      if (old db).was_sent(question_id, id) {
+        not state.gives_number_away(old db, db, id, question_id)
+      }
+    }
+  }
+
   access.experts_only(user)
   saved = find(db, id).answer
   writing = change.over(writing_of(saved))

@@ -116,6 +116,18 @@ test "so is one in another series or assembly, unless it's written from the Libr
   })
 }
 
+test "a range that's already just those digits can leave the number's series, but not enter it"
+    with scenarios {
+  play(() => {
+    club = new_club()
+    a = club.write("A", club.series.ke, 12345, 12345)
+    club.send(club.ask("Misfire"), a)
+    club.revise(a, it => it.series_id = club.series.me)
+    expect club.revise(a, it => it.series_id = club.series.ke) fails e
+      and e.message.contains("A range of just")
+  })
+}
+
 fn add_unsent(club: Club, question_id: Str, series_id: Str, first: Number, last: Number) {
   club.eve.send(Server.replies.write_unsent(question_id, writing("Coil", series_id, first, last)))
 }
@@ -126,7 +138,8 @@ type Route = write_and_send | write_unsent | revise | revise_while_withdrawn
 type Place = in_the_car | swapped_out | only_in_a_report
 type Secret = Int where 1 <= it <= 999_999_997
 
-type Form = text(lead: Lead, grouping: Grouping, is_in_title: Bool) | range
+type Form = text(lead: Lead, grouping: Grouping, is_in_title: Bool) | range(Series)
+type Series = kc | ke | me | ba
 
 table Lead | text: Str {
   bare     | "no. "
@@ -171,8 +184,8 @@ test "whichever way an expert saves an answer for a car, it's refused just if it
         quoting(club, number, lead, grouping, is_in_title),
         quoting(club, number + 1, lead, grouping, is_in_title),
       )
-      :range => (
-        writing("Shims", club.series.ke, number, number),
+      :range(series) => (
+        writing("Shims", id_of(club, series), number, number),
         writing("Shims", club.series.ke, number, number + 2),
       )
     }
@@ -186,6 +199,15 @@ test "whichever way an expert saves an answer for a car, it's refused just if it
 
     save(club, route, id, coil, harmless)
   })
+}
+
+fn id_of(club: Club, series: Series) -> Text {
+  match series {
+    :kc => club.series.kc
+    :ke => club.series.ke
+    :me => club.series.me
+    :ba => club.series.ba
+  }
 }
 
 fn renumber(club: Club, assembly: Assembly, corrected: Stamp) {

@@ -174,18 +174,18 @@ fn Model.is_left_to_try(self, slot: Slot) -> Bool {
 
 fn Model.has_advice(self) -> Bool { slots.any(slot => @is_left_to_try(slot)) }
 
-// Whether a revision would narrow an answer that Ann was sent to one of her numbers.
+// Whether a revision would narrow an answer that Ann was sent to one of her numbers, or move one
+// that's already that narrow into the number's own series.
 fn Model.gives_away(self, slot: Slot, tip: Tip) -> Bool {
   plates = @plates.flat_map(history => copy history) + @library.flat_map(entry => copy entry.blamed)
   @sent.has(slot)
-    and plates.any(plate => is_just(tip, plate) and not is_just(@library[slot].tip, plate))
+    and plates.any(plate => tells_of(tip, plate) > tells_of(@library[slot].tip, plate))
 }
 
-fn is_just(tip: Tip, plate: Plate) -> Bool {
-  plate.is_series_known
-    and plate.series == tip.series
-    and plate.number == tip.first
-    and tip.last == tip.first
+// 1 if the range is just the plate's digits, and 2 if it has its series too.
+fn tells_of(tip: Tip, plate: Plate) -> Int {
+  if plate.number != tip.first or tip.last != tip.first { return 0 }
+  if plate.is_series_known and plate.series == tip.series { 2 } else { 1 }
 }
 
 fn Model.allows(self, step: Step) -> Bool {

@@ -38,6 +38,10 @@ export mutation write_and_send(
   id: Text,
   writing: Writing,
 ) {
+  claim if succeeds {
+    every answer_id: Text { not state.gives_number_away(old db, db, answer_id, id) }
+  }
+
   found = access.question_to_answer(db, user, id)
   discretion.check_new_answer(db, user, found.question.car_id, writing)
   answer_id = answers.write(user, edit db, edit tx, writing)
@@ -46,6 +50,10 @@ export mutation write_and_send(
 
 // For an answer that was written for a question, but turned out not to fit its car.
 export mutation write_unsent(user: User, edit db: State, edit tx: Tx, id: Text, writing: Writing) {
+  claim if succeeds {
+    every answer_id: Text { not state.gives_number_away(old db, db, answer_id, id) }
+  }
+
   found = access.question_to_answer(db, user, id)
   discretion.check_new_answer(db, user, found.question.car_id, writing)
   _ = answers.write(user, edit db, edit tx, writing)

@@ -58,6 +58,34 @@ pub spec fn State.has_advice(self, answer_id: Str, topic: Topic, car_id: Str) ->
     and matching.fits(answer.advice.scope, car.stamps)
 }
 
+// Whether one of a car's assemblies has or had these digits, or a report about the car has them.
+pub spec fn State.is_number_of(self, car_id: Str, number: Int) -> Bool {
+  car = @saved_car(car_id) else return false
+  car.stamps.chassis.number == number
+    or car.stamps.engine.number == number
+    or car.stamps.axle.number == number
+    or (any swap in car.swaps { swap.removed.number == number })
+    or any question_id: Text, answer_id: Text {
+      @saved_question(question_id)?.car_id == car_id
+        and @saved_report(question_id, answer_id) is some(report)
+        and any finding in report.findings() { finding.stamp.number == number }
+    }
+}
+
+// The answer has gained a range that's just one of the numbers of this question's car.
+pub spec fn gives_number_away(
+  before: State,
+  after: State,
+  answer_id: Str,
+  question_id: Str,
+) -> Bool {
+  range = after.answers.row(answer_id)?.advice.scope.range else return false
+  question = before.saved_question(question_id) else return false
+  range.last == range.first
+    and before.answers.row(answer_id)?.advice.scope.range != range
+    and before.is_number_of(question.car_id, range.first)
+}
+
 // Only the parts that answers name have changed. Their advice, revisions and bylines are as they
 // were, and so is every other table.
 pub spec fn is_only_filed(before: State, after: State) -> Bool {
