@@ -104,6 +104,10 @@ An answer may name one part, or none. Giving it one, changing that or taking it 
 19. An answer's page never lists a car that the answer doesn't fit.
 20. Its count is the number of cars in the reader's whole list.
 
+### Writing an answer
+21. No answer gains a range of just one of a car's numbers, in any series or assembly, as it's written for
+    a question about that car, or revised after being sent to it.
+
 ## Other rules
 - A number is up to nine digits, and leading zeros don't count. Letters before it belong to its series,
   and any other marks go in its note, which is never matched.
@@ -132,6 +136,8 @@ An answer may name one part, or none. Giving it one, changing that or taking it 
   range is just one of them. So is a revision that adds either, for any car that was sent the answer.
   Numbers that were swapped out count, and so do those in reports. One below 1,000 only counts as quoted
   after its series' prefix.
+- An answer that was sent with a range of just the car's digits can still be revised, but can't be moved
+  into that number's own series from another.
 - A thread shows each answer as it's worded today. If it has been withdrawn or no longer fits the car,
   a warning takes the place of its text, and the asker can't credit it or report it.
 - A question goes back to the desk when its asker writes, reopens it or reports a misfit, or changes a

@@ -155,9 +155,44 @@ pub fn report(db: State, user: User, question_id: Str, answer_id: Str) -> OpenRe
 }
 
 pub fn findings_about(db: State, user: User, car_id: Str) -> List<Finding> {
+  claim if is_expert(user) {
+    every question_id: Text, answer_id: Text {
+      if db.saved_question(question_id)?.car_id == car_id
+          and db.saved_report(question_id, answer_id) is some(saved) {
+        every finding in saved.findings() { result.has(finding) }
+      }
+    }
+  }
+
   question_ids = db.questions.all_with_key(it => it.car, car_id).keys()
-  keys = question_ids.flat_map(id => db.reports.all().under(id).keys())
-  keys.filter_map(key => report(db, user, key.0, key.1)).flat_map(found => found.report.findings())
+  prove every id: Text {
+    if db.saved_question(id)?.car_id == car_id { question_ids.has(id) }
+  }
+
+  question_ids.flat_map(id => findings_in(db, user, id))
+}
+
+fn findings_in(db: State, user: User, question_id: Str) -> List<Finding> {
+  claim if is_expert(user) {
+    every answer_id: Text {
+      if db.saved_report(question_id, answer_id) is some(saved) {
+        every finding in saved.findings() { result.has(finding) }
+      }
+    }
+  }
+
+  keys = db.reports.all().under(question_id).keys()
+  reports = keys.filter_map(key => report(db, user, key.0, key.1))
+  prove every answer_id: Text {
+    if is_expert(user) and db.saved_report(question_id, answer_id) is some(saved) {
+      keys.has((question_id, answer_id))
+        and report(db, user, question_id, answer_id) is some(found)
+        and found.report == saved
+        and reports.has(found)
+    }
+  }
+
+  reports.flat_map(found => found.report.findings())
 }
 
 pub fn unreviewed_reports(db: State, user: User) -> List<OpenReport> {

@@ -2,7 +2,7 @@
 // about to copy an asker's number into one. It can't catch a number that's written some other way.
 import calls
 import server/backend { User }
-import ../share/serials { Assembly, Range }
+import ../share/serials { Assembly, Range, Stamp }
 import ./access
 import ./answers { Writing }
 import ./cars { Marking }
@@ -15,19 +15,62 @@ const zeros = ascii_set("0")
 const after_a_prefix = ascii_set(" -/.")
 
 pub fn check_new_answer(db: State, user: User, car_id: Str, writing: Writing) {
-  for marking in markings_of(db, user, car_id) { check(marking, "this car's", none, writing) }
+  check_car(db, user, car_id, "this car's", none, writing)
 }
 
 // A revision is checked against every car that the answer has been sent to.
 pub fn check_revision(db: State, user: User, answer_id: Str, was: Writing, now: Writing) {
+  claim if succeeds {
+    every id: Text {
+      if db.was_sent(id, answer_id) and db.saved_question(id) is some(question) {
+        keeps_quiet(db, user, question.car_id, was.range, now.range)
+      }
+    }
+  }
+
   posts = db.posts.all_with_key(it => it.answer, answer_id).keys()
-  for car_id in Set.of(posts.map(key => access.question(db, user, key.0).question.car_id)) {
-    for marking in markings_of(db, user, car_id) { check(marking, "an asker's", was, now) }
+  car_ids = posts.map(key => access.question(db, user, key.0).question.car_id)
+  prove every id: Text {
+    if db.was_sent(id, answer_id) and db.saved_question(id) is some(question) {
+      (any key in posts { key.0 == id }) and car_ids.has(question.car_id)
+    }
+  }
+
+  distinct = Set.of(car_ids)
+  for car_id in distinct {
+    invariant every done in car_ids {
+      _rest.has(done) or keeps_quiet(db, user, done, was.range, now.range)
+    }
+
+    check_car(db, user, car_id, "an asker's", was, now)
+  }
+}
+
+fn check_car(db: State, user: User, car_id: Str, whose: Str, was: Writing?, now: Writing) {
+  claim if succeeds { keeps_quiet(db, user, car_id, was?.range, now.range) }
+
+  for marking in markings_of(db, user, car_id) { check(marking, whose, was, now) }
+}
+
+// An expert isn't changing the range to just one of the car's numbers.
+spec fn keeps_quiet(db: State, user: User, car_id: Str, was: Range?, now: Range) -> Bool {
+  if access.is_expert(user) and now.last == now.first and was != now {
+    not db.is_number_of(car_id, now.first)
+  } else {
+    true
   }
 }
 
 // All that an expert can see of a car's numbers. A report keeps one even after it's been corrected.
 fn markings_of(db: State, user: User, car_id: Str) -> List<Marking> {
+  claim if succeeds and access.is_expert(user) {
+    every number: Int {
+      if db.is_number_of(car_id, number) {
+        any it in result { it.stamp.number == number }
+      }
+    }
+  }
+
   car = access.car(db, user, car_id).car
   Assembly.all.map(assembly => cars.marking(db, assembly, car.stamps.on(assembly)))
     + car.swaps.map(swap => cars.marking(db, swap.assembly, swap.removed))
@@ -43,17 +86,20 @@ fn check(marking: Marking, whose: Str, was: Writing?, now: Writing) {
     )
   }
 
-  if singles_out(now, marking) and not (was is some(earlier) and singles_out(earlier, marking)) {
+  if adds_single_range(was, now, marking.stamp) {
     fail calls.invalid(
       "A range of just {whose} number would show it to every member. If the advice is only for that car, send a message instead."
     )
   }
 }
 
-fn singles_out(writing: Writing, marking: Marking) -> Bool {
-  number = marking.stamp.number else return false
-  marking.stamp.series_id == writing.series_id
-    and writing.range == Range { first: number, last: number }
+// The digits give the number away in any series. Moving them into its own gives away more.
+fn adds_single_range(was: Writing?, now: Writing, stamp: Stamp) -> Bool {
+  number = stamp.number else return false
+  if now.range != Range { first: number, last: number } { return false }
+  earlier = was else return true
+  earlier.range != now.range
+    or (stamp.series_id == now.series_id and stamp.series_id != earlier.series_id)
 }
 
 fn quotes(writing: Writing, marking: Marking) -> Bool {
