@@ -3,6 +3,7 @@ import server/scenarios
 import ../share/serials { Number, Stamp }
 import ./club { Club, new_club, stamp, writing }
 import ./main { play }
+import ./notices { mail_after }
 import ./replies
 
 test "an answer to a question can't give the asker's number away" with scenarios {
@@ -130,6 +131,33 @@ test "a range that's already just those digits can leave the number's series, bu
 
 fn add_unsent(club: Club, question_id: Str, series_id: Str, first: Number, last: Number) {
   club.eve.send(Server.replies.write_unsent(question_id, writing("Coil", series_id, first, last)))
+}
+
+test "a revision can't quote a number because the answer had its digits in another sense"
+    with scenarios {
+  play(() => {
+    club = new_club()
+    renumber(club, :chassis, stamp(club.series.kc, 3000))
+    a = club.write("A", club.series.ke, 10000, 15999)
+    club.revise(a, it => it.body = "Check at 3000 rpm.")
+    _ = mail_after(() => club.send(club.ask("Misfire"), a))
+    was = club.ann.send(Server.answers.one(a))
+    for body in [
+      "Check at 3000 rpm. Ann's chassis KC 3000 is an exception.",
+      "Not for KC 3000.",
+      "Check at 3000 rpm, except on 3000.",
+    ] {
+      mail = mail_after(() => {
+        expect club.revise(a, it => it.body = body) fails e
+          and e.message.contains("quotes an asker's chassis number")
+      })
+
+      expect mail == "" and club.ann.send(Server.answers.one(a)) == was
+    }
+
+    club.revise(a, it => it.body = "When it's warm, check at 3000 rpm.")
+    expect club.ann.send(Server.answers.one(a)).version.revision == was.version.revision + 1
+  })
 }
 
 // ## Every way at once

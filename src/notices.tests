@@ -7,7 +7,7 @@ import ./threads
 import ./answers
 
 // Returns the text of the one mail that Ann gets after `act`, or "" if she gets none.
-fn mail_after(act: fn()) -> Text {
+pub fn mail_after(act: fn()) -> Text {
   since = checkpoint()
   act()
   wait(30s)
