@@ -5,6 +5,7 @@ import ./club { Club, new_club, stamp, writing }
 import ./main { play }
 import ./notices { mail_after }
 import ./replies
+import ./series { ListedSeries }
 
 test "an answer to a question can't give the asker's number away" with scenarios {
   play(() => {
@@ -244,9 +245,13 @@ fn renumber(club: Club, assembly: Assembly, corrected: Stamp) {
 }
 
 fn quoting(club: Club, number: Int, lead: Lead, grouping: Grouping, is_in_title: Bool) -> Writing {
-  text: Text = "Not on {lead.text}{number.with_commas().replace(",", grouping.mark)}, though."
+  text: Text = "Not on {spelled(number, lead, grouping)}, though."
   plain = writing("Shims", club.series.ke, 0, none)
   if is_in_title { Writing { ..plain, title: text } } else { Writing { ..plain, body: text } }
+}
+
+fn spelled(number: Int, lead: Lead, grouping: Grouping) -> Text {
+  "{lead.text}{number.with_commas().replace(",", grouping.mark)}"
 }
 
 fn save(club: Club, route: Route, question_id: Str, answer_id: Str, text: Writing) {
@@ -257,5 +262,56 @@ fn save(club: Club, route: Route, question_id: Str, answer_id: Str, text: Writin
       saved = club.eve.send(Server.answers.one(answer_id)).writing
       _ = club.eve.send(Server.answers.revise(answer_id, Edit.of(saved, text)))
     }
+  }
+}
+
+// ## Every way of changing what's quoted
+
+// Each of these is a sentence. `longer` has the number's digits inside another number.
+type Mention = number(Lead, Grouping) | longer | next_number
+type Few = List<Mention> where it.size <= 3
+
+data Wording { title: Mention?, body: Few }
+
+fn Wording.mentions(self) -> List<Mention> {
+  if @title is some(mention) { [mention] + @body } else { @body }
+}
+
+// How often it quotes the number, and how many of those are after the prefix.
+fn Wording.tally(self, number: Int) -> (Int, Int) {
+  bare = @mentions().count(it => it is :number(:bare, _))
+  prefixed = @mentions().count(it => it is :number(_, _)) - bare
+  (if number < 1000 { prefixed } else { bare + prefixed }, prefixed)
+}
+
+fn Wording.written(self, number: Int) -> Writing {
+  Writing {
+    ..writing("Shims", "ke", 0, none),
+    title: "Shims. {@title.map(it => sentence(it, number)) else ""}",
+    body: "Use two. {@body.map(it => sentence(it, number)).join(" ")}",
+  }
+}
+
+fn sentence(mention: Mention, number: Int) -> Text {
+  match mention {
+    :number(lead, grouping) => "Not on {spelled(number, lead, grouping)}, though."
+    :longer => "Order part 7{number}7."
+    :next_number => "It suits KE {number + 1}."
+  }
+}
+
+test "a revision is refused just if it quotes the number more often, in all or after its prefix" (
+  was: Wording,
+  now: Wording,
+) {
+  number = each(321, 3000, 12345, 123_456_789)
+  series = ListedSeries { id: "ke", assembly: :engine, name: "Kestrel", prefix: "KE" }
+  marking = Marking { assembly: :engine, stamp: stamp("ke", number), series }
+  (before, after) = (was.tally(number), now.tally(number))
+  if after.0 > before.0 or after.1 > before.1 {
+    expect check(marking, "her", was.written(number), now.written(number)) fails e
+      and e.message.contains("That quotes")
+  } else {
+    check(marking, "her", was.written(number), now.written(number))
   }
 }
