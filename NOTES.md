@@ -133,9 +133,9 @@ An answer may name one part, or none. Giving it one, changing that or taking it 
   and each has its oldest answer first. On an owner's lists, a flag shows while the answer is folded.
 - An expert can't answer their own question, and can move anyone else's open one to another topic.
 - An answer that's written for a question is refused if it quotes one of the car's numbers, or if its
-  range is just one of them. So is a revision that adds either, for any car that was sent the answer.
-  Numbers that were swapped out count, and so do those in reports. One below 1,000 only counts as quoted
-  after its series' prefix.
+  range is just one of them. For any car that was sent the answer, so is a revision that gains such a range,
+  or quotes a number more often than before, or more often after its series' prefix. Numbers that were swapped
+  out count, and so do those in reports. One below 1,000 only counts as quoted after its series' prefix.
 - An answer that was sent with a range of just the car's digits can still be revised, but can't be moved
   into that number's own series from another.
 - A thread shows each answer as it's worded today. If it has been withdrawn or no longer fits the car,

@@ -58,8 +58,15 @@ and marks in a list.
   but the admin's list of people. It doesn't hide that a car exists, or how long a reply takes. That the
   number kept in a report stays secret is only tested. So is that saving a change, or being refused,
   gives no number away.
-- **That doesn't stop someone from typing a number where others can read it.** One tested check catches an
-  expert who puts an asker's number in an answer. It misses some, which REVIEWS.md lists.
+- **That doesn't stop someone from typing a number where others can read it.** A tested check refuses an
+  answer that's written for a question and quotes the car's number, or a revision that quotes it more often
+  than before. It can't tell what digits mean, so it errs both ways: it misses "kc 321" for chassis KC 321,
+  and refuses the year 1934 for chassis 1934. It also misses "chassis 321", and "12 345" with a non-breaking
+  space.
+- An answer that's written for a question never has a range of just one of that car's numbers, in any series
+  or assembly. Nor does a revision gain one, for any car that the answer has been sent to (21). That covers
+  numbers that were swapped out, and those in reports. A range may still begin or end at one, and an answer
+  isn't checked if it's written from the Library, or revised before it's sent.
 - Only the owner and the experts can open a car, a question, a post or a report. A member's list of
   questions and their badges have only their own, and the experts' screens tell nobody else anything
   (7, 8). That nothing else reveals that a question was asked, or how it went, is only tested.

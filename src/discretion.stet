@@ -80,7 +80,7 @@ fn markings_of(db: State, user: User, car_id: Str) -> List<Marking> {
 // What the answer already said is let through, or "3000 rpm" would keep it from being revised once
 // it had been sent to chassis 3000.
 fn check(marking: Marking, whose: Str, was: Writing?, now: Writing) {
-  if quotes(now, marking) and not (was is some(earlier) and quotes(earlier, marking)) {
+  if adds_quote(was, now, marking) {
     fail calls.invalid(
       "That quotes {whose} {marking.assembly.name} number, and every member can read the library. Please leave it out."
     )
@@ -102,24 +102,39 @@ fn adds_single_range(was: Writing?, now: Writing, stamp: Stamp) -> Bool {
     or (stamp.series_id == now.series_id and stamp.series_id != earlier.series_id)
 }
 
-fn quotes(writing: Writing, marking: Marking) -> Bool {
-  number = marking.stamp.number else return false
-  has_number("{writing.title}\n{writing.body}", marking.series?.prefix.trim() else "", number)
+// Nobody can tell what digits mean, so this only counts them.
+fn adds_quote(was: Writing?, now: Writing, marking: Marking) -> Bool {
+  found = quotes(now, marking)
+  if found.total == 0 { return false }
+  earlier = was.map(it => quotes(it, marking)) else Quotes {}
+  found.total > earlier.total or found.after_prefix > earlier.after_prefix
 }
 
-// Whether the number is in the text, and not as part of a longer one.
-fn has_number(text: Str, prefix: Str, number: Int) -> Bool {
-  for mark in ["", ",", ".", " "] {
-    parts = text.split_text(number.with_commas().replace(",", mark))
+data Quotes { total: Int = 0, after_prefix: Int = 0 }
+
+fn quotes(writing: Writing, marking: Marking) -> Quotes {
+  number = marking.stamp.number else return Quotes {}
+  quotes_in("{writing.title}\n{writing.body}", marking.series?.prefix.trim() else "", number)
+}
+
+// How often the number is in the text, and not as part of a longer one.
+fn quotes_in(text: Str, prefix: Str, number: Int) -> Quotes {
+  var found = Quotes {}
+  for spelling in Set.of(["", ",", ".", " "].map(mark => number.with_commas().replace(",", mark))) {
+    parts = text.split_text(spelling)
     for i in 1..parts.size {
       if is_digit(parts[i].bytes.first()) { continue }
       before = parts[i - 1].trim_end_chars(zeros)
-      if ends_with_prefix(parts[i - 1], prefix) or ends_with_prefix(before, prefix) { return true }
-      if number >= least_telling_number and not is_digit(before.bytes.last()) { return true }
+      if ends_with_prefix(parts[i - 1], prefix) or ends_with_prefix(before, prefix) {
+        found.total += 1
+        found.after_prefix += 1
+      } else if number >= least_telling_number and not is_digit(before.bytes.last()) {
+        found.total += 1
+      }
     }
   }
 
-  false
+  found
 }
 
 fn ends_with_prefix(text: Str, prefix: Str) -> Bool {
@@ -129,7 +144,13 @@ fn ends_with_prefix(text: Str, prefix: Str) -> Bool {
 
 fn is_digit(byte: u8?) -> Bool { byte is some(found) and found.is_digit() }
 
-expect has_number("On KE12345, use a shim.", "", 12345) and has_number("No. 012345", "", 12345)
-expect not has_number("Part 123456, 912345 or 1234", "KE", 12345)
-expect has_number("Stamped B212345", "B2", 12345) and has_number("On A/77", "A/", 77)
-expect not has_number("Fit a 12 volt coil", "A", 12)
+expect quotes_in("On KE12345, use a shim.", "", 12345) == Quotes { total: 1 }
+expect quotes_in("No. 012345, or KE 12,345", "KE", 12345) == Quotes { total: 2, after_prefix: 1 }
+expect quotes_in("Part 123456, 912345 or 1234", "KE", 12345) == Quotes {}
+expect quotes_in("Stamped B212345", "B2", 12345) == Quotes { total: 1, after_prefix: 1 }
+expect quotes_in("On A/77", "A/", 77) == Quotes { total: 1, after_prefix: 1 }
+expect quotes_in("Fit a 12 volt coil", "A", 12) == Quotes {}
+
+// README.md gives these two as the check's limits.
+expect quotes_in("Not for kc 321", "KC", 321) == Quotes {}
+expect quotes_in("As fitted in 1934", "KC", 1934) == Quotes { total: 1 }
