@@ -1,11 +1,13 @@
 import sim
 import tasks
+import test_tabs { BrowserTab, css }
 import extra/data_table
-import server/scenarios { kill, start }
+import server/scenarios { becomes_true, kill, start, wait }
 import ./account { signed_in }
-import ./club { new_club, writing }
+import ./club { Club, new_club, writing }
 import ./library
 import ./main { play }
+import ./notices { mail_after }
 import ./offers
 import ./people { id_of, invited }
 import ./swaps { NewSwap }
@@ -130,5 +132,73 @@ test "the library and a question's thread are still there after a restart" with 
     start([])
     expect club.ann.send(Server.threads.one(id)) == thread and thread.entries.size == 2
     expect club.eve.send(Server.offers.for_question(club.ask("Again"))).fitting[0].was_reported
+  })
+}
+
+// ## Writing while the asker adds more
+
+const why_stopped = "ann has added to the question since you began, so nothing was sent. Read what they added, and then send again."
+
+fn fill_in(tab: BrowserTab) {
+  tab.type("Summary", "Points gap")
+  tab.type("Advice", "Set the points to 12 thou.")
+  tab.type("Assembly and series", "Kestrel engine (KE)")
+  tab.type("First number", "1")
+}
+
+fn typed_in(tab: BrowserTab) -> List<Text> {
+  ["Topic", "Summary", "Advice", "Assembly and series", "First number"].map(it => tab.value(it))
+}
+
+fn sent_count(club: Club, id: Str) -> Int {
+  club.ann.send(Server.threads.one(id)).entries.count(it => it.content is :answer(_))
+}
+
+test "a new answer is stopped once if the asker adds a message while it's being written"
+    with scenarios, test_tabs {
+  play(() => {
+    club = new_club()
+    id = club.ask("Misfire")
+    club.ann.send(Server.questions.say(id, "Only when hot"))
+    tab = club.eve.open_tab("/questions/{id}/answer")
+    expect tab.is_visible("Only when hot")
+    fill_in(tab)
+    typed = typed_in(tab)
+    club.ann.send(Server.questions.say(id, "It now has electronic ignition"))
+    expect becomes_true(15s, () => tab.is_visible("It now has electronic ignition"))
+
+    expect mail_after(() => tab.click("Send the answer")) == ""
+    expect tab.texts(css(".form-error")) == [why_stopped] and typed_in(tab) == typed
+    expect club.library_size() == 0 and club.waiting().map(it => copy it.id) == [id]
+
+    expect mail_after(() => tab.click("Send the answer")).contains("An expert has replied")
+    expect sent_count(club, id) == 1 and club.library_size() == 1 and club.waiting().is_empty()
+  })
+}
+
+test "it isn't stopped by what the asker added before the screen was opened"
+    with scenarios, test_tabs {
+  play(() => {
+    club = new_club()
+    id = club.ask("Misfire")
+    club.ann.send(Server.questions.say(id, "Only when hot"))
+    tab = club.eve.open_tab("/questions/{id}/answer")
+    fill_in(tab)
+    tab.click("Send the answer")
+    expect sent_count(club, id) == 1
+  })
+}
+
+test "only adding it to the library isn't stopped" with scenarios, test_tabs {
+  play(() => {
+    club = new_club()
+    id = club.ask("Misfire")
+    tab = club.eve.open_tab("/questions/{id}/answer")
+    fill_in(tab)
+    tab.type("First number", "20000")
+    club.ann.send(Server.questions.say(id, "Only when hot"))
+    wait(each(0s, 30s))
+    tab.click("Only add it to the library")
+    expect club.library_size() == 1 and club.status_of(id) is :waiting
   })
 }
