@@ -4,7 +4,7 @@ import test_tabs { BrowserTab, css }
 import extra/data_table
 import server/scenarios { becomes_true, kill, start, wait }
 import ./account { signed_in }
-import ./club { Club, new_club, writing }
+import ./club { Club, new_club, stamp, writing }
 import ./library
 import ./main { play }
 import ./notices { mail_after }
@@ -12,6 +12,7 @@ import ./offers
 import ./people { id_of, invited }
 import ./swaps { NewSwap }
 import ./threads
+import ./feedback
 
 test "the server refuses to send an answer that it wouldn't offer, and says why" with scenarios {
   play(() => {
@@ -200,5 +201,72 @@ test "only adding it to the library isn't stopped" with scenarios, test_tabs {
     wait(each(0s, 30s))
     tab.click("Only add it to the library")
     expect club.library_size() == 1 and club.status_of(id) is :waiting
+  })
+}
+
+// Eve's screen may or may not have heard of a change before she next presses Send.
+type Step =
+  | asker_writes
+  | asker_reports
+  | asker_renumbers
+  | another_expert_writes
+  | time_passes(is_long: Bool)
+  | reload
+  | range_is_retyped
+  | send(quotes_number: Bool)
+
+type Steps = List<Step> where it.size <= 8
+
+test "sending stops just if the asker has added words since the screen opened or last stopped" (
+  steps: Steps,
+) with scenarios, test_tabs {
+  set_time_limit(5m)
+  play(() => {
+    club = new_club()
+    (id, fay) = (club.ask("Misfire"), invited("fay", :expert).0)
+    tab = club.eve.open_tab("/questions/{id}/answer")
+    fill_in(tab)
+    var said: List<Text> = ["Why?"], is_news = false
+    for i, step in steps + [Step.send(false), :send(false)] {
+      words: Text = "Words {i}"
+      match step {
+        :asker_writes => club.ann.send(Server.questions.say(id, words))
+        :asker_reports => {
+          earlier = club.write("Coil", club.series.ke, 0, none)
+          club.send(id, earlier)
+          club.ann.send(Server.feedback.report(id, club.seen_answer(earlier), words))
+        }
+        :asker_renumbers => club.swap(:axle, stamp(club.series.ba, i))
+        :another_expert_writes => fay.send(Server.questions.say(id, words))
+        :time_passes(is_long) => wait(if is_long { 11m } else { 20s })
+        :reload => {
+          tab.reload()
+          fill_in(tab)
+          is_news = false
+        }
+        :range_is_retyped => for first in ["20000", "1"] { tab.type("First number", first) }
+        :send(quotes_number) => {
+          tab.type("Advice", if quotes_number { "Just for KE 12345." } else { "Set the points." })
+          typed = typed_in(tab)
+          was = (club.library_size(), sent_count(club, id))
+          was_shown = said.all(it => tab.is_visible(it))
+          tab.click("Send the answer")
+          now = (club.library_size(), sent_count(club, id))
+          if not is_news and not quotes_number {
+            expect was_shown and now == (was.0 + 1, was.1 + 1)
+            return
+          }
+
+          expect now == was and typed_in(tab) == typed and said.all(it => tab.is_visible(it))
+          expect (tab.texts(css(".form-error")) == [why_stopped]) == is_news
+          is_news = false
+        }
+      }
+
+      if step is :asker_writes | :asker_reports {
+        said.push(words)
+        is_news = true
+      }
+    }
   })
 }
