@@ -1,7 +1,13 @@
 # Notes
 
 ## Open questions
-There are none. The owner has settled these, as follows.
+The brief and the owner are silent on this. It says what the app does today.
+
+- **Should an earlier answer, or an expert's plain message, be stopped too if the asker has just added
+  something?** They aren't. Both are sent from the question's own screen, which shows the thread as it grows.
+  But one that crosses with the asker's message still takes the question off the waiting list.
+
+The owner has settled the rest, as follows.
 
 - **Should a member's "Club cars that this fits" have a car that fits only by its hidden digits?** No.
   That would break rule 7: a car listed as `KE 12•••` under an answer for KE 12345–12346 has all but given
@@ -107,6 +113,7 @@ An answer may name one part, or none. Giving it one, changing that or taking it 
 ### Writing an answer
 21. No answer gains a range of just one of a car's numbers, in any series or assembly, as it's written for
     a question about that car, or revised after being sent to it.
+22. A new answer is never sent over an asker's message or report that its writer wasn't shown.
 
 ## Other rules
 - A number is up to nine digits, and leading zeros don't count. Letters before it belong to its series,
@@ -138,6 +145,10 @@ An answer may name one part, or none. Giving it one, changing that or taking it 
   out count, and so do those in reports. One below 1,000 only counts as quoted after its series' prefix.
 - An answer that was sent with a range of just the car's digits can still be revised, but can't be moved
   into that number's own series from another.
+- The screen for a new answer shows the question's whole thread as it grows. If the asker has added a message
+  or a report since it was opened, sending stops, saves nothing, keeps what was typed and says why. The next try
+  goes through, unless there's another. Nothing else in the thread stops it, and only adding to the library
+  is never stopped.
 - A thread shows each answer as it's worded today. If it has been withdrawn or no longer fits the car,
   a warning takes the place of its text, and the asker can't credit it or report it.
 - A question goes back to the desk when its asker writes, reopens it or reports a misfit, or changes a

@@ -82,6 +82,9 @@ and marks in a list.
 
 **Questions and reports**
 - Which questions go back to the desk, and when their wait starts, is only tested (14).
+- A new answer is only sent if its call names every message and report that the asker has added, and a thread
+  only gives those names along with their words (22). That the screen draws them, stops once for a new one, and
+  lets the next try through, is only tested.
 - A report stays saved until an expert has dealt with it, or its asker deletes the question, as they do by
   removing the car. "Dealt with" changes one card, and is refused if a report has been added to that card
   since the expert saw it (15). That Review shows every waiting report is only tested.

@@ -1,5 +1,5 @@
 // The small club that the scenes start from.
-import calls { Edit, Seen }
+import calls { Edit, ExportCall, Seen }
 import extra/data_table
 import server/scenarios { TestClient }
 import ../share/serials { Assembly, Number, Range, Stamp, Stamps }
@@ -189,6 +189,12 @@ pub fn Club.close(self, id: Str) { @ann.send(Server.questions.close(@seen_questi
 // Has Eve send an answer from the library.
 pub fn Club.send(self, question_id: Str, answer_id: Str) {
   @eve.send(Server.replies.send(question_id, @seen_answer(answer_id)))
+}
+
+// Eve's call to send a new answer, from a screen that's drawn now.
+pub fn Club.replying(self, question_id: Str, text: Writing) -> ExportCall<()> {
+  seen = Seen.of(@eve.send(Server.threads.one(question_id)).remark_ids)
+  Server.replies.write_and_send(question_id, seen, text)
 }
 
 pub fn Club.report(self, question_id: Str, answer_id: Str) {

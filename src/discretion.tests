@@ -19,13 +19,13 @@ test "an answer to a question can't give the asker's number away" with scenarios
       ),
       (writing("Coil", club.series.ke, 12345, 12345), "just this car's number"),
     ] {
-      expect club.eve.send(Server.replies.write_and_send(id, text)) fails e
+      expect club.eve.send(club.replying(id, text)) fails e
         and e.message.contains(why)
       expect club.eve.send(Server.replies.write_unsent(id, text)) fails e
         and e.message.contains(why)
     }
 
-    club.eve.send(Server.replies.write_and_send(id, writing("Coil", club.series.ke, 12345, 12400)))
+    club.eve.send(club.replying(id, writing("Coil", club.series.ke, 12345, 12400)))
   })
 }
 
@@ -41,7 +41,7 @@ test "nor can it give away the number of an engine or an axle that was taken out
       (writing("Unlike BA 7788", club.series.me, 1, none), "quotes this car's axle number"),
       (writing("Shims", club.series.ba, 7788, 7788), "just this car's number"),
     ] {
-      expect club.eve.send(Server.replies.write_and_send(id, text)) fails e
+      expect club.eve.send(club.replying(id, text)) fails e
         and e.message.contains(why)
       expect club.eve.send(Server.replies.write_unsent(id, text)) fails e
         and e.message.contains(why)
@@ -69,7 +69,7 @@ test "nor can it have the number with a comma, or a short one after its prefix" 
     id = club.ask("Misfire")
     club.swap(:axle, stamp(club.series.ba, 77))
     text = writing(each("On KE 12,345", "With axle BA 77"), club.series.ke, 1, none)
-    expect club.eve.send(Server.replies.write_and_send(id, text)) fails e
+    expect club.eve.send(club.replying(id, text)) fails e
       and e.message.contains("number, and every member can read")
   })
 }
@@ -256,7 +256,7 @@ fn spelled(number: Int, lead: Lead, grouping: Grouping) -> Text {
 
 fn save(club: Club, route: Route, question_id: Str, answer_id: Str, text: Writing) {
   match route {
-    :write_and_send => club.eve.send(Server.replies.write_and_send(question_id, text))
+    :write_and_send => club.eve.send(club.replying(question_id, text))
     :write_unsent => club.eve.send(Server.replies.write_unsent(question_id, text))
     :revise | :revise_while_withdrawn => {
       saved = club.eve.send(Server.answers.one(answer_id)).writing

@@ -64,6 +64,14 @@ pub fn progress(db: State, id: Str) -> Progress {
   Progress { id, post_count: db.posts.count_under(id) }
 }
 
+// The ids of the asker's messages and reports, oldest first.
+pub fn remark_ids(db: State, user: User, found: OpenQuestion) -> List<Text> {
+  access.posts(db, user, found.id).filter_map(((id, post)) => {
+    is_remark = post.signed.by == found.asker_id and post.event is :message(_) | :misfit(_)
+    if is_remark { some(copy id) } else { none }
+  })
+}
+
 // The user's own question, provided that nothing has happened to it since their screen showed it.
 pub fn as_seen(db: State, user: User, seen: Seen<Progress>) -> OpenQuestion {
   found = access.own_question(db, user, seen.value.id)

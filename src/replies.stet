@@ -30,19 +30,28 @@ export mutation send(user: User, edit db: State, edit tx: Tx, id: Text, seen: Se
   deliver(edit db, edit tx, user, found, answers.as_seen(db, seen))
 }
 
-// If the new answer can't be sent, it isn't added to the library either.
+// If the new answer can't be sent, it isn't added to the library either. `seen` has the
+// `remark_ids` of the thread that its writer was shown.
 export mutation write_and_send(
   user: User,
   edit db: State,
   edit tx: Tx,
   id: Text,
+  seen: Seen<List<Text>>,
   writing: Writing,
 ) {
+  claim if succeeds {
+    every post_id: Text {
+      if (old db).is_remark(id, post_id) { seen.value.has(post_id) }
+    }
+  }
+
   claim if succeeds {
     every answer_id: Text { not state.gives_number_away(old db, db, answer_id, id) }
   }
 
   found = access.question_to_answer(db, user, id)
+  seen.check_unchanged(questions.remark_ids(db, user, found))
   discretion.check_new_answer(db, user, found.question.car_id, writing)
   answer_id = answers.write(user, edit db, edit tx, writing)
   deliver(edit db, edit tx, user, found, answers.find(db, answer_id))

@@ -23,9 +23,8 @@ test "the server refuses to send an answer that it wouldn't offer, and says why"
       (copy club.series.me, 0, "The engine is from another series."),
       (copy club.series.ba, 0, "The axle's series or number is unknown."),
     ] {
-      expect club.eve.send(
-        Server.replies.write_and_send(id, writing("New", series_id, first, none))
-      ) fails e and e.message.ends_with(why)
+      expect club.eve.send(club.replying(id, writing("New", series_id, first, none))) fails e
+        and e.message.ends_with(why)
       expect club.send(id, club.write("Old", series_id, first, none)) fails e
         and e.message.ends_with(why)
     }
@@ -90,7 +89,7 @@ test "a new answer is saved and sent once, even if the server crashes or its dis
     club = new_club()
     id = club.ask("Misfire")
     same_call = club.eve.with_header("idempotency-key", "first-answer")
-    sending = Server.replies.write_and_send(id, writing("Coil", club.series.ke, 0, none))
+    sending = club.replying(id, writing("Coil", club.series.ke, 0, none))
     _ = simulate(() => same_call.post_call(sending))
     same_call.send(sending)
     expect club.ann.send(Server.threads.one(id)).entries.size == 1
@@ -268,5 +267,75 @@ test "sending stops just if the asker has added words since the screen opened or
         is_news = true
       }
     }
+  })
+}
+
+test "a message that comes while Send is on its way stops it, and one that comes later stops the next"
+    with scenarios, test_tabs {
+  play(() => {
+    club = new_club()
+    id = club.ask("Misfire")
+    tab = club.eve.open_tab("/questions/{id}/answer")
+    fill_in(tab)
+
+    // The first try is refused for quoting her number, and its reply is slow.
+    tab.type("Advice", "Just for KE 12345.")
+    tab.set_network(each(:late_request(8s), :late_reply(8s), :lost_reply(2)))
+    tab.click("Send the answer")
+    club.ann.send(Server.questions.say(id, "Only when hot"))
+    wait(1m)
+    tab.set_network(:ok)
+    was_told = tab.texts(css(".form-error")) == [why_stopped]
+    tab.type("Advice", "Set the points.")
+    if not was_told {
+      tab.click("Send the answer")
+      expect tab.texts(css(".form-error")) == [why_stopped]
+    }
+
+    expect sent_count(club, id) == 0 and tab.is_visible("Only when hot")
+    tab.click("Send the answer")
+    expect sent_count(club, id) == 1
+  })
+}
+
+test "a message stops it even if it comes with the change of number that lets it be sent"
+    with scenarios, test_tabs {
+  play(() => {
+    club = new_club()
+    id = club.ask("Misfire")
+    tab = club.eve.open_tab("/questions/{id}/answer")
+    fill_in(tab)
+    tab.type("First number", "20000")
+    wait(30s)
+    if each(true, false) { tab.reload() }
+    expect tab.is_visible("Only add it to the library")
+    tab.set_network(:offline)
+    club.swap_engine(stamp(club.series.ke, 20001))
+    club.ann.send(Server.questions.say(id, "It has another engine"))
+    tab.set_network(:ok)
+    expect becomes_true(2m, () => tab.is_visible("Send the answer"))
+    tab.click("Send the answer")
+    expect tab.texts(css(".form-error")) == [why_stopped] and sent_count(club, id) == 0
+  })
+}
+
+test "if a message and a new answer race, the answer is only sent if it comes first" (
+  _order: sim.Seed,
+) with scenarios {
+  play(() => {
+    club = new_club()
+    id = club.ask("Misfire")
+    sending = club.replying(id, writing("Coil", club.series.ke, 0, none))
+    simulate(only: [], () => {
+      statuses = tasks.map_index(2, i => match i {
+        0 => club.eve.post_call(sending).status()
+        else => club.ann.post_call(Server.questions.say(id, "Only when hot")).status()
+      })
+
+      entries = club.ann.send(Server.threads.one(id)).entries
+      is_sent = entries[0].content is :answer(_)
+      expect statuses == [if is_sent { 200 } else { 400 }, 200] and club.status_of(id) is :waiting
+      expect (entries.size, club.library_size()) == if is_sent { (2, 1) } else { (1, 0) }
+    })
   })
 }

@@ -40,6 +40,13 @@ pub spec fn State.saved_report(self, question_id: Str, answer_id: Str) -> Report
   contents(stored)
 }
 
+// Whether a post is a message or a report from its question's asker.
+pub spec fn State.is_remark(self, question_id: Str, id: Str) -> Bool {
+  @saved_post(question_id, id) is some(post)
+    and @questions.row(question_id)?.owner == post.signed.by
+    and post.event is :message(_) | :misfit(_)
+}
+
 pub spec fn State.was_sent(self, question_id: Str, answer_id: Str) -> Bool {
   any post_id: Text {
     @saved_post(question_id, post_id) is some(post)

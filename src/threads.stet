@@ -50,6 +50,7 @@ pub type Content =
 
 pub data Entry { key id: Text, signed: Signature, is_askers: Bool, content: Content }
 
+// `remark_ids` names the entries that are the asker's messages and reports.
 pub data Thread {
   summary: Summary,
   details: Text,
@@ -57,6 +58,7 @@ pub data Thread {
   car: ShownCar,
   entries: List<Entry>,
   progress: Progress,
+  remark_ids: List<Text>,
 }
 
 pub fn summary(db: State, user: User, found: OpenQuestion) -> Summary {
@@ -99,6 +101,13 @@ export query one(user: User, db: State, id: Text) -> Thread {
     }
   }
 
+  // An expert's new answer names these as the ones that they were shown.
+  claim if succeeds {
+    every post_id in result.remark_ids {
+      any entry in result.entries { entry.id == post_id and has_saved_words(db, id, entry) }
+    }
+  }
+
   found = access.question(db, user, id)
   car = access.car(db, user, found.question.car_id)
   Thread {
@@ -113,6 +122,15 @@ export query one(user: User, db: State, id: Text) -> Thread {
       content: content(db, user, found, car.car.stamps, post.event),
     }),
     progress: questions.progress(db, id),
+    remark_ids: questions.remark_ids(db, user, found),
+  }
+}
+
+spec fn has_saved_words(db: State, question_id: Str, entry: Entry) -> Bool {
+  match (db.saved_post(question_id, entry.id)?.event, entry.content) {
+    (some(:message(saved)), :message(text)) => text == saved
+    (some(:misfit(saved)), :misfit(_, reason)) => reason == saved.reason
+    else => false
   }
 }
 

@@ -1,4 +1,5 @@
-// Where an expert writes a new answer to a question, with the car's numbers in view.
+// Where an expert writes a new answer to a question, with the car's numbers and the thread in view.
+import calls
 import drafts
 import editing { Draft }
 import router
@@ -12,12 +13,14 @@ import ../../src/replies
 import ../../src/threads
 import ./layout { FormButtons, Shell }
 import ./plate { Plate }
+import ./thread { Timeline }
 import ./writing_fields { AdviceFields, ScopeFields, SubjectFields }
 
 view ReplyScreen(id: Text) at "/questions/{id}/answer" in Shell {
   live all_series = await Server.answers.series_to_write_for()
   live all_parts = await Server.parts.list()
   live thread = await Server.threads.one(id)
+  live decision = calls.deciding_on(@thread.remark_ids)
   var draft = Draft<Writing>.blank().preset((edit new) => new.topic.set(@thread.summary.topic))
 
   live chosen = @all_series.first_where(series => series.id == @draft.series_id.text())
@@ -41,7 +44,12 @@ view ReplyScreen(id: Text) at "/questions/{id}/answer" in Shell {
       key={id}
       on.submit={
         if @misfit is none {
-          await Server.replies.write_and_send(id, form)
+          await Server.replies.write_and_send(id, @decision.seen, form) catch e {
+            if e.code != "changed_elsewhere" { fail e }
+            fail calls.invalid(
+              "{@thread.summary.asker} has added to the question since you began, so nothing was sent. Read what they added, and then send again."
+            )
+          }
         } else {
           await Server.replies.write_unsent(id, form)
           toasts.show("Added to the library, but not sent.")
@@ -66,7 +74,7 @@ view ReplyScreen(id: Text) at "/questions/{id}/answer" in Shell {
     <aside class="stack">
       <Plate car={@thread.car}/>
       <h2>{@thread.summary.title}</h2>
-      <p class="prose">{@thread.details}</p>
+      <Timeline thread={@thread}/>
     </aside>
   </div>
 }
