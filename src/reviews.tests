@@ -110,6 +110,36 @@ test "a click on Dealt with doesn't cover a report that's made while it's on its
   })
 }
 
+// Has Ann report one answer in each of so many questions, and returns the reasons, oldest first.
+fn report_many(club: Club, count: Int) -> List<Text> {
+  coil = club.write("Coil", club.series.ke, 0, none)
+  List.filled_by(count, i => {
+    (id, reason) = (club.ask("Misfire"), Text("Reason {i + 1}"))
+    club.send(id, coil)
+    club.ann.send(Server.feedback.report(id, club.seen_answer(coil), reason))
+    reason
+  })
+}
+
+test "Review shows 20 cards at a time, and the last can be reached without dealing with any"
+    with scenarios, test_tabs {
+  set_time_limit(2m)
+  play(() => {
+    club = new_club()
+    reasons = report_many(club, 45)
+    tab = club.eve.open_tab("/review")
+    expect tab.is_visible("Answers that didn't fit (45)") and tab.is_visible("Review 45")
+    expect tab.texts(css("blockquote")) == reasons[..20]
+    tab.click("Next")
+    expect tab.texts(css("blockquote")) == reasons[20..40]
+    tab.click("Next")
+    expect tab.texts(css("blockquote")) == reasons[40..]
+    tab.click(css(".report:last-of-type button"))
+    expect tab.is_visible("Answers that didn't fit (44)") and tab.is_visible("Review 44")
+    expect tab.texts(css("blockquote")) == reasons[40..44]
+  })
+}
+
 // Ann's engine goes back and forth between two numbers, so two reports can be just alike.
 type Step = swap_and_report | revise_and_report | open_review | deal_from_there | deal_afresh
 type Steps = List<Step> where it.size <= 12

@@ -177,9 +177,8 @@ def report_until_stopped(member, car_id, question_ids, versions, engine):
             return status
 
 
-# Review then has to open, the answers can be taken away, and the member can be disabled.
-def flood_review(expert, question_count, answer_count):
-    name = f"reporter{question_count}x{answer_count}"
+# A new member asks some questions about one car, and is sent the same answers in each.
+def new_reporter(expert, name, question_count, answer_count):
     member = invited(name, "member")
     series_id = expert.send("series/add", assembly="engine", naming={"name": name, "prefix": ""})
     engine = lambda number: {**stamp(number), "series_id": series_id}
@@ -193,7 +192,13 @@ def flood_review(expert, question_count, answer_count):
     for id in question_ids:
         for version in versions:
             expert.send("replies/send", id=id, seen=version)
+    return member, car_id, question_ids, versions, engine
 
+
+# Review then has to open, the answers can be taken away, and the member can be disabled.
+def flood_review(expert, question_count, answer_count):
+    name = f"reporter{question_count}x{answer_count}"
+    member, car_id, question_ids, versions, engine = new_reporter(expert, name, question_count, answer_count)
     assert report_until_stopped(member, car_id, question_ids, versions, engine) == 409
     waiting = expert.send("desk/to_do")["questions"]
     member.send("advice/for_car", id=car_id, topic=None)
@@ -203,7 +208,8 @@ def flood_review(expert, question_count, answer_count):
 
     for id in question_ids:
         expert.send("questions/say", id=id, text="Try it now.")
-    for id in answer_ids:
+    for id in (version["id"] for version in versions):
+        writing = expert.send("answers/one", id=id)["writing"]
         expert.send("answers/revise", id=id, change={"was": writing, "now": {**writing, "title": "Jet"}})
         expert.send("answers/set_withdrawn", seen=answer_version(expert, id), is_withdrawn=True)
     assert expert.send("desk/to_do")["questions"] == waiting
@@ -214,6 +220,21 @@ def flood_review(expert, question_count, answer_count):
     assert expert.send("desk/to_do")["questions"] == waiting - question_count
     for card in cards:
         expert.send("reviews/mark_reviewed", seen=card["id"])
+
+
+# Between them, three members report more than one request can hold. Ann's report comes after theirs.
+def crowd_review(expert):
+    for i in range(3):
+        assert report_until_stopped(*new_reporter(expert, f"crowd{i}", 16, 10)) == 409
+    ann, _, question_ids, versions, _ = new_reporter(expert, "ann", 1, 1)
+    ann.send("feedback/report", id=question_ids[0], answer=versions[0], reason="It's too long.")
+
+    badge = expert.send("desk/to_do")["reviews"]
+    cards = expert.send("reviews/unreviewed")
+    assert len(cards) == 481 and cards[-1]["reporter"] == "ann"
+    assert sum(len(card["findings"]) for card in cards) == 3 * 2480 + 1
+    expert.send("reviews/mark_reviewed", seen=cards[-1]["id"])
+    assert expert.send("desk/to_do")["reviews"] == badge - 1
 
 
 TOPICS = "ignition fuel engine cooling gearbox final_drive brakes steering wheels electrics body".split()
@@ -320,6 +341,7 @@ try:
         flood_review(eve, question_count, answer_count)
     time_a_large_library(eve)
     time_a_thousand_cars(eve)
+    crowd_review(eve)
 finally:
     server.kill()
     server.wait()
