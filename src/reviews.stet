@@ -40,6 +40,8 @@ export query record_of(user: User, db: State, answer_id: Text) -> TrackRecord? {
 
 // The oldest comes first.
 export query unreviewed(user: User, db: State) -> List<ShownReport> {
+  claim if succeeds { result.size <= 20 }
+
   reports = access.unreviewed_reports(db, user).map(found => shown(db, found))
   reports.sorted_by(report => report.findings[0].at)
 }
