@@ -115,6 +115,9 @@ An answer may name one part, or none. Giving it one, changing that or taking it 
     a question about that car, or revised after being sent to it.
 22. A new answer is never sent over an asker's message or report that its writer wasn't shown.
 
+### Review
+23. Every waiting report can be reached in Review, however many there are.
+
 ## Other rules
 - A number is up to nine digits, and leading zeros don't count. Letters before it belong to its series,
   and any other marks go in its note, which is never matched.
@@ -159,6 +162,8 @@ An answer may name one part, or none. Giving it one, changing that or taking it 
 - Reporting a misfit reopens a closed question. A report stays under Review until an expert marks it as
   dealt with. Waiting reports of one answer in one question share a card, which counts as one, and each
   shows the number that it was made with. "Dealt with" is refused if another has come since it was drawn.
+- Review has 20 of those cards to a page, with the count of all. They go by their oldest waiting report. If the
+  page that's open runs out of cards, the last one takes its place. A very tall report scrolls in its own box.
 - README.md says when a report counts. While it does, the answer is still offered for that car, with a
   mark, and can't be credited or reported again in that question. A credit that was given while it didn't
   count stands. Changing a number never takes a question off the waiting list, or a report out of Review.

@@ -87,7 +87,9 @@ and marks in a list.
   lets the next try through, is only tested.
 - A report stays saved until an expert has dealt with it, or its asker deletes the question, as they do by
   removing the car. "Dealt with" changes one card, and is refused if a report has been added to that card
-  since the expert saw it (15). That Review shows every waiting report is only tested.
+  since the expert saw it (15).
+- Every waiting report is on one of Review's pages, with its words, and no page has more than 20 cards (23).
+  Their order and count, the numbers on them, and that a page fits in the server's memory are only tested.
 - A report counts only at the answer's revision and the number that were reported (15). That's proved of
   the function that decides it. That a report is saved with the car's number, and that each mark and
   refusal gives that function the car's present numbers, is only tested.
@@ -120,8 +122,9 @@ the Library's search and filters, and what happens with stale screens, races, lo
 are only tested. src/model.tests compares the server with a plain model, both step by step and in races.
 src/secrets.tests plays scenes twice with different secrets, and compares the replies that outsiders get.
 
-test/largest.py, which needs Python 3.10, sends the built server the most that one member can.
-It also checks that Review, the Library, a car's page and filing 100 answers each reply within a second,
+test/largest.py, which needs Python 3.10, sends the built server the most that one member can, and turns
+every page of Review after three have sent their longest reports. slow/fullest_page.py, which is run by hand,
+does that for the 20 fullest cards that there can be. test/largest.py also checks that Review, the Library, a car's page and filing 100 answers each reply within a second,
 with 3,000 answers, and that an answer's list of cars does when 1,000 fit. It doesn't time the drawing.
 
 The access test prints two "Not tested" notes, since the header's badges and an answer's track record are
@@ -133,7 +136,7 @@ src/rules.stet the rules for changing it, and src/access.stet who may see what. 
 files of facts are only for proofs. The rest of src/ is one file for each feature, with its tests beside
 it, and site/src/ has the screens.
 
-The page uses Stet's data table, dialogs, menus, tabs, toasts and icons. It leaves out the combobox,
+The page uses Stet's data table, dialogs, menus, tabs, toasts, pagination and icons. It leaves out the combobox,
 since a club's series, topics and parts fit in a plain select, the range slider, since a range has to be exact,
 and tooltips, since every hint is written out. The chart of ranges is a drawing, so it isn't a data table.
 Nor are the cars that an answer fits, which have one order and grow from 20 to all, where the table has

@@ -195,7 +195,21 @@ fn findings_in(db: State, user: User, question_id: Str) -> List<Finding> {
   reports.flat_map(found => found.report.findings())
 }
 
-pub fn unreviewed_reports(db: State, user: User) -> List<OpenReport> {
+// The ids of each one's question and answer. The reports themselves may not fit in one request's
+// memory.
+pub fn unreviewed_keys(db: State, user: User) -> List<(Text, Text)> {
+  claim succeeds == is_expert(user)
+  claim if succeeds {
+    every key: (Text, Text) { result.has(key) == db.is_in_review(key.0, key.1) }
+  }
+
   experts_only(user)
-  db.reports.all_by(it => it.unreviewed).keys().filter_map(key => report(db, user, key.0, key.1))
+  db.reports.all_by(it => it.unreviewed).keys()
+}
+
+// When a report's oldest finding was made. This doesn't copy their text.
+pub fn first_reported(db: State, user: User, key: (Text, Text)) -> Moment? {
+  try db.reports.read(key, stored => {
+    open(user, stored).map(found => found.earlier.first()?.at else found.at)
+  })
 }

@@ -53,6 +53,6 @@ export query to_do(user: User, db: State) -> ToDo {
   ToDo {
     replies,
     questions: listed_ids(db, user, :waiting).size,
-    reviews: overlaps.flagged(user, db).count + access.unreviewed_reports(db, user).size,
+    reviews: overlaps.flagged(user, db).count + access.unreviewed_keys(db, user).size,
   }
 }

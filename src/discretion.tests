@@ -19,8 +19,7 @@ test "an answer to a question can't give the asker's number away" with scenarios
       ),
       (writing("Coil", club.series.ke, 12345, 12345), "just this car's number"),
     ] {
-      expect club.eve.send(club.replying(id, text)) fails e
-        and e.message.contains(why)
+      expect club.eve.send(club.replying(id, text)) fails e and e.message.contains(why)
       expect club.eve.send(Server.replies.write_unsent(id, text)) fails e
         and e.message.contains(why)
     }
@@ -41,8 +40,7 @@ test "nor can it give away the number of an engine or an axle that was taken out
       (writing("Unlike BA 7788", club.series.me, 1, none), "quotes this car's axle number"),
       (writing("Shims", club.series.ba, 7788, 7788), "just this car's number"),
     ] {
-      expect club.eve.send(club.replying(id, text)) fails e
-        and e.message.contains(why)
+      expect club.eve.send(club.replying(id, text)) fails e and e.message.contains(why)
       expect club.eve.send(Server.replies.write_unsent(id, text)) fails e
         and e.message.contains(why)
     }

@@ -129,7 +129,8 @@ test "filing and renaming leave the members alone, and a change of text and part
     _ = club.ask_as(joined("cy"), "Later")
     (anns_tab, bos_tab) = (club.ann.open_tab("/questions/{anns}"), bo.open_tab("/questions/{bos}"))
     (was, waiting) = (club.ann.send(Server.answers.one(a)), club.waiting())
-    reports = club.eve.send(Server.reviews.unreviewed()).map(it => (copy it.id, copy it.findings))
+    reports =
+      club.eve.send(Server.reviews.unreviewed(1)).cards.map(it => (copy it.id, copy it.findings))
 
     since = checkpoint()
     club.file([a], coil)
@@ -145,7 +146,8 @@ test "filing and renaming leave the members alone, and a change of text and part
     now = club.ann.send(Server.answers.one(a))
     expect now.version == was.version and now.written == was.written and now.revised is none
     expect club.waiting() == waiting and waiting[0].id == anns
-    expect club.eve.send(Server.reviews.unreviewed()).map(it => (copy it.id, copy it.findings))
+    expect club.eve.send(Server.reviews.unreviewed(1)).cards
+        .map(it => (copy it.id, copy it.findings))
       == reports
     bos_tab.click("A solved it")
     expect bos_tab.is_visible("Solved the problem")

@@ -230,7 +230,7 @@ pub type ExpertsQuery =
   | series_to_write_for
   | flagged
   | record_of(answer_id: Text)
-  | unreviewed
+  | unreviewed(page: Int)
 
 // Whatever is saved, anyone else gets the same reply to these.
 pub fn the_desk_tells_nothing(
@@ -248,7 +248,7 @@ pub fn the_desk_tells_nothing(
     :series_to_write_for => agree(db, other, it => answers.series_to_write_for(user, it))
     :flagged => agree(db, other, it => overlaps.flagged(user, it))
     :record_of(id) => agree(db, other, it => reviews.record_of(user, it, id))
-    :unreviewed => agree(db, other, it => reviews.unreviewed(user, it))
+    :unreviewed(page) => agree(db, other, it => reviews.unreviewed(user, it, page))
   }
 }
 

@@ -23,6 +23,11 @@ pub data ShownReport {
   findings: List<ShownFinding>,
 }
 
+// One page of the cards that are waiting, and how many there are in all.
+pub data Waiting { cards: List<ShownReport>, count: Int, page: Int, page_count: Int }
+
+const page_size = 20
+
 // `unreviewed` counts the reports that no expert has dealt with yet.
 pub data TrackRecord { solved: Int, unreviewed: Int }
 
@@ -38,12 +43,65 @@ export query record_of(user: User, db: State, answer_id: Text) -> TrackRecord? {
   track_record(db, user, answer_id)
 }
 
-// The oldest comes first.
-export query unreviewed(user: User, db: State) -> List<ShownReport> {
-  claim if succeeds { result.size <= 20 }
+// The oldest comes first. A page that's past the end gives the last one, since dealing with a card
+// can take a page away.
+export query unreviewed(user: User, db: State, page: Int) -> Waiting {
+  spec has_answers = every key: (Text, Text) {
+    db.reports.row(key) is none or db.answers.row(key.1) is not none
+  }
 
-  reports = access.unreviewed_reports(db, user).map(found => shown(db, found))
-  reports.sorted_by(report => report.findings[0].at)
+  claim if has_answers { succeeds == access.is_expert(user) }
+  claim if succeeds {
+    result.cards.size <= 20 and result.count == in_order(db, user).size
+  }
+
+  // Each card is on the page that its place in the order gives it, with all that was reported.
+  claim if succeeds {
+    every place, key in in_order(db, user) {
+      place / 20 < result.page_count
+        and if place / 20 + 1 == page {
+          place % 20 < result.cards.size and result.cards[place % 20].is_true_to(db, key)
+        }
+    }
+  }
+
+  keys = in_order(db, user)
+  page_count = max(1, keys.size.ceil_div(page_size))
+  shown_page = page.clamp(1, page_count)
+  start = (shown_page - 1) * page_size
+  cards = keys[start..min(start + page_size, keys.size)].map(key => card(db, user, key))
+  Waiting { cards, count: keys.size, page: shown_page, page_count }
+}
+
+fn in_order(db: State, user: User) -> List<(Text, Text)> {
+  claim succeeds == access.is_expert(user)
+  claim if succeeds {
+    every key: (Text, Text) { result.has(key) == db.is_in_review(key.0, key.1) }
+  }
+
+  keys = access.unreviewed_keys(db, user)
+  dated = keys.map(key => {
+    (access.first_reported(db, user, key) else panic("an expert can open any report"), copy key)
+  })
+
+  sorted = dated.sorted_by(it => it.0)
+  prove every it in sorted { keys.has(it.1) }
+  prove every key in keys {
+    any it in sorted { it.1 == key }
+  }
+
+  sorted.map(it => copy it.1)
+}
+
+spec fn ShownReport.is_true_to(self, db: State, key: (Text, Text)) -> Bool {
+  (@id.question_id, @id.answer_id) == key
+    and db.saved_report(key.0, key.1) is some(saved)
+    and @id.sequence == saved.sequence
+    and @findings.map(it => it.reason) == saved.findings().map(it => it.reason)
+}
+
+fn card(db: State, user: User, key: (Text, Text)) -> ShownReport {
+  shown(db, access.report(db, user, key.0, key.1) else panic("an expert can open any report"))
 }
 
 fn id_of(found: OpenReport) -> ReportId {

@@ -52,14 +52,14 @@ test "only an expert deals with a report, and not with a newer one than they rea
     club.send(id, coil)
     club.report(id, coil)
     marking =
-      Server.reviews.mark_reviewed(Seen.of(club.eve.send(Server.reviews.unreviewed())[0].id))
+      Server.reviews.mark_reviewed(Seen.of(club.eve.send(Server.reviews.unreviewed(1)).cards[0].id))
     expect club.ann.send(marking) fails e and e.kind is :forbidden
     club.revise_range(coil, 1, none)
     club.report(id, coil)
     expect club.eve.send(marking) fails e and e.code == "changed_elsewhere"
 
     club.ann.send(Server.cars.remove(club.seen_tourer()))
-    expect club.eve.send(Server.reviews.unreviewed()).is_empty()
+    expect club.eve.send(Server.reviews.unreviewed(1)).cards.is_empty()
     expect club.eve.send(marking) fails e and e.message.contains("That report has gone.")
   })
 }
@@ -130,13 +130,75 @@ test "Review shows 20 cards at a time, and the last can be reached without deali
     tab = club.eve.open_tab("/review")
     expect tab.is_visible("Answers that didn't fit (45)") and tab.is_visible("Review 45")
     expect tab.texts(css("blockquote")) == reasons[..20]
-    tab.click("Next")
+    tab.click("Next page")
     expect tab.texts(css("blockquote")) == reasons[20..40]
-    tab.click("Next")
+    tab.click("Next page")
     expect tab.texts(css("blockquote")) == reasons[40..]
     tab.click(css(".report:last-of-type button"))
     expect tab.is_visible("Answers that didn't fit (44)") and tab.is_visible("Review 44")
     expect tab.texts(css("blockquote")) == reasons[40..44]
+  })
+}
+
+test "dealing with the last page's only card goes back a page" with scenarios, test_tabs {
+  set_time_limit(2m)
+  play(() => {
+    club = new_club()
+    reasons = report_many(club, 21)
+    tab = club.eve.open_tab("/review?page={each(2, 3, Int.max_value())}")
+    expect tab.texts(css("blockquote")) == reasons[20..]
+    tab.click("ann's report on Coil is dealt with")
+    expect tab.texts(css("blockquote")) == reasons[..20] and not tab.is_visible("Next page")
+    expect club.eve.send(Server.reviews.unreviewed(Int.min_value())).page == 1
+
+    _ = report_many(club, 1)
+    expect becomes_true(15s, () => tab.is_visible("Answers that didn't fit (21)"))
+    expect tab.texts(css("blockquote")) == reasons[..20]
+  })
+}
+
+type CardCount = Int where 0 <= it <= 42
+type Picks = List<u8> where it.size <= 4
+
+// The answers are reported in another order than they were written in. A card that's reported again
+// keeps its place, unless it had been dealt with.
+test "Review's pages have each waiting card once, with the oldest first" (
+  count: CardCount,
+  dealt_with: Picks,
+  reported_again: Picks,
+) with scenarios {
+  set_time_limit(5m)
+  play(() => {
+    club = new_club()
+    answer_ids = ["A", "B", "C"].map(title => club.write(title, club.series.ke, 0, none))
+    all = List.filled_by(count, i => (club.ask("Misfire"), copy answer_ids[2 - i % 3]))
+    for (id, answer_id) in all {
+      club.send(id, answer_id)
+      club.report(id, answer_id)
+    }
+
+    var waiting = copy all
+    for pick in dealt_with {
+      if waiting.is_empty() { break }
+      place = pick % waiting.size
+      deal_with(club, club.eve.send(Server.reviews.unreviewed(place / 20 + 1)).cards[place % 20].id)
+      _ = waiting.remove(place)
+    }
+
+    for i, pick in reported_again {
+      if all.is_empty() { break }
+      key = all[pick % all.size]
+      club.revise_range(key.1, i + 1, none)
+      club.report(key.0, key.1)
+      if not waiting.has(key) { waiting.push(key) }
+    }
+
+    for page in 1..=max(1, waiting.size.ceil_div(20)) {
+      found = club.eve.send(Server.reviews.unreviewed(page))
+      expect (found.count, found.page) == (waiting.size, page)
+      expect found.cards.map(it => (copy it.id.question_id, copy it.id.answer_id))
+        == waiting[20 * (page - 1)..min(20 * page, waiting.size)]
+    }
   })
 }
 
@@ -184,12 +246,13 @@ test "a report stays in Review, with its number, until it's dealt with from a sc
         }
       }
 
-      findings = club.eve.send(Server.reviews.unreviewed()).flat_map(card => copy card.findings)
+      findings =
+        club.eve.send(Server.reviews.unreviewed(1)).cards.flat_map(card => copy card.findings)
       expect findings.map(it => Int(it.marking.stamp.number else 0)) == waiting
     }
   })
 }
 
-fn card_id(club: Club) -> ReportId { club.eve.send(Server.reviews.unreviewed())[0].id }
+fn card_id(club: Club) -> ReportId { club.eve.send(Server.reviews.unreviewed(1)).cards[0].id }
 
 fn deal_with(club: Club, id: ReportId) { club.eve.send(Server.reviews.mark_reviewed(Seen.of(id))) }

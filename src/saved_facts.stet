@@ -40,6 +40,10 @@ pub spec fn State.saved_report(self, question_id: Str, answer_id: Str) -> Report
   contents(stored)
 }
 
+pub spec fn State.is_in_review(self, question_id: Str, answer_id: Str) -> Bool {
+  @saved_report(question_id, answer_id) is some(report) and report.reviewed is none
+}
+
 // Whether a post is a message or a report from its question's asker.
 pub spec fn State.is_remark(self, question_id: Str, id: Str) -> Bool {
   @saved_post(question_id, id) is some(post)

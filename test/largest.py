@@ -1,7 +1,7 @@
 #!/usr/bin/env python3
 # This has one member send the built server the most that it will take, and checks that the rest of
 # the club is still served. It then times the screens with a large library, and with many cars.
-import http.client, json, math, os, re, subprocess, time, uuid
+import contextlib, http.client, json, math, os, re, subprocess, time, uuid
 
 PASSWORD = "a-password"
 SECONDS_FOR_A_REPLY = 10  # The slowest takes well under one.
@@ -163,18 +163,37 @@ def answer_version(expert, answer_id):
     return expert.send("answers/one", id=answer_id)["version"]
 
 
-# Each change of number lets a member report every answer again, until they're out of posts.
+# Each change of number lets a member report every answer again, until they're out of posts. Returns
+# how many reports they made.
 def report_until_stopped(member, car_id, question_ids, versions, engine):
+    count = 0
     for i in range(MOST_TRIES):
         for id in question_ids:
             for version in versions:
                 status, _ = member.post("feedback/report", id=id, answer=version, reason=longest(6000))
                 if status != 200:
-                    return status
+                    assert status == 409
+                    return count
+                count += 1
         change = {"was": engine(i), "now": engine(i + 1)}
         status, _ = member.post("cars/correct", id=car_id, assembly="engine", change=change)
         if status != 200:
-            return status
+            assert status == 409
+            return count
+    raise SystemExit("the member was never stopped")
+
+
+# Turns every page of Review, and keeps how many reports each card has in place of their text.
+def all_cards(expert):
+    cards, page, page_count = [], 0, 1
+    while page < page_count:
+        page += 1
+        found = expert.send("reviews/unreviewed", page=page)
+        page_count = found["page_count"]
+        assert len(found["cards"]) == min(20, found["count"] - len(cards))
+        cards += [{**card, "findings": len(card["findings"])} for card in found["cards"]]
+    assert len(cards) == found["count"]
+    return cards
 
 
 # A new member asks some questions about one car, and is sent the same answers in each.
@@ -199,11 +218,11 @@ def new_reporter(expert, name, question_count, answer_count):
 def flood_review(expert, question_count, answer_count):
     name = f"reporter{question_count}x{answer_count}"
     member, car_id, question_ids, versions, engine = new_reporter(expert, name, question_count, answer_count)
-    assert report_until_stopped(member, car_id, question_ids, versions, engine) == 409
+    report_until_stopped(member, car_id, question_ids, versions, engine)
     waiting = expert.send("desk/to_do")["questions"]
     member.send("advice/for_car", id=car_id, topic=None)
     member.send("threads/one", id=question_ids[0])
-    cards = expert.send("reviews/unreviewed")
+    cards = all_cards(expert)
     assert len(cards) == question_count * answer_count
 
     for id in question_ids:
@@ -224,15 +243,15 @@ def flood_review(expert, question_count, answer_count):
 
 # Between them, three members report more than one request can hold. Ann's report comes after theirs.
 def crowd_review(expert):
-    for i in range(3):
-        assert report_until_stopped(*new_reporter(expert, f"crowd{i}", 16, 10)) == 409
+    counts = [report_until_stopped(*new_reporter(expert, f"crowd{i}", 16, 10)) for i in range(3)]
+    assert min(counts) >= 2480
     ann, _, question_ids, versions, _ = new_reporter(expert, "ann", 1, 1)
     ann.send("feedback/report", id=question_ids[0], answer=versions[0], reason="It's too long.")
 
     badge = expert.send("desk/to_do")["reviews"]
-    cards = expert.send("reviews/unreviewed")
+    cards = all_cards(expert)
     assert len(cards) == 481 and cards[-1]["reporter"] == "ann"
-    assert sum(len(card["findings"]) for card in cards) == 3 * 2480 + 1
+    assert sum(card["findings"] for card in cards) == sum(counts) + 1
     expert.send("reviews/mark_reviewed", seen=cards[-1]["id"])
     assert expert.send("desk/to_do")["reviews"] == badge - 1
 
@@ -324,24 +343,31 @@ def time_a_thousand_cars(expert):
         assert serials(reader, True) == expected
 
 
-settings = {"ADMIN_EMAIL": "admin@example.com", "ADMIN_PASSWORD": PASSWORD, "SMTP": "log"}
-server = subprocess.Popen(
-    [os.environ["PROGRAM"]],
-    env={**os.environ, **settings},
-    stdout=open("server.log", "w"),
-    stderr=subprocess.STDOUT,
-)
-try:
-    wait_for_log("listening on")
-    send_the_longest_texts(invited("mal", "member"))
-    eve = invited("eve", "expert")
-    for way in [ask, add_a_car, swap, write_in_one, write_in_all, close_and_reopen, renumber]:
-        flood(eve, way)
-    for question_count, answer_count in [(1, 1), (16, 10), (500, 1)]:
-        flood_review(eve, question_count, answer_count)
-    time_a_large_library(eve)
-    time_a_thousand_cars(eve)
-    crowd_review(eve)
-finally:
-    server.kill()
-    server.wait()
+@contextlib.contextmanager
+def running_server():
+    settings = {"ADMIN_EMAIL": "admin@example.com", "ADMIN_PASSWORD": PASSWORD, "SMTP": "log"}
+    server = subprocess.Popen(
+        [os.environ["PROGRAM"]],
+        env={**os.environ, **settings},
+        stdout=open("server.log", "w"),
+        stderr=subprocess.STDOUT,
+    )
+    try:
+        wait_for_log("listening on")
+        yield
+    finally:
+        server.kill()
+        server.wait()
+
+
+if __name__ == "__main__":
+    with running_server():
+        send_the_longest_texts(invited("mal", "member"))
+        eve = invited("eve", "expert")
+        for way in [ask, add_a_car, swap, write_in_one, write_in_all, close_and_reopen, renumber]:
+            flood(eve, way)
+        for question_count, answer_count in [(1, 1), (16, 10), (500, 1)]:
+            flood_review(eve, question_count, answer_count)
+        time_a_large_library(eve)
+        time_a_thousand_cars(eve)
+        crowd_review(eve)

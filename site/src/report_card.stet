@@ -28,7 +28,9 @@ pub view ReportCard(report: ShownReport) {
         </p>
         <small class="muted end"><RelativeTime at={finding.at} is_past={true}/></small>
       </div>
-      <blockquote class="prose">{finding.reason}</blockquote>
+      <blockquote class="prose" class.long={finding.reason.size > 1000}>
+        {finding.reason}
+      </blockquote>
     }
     <div class="row">
       <a class="button ghost end" href="/questions/{report.id.question_id}">"Open the question"</a>

@@ -1,5 +1,6 @@
 // What needs an expert's second look.
 import calls
+import extra/data_table/pagination { Pagination }
 import ../../src/answers { ShownAnswer }
 import ../../src/overlaps { Overlap, Pair }
 import ../../src/reviews
@@ -8,16 +9,31 @@ import ./layout { Shell }
 import ./report_card { ReportCard }
 import ./wording
 
-view ReviewScreen() at "/review" in Shell {
-  live reports = await Server.reviews.unreviewed()
+view ReviewScreen(edit page: Int = 1) at "/review" in Shell {
+  live waiting = await Server.reviews.unreviewed(@page)
   live flagged = await Server.overlaps.flagged()
+
+  // Otherwise a page that has gone would come back by itself with the next report.
+  task stay_on_the_page_shown {
+    restart on @waiting.page
+
+    @page = @waiting.page
+  }
 
   <title>"Review"</title>
   <h1>"Review"</h1>
   <section class="stack">
-    <h2>"Answers that didn't fit ({@reports.size})"</h2>
-    if @reports.is_empty() { <p class="empty">"No reports are waiting."</p> }
-    for report in @reports key (report.id.question_id, report.id.answer_id) {
+    <h2>"Answers that didn't fit ({@waiting.count})"</h2>
+    if @waiting.count == 0 { <p class="empty">"No reports are waiting."</p> }
+    if @waiting.page_count > 1 {
+      <Pagination
+        page={@waiting.page}
+        page_count={@waiting.page_count}
+        label="Pages of reports"
+        on.change={@page = value}
+      />
+    }
+    for report in @waiting.cards key (report.id.question_id, report.id.answer_id) {
       <ReportCard report={report}/>
     }
   </section>
