@@ -77,11 +77,13 @@ fn set_up_users(name: Str) -> Customer {
   expert.send(Server.filing.file(Seen.of(ticks), add_part(expert, name)))
   question_id = ask_and_reopen(user, name, car_id)
   expert.send(Server.replies.send(question_id, Seen.of(pair.one)))
-  shown = Seen.of(expert.send(Server.threads.one(question_id)).remark_ids)
-  expert.send(Server.replies.write_and_send(question_id, shown, writing("Coil", series_id, 1, 500)))
   expert.send(Server.replies.write_unsent(question_id, writing("Magneto", series_id, 1, 50)))
   user.send(Server.feedback.solved(seen_question(user, question_id), Seen.of(pair.one)))
   user.send(Server.feedback.report(question_id, Seen.of(pair.one), "Too long for {name}"))
+
+  // This comes after the user's last words, so that the test can send it again.
+  shown = Seen.of(expert.send(Server.threads.one(question_id)).remark_ids)
+  expert.send(Server.replies.write_and_send(question_id, shown, writing("Coil", series_id, 1, 500)))
 
   // so that they have a reply to read
   expert.send(Server.questions.say(question_id, "Sorry, {name}"))
