@@ -119,10 +119,14 @@ pub fn the_register_tells_nothing(db: State, user: User, guess: Guess) -> ProofO
   claim result
 
   other = if_right(db, user, guess) else return proof_only(true)
-  (rows, other_rows) = (db.cars.all().to_list(), other.cars.all().to_list())
-  proof same_members_sorted(rows.map(it => it.0), other_rows.map(it => it.0), (a, b) => a < b)
-  prove every i in 0..rows.size { rows[i].0 == other_rows[i].0 }
-  proof same_results(rows, other_rows, ((id, stored)) => register.row(db, user, id, stored))
+  (ids, other_ids) = (db.cars.all().keys(), other.cars.all().keys())
+  proof same_members_sorted(ids, other_ids, (a, b) => a < b)
+  proof same_results_of_both(
+    ids,
+    id => register.row(db, user, id, try db.cars.get(id)),
+    id => register.row(other, user, id, try other.cars.get(id)),
+  )
+
   agree(db, other, it => register.list(user, it))
 }
 
@@ -148,14 +152,6 @@ pub fn the_cars_that_fit_tell_nothing(
   }
 
   agree(db, other, it => fitting_cars.of_answer(user, it, answer_id, is_whole))
-}
-
-proof fn same_results<T: Exact, U: Exact>(one: [T], other: [T], f: fn(T) -> U?) {
-  require one.size == other.size
-  require every i in 0..one.size { identical(f(one[i]), f(other[i])) }
-  claim identical(one.filter_map(f), other.filter_map(f))
-
-  if one.size > 0 { same_results(one[..one.size - 1], other[..one.size - 1], f) }
 }
 
 proof fn same_results_of_both<T: Exact, U: Exact>(items: [T], f: fn(T) -> U?, g: fn(T) -> U?) {

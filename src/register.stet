@@ -30,8 +30,9 @@ pub fn RegisterRow.on(self, assembly: Assembly) -> Text {
   }
 }
 
+// The whole club's cars may not fit in one request's memory, so this opens them one at a time.
 export query list(user: User, db: State) -> List<RegisterRow> {
-  db.cars.all().to_list().filter_map(((id, stored)) => row(db, user, id, stored))
+  db.cars.all().keys().filter_map(id => row(db, user, id, try db.cars.get(id)))
 }
 
 pub fn row(db: State, user: User, id: Str, stored: Private<Car>) -> RegisterRow? {
