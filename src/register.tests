@@ -1,11 +1,12 @@
 import calls { Edit }
 import test_tabs { BrowserTab, css }
 import server/scenarios { TestClient, wait }
-import ../share/serials { Stamps }
+import ../share/serials { Number, Stamps }
 import ./account { joined, signed_in }
 import ./cars { NewCar }
 import ./club { new_club, new_tourer, stamp }
 import ./main { play }
+import ./series { Naming }
 import ./state { Description }
 
 test "others see a car only once it's listed, and then without its last digits"
@@ -90,5 +91,71 @@ test "a search finds numbers as they're shown, and not by what they're sorted by
       wait(1s)
       expect tab.texts(css("tbody td:nth-child(3)")).sorted().join(" ") == owners
     }
+  })
+}
+
+// These are in order. Two series share a prefix, and some prefixes look like part of a number.
+table Series | prefix: Str | place: Int {
+  unknown    | ""          | 0
+  plain      | ""          | 0
+  digit      | "2"         | 1
+  short      | "K"         | 2
+  spaced     | "K 1"       | 3
+  early      | "KE"        | 4
+  late       | "KE"        | 4
+}
+
+table Digits | number: Number? {
+  unknown    | none
+  zero       | 0
+  small      | 13
+  round      | 2000
+  middle     | 2500
+  top        | 2999
+  large      | 12345
+  largest    | 999_999_999
+}
+
+data Entry { is_own: Bool, series: Series, digits: Digits }
+type Entries = List<Entry> where it.size <= 8
+
+// What Ann reads, and where it belongs. Returns none if the number is unknown.
+fn Entry.expected(self) -> ((Int, Int, Bool), Text)? {
+  number = try @digits.number
+  (lowest, digits) = if @is_own {
+    (number, Text("{number}"))
+  } else {
+    (number - number % 1000, Text("{if number < 1000 { "" } else { "{number / 1000}" }}•••"))
+  }
+
+  ((@series.place, lowest, @is_own), "{@series.prefix} {digits}".trim())
+}
+
+test "each column sorts by prefix and then number, either way, with unknown numbers last" (
+  assembly: Assembly,
+  drawn: Entries,
+) with scenarios, test_tabs {
+  set_time_limit(5m)
+  play(() => {
+    (club, bo) = (new_club(), joined("bo"))
+    club.ann.send(Server.cars.remove(club.seen_tourer()))
+    ids = Series.all.map(it => {
+      club.eve.send(Server.series.add(assembly, Naming { name: it.name, prefix: it.prefix }))
+    })
+
+    entries = drawn + [Entry { is_own: true, series: :early, digits: :middle }]
+    for entry in entries {
+      var stamps = Stamps {}
+      series_id = if entry.series is :unknown { none } else { some(copy ids[Int(entry.series)]) }
+      stamps.set(assembly, Stamp { series_id, number: entry.digits.number })
+      _ = list_car(if entry.is_own { club.ann } else { bo }, stamps)
+    }
+
+    known = entries.filter_map(it => it.expected()).sorted().map(it => copy it.1)
+    unknown = List.filled(entries.count(it => it.digits is :unknown), Text("Unknown"))
+    tab = sorted_by(club.ann, assembly)
+    expect column_of(tab, assembly) == known + unknown
+    tab.click(assembly.label)
+    expect column_of(tab, assembly) == known.reversed() + unknown
   })
 }
