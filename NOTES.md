@@ -169,6 +169,8 @@ An answer may name one part, or none. Giving it one, changing that or taking it 
   count stands. Changing a number never takes a question off the waiting list, or a report out of Review.
 - Only experts see how many questions an answer has solved, or how often it's been reported.
 - Members are also shown the answers that fit their own cars, by the same rule as the experts.
+- Club cars sorts each column of numbers by prefix and then by number. A masked one is at the start of its
+  thousand, just before a full KE 12000. Those with no prefix come first, and unknown ones are always last.
 - A current answer's page lists the cars that it's known to fit, out of those that the reader has under
   Club cars, and writes and links them as that does. The lowest number is first, then the owner's name,
   ignoring case, and then the car that was added first. It shows 20 until the reader asks for the rest.

@@ -86,7 +86,7 @@ pub fn line(db: State, user: User, scope: Scope, id: Str) -> Line? {
   stored = try db.cars.get(id)
   number = try fitting_number(user, scope, stored)
   row = try register.row(db, user, id, stored)
-  serial = row.on(scope.assembly)
+  serial = row.on(scope.assembly).text
   Line {
     number,
     row: FittingCar { id, car: row.car, owner: row.owner, serial, is_open: row.is_open },

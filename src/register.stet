@@ -9,20 +9,24 @@ import ./account
 import ./series
 import ./state { Car, Description, State }
 
+// A number as the reader may see it. `lowest` is the start of its thousand if it's masked, and none
+// if it's unknown, in which case the text is blank.
+pub data ShownSerial { text: Text = "", prefix: Text = "", lowest: Int? = none }
+
 // `is_open` says that the numbers are in full, and that the user may open the car's page.
 pub data RegisterRow {
   id: Text,
   car: Description,
   owner: Text,
-  chassis: Text,
-  engine: Text,
-  axle: Text,
+  chassis: ShownSerial,
+  engine: ShownSerial,
+  axle: ShownSerial,
   is_open: Bool,
 }
 
 pub RegisterRow is fields.Fields
 
-pub fn RegisterRow.on(self, assembly: Assembly) -> Text {
+pub fn RegisterRow.on(self, assembly: Assembly) -> ShownSerial {
   match assembly {
     :chassis => @chassis
     :engine => @engine
@@ -65,15 +69,17 @@ fn masked_row(db: State, id: Str, owner: Str, glimpse: access.Glimpse) -> Regist
   }
 }
 
-fn in_full(db: State, stamp: Stamp) -> Text {
-  serial(db, stamp.series_id, stamp.number.map(number => "{number}"))
+fn in_full(db: State, stamp: Stamp) -> ShownSerial {
+  number = stamp.number else return ShownSerial {}
+  serial(db, stamp.series_id, "{number}", number)
 }
 
-fn masked(db: State, stamp: Masked) -> Text { serial(db, stamp.series_id, stamp.digits()) }
+fn masked(db: State, stamp: Masked) -> ShownSerial {
+  (some(digits), some((lowest, _))) = (stamp.digits(), stamp.bounds()) else return ShownSerial {}
+  serial(db, stamp.series_id, digits, lowest)
+}
 
-// An unknown number is blank, so that a table sorts it last.
-fn serial(db: State, series_id: Text?, digits: Text?) -> Text {
-  known = digits else return ""
+fn serial(db: State, series_id: Text?, digits: Str, lowest: Int) -> ShownSerial {
   prefix = series_id.map(id => series.find(db, id).prefix) else ""
-  serials.with_prefix(prefix, known)
+  ShownSerial { text: serials.with_prefix(prefix, digits), prefix: prefix.trim(), lowest }
 }

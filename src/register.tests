@@ -86,6 +86,7 @@ test "a search finds numbers as they're shown, and not by what they're sorted by
     tab = club.ann.open_tab("/club")
     for (words, owners) in [
       ("12345", "ann"), ("4321", "ann"), ("KE 12", "ann bo"), ("BA 88", "bo"), ("000", ""),
+      ("bo", "bo"), ("Kestrel", "ann"),
     ] {
       tab.type(css("input[type=search]"), words)
       wait(1s)
