@@ -62,6 +62,22 @@ test "a topic can't have two parts of one name, or one whose name is blank or to
   })
 }
 
+test "a part can't be named like the heading for answers that have none" with scenarios {
+  play(() => {
+    club = new_club()
+    coil = club.add_part("Coil")
+    for name in ["No part", "no PART", " No part "] {
+      expect club.add_part(name) fails e and e.field == "name" and e.message.contains("“No part”")
+      expect club.eve.send(Server.parts.rename(coil, Edit.of("Coil", name))) fails e
+        and e.message.contains("“No part”")
+    }
+
+    _ = club.add_part("No parts available")
+    names = club.ann.send(Server.parts.list()).map(it => Text(it.name))
+    expect names == ["Coil", "No parts available"]
+  })
+}
+
 test "of two experts who add one part at once, one is refused" with scenarios {
   play(() => {
     club = new_club()
