@@ -59,6 +59,16 @@ pub State is saved_state.Stored {
       tx.keeps_rule("a part is never moved to another topic", parts_stay_in_place(before, after))
     proved require kept_parts_in_place
 
+    kept_part_names = tx.keeps_rule(
+      "no part is named like the heading for answers with none",
+      parts.all_new_values(
+        before.parts,
+        it => it.name,
+        name => unicode.name_key(name) != unicode.name_key(filters.no_part_label),
+      ),
+    )
+    proved require kept_part_names
+
     kept_own_cars = tx.keeps_rule(
       "only its owner adds, changes or removes a car",
       cars.all_old_rows(before.cars, car => car.owner == tx.user_id)

@@ -114,6 +114,17 @@ test "a part is never moved to another topic" {
   expect broken_by("eve", db => db.parts.put("plugs", moved)).contains("never moved")
 }
 
+test "no part is named like the heading for answers with none, but one that already is may stay" {
+  unnamed = Part { topic: :ignition, name: each("No part", " no PART") }
+  id = each("plugs", "new")
+  expect broken_by("eve", db => db.parts.put(id, unnamed)).contains("like the heading")
+
+  var before = sample_state()
+  before.parts.put("plugs", unnamed)
+  coil = Part { topic: :ignition, name: "Coil" }
+  expect broken_from(before, "eve", db => db.parts.put(id, coil)) == ""
+}
+
 test "only its owner adds, changes or removes a car" {
   expect broken_by("ann", db => db.cars.put("tourer", tourer("ann", engine_number: 151))) == ""
   other = each("bo", "eve", "max")

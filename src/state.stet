@@ -2,10 +2,12 @@
 part allowances, loop_facts, rules, saved_facts
 
 import time
+import unicode
 import server/members
 import server/private_rows { Private }
 import server/saved_state { Tx }
 import server/store
+import ../share/filters
 import ../share/matching { Scope }
 import ../share/serials { Assembly, Stamp, Stamps }
 import ../share/topics { Topic }

@@ -91,7 +91,8 @@ view FilingDialog(all_parts: List<ListedPart>, edit ticks: Selection<LibraryRow>
         for row in @rows key row.id {
           <li>
             <div>
-              {row.title}<small>"{row.topic.label}: {row.part?.name else "No part"}"</small>
+              {row.title}
+              <small>"{row.topic.label}: {row.part?.name else filters.no_part_label}"</small>
             </div>
             <button
               type="button"

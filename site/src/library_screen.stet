@@ -2,6 +2,7 @@
 import locale
 import extra/data_table { FilterOption, Query }
 import extra/data_table/selection
+import ../../share/filters
 import ../../src/account
 import ../../src/library { LibraryRow }
 import ../../src/parts
@@ -101,7 +102,7 @@ view LibraryCell(row: LibraryRow, field: Text) {
     "part" => if row.part is some(listed) {
       "{listed.name}"
     } else {
-      <span class="muted">"No part"</span>
+      <span class="muted">{filters.no_part_label}</span>
     }
     "holds_for" => <HoldsFor series={row.series} range={row.range}/>
     else => "{locale.moment_date(row.updated)}"

@@ -57,5 +57,5 @@ pub fn topic_options() -> List<FilterOption> {
 
 pub fn part_options(all_parts: [ListedPart]) -> List<FilterOption> {
   all_parts.map(it => FilterOption { value: it.id, label: part_in_full(it) })
-    + [FilterOption { value: filters.no_part, label: "No part" }]
+    + [FilterOption { value: filters.no_part, label: filters.no_part_label }]
 }
