@@ -126,7 +126,8 @@ An answer may name one part, or none. Giving it one, changing that or taking it 
 - Removing a car deletes its questions and reports for good. The answers stay in the library.
 - A series can be renamed, but not removed or moved. An assembly can't have two of one name.
 - A part can be renamed, but not moved, and can only be removed while no answer names it. Its name
-  follows the rules for a series' name, and a topic can't have two alike.
+  follows the rules for a series' name, and a topic can't have two alike. Nor can it be given a name that's
+  alike to "No part", though a part that was saved with one stays, and can be renamed.
 - Any expert can revise, file, withdraw or put back any answer. None is ever deleted.
 - Filing alone isn't a revision, even from the revision form. It mails nobody and leaves bylines and dates
   alone, and a member's open screen can still credit or report the answer.

@@ -96,7 +96,7 @@ and marks in a list.
 
 **Parts**
 - An answer's part always exists and belongs to its topic, even if the answer is withdrawn. No part is ever
-  moved (17). The rules for a part's name are only tested.
+  moved (17), or given the name "No part" in any case. The other rules for its name are only tested.
 - Filing changes nothing but answers' parts, so the same answers fit each car, and every question, post,
   report and settled pair stays as it was (18). That it mails nobody is only tested, though the revision
   form is proved to send no notice of a revision.
