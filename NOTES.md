@@ -126,8 +126,8 @@ An answer may name one part, or none. Giving it one, changing that or taking it 
 - Removing a car deletes its questions and reports for good. The answers stay in the library.
 - A series can be renamed, but not removed or moved. An assembly can't have two of one name.
 - A part can be renamed, but not moved, and can only be removed while no answer names it. Its name
-  follows the rules for a series' name, and a topic can't have two alike. Nor can it be given a name that's
-  alike to "No part", though a part that was saved with one stays, and can be renamed.
+  follows the rules for a series' name, and a topic can't have two alike. By the same comparison, a part can't
+  be given the name "No part". One that's already saved with it stays, and can be renamed.
 - Any expert can revise, file, withdraw or put back any answer. None is ever deleted.
 - Filing alone isn't a revision, even from the revision form. It mails nobody and leaves bylines and dates
   alone, and a member's open screen can still credit or report the answer.
@@ -171,7 +171,7 @@ An answer may name one part, or none. Giving it one, changing that or taking it 
 - Only experts see how many questions an answer has solved, or how often it's been reported.
 - Members are also shown the answers that fit their own cars, by the same rule as the experts.
 - Club cars sorts each column of numbers by prefix and then by number. A masked one is at the start of its
-  thousand, just before a full KE 12000. Those with no prefix come first, and unknown ones are always last.
+  thousand, so `KE 12•••` is just before KE 12000. Those with no prefix come first, and unknown ones stay last.
 - A current answer's page lists the cars that it's known to fit, out of those that the reader has under
   Club cars, and writes and links them as that does. The lowest number is first, then the owner's name,
   ignoring case, and then the car that was added first. It shows 20 until the reader asks for the rest.

@@ -63,8 +63,8 @@ and marks in a list.
   than before. It can't tell what digits mean, so it errs both ways: it misses "kc 321" for chassis KC 321,
   and refuses the year 1934 for chassis 1934. It also misses "chassis 321", and "12 345" with a non-breaking
   space.
-- An answer that's written for a question never has a range of just one of that car's numbers, in any series
-  or assembly. Nor does a revision gain one, for any car that the answer has been sent to (21). That covers
+- An answer that's written for a question is never added with a range of just one of that car's numbers, in any
+  series or assembly. Nor does a revision gain one, for any car that the answer has been sent to (21). That covers
   numbers that were swapped out, and those in reports. A range may still begin or end at one, and an answer
   isn't checked if it's written from the Library, or revised before it's sent.
 - Only the owner and the experts can open a car, a question, a post or a report. A member's list of
@@ -96,7 +96,7 @@ and marks in a list.
 
 **Parts**
 - An answer's part always exists and belongs to its topic, even if the answer is withdrawn. No part is ever
-  moved (17), or given the name "No part" in any case. The other rules for its name are only tested.
+  moved (17), or given the name "No part", whatever its capitals. The other rules for its name are only tested.
 - Filing changes nothing but answers' parts, so the same answers fit each car, and every question, post,
   report and settled pair stays as it was (18). That it mails nobody is only tested, though the revision
   form is proved to send no notice of a revision.
@@ -124,8 +124,9 @@ src/secrets.tests plays scenes twice with different secrets, and compares the re
 
 test/largest.py, which needs Python 3.10, sends the built server the most that one member can, and turns
 every page of Review after three have sent their longest reports. slow/fullest_page.py, which is run by hand,
-does that for the 20 fullest cards that there can be. test/largest.py also checks that Review, the Library, a car's page and filing 100 answers each reply within a second,
-with 3,000 answers, and that an answer's list of cars does when 1,000 fit. It doesn't time the drawing.
+does that for the 20 fullest cards that there can be. test/largest.py also checks that Review, the Library, a
+car's page and filing 100 answers each reply within a second, with 3,000 answers, and that an answer's list of
+cars does when 1,000 fit. Neither script draws the page.
 
 The access test prints two "Not tested" notes, since the header's badges and an answer's track record are
 only counts, with no name in them for it to follow. What they tell a member is proved instead.

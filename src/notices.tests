@@ -1,7 +1,9 @@
 import server/scenarios { checkpoint, last_as_reply, wait }
+import ./account { signed_in }
 import ./answers { Writing }
 import ./club { Club, new_club }
 import ./main { play }
+import ./people { id_of }
 import ./questions
 import ./threads
 import ./answers
@@ -61,6 +63,19 @@ test "a member hears of an answer that was withdrawn, mended and put back" with 
     })
 
     expect text.contains("has been put back")
+  })
+}
+
+test "a member isn't mailed about what happened while they were disabled, even afterwards"
+    with scenarios {
+  play(() => {
+    (club, admin) = (new_club(), signed_in("admin"))
+    (_, coil) = club.ask_and_answer()
+    wait(30s)
+    ann_id = id_of(admin, "ann")
+    admin.send(Server.people.set_disabled(ann_id, true))
+    expect mail_after(() => club.withdraw(coil)) == ""
+    expect mail_after(() => admin.send(Server.people.set_disabled(ann_id, false))) == ""
   })
 }
 

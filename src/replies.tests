@@ -189,6 +189,19 @@ test "it isn't stopped by what the asker added before the screen was opened"
   })
 }
 
+test "a double click doesn't count as the next try" with scenarios, test_tabs {
+  play(() => {
+    club = new_club()
+    id = club.ask("Misfire")
+    tab = club.eve.open_tab("/questions/{id}/answer")
+    fill_in(tab)
+    club.ann.send(Server.questions.say(id, "Only when hot"))
+    wait(each(0s, 30s))
+    tab.double_click("Send the answer")
+    expect tab.texts(css(".form-error")) == [why_stopped] and sent_count(club, id) == 0
+  })
+}
+
 test "only adding it to the library isn't stopped" with scenarios, test_tabs {
   play(() => {
     club = new_club()

@@ -1,5 +1,5 @@
 import test_tabs { css }
-import server/scenarios { becomes_true }
+import server/scenarios { becomes_true, wait }
 import ./club { Club, new_club, stamp }
 import ./main { play }
 import ./questions
@@ -137,6 +137,21 @@ test "Review shows 20 cards at a time, and the last can be reached without deali
     tab.click(css(".report:last-of-type button"))
     expect tab.is_visible("Answers that didn't fit (44)") and tab.is_visible("Review 44")
     expect tab.texts(css("blockquote")) == reasons[40..44]
+  })
+}
+
+test "a page that's slow to come doesn't replace one that was chosen after it"
+    with scenarios, test_tabs {
+  set_time_limit(2m)
+  play(() => {
+    club = new_club()
+    reasons = report_many(club, 41)
+    tab = club.eve.open_tab("/review")
+    tab.set_network(:late_reply(5s), only: "unreviewed")
+    tab.click(css("nav button", text: "2"))
+    tab.click(css("nav button", text: "3"))
+    wait(30s)
+    expect tab.texts(css("blockquote")) == reasons[40..]
   })
 }
 
