@@ -7,10 +7,6 @@ them the earlier answers that fit the asker's car, flags answers that overlap, a
 reports of advice that didn't fit. An answer's page lists the club's cars that it's known to fit.
 NOTES.md has the rules.
 
-In each question, the latest report of an answer counts just while the answer is unrevised since then,
-and the car's assembly has the series and number that were reported. It makes no difference whether a
-swap, an undo or a correction changed the number, and its note plays no part.
-
 ## Starting it
 
     ADMIN_EMAIL=you@example.com ADMIN_PASSWORD=… stet run --watch    # http://127.0.0.1:8081
@@ -35,26 +31,26 @@ and marks in a list.
 
 **Matching**
 - An answer fits a car exactly when the assembly that it names has a known number, in the answer's series
-  and range (1, 2).
+  and range (8).
 - A new car is saved with the numbers that were given. Correcting or swapping a number leaves the other two
   and every other car alone. A swap saves the new number, even if it's unknown, and keeps the old one as
-  history. Undoing it puts the old one back (3). The limits on a swap's date, and that undoing shortens the
+  history. Undoing it puts the old one back (8). The limits on a swap's date, and that undoing shortens the
   history, are only tested.
 - An expert is offered exactly the current answers on the question's topic that fit the car now and haven't
   been sent. A car's page gets exactly the current answers that fit it. Each has its own text, range and
-  part. A thread or an answer's page only says that an answer holds for a car if it does (1–4).
+  part. A thread or an answer's page only says that an answer holds for a car if it does (8, 9).
 - An answer is only sent if it's current and fits the car, the question is open, and the sender is an
   expert other than the asker. One from the library is then always accepted, unless it's been sent already
-  or has changed since the expert saw it (1, 4, 12).
-- An answer's series is always a listed one, of the answer's own assembly. No series is ever removed (5).
+  or has changed since the expert saw it (8, 9, 15).
+- An answer's series is always a listed one, of the answer's own assembly. No series is ever removed (7).
 - Offers, a car's page and an answer's page flag exactly the answers that overlap and haven't been settled.
   Review lists only such pairs, and all of them if there are 20 or fewer. A pair is settled only for its
-  present advice, so revising either answer ends that (6). The Library's marks, the form's warning and
+  present advice, so revising either answer ends that (10). The Library's marks, the form's warning and
   the numbers that are shown as shared are only tested.
 
 **Privacy**
 - What the server shows to anyone but a car's owner and the experts doesn't depend on its numbers, notes or
-  swaps, apart from the series and thousands of a listed car's present numbers (7). This covers every query
+  swaps, apart from the series and thousands of a listed car's present numbers (11). This covers every query
   but the admin's list of people. It doesn't hide that a car exists, or how long a reply takes. That the
   number kept in a report stays secret is only tested. So is that saving a change, or being refused,
   gives no number away.
@@ -64,50 +60,50 @@ and marks in a list.
   and refuses the year 1934 for chassis 1934. It also misses "chassis 321", and "12 345" with a non-breaking
   space.
 - An answer that's written for a question is never added with a range of just one of that car's numbers, in any
-  series or assembly. Nor does a revision gain one, for any car that the answer has been sent to (21). That covers
+  series or assembly. Nor does a revision gain one, for any car that the answer has been sent to (14). That covers
   numbers that were swapped out, and those in reports. A range may still begin or end at one, and an answer
   isn't checked if it's written from the Library, or revised before it's sent.
 - Only the owner and the experts can open a car, a question, a post or a report. A member's list of
   questions and their badges have only their own, and the experts' screens tell nobody else anything
-  (7, 8). That nothing else reveals that a question was asked, or how it went, is only tested.
+  (11, 13). That nothing else reveals that a question was asked, or how it went, is only tested.
 
 **Changes**
 - Only its owner changes a car or asks about it. Only experts change answers, parts and series, settle
   overlaps and deal with reports. Only the asker closes or reopens a question, credits an answer or reports
-  that one didn't fit (9–11). That the answer has to be one that they were sent is only tested.
+  that one didn't fit (2, 3, 5). That the answer has to be one that they were sent is only tested.
 - Answers, revisions, posts, settled overlaps and reviews each record who made them, and when. Withdrawing
-  an answer or putting it back doesn't change that. A question's words and posts are never rewritten (13).
+  an answer or putting it back doesn't change that. A question's words and posts are never rewritten (6).
 - Stet's functions for signing up are never called, and an account is only added by inviting someone or
-  setting up an admin (16). That only an admin can invite is only tested.
+  setting up an admin (1). That only an admin can invite is only tested.
 
 **Questions and reports**
-- Which questions go back to the desk, and when their wait starts, is only tested (14).
+- Which questions go back to the desk, and when their wait starts, is only tested (17).
 - A new answer is only sent if its call names every message and report that the asker has added, and a thread
-  only gives those names along with their words (22). That the screen draws them, stops once for a new one, and
+  only gives those names along with their words (16). That the screen draws them, stops once for a new one, and
   lets the next try through, is only tested.
 - A report stays saved until an expert has dealt with it, or its asker deletes the question, as they do by
   removing the car. "Dealt with" changes one card, and is refused if a report has been added to that card
-  since the expert saw it (15).
-- Every waiting report is on one of Review's pages, with its words, and no page has more than 20 cards (23).
+  since the expert saw it (18).
+- Every waiting report is on one of Review's pages, with its words, and no page has more than 20 cards (18).
   Their order and count, the numbers on them, and that a page fits in the server's memory are only tested.
-- A report counts only at the answer's revision and the number that were reported (15). That's proved of
+- A report counts only at the answer's revision and the number that were reported (18). That's proved of
   the function that decides it. That a report is saved with the car's number, and that each mark and
   refusal gives that function the car's present numbers, is only tested.
 
 **Parts**
 - An answer's part always exists and belongs to its topic, even if the answer is withdrawn. No part is ever
-  moved (17), or given the name "No part", whatever its capitals. The other rules for its name are only tested.
+  moved (19), or given the name "No part", whatever its capitals. The other rules for its name are only tested.
 - Filing changes nothing but answers' parts, so the same answers fit each car, and every question, post,
-  report and settled pair stays as it was (18). That it mails nobody is only tested, though the revision
+  report and settled pair stays as it was (20). That it mails nobody is only tested, though the revision
   form is proved to send no notice of a revision.
 - The Library files all the ticked answers or none. It files them exactly when an expert has ticked up to
   100, each still has the revision and part that were ticked, and all are on the topic of the chosen part,
   if there is one.
 
 **Club cars that an answer fits**
-- An answer's page never lists a car that the answer doesn't fit, and a withdrawn answer has no list (19).
+- An answer's page never lists a car that the answer doesn't fit, and a withdrawn answer has no list (12).
 - An expert's whole list has exactly the cars that fit. Anyone else's has exactly their own that fit, and
-  the listed cars whose whole thousand fits. The count is the number of those cars (20). The reply has up
+  the listed cars whose whole thousand fits. The count is the number of those cars (12). The reply has up
   to 20 of them unless all were asked for. That they're the first 20, and each line's number and link, are
   only tested.
 
