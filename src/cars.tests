@@ -94,6 +94,31 @@ test "a member adds a car, is told of a mistyped number, and fills in an unknown
   })
 }
 
+test "leading zeros don't count, in a car's number or in a range" with scenarios, test_tabs {
+  play(() => {
+    club = new_club()
+    tab = joined("bo").open_tab("/cars/new")
+    tab.type("Make and model", "Kestrel Saloon")
+    tab.type("Engine series", "Kestrel (KE)")
+    tab.type("Engine number", "012000")
+    tab.click("Add this car")
+    expect tab.texts(css(".plate dd")) == ["Unknown", "KE 12000", "Unknown"]
+
+    expert = club.eve.open_tab("/answers")
+    expert.click("Write an answer")
+    expert.type("Topic", "Ignition")
+    expert.type("Summary", "Points gap")
+    expert.type("Advice", "Set the points to 12 thou.")
+    expert.type("Assembly and series", "Kestrel engine (KE)")
+    expert.type("First number", "0012000")
+    expert.type("Last number", "012000")
+    expert.click("Add to the library")
+    expect expert.texts(css("article .holds-for")) == ["Kestrel engine KE 12000 only"]
+    tab.reload()
+    expect tab.texts(css(".advice strong")) == ["Points gap"]
+  })
+}
+
 test "an owner renames a car and removes it, and an expert has no such buttons"
     with scenarios, test_tabs {
   play(() => {

@@ -122,6 +122,23 @@ test "ties go by the owner's name, ignoring case, and then by the car that was a
   })
 }
 
+test "owners and parts have the same alphabetical order, in which an accent changes little"
+    with scenarios, test_tabs {
+  play(() => {
+    club = new_club()
+    a = club.write("A", club.series.ke, 10000, 15999)
+    for (name, login) in [("Fay", "fay"), ("Émile", "emile"), ("di", "di")] {
+      _ = add_car(club, named(name, login), 14600)
+    }
+
+    for name in ["Plugs", "Éclateur", "distributor"] { _ = club.add_part(name) }
+    tab = club.eve.open_tab("/answers/{a}")
+    expect tab.texts(css(".fitting-cars small")) == ["ann", "di", "Émile", "Fay"]
+    tab.visit("/parts")
+    expect tab.texts(css("tbody td:first-child")) == ["distributor", "Éclateur", "Plugs"]
+  })
+}
+
 fn named(name: Str, login: Str) -> TestClient {
   since = checkpoint()
   signed_in("admin").send(Server.people.invite(name, "{login}@example.com", :member))
@@ -138,6 +155,22 @@ test "masked numbers in one thousand tie, so their order gives no digit away" wi
     expect listed_for(club.eve, a) == "cy KE 12001, ann KE 12345, bo KE 12999"
     expect listed_for(club.ann, a) == "bo KE 12•••, cy KE 12•••, ann KE 12345"
     expect listed_for(signed_in("admin"), a) == "ann KE 12•••, bo KE 12•••, cy KE 12•••"
+  })
+}
+
+test "number 0 is listed like any other, and a number in an unknown series is only under Club cars"
+    with scenarios, test_tabs {
+  play(() => {
+    (club, bo) = (new_club(), joined("bo"))
+    set_listed(club.ann, club.tourer, true)
+    _ = (add_car(club, bo, 0), add_with_engine(club, bo, Stamp { number: 12500 }))
+    engines = css("tbody td:nth-child(5)")
+    expect club.eve.open_tab("/club").texts(engines) == ["KE 12345", "KE 0", "12500"]
+    expect club.ann.open_tab("/club").texts(engines) == ["KE 12345", "KE •••", "12•••"]
+
+    any_number = club.write("Any", club.series.ke, 0, none)
+    expect listed_for(club.eve, any_number) == "bo KE 0, ann KE 12345"
+    expect listed_for(club.ann, any_number) == "bo KE •••, ann KE 12345"
   })
 }
 

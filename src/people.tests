@@ -1,4 +1,4 @@
-import test_tabs { open_tab }
+import test_tabs { css, open_tab }
 import server/scenarios { TestClient, anonymous, checkpoint }
 import ./account { mailed_code, signed_in }
 import ./main { play }
@@ -38,6 +38,30 @@ test "an admin invites someone as an expert, demotes them, and disables them"
     office.click("Change ann@example.com")
     office.click("Disable")
     expect ann.send(Server.account.me()) fails e and e.kind is :signed_out
+  })
+}
+
+test "a withdrawn invitation's link is refused, even once its address is invited again"
+    with scenarios, test_tabs {
+  play(() => {
+    (admin, since) = (signed_in("admin"), checkpoint())
+    inviting = Server.people.invite("Cy", "cy@example.com", :member)
+    admin.send(inviting)
+    using_old_link = Server.reset.set_password(mailed_code("cy", since), "a-password")
+    office = admin.open_tab("/people")
+    names = css("tbody td:first-child")
+    expect office.texts(names) == ["Admin", "Cy"]
+    office.click("Change cy@example.com")
+    office.click("Withdraw the invitation")
+    expect office.texts(names) == ["Admin"]
+    expect anonymous().send(using_old_link) fails e and e.code == "bad-link"
+
+    later = checkpoint()
+    admin.send(inviting)
+    code = mailed_code("cy", later)
+    expect anonymous().send(using_old_link) fails e and e.code == "bad-link"
+    anonymous().send(Server.reset.set_password(code, "a-password"))
+    expect signed_in("cy").send(Server.account.me()).name == "Cy"
   })
 }
 

@@ -216,6 +216,26 @@ test "only adding it to the library isn't stopped" with scenarios, test_tabs {
   })
 }
 
+test "nor is an earlier answer or a plain message that crosses with the asker's"
+    with scenarios, test_tabs {
+  play(() => {
+    club = new_club()
+    id = club.ask("Misfire")
+    _ = club.write("A", club.series.ke, 10000, 15999)
+    tab = club.eve.open_tab("/questions/{id}")
+    is_answer = each(true, false)
+    if not is_answer { tab.type("Message to ann", "Try the coil.") }
+    tab.set_network(:late_request(2s))
+    club.ann.send(Server.questions.say(id, "It now has electronic ignition"))
+    expect not tab.is_visible("It now has electronic ignition")
+    tab.click(if is_answer { "Send A" } else { "Send message" })
+    wait(10s)
+    expect club.ann.send(Server.threads.one(id)).entries.map(it => it.is_askers) == [true, false]
+    expect sent_count(club, id) == if is_answer { 1 } else { 0 }
+    expect club.waiting().is_empty()
+  })
+}
+
 // Eve's screen may or may not have heard of a change before she next presses Send.
 type Step =
   | asker_writes

@@ -1,8 +1,13 @@
 import test_tabs { css }
 import server/scenarios
 import ./account { joined, signed_in }
+import ./cars
+import ./club { new_club }
 import ./main { play }
+import ./notices { mail_after }
 import ./people { invited }
+import ./state { Description }
+import ./answers
 
 test "an expert adds and renames a series, and a member can only read them"
     with scenarios, test_tabs {
@@ -52,5 +57,37 @@ test "an assembly can't have two series of one name, however it's typed" with sc
     id = eve.send(Server.series.add(:engine, merlin))
     expect eve.send(Server.series.rename(id, Edit.of(merlin, again))) fails e
       and e.message.contains("already")
+  })
+}
+
+test "a new prefix is shown with every number, and revises nothing" with scenarios, test_tabs {
+  play(() => {
+    (club, bo) = (new_club(), joined("bo"))
+    was = club.seen_tourer().value.description
+    listed = Description { ..was, is_listed: true }
+    _ = club.ann.send(Server.cars.describe(club.tourer, Edit.of(was, listed)))
+    (id, a) = (club.ask("Misfire"), club.write("A", club.series.ke, 10000, 15999))
+    _ = mail_after(() => club.send(id, a))
+    club.report(id, a)
+
+    naming = Naming { name: "Kestrel", prefix: "KE" }
+    renaming =
+      Server.series.rename(club.series.ke, Edit.of(naming, Naming { ..naming, prefix: "KX" }))
+    expect mail_after(() => _ = club.eve.send(renaming)) == ""
+
+    engines = css("tbody td:nth-child(5)")
+    expect club.ann.open_tab("/club").texts(engines) == ["KX 12345"]
+    tab = bo.open_tab("/club")
+    expect tab.texts(engines) == ["KX 12•••"]
+    tab.visit("/answers/{a}")
+    expect tab.texts(css(".fitting-cars .serial")) == ["KX 12•••"]
+    expect tab.texts(css("article .holds-for")) == ["Kestrel engine KX 10000–15999"]
+    expect club.eve.open_tab("/review").texts(css(".report .serial"))
+      == ["KX 10000–15999", "KX 12345"]
+
+    answer = club.ann.send(Server.answers.one(a))
+    expect answer.version.revision == 1 and answer.revised is none
+    expect club.ann.open_tab("/cars/{club.tourer}").is_visible("Reported as not fitting")
+    expect club.report(id, a) fails e and e.message.contains("already reported")
   })
 }
