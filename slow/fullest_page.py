@@ -4,7 +4,9 @@
 import os, sys
 
 sys.path.insert(0, os.path.join(os.path.dirname(os.path.abspath(__file__)), "..", "test"))
-from largest import all_cards, answer_version, invited, longest, new_reporter, running_server
+from helpers.client import invited, running_server
+from helpers.samples import longest
+from loads.reports import all_cards, answer_version, new_reporter
 
 
 # An expert's revision lets a member report an answer again with no post in between, so these 20
