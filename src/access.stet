@@ -6,7 +6,7 @@ import server/private_rows { Private }
 import ../share/masking { Masked, mask }
 import ../share/serials { Assembly, Stamp, Stamps }
 import ./roles { Role }
-import ./state { Car, Description, Finding, Post, Question, Report, State, Status }
+import ./state { Car, Description, Post, Question, Report, ReportCard, State, Status }
 
 pub fn is_expert(user: User) -> Bool { roles.is_expert(user.role) }
 
@@ -147,19 +147,19 @@ pub fn posts(db: State, user: User, question_id: Str) -> List<(Text, Post)> {
 
 // ## Reports
 
-pub data OpenReport { question_id: Text, answer_id: Text, asker_id: Text, report: Report }
+pub data OpenReportCard { question_id: Text, answer_id: Text, asker_id: Text, card: ReportCard }
 
-pub fn report(db: State, user: User, question_id: Str, answer_id: Str) -> OpenReport? {
-  stored = try db.reports.get((question_id, answer_id))
-  OpenReport { question_id, answer_id, asker_id: stored.owner, report: try open(user, stored) }
+pub fn report_card(db: State, user: User, question_id: Str, answer_id: Str) -> OpenReportCard? {
+  stored = try db.report_cards.get((question_id, answer_id))
+  OpenReportCard { question_id, answer_id, asker_id: stored.owner, card: try open(user, stored) }
 }
 
-pub fn findings_about(db: State, user: User, car_id: Str) -> List<Finding> {
+pub fn reports_about(db: State, user: User, car_id: Str) -> List<Report> {
   claim if is_expert(user) {
     every question_id: Text, answer_id: Text {
       if db.saved_question(question_id)?.car_id == car_id
-          and db.saved_report(question_id, answer_id) is some(saved) {
-        every finding in saved.findings() { result.has(finding) }
+          and db.saved_report_card(question_id, answer_id) is some(saved) {
+        every report in saved.reports { result.has(report) }
       }
     }
   }
@@ -169,34 +169,34 @@ pub fn findings_about(db: State, user: User, car_id: Str) -> List<Finding> {
     if db.saved_question(id)?.car_id == car_id { question_ids.has(id) }
   }
 
-  question_ids.flat_map(id => findings_in(db, user, id))
+  question_ids.flat_map(id => reports_in(db, user, id))
 }
 
-fn findings_in(db: State, user: User, question_id: Str) -> List<Finding> {
+fn reports_in(db: State, user: User, question_id: Str) -> List<Report> {
   claim if is_expert(user) {
     every answer_id: Text {
-      if db.saved_report(question_id, answer_id) is some(saved) {
-        every finding in saved.findings() { result.has(finding) }
+      if db.saved_report_card(question_id, answer_id) is some(saved) {
+        every report in saved.reports { result.has(report) }
       }
     }
   }
 
-  keys = db.reports.all().under(question_id).keys()
-  reports = keys.filter_map(key => report(db, user, key.0, key.1))
+  keys = db.report_cards.all().under(question_id).keys()
+  cards = keys.filter_map(key => report_card(db, user, key.0, key.1))
   prove every answer_id: Text {
-    if is_expert(user) and db.saved_report(question_id, answer_id) is some(saved) {
+    if is_expert(user) and db.saved_report_card(question_id, answer_id) is some(saved) {
       keys.has((question_id, answer_id))
-        and report(db, user, question_id, answer_id) is some(found)
-        and found.report == saved
-        and reports.has(found)
+        and report_card(db, user, question_id, answer_id) is some(found)
+        and found.card == saved
+        and cards.has(found)
     }
   }
 
-  reports.flat_map(found => found.report.findings())
+  cards.flat_map(found => copy found.card.reports)
 }
 
-// The ids of each one's question and answer. The reports themselves may not fit in one request's
-// memory.
+// The ids of each waiting card's question and answer. The cards themselves may not fit in one
+// request's memory.
 pub fn unreviewed_keys(db: State, user: User) -> List<(Text, Text)> {
   claim succeeds == is_expert(user)
   claim if succeeds {
@@ -204,12 +204,10 @@ pub fn unreviewed_keys(db: State, user: User) -> List<(Text, Text)> {
   }
 
   experts_only(user)
-  db.reports.all_by(it => it.unreviewed).keys()
+  db.report_cards.all_by(it => it.unreviewed).keys()
 }
 
-// When a report's oldest finding was made. This doesn't copy their text.
+// When a card's oldest report was made. This doesn't copy their text.
 pub fn first_reported(db: State, user: User, key: (Text, Text)) -> Moment? {
-  try db.reports.read(key, stored => {
-    open(user, stored).map(found => found.earlier.first()?.at else found.at)
-  })
+  try db.report_cards.read(key, stored => open(user, stored).map(card => card.reports[0].at))
 }

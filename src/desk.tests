@@ -148,7 +148,7 @@ test "a disabled member's question leaves the waiting list, and gets its place b
     tab = club.eve.open_tab("/desk")
     expect tab.texts(css("tbody a")) == ["No spark"] and tab.is_visible("Desk 1")
     tab.visit("/review")
-    expect tab.texts(css(".finding")) == ["It didn't fit ann's engine, KE 12345"]
+    expect tab.texts(css(".reported")) == ["It didn't fit ann's engine, KE 12345"]
     tab.click("Open the question")
     expect tab.texts(css("h1")) == ["Misfire"]
 

@@ -74,7 +74,7 @@ fn markings_of(db: State, user: User, car_id: Str) -> List<Marking> {
   car = access.car(db, user, car_id).car
   Assembly.all.map(assembly => cars.marking(db, assembly, car.stamps.on(assembly)))
     + car.swaps.map(swap => cars.marking(db, swap.assembly, swap.removed))
-    + access.findings_about(db, user, car_id).map(it => cars.marking(db, it.assembly, it.stamp))
+    + access.reports_about(db, user, car_id).map(it => cars.marking(db, it.assembly, it.stamp))
 }
 
 // What the answer already said is let through, or "3000 rpm" would keep it from being revised once

@@ -8,7 +8,7 @@ import ./access { OpenQuestion }
 import ./answers { Filed, Version }
 import ./offers
 import ./questions { Progress }
-import ./state { Body, Finding, Misfit, Report, State }
+import ./state { Body, Misfit, Report, ReportCard, State }
 
 // Returns why the asker can't judge an answer that they were sent, or none if they can. The thread
 // asks this too, so the page offers only what the server would allow.
@@ -28,8 +28,9 @@ pub fn refusal(db: State, user: User, question_id: Str, filed: Filed, stamps: St
 // Whether the latest report of the answer in this question still counts, for a car with these
 // stamps.
 pub fn is_reported(db: State, user: User, question_id: Str, filed: Filed, stamps: Stamps) -> Bool {
-  latest = access.report(db, user, question_id, filed.id)?.report else return false
-  latest.revision == filed.answer.revision
+  card = access.report_card(db, user, question_id, filed.id)?.card else return false
+  latest = card.latest()
+  card.revision == filed.answer.revision
     and latest.stamp.has_same_number(stamps.on(latest.assembly))
 }
 
@@ -41,10 +42,11 @@ pub proof fn a_report_counts_just_for_its_own_number(
   stamps: Stamps,
 ) {
   claim is_reported(db, user, question_id, filed, stamps)
-    == (db.saved_report(question_id, filed.id) is some(saved)
-      and (db.reports.row((question_id, filed.id))?.owner == user.id or access.is_expert(user))
+    == (db.saved_report_card(question_id, filed.id) is some(saved)
+      and (db.report_cards.row((question_id, filed.id))?.owner == user.id or access.is_expert(user))
       and saved.revision == filed.answer.revision
-      and Stamp { ..saved.stamp, note: "" } == Stamp { ..stamps.on(saved.assembly), note: "" })
+      and saved.reports.last() is some(latest)
+      and Stamp { ..latest.stamp, note: "" } == Stamp { ..stamps.on(latest.assembly), note: "" })
 }
 
 fn answer_to_judge(db: State, user: User, found: OpenQuestion, seen: Seen<Version>) -> Filed {
@@ -87,18 +89,14 @@ export mutation report(
   filed = answer_to_judge(db, user, found, answer)
   assembly = filed.answer.advice.scope.assembly
   stamp = offers.stamps_for(db, user, found).on(assembly)
-  last = last_report(db, user, id, filed.id)
-  saved = Report {
-    reason,
-    assembly,
-    stamp,
+  last = own_card(db, user, id, filed.id)
+  card = ReportCard {
+    reports: waiting_reports(last) + [Report { reason, assembly, stamp, at: tx.now }],
     revision: filed.answer.revision,
-    at: tx.now,
-    earlier: unreviewed_findings(last),
     sequence: (last?.sequence else 0) + 1,
   }
 
-  db.reports.put((id, filed.id), Private(user.id, saved))
+  db.report_cards.put((id, filed.id), Private(user.id, card))
   questions.record(
     edit db,
     edit tx,
@@ -108,12 +106,12 @@ export mutation report(
   )
 }
 
-fn last_report(db: State, asker: User, question_id: Str, answer_id: Str) -> Report? {
-  if not db.reports.has((question_id, answer_id)) { return none }
-  access.report(db, asker, question_id, answer_id)?.report
-    else panic("a report belongs to its question's asker")
+fn own_card(db: State, asker: User, question_id: Str, answer_id: Str) -> ReportCard? {
+  if not db.report_cards.has((question_id, answer_id)) { return none }
+  access.report_card(db, asker, question_id, answer_id)?.card
+    else panic("a card belongs to its question's asker")
 }
 
-fn unreviewed_findings(last: Report?) -> List<Finding> {
-  if last is some(found) and found.reviewed is none { found.findings() } else { [] }
+fn waiting_reports(card: ReportCard?) -> List<Report> {
+  if card is some(found) and found.reviewed is none { found.reports } else { [] }
 }

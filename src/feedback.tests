@@ -106,7 +106,7 @@ test "a report doesn't count against the engine that's swapped in" with scenario
     tab.click("Coil solved it")
     expect club.status_of(id) is :closed
     expert.visit("/review")
-    expect expert.texts(css(".finding")) == ["It didn't fit ann's engine, KE 12345"]
+    expect expert.texts(css(".reported")) == ["It didn't fit ann's engine, KE 12345"]
   })
 }
 

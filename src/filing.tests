@@ -130,7 +130,7 @@ test "filing and renaming leave the members alone, and a change of text and part
     (anns_tab, bos_tab) = (club.ann.open_tab("/questions/{anns}"), bo.open_tab("/questions/{bos}"))
     (was, waiting) = (club.ann.send(Server.answers.one(a)), club.waiting())
     reports =
-      club.eve.send(Server.reviews.unreviewed(1)).cards.map(it => (copy it.id, copy it.findings))
+      club.eve.send(Server.reviews.unreviewed(1)).cards.map(it => (copy it.id, copy it.reports))
 
     since = checkpoint()
     club.file([a], coil)
@@ -147,7 +147,7 @@ test "filing and renaming leave the members alone, and a change of text and part
     expect now.version == was.version and now.written == was.written and now.revised is none
     expect club.waiting() == waiting and waiting[0].id == anns
     expect club.eve.send(Server.reviews.unreviewed(1)).cards
-        .map(it => (copy it.id, copy it.findings))
+        .map(it => (copy it.id, copy it.reports))
       == reports
     bos_tab.click("A solved it")
     expect bos_tab.is_visible("Solved the problem")

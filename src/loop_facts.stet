@@ -13,8 +13,8 @@ pub spec fn only_lost_questions_of(asker_id: Str, before: State, after: State) -
   threads_kept = every key: (Text, Text) {
     is_gone = after.questions.row(key.0) is none
     (after.posts.row(key) == before.posts.row(key) or (is_gone and after.posts.row(key) is none))
-      and (after.reports.row(key) == before.reports.row(key)
-        or (is_gone and after.reports.row(key) is none))
+      and (after.report_cards.row(key) == before.report_cards.row(key)
+        or (is_gone and after.report_cards.row(key) is none))
   }
 
   questions_kept and threads_kept

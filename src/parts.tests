@@ -163,7 +163,7 @@ test "an answer to a question can name a part of its topic, which is shown with 
     expect member.texts(css(".answer .part")) == ["Part: Coil"]
     club.report(id, member.address().strip_prefix("/answers/") else panic("it's the answer's page"))
     tab.visit("/review")
-    expect tab.texts(css(".report .part")) == ["Part: Coil"]
+    expect tab.texts(css(".report-card .part")) == ["Part: Coil"]
   })
 }
 

@@ -23,7 +23,7 @@ import ./reviews
 import ./roles { Role }
 import ./series
 import ./state {
-  Car, CarIndexes, Post, PostIndexes, Question, QuestionIndexes, Report, ReportIndexes, State,
+  Car, CarIndexes, Post, PostIndexes, Question, QuestionIndexes, ReportCard, ReportIndexes, State,
   Status,
 }
 import ./threads
@@ -291,16 +291,16 @@ pub fn a_post_is_only_indexed_by_its_asker_and_the_answer_it_sends(
   keys_agree(keys, key, Private(owner_id, one), Private(owner_id, other))
 }
 
-pub fn a_report_is_only_indexed_by_its_review(
+pub fn a_card_is_only_indexed_by_its_review(
   keys: ReportIndexes,
   key: (Text, Text),
   owner_id: Str,
-  one: Report,
-  other: Report,
+  one: ReportCard,
+  other: ReportCard,
 ) -> ProofOnly<Bool> {
   claim result
 
-  alike = Report { ..other, reviewed: one.reviewed }
+  alike = ReportCard { ..other, reviewed: one.reviewed }
   keys_agree(keys, key, Private(owner_id, one), Private(owner_id, alike))
 }
 

@@ -105,6 +105,6 @@ pub fn remove_all_about(edit db: State, user: User, car_id: Str) {
     _ = access.own_question(db, user, id)
     db.questions.remove(id)
     _ = db.posts.remove_range(:under(id))
-    _ = db.reports.remove_range(:under(id))
+    _ = db.report_cards.remove_range(:under(id))
   }
 }

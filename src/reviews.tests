@@ -15,7 +15,7 @@ test "a report keeps the number that it was about, until an expert has dealt wit
     club.swap_engine(stamp(club.series.me, 500))
 
     tab = club.eve.open_tab("/review")
-    expect tab.texts(css(".finding")) == ["It didn't fit ann's engine, KE 12345"]
+    expect tab.texts(css(".reported")) == ["It didn't fit ann's engine, KE 12345"]
     expect tab.is_visible("It's too long.") and tab.is_visible("Review 1")
     club.revise_range(coil, 0, 12000)
     expect becomes_true(15s, () => tab.is_visible("Revised since"))
@@ -75,7 +75,7 @@ test "a second report doesn't take the first one out of Review" with scenarios, 
     club.ann.send(Server.feedback.report(id, club.seen_answer(coil), "It's too wide."))
 
     tab = club.eve.open_tab("/review")
-    expect tab.texts(css(".finding"))
+    expect tab.texts(css(".reported"))
       == ["It didn't fit ann's engine, KE 12345", "It didn't fit ann's engine, KE 20000"]
     expect tab.texts(css("blockquote")) == ["It's too long.", "It's too wide."]
 
@@ -102,8 +102,8 @@ test "a click on Dealt with doesn't cover a report that's made while it's on its
 
     tab.set_network(:ok)
     tab.reload()
-    expect tab.count(css(".report")) == 1
-      and tab.texts(css(".finding"))
+    expect tab.count(css(".report-card")) == 1
+      and tab.texts(css(".reported"))
         == ["It didn't fit ann's engine, KE 12345", "It didn't fit ann's engine, KE 12900"]
     tab.click("ann's report on Coil is dealt with")
     expect tab.is_visible("Answers that didn't fit (0)")
@@ -134,7 +134,7 @@ test "Review shows 20 cards at a time, and the last can be reached without deali
     expect tab.texts(css("blockquote")) == reasons[20..40]
     tab.click("Next page")
     expect tab.texts(css("blockquote")) == reasons[40..]
-    tab.click(css(".report:last-of-type button"))
+    tab.click(css(".report-card:last-of-type button"))
     expect tab.is_visible("Answers that didn't fit (44)") and tab.is_visible("Review 44")
     expect tab.texts(css("blockquote")) == reasons[40..44]
   })
@@ -261,13 +261,15 @@ test "a report stays in Review, with its number, until it's dealt with from a sc
         }
       }
 
-      findings =
-        club.eve.send(Server.reviews.unreviewed(1)).cards.flat_map(card => copy card.findings)
-      expect findings.map(it => Int(it.marking.stamp.number else 0)) == waiting
+      reports =
+        club.eve.send(Server.reviews.unreviewed(1)).cards.flat_map(card => copy card.reports)
+      expect reports.map(it => Int(it.marking.stamp.number else 0)) == waiting
     }
   })
 }
 
-fn card_id(club: Club) -> ReportId { club.eve.send(Server.reviews.unreviewed(1)).cards[0].id }
+fn card_id(club: Club) -> ReportCardId { club.eve.send(Server.reviews.unreviewed(1)).cards[0].id }
 
-fn deal_with(club: Club, id: ReportId) { club.eve.send(Server.reviews.mark_reviewed(Seen.of(id))) }
+fn deal_with(club: Club, id: ReportCardId) {
+  club.eve.send(Server.reviews.mark_reviewed(Seen.of(id)))
+}

@@ -19,7 +19,7 @@ pub State is saved_state.Stored {
       disabled,
       questions: _,
       posts: _,
-      reports: _,
+      report_cards: _,
     } = after
 
     is_expert = roles.is_expert(tx.role)
@@ -168,15 +168,15 @@ pub State is saved_state.Stored {
     )
     proved require kept_reports
 
-    kept_findings = tx.keeps_rule(
+    kept_for_review = tx.keeps_rule(
       "nothing that an asker reported is lost before an expert has dealt with it",
-      findings_wait_for_review(before, after),
+      reports_wait_for_review(before, after),
     )
-    proved require kept_findings
+    proved require kept_for_review
 
     kept_sequences = tx.keeps_rule(
-      "a report's sequence goes up when its findings change, and never goes down",
-      sequences_follow_findings(before, after),
+      "a card's sequence goes up when its reports change, and never goes down",
+      sequences_follow_reports(before, after),
     )
     proved require kept_sequences
 
@@ -359,37 +359,37 @@ fn reports_are_their_askers(
   signature: Signed,
   is_expert: Bool,
 ) -> Bool {
-  after.reports.all_changes(before.reports, (key, was, now) => {
+  after.report_cards.all_changes(before.report_cards, (key, was, now) => {
     asker_id = after.questions.get(key.0)?.owner
     stored = now else return asker_id is none
-    report = contents(stored)
-    reviewed = report.reviewed else return stored.owner == signature.by and asker_id == stored.owner
+    card = contents(stored)
+    reviewed = card.reviewed else return stored.owner == signature.by and asker_id == stored.owner
     earlier = was else return false
     is_expert
       and reviewed == signature
       and stored.owner == earlier.owner
-      and report == Report { ..contents(earlier), reviewed }
+      and card == ReportCard { ..contents(earlier), reviewed }
   })
 }
 
-// The rule above only lets a report be removed along with its question.
-fn findings_wait_for_review(before: State, after: State) -> Bool {
-  after.reports.all_changes(before.reports, (_, was, now) => {
+// The rule above only lets a card be removed along with its question.
+fn reports_wait_for_review(before: State, after: State) -> Bool {
+  after.report_cards.all_changes(before.report_cards, (_, was, now) => {
     (some(stored_earlier), some(stored)) = (was, now) else return true
-    (earlier, report) = (contents(stored_earlier), contents(stored))
+    (earlier, card) = (contents(stored_earlier), contents(stored))
     earlier.reviewed is not none
-      or report.findings() == earlier.findings()
-      or report.earlier == earlier.findings()
+      or card.reports == earlier.reports
+      or card.reports == earlier.reports + [card.latest()]
   })
 }
 
-// "Dealt with" names a place in the sequence, so each has to stand for one list of findings for
+// "Dealt with" names a place in the sequence, so each has to stand for one list of reports for
 // good.
-fn sequences_follow_findings(before: State, after: State) -> Bool {
-  after.reports.all_changes(before.reports, (_, was, now) => {
+fn sequences_follow_reports(before: State, after: State) -> Bool {
+  after.report_cards.all_changes(before.report_cards, (_, was, now) => {
     (some(stored_earlier), some(stored)) = (was, now) else return true
-    (earlier, report) = (contents(stored_earlier), contents(stored))
-    report.sequence > earlier.sequence
-      or (report.sequence == earlier.sequence and report.findings() == earlier.findings())
+    (earlier, card) = (contents(stored_earlier), contents(stored))
+    card.sequence > earlier.sequence
+      or (card.sequence == earlier.sequence and card.reports == earlier.reports)
   })
 }

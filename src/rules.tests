@@ -325,68 +325,63 @@ test "only an expert sends an answer, and only a current one that fits an open q
   expect broken_by_sending("eve", db => db.questions.put("misfire", closed)).contains("open")
 }
 
-fn report_by(
+fn card_by(
   user_id: Str,
   reviewed: Signed? = none,
-  reason: Body = "Too long.",
+  reasons: List<Body> = ["Too long."],
   sequence: Int = 1,
-) -> Private<Report> {
+) -> Private<ReportCard> {
   stamp = Stamp { series_id: "KE", number: 150 }
-  Private(user_id, Report {
-    reason,
-    reviewed,
-    sequence,
-    assembly: :engine,
-    stamp,
-    revision: 1,
-    at: Moment.epoch(),
-  })
+  reports = reasons.map(reason => Report { reason, assembly: :engine, stamp, at: Moment.epoch() })
+  Private(user_id, ReportCard { reports, revision: 1, reviewed, sequence })
 }
 
 test "only the asker reports that an answer didn't fit" {
   key = ("misfire", "gap")
-  expect broken_by("ann", db => db.reports.put(key, report_by("ann"))) == ""
+  expect broken_by("ann", db => db.report_cards.put(key, card_by("ann"))) == ""
   other = each("bo", "eve")
-  report = report_by(each("ann", other))
-  expect broken_by(other, db => db.reports.put(key, report)).contains("only the asker reports")
+  card = card_by(each("ann", other))
+  expect broken_by(other, db => db.report_cards.put(key, card)).contains("only the asker reports")
 
   var reported = sample_state()
-  reported.reports.insert(key, report_by("ann"))
-  expect broken_from(reported, other, db => db.reports.remove(key))
+  reported.report_cards.insert(key, card_by("ann"))
+  expect broken_from(reported, other, db => db.report_cards.remove(key))
     .contains("only the asker reports")
 }
 
 test "only an expert reviews a report, in their own name, and without rewriting it" {
   var reported = sample_state()
   key = ("misfire", "gap")
-  reported.reports.insert(key, report_by("ann"))
-  for (user_id, report, is_allowed) in [
-    ("eve", report_by("ann", signed_by("eve")), true),
-    ("ann", report_by("ann", signed_by("ann")), false),
-    ("eve", report_by("ann", signed_by("fay")), false),
-    ("eve", report_by("ann", signed_by("eve"), reason: "It fits."), false),
+  reported.report_cards.insert(key, card_by("ann"))
+  for (user_id, card, is_allowed) in [
+    ("eve", card_by("ann", signed_by("eve")), true),
+    ("ann", card_by("ann", signed_by("ann")), false),
+    ("eve", card_by("ann", signed_by("fay")), false),
+    ("eve", card_by("ann", signed_by("eve"), reasons: ["It fits."]), false),
   ] {
-    expect (broken_from(reported, user_id, db => db.reports.put(key, report)) == "") == is_allowed
+    expect (broken_from(reported, user_id, db => db.report_cards.put(key, card)) == "")
+      == is_allowed
   }
 }
 
 test "a report isn't replaced before an expert has dealt with it" {
   var reported = sample_state()
   key = ("misfire", "gap")
-  (first, second) = (report_by("ann"), report_by("ann", reason: "Too wide.", sequence: 2))
-  reported.reports.insert(key, first)
-  expect broken_from(reported, "ann", db => db.reports.put(key, second)).contains("is lost")
-  both = Private("ann", Report { ..contents(second), earlier: contents(first).findings() })
-  expect broken_from(reported, "ann", db => db.reports.put(key, both)) == ""
+  (first, second) = (card_by("ann"), card_by("ann", reasons: ["Too wide."], sequence: 2))
+  reported.report_cards.insert(key, first)
+  expect broken_from(reported, "ann", db => db.report_cards.put(key, second)).contains("is lost")
+  both = card_by("ann", reasons: ["Too long.", "Too wide."], sequence: 2)
+  expect broken_from(reported, "ann", db => db.report_cards.put(key, both)) == ""
 
-  reported.reports.put(key, report_by("ann", signed_by("eve")))
-  expect broken_from(reported, "ann", db => db.reports.put(key, second)) == ""
+  reported.report_cards.put(key, card_by("ann", signed_by("eve")))
+  expect broken_from(reported, "ann", db => db.report_cards.put(key, second)) == ""
 }
 
 test "a new report can't pass for one that an expert has seen" {
   var reported = sample_state()
   key = ("misfire", "gap")
-  reported.reports.insert(key, report_by("ann", signed_by("eve"), sequence: 2))
-  next = report_by("ann", reason: "Too wide.", sequence: each(1, 2))
-  expect broken_from(reported, "ann", db => db.reports.put(key, next)).contains("sequence goes up")
+  reported.report_cards.insert(key, card_by("ann", signed_by("eve"), sequence: 2))
+  next = card_by("ann", reasons: ["Too wide."], sequence: each(1, 2))
+  expect broken_from(reported, "ann", db => db.report_cards.put(key, next))
+    .contains("sequence goes up")
 }

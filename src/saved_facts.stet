@@ -35,13 +35,13 @@ pub spec fn State.saved_post(self, question_id: Str, id: Str) -> Post? {
   contents(stored)
 }
 
-pub spec fn State.saved_report(self, question_id: Str, answer_id: Str) -> Report? {
-  stored = try @reports.row((question_id, answer_id))
+pub spec fn State.saved_report_card(self, question_id: Str, answer_id: Str) -> ReportCard? {
+  stored = try @report_cards.row((question_id, answer_id))
   contents(stored)
 }
 
 pub spec fn State.is_in_review(self, question_id: Str, answer_id: Str) -> Bool {
-  @saved_report(question_id, answer_id) is some(report) and report.reviewed is none
+  @saved_report_card(question_id, answer_id) is some(card) and card.reviewed is none
 }
 
 // Whether a post is a message or a report from its question's asker.
@@ -78,8 +78,8 @@ pub spec fn State.is_number_of(self, car_id: Str, number: Int) -> Bool {
     or (any swap in car.swaps { swap.removed.number == number })
     or any question_id: Text, answer_id: Text {
       @saved_question(question_id)?.car_id == car_id
-        and @saved_report(question_id, answer_id) is some(report)
-        and any finding in report.findings() { finding.stamp.number == number }
+        and @saved_report_card(question_id, answer_id) is some(card)
+        and any report in card.reports { report.stamp.number == number }
     }
 }
 
@@ -119,7 +119,7 @@ pub proof fn filing_leaves_members_alone(before: State, after: State) {
   claim every question_id: Text, id: Text {
     after.saved_question(question_id) == before.saved_question(question_id)
       and after.saved_post(question_id, id) == before.saved_post(question_id, id)
-      and after.saved_report(question_id, id) == before.saved_report(question_id, id)
+      and after.saved_report_card(question_id, id) == before.saved_report_card(question_id, id)
   }
 }
 

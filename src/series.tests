@@ -82,7 +82,7 @@ test "a new prefix is shown with every number, and revises nothing" with scenari
     tab.visit("/answers/{a}")
     expect tab.texts(css(".fitting-cars .serial")) == ["KX 12•••"]
     expect tab.texts(css("article .holds-for")) == ["Kestrel engine KX 10000–15999"]
-    expect club.eve.open_tab("/review").texts(css(".report .serial"))
+    expect club.eve.open_tab("/review").texts(css(".report-card .serial"))
       == ["KX 10000–15999", "KX 12345"]
 
     answer = club.ann.send(Server.answers.one(a))

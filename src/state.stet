@@ -166,33 +166,56 @@ pub PostIndexes is store.Indexes<(Text, Text), Private<Post>> {
   }
 }
 
-// What an asker found when they tried an answer, and their number at the time.
-pub data Finding { reason: Body, assembly: Assembly, stamp: Stamp, at: Moment }
+// ## Reports
 
-// An asker's latest word that an answer didn't fit, at this revision. `earlier` has what they found
-// before, if no expert had dealt with that yet. `sequence` goes up with each report, since two may
-// be alike in all else.
-pub data Report {
+// An asker's word that an answer didn't fit, and their number at the time.
+pub data Report { reason: Body, assembly: Assembly, stamp: Stamp, at: Moment }
+
+// The reports of one answer in one question, which an expert deals with together. They have the
+// oldest first, and start afresh once they've been `reviewed`. `revision` is the answer's at the
+// latest one. `sequence` goes up with each report, since two may be alike in all else.
+pub data ReportCard {
+  reports: List<Report>,
+  revision: Int,
+  reviewed: Signed? = none,
+  sequence: Int = 1,
+} where reports.size > 0
+
+pub fn ReportCard.latest(self) -> read Report { @reports[@reports.size - 1] }
+
+pub ReportCard is store.Row {
+  version = 2
+
+  fn upgrade(take old: ReportCardV1) -> ReportCard {
+    latest = Report { reason: old.reason, assembly: old.assembly, stamp: old.stamp, at: old.at }
+    ReportCard {
+      reports: old.earlier + [latest],
+      revision: old.revision,
+      reviewed: old.reviewed,
+      sequence: old.sequence,
+    }
+  }
+}
+
+// A card as earlier releases saved it. Keep this while any data or backup may have one.
+data ReportCardV1 {
   reason: Body,
   assembly: Assembly,
   stamp: Stamp,
   revision: Int,
   at: Moment,
   reviewed: Signed? = none,
-  earlier: List<Finding> = [],
+  earlier: List<Report> = [],
   sequence: Int = 1,
 }
 
-// The oldest comes first.
-pub fn Report.findings(self) -> List<Finding> {
-  @earlier + [Finding { reason: @reason, assembly: @assembly, stamp: @stamp, at: @at }]
-}
+pub ReportCardV1 is store.Row
 
 pub data ReportIndexes { unreviewed: store.Index<Text> }  // by answer
 
-pub ReportIndexes is store.Indexes<(Text, Text), Private<Report>> {
-  fn add_keys(edit self, key: (Text, Text), report: Private<Report>) {
-    if report.read_for_index(@unreviewed).reviewed is none { @unreviewed.add(key.1) }
+pub ReportIndexes is store.Indexes<(Text, Text), Private<ReportCard>> {
+  fn add_keys(edit self, key: (Text, Text), card: Private<ReportCard>) {
+    if card.read_for_index(@unreviewed).reviewed is none { @unreviewed.add(key.1) }
   }
 }
 
@@ -213,7 +236,7 @@ pub type State {
   pub posts: store.Table<(Text, Text), Private<Post>, store.InMemory, PostIndexes> = store.Table(),
 
   // By question and answer.
-  pub reports: store.Table<(Text, Text), Private<Report>, store.InMemory, ReportIndexes> =
+  pub report_cards: store.Table<(Text, Text), Private<ReportCard>, store.InMemory, ReportIndexes> =
     store.Table(),
 
   // The ids of the disabled accounts. This is a copy, since a query that takes the State can't read
@@ -221,7 +244,7 @@ pub type State {
   pub disabled: store.Table<Text, ()> = store.Table(),
 }
 
-pub State is store.Tables
+pub State is store.Tables { report_cards as "reports" }
 
 pub fn State.is_series_of(self, series_id: Str, assembly: Assembly) -> Bool {
   @series.get(series_id)?.assembly == assembly

@@ -33,8 +33,8 @@ view ReviewScreen(edit page: Int = 1) at "/review" in Shell {
         on.change={@page = value}
       />
     }
-    for report in @waiting.cards key (report.id.question_id, report.id.answer_id) {
-      <ReportCard report={report}/>
+    for card in @waiting.cards key (card.id.question_id, card.id.answer_id) {
+      <ReportCard card={card}/>
     }
   </section>
   <section class="stack">
