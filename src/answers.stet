@@ -38,12 +38,12 @@ pub data ShownAnswer {
   revised: Signature?,
 }
 
-// A saved answer and its id.
-pub data Filed { id: Text, answer: Answer }
+// An answer and the id that it's saved under.
+pub data SavedAnswer { id: Text, answer: Answer }
 
-pub spec fn Filed.is_in(self, db: State) -> Bool { db.answers.row(@id) == @answer }
+pub spec fn SavedAnswer.is_in(self, db: State) -> Bool { db.answers.row(@id) == @answer }
 
-pub fn Filed.version(self) -> Version {
+pub fn SavedAnswer.version(self) -> Version {
   Version { id: @id, revision: @answer.revision, is_withdrawn: @answer.is_withdrawn }
 }
 
@@ -63,11 +63,11 @@ pub fn signature(db: State, signed: state.Signed) -> Signature {
   Signature { name: account.name_of(db, signed.by), at: signed.at }
 }
 
-pub fn shown(db: State, filed: Filed) -> ShownAnswer {
-  answer = filed.answer
+pub fn shown(db: State, saved: SavedAnswer) -> ShownAnswer {
+  answer = saved.answer
   ShownAnswer {
-    id: filed.id,
-    version: filed.version(),
+    id: saved.id,
+    version: saved.version(),
     writing: writing_of(answer),
     series: series.find(db, answer.advice.scope.series_id),
     part: parts.named_by(db, answer),
@@ -91,44 +91,44 @@ pub spec fn is_as_saved(db: State, answer: ShownAnswer) -> Bool {
 }
 
 // Every member may read every answer.
-pub fn find(db: State, id: Str) -> Filed {
+pub fn find(db: State, id: Str) -> SavedAnswer {
   answer = db.answers.get(id) else fail calls.not_found("There's no such answer in the library.")
-  Filed { id, answer }
+  SavedAnswer { id, answer }
 }
 
 // The current answers on one topic, by series and then oldest first.
-pub fn on_shelf(db: State, topic: Topic) -> List<Filed> {
+pub fn on_shelf(db: State, topic: Topic) -> List<SavedAnswer> {
   claim is_shelf(db, topic, result)
 
   rows = db.answers.all_with_key(it => it.topic, topic.name).to_list()
-  by_age = rows.map(((id, answer)) => Filed { id, answer })
+  by_age = rows.map(((id, answer)) => SavedAnswer { id, answer })
   prove every id: Text {
     if db.answers.row(id) is some(answer)
         and not answer.is_withdrawn
         and answer.advice.topic == topic {
-      rows.has((id, answer)) and by_age.has(Filed { id, answer })
+      rows.has((id, answer)) and by_age.has(SavedAnswer { id, answer })
     }
   }
 
-  by_age.sorted_by(filed => filed.answer.advice.scope.series_id[..])
+  by_age.sorted_by(saved => saved.answer.advice.scope.series_id[..])
 }
 
 // It has only saved answers, and all the current ones on this topic.
-pub spec fn is_shelf(db: State, topic: Topic, shelf: [Filed]) -> Bool {
-  (every filed in shelf { filed.is_in(db) }) and every id: Text {
+pub spec fn is_shelf(db: State, topic: Topic, shelf: [SavedAnswer]) -> Bool {
+  (every saved in shelf { saved.is_in(db) }) and every id: Text {
     if db.answers.row(id) is some(answer)
         and not answer.is_withdrawn
         and answer.advice.topic == topic {
-      shelf.has(Filed { id, answer })
+      shelf.has(SavedAnswer { id, answer })
     }
   }
 }
 
 // The saved answer, provided that it's still as the screen showed it.
-pub fn as_seen(db: State, seen: Seen<Version>) -> Filed {
-  filed = find(db, seen.value.id)
-  seen.check_unchanged(filed.version())
-  filed
+pub fn as_seen(db: State, seen: Seen<Version>) -> SavedAnswer {
+  saved = find(db, seen.value.id)
+  seen.check_unchanged(saved.version())
+  saved
 }
 
 fn advice_from(db: State, writing: Writing) -> Advice {
@@ -188,19 +188,19 @@ export mutation revise(
 
   // Members are told of each revision, so saving the form as it was mustn't make one. Nor must
   // filing.
-  refiled = Answer { ..saved, part_id: writing.part_id }
+  with_part = Answer { ..saved, part_id: writing.part_id }
   if advice != saved.advice {
     revision = saved.revision + 1
     save_change(edit db, user, tx.now, id, Answer {
-      ..refiled,
+      ..with_part,
       advice,
       revision,
       revised: state.signed(tx),
     })
 
     if not saved.is_withdrawn { notices.tell_of_change(db, edit tx, id, :revised) }
-  } else if refiled != saved {
-    db.answers.put(id, refiled)
+  } else if with_part != saved {
+    db.answers.put(id, with_part)
   }
 
   writing
@@ -215,7 +215,7 @@ export mutation set_withdrawn(
   is_withdrawn: Bool,
 ) {
   access.experts_only(user)
-  Filed { id, answer } = as_seen(db, seen)
+  SavedAnswer { id, answer } = as_seen(db, seen)
   save_change(edit db, user, tx.now, id, Answer { ..answer, is_withdrawn })
   if is_withdrawn != answer.is_withdrawn {
     notices.tell_of_change(db, edit tx, id, if is_withdrawn { :withdrawn } else { :put_back })

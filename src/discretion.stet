@@ -121,11 +121,11 @@ fn quotes(writing: Writing, marking: Marking) -> Quotes {
 fn quotes_in(text: Str, prefix: Str, number: Int) -> Quotes {
   var found = Quotes {}
   for spelling in Set.of(["", ",", ".", " "].map(mark => number.with_commas().replace(",", mark))) {
-    parts = text.split_text(spelling)
-    for i in 1..parts.size {
-      if is_digit(parts[i].bytes.first()) { continue }
-      before = parts[i - 1].trim_end_chars(zeros)
-      if ends_with_prefix(parts[i - 1], prefix) or ends_with_prefix(before, prefix) {
+    pieces = text.split_text(spelling)
+    for i in 1..pieces.size {
+      if is_digit(pieces[i].bytes.first()) { continue }
+      before = pieces[i - 1].trim_end_chars(zeros)
+      if ends_with_prefix(pieces[i - 1], prefix) or ends_with_prefix(before, prefix) {
         found.total += 1
         found.after_prefix += 1
       } else if number >= least_telling_number and not is_digit(before.bytes.last()) {

@@ -2,7 +2,7 @@
 import calls { Seen }
 import server/backend { User }
 import ./access
-import ./answers { Filed }
+import ./answers { SavedAnswer }
 import ./parts
 import ./roles { Role }
 import ./state { Answer, State }
@@ -40,29 +40,29 @@ export mutation file(user: User, edit db: State, seen: Seen<List<Tick>>, part_id
 
   ticked = ticks.map(tick => answers.find(db, tick.id))
   seen.check_unchanged(ticked.map(tick_of), message: what_changed(ticks, ticked))
-  for done, filed in ticked {
+  for done, saved in ticked {
     invariant every i in 0..done { db.may_file_under(part_id, ticked[i].answer.advice.topic) }
 
-    parts.check_choice(db, part_id, filed.answer.advice)
+    parts.check_choice(db, part_id, saved.answer.advice)
   }
 
-  for filed in ticked { db.answers.put(filed.id, Answer { ..filed.answer, part_id }) }
+  for saved in ticked { db.answers.put(saved.id, Answer { ..saved.answer, part_id }) }
 }
 
-fn tick_of(filed: Filed) -> Tick {
-  Tick { id: filed.id, revision: filed.answer.revision, part_id: filed.answer.part_id }
+fn tick_of(saved: SavedAnswer) -> Tick {
+  Tick { id: saved.id, revision: saved.answer.revision, part_id: saved.answer.part_id }
 }
 
-fn what_changed(ticks: [Tick], ticked: [Filed]) -> Text? {
-  for i, filed in ticked {
-    if tick_of(filed) == ticks[i] { continue }
-    change = if filed.answer.revision == ticks[i].revision {
+fn what_changed(ticks: [Tick], ticked: [SavedAnswer]) -> Text? {
+  for i, saved in ticked {
+    if tick_of(saved) == ticks[i] { continue }
+    change = if saved.answer.revision == ticks[i].revision {
       "filed differently"
     } else {
       "revised"
     }
 
-    return "“{filed.answer.advice.title}” has been {change} since you ticked it, so nothing was filed. Untick it, and look at it again."
+    return "“{saved.answer.advice.title}” has been {change} since you ticked it, so nothing was filed. Untick it, and look at it again."
   }
 
   none

@@ -5,7 +5,7 @@ import text_search
 import unicode
 import extra/data_table { Query, ServerPage }
 import server/backend { User }
-import ../share/filters
+import ../share/no_part
 import ../share/matching { Scope }
 import ../share/serials { Range }
 import ../share/topics { Topic }
@@ -47,7 +47,7 @@ export query search(user: User, db: State, query: Query) -> ServerPage<LibraryRo
       continue
     }
 
-    if not allows(part_ids, answer.part_id else filters.no_part) { continue }
+    if not allows(part_ids, answer.part_id else no_part.choice) { continue }
     listed = library_row(db, row.key(), answer)
     if has_words("{advice.title} {listed.part?.name else ""} {advice.body}", words) {
       rows.push(listed)
@@ -82,9 +82,9 @@ fn check_length(query: Query) {
 pub data Spine { key id: Text, title: Text, scope: Scope, part_id: Text? }
 
 export query shelf(_user: User, db: State, topic: Topic) -> List<Spine> {
-  answers.on_shelf(db, topic).map(filed => {
-    Answer { advice, part_id, .. } = filed.answer
-    Spine { id: filed.id, title: advice.title, scope: advice.scope, part_id }
+  answers.on_shelf(db, topic).map(saved => {
+    Answer { advice, part_id, .. } = saved.answer
+    Spine { id: saved.id, title: advice.title, scope: advice.scope, part_id }
   })
 }
 

@@ -4,7 +4,7 @@ import ../share/matching
 import ../share/serials { Assembly, Stamps }
 import ../share/topics { Topic }
 import ./access { OpenCar, OpenQuestion }
-import ./answers { Filed, ShownAnswer }
+import ./answers { SavedAnswer, ShownAnswer }
 import ./feedback
 import ./overlaps
 import ./parts
@@ -91,7 +91,7 @@ fn on_topic(
     invariant every offer in found { offer.is_true_to(db) }
 
     if not already_sent.has(id) {
-      found.push(offer(db, user, car, Filed { id, answer }, shelf))
+      found.push(offer(db, user, car, SavedAnswer { id, answer }, shelf))
     }
   }
 
@@ -105,18 +105,18 @@ fn by_part(found: List<Offer>) -> List<Offer> {
   found.sorted_by(offer => parts.sort_key(offer.answer.part))
 }
 
-fn offer(db: State, user: User, car: OpenCar, filed: Filed, shelf: [Filed]) -> Offer {
-  claim result.answer.id == filed.id
-  claim if filed.is_in(db) and answers.is_shelf(db, filed.answer.advice.topic, shelf) {
+fn offer(db: State, user: User, car: OpenCar, saved: SavedAnswer, shelf: [SavedAnswer]) -> Offer {
+  claim result.answer.id == saved.id
+  claim if saved.is_in(db) and answers.is_shelf(db, saved.answer.advice.topic, shelf) {
     result.is_true_to(db)
   }
 
   question_ids = db.questions.all_with_key(it => it.car, car.id).keys()
   Offer {
-    answer: answers.shown(db, filed),
-    is_flagged: overlaps.has_flag(db, filed, shelf),
-    was_reported: question_ids.any(id => feedback.is_reported(db, user, id, filed, car.car.stamps)),
-    record: reviews.track_record(db, user, filed.id),
+    answer: answers.shown(db, saved),
+    is_flagged: overlaps.has_flag(db, saved, shelf),
+    was_reported: question_ids.any(id => feedback.is_reported(db, user, id, saved, car.car.stamps)),
+    record: reviews.track_record(db, user, saved.id),
   }
 }
 

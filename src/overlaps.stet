@@ -6,7 +6,7 @@ import ../share/matching
 import ../share/serials { Range, Stamps }
 import ../share/topics { Topic }
 import ./access
-import ./answers { Filed, ShownAnswer, Signature, Version }
+import ./answers { SavedAnswer, ShownAnswer, Signature, Version }
 import ./roles { Role }
 import ./state { Agreement, Signed, State }
 
@@ -48,7 +48,7 @@ pub spec fn needs_flag(db: State, one_id: Str, other_id: Str) -> Bool {
     and not is_agreed
 }
 
-fn overlap(one: Filed, other: Filed) -> Bool {
+fn overlap(one: SavedAnswer, other: SavedAnswer) -> Bool {
   (a, b) = (one.answer, other.answer)
   matching.overlap(a.advice.scope, a.part_id, b.advice.scope, b.part_id)
     and a.advice.topic == b.advice.topic
@@ -56,8 +56,8 @@ fn overlap(one: Filed, other: Filed) -> Bool {
     and one.id != other.id
 }
 
-// An agreement is filed under the lower id first, and is about the revisions that were read.
-fn agreement_key(one: Filed, other: Filed) -> ((Text, Text), (Int, Int)) {
+// An agreement is saved under the lower id first, and is about the revisions that were read.
+fn agreement_key(one: SavedAnswer, other: SavedAnswer) -> ((Text, Text), (Int, Int)) {
   if one.id < other.id {
     ((one.id, other.id), (one.answer.revision, other.answer.revision))
   } else {
@@ -65,13 +65,13 @@ fn agreement_key(one: Filed, other: Filed) -> ((Text, Text), (Int, Int)) {
   }
 }
 
-fn settled_by(db: State, one: Filed, other: Filed) -> Signed? {
+fn settled_by(db: State, one: SavedAnswer, other: SavedAnswer) -> Signed? {
   (ids, revisions) = agreement_key(one, other)
   agreement = try db.agreements.get(ids)
   if agreement.revisions == revisions { agreement.signed } else { none }
 }
 
-fn is_flagged(db: State, one: Filed, other: Filed) -> Bool {
+fn is_flagged(db: State, one: SavedAnswer, other: SavedAnswer) -> Bool {
   claim if one.is_in(db) and other.is_in(db) { result == needs_flag(db, one.id, other.id) }
 
   overlap(one, other) and settled_by(db, one, other) is none
@@ -79,7 +79,12 @@ fn is_flagged(db: State, one: Filed, other: Filed) -> Bool {
 
 // If one car could be sent both answers about one part, they're flagged, unless an expert has read
 // them both as they are now. If either has no part, that goes for two about one assembly.
-pub proof fn no_contradiction_goes_unflagged(db: State, one: Filed, other: Filed, car: Stamps) {
+pub proof fn no_contradiction_goes_unflagged(
+  db: State,
+  one: SavedAnswer,
+  other: SavedAnswer,
+  car: Stamps,
+) {
   require one.id < other.id and not one.answer.is_withdrawn and not other.answer.is_withdrawn
 
   spec (a, b) = (one.answer.advice, other.answer.advice)
@@ -99,15 +104,15 @@ pub proof fn no_contradiction_goes_unflagged(db: State, one: Filed, other: Filed
 }
 
 // `shelf` has the answer's topic. A list of answers reads that once, and not for each of them.
-pub fn has_flag(db: State, filed: Filed, shelf: [Filed]) -> Bool {
-  claim if filed.is_in(db) and answers.is_shelf(db, filed.answer.advice.topic, shelf) {
-    result == any other_id: Text { needs_flag(db, filed.id, other_id) }
+pub fn has_flag(db: State, saved: SavedAnswer, shelf: [SavedAnswer]) -> Bool {
+  claim if saved.is_in(db) and answers.is_shelf(db, saved.answer.advice.topic, shelf) {
+    result == any other_id: Text { needs_flag(db, saved.id, other_id) }
   }
 
-  shelf.any(other => is_flagged(db, filed, other))
+  shelf.any(other => is_flagged(db, saved, other))
 }
 
-fn shown(db: State, one: Filed, other: Filed) -> Overlap? {
+fn shown(db: State, one: SavedAnswer, other: SavedAnswer) -> Overlap? {
   if not overlap(one, other) { return none }
   Overlap {
     one: answers.shown(db, one),
@@ -125,8 +130,8 @@ export query of_answer(_user: User, db: State, id: Text) -> List<Overlap> {
     }
   }
 
-  filed = answers.find(db, id)
-  answers.on_shelf(db, filed.answer.advice.topic).filter_map(other => shown(db, filed, other))
+  saved = answers.find(db, id)
+  answers.on_shelf(db, saved.answer.advice.topic).filter_map(other => shown(db, saved, other))
 }
 
 export query flagged(user: User, db: State) -> Flagged {
@@ -150,8 +155,8 @@ export query flagged(user: User, db: State) -> Flagged {
   found
 }
 
-fn Flagged.add_shelf(edit self, db: State, shelf: [Filed]) {
-  proved require @is_sound(db) and every filed in shelf { filed.is_in(db) }
+fn Flagged.add_shelf(edit self, db: State, shelf: [SavedAnswer]) {
+  proved require @is_sound(db) and every saved in shelf { saved.is_in(db) }
   claim @is_sound(db) and @keeps(old self) and @covers_all(db, shelf)
 
   for i, one in shelf {
@@ -169,7 +174,7 @@ fn Flagged.add_shelf(edit self, db: State, shelf: [Filed]) {
   }
 }
 
-fn Flagged.add_pair(edit self, db: State, one: Filed, other: Filed) {
+fn Flagged.add_pair(edit self, db: State, one: SavedAnswer, other: SavedAnswer) {
   proved require @is_sound(db) and one.is_in(db) and other.is_in(db)
   claim @is_sound(db) and @keeps(old self) and @covers_pair(db, one, other)
 
@@ -192,11 +197,11 @@ spec fn Flagged.covers(self, one_id: Str, other_id: Str) -> Bool {
   }
 }
 
-spec fn Flagged.covers_pair(self, db: State, one: Filed, other: Filed) -> Bool {
+spec fn Flagged.covers_pair(self, db: State, one: SavedAnswer, other: SavedAnswer) -> Bool {
   not needs_flag(db, one.id, other.id) or @covers(one.id, other.id)
 }
 
-spec fn Flagged.covers_all(self, db: State, shelf: [Filed]) -> Bool {
+spec fn Flagged.covers_all(self, db: State, shelf: [SavedAnswer]) -> Bool {
   every one in shelf {
     every other in shelf { @covers_pair(db, one, other) }
   }

@@ -4,7 +4,7 @@ import fields
 import unicode
 import extra/text_order
 import server/backend { Tx, User }
-import ../share/filters
+import ../share/no_part
 import ../share/topics { Topic }
 import ./access
 import ./state { Advice, Answer, Part, PartName, State }
@@ -84,9 +84,9 @@ export mutation remove(user: User, edit db: State, seen: Seen<ListedPart>) {
 
 // If a part were listed twice, the answers under one would never be flagged against the other's.
 fn check_name_is_free(db: State, id: Str, topic: Topic, name: Str) {
-  if unicode.name_key(name) == unicode.name_key(filters.no_part_label) {
+  if unicode.name_key(name) == unicode.name_key(no_part.label) {
     fail calls.invalid(
-      "“{filters.no_part_label}” is the heading for answers that have none. Choose another name.",
+      "“{no_part.label}” is the heading for answers that have none. Choose another name.",
       field: "name",
     )
   }

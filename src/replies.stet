@@ -4,7 +4,7 @@ import server/backend { Tx, User }
 import ../share/matching
 import ../share/serials { Stamps }
 import ./access { OpenQuestion }
-import ./answers { Filed, Version, Writing }
+import ./answers { SavedAnswer, Version, Writing }
 import ./discretion
 import ./notices
 import ./offers { sent_ids, stamps_for }
@@ -22,7 +22,7 @@ export mutation send(user: User, edit db: State, edit tx: Tx, id: Text, seen: Se
       and before.saved_question(id) is some(question)
       and question.status is not :closed
       and before.answers.row(version.id) is some(answer)
-      and version == Filed { id: version.id, answer }.version()
+      and version == SavedAnswer { id: version.id, answer }.version()
       and before.has_advice(version.id, answer.advice.topic, question.car_id)
       and not before.was_sent(id, version.id))
 
@@ -69,14 +69,14 @@ export mutation write_unsent(user: User, edit db: State, edit tx: Tx, id: Text, 
 }
 
 // The car may have had a swap since the expert's screen was drawn, so the fit is tested again here.
-fn deliver(edit db: State, edit tx: Tx, user: User, found: OpenQuestion, filed: Filed) {
+fn deliver(edit db: State, edit tx: Tx, user: User, found: OpenQuestion, saved: SavedAnswer) {
   questions.check_open(found)
-  check_fit(filed.answer, stamps_for(db, user, found))
-  if sent_ids(db, user, found.id).has(filed.id) {
+  check_fit(saved.answer, stamps_for(db, user, found))
+  if sent_ids(db, user, found.id).has(saved.id) {
     fail calls.invalid("That answer has already been sent.")
   }
 
-  sent = Sent { answer_id: filed.id, revision: filed.answer.revision }
+  sent = Sent { answer_id: saved.id, revision: saved.answer.revision }
   questions.record(edit db, edit tx, found, :answer(sent), :replied)
   notices.tell_of_reply(edit tx, found.id)
 }

@@ -64,7 +64,7 @@ pub State is saved_state.Stored {
       parts.all_new_values(
         before.parts,
         it => it.name,
-        name => unicode.name_key(name) != unicode.name_key(filters.no_part_label),
+        name => unicode.name_key(name) != unicode.name_key(no_part.label),
       ),
     )
     proved require kept_part_names

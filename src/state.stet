@@ -7,7 +7,7 @@ import server/members
 import server/private_rows { Private }
 import server/saved_state { Tx }
 import server/store
-import ../share/filters
+import ../share/no_part
 import ../share/matching { Scope }
 import ../share/serials { Assembly, Stamp, Stamps }
 import ../share/topics { Topic }

@@ -3,7 +3,7 @@ import server/backend { User }
 import server/private_rows { Private }
 import ../share/serials { Stamps }
 import ./access { OpenQuestion }
-import ./answers { Filed }
+import ./answers { SavedAnswer }
 import ./feedback
 import ./offers
 import ./state { Question, State }
@@ -16,7 +16,7 @@ pub fn has_answer_to_try(db: State, user: User, question_id: Str, stamps: Stamps
 
 // For an answer that has just been saved over `was`. This posts nothing, since the thread already
 // shows what became of the answer, and a post would use up the asker's allowance.
-pub fn send_back(edit db: State, user: User, now: Moment, was: Filed) {
+pub fn send_back(edit db: State, user: User, now: Moment, was: SavedAnswer) {
   for (id, _) in db.posts.all_with_key(it => it.answer, was.id).keys() {
     invariant state.only_sent_back(old db, db)
 
@@ -28,7 +28,7 @@ pub fn send_back(edit db: State, user: User, now: Moment, was: Filed) {
   }
 }
 
-fn lost_last_answer(db: State, user: User, found: OpenQuestion, was: Filed) -> Bool {
+fn lost_last_answer(db: State, user: User, found: OpenQuestion, was: SavedAnswer) -> Bool {
   stamps = offers.stamps_for(db, user, found)
   feedback.refusal(db, user, found.id, was, stamps) is none
     and not has_answer_to_try(db, user, found.id, stamps)

@@ -6,7 +6,7 @@ import ../share/serials { Assembly, Stamps }
 import ../share/topics { Topic }
 import ./access { OpenQuestion }
 import ./account
-import ./answers { Filed, ShownAnswer, Signature }
+import ./answers { SavedAnswer, ShownAnswer, Signature }
 import ./cars { ShownCar }
 import ./feedback
 import ./questions { Progress }
@@ -154,18 +154,24 @@ fn sent_answer(
   stamps: Stamps,
   sent: Sent,
 ) -> SentAnswer {
-  filed = answers.find(db, sent.answer_id)
+  saved = answers.find(db, sent.answer_id)
   SentAnswer {
-    answer: answers.shown(db, filed),
-    fit: matching.fit(filed.answer.advice.scope, stamps),
-    is_revised: filed.answer.revision != sent.revision,
-    outcome: outcome(db, user, found, filed, stamps),
+    answer: answers.shown(db, saved),
+    fit: matching.fit(saved.answer.advice.scope, stamps),
+    is_revised: saved.answer.revision != sent.revision,
+    outcome: outcome(db, user, found, saved, stamps),
     may_judge: found.asker_id == user.id
-      and feedback.refusal(db, user, found.id, filed, stamps) is none,
+      and feedback.refusal(db, user, found.id, saved, stamps) is none,
   }
 }
 
-fn outcome(db: State, user: User, found: OpenQuestion, filed: Filed, stamps: Stamps) -> Outcome {
-  if found.question.solved_by == filed.id { return :solved }
-  if feedback.is_reported(db, user, found.id, filed, stamps) { :misfit } else { :undecided }
+fn outcome(
+  db: State,
+  user: User,
+  found: OpenQuestion,
+  saved: SavedAnswer,
+  stamps: Stamps,
+) -> Outcome {
+  if found.question.solved_by == saved.id { return :solved }
+  if feedback.is_reported(db, user, found.id, saved, stamps) { :misfit } else { :undecided }
 }

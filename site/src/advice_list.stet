@@ -2,7 +2,7 @@
 import ../../share/serials { Assembly }
 import ../../src/advice { Verdict }
 import ../../src/offers { Offer, Offers }
-import ./answer_parts { Byline, HoldsFor }
+import ./answer_pieces { Byline, HoldsFor }
 import ./offer_headings { UnderHeadings }
 import ./wording
 

@@ -8,7 +8,7 @@ import ../../src/fitting_cars
 import ../../src/overlaps { Overlap }
 import ../../src/reviews
 import ./advice_list { Verdicts }
-import ./answer_parts { Byline, HoldsFor, PartBadge, RecordBadges }
+import ./answer_pieces { Byline, HoldsFor, PartBadge, RecordBadges }
 import ./fitting_car_list { FittingCarList }
 import ./layout { Shell }
 import ./range_chart { RangeChart }

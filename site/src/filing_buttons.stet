@@ -5,7 +5,7 @@ import calls { Seen }
 import extra/data_table/selection { Selection }
 import widgets/dialog { Dialog }
 import widgets/toasts
-import ../../share/filters
+import ../../share/no_part
 import ../../src/filing { Tick }
 import ../../src/library { LibraryRow }
 import ../../src/parts { ListedPart }
@@ -79,7 +79,7 @@ view FilingDialog(all_parts: List<ListedPart>, edit ticks: Selection<LibraryRow>
       on.submit={
         await Server.filing.file(
           @seen,
-          if @choice == filters.no_part { none } else { some(@choice) },
+          if @choice == no_part.choice { none } else { some(@choice) },
         )
         toasts.show("Filed {@rows.size.with_noun("answer", "answers")}.")
         @ticks = selection.empty()
@@ -92,7 +92,7 @@ view FilingDialog(all_parts: List<ListedPart>, edit ticks: Selection<LibraryRow>
           <li>
             <div>
               {row.title}
-              <small>"{row.topic.label}: {row.part?.name else filters.no_part_label}"</small>
+              <small>"{row.topic.label}: {row.part?.name else no_part.label}"</small>
             </div>
             <button
               type="button"

@@ -2,12 +2,12 @@
 import locale
 import extra/data_table { FilterOption, Query }
 import extra/data_table/selection
-import ../../share/filters
+import ../../share/no_part
 import ../../src/account
 import ../../src/library { LibraryRow }
 import ../../src/parts
 import ../../src/series
-import ./answer_parts { HoldsFor }
+import ./answer_pieces { HoldsFor }
 import ./filing_buttons { FilingButtons, TickBox }
 import ./layout { Shell }
 import ./wording
@@ -102,7 +102,7 @@ view LibraryCell(row: LibraryRow, field: Text) {
     "part" => if row.part is some(listed) {
       "{listed.name}"
     } else {
-      <span class="muted">{filters.no_part_label}</span>
+      <span class="muted">{no_part.label}</span>
     }
     "holds_for" => <HoldsFor series={row.series} range={row.range}/>
     else => "{locale.moment_date(row.updated)}"

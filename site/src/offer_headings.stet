@@ -1,5 +1,5 @@
 // The answers that fit a car, under headings by topic and then by part.
-import ../../share/filters
+import ../../share/no_part
 import ../../share/topics { Topic }
 import ../../src/offers { Offer }
 
@@ -22,8 +22,7 @@ fn by_part(fitting: [Offer], topic: Topic) -> List<Group> {
   var groups = Map<Text, Group>()
   for offer in fitting {
     if offer.answer.writing.topic != topic { continue }
-    (part_id, name) =
-      (offer.answer.part?.id else "", offer.answer.part?.name else filters.no_part_label)
+    (part_id, name) = (offer.answer.part?.id else "", offer.answer.part?.name else no_part.label)
     groups.get_or_insert(part_id, Group { part_id, name, offers: [] }).offers.push(offer)
   }
 

@@ -2,7 +2,7 @@
 import calls
 import widgets/relative_time { RelativeTime }
 import ../../src/reviews { ShownReportCard }
-import ./answer_parts { HoldsFor, PartBadge }
+import ./answer_pieces { HoldsFor, PartBadge }
 import ./wording
 
 pub view ReportCard(card: ShownReportCard) {

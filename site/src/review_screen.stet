@@ -4,7 +4,7 @@ import extra/data_table/pagination { Pagination }
 import ../../src/answers { ShownAnswer }
 import ../../src/overlaps { Overlap, Pair }
 import ../../src/reviews
-import ./answer_parts { Byline, HoldsFor, PartBadge }
+import ./answer_pieces { Byline, HoldsFor, PartBadge }
 import ./layout { Shell }
 import ./report_card { ReportCard }
 import ./wording

@@ -4,7 +4,7 @@ import widgets/dialog { Dialog }
 import ../../src/answers { Version }
 import ../../src/feedback
 import ../../src/threads { SentAnswer, Thread }
-import ./answer_parts { Byline, HoldsFor, PartBadge }
+import ./answer_pieces { Byline, HoldsFor, PartBadge }
 import ./layout { FormButtons }
 
 pub view SentCard(thread: Thread, sent: SentAnswer) {

@@ -3,7 +3,7 @@ import calls
 import ../../src/offers { Offer }
 import ../../src/replies
 import ../../src/threads { Summary }
-import ./answer_parts { Byline, HoldsFor, RecordBadges }
+import ./answer_pieces { Byline, HoldsFor, RecordBadges }
 import ./offer_headings { UnderHeadings }
 
 pub view Suggestions(question: Summary) {

@@ -1,6 +1,6 @@
 // How cars, numbers and topics are written on the page.
 import extra/data_table { FilterOption }
-import ../../share/filters
+import ../../share/no_part
 import ../../share/serials { Range, with_prefix }
 import ../../share/topics { Topic }
 import ../../src/answers { ShownAnswer }
@@ -57,5 +57,5 @@ pub fn topic_options() -> List<FilterOption> {
 
 pub fn part_options(all_parts: [ListedPart]) -> List<FilterOption> {
   all_parts.map(it => FilterOption { value: it.id, label: part_in_full(it) })
-    + [FilterOption { value: filters.no_part, label: filters.no_part_label }]
+    + [FilterOption { value: no_part.choice, label: no_part.label }]
 }

@@ -1,6 +1,6 @@
 // The fields of an answer, for a new one or a revision.
 import editing { Draft }
-import ../../share/filters
+import ../../share/no_part
 import ../../share/serials { Assembly }
 import ../../share/topics { Topic }
 import ../../src/answers { Writing }
@@ -32,7 +32,7 @@ pub view SubjectFields(all_parts: List<ListedPart>, edit writing: Draft<Writing>
       <label>
         "Part"
         <select class="part-choice" value={edit @writing.part_id}>
-          <option value="">{filters.no_part_label}</option>
+          <option value="">{no_part.label}</option>
           for choice in @offered { <option value={choice.id}>{choice.name}</option> }
 
           // Another expert's change can leave the form with a part that the server will refuse.
