@@ -51,7 +51,8 @@ const for_admins = "/_calls/people/*"
 
 const for_experts = """
   /_calls/series/* /_calls/answers/* /_calls/overlaps/* /_calls/offers/* /_calls/reviews/*
-  /_calls/parts/* /_calls/filing/* /_calls/replies/* /_calls/desk/queue /_calls/questions/refile
+  /_calls/parts/* /_calls/filing/* /_calls/replies/* /_calls/desk/queue
+  /_calls/questions/move /_calls/questions/refile
   except /_calls/series/list /_calls/answers/one /_calls/overlaps/of_answer /_calls/reviews/record_of
   /_calls/parts/list
   """

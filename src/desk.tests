@@ -129,7 +129,7 @@ test "an expert moves a question to another topic, and is offered that topic's a
     expect tab.texts(css(".suggestions h5")) == ["Jets"] and club.status_of(id) is :waiting
     expect tab.texts(css(".deed")) == ["ann asked", "eve moved the question to Fuel system"]
 
-    moving = Server.questions.refile(id, Edit.of(:fuel, :brakes))
+    moving = Server.questions.move(id, Edit.of(:fuel, :brakes))
     expect club.ann.send(moving) fails e and e.kind is :forbidden
     club.close(id)
     expect club.eve.send(moving) fails e and e.message.contains("has been closed")

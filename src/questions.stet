@@ -31,7 +31,7 @@ export mutation say(user: User, edit db: State, edit tx: Tx, id: Text, text: Bod
 }
 
 // A misfire may turn out to be about fuel, and the topic decides which answers are offered.
-export mutation refile(
+export mutation move(
   user: User,
   edit db: State,
   edit tx: Tx,
@@ -43,8 +43,19 @@ export mutation refile(
   topic = change.over(found.question.topic)
   if topic == found.question.topic { return topic }
   found.question.topic = topic
-  record(edit db, edit tx, found, :refiled(topic), found.question.status)
+  record(edit db, edit tx, found, :moved(topic), found.question.status)
   topic
+}
+
+// A page from an earlier release may still be open, and calls `move` by this name.
+export mutation refile(
+  user: User,
+  edit db: State,
+  edit tx: Tx,
+  id: Text,
+  change: Edit<Topic>,
+) -> Topic {
+  move(user, edit db, edit tx, id, change)
 }
 
 // The asker mustn't close a question over a reply that they haven't seen.

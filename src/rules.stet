@@ -332,7 +332,7 @@ fn posts_come_from_their_side(before: State, after: State, user_id: Str) -> Bool
     post = now else return true
     match contents(post).event {
       :message(_) => true
-      :answer(_) | :refiled(_) => post.owner != user_id
+      :answer(_) | :moved(_) => post.owner != user_id
       :misfit(_) | :renumbered(_) | :closed | :reopened => post.owner == user_id
     }
   })

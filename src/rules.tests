@@ -290,11 +290,11 @@ test "only the asker posts that a question was closed or reopened, or about a mi
   expect broken_by_post("eve", "2", post_by("eve", event)).contains("theirs to say")
 }
 
-test "only another expert answers or refiles a question, even if its asker is an expert" {
-  event = each(Event.answer(Sent { answer_id: "gap", revision: 1 }), :refiled(:fuel))
+test "only another expert answers or moves a question, even if its asker is an expert" {
+  event = each(Event.answer(Sent { answer_id: "gap", revision: 1 }), :moved(:fuel))
   expect broken_by_post("eve", "2", post_by("eve", event)) == ""
-  refiling = post_by("ann", :refiled(:fuel))
-  expect broken_by_post("ann", "2", refiling).contains("theirs to say")
+  moving = post_by("ann", :moved(:fuel))
+  expect broken_by_post("ann", "2", moving).contains("theirs to say")
 
   var eves = sample_state()
   eves.questions.put("misfire", question_by("eve"))

@@ -147,9 +147,11 @@ pub type Event =
   | answer(Sent)
   | misfit(Misfit)
   | renumbered(Assembly)
-  | refiled(Topic)
+  | moved(Topic)
   | closed
   | reopened
+
+pub Event is store.Row { moved as "refiled" }
 
 // One thing that happened to a question after it was asked.
 pub data Post { signed: Signed, event: Event }

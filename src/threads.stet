@@ -1,5 +1,6 @@
 // What the asker and the experts read of a question.
 import fields
+import json { Json }
 import server/backend { User }
 import ../share/matching { Fit }
 import ../share/serials { Assembly, Stamps }
@@ -44,9 +45,12 @@ pub type Content =
   | answer(SentAnswer)
   | misfit(title: Text, reason: Text)
   | renumbered(Assembly)
-  | refiled(Topic)
+  | moved(Topic)
   | closed
   | reopened
+
+// A page from an earlier release may still be open, and reads a move by this name.
+pub Content is Json { moved as "refiled" }
 
 pub data Entry { key id: Text, signed: Signature, is_askers: Bool, content: Content }
 
@@ -141,7 +145,7 @@ fn content(db: State, user: User, found: OpenQuestion, stamps: Stamps, event: Ev
     :misfit(misfit) =>
       :misfit(answers.find(db, misfit.answer_id).answer.advice.title, misfit.reason)
     :renumbered(assembly) => :renumbered(assembly)
-    :refiled(topic) => :refiled(topic)
+    :moved(topic) => :moved(topic)
     :closed => :closed
     :reopened => :reopened
   }

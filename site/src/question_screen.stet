@@ -39,7 +39,7 @@ view QuestionScreen(id: Text) at "/questions/{id}" in Shell {
         if @thread.car.is_mine { "Update these numbers" } else { "See this car's notes and swaps" }
       </a>
       if not @thread.car.is_mine and @summary.status is not :closed {
-        <RefileForm question={@summary}/>
+        <MoveForm question={@summary}/>
       }
     </aside>
   </div>
@@ -56,14 +56,14 @@ view CloseButton(thread: Thread) {
   }
 }
 
-view RefileForm(question: Summary) {
+view MoveForm(question: Summary) {
   var draft = Draft.of(question.topic)
 
   <form
     class="card"
     edits={edit @draft}
     key={question.id}
-    on.submit={await Server.questions.refile(question.id, form)}
+    on.submit={await Server.questions.move(question.id, form)}
   >
     <TopicField topic={edit @draft}/>
     <button disabled={@draft.value() == question.topic}>"Move it to this topic"</button>

@@ -32,7 +32,7 @@ view EntryRow(thread: Thread, entry: Entry) {
       signed={entry.signed}
       verb="changed the {assembly.name}'s number"
     />
-    :refiled(topic) => <Post signed={entry.signed} verb="moved the question to {topic.label}"/>
+    :moved(topic) => <Post signed={entry.signed} verb="moved the question to {topic.label}"/>
     :closed => <Post signed={entry.signed} verb="closed the question"/>
     :reopened => <Post signed={entry.signed} verb="reopened the question"/>
   }
