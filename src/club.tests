@@ -62,7 +62,42 @@ pub fn new_tourer(ids: SeriesIds, engine_number: Number?) -> NewCar {
 
 pub fn stamp(series_id: Str, number: Number?) -> Stamp { Stamp { series_id, number } }
 
-pub fn Club.seen_tourer(self) -> Seen<ShownCar> { Seen.of(@ann.send(Server.cars.one(@tourer))) }
+// The numbers of a car like Ann's tourer, with another engine.
+pub fn Club.with_engine(self, engine: Stamp) -> Stamps {
+  Stamps { ..new_tourer(@series, none).stamps, engine }
+}
+
+// Returns the car's id.
+pub fn add_car(
+  owner: TestClient,
+  stamps: Stamps,
+  model: Str = "Kestrel Tourer",
+  is_listed: Bool = true,
+) -> Text {
+  description = Description { model, year: 1934, is_listed }
+  owner.send(Server.cars.add(NewCar { description, stamps }))
+}
+
+pub fn seen_car(owner: TestClient, id: Str) -> Seen<ShownCar> {
+  Seen.of(owner.send(Server.cars.one(id)))
+}
+
+pub fn Club.seen_tourer(self) -> Seen<ShownCar> { seen_car(@ann, @tourer) }
+
+pub fn set_listed(owner: TestClient, id: Str, is_listed: Bool) {
+  was = seen_car(owner, id).value.description
+  _ = owner.send(Server.cars.describe(id, Edit.of(was, Description { ..was, is_listed })))
+}
+
+// An owner's call to correct a number, from a screen that's drawn now.
+pub fn correcting(owner: TestClient, id: Str, assembly: Assembly, now: Stamp) -> ExportCall<Stamp> {
+  was = seen_car(owner, id).value.markings[Int(assembly)].stamp
+  Server.cars.correct(id, assembly, Edit.of(was, now))
+}
+
+pub fn Club.correct(self, assembly: Assembly, now: Stamp) {
+  _ = @ann.send(correcting(@ann, @tourer, assembly, now))
+}
 
 pub fn Club.swap(self, assembly: Assembly, fitted: Stamp) {
   @ann.send(Server.swaps.record(@seen_tourer(), assembly, NewSwap { fitted }))
@@ -158,7 +193,7 @@ pub fn Club.ask(self, title: Str, topic: Topic = :ignition) -> Text {
 
 // Has someone else add a car with engine KE 12600 and ask about it, and returns the question's id.
 pub fn Club.ask_as(self, member: TestClient, title: Str) -> Text {
-  car_id = member.send(Server.cars.add(new_tourer(@series, 12600)))
+  car_id = add_car(member, @with_engine(stamp(@series.ke, 12600)), is_listed: false)
   member.send(Server.questions.ask(NewQuestion {
     car_id,
     topic: :ignition,

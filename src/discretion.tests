@@ -87,7 +87,7 @@ test "a range of just the asker's number is refused even if their series is unkn
     with scenarios {
   play(() => {
     club = new_club()
-    renumber(club, :engine, Stamp { number: 23456 })
+    club.correct(:engine, Stamp { number: 23456 })
     id = club.ask("Misfire")
     expect add_unsent(club, id, club.series.ke, 23456, 23456) fails e
       and e.message.contains("just this car's number")
@@ -136,7 +136,7 @@ test "a revision can't quote a number because the answer had its digits in anoth
     with scenarios {
   play(() => {
     club = new_club()
-    renumber(club, :chassis, stamp(club.series.kc, 3000))
+    club.correct(:chassis, stamp(club.series.kc, 3000))
     a = club.write("A", club.series.ke, 10000, 15999)
     club.revise(a, it => it.body = "Check at 3000 rpm.")
     _ = mail_after(() => club.send(club.ask("Misfire"), a))
@@ -192,8 +192,8 @@ test "whichever way an expert saves an answer for a car, it's refused just if it
   set_time_limit(2m)
   play(() => {
     club = new_club()
-    renumber(club, :chassis, Stamp {})
-    renumber(club, :engine, stamp(club.series.ke, number))
+    club.correct(:chassis, Stamp {})
+    club.correct(:engine, stamp(club.series.ke, number))
     (id, coil) = (club.ask("Misfire"), club.write("Coil", club.series.ke, 0, none))
     club.send(id, coil)
     match place {
@@ -201,7 +201,7 @@ test "whichever way an expert saves an answer for a car, it's refused just if it
       :swapped_out => club.swap_engine(stamp(club.series.ke, number + 2))
       :only_in_a_report => {
         club.report(id, coil)
-        renumber(club, :engine, stamp(club.series.ke, number + 2))
+        club.correct(:engine, stamp(club.series.ke, number + 2))
       }
     }
 
@@ -235,11 +235,6 @@ fn id_of(club: Club, series: Series) -> Text {
     :me => club.series.me
     :ba => club.series.ba
   }
-}
-
-fn renumber(club: Club, assembly: Assembly, corrected: Stamp) {
-  was = club.seen_tourer().value.markings[Int(assembly)].stamp
-  _ = club.ann.send(Server.cars.correct(club.tourer, assembly, Edit.of(was, corrected)))
 }
 
 fn quoting(club: Club, number: Int, lead: Lead, grouping: Grouping, is_in_title: Bool) -> Writing {

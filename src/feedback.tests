@@ -1,4 +1,3 @@
-import calls { Edit }
 import test_tabs { css }
 import server/scenarios { becomes_true }
 import ../share/serials { Stamp }
@@ -124,17 +123,14 @@ test "a report goes by the number, however that was changed, and not by its note
     club = new_club()
     (id, coil) = club.ask_and_answer()
     club.report(id, coil)
-    plain = stamp(club.series.ke, 12345)
-    noted = Stamp { ..plain, note: "Faint" }
-    _ = club.ann.send(Server.cars.correct(club.tourer, :engine, Edit.of(plain, noted)))
+    club.correct(:engine, Stamp { ..stamp(club.series.ke, 12345), note: "Faint" })
     expect is_marked(club, id)
     club.swap_engine(stamp(club.series.ke, 12900))
     expect not is_marked(club, id)
     club.ann.send(Server.swaps.undo(club.seen_tourer(), :engine))
     expect is_marked(club, id)
     expect club.solved(id, coil) fails e and e.message.contains("already reported")
-    correction = Edit.of(noted, stamp(club.series.ke, 12346))
-    _ = club.ann.send(Server.cars.correct(club.tourer, :engine, correction))
+    club.correct(:engine, stamp(club.series.ke, 12346))
     expect not is_marked(club, id) and club.status_of(id) is :waiting
   })
 }

@@ -1,15 +1,14 @@
-import calls { Edit, Seen }
+import calls { Edit }
 import test_tabs { BrowserTab, css }
 import server/scenarios { TestClient, checkpoint, wait }
 import ../share/serials { Number, Stamp }
 import ./account { joined, signed_in }
 import ./cars
-import ./club { Club, new_club, new_tourer, stamp }
+import ./club { Club, add_car, correcting, new_club, seen_car, set_listed, stamp }
 import ./main { play }
+import ./people { invited }
 import ./state { Description }
 import ./swaps { NewSwap }
-import ./people
-import ./reset
 
 // Ann's car has engine KE 12345, Bo's KE 14600, Cy's KE 11200 and Di's ME 12500, and all are
 // listed. `a` is an answer for KE 10000–15999.
@@ -18,30 +17,14 @@ type Rally { club: Club, bo: TestClient, cy: TestClient, bos: Text, cys: Text, a
 fn new_rally() -> Rally {
   (club, bo, cy) = (new_club(), joined("bo"), joined("cy"))
   set_listed(club.ann, club.tourer, true)
-  (bos, cys) = (add_car(club, bo, 14600), add_car(club, cy, 11200))
-  _ = add_with_engine(club, joined("di"), stamp(club.series.me, 12500))
+  (bos, cys) = (add_kestrel(club, bo, 14600), add_kestrel(club, cy, 11200))
+  _ = add_car(joined("di"), club.with_engine(stamp(club.series.me, 12500)))
   a = club.write("A", club.series.ke, 10000, 15999)
   Rally { club, bo, cy, bos, cys, a }
 }
 
-fn add_car(club: Club, owner: TestClient, number: Number) -> Text {
-  add_with_engine(club, owner, stamp(club.series.ke, number))
-}
-
-fn add_with_engine(club: Club, owner: TestClient, engine: Stamp) -> Text {
-  var car = new_tourer(club.series, none)
-  car.description.is_listed = true
-  car.stamps.engine = engine
-  owner.send(Server.cars.add(car))
-}
-
-fn set_listed(owner: TestClient, id: Str, is_listed: Bool) {
-  was = owner.send(Server.cars.one(id)).description
-  _ = owner.send(Server.cars.describe(id, Edit.of(was, Description { ..was, is_listed })))
-}
-
-fn seen_car(owner: TestClient, id: Str) -> Seen<cars.ShownCar> {
-  Seen.of(owner.send(Server.cars.one(id)))
+fn add_kestrel(club: Club, owner: TestClient, number: Number) -> Text {
+  add_car(owner, club.with_engine(stamp(club.series.ke, number)))
 }
 
 fn whole_list(reader: TestClient, answer_id: Str) -> FittingCars {
@@ -110,13 +93,13 @@ test "ties go by the owner's name, ignoring case, and then by the car that was a
     with scenarios {
   play(() => {
     Rally { club, bos, cys, a, .. } = new_rally()
-    second = add_car(club, club.ann, 14600)
+    second = add_kestrel(club, club.ann, 14600)
     expect whole_list(club.eve, a).rows.map(it => copy it.id) == [cys, club.tourer, second, bos]
 
     // A capital doesn't put Zed first, and ANN ties with Ann.
-    zed = add_car(club, named("Zed", "zed"), 14600)
-    namesake = add_car(club, named("ANN", "other"), 14600)
-    third = add_car(club, club.ann, 14600)
+    zed = add_kestrel(club, invited("Zed", login: "zed").0, 14600)
+    namesake = add_kestrel(club, invited("ANN", login: "other").0, 14600)
+    third = add_kestrel(club, club.ann, 14600)
     expect whole_list(club.eve, a).rows[2..].map(it => copy it.id)
       == [second, namesake, third, bos, zed]
   })
@@ -128,7 +111,7 @@ test "owners and parts have the same alphabetical order, in which an accent chan
     club = new_club()
     a = club.write("A", club.series.ke, 10000, 15999)
     for (name, login) in [("Fay", "fay"), ("Émile", "emile"), ("di", "di")] {
-      _ = add_car(club, named(name, login), 14600)
+      _ = add_kestrel(club, invited(name, login: login).0, 14600)
     }
 
     for name in ["Plugs", "Éclateur", "distributor"] { _ = club.add_part(name) }
@@ -139,19 +122,11 @@ test "owners and parts have the same alphabetical order, in which an accent chan
   })
 }
 
-fn named(name: Str, login: Str) -> TestClient {
-  since = checkpoint()
-  signed_in("admin").send(Server.people.invite(name, "{login}@example.com", :member))
-  code = account.mailed_code(login, since)
-  scenarios.anonymous().send(Server.reset.set_password(code, "a-password"))
-  signed_in(login)
-}
-
 test "masked numbers in one thousand tie, so their order gives no digit away" with scenarios {
   play(() => {
     Rally { club, bo, cy, a, .. } = new_rally()
     club.revise_range(a, 12000, 12999)
-    _ = (add_car(club, cy, 12001), add_car(club, bo, 12999))
+    _ = (add_kestrel(club, cy, 12001), add_kestrel(club, bo, 12999))
     expect listed_for(club.eve, a) == "cy KE 12001, ann KE 12345, bo KE 12999"
     expect listed_for(club.ann, a) == "bo KE 12•••, cy KE 12•••, ann KE 12345"
     expect listed_for(signed_in("admin"), a) == "ann KE 12•••, bo KE 12•••, cy KE 12•••"
@@ -163,7 +138,7 @@ test "number 0 is listed like any other, and a number in an unknown series is on
   play(() => {
     (club, bo) = (new_club(), joined("bo"))
     set_listed(club.ann, club.tourer, true)
-    _ = (add_car(club, bo, 0), add_with_engine(club, bo, Stamp { number: 12500 }))
+    _ = (add_kestrel(club, bo, 0), add_car(bo, club.with_engine(Stamp { number: 12500 })))
     engines = css("tbody td:nth-child(5)")
     expect club.eve.open_tab("/club").texts(engines) == ["KE 12345", "KE 0", "12500"]
     expect club.ann.open_tab("/club").texts(engines) == ["KE 12345", "KE •••", "12•••"]
@@ -248,7 +223,7 @@ test "it follows a swap, an undo and a correction, and nobody is mailed" with sc
     expect section(ann) == "3: KE 11•••, KE 12345, KE 14•••"
     bo.send(Server.swaps.record(seen_car(bo, bos), :engine, NewSwap { fitted: stamp(ke, none) }))
     expect [section(eve), section(ann)] == without_bo
-    _ = bo.send(Server.cars.correct(bos, :engine, Edit.of(stamp(ke, none), stamp(ke, 10000))))
+    _ = bo.send(correcting(bo, bos, :engine, stamp(ke, 10000)))
     expect section(eve) == "3: KE 10000, KE 11200, KE 12345"
     expect section(ann) == "3: KE 10•••, KE 11•••, KE 12345"
     expect since.outgoing_calls("MAIL").is_empty()
@@ -273,11 +248,11 @@ test "filing leaves the section alone, and a withdrawn answer has none" with sce
 test "it shows the first 20 until the reader asks for the rest" with scenarios, test_tabs {
   play(() => {
     Rally { club, bo, a, .. } = new_rally()
-    for i in 0..17 { _ = add_car(club, bo, 15000 + i) }
+    for i in 0..17 { _ = add_kestrel(club, bo, 15000 + i) }
     tab = club.eve.open_tab("/answers/{a}")
     expect tab.count(links) == 20 and tab.count(css(".fitting-cars button")) == 0
 
-    _ = (add_car(club, bo, 10001), add_car(club, bo, 10000))
+    _ = (add_kestrel(club, bo, 10001), add_kestrel(club, bo, 10000))
     first = section(tab)
     expect first.starts_with("22: KE 10000, KE 10001, KE 11200") and first.ends_with("KE 15014")
     expect tab.count(links) == 20
@@ -286,7 +261,7 @@ test "it shows the first 20 until the reader asks for the rest" with scenarios, 
     expect tab.count(css(".fitting-cars button")) == 0
 
     // A change doesn't fold it up again.
-    _ = add_car(club, bo, 15999)
+    _ = add_kestrel(club, bo, 15999)
     expect section(tab).ends_with("KE 15016, KE 15999")
   })
 }
@@ -297,7 +272,7 @@ test "the count is of the whole list when 1,000 cars fit" with scenarios, test_t
   play(() => {
     Rally { club, a, .. } = new_rally()
     owners = ["fay", "gus", "hal", "ida", "jo"].map(name => joined(name))
-    for i in 0..997 { _ = add_car(club, owners[i % 5], 12000 + i) }
+    for i in 0..997 { _ = add_kestrel(club, owners[i % 5], 12000 + i) }
     tab = club.eve.open_tab("/answers/{a}")
     expect tab.texts(heading) == ["Club cars that this fits (1,000)"] and tab.count(links) == 20
     tab.click("Show the other 980")

@@ -8,8 +8,7 @@ import ../share/serials { Assembly, Range, Stamp }
 import ../share/topics { Topic }
 import ./advice
 import ./answers { Writing }
-import ./cars
-import ./club { Club, new_club, writing }
+import ./club { Club, correcting, new_club, writing }
 import ./desk
 import ./feedback
 import ./filing
@@ -342,11 +341,8 @@ fn Desk.request(self, step: Step) -> Call {
   (club, id, ids) = (@club, @question_id, @answer_ids)
   (ann, eve) = (club.ann, club.eve)
   match step {
-    :correct(plate) => {
-      assembly = plate.series.assembly
-      was = club.seen_tourer().value.markings[Int(assembly)].stamp
-      ann.new_call(Server.cars.correct(club.tourer, assembly, Edit.of(was, stamp_of(club, plate))))
-    }
+    :correct(plate) =>
+      ann.new_call(correcting(ann, club.tourer, plate.series.assembly, stamp_of(club, plate)))
     :swap(plate) => {
       swap = NewSwap { fitted: stamp_of(club, plate) }
       ann.new_call(Server.swaps.record(club.seen_tourer(), plate.series.assembly, swap))

@@ -6,12 +6,13 @@ import ./people
 import ./reset
 import ./roles { Role }
 
-// Returns someone whom the admin has invited, and their account's id.
-pub fn invited(name: Str, role: Role = :member) -> (TestClient, Text) {
-  (admin, since) = (signed_in("admin"), checkpoint())
-  admin.send(Server.people.invite(name, "{name}@example.com", role))
-  anonymous().send(Server.reset.set_password(mailed_code(name, since), "a-password"))
-  (signed_in(name), id_of(admin, name))
+// Returns someone whom the admin has invited, and their account's id. Their address begins with
+// `login`, or else with their name.
+pub fn invited(name: Str, role: Role = :member, login: Str? = none) -> (TestClient, Text) {
+  (admin, since, mailbox) = (signed_in("admin"), checkpoint(), login else name)
+  admin.send(Server.people.invite(name, "{mailbox}@example.com", role))
+  anonymous().send(Server.reset.set_password(mailed_code(mailbox, since), "a-password"))
+  (signed_in(mailbox), id_of(admin, mailbox))
 }
 
 pub fn id_of(admin: TestClient, name: Str) -> Text {

@@ -1,10 +1,9 @@
-import calls { Edit }
 import test_tabs { BrowserTab, css }
 import server/scenarios { TestClient, wait }
 import ../share/serials { Number, Stamps }
 import ./account { joined, signed_in }
-import ./cars { NewCar }
-import ./club { new_club, new_tourer, stamp }
+import ./cars
+import ./club { add_car, correcting, new_club, new_tourer, stamp }
 import ./main { play }
 import ./series { Naming }
 import ./state { Description }
@@ -43,11 +42,6 @@ test "others see a car only once it's listed, and then without its last digits"
   })
 }
 
-fn list_car(owner: TestClient, stamps: Stamps) -> Text {
-  description = Description { model: "Tourer", is_listed: true }
-  owner.send(Server.cars.add(NewCar { description, stamps }))
-}
-
 fn column_of(tab: BrowserTab, assembly: Assembly) -> List<Text> {
   tab.texts(css("tbody td:nth-child({Int(assembly) + 4})"))
 }
@@ -62,14 +56,14 @@ test "a member's own numbers are sorted in among the masked ones" with scenarios
   play(() => {
     (club, bo) = (new_club(), joined("bo"))
     ke = club.series.ke
-    ids = [4321, 11200, 14600, 500, 12900].map(it => list_car(bo, Stamps { engine: stamp(ke, it) }))
-    _ = list_car(bo, Stamps { engine: stamp(club.series.me, 7) })
-    _ = list_car(bo, Stamps {})
-    _ = list_car(club.ann, Stamps { engine: stamp(ke, 2000) })
+    ids = [4321, 11200, 14600, 500, 12900].map(it => add_car(bo, Stamps { engine: stamp(ke, it) }))
+    _ = add_car(bo, Stamps { engine: stamp(club.series.me, 7) })
+    _ = add_car(bo, Stamps {})
+    _ = add_car(club.ann, Stamps { engine: stamp(ke, 2000) })
 
     anns = "KE •••, KE 2000, KE 4•••, KE 11•••, KE 12•••, KE 12345, KE 14•••, ME •••, Unknown"
     expect column_of(sorted_by(club.ann, :engine), :engine).join(", ") == anns
-    _ = bo.send(Server.cars.correct(ids[4], :engine, Edit.of(stamp(ke, 12900), stamp(ke, 12001))))
+    _ = bo.send(correcting(bo, ids[4], :engine, stamp(ke, 12001)))
     expect column_of(sorted_by(club.ann, :engine), :engine).join(", ") == anns
     expect column_of(sorted_by(club.eve, :engine), :engine).join(", ")
       == "KE 500, KE 2000, KE 4321, KE 11200, KE 12001, KE 12345, KE 14600, ME 7, Unknown"
@@ -82,7 +76,7 @@ test "a search finds numbers as they're shown, and not by what they're sorted by
     club = new_club()
     (kc, ke, ba) = (club.series.kc, club.series.ke, club.series.ba)
     stamps = Stamps { chassis: stamp(kc, 7001), engine: stamp(ke, 12900), axle: stamp(ba, 88001) }
-    _ = list_car(joined("bo"), stamps)
+    _ = add_car(joined("bo"), stamps, model: "Tourer")
     tab = club.ann.open_tab("/club")
     for (words, owners) in [
       ("12345", "ann"), ("4321", "ann"), ("KE 12", "ann bo"), ("BA 88", "bo"), ("000", ""),
@@ -149,7 +143,7 @@ test "each column sorts by prefix and then number, either way, with unknown numb
       var stamps = Stamps {}
       series_id = if entry.series is :unknown { none } else { some(copy ids[Int(entry.series)]) }
       stamps.set(assembly, Stamp { series_id, number: entry.digits.number })
-      _ = list_car(if entry.is_own { club.ann } else { bo }, stamps)
+      _ = add_car(if entry.is_own { club.ann } else { bo }, stamps)
     }
 
     known = entries.filter_map(it => it.expected()).sorted().map(it => copy it.1)

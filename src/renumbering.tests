@@ -1,8 +1,6 @@
-import calls { Edit }
 import test_tabs { css }
 import server/scenarios
 import ../share/serials { Stamp }
-import ./cars
 import ./club { new_club, stamp }
 import ./main { play }
 
@@ -14,13 +12,9 @@ test "filling in the number that an expert asked for sends the question back to 
     id = club.ask("Whine", topic: :final_drive)
     club.eve.send(Server.questions.say(id, "What's the axle's number?"))
 
-    unknown = stamp(club.series.ba, none)
-    noted = Stamp { ..unknown, note: "It's under the paint." }
-    _ = club.ann.send(Server.cars.correct(club.tourer, :axle, Edit.of(unknown, noted)))
+    club.correct(:axle, Stamp { series_id: club.series.ba, note: "It's under the paint." })
     expect club.status_of(id) is :replied
-    _ = club.ann.send(
-      Server.cars.correct(club.tourer, :axle, Edit.of(noted, stamp(club.series.ba, 77)))
-    )
+    club.correct(:axle, stamp(club.series.ba, 77))
     expect club.status_of(id) is :waiting
 
     tab = club.eve.open_tab("/questions/{id}")

@@ -1,21 +1,20 @@
 // Each test plays a scene twice, changing only a secret, and fails if any route then sends an
 // outsider something different.
-import calls { Edit, ExportCall, Seen }
+import calls { Seen }
 import json
 import server/scenarios { Reply, TestClient, anonymous }
 import server/two_worlds { Worlds }
 import ../share/serials { Assembly, Stamp, StampNote, Stamps }
 import ./account { joined, signed_in }
 import ./answers { Version }
-import ./cars { NewCar }
-import ./club { Club, new_club, new_tourer, stamp }
+import ./cars
+import ./club { Club, add_car, correcting, new_club, new_tourer, seen_car, set_listed, stamp }
 import ./feedback
 import ./fitting_cars
 import ./main { play }
 import ./people { invited }
 import ./questions { NewQuestion, Progress }
 import ./replies
-import ./state { Description }
 import ./swaps { NewSwap }
 import ./threads
 
@@ -24,14 +23,15 @@ test "only its owner and the experts can tell the last digits of a listed car's 
   set_time_limit(5m)
   two_worlds.run(play, worlds => {
     club = new_club()
-    list_the_tourer(club)
-    (coil, id) = (club.write("Coil", club.series.ke, 12000, 12500), club.ask("Misfire"))
-    outsiders = [member_with_a_car(club), signed_in("admin"), anonymous()]
+    set_listed(club.ann, club.tourer, true)
+    ke = club.series.ke
+    (coil, id) = (club.write("Coil", ke, 12000, 12500), club.ask("Misfire"))
+    outsiders = outsiders_of(club) + [anonymous()]
     _ = worlds.secretly_either(
       owner: club.ann,
       outsiders: outsiders,
-      () => club.ann.post_call(renumbering(club, 12001)),
-      () => club.ann.post_call(renumbering(club, 12999)),
+      () => club.ann.post_call(correcting(club.ann, club.tourer, :engine, stamp(ke, 12001))),
+      () => club.ann.post_call(correcting(club.ann, club.tourer, :engine, stamp(ke, 12999))),
     )
 
     // Whether it fits is a clue too, so they try to have the answer sent, and to report it.
@@ -49,15 +49,15 @@ test "nor do the cars that an answer fits give them away, by their count or thei
   set_time_limit(5m)
   two_worlds.run(play, worlds => {
     club = new_club()
-    list_the_tourer(club)
+    set_listed(club.ann, club.tourer, true)
     ke = club.series.ke
     ids = [club.write("Early", ke, 0, 12500), club.write("Any", ke, 12000, 12999)]
-    outsiders = [member_with_a_car(club), signed_in("admin")]
+    outsiders = outsiders_of(club)
     _ = worlds.secretly_either(
       owner: club.ann,
       outsiders: outsiders,
-      () => club.ann.post_call(renumbering(club, 12000)),
-      () => club.ann.post_call(renumbering(club, 12999)),
+      () => club.ann.post_call(correcting(club.ann, club.tourer, :engine, stamp(ke, 12000))),
+      () => club.ann.post_call(correcting(club.ann, club.tourer, :engine, stamp(ke, 12999))),
     )
 
     for outsider in outsiders {
@@ -73,7 +73,7 @@ test "a member can't find a listed car's numbers or notes, past or present, by t
   set_time_limit(5m)
   two_worlds.run(play, worlds => {
     club = new_club()
-    list_the_tourer(club)
+    set_listed(club.ann, club.tourer, true)
 
     // The list shows the series and thousands of its present numbers, so those have to agree.
     keep_history_from(edit worlds, club, joined("bo"), history(club, 12998, 9998, "Very faint"))
@@ -120,7 +120,7 @@ fn history(club: Club, present: Int, past: Int, note: StampNote) -> History {
 
 fn record_history(owner: TestClient, car_id: Str, recorded: History) -> Reply {
   for assembly in Assembly.all {
-    correct(owner, car_id, assembly, recorded.original.on(assembly))
+    _ = owner.send(correcting(owner, car_id, assembly, recorded.original.on(assembly)))
   }
 
   expect swap(owner, car_id, :engine, recorded.engine).status() == 200
@@ -132,27 +132,21 @@ fn record_history(owner: TestClient, car_id: Str, recorded: History) -> Reply {
 fn try_as_own(outsider: TestClient, club: Club, guess: History) {
   present = Stamps { ..guess.original, engine: guess.engine, axle: guess.axle }
   for stamps in [guess.original, present] {
-    id = outsider.send(Server.cars.add(NewCar { ..new_tourer(club.series, none), stamps }))
+    id = add_car(outsider, stamps, is_listed: false)
     _ = outsider.send(Server.questions.ask(question_about(id)))
   }
 
   id = outsider.send(Server.cars.add(new_tourer(club.series, none)))
   expect record_history(outsider, id, guess).status() == 200
   for assembly in [Assembly.engine, :axle] {
-    outsider.send(Server.swaps.undo(Seen.of(outsider.send(Server.cars.one(id))), assembly))
-    correct(outsider, id, assembly, present.on(assembly))
+    outsider.send(Server.swaps.undo(seen_car(outsider, id), assembly))
+    _ = outsider.send(correcting(outsider, id, assembly, present.on(assembly)))
     expect swap(outsider, id, assembly, guess.original.on(assembly)).status() == 200
   }
 }
 
-fn correct(owner: TestClient, car_id: Str, assembly: Assembly, corrected: Stamp) {
-  was = owner.send(Server.cars.one(car_id)).markings[Int(assembly)].stamp
-  _ = owner.send(Server.cars.correct(car_id, assembly, Edit.of(was, corrected)))
-}
-
 fn swap(owner: TestClient, car_id: Str, assembly: Assembly, fitted: Stamp) -> Reply {
-  seen = Seen.of(owner.send(Server.cars.one(car_id)))
-  owner.post_call(Server.swaps.record(seen, assembly, NewSwap { fitted }))
+  owner.post_call(Server.swaps.record(seen_car(owner, car_id), assembly, NewSwap { fitted }))
 }
 
 fn question_about(car_id: Str) -> NewQuestion {
@@ -164,9 +158,9 @@ test "only the asker and the experts can tell that a question was asked, or that
   set_time_limit(5m)
   two_worlds.run(play, worlds => {
     club = new_club()
-    list_the_tourer(club)
+    set_listed(club.ann, club.tourer, true)
     coil = club.write("Coil", club.series.ke, 12000, 12500)
-    (seen, outsiders) = (club.seen_answer(coil), [member_with_a_car(club), signed_in("admin")])
+    (seen, outsiders) = (club.seen_answer(coil), outsiders_of(club))
     asked = worlds.secretly(owner: club.ann, outsiders: outsiders, () => {
       reply = club.ann.post_call(Server.questions.ask(question_about(club.tourer)))
       id = club.ann.send(Server.threads.mine())[0].id
@@ -193,9 +187,9 @@ test "only the asker and the experts can tell which answer a car was sent, or ho
   set_time_limit(5m)
   two_worlds.run(play, worlds => {
     club = new_club()
-    list_the_tourer(club)
+    set_listed(club.ann, club.tourer, true)
     (coil, id) = (club.write("Coil", club.series.ke, 12340, 12349), club.ask("Misfire"))
-    (seen, outsiders) = (club.seen_answer(coil), [member_with_a_car(club), signed_in("admin")])
+    (seen, outsiders) = (club.seen_answer(coil), outsiders_of(club))
     _ = worlds.secretly(owner: club.ann, outsiders: outsiders, () => {
       club.send(id, coil)
       club.report(id, coil)
@@ -227,24 +221,9 @@ test "only an admin can tell what a member's email address is" with scenarios {
   })
 }
 
-fn list_the_tourer(club: Club) {
-  was = club.seen_tourer().value.description
-  _ = club.ann.send(Server.cars.describe(club.tourer, Edit.of(was, Description {
-    ..was,
-    is_listed: true,
-  })))
-}
-
-fn member_with_a_car(club: Club) -> TestClient {
+// Bo, whose own engine is in the same thousand as Ann's, and the admin.
+fn outsiders_of(club: Club) -> List<TestClient> {
   bo = joined("bo")
-  _ = bo.send(Server.cars.add(new_tourer(club.series, 12001)))
-  bo
-}
-
-fn renumbering(club: Club, number: Int) -> ExportCall<Stamp> {
-  Server.cars.correct(
-    club.tourer,
-    :engine,
-    Edit.of(stamp(club.series.ke, 12345), stamp(club.series.ke, number)),
-  )
+  _ = add_car(bo, club.with_engine(stamp(club.series.ke, 12001)), is_listed: false)
+  [bo, signed_in("admin")]
 }

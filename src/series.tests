@@ -1,12 +1,10 @@
 import test_tabs { css }
 import server/scenarios
 import ./account { joined, signed_in }
-import ./cars
-import ./club { new_club }
+import ./club { new_club, set_listed }
 import ./main { play }
 import ./notices { mail_after }
 import ./people { invited }
-import ./state { Description }
 import ./answers
 
 test "an expert adds and renames a series, and a member can only read them"
@@ -63,9 +61,7 @@ test "an assembly can't have two series of one name, however it's typed" with sc
 test "a new prefix is shown with every number, and revises nothing" with scenarios, test_tabs {
   play(() => {
     (club, bo) = (new_club(), joined("bo"))
-    was = club.seen_tourer().value.description
-    listed = Description { ..was, is_listed: true }
-    _ = club.ann.send(Server.cars.describe(club.tourer, Edit.of(was, listed)))
+    set_listed(club.ann, club.tourer, true)
     (id, a) = (club.ask("Misfire"), club.write("A", club.series.ke, 10000, 15999))
     _ = mail_after(() => club.send(id, a))
     club.report(id, a)
