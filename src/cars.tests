@@ -1,7 +1,7 @@
 import test_tabs { css }
 import server/scenarios { anonymous, becomes_true, kill, start }
 import ./account { joined, signed_in }
-import ./club { new_club, new_tourer, stamp }
+import ./club { fill_in_answer, new_club, new_tourer, stamp }
 import ./main { play }
 import ./people { id_of }
 
@@ -107,10 +107,7 @@ test "leading zeros don't count, in a car's number or in a range" with scenarios
     expert = club.eve.open_tab("/answers")
     expert.click("Write an answer")
     expert.type("Topic", "Ignition")
-    expert.type("Summary", "Points gap")
-    expert.type("Advice", "Set the points to 12 thou.")
-    expert.type("Assembly and series", "Kestrel engine (KE)")
-    expert.type("First number", "0012000")
+    fill_in_answer(expert, first: "0012000")
     expert.type("Last number", "012000")
     expert.click("Add to the library")
     expect expert.texts(css("article .holds-for")) == ["Kestrel engine KE 12000 only"]

@@ -1,5 +1,6 @@
 // The small club that the scenes start from.
 import calls { Edit, ExportCall, Seen }
+import test_tabs { BrowserTab }
 import extra/data_table
 import server/scenarios { TestClient }
 import ../share/serials { Assembly, Number, Range, Stamp, Stamps }
@@ -157,12 +158,28 @@ pub fn Club.revise_range(self, id: Str, first: Number, last: Number?) {
   @revise(id, it => it.range = Range { first, last })
 }
 
-// Has Eve change an answer as the revision form would.
-pub fn Club.revise(self, id: Str, make_edit: fn(edit Writing)) {
-  saved = @eve.send(Server.answers.one(id)).writing
-  var revised = copy saved
-  make_edit(edit revised)
-  _ = @eve.send(Server.answers.revise(id, Edit.of(saved, revised)))
+// Has Eve, or the expert that it's `by`, change an answer as the revision form would.
+pub fn Club.revise(self, id: Str, make_edit: fn(edit Writing), by: TestClient? = none) {
+  expert = by else @eve
+  was = expert.send(Server.answers.one(id)).writing
+  var now = copy was
+  make_edit(edit now)
+  saved = expert.send(Server.answers.revise(id, Edit.of(was, now)))
+  expect saved == now
+}
+
+// Types in the fields that every answer needs, apart from its topic.
+pub fn fill_in_answer(
+  tab: BrowserTab,
+  summary: Str = "Points gap",
+  advice: Str = "Set the points to 12 thou.",
+  series: Str = "Kestrel engine (KE)",
+  first: Str = "1",
+) {
+  tab.type("Summary", summary)
+  tab.type("Advice", advice)
+  tab.type("Assembly and series", series)
+  tab.type("First number", first)
 }
 
 // The answers as an expert would tick them now.

@@ -1,11 +1,11 @@
 import calls { Edit }
-import test_tabs { BrowserTab, css }
+import test_tabs { css }
 import server/members
 import server/rules
 import server/saved_state
 import server/scenarios { becomes_true, kill, run_command, start, wait }
 import ./account { joined, signed_in }
-import ./club { new_club, stamp }
+import ./club { fill_in_answer, new_club, stamp }
 import ./main { play, play_beside }
 import ./people { id_of, invited }
 import ./questions
@@ -90,25 +90,19 @@ test "an answer isn't sent if the engine is swapped while the expert's click is 
   })
 }
 
-fn begin_an_answer(tab: BrowserTab, series: Str, first: Str) {
-  tab.click("Write a new answer")
-  tab.type("Summary", "Float level")
-  tab.type("Advice", "Bend the fork.")
-  tab.type("Assembly and series", series)
-  tab.type("First number", first)
-}
-
 test "a new answer is sent if it fits, and otherwise only goes in the library"
     with scenarios, test_tabs {
   play(() => {
     club = new_club()
     tab = club.eve.open_tab("/questions/{club.ask("Leak", topic: :fuel)}")
-    begin_an_answer(tab, "Kestrel engine (KE)", "12346")
+    tab.click("Write a new answer")
+    fill_in_answer(tab, first: "12346")
     expect tab.has_text(css(".misfit"), "The engine number is outside its range.")
     tab.click("Only add it to the library")
     expect tab.texts(css(".deed")) == ["ann asked"]
 
-    begin_an_answer(tab, "Kestrel chassis (KC)", "4000")
+    tab.click("Write a new answer")
+    fill_in_answer(tab, series: "Kestrel chassis (KC)", first: "4000")
     tab.click("Send the answer")
     expect tab.texts(css(".timeline .holds-for")) == ["Kestrel chassis KC 4000 onward"]
     tab.visit("/answers?filter=topic:fuel")

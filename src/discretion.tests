@@ -1,4 +1,3 @@
-import calls { Edit }
 import server/scenarios
 import ../share/serials { Number, Stamp }
 import ./club { Club, new_club, stamp, writing }
@@ -53,9 +52,7 @@ test "nor can a revision, after the member has reported that it didn't fit" with
     (id, coil) = (club.ask("Misfire"), club.write("Coil", club.series.ke, 12000, 13000))
     club.send(id, coil)
     club.report(id, coil)
-    saved = club.eve.send(Server.answers.one(coil)).writing
-    revised = Writing { ..saved, body: "It didn't suit KE 12345." }
-    expect club.eve.send(Server.answers.revise(coil, Edit.of(saved, revised))) fails e
+    expect club.revise(coil, it => it.body = "It didn't suit KE 12345.") fails e
       and e.message.contains("engine number")
     expect club.revise_range(coil, 12345, 12345) fails e and e.message.contains("A range of just")
   })
@@ -77,9 +74,7 @@ test "an answer that happens to have an asker's number in it can still be revise
     club = new_club()
     rpm = club.write("Timing at 4321 rpm", club.series.ke, 12345, 12345)
     club.send(club.ask("Misfire"), rpm)
-    saved = club.eve.send(Server.answers.one(rpm)).writing
-    revised = Writing { ..saved, body: "Retard it." }
-    expect club.eve.send(Server.answers.revise(rpm, Edit.of(saved, revised))) == revised
+    club.revise(rpm, it => it.body = "Retard it.")
   })
 }
 
@@ -251,10 +246,7 @@ fn save(club: Club, route: Route, question_id: Str, answer_id: Str, text: Writin
   match route {
     :write_and_send => club.eve.send(club.replying(question_id, text))
     :write_unsent => club.eve.send(Server.replies.write_unsent(question_id, text))
-    :revise | :revise_while_withdrawn => {
-      saved = club.eve.send(Server.answers.one(answer_id)).writing
-      _ = club.eve.send(Server.answers.revise(answer_id, Edit.of(saved, text)))
-    }
+    :revise | :revise_while_withdrawn => club.revise(answer_id, it => it = text)
   }
 }
 

@@ -1,6 +1,6 @@
 import test_tabs { css }
 import server/scenarios { wait }
-import ./club { new_club }
+import ./club { fill_in_answer, new_club }
 import ./main { play }
 
 test "an expert writes an answer, is told of a backward range, and revises it"
@@ -10,10 +10,13 @@ test "an expert writes an answer, is told of a backward range, and revises it"
     expect tab.is_visible("No answers have been written yet.")
     tab.click("Write an answer")
     tab.type("Topic", "Brakes")
-    tab.type("Summary", "Rod brakes")
-    tab.type("Advice", "Slacken the rods first.")
-    tab.type("Assembly and series", "Kestrel chassis (KC)")
-    tab.type("First number", "4000")
+    fill_in_answer(
+      tab,
+      summary: "Rod brakes",
+      advice: "Slacken the rods first.",
+      series: "Kestrel chassis (KC)",
+      first: "4000",
+    )
     tab.type("Last number", "3999")
     tab.click("Add to the library")
     expect tab.has_text(css("form"), "The range can't end before it starts.")

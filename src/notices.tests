@@ -6,7 +6,6 @@ import ./main { play }
 import ./people { id_of }
 import ./questions
 import ./threads
-import ./answers
 
 // Returns the text of the one mail that Ann gets after `act`, or "" if she gets none.
 pub fn mail_after(act: fn()) -> Text {
@@ -59,7 +58,7 @@ test "a member hears of an answer that was withdrawn, mended and put back" with 
     _ = mail_after(() => club.withdraw(coil))
     text = mail_after(() => {
       club.revise_range(coil, 1, none)
-      club.eve.send(Server.answers.set_withdrawn(club.seen_answer(coil), false))
+      club.put_back(coil)
     })
 
     expect text.contains("has been put back")
@@ -93,8 +92,8 @@ test "a member is mailed just when the advice in their thread changes" (changes:
       was = advice_in(club, id)
       text = mail_after(() => match change {
         :revise(is_mended) => club.revise_range(coil, if is_mended { 1 } else { 0 }, none)
-        :set_withdrawn(is_withdrawn) =>
-          club.eve.send(Server.answers.set_withdrawn(club.seen_answer(coil), is_withdrawn))
+        :set_withdrawn(true) => club.withdraw(coil)
+        :set_withdrawn(false) => club.put_back(coil)
       })
 
       expect text.is_empty() == (advice_in(club, id) == was)

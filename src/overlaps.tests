@@ -1,10 +1,9 @@
-import calls { Edit }
 import test_tabs { css }
 import server/scenarios { becomes_true }
-import ./answers { Writing }
+import ./answers
 import ./cars
 import ./desk
-import ./club { Club, Shelf, new_club }
+import ./club { Club, Shelf, fill_in_answer, new_club }
 import ./main { play }
 import ./people { invited }
 
@@ -77,14 +76,12 @@ test "putting an answer back doesn't revive an agreement about its old wording" 
     club = new_club()
     (one, other) = (club.write("A", club.series.ke, 1, 9), club.write("B", club.series.ke, 1, 9))
     club.eve.send(Server.overlaps.settle(seen_pair(club, one, other)))
-    saved = club.eve.send(Server.answers.one(one)).writing
-    reworded = Edit.of(saved, Writing { ..saved, body: "Not B." })
-    _ = invited("fay", :expert).0.send(Server.answers.revise(one, reworded))
+    club.revise(one, it => it.body = "Not B.", by: invited("fay", :expert).0)
     revised = club.eve.send(Server.answers.one(one))
 
     club.withdraw(one)
     expect club.eve.send(Server.overlaps.flagged()).count == 0
-    club.eve.send(Server.answers.set_withdrawn(club.seen_answer(one), false))
+    club.put_back(one)
     expect club.eve.send(Server.overlaps.flagged()).count == 1
     expect club.eve.send(Server.answers.one(one)) == revised and revised.revised?.name == "fay"
   })
@@ -206,10 +203,7 @@ test "the form warns of just the answers that its own would overlap" with scenar
 
     tab = club.eve.open_tab("/answers/new")
     tab.type("Topic", "Ignition")
-    tab.type("Summary", "E")
-    tab.type("Advice", "Mount it low.")
-    tab.type("Assembly and series", "Kestrel chassis (KC)")
-    tab.type("First number", "1")
+    fill_in_answer(tab, summary: "E", advice: "Mount it low.", series: "Kestrel chassis (KC)")
     tab.type("Last number", "10")
     expect tab.count(css(".alert")) == 0
     tab.type("Part", "Coil")

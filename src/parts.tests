@@ -4,7 +4,7 @@ import test_tabs { css }
 import server/scenarios { wait }
 import ./account { signed_in }
 import ./answers
-import ./club { Club, new_club }
+import ./club { Club, fill_in_answer, new_club }
 import ./main { play }
 import ./people { invited }
 
@@ -125,10 +125,7 @@ test "a new answer under a part that has been removed is refused, and its text i
     tab = invited("eli", :expert).0.open_tab("/answers/new")
     tab.type("Topic", "Ignition")
     tab.type("Part", "Coil")
-    tab.type("Summary", "Six volts")
-    tab.type("Advice", "Use a ballast.")
-    tab.type("Assembly and series", "Kestrel engine (KE)")
-    tab.type("First number", "1")
+    fill_in_answer(tab, summary: "Six volts", advice: "Use a ballast.")
     club.eve.send(Server.parts.remove(seen_part(club, coil)))
 
     // His screen may or may not have heard of that.
@@ -151,10 +148,7 @@ test "an answer to a question can name a part of its topic, which is shown with 
     tab = club.eve.open_tab("/questions/{id}/answer")
     expect tab.texts(css(".part-choice option")) == ["No part", "Coil", "Plugs"]
     tab.type("Part", "Coil")
-    tab.type("Summary", "Six volts")
-    tab.type("Advice", "Use a ballast.")
-    tab.type("Assembly and series", "Kestrel engine (KE)")
-    tab.type("First number", "1")
+    fill_in_answer(tab, summary: "Six volts", advice: "Use a ballast.")
     tab.click("Send the answer")
 
     member = club.ann.open_tab("/questions/{id}")

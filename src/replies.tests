@@ -4,7 +4,7 @@ import test_tabs { BrowserTab, css }
 import extra/data_table
 import server/scenarios { becomes_true, kill, start, wait }
 import ./account { signed_in }
-import ./club { Club, new_club, stamp, writing }
+import ./club { Club, fill_in_answer, new_club, stamp, writing }
 import ./library
 import ./main { play }
 import ./notices { mail_after }
@@ -139,13 +139,6 @@ test "the library and a question's thread are still there after a restart" with 
 
 const why_stopped = "ann has added to the question since you began, so nothing was sent. Read what they added, and then send again."
 
-fn fill_in(tab: BrowserTab) {
-  tab.type("Summary", "Points gap")
-  tab.type("Advice", "Set the points to 12 thou.")
-  tab.type("Assembly and series", "Kestrel engine (KE)")
-  tab.type("First number", "1")
-}
-
 fn typed_in(tab: BrowserTab) -> List<Text> {
   ["Topic", "Summary", "Advice", "Assembly and series", "First number"].map(it => tab.value(it))
 }
@@ -162,7 +155,7 @@ test "a new answer is stopped once if the asker adds a message while it's being 
     club.ann.send(Server.questions.say(id, "Only when hot"))
     tab = club.eve.open_tab("/questions/{id}/answer")
     expect tab.is_visible("Only when hot")
-    fill_in(tab)
+    fill_in_answer(tab)
     typed = typed_in(tab)
     club.ann.send(Server.questions.say(id, "It now has electronic ignition"))
     expect becomes_true(15s, () => tab.is_visible("It now has electronic ignition"))
@@ -183,7 +176,7 @@ test "it isn't stopped by what the asker added before the screen was opened"
     id = club.ask("Misfire")
     club.ann.send(Server.questions.say(id, "Only when hot"))
     tab = club.eve.open_tab("/questions/{id}/answer")
-    fill_in(tab)
+    fill_in_answer(tab)
     tab.click("Send the answer")
     expect sent_count(club, id) == 1
   })
@@ -194,7 +187,7 @@ test "a double click doesn't count as the next try" with scenarios, test_tabs {
     club = new_club()
     id = club.ask("Misfire")
     tab = club.eve.open_tab("/questions/{id}/answer")
-    fill_in(tab)
+    fill_in_answer(tab)
     club.ann.send(Server.questions.say(id, "Only when hot"))
     wait(each(0s, 30s))
     tab.double_click("Send the answer")
@@ -207,7 +200,7 @@ test "only adding it to the library isn't stopped" with scenarios, test_tabs {
     club = new_club()
     id = club.ask("Misfire")
     tab = club.eve.open_tab("/questions/{id}/answer")
-    fill_in(tab)
+    fill_in_answer(tab)
     tab.type("First number", "20000")
     club.ann.send(Server.questions.say(id, "Only when hot"))
     wait(each(0s, 30s))
@@ -257,7 +250,7 @@ test "sending stops just if the asker has added words since the screen opened or
     club = new_club()
     (id, fay) = (club.ask("Misfire"), invited("fay", :expert).0)
     tab = club.eve.open_tab("/questions/{id}/answer")
-    fill_in(tab)
+    fill_in_answer(tab)
     var said: List<Text> = ["Why?"], is_news = false
     for i, step in steps + [Step.send(false), :send(false)] {
       words: Text = "Words {i}"
@@ -273,7 +266,7 @@ test "sending stops just if the asker has added words since the screen opened or
         :time_passes(is_long) => wait(if is_long { 11m } else { 20s })
         :reload => {
           tab.reload()
-          fill_in(tab)
+          fill_in_answer(tab)
           is_news = false
         }
         :range_is_retyped => for first in ["20000", "1"] { tab.type("First number", first) }
@@ -309,7 +302,7 @@ test "a message that comes while Send is on its way stops it, and one that comes
     club = new_club()
     id = club.ask("Misfire")
     tab = club.eve.open_tab("/questions/{id}/answer")
-    fill_in(tab)
+    fill_in_answer(tab)
 
     // The first try is refused for quoting her number, and its reply is slow.
     tab.type("Advice", "Just for KE 12345.")
@@ -337,7 +330,7 @@ test "a message stops it even if it comes with the change of number that lets it
     club = new_club()
     id = club.ask("Misfire")
     tab = club.eve.open_tab("/questions/{id}/answer")
-    fill_in(tab)
+    fill_in_answer(tab)
     tab.type("First number", "20000")
     wait(30s)
     if each(true, false) { tab.reload() }
