@@ -2,15 +2,15 @@
 // by a masked car's true number would give its hidden digits away, one range or one neighbor at a
 // time.
 import unicode
-import extra/text_order
 import server/backend { User }
-import server/private_rows { Private }
 import ../share/matching { Scope }
 import ./access
+import ./account
+import ./alphabetical
 import ./answers
 import ./register
 import ./roles { Role }
-import ./state { Car, Description, State }
+import ./state { Description, State }
 
 // `serial` is that of the assembly that the answer names.
 pub data FittingCar { key id: Text, car: Description, owner: Text, serial: Text, is_open: Bool }
@@ -64,9 +64,11 @@ export query of_answer(user: User, db: State, answer_id: Text, is_whole: Bool) -
   FittingCars { rows, count: lines.size }
 }
 
+// `number` is the lowest that the reader knows the car could have.
 pub data Line { number: Int, row: FittingCar }
 
-// The sort is stable, and the lines come in the order that their cars were added.
+// `name_key` keeps two owners apart if their names only differ in their accents. The sort is
+// stable, and the lines come in the order that their cars were added.
 fn in_order(lines: List<Line>) -> List<FittingCar> {
   claim result.size == lines.size
   claim every row in result {
@@ -75,7 +77,11 @@ fn in_order(lines: List<Line>) -> List<FittingCar> {
 
   claim every it in lines { result.has(it.row) }
 
-  lines.sorted_by(it => (it.number, owner_key(it.row.owner))).map(it => copy it.row)
+  sorted = lines.sorted_by(it => {
+    (it.number, alphabetical.sort_key(it.row.owner), unicode.name_key(it.row.owner))
+  })
+
+  sorted.map(it => copy it.row)
 }
 
 // The whole club's cars may not fit in one request's memory, so this opens them one at a time.
@@ -84,30 +90,19 @@ pub fn line(db: State, user: User, scope: Scope, id: Str) -> Line? {
   claim if result is some(found) { found.row.id == id }
 
   stored = try db.cars.get(id)
-  number = try fitting_number(user, scope, stored)
-  row = try register.row(db, user, id, stored)
-  serial = row.on(scope.assembly).text
+  (car, serial, is_open) = if access.open(user, stored) is some(found) {
+    if not matching.fits(scope, found.stamps) { return none }
+    (found.description, register.in_full(db, found.stamps.on(scope.assembly)), true)
+  } else {
+    glimpse = try access.glimpse(stored)
+    masked = glimpse.on(scope.assembly)
+    if not matching.surely_fits(scope, masked) { return none }
+    (glimpse.description, register.masked(db, masked), false)
+  }
+
+  owner = account.name_of(db, stored.owner)
   Line {
-    number,
-    row: FittingCar { id, car: row.car, owner: row.owner, serial, is_open: row.is_open },
+    number: try serial.lowest,
+    row: FittingCar { id, car, owner, serial: serial.text, is_open },
   }
-}
-
-// The lowest number that the user knows it could have, or none unless they can tell that it fits.
-fn fitting_number(user: User, scope: Scope, stored: Private<Car>) -> Int? {
-  if access.open(user, stored) is some(car) {
-    if not matching.fits(scope, car.stamps) { return none }
-    return try car.stamps.on(scope.assembly).number
-  }
-
-  masked = (try access.glimpse(stored)).on(scope.assembly)
-  if not matching.surely_fits(scope, masked) { return none }
-  (try masked.bounds()).0
-}
-
-// Names are alphabetical, ignoring case. The second part keeps two apart if they only differ in
-// their accents.
-fn owner_key(name: Str) -> (Text, Text) {
-  folded = unicode.name_key(name)
-  (text_order.sort_key(folded), folded)
 }

@@ -9,6 +9,7 @@ import ./main { play }
 import ./people { invited }
 import ./state { Description }
 import ./swaps { NewSwap }
+import ./parts
 
 // Ann's car has engine KE 12345, Bo's KE 14600, Cy's KE 11200 and Di's ME 12500, and all are
 // listed. `a` is an answer for KE 10000–15999.
@@ -119,6 +120,20 @@ test "owners and parts have the same alphabetical order, in which an accent chan
     expect tab.texts(css(".fitting-cars small")) == ["ann", "di", "Émile", "Fay"]
     tab.visit("/parts")
     expect tab.texts(css("tbody td:first-child")) == ["distributor", "Éclateur", "Plugs"]
+  })
+}
+
+test "of two names that only differ in an accent, the plain owner is first, and the older part"
+    with scenarios {
+  play(() => {
+    club = new_club()
+    a = club.write("A", club.series.ke, 14000, 15999)
+    for (name, login) in [("Émile", "one"), ("Emile", "other")] {
+      _ = (add_kestrel(club, invited(name, login: login).0, 14600), club.add_part(name))
+    }
+
+    expect listed_for(club.eve, a) == "Emile KE 14600, Émile KE 14600"
+    expect club.eve.send(Server.parts.list()).map(it => Text(it.name)) == ["Émile", "Emile"]
   })
 }
 

@@ -2,11 +2,11 @@
 import calls { Edit, Seen }
 import fields
 import unicode
-import extra/text_order
 import server/backend { Tx, User }
 import ../share/no_part
 import ../share/topics { Topic }
 import ./access
+import ./alphabetical
 import ./state { Advice, Answer, Part, PartName, State }
 
 pub data NewPart { topic: Topic, name: PartName }
@@ -40,11 +40,10 @@ pub fn check_choice(db: State, part_id: Text?, advice: Advice) {
   }
 }
 
-// Parts are alphabetical, ignoring case, and "No part" is last. The id keeps two names apart if
-// they only differ in their accents.
+// "No part" is last. The id keeps two names apart if they only differ in their accents.
 pub fn sort_key(choice: ListedPart?) -> (Bool, Text, Text) {
   named = choice else return (true, "", "")
-  (false, text_order.sort_key(unicode.name_key(named.name)), named.id)
+  (false, alphabetical.sort_key(named.name), named.id)
 }
 
 export query list(_user: User, db: State) -> List<ListedPart> {

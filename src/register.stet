@@ -3,7 +3,7 @@ import fields
 import server/backend { User }
 import server/private_rows { Private }
 import ../share/masking { Masked }
-import ../share/serials { Assembly, Stamp }
+import ../share/serials { Stamp }
 import ./access
 import ./account
 import ./series
@@ -25,14 +25,6 @@ pub data RegisterRow {
 }
 
 pub RegisterRow is fields.Fields
-
-pub fn RegisterRow.on(self, assembly: Assembly) -> ShownSerial {
-  match assembly {
-    :chassis => @chassis
-    :engine => @engine
-    :axle => @axle
-  }
-}
 
 // The whole club's cars may not fit in one request's memory, so this opens them one at a time.
 export query list(user: User, db: State) -> List<RegisterRow> {
@@ -69,12 +61,12 @@ fn masked_row(db: State, id: Str, owner: Str, glimpse: access.Glimpse) -> Regist
   }
 }
 
-fn in_full(db: State, stamp: Stamp) -> ShownSerial {
+pub fn in_full(db: State, stamp: Stamp) -> ShownSerial {
   number = stamp.number else return ShownSerial {}
   serial(db, stamp.series_id, "{number}", number)
 }
 
-fn masked(db: State, stamp: Masked) -> ShownSerial {
+pub fn masked(db: State, stamp: Masked) -> ShownSerial {
   (some(digits), some((lowest, _))) = (stamp.digits(), stamp.bounds()) else return ShownSerial {}
   serial(db, stamp.series_id, digits, lowest)
 }

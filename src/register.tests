@@ -1,6 +1,6 @@
 import test_tabs { BrowserTab, css }
 import server/scenarios { TestClient, wait }
-import ../share/serials { Number, Stamps }
+import ../share/serials { Assembly, Number, Stamps }
 import ./account { joined, signed_in }
 import ./cars
 import ./club { add_car, correcting, new_club, new_tourer, stamp }

@@ -1,6 +1,6 @@
 // The club's cars that one answer fits.
 import ../../src/fitting_cars { FittingCars }
-import ./register_screen { CarName, Serial }
+import ./car_pieces { CarName, Serial }
 
 pub view FittingCarList(found: FittingCars, is_expert: Bool, on.ask_for_rest) {
   <section class="stack fitting-cars">

@@ -5,7 +5,7 @@ import extra/data_table
 import ../../share/serials { Assembly }
 import ../../src/account
 import ../../src/register { RegisterRow, ShownSerial }
-import ../../src/state { Description }
+import ./car_pieces { CarName, Serial }
 import ./layout { Shell }
 
 // A column sorts by its field, so each number has one that says where it goes.
@@ -83,25 +83,5 @@ view RegisterCell(line: Line, field: Text) {
     "chassis" => <Serial text={@row.chassis.text}/>
     "engine" => <Serial text={@row.engine.text}/>
     else => <Serial text={@row.axle.text}/>
-  }
-}
-
-pub view CarName(id: Str, car: Description, is_open: Bool) {
-  <span>
-    if is_open {
-      <a class="row-link" href="/cars/{id}">{car.model}</a>
-    } else {
-      "{car.model}"
-    }
-    if not car.nickname.is_blank() { <span class="muted">" “{car.nickname}”"</span> }
-    if not car.is_listed { " " <span class="badge">"Not listed"</span> }
-  </span>
-}
-
-pub view Serial(text: Str) {
-  if text.is_empty() {
-    <span class="muted">"Unknown"</span>
-  } else {
-    <span class="serial">{text}</span>
   }
 }
