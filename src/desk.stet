@@ -4,6 +4,7 @@ import server/backend { User }
 import ./access { OpenQuestion }
 import ./offers
 import ./overlaps
+import ./questions
 import ./state { State, Status }
 import ./threads { Summary }
 
@@ -42,8 +43,8 @@ fn listed_ids(db: State, user: User, status: Status) -> List<Text> {
 
 fn offer_count(db: State, user: User, found: OpenQuestion) -> Int {
   if found.question.status is :closed { return 0 }
-  sent = offers.sent_ids(db, user, found.id)
-  fitting = offers.fitting(db, found.question.topic, offers.stamps_for(db, user, found))
+  sent = questions.sent_ids(db, user, found.id)
+  fitting = offers.fitting(db, found.question.topic, questions.stamps_for(db, user, found))
   fitting.count((id, _) => not sent.has(id))
 }
 

@@ -6,10 +6,10 @@ import ./account { joined, signed_in }
 import ./cars
 import ./club { Club, add_car, correcting, new_club, seen_car, set_listed, stamp }
 import ./main { play }
+import ./parts
 import ./people { invited }
 import ./state { Description }
 import ./swaps { NewSwap }
-import ./parts
 
 // Ann's car has engine KE 12345, Bo's KE 14600, Cy's KE 11200 and Di's ME 12500, and all are
 // listed. `a` is an answer for KE 10000–15999.

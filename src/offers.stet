@@ -3,11 +3,12 @@ import server/backend { User }
 import ../share/matching
 import ../share/serials { Assembly, Stamps }
 import ../share/topics { Topic }
-import ./access { OpenCar, OpenQuestion }
+import ./access { OpenCar }
 import ./answers { SavedAnswer, ShownAnswer }
-import ./feedback
+import ./left_to_try
 import ./overlaps
 import ./parts
+import ./questions
 import ./reviews { TrackRecord }
 import ./roles { Role }
 import ./state { Answer, State }
@@ -115,7 +116,9 @@ fn offer(db: State, user: User, car: OpenCar, saved: SavedAnswer, shelf: [SavedA
   Offer {
     answer: answers.shown(db, saved),
     is_flagged: overlaps.has_flag(db, saved, shelf),
-    was_reported: question_ids.any(id => feedback.is_reported(db, user, id, saved, car.car.stamps)),
+    was_reported: question_ids.any(
+      id => left_to_try.is_reported(db, user, id, saved, car.car.stamps)
+    ),
     record: reviews.track_record(db, user, saved.id),
   }
 }
@@ -157,19 +160,5 @@ export query for_question(user: User, db: State, id: Text) -> Offers {
   access.experts_only(user)
   found = access.question(db, user, id)
   car = access.car(db, user, found.question.car_id)
-  offers(db, user, [found.question.topic], car, sent_ids(db, user, id))
-}
-
-pub fn stamps_for(db: State, user: User, found: OpenQuestion) -> Stamps {
-  access.car(db, user, found.question.car_id).car.stamps
-}
-
-pub fn sent_ids(db: State, user: User, question_id: Str) -> List<Text> {
-  claim if access.is_expert(user) {
-    every id: Text { result.has(id) == db.was_sent(question_id, id) }
-  }
-
-  access.posts(db, user, question_id).filter_map(((_, post)) => {
-    if post.event is :answer(sent) { some(copy sent.answer_id) } else { none }
-  })
+  offers(db, user, [found.question.topic], car, questions.sent_ids(db, user, id))
 }

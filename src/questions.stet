@@ -2,6 +2,7 @@
 import calls { Edit, Seen }
 import server/backend { Tx, User }
 import server/private_rows { Private }
+import ../share/serials { Stamps }
 import ../share/topics { Topic }
 import ./access { OpenQuestion }
 import ./notices
@@ -73,6 +74,22 @@ export mutation reopen(user: User, edit db: State, edit tx: Tx, seen: Seen<Progr
 
 pub fn progress(db: State, id: Str) -> Progress {
   Progress { id, post_count: db.posts.count_under(id) }
+}
+
+// The numbers that the question's car has now.
+pub fn stamps_for(db: State, user: User, found: OpenQuestion) -> Stamps {
+  access.car(db, user, found.question.car_id).car.stamps
+}
+
+// The ids of the answers that have been sent in reply.
+pub fn sent_ids(db: State, user: User, question_id: Str) -> List<Text> {
+  claim if access.is_expert(user) {
+    every id: Text { result.has(id) == db.was_sent(question_id, id) }
+  }
+
+  access.posts(db, user, question_id).filter_map(((_, post)) => {
+    if post.event is :answer(sent) { some(copy sent.answer_id) } else { none }
+  })
 }
 
 // The ids of the asker's messages and reports, oldest first.

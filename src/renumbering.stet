@@ -3,9 +3,9 @@ import server/backend { Tx, User }
 import server/private_rows { Private }
 import ../share/serials { Assembly }
 import ./access
+import ./left_to_try
 import ./questions
 import ./state { Car, State }
-import ./stranding
 
 // Saves the user's own car, one of whose assemblies may have a new number.
 pub fn save(edit db: State, edit tx: Tx, user: User, car_id: Str, car: Car, assembly: Assembly) {
@@ -22,7 +22,7 @@ pub fn save(edit db: State, edit tx: Tx, user: User, car_id: Str, car: Car, asse
     invariant state.only_noted_by(user.id, state.signed(tx), old db, db)
 
     spec so_far = db
-    is_answered = stranding.has_answer_to_try(db, user, id, car.stamps)
+    is_answered = left_to_try.has_any(db, user, id, car.stamps)
     note_change(edit db, edit tx, user, id, assembly, is_answered)
     proof state.notes_add_up(user.id, state.signed(tx), old db, so_far, db)
   }

@@ -7,8 +7,7 @@ import ./access { OpenQuestion }
 import ./answers { SavedAnswer, Version, Writing }
 import ./discretion
 import ./notices
-import ./offers { sent_ids, stamps_for }
-import ./questions
+import ./questions { sent_ids, stamps_for }
 import ./roles { Role }
 import ./state { Answer, Sent, State }
 

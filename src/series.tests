@@ -1,11 +1,11 @@
 import test_tabs { css }
 import server/scenarios
 import ./account { joined, signed_in }
+import ./answers
 import ./club { new_club, set_listed }
 import ./main { play }
 import ./notices { mail_after }
 import ./people { invited }
-import ./answers
 
 test "an expert adds and renames a series, and a member can only read them"
     with scenarios, test_tabs {

@@ -1,18 +1,11 @@
 // A member who is left with no answer to try needs an expert again.
 import server/backend { User }
 import server/private_rows { Private }
-import ../share/serials { Stamps }
 import ./access { OpenQuestion }
 import ./answers { SavedAnswer }
-import ./feedback
-import ./offers
+import ./left_to_try
+import ./questions
 import ./state { Question, State }
-
-pub fn has_answer_to_try(db: State, user: User, question_id: Str, stamps: Stamps) -> Bool {
-  offers.sent_ids(db, user, question_id).any(id => {
-    feedback.refusal(db, user, question_id, answers.find(db, id), stamps) is none
-  })
-}
 
 // For an answer that has just been saved over `was`. This posts nothing, since the thread already
 // shows what became of the answer, and a post would use up the asker's allowance.
@@ -29,7 +22,7 @@ pub fn send_back(edit db: State, user: User, now: Moment, was: SavedAnswer) {
 }
 
 fn lost_last_answer(db: State, user: User, found: OpenQuestion, was: SavedAnswer) -> Bool {
-  stamps = offers.stamps_for(db, user, found)
-  feedback.refusal(db, user, found.id, was, stamps) is none
-    and not has_answer_to_try(db, user, found.id, stamps)
+  stamps = questions.stamps_for(db, user, found)
+  left_to_try.standing(db, user, found.id, was, stamps) is :left_to_try
+    and not left_to_try.has_any(db, user, found.id, stamps)
 }

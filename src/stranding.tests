@@ -3,6 +3,7 @@ import test_tabs { css }
 import server/scenarios { checkpoint, last_as_reply, wait }
 import ./account { joined, signed_in }
 import ./club { new_club, stamp }
+import ./feedback
 import ./main { play }
 import ./people { id_of }
 import ./questions

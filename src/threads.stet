@@ -9,7 +9,7 @@ import ./access { OpenQuestion }
 import ./account
 import ./answers { SavedAnswer, ShownAnswer, Signature }
 import ./cars { ShownCar }
-import ./feedback
+import ./left_to_try
 import ./questions { Progress }
 import ./roles { Role }
 import ./state { Description, Event, Sent, State, Status }
@@ -165,7 +165,7 @@ fn sent_answer(
     is_revised: saved.answer.revision != sent.revision,
     outcome: outcome(db, user, found, saved, stamps),
     may_judge: found.asker_id == user.id
-      and feedback.refusal(db, user, found.id, saved, stamps) is none,
+      and left_to_try.standing(db, user, found.id, saved, stamps) is :left_to_try,
   }
 }
 
@@ -177,5 +177,5 @@ fn outcome(
   stamps: Stamps,
 ) -> Outcome {
   if found.question.solved_by == saved.id { return :solved }
-  if feedback.is_reported(db, user, found.id, saved, stamps) { :misfit } else { :undecided }
+  if left_to_try.is_reported(db, user, found.id, saved, stamps) { :misfit } else { :undecided }
 }
