@@ -10,7 +10,7 @@ import ./discretion
 import ./notices
 import ./parts { ListedPart }
 import ./series { ListedSeries }
-import ./state { Advice, Answer, Body, State, Title }
+import ./state { Advice, Answer, Body, Signed, State, Title }
 import ./stranding
 
 // What an expert fills in. The series says which assembly it's for.
@@ -59,7 +59,7 @@ fn writing_of(answer: Answer) -> Writing {
   }
 }
 
-pub fn signature(db: State, signed: state.Signed) -> Signature {
+pub fn signature(db: State, signed: Signed) -> Signature {
   Signature { name: account.name_of(db, signed.by), at: signed.at }
 }
 
@@ -181,29 +181,20 @@ export mutation revise(
   }
 
   access.experts_only(user)
-  saved = find(db, id).answer
-  writing = change.over(writing_of(saved))
+  saved = find(db, id)
+  was = writing_of(saved.answer)
+  writing = change.over(was)
   advice = advice_from(db, writing)
-  discretion.check_revision(db, user, id, writing_of(saved), writing)
-
-  // Members are told of each revision, so saving the form as it was mustn't make one. Nor must
-  // filing.
-  with_part = Answer { ..saved, part_id: writing.part_id }
-  if advice != saved.advice {
-    revision = saved.revision + 1
-    save_change(edit db, user, tx.now, id, Answer {
-      ..with_part,
-      advice,
-      revision,
-      revised: state.signed(tx),
-    })
-
-    if not saved.is_withdrawn { notices.tell_of_change(db, edit tx, id, :revised) }
-  } else if with_part != saved {
-    db.answers.put(id, with_part)
-  }
-
+  discretion.check_revision(db, user, id, was, writing)
+  reworded = with_advice(saved.answer, advice, state.signed(tx))
+  save_change(edit db, edit tx, user, saved, Answer { ..reworded, part_id: writing.part_id })
   writing
+}
+
+// Members are told of each revision, so saving the advice as it was mustn't make one.
+fn with_advice(answer: Answer, advice: Advice, reviser: Signed) -> Answer {
+  if advice == answer.advice { return answer }
+  Answer { ..answer, advice, revision: answer.revision + 1, revised: reviser }
 }
 
 // An answer is never deleted, since the members who were sent it need to hear that it was wrong.
@@ -215,15 +206,15 @@ export mutation set_withdrawn(
   is_withdrawn: Bool,
 ) {
   access.experts_only(user)
-  SavedAnswer { id, answer } = as_seen(db, seen)
-  save_change(edit db, user, tx.now, id, Answer { ..answer, is_withdrawn })
-  if is_withdrawn != answer.is_withdrawn {
-    notices.tell_of_change(db, edit tx, id, if is_withdrawn { :withdrawn } else { :put_back })
-  }
+  saved = as_seen(db, seen)
+  save_change(edit db, edit tx, user, saved, Answer { ..saved.answer, is_withdrawn })
 }
 
-fn save_change(edit db: State, user: User, now: Moment, id: Str, answer: Answer) {
-  was = find(db, id)
-  db.answers.put(id, answer)
-  stranding.send_back(edit db, user, now, was)
+// A change that's no news to those who were sent the answer can't strand them either.
+fn save_change(edit db: State, edit tx: Tx, user: User, was: SavedAnswer, now: Answer) {
+  if now == was.answer { return }
+  db.answers.put(was.id, now)
+  news = notices.news_of_change(was.answer, now) else return
+  stranding.send_back(edit db, user, tx.now, was)
+  notices.tell_of_change(db, edit tx, was.id, news)
 }

@@ -6,7 +6,7 @@ import server/backend { Tx }
 import server/jobs
 import server/mail
 import ./mail_settings { Mailer }
-import ./state { database, State }
+import ./state { database, Answer, State }
 
 pub table News | subject: Str {
   replied      | "An expert has replied to your question"
@@ -30,6 +30,16 @@ Notices is jobs.Queue {
 
 pub fn tell_of_reply(edit tx: Tx, question_id: Str) {
   Notices {}.add(edit tx, question_id, Notice { question_id, news: :replied })
+}
+
+// Filing is no news, and nor is a revision while the answer is withdrawn.
+pub fn news_of_change(was: Answer, now: Answer) -> News? {
+  match (was.is_withdrawn, now.is_withdrawn) {
+    (false, true) => :withdrawn
+    (true, false) => :put_back
+    (false, false) if now.revision != was.revision => :revised
+    else => none
+  }
 }
 
 // This includes questions that were closed long ago, whose askers may still be following the
