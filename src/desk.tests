@@ -97,7 +97,7 @@ test "a new answer is sent if it fits, and otherwise only goes in the library"
     tab = club.eve.open_tab("/questions/{club.ask("Leak", topic: :fuel)}")
     tab.click("Write a new answer")
     fill_in_answer(tab, first: "12346")
-    expect tab.has_text(css(".misfit"), "The engine number is outside its range.")
+    expect tab.has_text(css(".unsendable"), "The engine number is outside its range.")
     tab.click("Only add it to the library")
     expect tab.texts(css(".deed")) == ["ann asked"]
 

@@ -11,6 +11,7 @@ import ./advice_list { Verdicts }
 import ./answer_pieces { Byline, HoldsFor, PartBadge, RecordBadges }
 import ./fitting_car_list { FittingCarList }
 import ./layout { Shell }
+import ./placement { Placement }
 import ./range_chart { RangeChart }
 import ./wording
 
@@ -22,6 +23,13 @@ view AnswerScreen(id: Text, edit all_cars: Bool = false) at "/answers/{id}" in S
   live verdicts = await Server.advice.verdicts(id)
   live fitting = await Server.fitting_cars.of_answer(id, @all_cars)
   live writing = @answer.writing
+  live placement = Placement {
+    answer_id: id,
+    topic: @writing.topic,
+    part_id: @writing.part_id,
+    series: @answer.series,
+    range: @writing.range,
+  }
 
   <title>{@writing.title}</title>
   <header>
@@ -49,13 +57,7 @@ view AnswerScreen(id: Text, edit all_cars: Bool = false) at "/answers/{id}" in S
         <Byline answer={@answer}/>
       </article>
       if not @answer.version.is_withdrawn {
-        <RangeChart
-          id={id}
-          topic={@writing.topic}
-          part_id={@writing.part_id}
-          series={@answer.series}
-          range={@writing.range}
-        />
+        <RangeChart own={@placement}/>
       }
     </div>
     <aside class="stack">

@@ -22,22 +22,10 @@ view LibraryScreen(
   live me = await Server.account.me()
   live all_series = await Server.series.list()
   live all_parts = await Server.parts.list()
-  live found = await Server.library.search(Query {
-    search: @search,
-    filter: @filter,
-    sort: @sort,
-    page: @page,
-    page_size: @page_size,
-  })
 
-  live query = Query {
-    search: @search,
-    filter: @filter,
-    sort: @sort,
-    page: @page,
-    page_size: @page_size,
-  }
-
+  // An awaited call can only use the screen's parameters, so it can't be given `@query`.
+  live found = await Server.library.search(query_of(@search, @filter, @sort, @page, @page_size))
+  live query = query_of(@search, @filter, @sort, @page, @page_size)
   live series_options =
     @all_series.map(it => FilterOption { value: it.id, label: wording.series_in_full(it) })
   live columns = [
@@ -89,6 +77,10 @@ view LibraryScreen(
       <LibraryCell row={row} field={field}/>
     }
   </data_table.DataTable>
+}
+
+fn query_of(search: Str, filter: Str, sort: Str, page: Int, page_size: Int) -> Query {
+  Query { search, filter, sort, page, page_size }
 }
 
 view LibraryCell(row: LibraryRow, field: Text) {

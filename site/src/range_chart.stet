@@ -1,37 +1,44 @@
 // A chart of where one answer's range lies among the others for its topic and series. Those
 // about another part are left out.
-import locale
 import ../../share/bands { Band }
-import ../../share/matching { Scope }
-import ../../share/serials { Range }
-import ../../share/topics { Topic }
+import ../../share/matching
 import ../../src/library { Spine }
 import ../../src/series { ListedSeries }
+import ./placement { Placement }
 import ./wording
 
-// `id` is the answer's, or "" for one that hasn't been saved yet.
-pub view RangeChart(id: Text, topic: Topic, part_id: Text?, series: ListedSeries, range: Range) {
-  live shelf = Server.library.shelf(topic)
+// The answer's own bar has this in place of an id, which it may not have yet.
+const own_key = "own"
+
+pub view RangeChart(own: Placement) {
+  live shelf = Server.library.shelf(own.topic)
+  live series = own.series
   live others = (@shelf else []).filter(spine => {
-    spine.id != id
-      and spine.scope.series_id == series.id
-      and not matching.are_different_parts(spine.part_id, part_id)
+    spine.id != own.answer_id
+      and spine.scope.series_id == @series.id
+      and not matching.are_different_parts(spine.part_id, own.part_id)
   })
 
-  live own = Spine { id, title: "This answer", scope: scope_of(series, range), part_id }
-  live spines = ([@own] + @others).sorted_by(spine => spine.scope.range.first)
+  live own_spine = Spine {
+    id: own_key,
+    title: "This answer",
+    scope: own.scope(),
+    part_id: own.part_id,
+  }
+
+  live spines = ([@own_spine] + @others).sorted_by(spine => spine.scope.range.first)
   live columns = bands.of(@spines.map(spine => spine.scope.range))
 
   if not @others.is_empty() {
     <figure>
-      <figcaption>"{topic.label} answers for the {wording.series_in_full(series)}"</figcaption>
+      <figcaption>"{own.topic.label} answers for the {wording.series_in_full(@series)}"</figcaption>
       <div class="scroller" tabindex="0" role="group" aria-label="Ranges">
         <div class="line" aria-hidden="true">
           <span class="name"></span>
           for band in @columns key band.numbers.first { <BandHeading band={band}/> }
         </div>
         for spine in @spines {
-          <Bar spine={spine} series={series} columns={@columns} is_own={spine.id == id}/>
+          <Bar spine={spine} series={@series} columns={@columns} is_own={spine.id == own_key}/>
         }
       </div>
       <small class="muted">
@@ -69,36 +76,4 @@ view Bar(spine: Spine, series: ListedSeries, columns: List<Band>, is_own: Bool) 
       ></span>
     }
   </div>
-}
-
-// Tells an expert who is still typing a range which answers it would overlap.
-pub view OverlapWarning(
-  id: Text,
-  topic: Topic,
-  part_id: Text?,
-  series: ListedSeries,
-  range: Range,
-) {
-  live shelf = Server.library.shelf(topic)
-  live scope = scope_of(series, range)
-  live titles = (@shelf else [])
-    .filter(
-      spine => spine.id != id and matching.overlap(@scope, part_id, spine.scope, spine.part_id)
-    )
-    .map(spine => "“{spine.title}”")
-
-  if not @titles.is_empty() {
-    <p class="alert warning" role="status">
-      "This overlaps {locale.list(@titles)}. You can still save it, and it will be flagged for review"
-      if id.is_empty() {
-        "."
-      } else {
-        ", unless an expert has said that both are right as they're worded."
-      }
-    </p>
-  }
-}
-
-fn scope_of(series: ListedSeries, range: Range) -> Scope {
-  Scope { assembly: series.assembly, series_id: series.id, range }
 }

@@ -14,7 +14,7 @@ import ../../src/threads
 import ./layout { FormButtons, Shell }
 import ./plate { Plate }
 import ./thread { Timeline }
-import ./writing_fields { AdviceFields, ScopeFields, SubjectFields }
+import ./writing_fields { WritingFields }
 
 view ReplyScreen(id: Text) at "/questions/{id}/answer" in Shell {
   live all_series = await Server.answers.series_to_write_for()
@@ -24,9 +24,11 @@ view ReplyScreen(id: Text) at "/questions/{id}/answer" in Shell {
   var draft = Draft<Writing>.blank().preset((edit new) => new.topic.set(@thread.summary.topic))
 
   live chosen = @all_series.first_where(series => series.id == @draft.series_id.text())
-  live misfit = match (@chosen, @draft.range.value()) {
-    (some(series), some(range)) =>
-      misfit_reason(Scope { assembly: series.assembly, series_id: series.id, range }, @thread.car)
+  live why_unsendable = match (@chosen, @draft.range.value()) {
+    (some(series), some(range)) => why_it_doesnt_fit(
+      Scope { assembly: series.assembly, series_id: series.id, range },
+      @thread.car,
+    )
     else => none
   }
 
@@ -43,7 +45,7 @@ view ReplyScreen(id: Text) at "/questions/{id}/answer" in Shell {
       edits={edit @draft}
       key={id}
       on.submit={
-        if @misfit is none {
+        if @why_unsendable is none {
           await Server.replies.write_and_send(id, @decision.seen, form) catch e {
             if e.code != "changed_elsewhere" { fail e }
             fail calls.invalid(
@@ -57,17 +59,17 @@ view ReplyScreen(id: Text) at "/questions/{id}/answer" in Shell {
         router.replace("/questions/{id}")
       }
     >
-      <SubjectFields all_parts={@all_parts} writing={edit @draft}/>
-      <AdviceFields writing={edit @draft}/>
-      <ScopeFields all_series={@all_series} writing={edit @draft}/>
-      if @misfit is some(reason) {
-        <p class="alert danger misfit" role="status">
+      <WritingFields all_series={@all_series} all_parts={@all_parts} writing={edit @draft}/>
+      if @why_unsendable is some(reason) {
+        <p class="alert danger unsendable" role="status">
           "This doesn't fit {@thread.summary.asker}'s car, so it can't be sent. {reason}"
         </p>
       }
       <drafts.Autosave name="answer"/>
       <FormButtons
-        accept={if @misfit is none { "Send the answer" } else { "Only add it to the library" }}
+        accept={
+          if @why_unsendable is none { "Send the answer" } else { "Only add it to the library" }
+        }
         on.cancel={router.push("/questions/{id}")}
       />
     </form>
@@ -79,7 +81,7 @@ view ReplyScreen(id: Text) at "/questions/{id}/answer" in Shell {
   </div>
 }
 
-fn misfit_reason(scope: Scope, car: ShownCar) -> Text? {
+fn why_it_doesnt_fit(scope: Scope, car: ShownCar) -> Text? {
   var stamps = Stamps {}
   for marking in car.markings { stamps.set(marking.assembly, marking.stamp) }
   fit = matching.fit(scope, stamps)

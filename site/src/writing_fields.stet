@@ -7,7 +7,9 @@ import ../../src/answers { Writing }
 import ../../src/parts { ListedPart }
 import ../../src/series { ListedSeries }
 import ./layout { Field }
-import ./range_chart { OverlapWarning, RangeChart }
+import ./overlap_warning { OverlapWarning }
+import ./placement { Placement }
+import ./range_chart { RangeChart }
 import ./wording
 
 pub view TopicField(edit topic: Draft<Topic>, ...select) {
@@ -22,7 +24,38 @@ pub view TopicField(edit topic: Draft<Topic>, ...select) {
   </div>
 }
 
-pub view SubjectFields(all_parts: List<ListedPart>, edit writing: Draft<Writing>) {
+// `answer_id` is none for a new answer.
+pub view WritingFields(
+  answer_id: Text? = none,
+  all_series: List<ListedSeries>,
+  all_parts: List<ListedPart>,
+  edit writing: Draft<Writing>,
+) {
+  <SubjectFields all_parts={all_parts} writing={edit @writing}/>
+  <AdviceFields writing={edit @writing}/>
+  <ScopeFields all_series={all_series} writing={edit @writing}/>
+  if placement_of(answer_id, all_series, @writing) is some(own) {
+    <OverlapWarning own={own}/>
+    <RangeChart own={own}/>
+  }
+}
+
+// Returns none until the topic, the series and the range have been given.
+fn placement_of(
+  answer_id: Text?,
+  all_series: [ListedSeries],
+  writing: Draft<Writing>,
+) -> Placement? {
+  Placement {
+    answer_id,
+    topic: try writing.topic.value(),
+    part_id: writing.part_id.value(),
+    series: try all_series.first_where(it => it.id == writing.series_id.text()),
+    range: try writing.range.value(),
+  }
+}
+
+view SubjectFields(all_parts: List<ListedPart>, edit writing: Draft<Writing>) {
   live offered = all_parts.filter(it => it.topic == @writing.topic.value())
   live chosen_id = @writing.part_id.text()
 
@@ -50,7 +83,7 @@ pub view SubjectFields(all_parts: List<ListedPart>, edit writing: Draft<Writing>
   </div>
 }
 
-pub view AdviceFields(edit writing: Draft<Writing>) {
+view AdviceFields(edit writing: Draft<Writing>) {
   <Field
     label="Summary"
     placeholder="Points gap for the early distributor"
@@ -68,10 +101,7 @@ pub view AdviceFields(edit writing: Draft<Writing>) {
   </div>
 }
 
-// `id` is the answer's, if it has been saved before.
-pub view ScopeFields(id: Text = "", all_series: List<ListedSeries>, edit writing: Draft<Writing>) {
-  live chosen = all_series.first_where(series => series.id == @writing.series_id.text())
-
+view ScopeFields(all_series: List<ListedSeries>, edit writing: Draft<Writing>) {
   <h2>"Which cars does it hold for?"</h2>
   if all_series.is_empty() {
     <p class="alert warning">
@@ -102,21 +132,4 @@ pub view ScopeFields(id: Text = "", all_series: List<ListedSeries>, edit writing
       value={edit @writing.range.last}
     />
   </div>
-  if (@writing.topic.value(), @chosen, @writing.range.value())
-      is (some(topic), some(series), some(range)) {
-    <OverlapWarning
-      id={id}
-      topic={topic}
-      part_id={@writing.part_id.value()}
-      series={series}
-      range={range}
-    />
-    <RangeChart
-      id={id}
-      topic={topic}
-      part_id={@writing.part_id.value()}
-      series={series}
-      range={range}
-    />
-  }
 }

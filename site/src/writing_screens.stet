@@ -5,7 +5,7 @@ import router
 import ../../src/answers { Writing }
 import ../../src/parts
 import ./layout { FormButtons, Shell }
-import ./writing_fields { AdviceFields, ScopeFields, SubjectFields }
+import ./writing_fields { WritingFields }
 
 view NewAnswerScreen() at "/answers/new" in Shell {
   live all_series = await Server.answers.series_to_write_for()
@@ -23,9 +23,7 @@ view NewAnswerScreen() at "/answers/new" in Shell {
       router.replace("/answers/{id}")
     }
   >
-    <SubjectFields all_parts={@all_parts} writing={edit @draft}/>
-    <AdviceFields writing={edit @draft}/>
-    <ScopeFields all_series={@all_series} writing={edit @draft}/>
+    <WritingFields all_series={@all_series} all_parts={@all_parts} writing={edit @draft}/>
     <drafts.Autosave name="answer"/>
     <FormButtons accept="Add to the library" on.cancel={router.push("/answers")}/>
   </form>
@@ -55,9 +53,12 @@ view RevisionScreen(id: Text) at "/answers/{id}/revise" in Shell {
       router.replace("/answers/{id}")
     }
   >
-    <SubjectFields all_parts={@all_parts} writing={edit @draft}/>
-    <AdviceFields writing={edit @draft}/>
-    <ScopeFields id={id} all_series={@all_series} writing={edit @draft}/>
+    <WritingFields
+      answer_id={id}
+      all_series={@all_series}
+      all_parts={@all_parts}
+      writing={edit @draft}
+    />
     <FormButtons accept="Save" on.cancel={router.push("/answers/{id}")}/>
   </form>
 }
