@@ -151,6 +151,7 @@ expect quotes_in("Stamped B212345", "B2", 12345) == Quotes { total: 1, after_pre
 expect quotes_in("On A/77", "A/", 77) == Quotes { total: 1, after_prefix: 1 }
 expect quotes_in("Fit a 12 volt coil", "A", 12) == Quotes {}
 
-// README.md gives these two as the check's limits.
+// README.md gives these as the check's limits.
 expect quotes_in("Not for kc 321", "KC", 321) == Quotes {}
 expect quotes_in("As fitted in 1934", "KC", 1934) == Quotes { total: 1 }
+expect quotes_in("From KC 11000", "KC", 1) == Quotes { total: 1, after_prefix: 1 }
